@@ -1,0 +1,94 @@
+// Calculations on collections of segments.
+import graph { UnionFind }
+import ./box_tree { BoxTree }
+import ./geometry { Bounded, Bounds, Point, Segment, max_coordinate }
+
+// Cuts the segment wherever one of `others` ends on it. The pieces are in order.
+pub fn cut(segment: Segment, others: [Segment]) -> List<Segment> {
+  var stops = [segment.from, segment.to].sorted()
+  for other in others {
+    if segment.has_between_ends(other.from) { stops.push(other.from) }
+    if segment.has_between_ends(other.to) { stops.push(other.to) }
+  }
+
+  stops.sort()
+  stops.dedup()
+  if segment.to < segment.from { stops.reverse() }
+  List.filled_by(stops.size - 1, at => Segment { from: stops[at], to: stops[at + 1] })
+}
+
+// The segments that have a point in common with this one.
+pub fn meeting(segment: Segment, others: BoxTree<Segment>) -> List<Segment> {
+  var found = List<Segment>()
+  others.each_near(segment.bounds(), other => {
+    if other.meets(segment) { found.push(other) }
+  })
+
+  found
+}
+
+// How many times closed `loops` go counterclockwise around the ground that's just past the start of
+// `probe`, and just to its left. That spot is closer to the probe than any real distance, so it's
+// never on a line, and each tie is settled by the next value of a tuple.
+pub fn winding_left_of(probe: Segment, loops: BoxTree<Segment>) -> Int {
+  spot_y = (probe.from.y, probe.to.y - probe.from.y, probe.to.x - probe.from.x)
+  eastward = Bounds { low: probe.from, high: Point { x: max_coordinate, y: probe.from.y } }
+  var winding = 0
+  loops.each_near(eastward, edge => {
+    starts_above = (edge.from.y, 0, 0) > spot_y
+    ends_above = (edge.to.y, 0, 0) > spot_y
+    if starts_above != ends_above {
+      is_left = (edge.side(probe.from), edge.cross(probe), edge.dot(probe)) > (0, i128(0), i128(0))
+      if ends_above and is_left { winding += 1 }
+      if starts_above and not is_left { winding -= 1 }
+    }
+  })
+
+  winding
+}
+
+// Cancels out whatever runs along the same line in both directions, and returns the rest with its
+// tags. Where there's a choice, the latest is canceled.
+pub fn net<T: Copy + Owned>(take tagged: List<(Segment, T)>) -> List<(Segment, T)> {
+  // Most segments have an exact opposite, which is much cheaper to find than a partial one.
+  rest = without_opposites(tagged)
+  all = BoxTree.new(rest.map(((segment, _)) => segment))
+  without_opposites(rest.flat_map(((segment, tag)) => {
+    cut(segment, meeting(segment, all)).map(piece => (piece, tag))
+  }))
+}
+
+pub fn net_of(segments: [Segment]) -> List<Segment> {
+  net(segments.map(segment => (segment, ()))).map(((segment, _)) => segment)
+}
+
+fn without_opposites<T: Copy + Owned>(take tagged: List<(Segment, T)>) -> List<(Segment, T)> {
+  var left = Map<Segment, List<T>>()
+  for (segment, tag) in take tagged {
+    if edit left.get(segment.reversed()) is some(opposites) {
+      _ = opposites.pop()
+      if opposites.is_empty() { left.swap_remove(segment.reversed()) }
+    } else {
+      left.get_or_insert(segment, []).push(tag)
+    }
+  }
+
+  var rest = List<(Segment, T)>()
+  for segment, tags in left { rest.append(tags.map(tag => (segment, tag))) }
+  rest
+}
+
+// Labels each segment, so that those which meet, directly or through others, have the same label.
+pub fn cluster_labels(segments: [Segment]) -> List<Size> {
+  index = box_tree.index(segments)
+  var clusters = UnionFind.new()
+  for at, segment in segments {
+    index.each_near(segment.bounds(), other => {
+      if other.position < at and segments[other.position].meets(segment) {
+        _ = clusters.union(at, other.position)
+      }
+    })
+  }
+
+  clusters.labels(segments.size)
+}

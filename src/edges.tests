@@ -1,0 +1,52 @@
+import ./sketch { Dot, point, segment }
+
+fn loop_through(corners: [Point]) -> List<Segment> {
+  List.filled_by(corners.size, at => {
+    Segment { from: corners[at], to: corners[(at + 1) % corners.size] }
+  })
+}
+
+test "a segment is cut in order, only where others end on it" {
+  others = [segment(3, 1, 3, 9), segment(6, 2, 3, 1), segment(1, -1, 1, 5), segment(12, 4, 9, 3)]
+  expect cut(segment(9, 3, 0, 0), others)
+    == [segment(9, 3, 6, 2), segment(6, 2, 3, 1), segment(3, 1, 0, 0)]
+}
+
+test "opposite segments cancel, wherever their ends are" {
+  expect net_of([segment(0, 0, 9, 3), segment(3, 1, 0, 0), segment(9, 3, 3, 1)]).is_empty()
+  expect net_of([segment(0, 0, 9, 3), segment(6, 2, 3, 1)]).sorted()
+    == [segment(0, 0, 3, 1), segment(6, 2, 9, 3)]
+}
+
+test "the latest of two equal segments is canceled" {
+  edge = segment(0, 0, 1, 0)
+  expect net([(edge, 1), (edge, 2), (edge.reversed(), 3)]) == [(edge, 1)]
+}
+
+test "the winding beside a probe is that of a real point close enough to it" (
+  a: Dot,
+  b: Dot,
+  c: Dot,
+  from: Dot,
+  to: Dot,
+) {
+  if from == to { return }
+  magnified = [a, b, c].map(dot => point(dot.x * 10_000, dot.y * 10_000))
+  (dx, dy) = (to.x - from.x, to.y - from.y)
+  spot = point(from.x * 10_000 + dx * 100 - dy, from.y * 10_000 + dy * 100 + dx)
+  sides = loop_through(magnified).map(edge => edge.side(spot))
+  expected = if sides.all(side => side == sides[0]) { sides[0] } else { 0 }
+
+  triangle = BoxTree.new(loop_through([a.point(), b.point(), c.point()]))
+  expect winding_left_of(Segment { from: from.point(), to: to.point() }, triangle) == expected
+}
+
+test "segments that touch or cross form a cluster" {
+  labels = cluster_labels([
+    segment(0, 0, 4, 4),
+    segment(1, 0, 2, 0),
+    segment(0, 4, 4, 0),
+    segment(4, 0, 9, 0),
+  ])
+  expect labels[0] == labels[2] and labels[0] == labels[3] and labels[0] != labels[1]
+}
