@@ -1,5 +1,6 @@
 // Short ways to write geometry in tests.
 import ./geometry { Point, Segment }
+import ./outline { Outline, Ring }
 
 pub fn point(x: Int, y: Int) -> Point { Point { x, y } }
 
@@ -12,3 +13,20 @@ pub type Small = Int where 0 <= it <= 4
 pub data Dot { x: Small, y: Small }
 
 pub fn Dot.point(self) -> Point { point(@x, @y) }
+
+// Takes x and y in turn.
+pub fn ring(numbers: [Int]) -> Ring {
+  Ring {
+    corners: List.filled_by(numbers.size / 2, at => point(numbers[2 * at], numbers[2 * at + 1])),
+  }
+}
+
+pub fn hole(numbers: [Int]) -> Ring { Ring { ..ring(numbers), is_hole: true } }
+
+pub fn polygon(numbers: [Int]) -> Outline {
+  Outline.new([ring(numbers)]) catch _ { panic("the test's polygon isn't valid") }
+}
+
+pub fn rectangle(west: Int, south: Int, east: Int, north: Int) -> Outline {
+  polygon([west, south, east, south, east, north, west, north])
+}

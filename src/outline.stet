@@ -1,0 +1,103 @@
+// The shape of one area.
+import ./box_tree { BoxTree }
+import ./edges
+import ./geometry { Bounded, Bounds, Crossing, Point, Segment }
+
+// The corners may go either way round, and may start anywhere.
+pub data Ring { corners: List<Point>, is_hole: Bool = false }
+
+// Why some rings aren't the outline of an area.
+pub type Defect =
+  | too_few_corners
+  | crosses_itself(Crossing)
+  | retraces(Segment)
+  | misplaced_ring(Point)
+
+// Each edge has the area on its left. Outlines are equal if they have the same shape, however their
+// rings were written.
+pub type Outline { pub readonly edges: BoxTree<Segment> }
+
+pub Outline is Bounded {
+  fn bounds(self) -> Bounds { @edges.extent() else panic("an outline has edges") }
+}
+
+pub fn Outline.new(rings: [Ring]) -> Outline {
+  if rings.is_empty() { fail Defect.too_few_corners }
+  loops = rings.map(ring => directed_edges(ring))
+  all = BoxTree.new(loops.join([]))
+  var pieces = List<Segment>(), starts = loops.map(ring => ring[0])
+  for edge in all.items {
+    met = edges.meeting(edge, all)
+    parts = edges.cut(edge, met)
+    check_contacts(edge, parts, met)
+
+    // Any edge meets itself and the two beside it. If it meets more, the outline touches itself.
+    if met.size > 3 { starts.extend(parts) }
+    pieces.extend(parts)
+  }
+
+  // With no crossings, what's to the left of a ring can change only where something touches it.
+  for start in starts {
+    if edges.winding_left_of(start, all) != 1 { fail Defect.misplaced_ring(start.from) }
+  }
+
+  pieces.sort()
+  Outline { edges: BoxTree.new(pieces) }
+}
+
+fn check_contacts(edge: Segment, parts: [Segment], met: [Segment]) {
+  for other in met {
+    if edge.crossing(other) is some(crossing) { fail Defect.crosses_itself(crossing) }
+  }
+
+  for part in parts {
+    if met.count(other => other.covers(part) or other.covers(part.reversed())) > 1 {
+      fail Defect.retraces(part)
+    }
+  }
+}
+
+fn directed_edges(ring: Ring) -> List<Segment> {
+  corners = true_corners(ring.corners)
+  if corners.size < 3 { fail Defect.too_few_corners }
+  written = List.filled_by(corners.size, at => {
+    Segment { from: corners[at], to: corners[(at + 1) % corners.size] }
+  })
+
+  is_clockwise = edges.winding_left_of(written[0], BoxTree.new(written)) <= 0
+  if is_clockwise == ring.is_hole { written } else { written.map(edge => edge.reversed()) }
+}
+
+// Leaves out repeated points, and those along a straight edge.
+fn true_corners(written: [Point]) -> List<Point> {
+  var points = copy written
+  points.dedup()
+  if points.size > 1 and points.first() == points.last() { _ = points.pop() }
+
+  var corners = List<Point>()
+  for at, point in points {
+    shortcut = Segment {
+      from: points[(at - 1).floor_mod(points.size)],
+      to: points[(at + 1) % points.size],
+    }
+
+    if not shortcut.has_between_ends(point) { corners.push(point) }
+  }
+
+  corners
+}
+
+// Whether this area covers any of the ground just to the left of another area's edge.
+pub fn Outline.overlaps(self, edge: Segment) -> Bool {
+  if not @bounds().meets(edge.bounds()) { return false }
+  met = edges.meeting(edge, @edges)
+  met.any(own => own.crosses(edge))
+    or edges.cut(edge, met).any(part => edges.winding_left_of(part, @edges) != 0)
+}
+
+// Where the edge crosses this outline.
+pub fn Outline.crossings(self, edge: Segment) -> List<Crossing> {
+  edges.meeting(edge, @edges)
+    .filter_map(own => own.crossing(edge))
+    .sorted_by(found => found.nearest)
+}
