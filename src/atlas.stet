@@ -1,0 +1,110 @@
+// All the areas' outlines, and the stretches of their edges that have no partner.
+import ./box_tree { BoxTree, Marker }
+import ./edges
+import ./geometry { Bounded, Crossing, Segment }
+import ./outline { Outline }
+
+// Part of an area's edge that has no partner, or that another area claims too. Unless it overlaps
+// other areas, there's empty ground on its right: either a gap, or the outside of the map.
+pub data Stretch { area: Text, segment: Segment, overlapped: List<Text> = [] }
+
+// How one area's outline changed: the edges that it gained, and the reverse of those that it lost.
+// So a matching edit next door has just the opposite change.
+pub data Revision { area: Text, existed: Bool, exists: Bool, change: List<Segment> }
+
+pub type Atlas {
+  outlines: Map<Text, Outline> = Map(),
+  index: BoxTree<Marker>,  // by position in `outlines`
+  loose: Map<Text, List<Stretch>> = Map(),
+}
+
+pub fn Atlas.new(take outlines: Map<Text, Outline>) -> Atlas {
+  var atlas = Atlas { index: index_of(outlines), outlines }
+  for area in atlas.outlines.keys() { atlas.recheck(area) }
+  atlas
+}
+
+fn index_of(outlines: Map<Text, Outline>) -> BoxTree<Marker> {
+  BoxTree.new(List.filled_by(outlines.size, position => {
+    Marker { position, place: outlines.value_at(position).bounds() }
+  }))
+}
+
+// Replaces or removes outlines, and rechecks the areas around them. An outline that still has the
+// same shape gets no revision.
+pub fn Atlas.revise(edit self, take saved: List<(Text, Outline?)>) -> List<Revision> {
+  var revisions = List<Revision>()
+  for (area, outline) in take saved {
+    var change = copy (outline?.edges.items else [])
+    exists = outline is not none
+    previous = if take outline is some(drawn) {
+      @outlines.put(area, drawn)
+    } else {
+      @loose.swap_remove(area)
+      @outlines.swap_remove(area)
+    }
+
+    if previous is some(old_outline) {
+      change = edges.net_of(change + old_outline.edges.items.map(edge => edge.reversed()))
+    }
+
+    if not change.is_empty() {
+      revisions.push(Revision { area, existed: previous is not none, exists, change })
+    }
+  }
+
+  if not revisions.is_empty() { @recheck_around(revisions) }
+  revisions
+}
+
+fn Atlas.recheck_around(edit self, revisions: [Revision]) {
+  @index = index_of(@outlines)
+  var affected = Set<Text>()
+  for revision in revisions {
+    var place = revision.change[0].bounds()
+    for segment in revision.change { place = place.union(segment.bounds()) }
+    if revision.exists { affected.add(revision.area) }
+    @index.each_near(place, marker => { affected.add(@outlines.key_at(marker.position)) })
+  }
+
+  for area in affected { @recheck(area) }
+}
+
+fn Atlas.recheck(edit self, area: Str) {
+  stretches = @outlines[area].edges.items.flat_map(edge => @loose_parts(area, edge))
+  if stretches.is_empty() { @loose.swap_remove(area) } else { @loose[area] = stretches }
+}
+
+fn Atlas.loose_parts(self, area: Str, edge: Segment) -> List<Stretch> {
+  var met = List<Segment>()
+  @each_neighbor(area, edge, (_, neighbor) => met.extend(edges.meeting(edge, neighbor.edges)))
+  others = BoxTree.new(met)
+  edges.cut(edge, others.items).filter_map(segment => {
+    has_partner = others.any_near(segment.bounds(), other => other.covers(segment.reversed()))
+    has_rival = others.any_near(segment.bounds(), other => other.covers(segment))
+    if has_partner and not has_rival { none } else { @stretch(area, segment) }
+  })
+}
+
+// Describes a part of the area's edge that's known to be loose.
+pub fn Atlas.stretch(self, area: Str, segment: Segment) -> Stretch {
+  var overlapped = List<Text>()
+  @each_neighbor(area, segment, (name, neighbor) => {
+    if neighbor.overlaps(segment) { overlapped.push(name) }
+  })
+
+  Stretch { area, segment, overlapped: overlapped.sorted() }
+}
+
+fn Atlas.each_neighbor(self, area: Str, segment: Segment, visit: fn(Str, Outline)) {
+  @index.each_near(segment.bounds(), marker => {
+    name = @outlines.key_at(marker.position)
+    if name != area { visit(name, @outlines.value_at(marker.position)) }
+  })
+}
+
+pub fn Atlas.loose_stretches(self) -> List<Stretch> {
+  var all = List<Stretch>()
+  for _, stretches in @loose { all.extend(stretches) }
+  all
+}

@@ -1,0 +1,66 @@
+import ./geometry { Point }
+import ./outline { Ring }
+import ./sketch { Dot, polygon, rectangle, segment }
+
+fn atlas_of(a: Outline, b: Outline) -> Atlas { Atlas.new(Map.of_pairs([("a", a), ("b", b)])) }
+
+fn Atlas.segments(self) -> List<Segment> {
+  @loose_stretches().map(stretch => stretch.segment).sorted()
+}
+
+fn Atlas.has_overlap(self) -> Bool {
+  @loose_stretches().any(stretch => not stretch.overlapped.is_empty())
+}
+
+test "one long edge is the partner of two short ones" {
+  var atlas = atlas_of(rectangle(0, 0, 10, 10), rectangle(10, 0, 20, 4))
+  expect atlas.segments().has(segment(10, 4, 10, 10))
+  _ = atlas.revise([("c", rectangle(10, 4, 20, 10))])
+  expect atlas.segments().size == 7 and not atlas.has_overlap()
+  expect not atlas.segments().any(part => part.from.x == 10 and part.to.x == 10)
+}
+
+test "a revision has only what changed" {
+  var atlas = atlas_of(rectangle(0, 0, 10, 10), rectangle(10, 0, 20, 10))
+  expect atlas.revise([("a", polygon([0, 0, 5, 0, 10, 0, 10, 10, 0, 10])), ("c", none)]).is_empty()
+  [revision] = atlas.revise([("a", polygon([0, 0, 10, 0, 8, 5, 10, 10, 0, 10]))]) else panic("one")
+  expect revision.change.sorted()
+    == [segment(8, 5, 10, 10), segment(10, 0, 8, 5), segment(10, 10, 10, 0)]
+}
+
+test "a copy of an area overlaps it, and so does an area inside it" {
+  expect atlas_of(rectangle(0, 0, 9, 9), each(rectangle(0, 0, 9, 9), rectangle(3, 3, 6, 6)))
+    .has_overlap()
+}
+
+fn triangle(dots: [Dot; 3]) -> Outline? {
+  Outline.new([Ring { corners: dots.map(dot => dot.point()) }]) catch _ { none }
+}
+
+fn turn(a: Dot, b: Dot, c: Dot) -> Int { (b.x - a.x) * (c.y - a.y) - (b.y - a.y) * (c.x - a.x) }
+
+// Two triangles are apart just when a side of one has all of the other beyond it.
+fn has_dividing_side(own: [Dot; 3], other: [Dot; 3]) -> Bool {
+  [0, 1, 2].any(at => {
+    (a, b, c) = (own[at], own[(at + 1) % 3], own[(at + 2) % 3])
+    other.all(dot => turn(a, b, dot) * turn(a, b, c) <= 0)
+  })
+}
+
+test "two triangles overlap unless a side divides them" (a: [Dot; 3], b: [Dot; 3]) {
+  (some(first), some(second)) = (triangle(a), triangle(b)) else return
+  is_apart = has_dividing_side(a, b) or has_dividing_side(b, a)
+  expect atlas_of(first, second).has_overlap() == not is_apart
+}
+
+type Name = a | b | c
+
+test "rechecking the neighbors gives what checking everything does" (
+  saves: List<(Name, [Dot; 3])>,
+) {
+  var atlas = Atlas.new(Map())
+  for (name, dots) in saves {
+    _ = atlas.revise([(name.name, triangle(dots))])
+    expect atlas.loose == Atlas.new(atlas.outlines).loose
+  }
+}
