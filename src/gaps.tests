@@ -1,0 +1,62 @@
+import ./atlas { Atlas }
+import ./outline { Outline }
+import ./sketch { polygon, rectangle, segment }
+
+fn rim_of(outlines: [Outline]) -> List<Segment> {
+  var named = Map<Text, Outline>()
+  for at, outline in outlines { named["{at}"] = outline }
+  bare = Atlas.new(named).loose_stretches().filter(stretch => stretch.overlapped.is_empty())
+  enclosing(bare.map(stretch => stretch.segment)).keys().sorted()
+}
+
+test "a sliver between two areas is a gap, and a bay isn't" {
+  west = rectangle(0, 0, 10, 10)
+  expect rim_of([west, polygon([10, 0, 20, 0, 20, 10, 10, 10, 11, 5])])
+    == [segment(10, 0, 10, 10), segment(10, 10, 11, 5), segment(11, 5, 10, 0)]
+  expect rim_of([west, polygon([10, 0, 20, 0, 20, 10, 11, 10])]).is_empty()
+}
+
+test "a corner that only touches an edge closes a gap" {
+  expect rim_of([rectangle(0, 0, 10, 10), polygon([10, 2, 20, 0, 20, 10, 10, 8, 15, 5])]).size == 3
+}
+
+// Floods the board from outside, and counts the sides between full cells and empty dry ones.
+fn dry_sides(full: Set<(Int, Int)>) -> Int {
+  steps = [(1, 0), (-1, 0), (0, 1), (0, -1)]
+  var wet = Set.of([(-1, -1)]), queue: List<(Int, Int)> = [(-1, -1)]
+  while queue.pop() is some((x, y)) {
+    for (dx, dy) in steps {
+      cell = (x + dx, y + dy)
+      if -1 <= cell.0 <= 4 and -1 <= cell.1 <= 4 and not full.has(cell) and not wet.has(cell) {
+        wet.add(cell)
+        queue.push(cell)
+      }
+    }
+  }
+
+  full.keys().sum(((x, y)) => {
+    steps.count(((dx, dy)) => not full.has((x + dx, y + dy)) and not wet.has((x + dx, y + dy)))
+  })
+}
+
+test "the gaps on a slanted board are the cells that a flood can't reach" (empty: u16, more: u16) {
+  var full = Set<(Int, Int)>(), cells = List<Outline>()
+  for at in 0..16 {
+    if ((Int(empty & more) >> at) & 1) == 1 { continue }
+    (x, y) = (at % 4, at / 4)
+    full.add((x, y))
+    (east, north) = (3 * x + y, x + 2 * y)
+    cells.push(polygon([
+      east,
+      north,
+      east + 3,
+      north + 1,
+      east + 4,
+      north + 3,
+      east + 1,
+      north + 2,
+    ]))
+  }
+
+  expect rim_of(cells).size == dry_sides(full)
+}
