@@ -8,9 +8,31 @@ import ./outline { Outline }
 // other areas, there's empty ground on its right: either a gap, or the outside of the map.
 pub data Stretch { area: Text, segment: Segment, overlapped: List<Text> = [] }
 
-// How one area's outline changed: the edges that it gained, and the reverse of those that it lost.
-// So a matching edit next door has just the opposite change.
-pub data Revision { area: Text, existed: Bool, exists: Bool, change: List<Segment> }
+// How one area's outline changed.
+pub data Revision {
+  area: Text,
+  existed: Bool,
+  exists: Bool,
+  gained: List<Segment>,
+  lost: List<Segment>,
+}
+
+// The change as closed loops. A matching edit next door has just the opposite ones.
+pub fn Revision.loops(self) -> List<Segment> { @gained + @lost.map(edge => edge.reversed()) }
+
+fn compare(area: Str, before: read Outline?, after: read Outline?) -> Revision {
+  change = edges.net(
+    (after?.edges.items else []).map(edge => (edge, true))
+      + (before?.edges.items else []).map(edge => (edge.reversed(), false))
+  )
+  Revision {
+    area,
+    existed: before is not none,
+    exists: after is not none,
+    gained: change.filter_map(((edge, is_new)) => if is_new { edge } else { none }),
+    lost: change.filter_map(((edge, is_new)) => if is_new { none } else { edge.reversed() }),
+  }
+}
 
 pub type Atlas {
   outlines: Map<Text, Outline> = Map(),
@@ -35,21 +57,13 @@ fn index_of(outlines: Map<Text, Outline>) -> BoxTree<Marker> {
 pub fn Atlas.revise(edit self, take saved: List<(Text, Outline?)>) -> List<Revision> {
   var revisions = List<Revision>()
   for (area, outline) in take saved {
-    var change = copy (outline?.edges.items else [])
-    exists = outline is not none
-    previous = if take outline is some(drawn) {
-      @outlines.put(area, drawn)
+    if @outlines.get(area) == outline { continue }
+    revisions.push(compare(area, @outlines.get(area), outline))
+    if take outline is some(drawn) {
+      @outlines[area] = drawn
     } else {
-      @loose.swap_remove(area)
       @outlines.swap_remove(area)
-    }
-
-    if previous is some(old_outline) {
-      change = edges.net_of(change + old_outline.edges.items.map(edge => edge.reversed()))
-    }
-
-    if not change.is_empty() {
-      revisions.push(Revision { area, existed: previous is not none, exists, change })
+      @loose.swap_remove(area)
     }
   }
 
@@ -61,8 +75,9 @@ fn Atlas.recheck_around(edit self, revisions: [Revision]) {
   @index = index_of(@outlines)
   var affected = Set<Text>()
   for revision in revisions {
-    var place = revision.change[0].bounds()
-    for segment in revision.change { place = place.union(segment.bounds()) }
+    loops = revision.loops()
+    var place = loops[0].bounds()
+    for segment in loops { place = place.union(segment.bounds()) }
     if revision.exists { affected.add(revision.area) }
     @index.each_near(place, marker => { affected.add(@outlines.key_at(marker.position)) })
   }

@@ -24,8 +24,8 @@ test "a revision has only what changed" {
   var atlas = atlas_of(rectangle(0, 0, 10, 10), rectangle(10, 0, 20, 10))
   expect atlas.revise([("a", polygon([0, 0, 5, 0, 10, 0, 10, 10, 0, 10])), ("c", none)]).is_empty()
   [revision] = atlas.revise([("a", polygon([0, 0, 10, 0, 8, 5, 10, 10, 0, 10]))]) else panic("one")
-  expect revision.change.sorted()
-    == [segment(8, 5, 10, 10), segment(10, 0, 8, 5), segment(10, 10, 10, 0)]
+  expect revision.gained.sorted() == [segment(8, 5, 10, 10), segment(10, 0, 8, 5)]
+  expect revision.lost == [segment(10, 0, 10, 10)]
 }
 
 test "a copy of an area overlaps it, and so does an area inside it" {

@@ -1,0 +1,204 @@
+// Decides which loose stretches are flaws, and which are just the outer edge of the map.
+//
+// Overlaps and enclosed gaps show in the outlines themselves. A gap that opens onto the outside
+// looks like any bay, so it's known only by the edits that made it. Those are kept here as strokes,
+// until matching edits cancel them.
+import ./atlas { Atlas, Revision, Stretch }
+import ./box_tree { BoxTree }
+import ./edges
+import ./gaps
+import ./geometry { Bounded, Segment }
+
+pub type FlawKind = overlaps(Text) | lost_partner(Text) | borders_gap
+
+// A stretch of one area's edge, and what's wrong with it.
+pub data Flaw { area: Text, kind: FlawKind, segment: Segment }
+
+// The flaws in one place, and the areas whose latest revisions left unmatched edits there.
+pub data Finding { flaws: List<Flaw> = [], revised: Set<Text> = Set() }
+
+// An edge that an area gained, or the reverse of one that it lost. If a loose stretch runs along a
+// lost one, it was that edge's partner.
+data Stroke { area: Text, is_lost: Bool, made: MonotonicTime }
+
+// Strokes that touch. They go clockwise around ground that was given up, and counterclockwise
+// around ground that was taken.
+data Shift { strokes: List<(Segment, Stroke)> = [], forgotten: MonotonicTime? = none }
+
+// A loose stretch, and the position of the stroke that it runs along.
+data Piece { stretch: Stretch, stroke: Int? }
+
+pub type Inspector { wait: Duration, shifts: List<Shift> = [] }
+
+pub fn Inspector.new(wait: Duration) -> Inspector { Inspector { wait } }
+
+// Returns all the flaws of an atlas that has just had these revisions. No flaw runs past an end of
+// one of the `known` segments.
+pub fn Inspector.inspect(
+  edit self,
+  atlas: Atlas,
+  revisions: [Revision],
+  known: [Segment],
+  now: MonotonicTime,
+) -> List<Finding> {
+  @shifts.retain(shift => not (shift.forgotten is some(time) and time <= now))
+  strokes = edges.net(@shifts.flat_map(shift => shift.strokes) + strokes_of(revisions, now))
+  segments = strokes.map(((segment, _)) => segment)
+  labels = edges.cluster_labels(segments)
+  pieces = cut_into_pieces(atlas, segments, known)
+  enclosed = gaps.enclosing(pieces.filter_map(piece => piece.bare_segment()))
+  parted = parted_edges(pieces, strokes, labels)
+
+  var flaws = List<Flaw>(), faulty = Set<Size>()
+  for Piece { stretch, stroke } in pieces {
+    Stretch { area, segment, overlapped } = stretch
+    var kinds = overlapped.map(other => FlawKind.overlaps(other))
+    if kinds.is_empty() {
+      if stroke is some(at) and strokes[at].1.is_lost {
+        kinds.push(:lost_partner(strokes[at].1.area))
+      } else if enclosed.has(segment) or parted.has(segment) {
+        kinds.push(:borders_gap)
+      }
+    }
+
+    for kind in kinds { flaws.push(Flaw { area, kind, segment }) }
+    if stroke is some(at) and not kinds.is_empty() { faulty.add(labels[at]) }
+  }
+
+  @keep_unsettled(strokes, labels, faulty)
+  group_by_place(flaws, strokes, now)
+}
+
+// Gains come first, so that when a file is renamed, its own gains are what its losses cancel.
+fn strokes_of(revisions: [Revision], now: MonotonicTime) -> List<(Segment, Stroke)> {
+  gains = revisions.flat_map(revision => {
+    revision.gained.map(edge => (edge, Stroke { area: revision.area, is_lost: false, made: now }))
+  })
+
+  losses = revisions.flat_map(revision => {
+    stroke = Stroke { area: revision.area, is_lost: true, made: now }
+    revision.lost.map(edge => (edge.reversed(), stroke))
+  })
+
+  edges.net(gains + losses)
+}
+
+fn cut_into_pieces(atlas: Atlas, strokes: [Segment], known: [Segment]) -> List<Piece> {
+  cutters = BoxTree.new(strokes + known)
+  index = box_tree.index(strokes)
+  atlas.loose_stretches().flat_map(whole => {
+    edges.cut(whole.segment, edges.meeting(whole.segment, cutters)).map(segment => {
+      var stroke: Int? = none
+      index.each_near(segment.bounds(), marker => {
+        if strokes[marker.position].covers(segment) { stroke = marker.position }
+      })
+
+      is_alike = whole.overlapped.is_empty() or segment == whole.segment
+      stretch = if is_alike {
+        Stretch { ..whole, segment }
+      } else {
+        atlas.stretch(whole.area, segment)
+      }
+
+      Piece { stretch, stroke }
+    })
+  })
+}
+
+fn Piece.bare_segment(self) -> Segment? {
+  if @stretch.overlapped.is_empty() { @stretch.segment } else { none }
+}
+
+fn shifts_by_label(strokes: [(Segment, Stroke)], labels: [Size]) -> Map<Size, Shift> {
+  var shifts = Map<Size, Shift>()
+  for at, stroke in strokes {
+    shifts.get_or_insert(labels[at], Shift {}).strokes.push(stroke)
+  }
+
+  shifts
+}
+
+fn Shift.loops(self) -> BoxTree<Segment> { BoxTree.new(@strokes.map(((segment, _)) => segment)) }
+
+fn has_lost_ground_on_right(edge: Segment, loops: BoxTree<Segment>) -> Bool {
+  edges.winding_left_of(edge, loops) <= 0
+}
+
+// Ground that was given up is a gap if it lies between two areas: an edge beside it lost its
+// partner, or two areas face each other across it. This returns the edges beside such ground.
+fn parted_edges(pieces: [Piece], strokes: [(Segment, Stroke)], labels: [Size]) -> Set<Segment> {
+  var banks = Map<Size, List<Stretch>>(), orphaned = Set<Size>()
+  for piece in pieces {
+    if piece.stroke is some(at) and piece.bare_segment() is not none {
+      banks.get_or_insert(labels[at], []).push(piece.stretch)
+      if strokes[at].1.is_lost { orphaned.add(labels[at]) }
+    }
+  }
+
+  shifts = shifts_by_label(strokes, labels)
+  var parted = Set<Segment>()
+  for label, stretches in banks {
+    loops = shifts[label].loops()
+    beside = stretches.filter(stretch => has_lost_ground_on_right(stretch.segment, loops))
+    if orphaned.has(label) or has_facing_areas(beside) {
+      parted.extend(beside.map(stretch => stretch.segment))
+    }
+  }
+
+  parted
+}
+
+fn has_facing_areas(stretches: [Stretch]) -> Bool {
+  var earlier = List<Segment>()
+  for _, own in stretches.group_by(stretch => copy stretch.area) {
+    if own.any(stretch => earlier.any(other => other.faces(stretch.segment))) { return true }
+    earlier.extend(own.map(stretch => stretch.segment))
+  }
+
+  false
+}
+
+// A shift with no flaw has only moved the outer edge. If it gave up ground, it may yet turn out to
+// be the first half of a split, so it's kept for one waiting period.
+fn Inspector.keep_unsettled(
+  edit self,
+  strokes: [(Segment, Stroke)],
+  labels: [Size],
+  faulty: Set<Size>,
+) {
+  @shifts.clear()
+  for label, shift in shifts_by_label(strokes, labels) {
+    if faulty.has(label) {
+      @shifts.push(shift)
+      continue
+    }
+
+    loops = shift.loops()
+    if loops.items.any(edge => has_lost_ground_on_right(edge, loops)) {
+      latest = shift.strokes.map(((_, stroke)) => stroke.made).max() else panic("it has strokes")
+      @shifts.push(Shift { ..shift, forgotten: latest + @wait })
+    }
+  }
+}
+
+// Strokes join flaws that don't touch, such as the two banks of a channel.
+fn group_by_place(
+  flaws: [Flaw],
+  strokes: [(Segment, Stroke)],
+  now: MonotonicTime,
+) -> List<Finding> {
+  labels =
+    edges.cluster_labels(flaws.map(flaw => flaw.segment) + strokes.map(((segment, _)) => segment))
+  var findings = Map<Size, Finding>()
+  for at, flaw in flaws {
+    findings.get_or_insert(labels[at], Finding {}).flaws.push(flaw)
+  }
+
+  for at, (_, stroke) in strokes {
+    if stroke.made == now and edit findings.get(labels[flaws.size + at]) is some(finding) {
+      finding.revised.add(stroke.area)
+    }
+  }
+
+  findings.values()
+}
