@@ -1,0 +1,120 @@
+// The open faults, and when to warn about each.
+import ./area_file { Problem }
+import ./inspection { Flaw }
+
+pub type SaveKind = created | changed | removed
+
+// Saves are numbered from 1, in the order that they were seen.
+pub data Save { number: Int, area: Text, kind: SaveKind, time: Moment }
+
+pub type Trouble = border(List<Flaw>) | file(name: Text, problem: Problem)
+
+pub data Fault {
+  trouble: Trouble,
+  opened_by: List<Save>,        // empty if it was there at the start
+  changed_by: List<Save> = [],  // since it was opened or last warned about
+  due: MonotonicTime?,          // none once it's been warned about, until it changes
+  reported: Trouble? = none,    // what the last warning said
+}
+
+pub type Ledger {
+  pub readonly wait: Duration,
+  pub readonly faults: Map<Int, Fault> = Map(),
+  next_id: Int = 1,
+}
+  claim every id, _ in @faults { id < @next_id }
+
+  // No fault is left with neither a warning nor a deadline for one.
+  claim every _, fault in @faults { fault.due is not none or fault.reported == fault.trouble }
+
+  // Only a warning ends a fault's wait, and nothing moves its deadline or rewrites its origin.
+  claim every method except [warn] {
+    every id, was in (old self).faults {
+      if @faults.get(id) is some(fault) {
+        fault.opened_by == was.opened_by
+          and fault.reported == was.reported
+          and (was.due is none or fault.due == was.due)
+      }
+    }
+  }
+
+pub fn Ledger.new(wait: Duration) -> Ledger { Ledger { wait } }
+
+pub fn Ledger.open(edit self, take trouble: Trouble, saves: [Save], now: MonotonicTime) -> Int {
+  claim not (old @faults).has(result)
+  claim @faults.get(result) is some(fault)
+    and fault.due == now + @wait
+    and fault.reported is none
+    and fault.opened_by == saves
+    and fault.trouble == old trouble
+  claim every id: Int { id == result or @faults.get(id) == (old @faults).get(id) }
+
+  id = @next_id
+  @next_id += 1
+  @faults[id] = Fault { trouble, opened_by: saves, due: now + @wait }
+  id
+}
+
+// Records what an open fault looks like now. If it's been warned about, a change starts a wait for
+// another warning, since the old one's coordinates are out of date.
+pub fn Ledger.amend(edit self, id: Int, take trouble: Trouble, saves: [Save], now: MonotonicTime) {
+  require @faults.has(id)
+  claim @faults.get(id) is some(fault) and fault.trouble == old trouble
+  claim every other: Int {
+    other == id or @faults.get(other) == (old @faults).get(other)
+  }
+
+  edit fault = @faults[id]
+  if fault.trouble == trouble { return }
+  fault.trouble = trouble
+  fault.changed_by.extend(saves)
+  if fault.due is none { fault.due = now + @wait }
+}
+
+// Forgets a repaired fault, and returns whether it had been warned about.
+pub fn Ledger.close(edit self, id: Int) -> Bool {
+  claim not @faults.has(id)
+  claim result == ((old @faults).get(id) is some(fault) and fault.reported is not none)
+  claim every other: Int {
+    other == id or @faults.get(other) == (old @faults).get(other)
+  }
+
+  @faults.swap_remove(id)?.reported is not none
+}
+
+// Ends the wait of a fault whose time is up, and returns it as it was, to be warned about. A fault
+// that's back to what its last warning said needs no other.
+pub fn Ledger.warn(edit self, id: Int, now: MonotonicTime) -> Fault? {
+  require @faults.has(id)
+  spec was = (old @faults)[id]
+  spec is_due = was.due is some(due) and due <= now
+  claim result == if is_due and was.reported != was.trouble { was } else { none }
+  claim if not is_due { @faults.get(id) == was }
+  claim @faults.get(id) is some(fault)
+    and fault.opened_by == was.opened_by
+    and (not is_due or fault.due is none)
+  claim every other: Int {
+    other == id or @faults.get(other) == (old @faults).get(other)
+  }
+
+  edit fault = @faults[id]
+  if not (fault.due is some(due) and due <= now) { return none }
+  warning = if fault.reported == fault.trouble { none } else { copy fault }
+  fault.reported = fault.trouble
+  fault.changed_by.clear()
+  fault.due = none
+  warning
+}
+
+pub fn Ledger.next_due(self) -> MonotonicTime? {
+  claim every _, fault in @faults {
+    if fault.due is some(due) { result is some(earliest) and earliest <= due }
+  }
+
+  var earliest: MonotonicTime? = none
+  for _, fault in @faults {
+    if fault.due is some(due) and not (earliest is some(time) and time <= due) { earliest = due }
+  }
+
+  earliest
+}
