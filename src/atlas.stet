@@ -75,9 +75,7 @@ fn Atlas.recheck_around(edit self, revisions: [Revision]) {
   @index = index_of(@outlines)
   var affected = Set<Text>()
   for revision in revisions {
-    loops = revision.loops()
-    var place = loops[0].bounds()
-    for segment in loops { place = place.union(segment.bounds()) }
+    place = edges.extent(revision.loops())
     if revision.exists { affected.add(revision.area) }
     @index.each_near(place, marker => { affected.add(@outlines.key_at(marker.position)) })
   }
@@ -91,9 +89,7 @@ fn Atlas.recheck(edit self, area: Str) {
 }
 
 fn Atlas.loose_parts(self, area: Str, edge: Segment) -> List<Stretch> {
-  var met = List<Segment>()
-  @each_neighbor(area, edge, (_, neighbor) => met.extend(edges.meeting(edge, neighbor.edges)))
-  others = BoxTree.new(met)
+  others = BoxTree.new(@edges_meeting(area, edge))
   edges.cut(edge, others.items).filter_map(segment => {
     has_partner = others.any_near(segment.bounds(), other => other.covers(segment.reversed()))
     has_rival = others.any_near(segment.bounds(), other => other.covers(segment))
@@ -111,6 +107,12 @@ pub fn Atlas.stretch(self, area: Str, segment: Segment) -> Stretch {
   Stretch { area, segment, overlapped: overlapped.sorted() }
 }
 
+fn Atlas.edges_meeting(self, area: Str, segment: Segment) -> List<Segment> {
+  var met = List<Segment>()
+  @each_neighbor(area, segment, (_, neighbor) => met.extend(edges.meeting(segment, neighbor.edges)))
+  met
+}
+
 fn Atlas.each_neighbor(self, area: Str, segment: Segment, visit: fn(Str, Outline)) {
   @index.each_near(segment.bounds(), marker => {
     name = @outlines.key_at(marker.position)
@@ -122,4 +124,10 @@ pub fn Atlas.loose_stretches(self) -> List<Stretch> {
   var all = List<Stretch>()
   for _, stretches in @loose { all.extend(stretches) }
   all
+}
+
+// Whether another area's edge runs against any part of this segment.
+pub fn Atlas.has_partner(self, area: Str, segment: Segment) -> Bool {
+  met = @edges_meeting(area, segment)
+  edges.cut(segment, met).any(part => met.any(other => other.covers(part.reversed())))
 }

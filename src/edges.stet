@@ -92,3 +92,36 @@ pub fn cluster_labels(segments: [Segment]) -> List<Size> {
 
   clusters.labels(segments.size)
 }
+
+// Joins segments that carry straight on from one another.
+pub fn joined(segments: [Segment]) -> List<Segment> {
+  var result = List<Segment>(), reaching = Map<Point, List<Int>>()
+  for segment in segments.sorted_by(segment => segment.ends_in_order()) {
+    (first, last) = segment.ends_in_order()
+    earlier = (reaching.get(first) else []).first_where(at => {
+      result[at].cross(segment) == 0 and result[at].dot(segment) > 0
+    })
+
+    at = earlier else result.size
+    if at == result.size {
+      result.push(segment)
+    } else if segment.to == last {
+      result[at].to = last
+    } else {
+      result[at].from = last
+    }
+
+    reaching.get_or_insert(last, []).push(at)
+  }
+
+  result
+}
+
+// The smallest rectangle around the segments.
+pub fn extent(segments: [Segment]) -> Bounds {
+  require not segments.is_empty()
+
+  var bounds = segments[0].bounds()
+  for segment in segments { bounds = bounds.union(segment.bounds()) }
+  bounds
+}

@@ -43,6 +43,10 @@ pub Segment is Bounded {
 
 pub fn Segment.reversed(self) -> Segment { Segment { from: @to, to: @from } }
 
+pub fn Segment.ends_in_order(self) -> (Point, Point) {
+  if @from < @to { (@from, @to) } else { (@to, @from) }
+}
+
 // Positive if `other` heads to the left of this segment's direction, and 0 if they're parallel.
 pub fn Segment.cross(self, other: Segment) -> i128 {
   i128(@to.x - @from.x) * (other.to.y - other.from.y)

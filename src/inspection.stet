@@ -14,6 +14,17 @@ pub type FlawKind = overlaps(Text) | lost_partner(Text) | borders_gap
 // A stretch of one area's edge, and what's wrong with it.
 pub data Flaw { area: Text, kind: FlawKind, segment: Segment }
 
+// The areas that own these flaws, and those that they overlap or parted from.
+pub fn areas_of(flaws: [Flaw]) -> Set<Text> {
+  var areas = Set<Text>()
+  for flaw in flaws {
+    areas.add(flaw.area)
+    if flaw.kind is :overlaps(other) | :lost_partner(other) { areas.add(other) }
+  }
+
+  areas
+}
+
 // The flaws in one place, and the areas whose latest revisions left unmatched edits there.
 pub data Finding { flaws: List<Flaw> = [], revised: Set<Text> = Set() }
 
