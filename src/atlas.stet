@@ -131,3 +131,7 @@ pub fn Atlas.has_partner(self, area: Str, segment: Segment) -> Bool {
   met = @edges_meeting(area, segment)
   edges.cut(segment, met).any(part => met.any(other => other.covers(part.reversed())))
 }
+
+pub fn Atlas.outline(self, area: Str) -> read Outline? { @outlines.get(area) }
+
+pub fn Atlas.areas(self) -> List<Text> { @outlines.keys() }

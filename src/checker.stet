@@ -1,0 +1,146 @@
+// Takes saves and the time, and says what to report. It reads no files and no clock.
+import ./area_file { Content, Problem }
+import ./atlas { Atlas, Revision }
+import ./inspection { Flaw, Inspector, areas_of }
+import ./ledger { Fault, Ledger, Save, SaveKind }
+import ./lineage
+import ./outline { Outline }
+
+// What a file held after it was saved, created or removed.
+pub data Reading { area: Text, content: Content, time: Moment }
+
+pub type Notice = warning(id: Int, Fault) | repaired(id: Int, List<Save>)
+
+pub type Checker {
+  pub readonly atlas: Atlas,  // has each file's last usable outline
+  inspector: Inspector,
+  pub readonly ledger: Ledger,
+  unusable: Map<Text, Int> = Map(),  // the id of each unusable file's fault
+  save_count: Int = 0,
+}
+
+// Faults that are already there get a waiting period too, since someone may be halfway through an
+// edit.
+pub fn Checker.new(take files: List<Reading>, wait: Duration, now: MonotonicTime) -> Checker {
+  var outlines = Map<Text, Outline>(), ledger = Ledger.new(wait), unusable = Map<Text, Int>()
+  for Reading { area, content, .. } in take files {
+    match take content {
+      :drawn(outline) => outlines[area] = outline
+      :unusable(problem) => unusable[area] = ledger.open(:file(area, problem), [], now)
+      :absent => {}
+    }
+  }
+
+  var checker = Checker {
+    atlas: Atlas.new(outlines),
+    inspector: Inspector.new(wait),
+    ledger,
+    unusable,
+  }
+
+  _ = checker.check_borders([], [], now)
+  checker
+}
+
+// The names of all the areas' files, usable or not.
+pub fn Checker.files(self) -> Set<Text> { Set.of(@atlas.areas() + @unusable.keys()) }
+
+// Takes files that were saved at about the same time, with one reading for each.
+pub fn Checker.apply(edit self, take readings: List<Reading>, now: MonotonicTime) -> List<Notice> {
+  var saves = List<Save>(), notices = List<Notice>(), outlines = List<(Text, Outline?)>()
+  for Reading { area, content, time } in take readings {
+    kind = @save_kind(area, content) else continue
+    @save_count += 1
+    save = Save { number: @save_count, area, kind, time }
+    saves.push(save)
+    if content is :unusable(problem) {
+      @note_unusable(save, problem, now)
+      continue
+    }
+
+    if @unusable.swap_remove(area) is some(id) and @ledger.close(id) {
+      notices.push(:repaired(id, [save]))
+    }
+
+    outlines.push((area, if take content is :drawn(outline) { outline } else { none }))
+  }
+
+  revisions = @atlas.revise(outlines)
+  if not revisions.is_empty() { notices.extend(@check_borders(revisions, saves, now)) }
+  notices
+}
+
+// Returns none for a save that changes nothing.
+fn Checker.save_kind(self, area: Str, content: Content) -> SaveKind? {
+  trouble = @unusable.get(area).map(id => copy @ledger.faults[id].trouble)
+  if trouble is none and @atlas.outline(area) is none {
+    return if content is :absent { none } else { :created }
+  }
+
+  match content {
+    :absent => :removed
+    :unusable(problem) if trouble == :file(area, problem) => none
+    :drawn(outline) if trouble is none and @atlas.outline(area) == outline => none
+    :unusable(_) | :drawn(_) => :changed
+  }
+}
+
+fn Checker.note_unusable(edit self, save: Save, problem: Problem, now: MonotonicTime) {
+  if @unusable.get(save.area) is some(id) {
+    @ledger.amend(id, :file(save.area, problem), [save], now)
+  } else {
+    @unusable[save.area] = @ledger.open(:file(save.area, problem), [save], now)
+  }
+}
+
+fn Checker.check_borders(
+  edit self,
+  revisions: [Revision],
+  saves: [Save],
+  now: MonotonicTime,
+) -> List<Notice> {
+  var open = Map<Int, List<Flaw>>()
+  for id, fault in @ledger.faults {
+    if fault.trouble is :border(flaws) { open[id] = flaws }
+  }
+
+  known = open.values().flat_map(flaws => flaws.map(flaw => flaw.segment))
+  findings = @inspector.inspect(@atlas, revisions, known, now)
+  traced = lineage.trace(open, findings, @atlas)
+
+  by_area: Map<Text, Save> = Map.of(saves, save => (copy save.area, save))
+  var notices = List<Notice>()
+  for id, earlier in open {
+    if traced.continued.get(id) is some(flaws) {
+      if flaws != earlier {
+        @ledger.amend(id, :border(flaws), blame(areas_of(earlier + flaws), by_area), now)
+      }
+    } else if @ledger.close(id) {
+      notices.push(:repaired(id, blame(areas_of(earlier), by_area)))
+    }
+  }
+
+  for finding in traced.opened {
+    areas = if finding.revised.is_empty() { areas_of(finding.flaws) } else { finding.revised }
+    _ = @ledger.open(:border(finding.flaws), blame(areas, by_area), now)
+  }
+
+  notices
+}
+
+// The saves of these areas. If there are none, another area was the cause, as when a new one fills
+// a gap, and it may have been any that was saved.
+fn blame(areas: Set<Text>, saves: Map<Text, Save>) -> List<Save> {
+  own = areas.keys().filter_map(area => copy saves.get(area))
+  (if own.is_empty() { saves.values() } else { own }).sorted_by(save => save.number)
+}
+
+// Warns about each fault whose wait was up by `time`.
+pub fn Checker.warn(edit self, time: MonotonicTime) -> List<Notice> {
+  var notices = List<Notice>()
+  for id in @ledger.faults.keys().sorted() {
+    if @ledger.warn(id, time) is some(fault) { notices.push(:warning(id, fault)) }
+  }
+
+  notices
+}
