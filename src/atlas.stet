@@ -135,3 +135,9 @@ pub fn Atlas.has_partner(self, area: Str, segment: Segment) -> Bool {
 pub fn Atlas.outline(self, area: Str) -> read Outline? { @outlines.get(area) }
 
 pub fn Atlas.areas(self) -> List<Text> { @outlines.keys() }
+
+// Whether the segment is part of this area's outline.
+pub fn Atlas.draws(self, area: Str, segment: Segment) -> Bool {
+  @outlines.get(area) is some(outline)
+    and outline.edges.any_near(segment.bounds(), edge => edge.covers(segment))
+}

@@ -1,3 +1,4 @@
+import random
 import ./sketch { polygon, rectangle }
 
 // A checker with a wait of 30 s, and a short record of what it has reported.
@@ -90,6 +91,16 @@ test "a save that repairs one fault and opens the next starts a new wait" {
   expect session.finish() == "50: fault 2 by [2]"
 }
 
+test "so do two saves at once, if one repairs a fault and the other opens the next" {
+  var session = Session.new()
+  session.save(0, "a", polygon([0, 0, 10, 0, 8, 2, 10, 5, 10, 10, 0, 10]))
+  session.apply(20, [
+    reading("b", :drawn(polygon([20, 0, 10, 0, 8, 2, 10, 5, 10, 10, 20, 10]))),
+    reading("a", :drawn(polygon([0, 0, 10, 0, 8, 2, 10, 5, 8, 7, 10, 10, 0, 10]))),
+  ])
+  expect session.finish() == "50: fault 2 by [3]"
+}
+
 test "a fault that's repaired and made again starts a new wait" {
   var session = Session.new()
   for second, border in [8, 10, 8] { session.save(second * 10, "a", west(border)) }
@@ -127,4 +138,117 @@ test "an unusable file is a fault of its own, and its last outline stands in for
   session.apply(20, [reading("a", :unusable(:not_a_corner(2)))])
   session.save(40, "a", west(10))
   expect session.finish() == "30: fault 1 by [1], 40: repaired 1 by [3]"
+}
+
+// The model: a and b share a strip of five rows, and each has its own idea of where the border is
+// in each row. A row is faulty while they disagree.
+const row_count = 5
+
+// The slant makes most edges diagonal.
+fn staircase(far_side: Int, borders: [Int]) -> Outline {
+  var corners: List<(Int, Int)> = [(far_side, row_count), (far_side, 0)]
+  for row, x in borders { corners.extend([(x, row), (x, row + 1)]) }
+  polygon(corners.flat_map(((x, y)) => copy [3 * x + y, x + 2 * y][..]))
+}
+
+// An area along the bottom of the strip or its top, which encloses a gap in the nearest row.
+fn lid(y: Int, far_y: Int) -> Outline {
+  polygon([(0, y), (6, y), (6, far_y), (0, far_y)].flat_map(((x, row)) => {
+    copy [3 * x + row, x + 2 * row][..]
+  }))
+}
+
+test "a gap that both files turn into an overlap at once keeps its wait" {
+  var session =
+    Session.of([("a", staircase(0, [3; row_count])), ("b", staircase(6, [3; row_count]))])
+  session.save(0, "b", staircase(6, [3, 5, 3, 3, 3]))
+  session.apply(24, [
+    reading("a", :drawn(staircase(0, [3, 5, 1, 3, 2]))),
+    reading("b", :drawn(staircase(6, [3, 2, 3, 3, 2]))),
+  ])
+  expect session.finish() == "30: fault 1 by [1]"
+}
+
+test "a short, slanted notch between two areas is a gap" {
+  whole = [3; row_count]
+  var session = Session.of([("a", staircase(0, whole)), ("b", staircase(6, whole))])
+  session.save(0, "a", staircase(0, [3, 3, 3, 3, 1]))
+  session.save(9, "b", staircase(6, [3, 3, 3, 3, 4]))
+  expect session.finish() == "30: fault 1 by [1]"
+}
+
+test "a fault that moves up against a younger one keeps its own wait" {
+  whole = [3; row_count]
+  var session = Session.of([("a", staircase(0, whole)), ("b", staircase(6, whole))])
+  session.save(0, "b", staircase(6, [3, 2, 4, 3, 3]))
+  session.save(15, "a", staircase(0, [4, 1, 4, 3, 3]))
+  session.apply(20, [
+    reading("a", :drawn(staircase(0, [3, 2, 4, 3, 3]))),
+    reading("b", :drawn(staircase(6, [3, 4, 4, 3, 3]))),
+  ])
+  expect session.finish().starts_with("30: fault 1 by [1]")
+}
+
+test "warnings agree with a model of a border in rows" (seed: u32, has_lids: Bool) {
+  compare_with_rows(seed, has_lids)
+}
+
+test "faults that grew together keep their wait when both sides move" {
+  compare_with_rows(425984, false)
+}
+
+test "a gap beside an overlap keeps its wait when the overlap is repaired" {
+  compare_with_rows(3428097952, false)
+}
+
+test "a fault that moves away from a third area keeps its wait" {
+  compare_with_rows(928059246, true)
+}
+
+test "a fault in two places keeps its wait when one of them moves" {
+  compare_with_rows(389165718, false)
+}
+
+fn compare_with_rows(seed: u32, has_lids: Bool) {
+  var rng = random.new(seed), borders = [[3; row_count], [3; row_count]]
+  var areas: List<(Str, Outline)> = [
+    ("a", staircase(0, borders[0])),
+    ("b", staircase(6, borders[1])),
+  ]
+  if has_lids {
+    areas.extend([("south", lid(0, -1)), ("north", lid(row_count, row_count + 1))])
+  }
+
+  var session = Session.of(areas), second = 0
+  var row_since: [Int?; row_count] = [none; row_count], any_since: Int? = none
+
+  for _ in 0..12 {
+    sides: List<Int> = if rng.below(4) == 0 { [0, 1] } else { [rng.below(2)] }
+    for side in sides {
+      matches = rng.below(3) == 0
+      for row in 0..row_count {
+        if matches or rng.below(3) == 0 { borders[side][row] = borders[1 - side][row] }
+        if rng.below(8) == 0 { borders[side][row] = 1 + rng.below(5) }
+      }
+    }
+
+    session.apply(second, sides.map(side => {
+      reading(["a", "b"][side], :drawn(staircase(6 * side, borders[side])))
+    }))
+
+    for row in 0..row_count {
+      is_faulty = borders[0][row] != borders[1][row]
+      row_since[row] = if is_faulty { row_since[row] else second } else { none }
+    }
+
+    any_since = if borders[0] != borders[1] { any_since else second } else { none }
+    second += rng.below(25)
+    session.wait_until(second)
+
+    faults = session.checker.ledger.faults
+    is_warned = faults.any((_, fault) => fault.reported is not none)
+    expect faults.is_empty() == (any_since is none)
+    if row_since.any(since => since is some(time) and second - time >= 30) { expect is_warned }
+    if is_warned { expect any_since is some(time) and second - time >= 30 }
+  }
 }

@@ -100,17 +100,14 @@ pub fn Segment.covers(self, part: Segment) -> Bool {
   @has(part.from) and @has(part.to) and @dot(part) > 0
 }
 
-// Whether the two are like opposite banks of a channel: they run against each other, side by side,
-// and each is on the other's outer side.
+// Whether the two are like opposite banks of a channel: they run against each other, and each is on
+// the other's outer side.
 pub fn Segment.faces(self, other: Segment) -> Bool {
-  @dot(other) < 0 and @looks_onto(other) and other.looks_onto(self)
+  @dot(other) < 0 and @has_on_right(other) and other.has_on_right(self)
 }
 
-fn Segment.looks_onto(self, other: Segment) -> Bool {
-  is_outside = @side(other.from) < 0 or @side(other.to) < 0
-  is_outside
-    and @dot(Segment { from: @from, to: other.from }) > 0
-    and @dot(Segment { from: @to, to: other.to }) < 0
+fn Segment.has_on_right(self, other: Segment) -> Bool {
+  @side(other.from) < 0 or @side(other.to) < 0
 }
 
 // Two segments may cross between whole-number points. Then `nearest` is rounded, for display only.

@@ -38,11 +38,11 @@ test "a crossing is within both segments' bounds" (a: Segment, b: Segment) {
   }
 }
 
-test "segments face each other only side by side, across their outer sides" {
+test "segments face each other only in opposite directions, across their outer sides" {
   bank = segment(0, 0, 0, 10)
   expect bank.faces(segment(2, 10, 2, 0)) and bank.faces(segment(0, 10, 5, 0))
   expect not bank.faces(segment(-2, 10, -2, 0))
   expect not bank.faces(segment(2, 0, 2, 10))
-  expect not bank.faces(segment(2, 20, 2, 10))
+  expect bank.faces(segment(2, 20, 2, 10))
   expect not bank.faces(segment(10, 10, 0, 10))
 }

@@ -140,7 +140,7 @@ fn has_lost_ground_on_right(edge: Segment, loops: BoxTree<Segment>) -> Bool {
 fn parted_edges(pieces: [Piece], strokes: [(Segment, Stroke)], labels: [Size]) -> Set<Segment> {
   var banks = Map<Size, List<Stretch>>(), orphaned = Set<Size>()
   for piece in pieces {
-    if piece.stroke is some(at) and piece.bare_segment() is not none {
+    if piece.stroke is some(at) {
       banks.get_or_insert(labels[at], []).push(piece.stretch)
       if strokes[at].1.is_lost { orphaned.add(labels[at]) }
     }

@@ -14,11 +14,19 @@ Trace is Bounded {
   fn bounds(self) -> Bounds { @segment.bounds() }
 }
 
+// What the latest saves did to a fault that lost some of its flaws.
+data Upheaval {
+  areas: Set<Text>,
+  place: Bounds,
+  redrawn_by: Set<Text>,  // the areas that no longer have the edge that was flawed
+  left_unmatched: Bool,   // none of it is left, and yet none of it found a partner
+}
+
 // `open` has each fault's flaws before the latest saves, and an older fault has a lower id. A flaw
-// continues a fault in one of three ways:
+// continues the oldest fault that it can, in one of three ways:
 // 1. It lies along one of that fault's flaws.
 // 2. It's new, in a place where the saves replaced a part of that fault and left another part.
-// 3. It's new, and the saves redrew all of that fault without giving any of it a partner.
+// 3. It's new, and that fault was moved and not mended (see `moved_here`).
 pub fn trace(open: Map<Int, List<Flaw>>, findings: [Finding], atlas: Atlas) -> Lineage {
   var all = List<Trace>()
   for fault, flaws in open {
@@ -42,19 +50,17 @@ pub fn trace(open: Map<Int, List<Flaw>>, findings: [Finding], atlas: Atlas) -> L
     if not fresh.is_empty() { places.push((Finding { ..finding, flaws: fresh }, present)) }
   }
 
-  var reshaped = Set<Int>(), redrawn = List<Int>()
+  var upheavals = Map<Int, Upheaval>(), by_area = Map<Text, List<Int>>()
   for fault, flaws in open {
-    if lineage.continued.get(fault) is some(left) {
-      if not covers_all(left, flaws) { reshaped.add(fault) }
-    } else if not flaws.any(flaw => atlas.has_partner(flaw.area, flaw.segment)) {
-      redrawn.push(fault)
-    }
+    left = lineage.continued.get(fault) else []
+    if covers_all(left, flaws) { continue }
+    upheavals[fault] = Upheaval.of(flaws, left, atlas)
+    for area in upheavals[fault].areas { by_area.get_or_insert(area, []).push(fault) }
   }
 
   for (finding, present) in places {
-    heir = present.intersection(reshaped).keys().min()
-      else redrawn.filter(fault => is_same_trouble(open[fault], finding.flaws)).min()
-    if heir is some(fault) {
+    replaced = present.keys().filter(fault => upheavals.has(fault))
+    if (replaced + moved_here(finding.flaws, upheavals, by_area)).min() is some(fault) {
       lineage.continued.get_or_insert(fault, []).extend(finding.flaws)
     } else {
       lineage.opened.push(Finding { ..finding, flaws: tidy(finding.flaws) })
@@ -86,10 +92,36 @@ fn covers_all(left: [Flaw], earlier: [Flaw]) -> Bool {
   })
 }
 
-// Whether it's between the same areas, or in the same place with an area in common.
-fn is_same_trouble(earlier: [Flaw], later: [Flaw]) -> Bool {
-  (areas, later_areas) = (areas_of(earlier), areas_of(later))
-  areas == later_areas or (areas.has_any(later_areas) and extent(earlier).meets(extent(later)))
+fn Upheaval.of(flaws: [Flaw], left: [Flaw], atlas: Atlas) -> Upheaval {
+  redrawn = flaws.filter(flaw => not atlas.draws(flaw.area, flaw.segment))
+  Upheaval {
+    areas: areas_of(flaws),
+    place: extent(flaws),
+    redrawn_by: Set.of(redrawn.map(flaw => copy flaw.area)),
+    left_unmatched: left.is_empty()
+      and not flaws.any(flaw => atlas.has_partner(flaw.area, flaw.segment)),
+  }
+}
+
+// A repair brings one side of a border to the other. If instead both sides were redrawn at once, or
+// nothing found a partner, then new flaws in that place or between those areas are the same fault.
+fn moved_here(
+  flaws: [Flaw],
+  upheavals: Map<Int, Upheaval>,
+  by_area: Map<Text, List<Int>>,
+) -> List<Int> {
+  (areas, place) = (areas_of(flaws), extent(flaws))
+  var related = Set<Int>(), redrawn_by = Set<Text>()
+  for area in areas { related.extend(by_area.get(area) else []) }
+
+  // Faults that had grown together may each hold only one side.
+  for fault in related { redrawn_by.add_all(upheavals[fault].redrawn_by) }
+  related.keys().filter(fault => {
+    upheaval = upheavals[fault]
+    has_same_areas = upheaval.areas == areas or upheaval.areas.intersection(areas).size >= 2
+    (redrawn_by.size >= 2 or upheaval.left_unmatched)
+      and (has_same_areas or upheaval.place.meets(place))
+  })
 }
 
 fn extent(flaws: [Flaw]) -> Bounds { edges.extent(flaws.map(flaw => flaw.segment)) }

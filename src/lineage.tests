@@ -28,7 +28,7 @@ test "a fault that's redrawn whole continues, unless it found a partner" {
   expect after(moved).continued[1] == moved
 
   var atlas = Atlas.new(Map())
-  _ = atlas.revise([("b", rectangle(8, 0, 20, 10))])
+  _ = atlas.revise([("a", rectangle(0, 0, 8, 10)), ("b", rectangle(8, 0, 20, 10))])
   expect after(moved, atlas).continued.is_empty()
 }
 
