@@ -141,3 +141,8 @@ pub fn Atlas.draws(self, area: Str, segment: Segment) -> Bool {
   @outlines.get(area) is some(outline)
     and outline.edges.any_near(segment.bounds(), edge => edge.covers(segment))
 }
+
+// Where the segment crosses this area's outline.
+pub fn Atlas.crossings(self, area: Str, segment: Segment) -> List<Crossing> {
+  @outlines[area].crossings(segment)
+}

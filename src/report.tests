@@ -1,0 +1,45 @@
+import ./area_file
+import ./checker { Checker, Reading }
+
+fn reading(area: Str, corners: Str) -> Reading {
+  Reading { area, content: area_file.parse(corners.replace(";", "\n")), time: Moment.epoch() }
+}
+
+// What's printed when a file beside the square b is saved, and the wait runs out.
+fn after_saving(area: Str, corners: Str) -> Text {
+  now = Clock.monotonic()
+  files = [reading("a", "0 0;10 0;10 10;0 10"), reading("b", "10 0;20 0;20 10;10 10")]
+  var checker = Checker.new(files, 1s, now)
+  _ = checker.apply([reading(area, corners)], now)
+  checker.warn(now + 1s).map(notice => text(notice, checker.atlas)).join("")
+}
+
+test "a warning gives the edges, where they cross, and the save" {
+  expect after_saving("a", "0 0;10 0;8 2;12 4;9 9;10 10;0 10") == """
+    fault 1: borders don't meet in a, b
+      a from (8, 2) to (12, 4) crosses b at (10, 3)
+      a from (9, 9) to (10, 10) borders a gap
+      a from (8, 2) to (10, 0) borders a gap
+      a from (9, 9) to (12, 4) crosses b near (10, 7)
+      b from (10, 0) to (10, 10) crosses a at (10, 3) and near (10, 7)
+      opened by save 1: a changed at 1970-01-01T00:00:00.000Z
+
+    """
+}
+
+test "each problem with a file is explained" {
+  (corners, message) = each(
+    ("0 0;x", "line 2 isn't two whole numbers"),
+    ("0 2000000000000000", "line 1 has a number more than 1,000,000,000,000,000 from 0"),
+    ("0 0;1 1", "a ring needs at least three corners"),
+    ("0 0;4 4;4 0;0 4", "it crosses itself at (2, 2)"),
+    ("0 0;6 0;4 0;0 4", "it runs along itself from (4, 0) to (6, 0)"),
+    (
+      "0 0;1 0;0 1;hole;5 5;5 6;6 5",
+      "it covers ground twice, or has a hole outside itself, at (5, 5)",
+    ),
+  )
+  expect after_saving("a", corners).starts_with("fault 1: a can't be used: {message}\n")
+}
+
+test "a file's name can't start a line" { expect after_saving("x\nfault 9", "").lines().size == 2 }
