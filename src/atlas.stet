@@ -128,8 +128,7 @@ pub fn Atlas.loose_stretches(self) -> List<Stretch> {
 
 // Whether another area's edge runs against any part of this segment.
 pub fn Atlas.has_partner(self, area: Str, segment: Segment) -> Bool {
-  met = @edges_meeting(area, segment)
-  edges.cut(segment, met).any(part => met.any(other => other.covers(part.reversed())))
+  @edges_meeting(area, segment).any(other => other.runs_against(segment))
 }
 
 pub fn Atlas.outline(self, area: Str) -> read Outline? { @outlines.get(area) }

@@ -5,15 +5,17 @@ import ./inspection { Flaw, Inspector, areas_of }
 import ./ledger { Fault, Ledger, Save, SaveKind }
 import ./lineage
 import ./outline { Outline }
+import ./trades { Regrouping, Trades }
 
 // What a file held after it was saved, created or removed.
 pub data Reading { area: Text, content: Content, time: Moment }
 
-pub type Notice = warning(id: Int, Fault) | repaired(id: Int, List<Save>)
+pub type Notice = warning(id: Int, Fault) | repaired(id: Int, List<Save>) | regrouped(Regrouping)
 
 pub type Checker {
   pub readonly atlas: Atlas,  // has each file's last usable outline
   inspector: Inspector,
+  trades: Trades,
   pub readonly ledger: Ledger,
   unusable: Map<Text, Int> = Map(),  // the id of each unusable file's fault
   save_count: Int = 0,
@@ -34,11 +36,12 @@ pub fn Checker.new(take files: List<Reading>, wait: Duration, now: MonotonicTime
   var checker = Checker {
     atlas: Atlas.new(outlines),
     inspector: Inspector.new(wait),
+    trades: Trades.new(wait),
     ledger,
     unusable,
   }
 
-  _ = checker.check_borders([], [], now)
+  _ = checker.check_borders([], Map(), now)
   checker
 }
 
@@ -47,12 +50,12 @@ pub fn Checker.files(self) -> Set<Text> { Set.of(@atlas.areas() + @unusable.keys
 
 // Takes files that were saved at about the same time, with one reading for each.
 pub fn Checker.apply(edit self, take readings: List<Reading>, now: MonotonicTime) -> List<Notice> {
-  var saves = List<Save>(), notices = List<Notice>(), outlines = List<(Text, Outline?)>()
+  var saves = Map<Text, Save>(), notices = List<Notice>(), outlines = List<(Text, Outline?)>()
   for Reading { area, content, time } in take readings {
     kind = @save_kind(area, content) else continue
     @save_count += 1
     save = Save { number: @save_count, area, kind, time }
-    saves.push(save)
+    saves[area] = save
     if content is :unusable(problem) {
       @note_unusable(save, problem, now)
       continue
@@ -66,8 +69,21 @@ pub fn Checker.apply(edit self, take readings: List<Reading>, now: MonotonicTime
   }
 
   revisions = @atlas.revise(outlines)
-  if not revisions.is_empty() { notices.extend(@check_borders(revisions, saves, now)) }
-  notices
+  if revisions.is_empty() { return notices }
+  regroupings = @pair_up(revisions, saves, now)
+  notices + regroupings + @check_borders(revisions, saves, now)
+}
+
+fn Checker.pair_up(
+  edit self,
+  revisions: [Revision],
+  saves: Map<Text, Save>,
+  now: MonotonicTime,
+) -> List<Notice> {
+  var blamed = Set<Int>()
+  for _, fault in @ledger.faults { blamed.extend(fault.opened_by.map(save => save.number)) }
+  @trades.forget_idle(blamed, now)
+  @trades.add(revisions, saves, now).map(regrouping => Notice.regrouped(regrouping))
 }
 
 // Returns none for a save that changes nothing.
@@ -96,7 +112,7 @@ fn Checker.note_unusable(edit self, save: Save, problem: Problem, now: Monotonic
 fn Checker.check_borders(
   edit self,
   revisions: [Revision],
-  saves: [Save],
+  saves: Map<Text, Save>,
   now: MonotonicTime,
 ) -> List<Notice> {
   var open = Map<Int, List<Flaw>>()
@@ -108,21 +124,20 @@ fn Checker.check_borders(
   findings = @inspector.inspect(@atlas, revisions, known, now)
   traced = lineage.trace(open, findings, @atlas)
 
-  by_area: Map<Text, Save> = Map.of(saves, save => (copy save.area, save))
   var notices = List<Notice>()
   for id, earlier in open {
     if traced.continued.get(id) is some(flaws) {
       if flaws != earlier {
-        @ledger.amend(id, :border(flaws), blame(areas_of(earlier + flaws), by_area), now)
+        @ledger.amend(id, :border(flaws), blame(areas_of(earlier + flaws), saves), now)
       }
     } else if @ledger.close(id) {
-      notices.push(:repaired(id, blame(areas_of(earlier), by_area)))
+      notices.push(:repaired(id, blame(areas_of(earlier), saves)))
     }
   }
 
   for finding in traced.opened {
     areas = if finding.revised.is_empty() { areas_of(finding.flaws) } else { finding.revised }
-    _ = @ledger.open(:border(finding.flaws), blame(areas, by_area), now)
+    _ = @ledger.open(:border(finding.flaws), blame(areas, saves), now)
   }
 
   notices

@@ -27,6 +27,7 @@ fn Session.record(edit self, second: Int, notices: [Notice]) {
     @log.push(match notice {
       :warning(id, fault) => "{second}: fault {id} by {numbers(fault.opened_by)}"
       :repaired(id, saves) => "{second}: repaired {id} by {numbers(saves)}"
+      :regrouped(found) => "{second}: {found.before.join("+")} is {found.after.join("+")}"
     })
   }
 }
@@ -121,7 +122,7 @@ test "a fault keeps its wait when a file is renamed" {
   var session = Session.new()
   session.save(0, "a", west(8))
   session.apply(20, [reading("b", :absent), reading("c", :drawn(east(10)))])
-  expect session.finish() == "30: fault 1 by [1]"
+  expect session.finish() == "20: b is c, 30: fault 1 by [1]"
 }
 
 test "a fault at the start is reported, and again only if it changes" {
@@ -138,6 +139,46 @@ test "an unusable file is a fault of its own, and its last outline stands in for
   session.apply(20, [reading("a", :unusable(:not_a_corner(2)))])
   session.save(40, "a", west(10))
   expect session.finish() == "30: fault 1 by [1], 40: repaired 1 by [3]"
+}
+
+test "the saves of a split are paired up, in any order" {
+  halves: List<(Str, Outline)> = [("b", rectangle(10, 0, 20, 4)), ("c", rectangle(10, 4, 20, 10))]
+  first = each(0, 1)
+  var session = Session.new()
+  session.save(0, halves[first].0, halves[first].1)
+  session.save(29, halves[1 - first].0, halves[1 - first].1)
+  expect session.finish() == "29: b is b+c"
+}
+
+test "a split may begin with a copy of the file" {
+  var session = Session.new()
+  session.save(0, "c", east(10))
+  session.save(5, "b", rectangle(10, 0, 15, 10))
+  session.save(9, "c", east(15))
+  expect session.finish() == "9: b is b+c"
+}
+
+test "the saves of a merger are paired up, in any order" {
+  saves = [reading("a", :drawn(west(20))), reading("b", :absent)]
+  first = each(0, 1)
+  var session = Session.new()
+  session.apply(0, [saves[first]])
+  session.apply(29, [saves[1 - first]])
+  expect session.finish() == "29: a+b is a"
+}
+
+test "a split that's finished late is warned about first" {
+  var session = Session.new()
+  session.save(0, "b", rectangle(10, 0, 20, 4))
+  session.save(100, "c", rectangle(10, 4, 20, 10))
+  expect session.finish() == "30: fault 1 by [1], 100: b is b+c, 100: repaired 1 by [2]"
+}
+
+test "a split whose halves don't meet is a fault" {
+  var session = Session.new()
+  session.save(0, "b", rectangle(10, 0, 20, 4))
+  session.save(20, "c", rectangle(10, each(3, 5), 20, 10))
+  expect session.finish() == "30: fault 1 by [1]"
 }
 
 // The model: a and b share a strip of five rows, and each has its own idea of where the border is

@@ -100,6 +100,16 @@ pub fn Segment.covers(self, part: Segment) -> Bool {
   @has(part.from) and @has(part.to) and @dot(part) > 0
 }
 
+// Whether the two share some length, in opposite directions, as partners do.
+pub fn Segment.runs_against(self, other: Segment) -> Bool {
+  (own, others) = (@ends_in_order(), other.ends_in_order())
+  @side(other.from) == 0
+    and @side(other.to) == 0
+    and @dot(other) < 0
+    and own.0 < others.1
+    and others.0 < own.1
+}
+
 // Whether the two are like opposite banks of a channel: they run against each other, and each is on
 // the other's outer side.
 pub fn Segment.faces(self, other: Segment) -> Bool {

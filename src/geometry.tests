@@ -24,6 +24,13 @@ test "a segment covers only its own parts, in its own direction" {
   expect not slope.covers(segment(6, 2, 3, 1)) and not slope.covers(segment(6, 2, 12, 4))
 }
 
+test "partners share some length, in opposite directions" {
+  slope = segment(0, 0, 9, 3)
+  expect slope.runs_against(segment(12, 4, 6, 2)) and not slope.runs_against(slope)
+  expect not slope.runs_against(segment(12, 4, 9, 3))
+    and not slope.runs_against(segment(9, 4, 0, 1))
+}
+
 test "a crossing is exact, or says that it isn't" {
   rising = segment(0, 0, 10, 10)
   expect rising.crossing(segment(0, 10, 10, 0)) == Crossing { nearest: point(5, 5), is_exact: true }

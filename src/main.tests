@@ -101,6 +101,24 @@ test "a removed area and an unusable file are faults" with scenarios {
   })
 }
 
+test "a split, a merger and a renaming are each named, with no warning" with scenarios {
+  with_watcher(watcher => {
+    write_file("map/b.area", "10 0\n15 0\n15 10\n10 10\n")
+    write_file("map/c.area", east(15))
+    wait(5s)
+    remove_file("map/b.area")
+    wait(5s)
+    write_file("map/a.area", west(15))
+    wait(5s)
+    write_file("map/d.area", east(15))
+    remove_file("map/c.area")
+    wait(5m)
+    expect headings(watcher)
+      == "split: b.area into b.area, c.area; merged: a.area, b.area into a.area; "
+        + "renamed: c.area into d.area"
+  })
+}
+
 test "stopping says how many faults are open" with scenarios {
   with_watcher(watcher => {
     write_file("map/a.area", west(8))

@@ -7,12 +7,14 @@ import ./checker { Notice }
 import ./geometry { Crossing, Segment, max_coordinate }
 import ./inspection { Flaw, areas_of }
 import ./ledger { Fault, Save }
+import ./trades { Regrouping }
 
 // A heading, and indented lines below it.
 pub fn text(notice: Notice, atlas: Atlas) -> Text {
   lines: List<Text> = match notice {
     :warning(id, fault) => warning_lines(id, fault, atlas)
     :repaired(id, saves) => headed("fault {id} is repaired", save_lines("by", saves))
+    :regrouped(regrouping) => headed(summary(regrouping), save_lines("by", regrouping.saves))
   }
 
   // A file's name mustn't be able to forge a line.
@@ -32,6 +34,17 @@ fn warning_lines(id: Int, fault: Fault, atlas: Atlas) -> List<Text> {
 
   if fault.opened_by.is_empty() { lines.push("already there at the start") }
   lines + save_lines("opened by", fault.opened_by) + save_lines("changed by", fault.changed_by)
+}
+
+fn summary(regrouping: Regrouping) -> Text {
+  verb = match (regrouping.before.size, regrouping.after.size) {
+    (1, 1) => "renamed"
+    (1, _) => "split"
+    (_, 1) => "merged"
+    else => "regrouped"
+  }
+
+  "{verb}: {regrouping.before.join(", ")} into {regrouping.after.join(", ")}"
 }
 
 fn save_lines(role: Str, saves: [Save]) -> List<Text> {
