@@ -133,6 +133,13 @@ test "a fault at the start is reported, and again only if it changes" {
   expect session.finish() == "30: fault 1 by [], 130: fault 1 by [], 200: repaired 1 by [3]"
 }
 
+test "an overlap at the start isn't repaired by backing off too far" {
+  var session = Session.of([("a", west(12)), ("b", east(10))])
+  session.save(10, "a", west(8))
+  session.save(40, "b", east(8))
+  expect session.finish() == "30: fault 1 by [], 40: repaired 1 by [2]"
+}
+
 test "an unusable file is a fault of its own, and its last outline stands in for it" {
   var session = Session.new()
   session.apply(0, [reading("a", :unusable(:not_a_corner(1)))])

@@ -36,8 +36,8 @@ data Stroke { area: Text, is_lost: Bool, made: MonotonicTime }
 // around ground that was taken.
 data Shift { strokes: List<(Segment, Stroke)> = [], forgotten: MonotonicTime? = none }
 
-// A loose stretch, and the position of the stroke that it runs along.
-data Piece { stretch: Stretch, stroke: Int? }
+// A loose stretch, and the positions of a stroke that it runs along and of one that it meets.
+data Piece { stretch: Stretch, stroke: Int?, touched: Int? }
 
 pub type Inspector { wait: Duration, shifts: List<Shift> = [] }
 
@@ -61,7 +61,7 @@ pub fn Inspector.inspect(
   parted = parted_edges(pieces, strokes, labels)
 
   var flaws = List<Flaw>(), faulty = Set<Size>()
-  for Piece { stretch, stroke } in pieces {
+  for Piece { stretch, stroke, .. } in pieces {
     Stretch { area, segment, overlapped } = stretch
     var kinds = overlapped.map(other => FlawKind.overlaps(other))
     if kinds.is_empty() {
@@ -99,9 +99,10 @@ fn cut_into_pieces(atlas: Atlas, strokes: [Segment], known: [Segment]) -> List<P
   index = box_tree.index(strokes)
   atlas.loose_stretches().flat_map(whole => {
     edges.cut(whole.segment, edges.meeting(whole.segment, cutters)).map(segment => {
-      var stroke: Int? = none
+      var stroke: Int? = none, touched: Int? = none
       index.each_near(segment.bounds(), marker => {
         if strokes[marker.position].covers(segment) { stroke = marker.position }
+        if strokes[marker.position].meets(segment) { touched = marker.position }
       })
 
       is_alike = whole.overlapped.is_empty() or segment == whole.segment
@@ -111,7 +112,7 @@ fn cut_into_pieces(atlas: Atlas, strokes: [Segment], known: [Segment]) -> List<P
         atlas.stretch(whole.area, segment)
       }
 
-      Piece { stretch, stroke }
+      Piece { stretch, stroke, touched: stroke else touched }
     })
   })
 }
@@ -132,7 +133,7 @@ fn shifts_by_label(strokes: [(Segment, Stroke)], labels: [Size]) -> Map<Size, Sh
 fn Shift.loops(self) -> BoxTree<Segment> { BoxTree.new(@strokes.map(((segment, _)) => segment)) }
 
 fn has_lost_ground_on_right(edge: Segment, loops: BoxTree<Segment>) -> Bool {
-  edges.winding_left_of(edge, loops) <= 0
+  edges.winding_left_of(edge.reversed(), loops) < 0
 }
 
 // Ground that was given up is a gap if it lies between two areas: an edge beside it lost its
@@ -140,10 +141,8 @@ fn has_lost_ground_on_right(edge: Segment, loops: BoxTree<Segment>) -> Bool {
 fn parted_edges(pieces: [Piece], strokes: [(Segment, Stroke)], labels: [Size]) -> Set<Segment> {
   var banks = Map<Size, List<Stretch>>(), orphaned = Set<Size>()
   for piece in pieces {
-    if piece.stroke is some(at) {
-      banks.get_or_insert(labels[at], []).push(piece.stretch)
-      if strokes[at].1.is_lost { orphaned.add(labels[at]) }
-    }
+    if piece.touched is some(at) { banks.get_or_insert(labels[at], []).push(piece.stretch) }
+    if piece.stroke is some(at) and strokes[at].1.is_lost { orphaned.add(labels[at]) }
   }
 
   shifts = shifts_by_label(strokes, labels)
