@@ -152,10 +152,5 @@ fn blame(areas: Set<Text>, saves: Map<Text, Save>) -> List<Save> {
 
 // Warns about each fault whose wait was up by `time`.
 pub fn Checker.warn(edit self, time: MonotonicTime) -> List<Notice> {
-  var notices = List<Notice>()
-  for id in @ledger.faults.keys().sorted() {
-    if @ledger.warn(id, time) is some(fault) { notices.push(:warning(id, fault)) }
-  }
-
-  notices
+  @ledger.warn_all(time).sorted_by(((id, _)) => id).map(((id, fault)) => Notice.warning(id, fault))
 }

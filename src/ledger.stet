@@ -28,7 +28,7 @@ pub type Ledger {
   claim every _, fault in @faults { fault.due is not none or fault.reported == fault.trouble }
 
   // Only a warning ends a fault's wait, and nothing moves its deadline or rewrites its origin.
-  claim every method except [warn] {
+  claim every method except [warn, warn_all] {
     every id, was in (old self).faults {
       if @faults.get(id) is some(fault) {
         fault.opened_by == was.opened_by
@@ -84,10 +84,10 @@ pub fn Ledger.close(edit self, id: Int) -> Bool {
 
 // Ends the wait of a fault whose time is up, and returns it as it was, to be warned about. A fault
 // that's back to what its last warning said needs no other.
-pub fn Ledger.warn(edit self, id: Int, now: MonotonicTime) -> Fault? {
+fn Ledger.warn(edit self, id: Int, now: MonotonicTime) -> Fault? {
   require @faults.has(id)
   spec was = (old @faults)[id]
-  spec is_due = was.due is some(due) and due <= now
+  spec is_due = is_overdue(was, now)
   claim result == if is_due and was.reported != was.trouble { was } else { none }
   claim if not is_due { @faults.get(id) == was }
   claim @faults.get(id) is some(fault)
@@ -104,6 +104,47 @@ pub fn Ledger.warn(edit self, id: Int, now: MonotonicTime) -> Fault? {
   fault.changed_by.clear()
   fault.due = none
   warning
+}
+
+pub fn Ledger.warn_all(edit self, now: MonotonicTime) -> List<(Int, Fault)> {
+  // Nobody is warned early, or about a fault that's been repaired.
+  claim every (id, fault) in result { (old @faults).get(id) == fault and is_overdue(fault, now) }
+
+  // No lasting fault is passed over, and the others go on waiting as they were.
+  claim every id, was in old @faults {
+    if is_overdue(was, now) {
+      was.reported == was.trouble or result.has((id, was))
+    } else {
+      @faults.get(id) == was
+    }
+  }
+
+  var warnings = List<(Int, Fault)>()
+  ids = @faults.keys()
+  for at, id in ids {
+    invariant every later in ids[at..] { @faults.get(later) == (old @faults).get(later) }
+    invariant every (done, fault) in warnings {
+      (old @faults).get(done) == fault and is_overdue(fault, now)
+    }
+
+    invariant every done in ids[..at] {
+      if (old @faults).get(done) is some(was) {
+        if is_overdue(was, now) {
+          was.reported == was.trouble or warnings.has((done, was))
+        } else {
+          @faults.get(done) == was
+        }
+      }
+    }
+
+    if @warn(id, now) is some(fault) { warnings.push((id, fault)) }
+  }
+
+  warnings
+}
+
+spec fn is_overdue(fault: Fault, now: MonotonicTime) -> Bool {
+  fault.due is some(due) and due <= now
 }
 
 pub fn Ledger.next_due(self) -> MonotonicTime? {
