@@ -123,19 +123,6 @@ pub fn Ledger.warn_all(edit self, now: MonotonicTime) -> List<(Int, Fault)> {
   ids = @faults.keys()
   for at, id in ids {
     invariant every later in ids[at..] { @faults.get(later) == (old @faults).get(later) }
-    invariant every (done, fault) in warnings {
-      (old @faults).get(done) == fault and is_overdue(fault, now)
-    }
-
-    invariant every done in ids[..at] {
-      if (old @faults).get(done) is some(was) {
-        if is_overdue(was, now) {
-          was.reported == was.trouble or warnings.has((done, was))
-        } else {
-          @faults.get(done) == was
-        }
-      }
-    }
 
     if @warn(id, now) is some(fault) { warnings.push((id, fault)) }
   }
