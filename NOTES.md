@@ -6,8 +6,10 @@
   outside is therefore only known by the saves that made it, and a restart accepts it as the new
   outer edge. Overlaps and enclosed gaps are found again at every start.
 - **Is a notch in the outer edge a gap?** Nothing in the files says. If two areas both give up
-  ground, it's a gap when their new edges face each other at less than a right angle, and otherwise
-  it's a new outer edge.
+  ground, it's a gap when their edges face each other at less than a right angle, and otherwise
+  it's a new outer edge. So a sharp inlet that's meant is warned about, and a wide notch isn't.
+- **How is a deliberate loss accepted?** Removing an area at the map's edge leaves its neighbors
+  without partners, which is a fault. It stays open until it's repaired or the watcher is restarted.
 - **May a map have holes?** Here it may not: enclosed ground that no area covers is a gap, so a lake
   needs a file of its own.
 - **How long is "briefly"?** 30 seconds, unless `--wait` says otherwise.
@@ -21,3 +23,31 @@
 5. An extra point along a straight edge changes nothing.
 6. A warning gives the fault's coordinates, and the saves that opened it.
 7. The watcher never changes my files.
+
+## Other rules
+- A file is read about 0.2 s after it's saved, and a fault's wait counts from then. Saves within that
+  time are checked together, and several saves of one file count as one.
+- A file that's missing or open for writing gets 0.2 s more, so that an editor's way of saving isn't
+  taken for a removal. That, or a flood of saves, can make a warning a fraction of a second late.
+- A fault stays the same one while it keeps any stretch of unmatched edge, or is moved without one
+  side coming to meet the other. If both sides are redrawn at once, any new fault between those
+  areas keeps the old deadline.
+- Faults that only touch have their own waits. One that's repaired and made again starts a new wait.
+- A fault is warned about once. If it then changes, it's warned about again after another wait,
+  unless it's been changed back. Its repair is reported only if it was warned about.
+- Faults that are there at the start get the same wait, and name no save.
+- Faults and saves are numbered from 1 in each run. A fault that's repaired in time uses up a
+  number, and a save that changes no shape doesn't.
+- A file that can't be read, or isn't an outline, is a fault with the same wait. Its last usable
+  outline stands in for it meanwhile.
+- An area's rings may touch at points, but may not cross or share an edge.
+- Subfolders and names that begin with a dot are ignored. A symbolic link is an unusable file, since
+  saves to its target wouldn't be noticed.
+- A crossing between whole-number points is printed as "near" the closest one. Only the printing is
+  rounded.
+- A split or a merger gets its note when its saves leave exactly the same ground covered. One that's
+  spread over several saves, beside another unfinished edit, waits for that edit too.
+- Ground that's given up at the outer edge is remembered for one waiting period, in case it's the
+  first half of a split.
+- A signal stops the watcher without warning about faults that are still waiting. It says how many
+  are open.
