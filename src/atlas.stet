@@ -126,6 +126,23 @@ pub fn Atlas.loose_stretches(self) -> List<Stretch> {
   all
 }
 
+// Closed loops that go around each spot once for every area that covers it. Those are the loose
+// stretches, and the one partner of any stretch that's loose only because several areas have it.
+pub fn Atlas.contours(self) -> List<Segment> {
+  stretches = @loose_stretches()
+  var contours = stretches.map(stretch => stretch.segment)
+  var present = Set.of(contours)
+  for Stretch { area, segment, overlapped } in stretches {
+    if overlapped.is_empty() or present.has(segment.reversed()) { continue }
+    if @has_partner(area, segment) {
+      present.add(segment.reversed())
+      contours.push(segment.reversed())
+    }
+  }
+
+  contours
+}
+
 // Whether another area's edge runs against any part of this segment.
 pub fn Atlas.has_partner(self, area: Str, segment: Segment) -> Bool {
   @edges_meeting(area, segment).any(other => other.runs_against(segment))

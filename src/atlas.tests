@@ -64,3 +64,24 @@ test "rechecking the neighbors gives what checking everything does" (
     expect atlas.loose == Atlas.new(atlas.outlines).loose
   }
 }
+
+fn expect_true_contours(atlas: Atlas) {
+  all = BoxTree.new(atlas.outlines.values().flat_map(outline => outline.edges.items))
+  contours = BoxTree.new(atlas.contours())
+  for probe in all.items + all.items.map(edge => edge.reversed()) {
+    expect edges.winding_left_of(probe, contours) == edges.winding_left_of(probe, all)
+  }
+}
+
+test "the contours count the areas that cover a spot" (shapes: [[Dot; 3]; 5]) {
+  var atlas = Atlas.new(Map())
+  for at, dots in shapes { _ = atlas.revise([("{at}", triangle(dots))]) }
+  expect_true_contours(atlas)
+}
+
+test "the contours count copies of an area and of its neighbor" {
+  var atlas = Atlas.new(Map())
+  for at in 0..each(1..4) { _ = atlas.revise([("west {at}", rectangle(0, 0, 10, 10))]) }
+  for at in 0..each(0..4) { _ = atlas.revise([("east {at}", rectangle(10, 3, 20, 12))]) }
+  expect_true_contours(atlas)
+}

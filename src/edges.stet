@@ -31,20 +31,50 @@ pub fn meeting(segment: Segment, others: BoxTree<Segment>) -> List<Segment> {
 // `probe`, and just to its left. That spot is closer to the probe than any real distance, so it's
 // never on a line, and each tie is settled by the next value of a tuple.
 pub fn winding_left_of(probe: Segment, loops: BoxTree<Segment>) -> Int {
+  var winding = 0
+  each_east_of(probe, loops, edge => { winding += (edge.to.y - edge.from.y).sign() })
+  winding
+}
+
+// The first segment that's met on the way due east from that same spot.
+pub fn first_east_of(probe: Segment, segments: BoxTree<Segment>) -> Segment? {
+  var first: Segment? = none
+  each_east_of(probe, segments, edge => {
+    if not (first is some(other) and is_met_before(other, edge, probe)) { first = edge }
+  })
+
+  first
+}
+
+fn each_east_of(probe: Segment, segments: BoxTree<Segment>, visit: fn(Segment)) {
   spot_y = (probe.from.y, probe.to.y - probe.from.y, probe.to.x - probe.from.x)
   eastward = Bounds { low: probe.from, high: Point { x: max_coordinate, y: probe.from.y } }
-  var winding = 0
-  loops.each_near(eastward, edge => {
+  segments.each_near(eastward, edge => {
     starts_above = (edge.from.y, 0, 0) > spot_y
     ends_above = (edge.to.y, 0, 0) > spot_y
     if starts_above != ends_above {
       is_left = (edge.side(probe.from), edge.cross(probe), edge.dot(probe)) > (0, i128(0), i128(0))
-      if ends_above and is_left { winding += 1 }
-      if starts_above and not is_left { winding -= 1 }
+      if is_left == ends_above { visit(edge) }
     }
   })
+}
 
-  winding
+// Compares where two segments pass the level of the probe's spot, without rounding.
+fn is_met_before(one: Segment, other: Segment, probe: Segment) -> Bool {
+  (a, b) = (Passage.of(one, probe.from.y), Passage.of(other, probe.from.y))
+  lift = if (probe.to.y, probe.to.x) > (probe.from.y, probe.from.x) { 1 } else { -1 }
+  (a.whole, a.rest * b.rise, a.run * b.rise * lift)
+    < (b.whole, b.rest * a.rise, b.run * a.rise * lift)
+}
+
+// A segment passes some level at x = whole + rest / rise, and leans east by run / rise.
+data Passage { whole: i128, rest: i128, run: i128, rise: i128 }
+
+fn Passage.of(segment: Segment, y: Int) -> Passage {
+  Segment { from, to } = if segment.from.y < segment.to.y { segment } else { segment.reversed() }
+  (run, rise) = (i128(to.x - from.x), i128(to.y - from.y))
+  scaled_x = rise * from.x + run * (y - from.y)
+  Passage { whole: scaled_x.floor_div(rise), rest: scaled_x.floor_mod(rise), run, rise }
 }
 
 // Cancels out whatever runs along the same line in both directions, and returns the rest with its

@@ -41,6 +41,37 @@ test "the winding beside a probe is that of a real point close enough to it" (
   expect winding_left_of(Segment { from: from.point(), to: to.point() }, triangle) == expected
 }
 
+test "the first segment to the east is that of a real point close enough to the probe" (
+  ends: [(Dot, Dot); 6],
+  from: Dot,
+  to: Dot,
+) {
+  if from == to { return }
+  (dx, dy) = (F64(to.x - from.x), F64(to.y - from.y))
+  (x, y) = (F64(from.x) + dx / 1e3 - dy / 1e6, F64(from.y) + dy / 1e3 + dx / 1e6)
+  segments = ends.map(((a, b)) => Segment { from: a.point(), to: b.point() })
+  nearest = segments.filter_map(edge => x_at(edge, y)).filter(passed => passed > x).min()
+
+  found = first_east_of(Segment { from: from.point(), to: to.point() }, BoxTree.new(segments))
+  expect (found is none) == (nearest is none)
+  if found is some(edge) and nearest is some(expected) {
+    expect x_at(edge, y) is some(passed) and (passed - expected).abs() < 1e-12
+  }
+}
+
+fn x_at(edge: Segment, y: F64) -> F64? {
+  if (F64(edge.from.y) < y) == (F64(edge.to.y) < y) { return none }
+  slope = F64(edge.to.x - edge.from.x) / F64(edge.to.y - edge.from.y)
+  F64(edge.from.x) + slope * (y - F64(edge.from.y))
+}
+
+test "the nearer of two segments is found, however close they are" {
+  far = max_coordinate
+  (nearer, farther) = (segment(-far, -far, far - 1, far), segment(-far, -far, far, far))
+  both = BoxTree.new(each([nearer, farther], [farther, nearer]))
+  expect first_east_of(segment(-far, 1 - far, -far, 2 - far), both) == nearer
+}
+
 test "segments that touch or cross form a cluster" {
   labels = cluster_labels([
     segment(0, 0, 4, 4),
