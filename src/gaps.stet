@@ -26,8 +26,8 @@ pub fn enclosing(bare: [Segment]) -> Set<Segment> {
   found
 }
 
-// Where several rims touch, this keeps to the same piece of empty ground.
-fn sharpest_right(arriving: Segment, choices: [Segment]) -> Segment? {
+// Where several rims touch, this keeps to the same piece of ground on the right.
+pub fn sharpest_right(arriving: Segment, choices: [Segment]) -> Segment? {
   var best = try choices.first()
   for choice in choices {
     (rank, best_rank) = (turn_rank(arriving, choice), turn_rank(arriving, best))
