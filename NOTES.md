@@ -29,9 +29,11 @@
   time are checked together, and several saves of one file count as one.
 - A file that's missing or open for writing gets 0.2 s more, so that an editor's way of saving isn't
   taken for a removal. That, or a flood of saves, can make a warning a fraction of a second late.
-- A fault stays the same one while it keeps any stretch of unmatched edge, or is moved without one
-  side coming to meet the other. If both sides are redrawn at once, any new fault between those
-  areas keeps the old deadline.
+- A fault stays the same one while it keeps any stretch of unmatched edge or any of its empty or
+  overlapped ground, or is moved without one side coming to meet the other. If both sides are redrawn
+  at once, any new fault between those areas keeps the old deadline.
+- Ground that faults come to share belongs to the oldest. One that's swallowed by another stays open
+  too, and both give the same coordinates.
 - Faults that only touch have their own waits. One that's repaired and made again starts a new wait.
 - A fault is warned about once. If it then changes, it's warned about again after another wait,
   unless it's been changed back. Its repair is reported only if it was warned about.

@@ -5,6 +5,7 @@ import ./inspection { Flaw, Inspector, areas_of }
 import ./ledger { Fault, Ledger, Save, SaveKind }
 import ./lineage
 import ./outline { Outline }
+import ./remnants { Snapshot }
 import ./trades { Regrouping, Trades }
 
 // What a file held after it was saved, created or removed.
@@ -15,6 +16,7 @@ pub type Notice = warning(id: Int, Fault) | repaired(id: Int, List<Save>) | regr
 pub type Checker {
   pub readonly atlas: Atlas,  // has each file's last usable outline
   inspector: Inspector,
+  latest: Snapshot = Snapshot {},
   trades: Trades,
   pub readonly ledger: Ledger,
   unusable: Map<Text, Int> = Map(),  // the id of each unusable file's fault
@@ -122,7 +124,9 @@ fn Checker.check_borders(
 
   known = open.values().flat_map(flaws => flaws.map(flaw => flaw.segment))
   findings = @inspector.inspect(@atlas, revisions, known, now)
-  traced = lineage.trace(open, findings, @atlas)
+  before = replace(edit @latest, Snapshot.of(findings, @atlas, @inspector))
+  left_over = remnants.find(open, before, revisions, @latest)
+  traced = lineage.trace(open, @latest.findings, left_over, @atlas)
 
   var notices = List<Notice>()
   for id, earlier in open {

@@ -1,5 +1,5 @@
 import random
-import ./sketch { polygon, rectangle }
+import ./sketch { hole, polygon, rectangle, ring }
 
 // A checker with a wait of 30 s, and a short record of what it has reported.
 type Session { checker: Checker, start: MonotonicTime, log: List<Text> = [] }
@@ -146,6 +146,58 @@ test "an unusable file is a fault of its own, and its last outline stands in for
   session.apply(20, [reading("a", :unusable(:not_a_corner(2)))])
   session.save(40, "a", west(10))
   expect session.finish() == "30: fault 1 by [1], 40: repaired 1 by [3]"
+}
+
+// Squares of side 10, named by their column and row. The inner one is "11".
+fn Session.grid() -> Session {
+  names = List.filled_by(9, at => "{at % 3}{at / 3}")
+  Session.of(List.filled_by(9, at => {
+    (x, y) = (at % 3 * 10, at / 3 * 10)
+    (names[at][..], rectangle(x, y, x + 10, y + 10))
+  }))
+}
+
+fn square(low: Int, high: Int) -> List<Int> { [low, low, high, low, high, high, low, high] }
+
+test "a gap keeps its wait when its rim is mended and its middle is left" {
+  (area, low) = each(("11", 10), ("00", 0), ("22", 20))
+  var session = Session.grid()
+  session.apply(0, [reading(area, :absent)])
+  session.save(20, area, Outline.new([ring(square(low, low + 10)), hole(square(low + 4, low + 6))]))
+  expect session.finish() == "30: fault 1 by [1]"
+}
+
+test "an overlap keeps its wait when it's drawn back to an island" {
+  var session = Session.grid()
+  session.save(0, "01", rectangle(0, 10, each(18, 20), 20))
+  session.save(20, "01", Outline.new([ring([0, 10, 10, 10, 10, 20, 0, 20]), ring(square(14, 16))]))
+  expect session.finish() == "30: fault 1 by [1]"
+}
+
+test "a gap's middle keeps its wait if it's fenced off before the rim is mended" {
+  var session = Session.grid()
+  session.apply(0, [reading("11", :absent)])
+  session.save(10, "fence", Outline.new([ring(square(12, 18)), hole(square(14, 16))]))
+  session.save(20, "11", Outline.new([ring(square(10, 20)), hole(square(12, 18))]))
+  expect session.finish() == "30: fault 1 by [1]"
+}
+
+test "a gap isn't repaired by a younger one that swallows it" {
+  var session = Session.grid()
+  session.save(0, "11", Outline.new([ring(square(10, 20)), hole(square(14, 16))]))
+  session.save(10, "11", Outline.new([ring(square(12, 18)), hole(square(14, 16))]))
+  session.apply(20, [reading("11", :absent)])
+  session.save(25, "far", rectangle(50, 0, 60, 10))
+  session.save(50, "11", rectangle(10, 10, 20, 20))
+  expect session.finish()
+    == "30: fault 1 by [1], 40: fault 2 by [2], 50: repaired 1 by [5], 50: repaired 2 by [5]"
+}
+
+test "a hole in ground that was sound is a new fault, even inside a repaired one" {
+  var session = Session.grid()
+  session.save(0, "11", rectangle(12, 12, 18, 18))
+  session.save(20, "11", Outline.new([ring(square(10, 20)), hole(square(14, 16))]))
+  expect session.finish() == "50: fault 2 by [2]"
 }
 
 test "the saves of a split are paired up, in any order" {

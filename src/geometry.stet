@@ -35,6 +35,10 @@ pub fn Bounds.union(self, other: Bounds) -> Bounds {
 
 pub trait Bounded { bounds(self) -> Bounds }
 
+pub Bounds is Bounded {
+  fn bounds(self) -> Bounds { self }
+}
+
 pub Segment is Bounded {
   fn bounds(self) -> Bounds {
     Bounds { low: @from, high: @from }.union(Bounds { low: @to, high: @to })

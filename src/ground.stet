@@ -24,76 +24,101 @@ OpenGap is Bounded {
   fn bounds(self) -> Bounds { @loops.extent() else panic("a gap has a rim") }
 }
 
+// The map at one check. Empty ground that's joined to the outside is faulty only where one of the
+// sets of loops in `given_up` goes clockwise around it.
+pub data Terrain { contours: List<Segment> = [], given_up: List<List<Segment>> = [] }
+
 pub type Ground {
   contours: BoxTree<Segment>,
-  labels: Map<Bank, Size>,  // the same for all the banks of a patch
+  surveyed: BoxTree<Segment>,  // the contours whose banks have labels
+  labels: Map<Bank, Size>,     // the same for all the banks of a patch
   open_gaps: BoxTree<OpenGap>,
 }
 
-// Takes an atlas's contours. Empty ground that's joined to the outside is faulty only where one of
-// the sets of loops in `given_up` goes clockwise around it.
-pub fn Ground.new(take contours: List<Segment>, given_up: [List<Segment>]) -> Ground {
-  tree = BoxTree.new(contours)
-  open_gaps = List.filled_by(given_up.size, position => {
-    OpenGap { position, loops: BoxTree.new(given_up[position]) }
-  })
+// Finds the patches that reach into these places. A whole map would take too long for each save.
+pub fn Ground.new(terrain: Terrain, places: [Bounds]) -> Ground {
+  contours = BoxTree.new(terrain.contours)
+  var survey = Survey { patches: UnionFind.new() }
+  survey.link(:outside, :outside)
+  for place in places { survey.enter(place, contours) }
+  while survey.waiting.pop() is some(contour) {
+    if survey.visited.add(contour) { survey.visit(contour, contours) }
+  }
 
-  Ground { labels: label_banks(tree), contours: tree, open_gaps: BoxTree.new(open_gaps) }
+  labels = survey.patches.labels(survey.numbers.size)
+  Ground {
+    contours,
+    surveyed: BoxTree.new(survey.visited.keys()),
+    labels: Map.of_pairs(survey.numbers.map((bank, number) => (bank, labels[number]))),
+    open_gaps: BoxTree.new(List.filled_by(terrain.given_up.size, position => {
+      OpenGap { position, loops: BoxTree.new(terrain.given_up[position]) }
+    })),
+  }
 }
 
-fn label_banks(contours: BoxTree<Segment>) -> Map<Bank, Size> {
-  var numbers = Map<Bank, Size>(), patches = UnionFind.new()
-  numbers[:outside] = 0
-  each_link(contours, (one, other) => {
-    for bank in [one, other] { _ = numbers.get_or_insert(bank, numbers.size) }
-    _ = patches.union(numbers[one], numbers[other])
-  })
-
-  labels = patches.labels(numbers.size)
-  Map.of_pairs(numbers.map((bank, number) => (bank, labels[number])))
+// A walk from contour to contour, which joins up their banks.
+type Survey {
+  waiting: List<Segment> = [],
+  visited: Set<Segment> = Set(),
+  numbers: Map<Bank, Size> = Map(),
+  patches: UnionFind,
 }
 
-// Two banks are of one patch if they meet at a corner or a crossing, or if one is due east of the
+fn Survey.enter(edit self, place: Bounds, contours: BoxTree<Segment>) {
+  contours.each_near(place, contour => @waiting.push(contour))
+
+  // The place may be wholly inside a patch.
+  diagonal = Segment { from: place.low, to: place.high }
+  if edges.winding_left_of(diagonal, contours) != 1
+      and edges.first_east_of(diagonal, contours) is some(rim) {
+    @waiting.push(rim)
+  }
+}
+
+// Two banks are of one patch if they meet at a crossing or a corner, or if one is due east of the
 // other. That last joins an island's rim to the rim around it.
-fn each_link(contours: BoxTree<Segment>, link: fn(Bank, Bank)) {
-  var corners = Map<Point, List<Segment>>()
-  for contour in contours.items {
-    corners.get_or_insert(contour.from, []).push(contour)
-    corners.get_or_insert(contour.to, []).push(contour.reversed())
-    for other in crossing(contour, contours) {
-      for area_count in [0, 2] {
-        link(Bank.of(contour, area_count), Bank.of(other, area_count))
-      }
+fn Survey.visit(edit self, contour: Segment, contours: BoxTree<Segment>) {
+  met = edges.meeting(contour, contours)
+  @waiting.extend(met)
+  for other in met.filter(other => other.crosses(contour)) {
+    for area_count in [0, 2] {
+      @link(Bank.of(contour, area_count), Bank.of(other, area_count))
     }
   }
 
-  for _, spokes in corners {
-    for spoke in spokes {
-      area_count = edges.winding_left_of(spoke, contours)
-      if area_count == 1 { continue }
-      bank = Bank.of(spoke, area_count)
-      link(bank, bank_east_of(spoke, area_count, contours))
-      others = spokes.filter(other => other != spoke)
-      if gaps.sharpest_right(spoke.reversed(), others) is some(next) {
-        link(bank, Bank.of(next, area_count))
-      }
+  both_ways = met + met.map(other => other.reversed())
+  for spoke in [contour, contour.reversed()] {
+    area_count = edges.winding_left_of(spoke, contours)
+    if area_count == 1 { continue }
+    bank = Bank.of(spoke, area_count)
+    others = both_ways.filter(other => other.from == spoke.from and other != spoke)
+    if gaps.sharpest_right(spoke.reversed(), others) is some(next) {
+      @link(bank, Bank.of(next, area_count))
+    }
+
+    if edges.first_east_of(spoke, contours) is some(east) {
+      @link(bank, Bank.of(east, area_count))
+      @waiting.push(east)
+    } else {
+      @link(bank, :outside)
     }
   }
 }
 
-fn crossing(segment: Segment, contours: BoxTree<Segment>) -> List<Segment> {
-  edges.meeting(segment, contours).filter(other => other.crosses(segment))
-}
-
-fn bank_east_of(probe: Segment, area_count: Int, contours: BoxTree<Segment>) -> Bank {
-  edges.first_east_of(probe, contours).map(contour => Bank.of(contour, area_count)) else :outside
+fn Survey.link(edit self, one: Bank, other: Bank) {
+  for bank in [one, other] { _ = @numbers.get_or_insert(bank, @numbers.size) }
+  _ = @patches.union(@numbers[one], @numbers[other])
 }
 
 // The patch just past the start of the probe and just to its left, or none if that spot is sound.
 pub fn Ground.patch_left_of(self, probe: Segment) -> Patch? {
   area_count = edges.winding_left_of(probe, @contours)
   if area_count == 1 { return none }
-  @patch(bank_east_of(probe, area_count, @contours), probe)
+  east = edges.first_east_of(probe, @contours) else return @patch(:outside, probe)
+  bank = Bank.of(east, area_count)
+
+  // The way east from an open gap may end at a shore that's far from the survey.
+  @patch(if bank is :empty(_) and not @labels.has(bank) { :outside } else { bank }, probe)
 }
 
 fn Ground.patch(self, bank: Bank, probe: Segment) -> Patch? {
@@ -110,7 +135,7 @@ fn Ground.patch(self, bank: Bank, probe: Segment) -> Patch? {
 // The patches on either side of a loose part of an area's edge.
 pub fn Ground.patches_beside(self, segment: Segment) -> Set<Patch> {
   var patches = Set<Patch>()
-  met = edges.meeting(segment, @contours)
+  met = edges.meeting(segment, @surveyed)
   for part in edges.cut(segment, met) {
     for contour in met.filter(contour => contour.covers(part)) {
       patches.extend([0, 2].filter_map(count => @patch(Bank.of(contour, count), part.reversed())))
@@ -124,16 +149,17 @@ pub fn Ground.patches_beside(self, segment: Segment) -> Set<Patch> {
 pub fn Ground.shared_with(self, later: Ground) -> Set<(Patch, Patch)> {
   // Whatever two patches share has a corner, where contours either end or cross.
   var pairs = Set<(Patch, Patch)>(), parts = Set<Segment>()
-  for contour in @contours.items {
-    parts.extend(edges.cut(contour, edges.meeting(contour, later.contours)))
-    for other in crossing(contour, later.contours) {
+  for contour in @surveyed.items {
+    met = edges.meeting(contour, later.contours)
+    parts.extend(edges.cut(contour, met))
+    for other in met.filter(other => other.crosses(contour)) {
       for before in @patches_beside(contour) {
         pairs.extend(later.patches_beside(other).map(after => (before, after)))
       }
     }
   }
 
-  for contour in later.contours.items {
+  for contour in later.surveyed.items {
     parts.extend(edges.cut(contour, edges.meeting(contour, @contours)))
   }
 

@@ -6,7 +6,8 @@ import ./sketch { polygon, rectangle, segment }
 fn ground_of(outlines: [Outline], given_up: [List<Segment>] = []) -> Ground {
   var named = Map<Text, Outline>()
   for at, outline in outlines { named["{at}"] = outline }
-  Ground.new(Atlas.new(named).contours(), given_up)
+  terrain = Terrain { contours: Atlas.new(named).contours(), given_up }
+  Ground.new(terrain, [edges.extent(terrain.contours)])
 }
 
 fn Ground.at(self, x: Int, y: Int) -> Patch? { @patch_left_of(segment(x, y, x + 1, y)) }
@@ -39,6 +40,12 @@ test "two overlaps share ground if one holds or crosses the other, and not if th
   whole = rectangle(0, 0, 10, 10)
   before = ground_of([whole, rectangle(2, 3, 8, 6)])
   expect before.shared_with(ground_of([whole, moved])).size == count
+}
+
+test "a survey reaches the rim around its place, and leaves other patches alone" {
+  whole = ground_of([rectangle(0, 0, 30, 10), rectangle(1, 1, 9, 9), rectangle(21, 1, 29, 9)])
+  ground = Ground.new(Terrain { contours: whole.contours.items }, [segment(4, 4, 5, 5).bounds()])
+  expect ground.at(4, 4) is not none and ground.surveyed.items.size == 4
 }
 
 const width = 7

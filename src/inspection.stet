@@ -80,6 +80,11 @@ pub fn Inspector.inspect(
   group_by_place(flaws, strokes, now)
 }
 
+// The loops of each unmatched edit that the last inspection found a flaw in.
+pub fn Inspector.faulty_shifts(self) -> List<List<Segment>> {
+  @shifts.filter(shift => shift.forgotten is none).map(shift => shift.segments())
+}
+
 // Gains come first, so that when a file is renamed, its own gains are what its losses cancel.
 fn strokes_of(revisions: [Revision], now: MonotonicTime) -> List<(Segment, Stroke)> {
   gains = revisions.flat_map(revision => {
@@ -130,7 +135,9 @@ fn shifts_by_label(strokes: [(Segment, Stroke)], labels: [Size]) -> Map<Size, Sh
   shifts
 }
 
-fn Shift.loops(self) -> BoxTree<Segment> { BoxTree.new(@strokes.map(((segment, _)) => segment)) }
+fn Shift.segments(self) -> List<Segment> { @strokes.map(((segment, _)) => segment) }
+
+fn Shift.loops(self) -> BoxTree<Segment> { BoxTree.new(@segments()) }
 
 fn has_lost_ground_on_right(edge: Segment, loops: BoxTree<Segment>) -> Bool {
   edges.winding_left_of(edge.reversed(), loops) < 0

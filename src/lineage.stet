@@ -4,6 +4,7 @@ import ./box_tree { BoxTree }
 import ./edges
 import ./geometry { Bounded, Bounds, Segment }
 import ./inspection { Finding, Flaw, FlawKind, areas_of }
+import ./remnants { Remnant }
 
 // An open fault that isn't among the `continued` has been repaired.
 pub data Lineage { continued: Map<Int, List<Flaw>> = Map(), opened: List<Finding> = [] }
@@ -22,12 +23,17 @@ data Upheaval {
   left_unmatched: Bool,   // none of it is left, and yet none of it found a partner
 }
 
-// `open` has each fault's flaws before the latest saves, and an older fault has a lower id. A flaw
-// continues the oldest fault that it can, in one of three ways:
-// 1. It lies along one of that fault's flaws.
-// 2. It's new, in a place where the saves replaced a part of that fault and left another part.
-// 3. It's new, and that fault was moved and not mended (see `moved_here`).
-pub fn trace(open: Map<Int, List<Flaw>>, findings: [Finding], atlas: Atlas) -> Lineage {
+// A flaw continues each open fault that it lies along. Any other flaw continues the oldest fault
+// that it can, in one of three ways:
+// 1. It's on the rim of a remnant of that fault.
+// 2. It's in a place where the saves replaced a part of that fault and left another part.
+// 3. That fault was moved and not mended (see `moved_here`).
+pub fn trace(
+  open: Map<Int, List<Flaw>>,
+  findings: [Finding],
+  left_over: [Remnant],
+  atlas: Atlas,
+) -> Lineage {
   var all = List<Trace>()
   for fault, flaws in open {
     all.extend(flaws.map(flaw => Trace { segment: flaw.segment, fault }))
@@ -39,12 +45,10 @@ pub fn trace(open: Map<Int, List<Flaw>>, findings: [Finding], atlas: Atlas) -> L
   for finding in findings {
     var fresh = List<Flaw>(), present = Set<Int>()
     for flaw in finding.flaws {
-      if oldest_along(flaw.segment, traces) is some(fault) {
-        lineage.continued.get_or_insert(fault, []).push(flaw)
-        present.add(fault)
-      } else {
-        fresh.push(flaw)
-      }
+      faults = faults_along(flaw.segment, traces)
+      for fault in faults { lineage.continued.get_or_insert(fault, []).push(flaw) }
+      present.add_all(faults)
+      if faults.is_empty() { fresh.push(flaw) }
     }
 
     if not fresh.is_empty() { places.push((Finding { ..finding, flaws: fresh }, present)) }
@@ -58,15 +62,29 @@ pub fn trace(open: Map<Int, List<Flaw>>, findings: [Finding], atlas: Atlas) -> L
     for area in upheavals[fault].areas { by_area.get_or_insert(area, []).push(fault) }
   }
 
+  var heirs = Map<Flaw, List<Int>>()
+  for Remnant { fault, rim } in left_over {
+    for flaw in rim { heirs.get_or_insert(flaw, []).push(fault) }
+  }
+
   for (finding, present) in places {
     replaced = present.keys().filter(fault => upheavals.has(fault))
-    if (replaced + moved_here(finding.flaws, upheavals, by_area)).min() is some(fault) {
-      lineage.continued.get_or_insert(fault, []).extend(finding.flaws)
-    } else {
-      lineage.opened.push(Finding { ..finding, flaws: tidy(finding.flaws) })
+    reshaped = (replaced + moved_here(finding.flaws, upheavals, by_area)).min()
+    var unclaimed = List<Flaw>()
+    for flaw in finding.flaws {
+      if older(reshaped, heirs.get(flaw)?.min()) is some(fault) {
+        lineage.continued.get_or_insert(fault, []).push(flaw)
+      } else {
+        unclaimed.push(flaw)
+      }
+    }
+
+    if not unclaimed.is_empty() {
+      lineage.opened.push(Finding { ..finding, flaws: tidy(unclaimed) })
     }
   }
 
+  share_rims(edit lineage.continued, left_over)
   for fault in lineage.continued.keys() {
     lineage.continued[fault] = tidy(lineage.continued[fault])
   }
@@ -74,13 +92,28 @@ pub fn trace(open: Map<Int, List<Flaw>>, findings: [Finding], atlas: Atlas) -> L
   lineage
 }
 
-fn oldest_along(segment: Segment, traces: BoxTree<Trace>) -> Int? {
-  var faults = List<Int>()
+fn older(one: Int?, other: Int?) -> Int? {
+  if one is some(a) and other is some(b) { min(a, b) } else { one else other }
+}
+
+// If a remnant's rim has all gone to other faults, its own fault shares that with them.
+fn share_rims(edit continued: Map<Int, List<Flaw>>, left_over: [Remnant]) {
+  var held = Set<(Int, Segment)>()
+  for fault, flaws in continued { held.extend(flaws.map(flaw => (fault, flaw.segment))) }
+  for Remnant { fault, rim } in left_over {
+    if continued.has(fault) and rim.any(flaw => held.has((fault, flaw.segment))) { continue }
+    held.extend(rim.map(flaw => (fault, flaw.segment)))
+    continued.get_or_insert(fault, []).extend(rim)
+  }
+}
+
+fn faults_along(segment: Segment, traces: BoxTree<Trace>) -> Set<Int> {
+  var faults = Set<Int>()
   traces.each_near(segment.bounds(), trace => {
-    if trace.segment.covers(segment) { faults.push(trace.fault) }
+    if trace.segment.covers(segment) { faults.add(trace.fault) }
   })
 
-  faults.min()
+  faults
 }
 
 fn covers_all(left: [Flaw], earlier: [Flaw]) -> Bool {

@@ -8,7 +8,7 @@ fn gap(area: Str, x: Int, from_y: Int, to_y: Int) -> Flaw {
 fn after(flaws: [Flaw], atlas: Atlas = Atlas.new(Map())) -> Lineage {
   var open = Map<Int, List<Flaw>>()
   open[1] = [gap("a", 8, 0, 10), gap("b", 10, 10, 0)]
-  trace(open, [Finding { flaws }], atlas)
+  trace(open, [Finding { flaws }], [], atlas)
 }
 
 test "a fault continues in what replaces a part of it" {
