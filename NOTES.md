@@ -37,6 +37,9 @@
 - Faults that only touch have their own waits. One that's repaired and made again starts a new wait.
 - A fault is warned about once. If it then changes, it's warned about again after another wait,
   unless it's been changed back. Its repair is reported only if it was warned about.
+- Of saves that are checked together, a fault names those that drew one of its edges, took the ground
+  behind one, or emptied the ground in front.
+- A warning may leave out the edges of an island in a gap.
 - Faults that are there at the start get the same wait, and name no save.
 - Faults and saves are numbered from 1 in each run. A fault that's repaired in time uses up a
   number, and a save that changes no shape doesn't.

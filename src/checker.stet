@@ -1,6 +1,7 @@
 // Takes saves and the time, and says what to report. It reads no files and no clock.
 import ./area_file { Content, Problem }
 import ./atlas { Atlas, Revision }
+import ./blame
 import ./inspection { Flaw, Inspector, areas_of }
 import ./ledger { Fault, Ledger, Save, SaveKind }
 import ./lineage
@@ -132,26 +133,19 @@ fn Checker.check_borders(
   for id, earlier in open {
     if traced.continued.get(id) is some(flaws) {
       if flaws != earlier {
-        @ledger.amend(id, :border(flaws), blame(areas_of(earlier + flaws), saves), now)
+        @ledger.amend(id, :border(flaws), blame.saves_of(areas_of(earlier + flaws), saves), now)
       }
     } else if @ledger.close(id) {
-      notices.push(:repaired(id, blame(areas_of(earlier), saves)))
+      notices.push(:repaired(id, blame.saves_of(areas_of(earlier), saves)))
     }
   }
 
-  for finding in traced.opened {
-    areas = if finding.revised.is_empty() { areas_of(finding.flaws) } else { finding.revised }
-    _ = @ledger.open(:border(finding.flaws), blame(areas, saves), now)
+  culprits = blame.culprits(traced.opened, revisions)
+  for at, finding in traced.opened {
+    _ = @ledger.open(:border(finding.flaws), blame.saves_of(culprits[at], saves), now)
   }
 
   notices
-}
-
-// The saves of these areas. If there are none, another area was the cause, as when a new one fills
-// a gap, and it may have been any that was saved.
-fn blame(areas: Set<Text>, saves: Map<Text, Save>) -> List<Save> {
-  own = areas.keys().filter_map(area => copy saves.get(area))
-  (if own.is_empty() { saves.values() } else { own }).sorted_by(save => save.number)
 }
 
 // Warns about each fault whose wait was up by `time`.

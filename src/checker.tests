@@ -1,4 +1,6 @@
 import random
+import ./audit { Audit }
+import ./board { Board, Cell, block }
 import ./sketch { hole, polygon, rectangle, ring }
 
 // A checker with a wait of 30 s, and a short record of what it has reported.
@@ -118,6 +120,12 @@ test "of saves made together, those that opened a fault are named" {
   expect session.finish() == "30: fault 1 by [1, 3]"
 }
 
+test "a save is named if it took overlapped ground, though it redrew only another's old edges" {
+  var session = Session.new()
+  session.apply(0, [reading("b", :drawn(rectangle(14, 4, 16, 6))), reading("c", :drawn(east(10)))])
+  expect session.finish() == "30: fault 1 by [1, 2]"
+}
+
 test "a fault keeps its wait when a file is renamed" {
   var session = Session.new()
   session.save(0, "a", west(8))
@@ -200,6 +208,14 @@ test "a hole in ground that was sound is a new fault, even inside a repaired one
   expect session.finish() == "50: fault 2 by [2]"
 }
 
+test "a gap is repaired on its own, though its edges run on into an overlap" {
+  var session = Session.new()
+  session.save(0, "a", polygon([0, 0, 10, 0, 10, 5, 8, 5, 10, 7, 10, 10, 0, 10]))
+  session.save(10, "a", polygon([0, 0, 10, 0, 10, 3, 12, 5, 8, 5, 10, 7, 10, 10, 0, 10]))
+  session.save(20, "a", polygon([0, 0, 10, 0, 10, 3, 12, 5, 10, 5, 10, 10, 0, 10]))
+  expect session.finish() == "40: fault 2 by [2]"
+}
+
 test "the saves of a split are paired up, in any order" {
   halves: List<(Str, Outline)> = [("b", rectangle(10, 0, 20, 4)), ("c", rectangle(10, 4, 20, 10))]
   first = each(0, 1)
@@ -249,13 +265,6 @@ fn staircase(far_side: Int, borders: [Int]) -> Outline {
   var corners: List<(Int, Int)> = [(far_side, row_count), (far_side, 0)]
   for row, x in borders { corners.extend([(x, row), (x, row + 1)]) }
   polygon(corners.flat_map(((x, y)) => copy [3 * x + y, x + 2 * y][..]))
-}
-
-// An area along the bottom of the strip or its top, which encloses a gap in the nearest row.
-fn lid(y: Int, far_y: Int) -> Outline {
-  polygon([(0, y), (6, y), (6, far_y), (0, far_y)].flat_map(((x, row)) => {
-    copy [3 * x + row, x + 2 * row][..]
-  }))
 }
 
 test "a gap that both files turn into an overlap at once keeps its wait" {
@@ -309,17 +318,25 @@ test "a fault in two places keeps its wait when one of them moves" {
   compare_with_rows(389165718, false)
 }
 
+test "an open gap is given in full, though one of its banks runs on into an overlap" {
+  compare_with_rows(5960, false)
+}
+
+fn row_cells(side: Int, borders: [Int]) -> Set<Cell> {
+  block(0, 0, 6, row_count).filter(cell => (cell.x < borders[cell.y]) == (side == 0))
+}
+
 fn compare_with_rows(seed: u32, has_lids: Bool) {
   var rng = random.new(seed), borders = [[3; row_count], [3; row_count]]
-  var areas: List<(Str, Outline)> = [
-    ("a", staircase(0, borders[0])),
-    ("b", staircase(6, borders[1])),
-  ]
+  var areas: Map<Text, Set<Cell>> =
+    Map.of_pairs([("a", row_cells(0, borders[0])), ("b", row_cells(1, borders[1]))])
   if has_lids {
-    areas.extend([("south", lid(0, -1)), ("north", lid(row_count, row_count + 1))])
+    // These enclose a gap in the first row or the last.
+    areas["south"] = block(0, -1, 6, 0)
+    areas["north"] = block(0, row_count, 6, row_count + 1)
   }
 
-  var session = Session.of(areas), second = 0
+  var audited = Audit.new(Board { land: block(0, 0, 6, row_count), areas }), second = 0
   var row_since: [Int?; row_count] = [none; row_count], any_since: Int? = none
 
   for _ in 0..12 {
@@ -332,9 +349,7 @@ fn compare_with_rows(seed: u32, has_lids: Bool) {
       }
     }
 
-    session.apply(second, sides.map(side => {
-      reading(["a", "b"][side], :drawn(staircase(6 * side, borders[side])))
-    }))
+    audited.save(Map.of(sides, side => (copy ["a", "b"][side], row_cells(side, borders[side]))))
 
     for row in 0..row_count {
       is_faulty = borders[0][row] != borders[1][row]
@@ -342,13 +357,81 @@ fn compare_with_rows(seed: u32, has_lids: Bool) {
     }
 
     any_since = if borders[0] != borders[1] { any_since else second } else { none }
-    second += rng.below(25)
-    session.wait_until(second)
+    pause = rng.below(25)
+    second += pause
+    audited.wait(pause)
 
-    faults = session.checker.ledger.faults
-    is_warned = faults.any((_, fault) => fault.reported is not none)
-    expect faults.is_empty() == (any_since is none)
+    is_warned = audited.has_warned_fault()
+    expect audited.has_fault() == (any_since is not none)
     if row_since.any(since => since is some(time) and second - time >= 30) { expect is_warned }
     if is_warned { expect any_since is some(time) and second - time >= 30 }
   }
+}
+
+const land_width = 6
+const area_names: List<Text> = ["a", "b", "c", "d", "e", "f"]
+
+fn random_block(edit rng: random.Rng) -> Set<Cell> {
+  longest = if rng.below(3) == 0 { land_width } else { 3 }
+  width = 1 + rng.below(longest)
+  height = 1 + rng.below(longest)
+  west = rng.below(land_width - width + 1)
+  south = rng.below(land_width - height + 1)
+  block(west, south, west + width, south + height)
+}
+
+// The area takes or gives up a block, is removed, or mends what it can, perhaps apart from a block.
+fn redrawn(area: Str, map: Board, edit rng: random.Rng) -> Set<Cell> {
+  (had, some_cells) = (map.areas[area], random_block(edit rng))
+  mended = map.land.filter(cell => map.owners(cell).all(owner => owner == area))
+  match rng.below(8) {
+    0 | 1 => had.union(some_cells)
+    2 | 3 => had.difference(some_cells)
+    4 => Set()
+    5 => mended.difference(some_cells).union(had.intersection(some_cells))
+    else => mended
+  }
+}
+
+// Four areas inside a frame, and two more that may be created. The first `early_edits` are made
+// before the checker starts.
+fn compare_with_cells(seed: u32, early_edits: Int) {
+  var rng = random.new(seed)
+  var map = Board { land: block(0, 0, land_width, land_width), areas: Map() }
+  map.areas["frame"] = block(-1, -1, land_width + 1, land_width + 1).difference(map.land)
+  for at, area in area_names {
+    (x, y) = (at % 2 * 3, at / 2 * 3)
+    map.areas[area] = block(x, y, x + 3, y + 3).intersection(map.land)
+  }
+
+  for area in area_names[..early_edits] { map.areas[area] = redrawn(area, map, edit rng) }
+
+  var audited = Audit.new(map)
+  for _ in 0..10 {
+    var saved = Map<Text, Set<Cell>>()
+    for _ in 0..[1, 1, 1, 2, 3][rng.below(5)] {
+      area = area_names[rng.below(area_names.size)]
+      map.areas[area] = redrawn(area, map, edit rng)
+      saved[area] = map.areas[area]
+    }
+
+    audited.save(saved)
+    audited.wait(1 + rng.below(20))
+  }
+
+  audited.wait(30)
+}
+
+test "warnings agree with a model of areas that come and go" (seed: u32, starts_sound: Bool) {
+  compare_with_cells(seed, if starts_sound { 0 } else { 3 })
+}
+
+test "a gap isn't forgotten when an overlap reaches another that it touches" {
+  compare_with_cells(512, 3)
+}
+
+test "a save that only mends another place isn't named" { compare_with_cells(83, 3) }
+
+test "a gap from the start keeps its wait when an overlap crosses its rim" {
+  compare_with_cells(each(1686, 3913), 3)
 }

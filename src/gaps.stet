@@ -1,29 +1,65 @@
 // Finds empty ground that areas surround.
+import ./atlas { Stretch }
 import ./box_tree { BoxTree }
 import ./edges
 import ./geometry { Point, Segment }
 
-// Takes edges that have empty ground on their right, and returns those around an enclosed gap.
-// Following such edges leads clockwise around a gap, and counterclockwise around the map.
-pub fn enclosing(bare: [Segment]) -> Set<Segment> {
-  var leaving = Map<Point, List<Segment>>()
-  for edge in bare { leaving.get_or_insert(edge.from, []).push(edge) }
+// Takes all the loose stretches, and returns those around an enclosed gap. Keeping empty ground on
+// the right leads clockwise around a gap, and counterclockwise around the map.
+pub fn enclosing(loose: [Stretch]) -> Set<Segment> {
+  // A bare edge overlaps nothing, so it has empty ground on its right, and nothing crosses it.
+  var leaving = Map<Point, List<Segment>>(), bare = List<Segment>(), others = List<Segment>()
+  for Stretch { segment, overlapped, .. } in loose {
+    leaving.get_or_insert(segment.from, []).push(segment)
+    if overlapped.is_empty() { bare.push(segment) } else { others.push(segment) }
+  }
 
-  var visited = Set<Segment>(), found = Set<Segment>()
-  for start in bare {
-    var path = List<Segment>(), next: Segment? = start
-    while next is some(edge) and not visited.has(edge) {
-      visited.add(edge)
-      path.push(edge)
-      next = sharpest_right(edge, leaving.get(edge.to) else [])
+  overlapping = BoxTree.new(others)
+  var visited = Set<Leg>(), found = Set<Segment>()
+  for edge in bare {
+    start = Leg { edge }
+    var path = List<Segment>(), next: Leg? = start
+    while next is some(leg) and visited.add(leg) {
+      path.push(leg.edge)
+      next = leg.next_crossing(overlapping)
+        else sharpest_right(leg.edge, leaving.get(leg.edge.to) else []).map(on => Leg { edge: on })
     }
 
-    // A path can also end at an overlap, where it's interrupted.
-    is_loop = not path.is_empty() and next == start
-    if is_loop and edges.winding_left_of(start, BoxTree.new(path)) <= 0 { found.extend(path) }
+    if next == start and is_clockwise(path) { found.extend(path) }
   }
 
   found
+}
+
+// An edge of a path, which is joined either at its start or where another edge crosses it.
+data Leg { edge: Segment, joined_from: Segment? = none }
+
+// The empty ground ends where the edge first crosses into another area, so the path turns there.
+fn Leg.next_crossing(self, overlapping: BoxTree<Segment>) -> Leg? {
+  ahead = edges.meeting(@edge, overlapping).filter(other => {
+    other.crosses(@edge)
+      and @edge.cross(other) < 0
+      and not (@joined_from is some(last) and not @edge.reaches_before(last, other))
+  })
+
+  var first = try ahead.first()
+  for other in ahead {
+    is_tied = not @edge.reaches_before(first, other)
+    if @edge.reaches_before(other, first) or (is_tied and first.cross(other) < 0) { first = other }
+  }
+
+  Leg { edge: first, joined_from: @edge }
+}
+
+// On the way round a loop, the heading makes one full turn, to the right if it's clockwise.
+fn is_clockwise(path: [Segment]) -> Bool {
+  var half_turns = 0
+  for at, edge in path {
+    next = path[(at + 1) % path.size]
+    if (edge.from < edge.to) != (next.from < next.to) { half_turns += Int(edge.cross(next).sign()) }
+  }
+
+  half_turns < 0
 }
 
 // Where several rims touch, this keeps to the same piece of ground on the right.

@@ -5,8 +5,7 @@ import ./sketch { polygon, rectangle, segment }
 fn rim_of(outlines: [Outline]) -> List<Segment> {
   var named = Map<Text, Outline>()
   for at, outline in outlines { named["{at}"] = outline }
-  bare = Atlas.new(named).loose_stretches().filter(stretch => stretch.overlapped.is_empty())
-  enclosing(bare.map(stretch => stretch.segment)).keys().sorted()
+  enclosing(Atlas.new(named).loose_stretches()).keys().sorted()
 }
 
 test "a sliver between two areas is a gap, and a bay isn't" {
@@ -18,6 +17,18 @@ test "a sliver between two areas is a gap, and a bay isn't" {
 
 test "a corner that only touches an edge closes a gap" {
   expect rim_of([rectangle(0, 0, 10, 10), polygon([10, 2, 20, 0, 20, 10, 10, 8, 15, 5])]).size == 3
+}
+
+test "a gap is found though an overlap lies along its rim" {
+  around = [rectangle(0, 0, 10, 10), polygon([10, 0, 20, 0, 20, 10, 10, 10, 11, 5])]
+  expect rim_of(around + [rectangle(8, 4, 10, 6)]).size == 5
+}
+
+test "an area that crosses both banks of a bay makes a gap of the inner part only" {
+  bay = [rectangle(0, 0, 10, 20), polygon([10, 0, 20, 0, 20, 20, 15, 20, 14, 16, 13, 3])]
+  rim = rim_of(bay + [polygon([8, 8, 17, 9, 17, 12, 8, 10])])
+  expect rim
+    == [segment(8, 8, 17, 9), segment(10, 0, 10, 20), segment(13, 3, 10, 0), segment(14, 16, 13, 3)]
 }
 
 // Floods the board from outside, and counts the sides between full cells and empty dry ones.

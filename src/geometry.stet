@@ -129,14 +129,25 @@ pub data Crossing { nearest: Point, is_exact: Bool }
 
 pub fn Segment.crossing(self, other: Segment) -> Crossing? {
   if not @crosses(other) { return none }
-  part = Segment { from: @from, to: other.from }.cross(other)
-  whole = @cross(other)
+  (part, whole) = @fraction_to(other)
   nearest = Point {
     x: between(@from.x, @to.x, part, whole),
     y: between(@from.y, @to.y, part, whole),
   }
 
   Crossing { nearest, is_exact: @has(nearest) and other.has(nearest) }
+}
+
+// Whether this segment, which crosses both, gets to `one` before it gets to `other`.
+pub fn Segment.reaches_before(self, one: Segment, other: Segment) -> Bool {
+  ((part, whole), (other_part, other_whole)) = (@fraction_to(one), @fraction_to(other))
+  scaled = other_whole.mul_div(part, whole, :floor) else panic("the fraction is from 0 to 1")
+  scaled < other_part
+}
+
+// How far along this segment another crosses it, as a part of a whole.
+fn Segment.fraction_to(self, other: Segment) -> (i128, i128) {
+  (Segment { from: @from, to: other.from }.cross(other).abs(), @cross(other).abs())
 }
 
 fn between(from: Coordinate, to: Coordinate, part: i128, whole: i128) -> Coordinate {

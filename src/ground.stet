@@ -4,7 +4,7 @@ import graph { UnionFind }
 import ./box_tree { BoxTree }
 import ./edges
 import ./gaps
-import ./geometry { Bounded, Bounds, Point, Segment }
+import ./geometry { Bounded, Bounds, Crossing, Segment }
 
 // Names a patch of one Ground. Patches that touch only at a point are separate.
 pub type Patch = enclosed(Size) | open_gap(Size)
@@ -37,7 +37,7 @@ pub type Ground {
 
 // Finds the patches that reach into these places. A whole map would take too long for each save.
 pub fn Ground.new(terrain: Terrain, places: [Bounds]) -> Ground {
-  contours = BoxTree.new(terrain.contours)
+  contours = BoxTree.new(cut_at_crossings(BoxTree.new(terrain.contours)))
   var survey = Survey { patches: UnionFind.new() }
   survey.link(:outside, :outside)
   for place in places { survey.enter(place, contours) }
@@ -54,6 +54,21 @@ pub fn Ground.new(terrain: Terrain, places: [Bounds]) -> Ground {
       OpenGap { position, loops: BoxTree.new(terrain.given_up[position]) }
     })),
   }
+}
+
+// A crossing between whole-number points can't be cut, so the gaps along such a contour count as
+// one patch, and so do its overlaps.
+fn cut_at_crossings(contours: BoxTree<Segment>) -> List<Segment> {
+  contours.items.flat_map(contour => {
+    var stops = List<Segment>()
+    contours.each_near(contour.bounds(), other => {
+      if contour.crossing(other) is some(Crossing { nearest, is_exact: true }) {
+        stops.push(Segment { from: nearest, to: nearest })
+      }
+    })
+
+    edges.cut(contour, stops)
+  })
 }
 
 // A walk from contour to contour, which joins up their banks.
@@ -137,7 +152,9 @@ pub fn Ground.patches_beside(self, segment: Segment) -> Set<Patch> {
   var patches = Set<Patch>()
   met = edges.meeting(segment, @surveyed)
   for part in edges.cut(segment, met) {
-    for contour in met.filter(contour => contour.covers(part)) {
+    contour = met.first_where(contour => contour.covers(part)) else continue
+    patches.extend([part, part.reversed()].filter_map(probe => @patch_left_of(probe)))
+    if met.any(other => other.crosses(part)) {
       patches.extend([0, 2].filter_map(count => @patch(Bank.of(contour, count), part.reversed())))
     }
   }

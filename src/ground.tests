@@ -1,5 +1,6 @@
 import random
 import ./atlas { Atlas }
+import ./geometry { Point }
 import ./outline { Outline }
 import ./sketch { polygon, rectangle, segment }
 
@@ -13,7 +14,8 @@ fn ground_of(outlines: [Outline], given_up: [List<Segment>] = []) -> Ground {
 fn Ground.at(self, x: Int, y: Int) -> Patch? { @patch_left_of(segment(x, y, x + 1, y)) }
 
 test "an overlap may have only crossings for corners" {
-  ground = ground_of([rectangle(0, 4, 10, 6), rectangle(4, 0, 6, 10)])
+  upright = each(rectangle(4, 0, 6, 10), polygon([3, 0, 6, 0, 7, 10, 4, 10]))
+  ground = ground_of([rectangle(0, 4, 10, 6), upright])
   middle = ground.at(5, 5) else panic("it's in both")
   expect ground.at(1, 5) is none and ground.at(1, 1) is none
   expect ground.patches_beside(segment(0, 4, 10, 4)).keys() == [middle]

@@ -25,8 +25,8 @@ pub fn areas_of(flaws: [Flaw]) -> Set<Text> {
   areas
 }
 
-// The flaws in one place, and the areas whose latest revisions left unmatched edits there.
-pub data Finding { flaws: List<Flaw> = [], revised: Set<Text> = Set() }
+// The flaws in one place.
+pub data Finding { flaws: List<Flaw> = [] }
 
 // An edge that an area gained, or the reverse of one that it lost. If a loose stretch runs along a
 // lost one, it was that edge's partner.
@@ -57,7 +57,7 @@ pub fn Inspector.inspect(
   segments = strokes.map(((segment, _)) => segment)
   labels = edges.cluster_labels(segments)
   pieces = cut_into_pieces(atlas, segments, known)
-  enclosed = gaps.enclosing(pieces.filter_map(piece => piece.bare_segment()))
+  enclosed = gaps.enclosing(pieces.map(piece => copy piece.stretch))
   parted = parted_edges(pieces, strokes, labels)
 
   var flaws = List<Flaw>(), faulty = Set<Size>()
@@ -77,7 +77,7 @@ pub fn Inspector.inspect(
   }
 
   @keep_unsettled(strokes, labels, faulty)
-  group_by_place(flaws, strokes, now)
+  group_by_place(flaws, segments)
 }
 
 // The loops of each unmatched edit that the last inspection found a flaw in.
@@ -122,10 +122,6 @@ fn cut_into_pieces(atlas: Atlas, strokes: [Segment], known: [Segment]) -> List<P
   })
 }
 
-fn Piece.bare_segment(self) -> Segment? {
-  if @stretch.overlapped.is_empty() { @stretch.segment } else { none }
-}
-
 fn shifts_by_label(strokes: [(Segment, Stroke)], labels: [Size]) -> Map<Size, Shift> {
   var shifts = Map<Size, Shift>()
   for at, stroke in strokes {
@@ -139,8 +135,13 @@ fn Shift.segments(self) -> List<Segment> { @strokes.map(((segment, _)) => segmen
 
 fn Shift.loops(self) -> BoxTree<Segment> { BoxTree.new(@segments()) }
 
+// Both ends are tried, since they differ if the edge crosses a loop.
 fn has_lost_ground_on_right(edge: Segment, loops: BoxTree<Segment>) -> Bool {
-  edges.winding_left_of(edge.reversed(), loops) < 0
+  if edges.winding_left_of(edge.reversed(), loops) < 0 { return true }
+  met = edges.meeting(edge, loops)
+  along =
+    met.count(stroke => stroke.covers(edge)) - met.count(stroke => stroke.covers(edge.reversed()))
+  met.any(stroke => stroke.crosses(edge)) and edges.winding_left_of(edge, loops) < along
 }
 
 // Ground that was given up is a gap if it lies between two areas: an edge beside it lost its
@@ -199,22 +200,11 @@ fn Inspector.keep_unsettled(
 }
 
 // Strokes join flaws that don't touch, such as the two banks of a channel.
-fn group_by_place(
-  flaws: [Flaw],
-  strokes: [(Segment, Stroke)],
-  now: MonotonicTime,
-) -> List<Finding> {
-  labels =
-    edges.cluster_labels(flaws.map(flaw => flaw.segment) + strokes.map(((segment, _)) => segment))
+fn group_by_place(flaws: [Flaw], strokes: [Segment]) -> List<Finding> {
+  labels = edges.cluster_labels(flaws.map(flaw => flaw.segment) + strokes)
   var findings = Map<Size, Finding>()
   for at, flaw in flaws {
     findings.get_or_insert(labels[at], Finding {}).flaws.push(flaw)
-  }
-
-  for at, (_, stroke) in strokes {
-    if stroke.made == now and edit findings.get(labels[flaws.size + at]) is some(finding) {
-      finding.revised.add(stroke.area)
-    }
   }
 
   findings.values()

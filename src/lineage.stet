@@ -51,7 +51,7 @@ pub fn trace(
       if faults.is_empty() { fresh.push(flaw) }
     }
 
-    if not fresh.is_empty() { places.push((Finding { ..finding, flaws: fresh }, present)) }
+    if not fresh.is_empty() { places.push((Finding { flaws: fresh }, present)) }
   }
 
   var upheavals = Map<Int, Upheaval>(), by_area = Map<Text, List<Int>>()
@@ -79,9 +79,7 @@ pub fn trace(
       }
     }
 
-    if not unclaimed.is_empty() {
-      lineage.opened.push(Finding { ..finding, flaws: tidy(unclaimed) })
-    }
+    if not unclaimed.is_empty() { lineage.opened.push(Finding { flaws: tidy(unclaimed) }) }
   }
 
   share_rims(edit lineage.continued, left_over)
