@@ -1,33 +1,101 @@
 // A spatial index, which finds the items near a place without looking at all of them.
-import sorted
 import ./geometry { Bounded, Bounds }
 
 const leaf_size = 8
 
-// Node 0 stands for all the items. Nodes 2n + 1 and 2n + 2 stand for the two halves of node n's.
-pub type BoxTree<T> { pub readonly items: List<T>, nodes: List<Bounds> }
+// Stands for the items from `first` up to `end`. Unless it's a leaf, the nodes for their two halves
+// come after it, and `next` is the position of the node after all of those.
+data Node { bounds: Bounds, first: Size, end: Size, next: Size }
+
+fn Node.is_leaf(self) -> Bool { @end - @first <= leaf_size }
+
+pub type BoxTree<T: Bounded> { pub readonly items: List<T>, nodes: List<Node> }
+  claim start(@nodes, 0, @items.size) == 0
+  claim every at in 0..@nodes.size { is_linked(@nodes, at, @items.size) }
+  claim every node in @nodes { surrounds(node, @items) }
+
+// The first item of the node at this position, or `end` if that's past the last node.
+spec fn start(nodes: [Node], at: Int, end: Int) -> Int {
+  if 0 <= at < nodes.size { nodes[at].first } else { end }
+}
+
+spec fn is_linked(nodes: [Node], at: Int, end: Int) -> Bool {
+  nodes.get(at) is some(node)
+    and node.first <= node.end <= end
+    and at < node.next <= nodes.size
+    and start(nodes, node.next, end) == node.end
+    and (node.is_leaf() or (at + 1 < nodes.size and nodes[at + 1].first == node.first))
+}
+
+spec fn surrounds<T: Bounded>(node: Node, items: [T]) -> Bool {
+  node.end <= items.size
+    and every at in node.first..node.end { node.bounds.holds(items[at].bounds()) }
+}
 
 pub fn BoxTree.new<T: Bounded>(take items: List<T>) -> BoxTree<T> {
-  var nodes = List<Bounds>()
-  if not items.is_empty() { arrange(edit items, 0, edit nodes) }
+  claim is_permutation(result.items, old items)
+
+  arrange(edit items)
+  var nodes = List<Node>()
+  if not items.is_empty() { add_nodes(items, 0, items.size, edit nodes) }
   BoxTree { items, nodes }
 }
 
-fn arrange<T: Bounded>(edit items: [T], node: Int, edit nodes: List<Bounds>) {
+// Puts items that are close together in the same half, and so on within each half.
+fn arrange<T: Bounded>(edit items: [T]) {
+  claim is_permutation(items, old items)
+
+  if items.size <= leaf_size { return }
+  half = items.size / 2
+  halve(edit items)
+  spec halved = items
+  arrange(edit items[..half])
+  arrange(edit items[half..])
+  prove is_permutation(items[..half], halved[..half])
+  prove is_permutation(items[half..], halved[half..])
+  prove is_permutation(items[..half] + items[half..], halved[..half] + halved[half..])
+  prove items == items[..half] + items[half..] and halved == halved[..half] + halved[half..]
+  prove is_permutation(items, halved)
+  proof permutation_transitive(items, halved, old items)
+}
+
+fn halve<T: Bounded>(edit items: [T]) {
+  claim is_permutation(items, old items)
+
+  bounds = extent(items)
+  is_wide = bounds.high.x - bounds.low.x >= bounds.high.y - bounds.low.y
+  items.sort_by_int(item => twice_middle(item.bounds(), is_wide))
+}
+
+fn add_nodes<T: Bounded>(items: [T], first: Size, end: Size, edit nodes: List<Node>) {
+  require first < end <= items.size
+  claim nodes.size > old nodes.size and nodes[..old nodes.size] == old nodes
+  claim nodes[old nodes.size].first == first and nodes[old nodes.size].end == end
+  claim every at in old nodes.size..nodes.size { is_linked(nodes, at, end) }
+  claim every at in old nodes.size..nodes.size { surrounds(nodes[at], items) }
+
+  own = nodes.size
+  nodes.push(Node { bounds: items[first].bounds(), first, end, next: own + 1 })
+  if nodes[own].is_leaf() {
+    nodes[own].bounds = extent(items[first..end])
+    return
+  }
+
+  middle = first + (end - first) / 2
+  add_nodes(items, first, middle, edit nodes)
+  second = nodes.size
+  add_nodes(items, middle, end, edit nodes)
+  bounds = nodes[own + 1].bounds.union(nodes[second].bounds)
+  nodes[own] = Node { bounds, first, end, next: nodes.size }
+}
+
+fn extent<T: Bounded>(items: [T]) -> Bounds {
+  require not items.is_empty()
+  claim every item in items { result.holds(item.bounds()) }
+
   var bounds = items[0].bounds()
   for item in items { bounds = bounds.union(item.bounds()) }
-  nodes.grow_to(node + 1, bounds)
-  nodes[node] = bounds
-  if items.size <= leaf_size { return }
-
-  is_wide = bounds.high.x - bounds.low.x >= bounds.high.y - bounds.low.y
-  half = items.size / 2
-  sorted.select_nth(edit items, half, (a, b) => {
-    twice_middle(a.bounds(), is_wide) < twice_middle(b.bounds(), is_wide)
-  })
-
-  arrange(edit items[..half], 2 * node + 1, edit nodes)
-  arrange(edit items[half..], 2 * node + 2, edit nodes)
+  bounds
 }
 
 fn twice_middle(bounds: Bounds, along_x: Bool) -> Int {
@@ -35,26 +103,67 @@ fn twice_middle(bounds: Bounds, along_x: Bool) -> Int {
 }
 
 // The bounds of all the items, or none if there aren't any.
-pub fn BoxTree.extent<T>(self) -> Bounds? { @nodes.first() }
+pub fn BoxTree.extent<T: Bounded>(self) -> Bounds? { @nodes.first()?.bounds }
+
+// The first leaf that meets `place`, from the node at this position on.
+fn BoxTree.next_leaf<T: Bounded>(self, from: Size, place: Bounds) -> Node? {
+  spec skipped_from = start(@nodes, from, @items.size)
+  claim every at in skipped_from..(result?.first else @items.size) {
+    not @items[at].bounds().meets(place)
+  }
+
+  claim if result is some(leaf) { start(@nodes, leaf.next, @items.size) == leaf.end }
+
+  var position = from
+  while @nodes.get(position) is some(node) {
+    invariant every at in skipped_from..start(@nodes, position, @items.size) {
+      not @items[at].bounds().meets(place)
+    }
+
+    if not node.bounds.meets(place) {
+      position = node.next
+    } else if node.is_leaf() {
+      return node
+    } else {
+      position += 1
+    }
+  }
+
+  none
+}
 
 // Visits each item whose bounds meet `place`.
 pub fn BoxTree.each_near<T: Bounded>(self, place: Bounds, visit: fn(T)) {
-  if not @items.is_empty() { search(@items, 0, @nodes, place, visit) }
-}
-
-fn search<T: Bounded>(items: [T], node: Int, nodes: [Bounds], place: Bounds, visit: fn(T)) {
-  if not nodes[node].meets(place) { return }
-  if items.size <= leaf_size {
-    for item in items {
+  var next: Size = 0
+  while @next_leaf(next, place) is some(leaf) {
+    for item in @items[leaf.first..leaf.end] {
       if item.bounds().meets(place) { visit(item) }
     }
 
-    return
+    next = leaf.next
+  }
+}
+
+// The positions of those items, in a form that a claim can describe.
+pub fn BoxTree.positions_near<T: Bounded>(self, place: Bounds) -> List<Int> {
+  claim every at in 0..@items.size { result.has(at) or not @items[at].bounds().meets(place) }
+
+  var next: Size = 0, found = List<Int>()
+  while @next_leaf(next, place) is some(leaf) {
+    invariant every at in 0..start(@nodes, next, @items.size) {
+      found.has(at) or not @items[at].bounds().meets(place)
+    }
+
+    for position in leaf.first..leaf.end {
+      invariant every at in 0..position { found.has(at) or not @items[at].bounds().meets(place) }
+
+      if @items[position].bounds().meets(place) { found.push(position) }
+    }
+
+    next = leaf.next
   }
 
-  half = items.size / 2
-  search(items[..half], 2 * node + 1, nodes, place, visit)
-  search(items[half..], 2 * node + 2, nodes, place, visit)
+  found
 }
 
 pub fn BoxTree.any_near<T: Bounded>(self, place: Bounds, is_wanted: fn(T) -> Bool) -> Bool {

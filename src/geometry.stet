@@ -26,6 +26,13 @@ pub fn Bounds.meets(self, other: Bounds) -> Bool {
     and other.low.y <= @high.y
 }
 
+pub spec fn Bounds.holds(self, inner: Bounds) -> Bool {
+  @low.x <= inner.low.x
+    and @low.y <= inner.low.y
+    and inner.high.x <= @high.x
+    and inner.high.y <= @high.y
+}
+
 pub fn Bounds.union(self, other: Bounds) -> Bounds {
   Bounds {
     low: Point { x: min(@low.x, other.low.x), y: min(@low.y, other.low.y) },
