@@ -14,8 +14,16 @@ pub type FlawKind = overlaps(Text) | lost_partner(Text) | borders_gap
 // A stretch of one area's edge, and what's wrong with it.
 pub data Flaw { area: Text, kind: FlawKind, segment: Segment }
 
+pub spec fn involves(flaws: [Flaw], area: Str) -> Bool {
+  any flaw in flaws {
+    flaw.area == area or (flaw.kind is :overlaps(other) | :lost_partner(other) and other == area)
+  }
+}
+
 // The areas that own these flaws, and those that they overlap or parted from.
 pub fn areas_of(flaws: [Flaw]) -> Set<Text> {
+  claim every area in result { involves(flaws, area) }
+
   var areas = Set<Text>()
   for flaw in flaws {
     areas.add(flaw.area)

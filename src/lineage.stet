@@ -3,7 +3,7 @@ import ./atlas { Atlas }
 import ./box_tree { BoxTree }
 import ./edges
 import ./geometry { Bounded, Bounds, Segment }
-import ./inspection { Finding, Flaw, FlawKind, areas_of }
+import ./inspection { Finding, Flaw, FlawKind, areas_of, involves }
 import ./remnants { Remnant }
 
 // An open fault that isn't among the `continued` has been repaired.
@@ -23,8 +23,32 @@ data Upheaval {
   left_unmatched: Bool,   // none of it is left, and yet none of it found a partner
 }
 
-// A flaw continues each open fault that it lies along. Any other flaw continues the oldest fault
-// that it can, in one of three ways:
+// Whether a flaw was found along any stretch of these earlier ones.
+pub spec fn is_found_again(earlier: [Flaw], findings: [Finding]) -> Bool {
+  any finding in findings {
+    any flaw in finding.flaws { lies_along(flaw, earlier) }
+  }
+}
+
+pub spec fn lies_along(flaw: Flaw, earlier: [Flaw]) -> Bool {
+  any other in earlier { other.segment.covers(flaw.segment) }
+}
+
+pub spec fn has_area_at_fault(earlier: [Flaw], findings: [Finding]) -> Bool {
+  any finding in findings { shares_area(finding.flaws, earlier) }
+}
+
+pub spec fn shares_area(flaws: [Flaw], others: [Flaw]) -> Bool {
+  any area: Text { involves(flaws, area) and involves(others, area) }
+}
+
+pub spec fn has_remnant(fault: Int, left_over: [Remnant]) -> Bool {
+  any remnant in left_over { remnant.fault == fault }
+}
+
+// `open` has each fault's flaws before the latest saves, and an older fault has a lower id. A flaw
+// continues each fault that it lies along. Any other continues the oldest fault that it can, in one
+// of three ways:
 // 1. It's on the rim of a remnant of that fault.
 // 2. It's in a place where the saves replaced a part of that fault and left another part.
 // 3. That fault was moved and not mended (see `moved_here`).
@@ -34,60 +58,160 @@ pub fn trace(
   left_over: [Remnant],
   atlas: Atlas,
 ) -> Lineage {
-  var all = List<Trace>()
-  for fault, flaws in open {
-    all.extend(flaws.map(flaw => Trace { segment: flaw.segment, fault }))
+  // A fault isn't taken for repaired while it has an edge or any ground left.
+  claim every id, earlier in open {
+    if is_found_again(earlier, findings) or has_remnant(id, left_over) { result.continued.has(id) }
   }
 
-  traces = BoxTree.new(all)
+  // Otherwise it is, unless one of its areas is still at fault.
+  claim every id, earlier in open {
+    if result.continued.has(id) {
+      is_found_again(earlier, findings)
+        or has_remnant(id, left_over)
+        or has_area_at_fault(earlier, findings)
+    }
+  }
 
-  var lineage = Lineage {}, places = List<(Finding, Set<Int>)>()
-  for finding in findings {
-    var fresh = List<Flaw>(), present = Set<Int>()
-    for flaw in finding.flaws {
-      faults = faults_along(flaw.segment, traces)
-      for fault in faults { lineage.continued.get_or_insert(fault, []).push(flaw) }
-      present.add_all(faults)
-      if faults.is_empty() { fresh.push(flaw) }
+  var lineage = Lineage {}, places = List<Place>()
+  traces = traces_of(open)
+  for at, finding in findings {
+    invariant every id, earlier in open {
+      lineage.continued.has(id) == is_found_again(earlier, findings[..at])
     }
 
-    if not fresh.is_empty() { places.push((Finding { flaws: fresh }, present)) }
+    invariant every place in places {
+      every id in place.present { lineage.continued.has(id) }
+    }
+
+    invariant every place in places {
+      any found in findings { place.is_in(found) }
+    }
+
+    place = lineage.add_known(finding, traces)
+    if not place.fresh.is_empty() { places.push(place) }
   }
 
-  var upheavals = Map<Int, Upheaval>(), by_area = Map<Text, List<Int>>()
-  for fault, flaws in open {
-    left = lineage.continued.get(fault) else []
-    if covers_all(left, flaws) { continue }
-    upheavals[fault] = Upheaval.of(flaws, left, atlas)
-    for area in upheavals[fault].areas { by_area.get_or_insert(area, []).push(fault) }
-  }
-
-  var heirs = Map<Flaw, List<Int>>()
-  for Remnant { fault, rim } in left_over {
-    for flaw in rim { heirs.get_or_insert(flaw, []).push(fault) }
-  }
-
-  for (finding, present) in places {
-    replaced = present.keys().filter(fault => upheavals.has(fault))
-    reshaped = (replaced + moved_here(finding.flaws, upheavals, by_area)).min()
-    var unclaimed = List<Flaw>()
-    for flaw in finding.flaws {
-      if older(reshaped, heirs.get(flaw)?.min()) is some(fault) {
-        lineage.continued.get_or_insert(fault, []).push(flaw)
-      } else {
-        unclaimed.push(flaw)
+  spec known = lineage.continued
+  upheavals = Upheavals.of(open, lineage.continued, atlas)
+  heirs = heirs_of(left_over)
+  for place in places {
+    invariant every id, _ in known { lineage.continued.has(id) }
+    invariant every id, earlier in open {
+      if lineage.continued.has(id) {
+        known.has(id) or has_remnant(id, left_over) or has_area_at_fault(earlier, findings)
       }
     }
 
-    if not unclaimed.is_empty() { lineage.opened.push(Finding { flaws: tidy(unclaimed) }) }
+    lineage.add_fresh(place.fresh, upheavals.oldest_reshaped(place), heirs)
   }
 
-  share_rims(edit lineage.continued, left_over)
-  for fault in lineage.continued.keys() {
-    lineage.continued[fault] = tidy(lineage.continued[fault])
-  }
-
+  lineage.share_rims(left_over)
+  lineage.tidy_continued()
   lineage
+}
+
+// The new flaws of a finding, and the faults that its other flaws continue.
+data Place { fresh: List<Flaw> = [], present: Set<Int> = Set() }
+
+spec fn Place.is_in(self, finding: Finding) -> Bool {
+  every flaw in @fresh { finding.flaws.has(flaw) }
+}
+
+fn traces_of(open: Map<Int, List<Flaw>>) -> BoxTree<Trace> {
+  claim every fault, flaws in open {
+    every flaw: Flaw {
+      is_traced(flaw, fault, result.items) == lies_along(flaw, flaws)
+    }
+  }
+
+  var all = List<Trace>()
+  for fault, flaws in open {
+    invariant every id, earlier in open {
+      _rest.has(id) or every flaw in earlier { all.has(Trace { segment: flaw.segment, fault: id }) }
+    }
+
+    invariant every item in all {
+      open.get(item.fault) is some(earlier) and earlier.any(flaw => flaw.segment == item.segment)
+    }
+
+    all.extend(flaws.map(flaw => Trace { segment: flaw.segment, fault }))
+  }
+
+  BoxTree.new(all)
+}
+
+spec fn is_traced(flaw: Flaw, fault: Int, traces: [Trace]) -> Bool {
+  any item in traces { item.fault == fault and item.segment.covers(flaw.segment) }
+}
+
+fn faults_along(flaw: Flaw, traces: BoxTree<Trace>) -> Set<Int> {
+  claim every fault: Int { result.has(fault) == is_traced(flaw, fault, traces.items) }
+
+  near = traces.positions_near(flaw.segment.bounds())
+  along = near.filter(at => traces.items[at].segment.covers(flaw.segment))
+  Set.of(along.map(at => traces.items[at].fault))
+}
+
+// Gives each flaw to the faults that it lies along.
+fn Lineage.add_known(edit self, finding: Finding, traces: BoxTree<Trace>) -> Place {
+  claim every id: Int {
+    result.present.has(id) == any flaw in finding.flaws { is_traced(flaw, id, traces.items) }
+  }
+
+  claim every id: Int {
+    @continued.has(id) == ((old @continued).has(id) or result.present.has(id))
+  }
+
+  claim result.is_in(finding)
+
+  var place = Place {}
+  for flaw in finding.flaws {
+    faults = faults_along(flaw, traces)
+    if faults.is_empty() { place.fresh.push(flaw) }
+    place.present.add_all(faults)
+    @give(flaw, faults)
+  }
+
+  place
+}
+
+fn Lineage.give(edit self, flaw: Flaw, faults: Set<Int>) {
+  claim every id: Int {
+    @continued.has(id) == ((old @continued).has(id) or faults.has(id))
+  }
+
+  for fault in faults { @continued.get_or_insert(fault, []).push(copy flaw) }
+}
+
+// The oldest fault that has a remnant beside each flaw.
+fn heirs_of(left_over: [Remnant]) -> Map<Flaw, Int> {
+  claim every _, id in result { has_remnant(id, left_over) }
+
+  var heirs = Map<Flaw, Int>()
+  for Remnant { fault, rim } in left_over {
+    for flaw in rim { heirs[flaw] = min(fault, heirs.get(flaw) else fault) }
+  }
+
+  heirs
+}
+
+// Gives the new flaws of one place to the faults that they continue, and the rest to a new one.
+fn Lineage.add_fresh(edit self, fresh: [Flaw], reshaped: Int?, heirs: Map<Flaw, Int>) {
+  claim every id, _ in old @continued { @continued.has(id) }
+  claim every id, _ in @continued {
+    (old @continued).has(id) or reshaped == id or any _, heir in heirs { heir == id }
+  }
+
+  var unclaimed = List<Flaw>()
+  for flaw in fresh {
+    if older(reshaped, heirs.get(flaw)) is some(fault) {
+      @continued.get_or_insert(fault, []).push(flaw)
+    } else {
+      unclaimed.push(flaw)
+    }
+  }
+
+  if not unclaimed.is_empty() { @opened.push(Finding { flaws: tidy(unclaimed) }) }
 }
 
 fn older(one: Int?, other: Int?) -> Int? {
@@ -95,23 +219,67 @@ fn older(one: Int?, other: Int?) -> Int? {
 }
 
 // If a remnant's rim has all gone to other faults, its own fault shares that with them.
-fn share_rims(edit continued: Map<Int, List<Flaw>>, left_over: [Remnant]) {
+fn Lineage.share_rims(edit self, left_over: [Remnant]) {
+  claim every id: Int {
+    @continued.has(id) == ((old @continued).has(id) or has_remnant(id, left_over))
+  }
+
+  if left_over.is_empty() { return }
   var held = Set<(Int, Segment)>()
-  for fault, flaws in continued { held.extend(flaws.map(flaw => (fault, flaw.segment))) }
+  for fault, flaws in @continued { held.extend(flaws.map(flaw => (fault, flaw.segment))) }
   for Remnant { fault, rim } in left_over {
-    if continued.has(fault) and rim.any(flaw => held.has((fault, flaw.segment))) { continue }
+    if @continued.has(fault) and rim.any(flaw => held.has((fault, flaw.segment))) { continue }
     held.extend(rim.map(flaw => (fault, flaw.segment)))
-    continued.get_or_insert(fault, []).extend(rim)
+    @continued.get_or_insert(fault, []).extend(rim)
   }
 }
 
-fn faults_along(segment: Segment, traces: BoxTree<Trace>) -> Set<Int> {
-  var faults = Set<Int>()
-  traces.each_near(segment.bounds(), trace => {
-    if trace.segment.covers(segment) { faults.add(trace.fault) }
-  })
+fn Lineage.tidy_continued(edit self) {
+  claim every id: Int { @continued.has(id) == (old @continued).has(id) }
 
-  faults
+  for fault in @continued.keys() { @continued[fault] = tidy(@continued[fault]) }
+}
+
+data Upheavals { by_fault: Map<Int, Upheaval> = Map(), by_area: Map<Text, List<Int>> = Map() }
+
+fn Upheavals.of(open: Map<Int, List<Flaw>>, kept: Map<Int, List<Flaw>>, atlas: Atlas) -> Upheavals {
+  claim every area, faults in result.by_area {
+    every fault in faults { open.get(fault) is some(flaws) and involves(flaws, area) }
+  }
+
+  var upheavals = Upheavals {}
+  for fault, flaws in open {
+    left = kept.get(fault) else []
+    if covers_all(left, flaws) { continue }
+    upheavals.by_fault[fault] = Upheaval.of(flaws, left, atlas)
+    for area in areas_of(flaws) { upheavals.by_area.get_or_insert(area, []).push(fault) }
+  }
+
+  upheavals
+}
+
+fn Upheavals.oldest_reshaped(self, place: Place) -> Int? {
+  claim if result is some(fault) { place.present.has(fault) or @is_related(fault, place.fresh) }
+
+  replaced = place.present.keys().filter(fault => @by_fault.has(fault))
+  older(replaced.min(), @moved_here(place.fresh).min())
+}
+
+fn Upheavals.related_to(self, flaws: [Flaw]) -> Set<Int> {
+  claim every fault in result { @is_related(fault, flaws) }
+
+  var related = Set<Int>()
+  for area in areas_of(flaws) {
+    invariant every fault in related { @is_related(fault, flaws) }
+
+    if @by_area.get(area) is some(faults) { related.extend(faults) }
+  }
+
+  related
+}
+
+spec fn Upheavals.is_related(self, fault: Int, flaws: [Flaw]) -> Bool {
+  any area, faults in @by_area { faults.has(fault) and involves(flaws, area) }
 }
 
 fn covers_all(left: [Flaw], earlier: [Flaw]) -> Bool {
@@ -136,19 +304,17 @@ fn Upheaval.of(flaws: [Flaw], left: [Flaw], atlas: Atlas) -> Upheaval {
 
 // A repair brings one side of a border to the other. If instead both sides were redrawn at once, or
 // nothing found a partner, then new flaws in that place or between those areas are the same fault.
-fn moved_here(
-  flaws: [Flaw],
-  upheavals: Map<Int, Upheaval>,
-  by_area: Map<Text, List<Int>>,
-) -> List<Int> {
+fn Upheavals.moved_here(self, flaws: [Flaw]) -> List<Int> {
+  claim every fault in result { @is_related(fault, flaws) }
+
   (areas, place) = (areas_of(flaws), extent(flaws))
-  var related = Set<Int>(), redrawn_by = Set<Text>()
-  for area in areas { related.extend(by_area.get(area) else []) }
+  related = @related_to(flaws)
+  var redrawn_by = Set<Text>()
 
   // Faults that had grown together may each hold only one side.
-  for fault in related { redrawn_by.add_all(upheavals[fault].redrawn_by) }
+  for fault in related { redrawn_by.add_all(@by_fault[fault].redrawn_by) }
   related.keys().filter(fault => {
-    upheaval = upheavals[fault]
+    upheaval = @by_fault[fault]
     has_same_areas = upheaval.areas == areas or upheaval.areas.intersection(areas).size >= 2
     (redrawn_by.size >= 2 or upheaval.left_unmatched)
       and (has_same_areas or upheaval.place.meets(place))
