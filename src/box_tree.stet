@@ -1,4 +1,5 @@
 // A spatial index, which finds the items near a place without looking at all of them.
+import sorted
 import ./geometry { Bounded, Bounds }
 
 const leaf_size = 8
@@ -64,7 +65,24 @@ fn halve<T: Bounded>(edit items: [T]) {
 
   bounds = extent(items)
   is_wide = bounds.high.x - bounds.low.x >= bounds.high.y - bounds.low.y
-  items.sort_by_int(item => twice_middle(item.bounds(), is_wide))
+  var middles = items.map(item => twice_middle(item.bounds(), is_wide))
+  sorted.select_nth(edit middles, items.size / 2, (a, b) => a < b)
+  median = middles[items.size / 2]
+
+  // The items below the median go first, and then those at it. A proof can follow these swaps.
+  var placed = 0
+  for limit in [median - 1, median] {
+    invariant is_permutation(items, old items)
+
+    for at in placed..items.size {
+      invariant is_permutation(items, old items)
+
+      if twice_middle(items[at].bounds(), is_wide) <= limit {
+        items.swap(at, placed)
+        placed += 1
+      }
+    }
+  }
 }
 
 fn add_nodes<T: Bounded>(items: [T], first: Size, end: Size, edit nodes: List<Node>) {
