@@ -2,11 +2,11 @@
 import ./area_file { Content, Problem }
 import ./atlas { Atlas, Revision }
 import ./blame
-import ./inspection { Flaw, Inspector, areas_of }
-import ./ledger { Fault, Ledger, Save, SaveKind }
-import ./lineage
+import ./inspection { Finding, Flaw, Inspector, areas_of }
+import ./ledger { Fault, Ledger, Save, SaveKind, is_overdue }
+import ./lineage { has_area_at_fault, has_remnant, is_found_again }
 import ./outline { Outline }
-import ./remnants { Snapshot }
+import ./remnants { Remnant, Snapshot }
 import ./trades { Regrouping, Trades }
 
 // What a file held after it was saved, created or removed.
@@ -18,17 +18,46 @@ pub type Checker {
   pub readonly atlas: Atlas,  // has each file's last usable outline
   inspector: Inspector,
   latest: Snapshot = Snapshot {},
+  left_over: ProofOnly<List<Remnant>> = proof_only([]),  // at the latest check
   trades: Trades,
   pub readonly ledger: Ledger,
   unusable: Map<Text, Int> = Map(),  // the id of each unusable file's fault
   save_count: Int = 0,
 }
+  claim every name, id in @unusable { is_file_fault(@ledger, id, name) }
+
+  // While an edge of a fault is still found flawed, or any of its ground faulty, it stays open with
+  // the same deadline and the same saves. So it can't be closed and opened anew.
+  claim every method except [warn] {
+    every id, was in (old self).ledger.faults {
+      if was.trouble is :border(flaws) and @finds_rest_of(id, flaws) {
+        @ledger.faults.get(id) is some(fault) and fault.has_wait_of(was)
+      }
+    }
+  }
+
+spec fn Checker.finds_rest_of(self, id: Int, flaws: [Flaw]) -> Bool {
+  is_found_again(flaws, @latest.findings) or has_remnant(id, @left_over)
+}
+
+spec fn is_file_fault(ledger: Ledger, id: Int, name: Str) -> Bool {
+  ledger.faults.get(id) is some(fault) and fault.trouble is :file(own, _) and own == name
+}
+
+spec fn keeps_border_faults(ledger: Ledger, earlier: Ledger) -> Bool {
+  every id, was in earlier.faults { was.trouble is :file(_, _) or ledger.faults.get(id) == was }
+}
 
 // Faults that are already there get a waiting period too, since someone may be halfway through an
 // edit.
 pub fn Checker.new(take files: List<Reading>, wait: Duration, now: MonotonicTime) -> Checker {
+  claim every _, fault in result.ledger.faults { fault.due == now + wait }
+
   var outlines = Map<Text, Outline>(), ledger = Ledger.new(wait), unusable = Map<Text, Int>()
   for Reading { area, content, .. } in take files {
+    invariant ledger.wait == wait and every _, fault in ledger.faults { fault.due == now + wait }
+    invariant every name, id in unusable { is_file_fault(ledger, id, name) }
+
     match take content {
       :drawn(outline) => outlines[area] = outline
       :unusable(problem) => unusable[area] = ledger.open(:file(area, problem), [], now)
@@ -53,8 +82,26 @@ pub fn Checker.files(self) -> Set<Text> { Set.of(@atlas.areas() + @unusable.keys
 
 // Takes files that were saved at about the same time, with one reading for each.
 pub fn Checker.apply(edit self, take readings: List<Reading>, now: MonotonicTime) -> List<Notice> {
+  claim @ledger.follows(old @ledger, now)
+
+  // Whenever a shape changes, the borders are checked.
+  claim after Atlas.revise(_, _) returned changed {
+    changed.is_empty() or Checker.check_borders called
+  }
+
+  // An unusable file's fault stays open until the file is mended or removed.
+  claim every name, id in old @unusable {
+    is_mended(name, old readings) or @unusable.get(name) == id
+  }
+
   var saves = Map<Text, Save>(), notices = List<Notice>(), outlines = List<(Text, Outline?)>()
-  for Reading { area, content, time } in take readings {
+  for at, Reading { area, content, time } in take readings {
+    invariant @ledger.follows(old @ledger, now) and keeps_border_faults(@ledger, old @ledger)
+    invariant every name, id in @unusable { is_file_fault(@ledger, id, name) }
+    invariant every name, id in old @unusable {
+      is_mended(name, (old readings)[..at]) or @unusable.get(name) == id
+    }
+
     kind = @save_kind(area, content) else continue
     @save_count += 1
     save = Save { number: @save_count, area, kind, time }
@@ -64,10 +111,7 @@ pub fn Checker.apply(edit self, take readings: List<Reading>, now: MonotonicTime
       continue
     }
 
-    if @unusable.swap_remove(area) is some(id) and @ledger.close(id) {
-      notices.push(:repaired(id, [save]))
-    }
-
+    notices.extend(@note_mended(save))
     outlines.push((area, if take content is :drawn(outline) { outline } else { none }))
   }
 
@@ -75,6 +119,10 @@ pub fn Checker.apply(edit self, take readings: List<Reading>, now: MonotonicTime
   if revisions.is_empty() { return notices }
   regroupings = @pair_up(revisions, saves, now)
   notices + regroupings + @check_borders(revisions, saves, now)
+}
+
+spec fn is_mended(name: Str, readings: [Reading]) -> Bool {
+  any reading in readings { reading.area == name and reading.content is not :unusable(_) }
 }
 
 fn Checker.pair_up(
@@ -105,11 +153,23 @@ fn Checker.save_kind(self, area: Str, content: Content) -> SaveKind? {
 }
 
 fn Checker.note_unusable(edit self, save: Save, problem: Problem, now: MonotonicTime) {
+  claim @unusable.has(save.area)
+  claim @ledger.follows(old @ledger, now) and keeps_border_faults(@ledger, old @ledger)
+  claim every name, id in old @unusable { @unusable.get(name) == id }
+
   if @unusable.get(save.area) is some(id) {
     @ledger.amend(id, :file(save.area, problem), [save], now)
   } else {
     @unusable[save.area] = @ledger.open(:file(save.area, problem), [save], now)
   }
+}
+
+fn Checker.note_mended(edit self, save: Save) -> List<Notice> {
+  claim if (old @unusable).get(save.area) is some(id) { not @ledger.faults.has(id) }
+  claim keeps_border_faults(@ledger, old @ledger)
+
+  id = @unusable.swap_remove(save.area) else return []
+  if @ledger.close(id) { [:repaired(id, [save])] } else { [] }
 }
 
 fn Checker.check_borders(
@@ -118,37 +178,111 @@ fn Checker.check_borders(
   saves: Map<Text, Save>,
   now: MonotonicTime,
 ) -> List<Notice> {
-  var open = Map<Int, List<Flaw>>()
-  for id, fault in @ledger.faults {
-    if fault.trouble is :border(flaws) { open[id] = flaws }
+  claim @ledger.follows(old @ledger, now)
+
+  // A fault with nothing left is closed, unless one of its areas is still at fault.
+  claim every id, was in (old @ledger).faults {
+    if was.trouble is :border(flaws) and @ledger.faults.has(id) {
+      @finds_rest_of(id, flaws) or has_area_at_fault(flaws, @latest.findings)
+    }
   }
 
+  open = border_faults(@ledger)
   known = open.values().flat_map(flaws => flaws.map(flaw => flaw.segment))
   findings = @inspector.inspect(@atlas, revisions, known, now)
   before = replace(edit @latest, Snapshot.of(findings, @atlas, @inspector))
   left_over = remnants.find(open, before, revisions, @latest)
+  @left_over = proof_only(left_over)
   traced = lineage.trace(open, @latest.findings, left_over, @atlas)
+
+  notices = carry_on(edit @ledger, open, traced.continued, saves, now)
+  open_all(edit @ledger, traced.opened, blame.culprits(traced.opened, revisions), saves, now)
+  notices
+}
+
+fn border_faults(ledger: Ledger) -> Map<Int, List<Flaw>> {
+  claim every id, flaws in result { ledger.faults.get(id)?.trouble == :border(flaws) }
+  claim every id, fault in ledger.faults {
+    if fault.trouble is :border(flaws) { result.get(id) == flaws }
+  }
+
+  var open = Map<Int, List<Flaw>>()
+  for id, fault in ledger.faults {
+    if fault.trouble is :border(flaws) { open[id] = flaws }
+  }
+
+  open
+}
+
+// Amends the `open` faults that are continued, and closes the others.
+fn carry_on(
+  edit ledger: Ledger,
+  open: Map<Int, List<Flaw>>,
+  continued: Map<Int, List<Flaw>>,
+  saves: Map<Text, Save>,
+  now: MonotonicTime,
+) -> List<Notice> {
+  proved require every id, _ in open { ledger.faults.has(id) }
+  claim ledger.follows(old ledger, now)
+  claim every id, _ in open { ledger.faults.has(id) == continued.has(id) }
+  claim every id: Int {
+    open.has(id) or ledger.faults.get(id) == (old ledger).faults.get(id)
+  }
 
   var notices = List<Notice>()
   for id, earlier in open {
-    if traced.continued.get(id) is some(flaws) {
-      if flaws != earlier {
-        @ledger.amend(id, :border(flaws), blame.saves_of(areas_of(earlier + flaws), saves), now)
+    invariant ledger.follows(old ledger, now)
+    invariant every other: Int {
+      if open.has(other) and not _rest.has(other) {
+        ledger.faults.has(other) == continued.has(other)
+      } else {
+        ledger.faults.get(other) == (old ledger).faults.get(other)
       }
-    } else if @ledger.close(id) {
+    }
+
+    if continued.get(id) is some(flaws) {
+      if flaws != earlier {
+        ledger.amend(id, :border(flaws), blame.saves_of(areas_of(earlier + flaws), saves), now)
+      }
+    } else if ledger.close(id) {
       notices.push(:repaired(id, blame.saves_of(areas_of(earlier), saves)))
     }
-  }
-
-  culprits = blame.culprits(traced.opened, revisions)
-  for at, finding in traced.opened {
-    _ = @ledger.open(:border(finding.flaws), blame.saves_of(culprits[at], saves), now)
   }
 
   notices
 }
 
+fn open_all(
+  edit ledger: Ledger,
+  opened: [Finding],
+  culprits: [Set<Text>],
+  saves: Map<Text, Save>,
+  now: MonotonicTime,
+) {
+  claim ledger.follows(old ledger, now) and ledger.adds_to(old ledger)
+
+  for at, finding in opened {
+    invariant ledger.follows(old ledger, now) and ledger.adds_to(old ledger)
+
+    _ = ledger.open(:border(finding.flaws), blame.saves_of(culprits[at], saves), now)
+  }
+}
+
 // Warns about each fault whose wait was up by `time`.
 pub fn Checker.warn(edit self, time: MonotonicTime) -> List<Notice> {
+  claim every notice in result {
+    notice is :warning(id, fault)
+      and (old @ledger).faults.get(id) == fault
+      and is_overdue(fault, time)
+  }
+
+  claim every id, was in (old @ledger).faults {
+    if is_overdue(was, time) {
+      was.reported == was.trouble or result.has(:warning(id, was))
+    } else {
+      @ledger.faults.get(id) == was
+    }
+  }
+
   @ledger.warn_all(time).sorted_by(((id, _)) => id).map(((id, fault)) => Notice.warning(id, fault))
 }

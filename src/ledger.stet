@@ -30,17 +30,37 @@ pub type Ledger {
   // Only a warning ends a fault's wait, and nothing moves its deadline or rewrites its origin.
   claim every method except [warn, warn_all] {
     every id, was in (old self).faults {
-      if @faults.get(id) is some(fault) {
-        fault.opened_by == was.opened_by
-          and fault.reported == was.reported
-          and (was.due is none or fault.due == was.due)
-      }
+      if @faults.get(id) is some(fault) { fault.has_wait_of(was) }
     }
   }
+
+// Since `earlier`, no fault has had its wait or its origin changed, and each new one has a whole
+// wait from `now`.
+pub spec fn Ledger.follows(self, earlier: Ledger, now: MonotonicTime) -> Bool {
+  @wait == earlier.wait and @next_id >= earlier.next_id and every id, fault in @faults {
+    if id < earlier.next_id {
+      earlier.faults.get(id) is some(was) and fault.has_wait_of(was)
+    } else {
+      fault.due == now + @wait and fault.reported is none
+    }
+  }
+}
+
+// Since `earlier`, faults have only been opened.
+pub spec fn Ledger.adds_to(self, earlier: Ledger) -> Bool {
+  every id: Int {
+    id >= earlier.next_id or @faults.get(id) == earlier.faults.get(id)
+  }
+}
+
+pub spec fn Fault.has_wait_of(self, was: Fault) -> Bool {
+  @opened_by == was.opened_by and @reported == was.reported and (was.due is none or @due == was.due)
+}
 
 pub fn Ledger.new(wait: Duration) -> Ledger { Ledger { wait } }
 
 pub fn Ledger.open(edit self, take trouble: Trouble, saves: [Save], now: MonotonicTime) -> Int {
+  claim @follows(old self, now)
   claim not (old @faults).has(result)
   claim @faults.get(result) is some(fault)
     and fault.due == now + @wait
@@ -59,6 +79,7 @@ pub fn Ledger.open(edit self, take trouble: Trouble, saves: [Save], now: Monoton
 // another warning, since the old one's coordinates are out of date.
 pub fn Ledger.amend(edit self, id: Int, take trouble: Trouble, saves: [Save], now: MonotonicTime) {
   require @faults.has(id)
+  claim @follows(old self, now)
   claim @faults.get(id) is some(fault) and fault.trouble == old trouble
   claim every other: Int {
     other == id or @faults.get(other) == (old @faults).get(other)
@@ -130,7 +151,7 @@ pub fn Ledger.warn_all(edit self, now: MonotonicTime) -> List<(Int, Fault)> {
   warnings
 }
 
-spec fn is_overdue(fault: Fault, now: MonotonicTime) -> Bool {
+pub spec fn is_overdue(fault: Fault, now: MonotonicTime) -> Bool {
   fault.due is some(due) and due <= now
 }
 

@@ -13,6 +13,8 @@ pub data Remnant { fault: Int, rim: List<Flaw> }
 pub data Snapshot { findings: List<Finding> = [], terrain: Terrain = Terrain {} }
 
 pub fn Snapshot.of(take findings: List<Finding>, atlas: Atlas, inspector: Inspector) -> Snapshot {
+  claim result.findings == old findings
+
   if findings.is_empty() { return Snapshot {} }
   terrain = Terrain { contours: atlas.contours(), given_up: inspector.faulty_shifts() }
   Snapshot { findings, terrain }
