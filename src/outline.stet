@@ -3,6 +3,8 @@ import ./box_tree { BoxTree }
 import ./edges
 import ./geometry { Bounded, Bounds, Crossing, Point, Segment }
 
+part proofs/outline
+
 // The corners may go either way round, and may start anywhere.
 pub data Ring { corners: List<Point>, is_hole: Bool = false }
 
@@ -21,7 +23,57 @@ pub Outline is Bounded {
   fn bounds(self) -> Bounds { @edges.extent() else panic("an outline has edges") }
 }
 
-pub fn Outline.new(rings: [Ring]) -> Outline {
+pub fn Outline.new(rings: [Ring]) -> Outline { Outline.of_true_corners(straightened(rings)) }
+
+// `padded` is `ring` with one more point, at this position, on the edge between its two neighbors.
+pub spec fn has_extra_point(padded: Ring, ring: Ring, at: Int) -> Bool {
+  if at < 0 or at >= padded.corners.size or padded.corners.size < 2 { return false }
+  (earlier, later) = (padded.corners[..at], padded.corners[at + 1..])
+  padded.is_hole == ring.is_hole
+    and ring.corners == earlier + later
+    and closes(padded.corners[at], later + earlier)
+}
+
+// Whether the point is on the way from the last of these points back to the first.
+spec fn closes(point: Point, points: [Point]) -> Bool {
+  points.size > 0 and is_between(points[points.size - 1], point, points[0])
+}
+
+spec fn is_between(from: Point, point: Point, to: Point) -> Bool {
+  opaque
+  Segment { from, to }.has_between_ends(point)
+}
+
+// Each ring is the same, or has an extra point.
+pub spec fn has_extra_points(padded: [Ring], rings: [Ring]) -> Bool {
+  padded.size == rings.size and every n in 0..rings.size {
+    padded[n] == rings[n]
+      or any at in 0..padded[n].corners.size { has_extra_point(padded[n], rings[n], at) }
+  }
+}
+
+// Extra points change neither the outline, nor whether there is one. Any number of them can be
+// added or dropped by repeating this.
+pub proof fn extra_points_keep_outline(padded: List<Ring>, rings: List<Ring>) {
+  require has_extra_points(padded, rings)
+
+  claim if Outline.new(rings) returns outline { Outline.new(padded) == outline }
+  claim if Outline.new(padded) returns outline { Outline.new(rings) == outline }
+
+  extra_points_keep_corners(padded, rings)
+  prove straightened(padded) == straightened(rings)
+}
+
+fn straightened(rings: [Ring]) -> List<Ring> {
+  claim result.size == rings.size
+  claim every n in 0..rings.size {
+    result[n].is_hole == rings[n].is_hole and result[n].corners == corners_of(rings[n].corners)
+  }
+
+  rings.map(ring => Ring { corners: true_corners(ring.corners), is_hole: ring.is_hole })
+}
+
+fn Outline.of_true_corners(rings: [Ring]) -> Outline {
   if rings.is_empty() { fail Defect.too_few_corners }
   loops = rings.map(ring => directed_edges(ring))
   all = BoxTree.new(loops.join([]))
@@ -58,7 +110,7 @@ fn check_contacts(edge: Segment, parts: [Segment], met: [Segment]) {
 }
 
 fn directed_edges(ring: Ring) -> List<Segment> {
-  corners = true_corners(ring.corners)
+  corners = ring.corners
   if corners.size < 3 { fail Defect.too_few_corners }
   written = List.filled_by(corners.size, at => {
     Segment { from: corners[at], to: corners[(at + 1) % corners.size] }
@@ -70,12 +122,21 @@ fn directed_edges(ring: Ring) -> List<Segment> {
 
 // Leaves out repeated points, and those along a straight edge.
 fn true_corners(written: [Point]) -> List<Point> {
+  claim result == corners_of(written)
+
   var points = copy written
   points.dedup()
   if points.size > 1 and points.first() == points.last() { _ = points.pop() }
 
   var corners = List<Point>()
   for at, point in points {
+    invariant corners
+      == if at == 0 {
+        []
+      } else {
+        bends(points[points.size - 1], points[..at], points[at % points.size])
+      }
+
     shortcut = Segment {
       from: points[(at - 1).floor_mod(points.size)],
       to: points[(at + 1) % points.size],
