@@ -55,8 +55,14 @@ fn index_of(outlines: Map<Text, Outline>) -> BoxTree<Marker> {
 // Replaces or removes outlines, and rechecks the areas around them. An outline that still has the
 // same shape gets no revision.
 pub fn Atlas.revise(edit self, take saved: List<(Text, Outline?)>) -> List<Revision> {
+  claim if (old saved).is_empty() { identical(self, old self) and result.is_empty() }
+  claim every area: Text { @has_saved(area, old saved, old self) }
+
   var revisions = List<Revision>()
-  for (area, outline) in take saved {
+  for at, (area, outline) in take saved {
+    invariant at > 0 or (identical(self, old self) and revisions.is_empty())
+    invariant every name: Text { @has_saved(name, (old saved)[..at], old self) }
+
     if @outlines.get(area) == outline { continue }
     revisions.push(compare(area, @outlines.get(area), outline))
     if take outline is some(drawn) {
@@ -69,6 +75,15 @@ pub fn Atlas.revise(edit self, take saved: List<(Text, Outline?)>) -> List<Revis
 
   if not revisions.is_empty() { @recheck_around(revisions) }
   revisions
+}
+
+// The area has an outline that it was saved with, or else the one that it had.
+spec fn Atlas.has_saved(self, area: Str, saved: [(Text, Outline?)], earlier: Atlas) -> Bool {
+  if saved.any(entry => entry.0 == area) {
+    saved.any(entry => entry.0 == area and @outlines.get(area) == entry.1)
+  } else {
+    @outlines.get(area) == earlier.outlines.get(area)
+  }
 }
 
 fn Atlas.recheck_around(edit self, revisions: [Revision]) {

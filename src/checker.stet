@@ -84,6 +84,18 @@ pub fn Checker.files(self) -> Set<Text> { Set.of(@atlas.areas() + @unusable.keys
 pub fn Checker.apply(edit self, take readings: List<Reading>, now: MonotonicTime) -> List<Notice> {
   claim @ledger.follows(old @ledger, now)
 
+  // Saves that change no outline change nothing at all. Those that only add or drop extra points
+  // are such saves, by `outline.extra_points_keep_outline`.
+  spec is_idle = every reading in old readings { (old self).already_has(reading) }
+  claim if is_idle { identical(self, old self) and result.is_empty() }
+  spec is_one_each = every j in 0..old readings.size {
+    every i in 0..j { (old readings)[i].area != (old readings)[j].area }
+  }
+
+  claim every reading in old readings {
+    if is_one_each and reading.content is :drawn(_) { @already_has(reading) }
+  }
+
   // Whenever a shape changes, the borders are checked.
   claim after Atlas.revise(_, _) returned changed {
     changed.is_empty() or Checker.check_borders called
@@ -97,6 +109,22 @@ pub fn Checker.apply(edit self, take readings: List<Reading>, now: MonotonicTime
   var saves = Map<Text, Save>(), notices = List<Notice>(), outlines = List<(Text, Outline?)>()
   for at, Reading { area, content, time } in take readings {
     invariant @ledger.follows(old @ledger, now) and keeps_border_faults(@ledger, old @ledger)
+    invariant if is_idle {
+      identical(self, old self) and notices.is_empty() and outlines.is_empty()
+    }
+
+    invariant identical(@atlas, old @atlas)
+    invariant every (name, outline) in outlines {
+      any done in (old readings)[..at] { done.area == name and done.outline() == outline }
+    }
+
+    invariant every done in (old readings)[..at] {
+      if is_one_each and done.content is :drawn(outline) {
+        not @unusable.has(done.area)
+          and (@atlas.outline(done.area) == outline or outlines.any(saved => saved.0 == done.area))
+      }
+    }
+
     invariant every name, id in @unusable { is_file_fault(@ledger, id, name) }
     invariant every name, id in old @unusable {
       is_mended(name, (old readings)[..at]) or @unusable.get(name) == id
@@ -119,6 +147,16 @@ pub fn Checker.apply(edit self, take readings: List<Reading>, now: MonotonicTime
   if revisions.is_empty() { return notices }
   regroupings = @pair_up(revisions, saves, now)
   notices + regroupings + @check_borders(revisions, saves, now)
+}
+
+spec fn Reading.outline(self) -> Outline? {
+  if @content is :drawn(outline) { outline } else { none }
+}
+
+spec fn Checker.already_has(self, reading: Reading) -> Bool {
+  reading.content is :drawn(outline)
+    and @atlas.outline(reading.area) == outline
+    and not @unusable.has(reading.area)
 }
 
 spec fn is_mended(name: Str, readings: [Reading]) -> Bool {

@@ -89,6 +89,21 @@ test "extra points and other files change nothing" with scenarios {
   })
 }
 
+test "extra points along a fault change neither its wait nor its warning" with scenarios {
+  with_watcher(watcher => {
+    write_file("map/a.area", west(8))
+    wait(20s)
+    write_file("map/a.area", "0 0\n8 0\n8 4\n8 10\n0 10\n")
+    wait(10.3s)
+    warning = watcher.stdout()
+    expect warning.contains("a.area from (8, 0) to (8, 10) ") and not warning.contains("save 2")
+
+    write_file("map/b.area", "10 7\n" + east(10))
+    wait(5m)
+    expect watcher.stdout() == warning
+  })
+}
+
 test "a removed area and an unusable file are faults" with scenarios {
   with_watcher(watcher => {
     remove_file("map/a.area")
