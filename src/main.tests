@@ -19,6 +19,10 @@ fn headings(watcher: HostProcess) -> Text {
   watcher.stdout().lines().filter(line => not line.starts_with(" ")).join("; ")
 }
 
+fn untimed(watcher: HostProcess) -> Text {
+  watcher.stdout().lines().map(line => line.cut_text(" at 2027").0).join("\n")
+}
+
 const first_warning = "fault 1: borders don't meet in a.area, b.area"
 
 test "a lasting fault is reported with its coordinates and its save, and so is its repair"
@@ -38,6 +42,36 @@ test "a lasting fault is reported with its coordinates and its save, and so is i
     write_file("map/b.area", east(8))
     wait(1s)
     expect watcher.stdout().contains("fault 1 is repaired\n  by save 2: b.area changed at ")
+  })
+}
+
+test "a gap that shrinks is warned about on time, and again after it changes" with scenarios {
+  with_watcher(watcher => {
+    remove_file("map/a.area")
+    wait(20s)
+    write_file("map/a.area", west(10) + "hole\n4 4\n6 4\n4 6\n")
+    wait(10.5s)
+    expect untimed(watcher) == """
+      fault 1: borders don't meet in a.area
+        a.area from (4, 4) to (4, 6) borders a gap
+        a.area from (4, 6) to (6, 4) borders a gap
+        a.area from (4, 4) to (6, 4) borders a gap
+        opened by save 1: a.area removed
+        changed by save 2: a.area created
+      """
+
+    write_file("map/a.area", west(10) + "hole\n4 4\n5 4\n4 6\n")
+    wait(30s)
+    expect not watcher.stdout().contains("has changed")
+    wait(300ms)
+    expect untimed(watcher).ends_with("""
+      fault 1 has changed: borders don't meet in a.area
+        a.area from (4, 4) to (4, 6) borders a gap
+        a.area from (4, 6) to (5, 4) borders a gap
+        a.area from (4, 4) to (5, 4) borders a gap
+        opened by save 1: a.area removed
+        changed by save 3: a.area changed
+      """)
   })
 }
 

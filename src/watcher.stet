@@ -47,6 +47,15 @@ pub fn run(top: Path, wait: Duration) {
 }
 
 fn Watcher.step(edit self) {
+  // Deadlines are judged by a time that has come, and only after looking for a repair.
+  claim before Checker.warn(_, time) {
+    Watcher.check_saves returned _ and any Clock.monotonic() returned seen { seen == time }
+  }
+
+  claim if succeeds {
+    after Checker.warn(_, _) returned warnings { Watcher.print(_, warnings) returned _ }
+  }
+
   never_due = MonotonicTime.distant_future()
   warning_due = @checker.ledger.next_due() else never_due
   reading_due = if @unread.is_empty() { never_due } else { @unread.value_at(0).since + settle_time }
