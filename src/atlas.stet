@@ -60,7 +60,6 @@ pub fn Atlas.revise(edit self, take saved: List<(Text, Outline?)>) -> List<Revis
 
   var revisions = List<Revision>()
   for at, (area, outline) in take saved {
-    invariant at > 0 or (identical(self, old self) and revisions.is_empty())
     invariant every name: Text { @has_saved(name, (old saved)[..at], old self) }
 
     if @outlines.get(area) == outline { continue }

@@ -49,15 +49,8 @@ fn arrange<T: Bounded>(edit items: [T]) {
   if items.size <= leaf_size { return }
   half = items.size / 2
   halve(edit items)
-  spec halved = items
   arrange(edit items[..half])
   arrange(edit items[half..])
-  prove is_permutation(items[..half], halved[..half])
-  prove is_permutation(items[half..], halved[half..])
-  prove is_permutation(items[..half] + items[half..], halved[..half] + halved[half..])
-  prove items == items[..half] + items[half..] and halved == halved[..half] + halved[half..]
-  prove is_permutation(items, halved)
-  proof permutation_transitive(items, halved, old items)
 }
 
 fn halve<T: Bounded>(edit items: [T]) {
@@ -72,11 +65,7 @@ fn halve<T: Bounded>(edit items: [T]) {
   // The items below the median go first, and then those at it. A proof can follow these swaps.
   var placed = 0
   for limit in [median - 1, median] {
-    invariant is_permutation(items, old items)
-
     for at in placed..items.size {
-      invariant is_permutation(items, old items)
-
       if twice_middle(items[at].bounds(), is_wide) <= limit {
         items.swap(at, placed)
         placed += 1

@@ -56,7 +56,6 @@ pub fn Checker.new(take files: List<Reading>, wait: Duration, now: MonotonicTime
   var outlines = Map<Text, Outline>(), ledger = Ledger.new(wait), unusable = Map<Text, Int>()
   for Reading { area, content, .. } in take files {
     invariant ledger.wait == wait and every _, fault in ledger.faults { fault.due == now + wait }
-    invariant every name, id in unusable { is_file_fault(ledger, id, name) }
 
     match take content {
       :drawn(outline) => outlines[area] = outline
@@ -269,7 +268,6 @@ fn carry_on(
 
   var notices = List<Notice>()
   for id, earlier in open {
-    invariant ledger.follows(old ledger, now)
     invariant every other: Int {
       if open.has(other) and not _rest.has(other) {
         ledger.faults.has(other) == continued.has(other)
@@ -300,8 +298,6 @@ fn open_all(
   claim ledger.follows(old ledger, now) and ledger.adds_to(old ledger)
 
   for at, finding in opened {
-    invariant ledger.follows(old ledger, now) and ledger.adds_to(old ledger)
-
     _ = ledger.open(:border(finding.flaws), blame.saves_of(culprits[at], saves), now)
   }
 }

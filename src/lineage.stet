@@ -270,8 +270,6 @@ fn Upheavals.related_to(self, flaws: [Flaw]) -> Set<Int> {
 
   var related = Set<Int>()
   for area in areas_of(flaws) {
-    invariant every fault in related { @is_related(fault, flaws) }
-
     if @by_area.get(area) is some(faults) { related.extend(faults) }
   }
 

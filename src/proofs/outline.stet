@@ -32,24 +32,13 @@ proof fn extra_point_keeps_ends(from: Point, extra: Point, to: Point, other: Poi
 
   edge = Segment { from, to }
   geometry.extra_point_keeps_sides(edge, extra, other)
-  prove (Segment { from: other, to }.side(from) == 0) == (edge.side(other) == 0)
-  prove (Segment { from, to: other }.side(to) == 0) == (edge.side(other) == 0)
-  prove (Segment { from: other, to: extra }.side(from) == 0)
-    == (Segment { from, to: extra }.side(other) == 0)
-  prove (Segment { from: extra, to: other }.side(to) == 0)
-    == (Segment { from: extra, to }.side(other) == 0)
-  prove (extra.x == from.x) == (to.x == from.x) and (extra.y == from.y) == (to.y == from.y)
-  prove (extra.x == to.x) == (to.x == from.x) and (extra.y == to.y) == (to.y == from.y)
 }
 
 proof fn bends_of_two(before: Point, left: [Point], right: [Point], after: Point) {
   claim bends(before, left + right, after)
     == bends(before, left, right.first() else after) + bends(left.last() else before, right, after)
 
-  if right.last() is some(last) {
-    bends_of_two(before, left, right[..right.size - 1], last)
-    prove (left + right)[..left.size + right.size - 1] == left + right[..right.size - 1]
-  }
+  if right.last() is some(last) { bends_of_two(before, left, right[..right.size - 1], last) }
 }
 
 proof fn nearer_end_keeps_bends(before: Point, points: [Point], extra: Point, after: Point) {
@@ -83,16 +72,11 @@ proof fn extra_point_keeps_bends(left: [Point], extra: Point, right: [Point]) {
   (from, to) = (around[around.size - 1], around[0])
   bends_of_two(last, left + [extra], right, first)
   bends_of_two(last, left, [extra], to)
-  prove bends(from, [extra], to).is_empty()
-  prove ring_bends(padded) == bends(last, left, extra) + bends(extra, right, first)
   if left.size == 0 or right.size == 0 {
     nearer_end_keeps_bends(extra, around, extra, to)
-    nearer_start_keeps_bends(from, extra, around, to)
-    prove left + right == around
   } else {
     nearer_end_keeps_bends(last, left, extra, to)
     nearer_start_keeps_bends(from, extra, right, first)
-    bends_of_two(last, left, right, first)
   }
 }
 
@@ -106,9 +90,6 @@ proof fn deduped_apart(left: [Point], right: [Point]) {
   claim (left + right).deduped() == left.deduped() + right.deduped()
 
   if right.size > 1 { deduped_apart(left, right[..right.size - 1]) }
-  if right.size > 0 {
-    prove (left + right)[..left.size + right.size - 1] == left + right[..right.size - 1]
-  }
 }
 
 proof fn extra_point_keeps_unclosed(left: [Point], extra: Point, right: [Point]) {
@@ -116,16 +97,12 @@ proof fn extra_point_keeps_unclosed(left: [Point], extra: Point, right: [Point])
 
   claim ring_bends(unclosed(left + [extra] + right)) == ring_bends(unclosed(left + right))
 
-  around = right + left
-  extra_point_keeps_ends(around[around.size - 1], extra, around[0], extra)
   kept = if right.size > 0 and left.first() == right.last() {
     right[..right.size - 1]
   } else {
     right
   }
 
-  prove unclosed(left + [extra] + right) == left + [extra] + kept
-  prove unclosed(left + right) == left + kept
   extra_point_keeps_bends(left, extra, kept)
 }
 
@@ -136,12 +113,8 @@ proof fn extra_point_keeps_corners(left: [Point], extra: Point, right: [Point]) 
 
   around = right + left
   extra_point_keeps_ends(around[around.size - 1], extra, around[0], extra)
-  deduped_apart(left, right)
   deduped_apart(left, [extra])
-  deduped_apart(left + [extra], right)
-  prove (left + [extra] + right).deduped() == left.deduped() + [extra] + right.deduped()
   deduped_keeps_ends(left)
-  deduped_keeps_ends(right)
   extra_point_keeps_unclosed(left.deduped(), extra, right.deduped())
 }
 
@@ -158,7 +131,6 @@ proof fn extra_points_keep_corners(padded: [Ring], rings: [Ring]) {
         corners_of(points) == corners_of(rings[n].corners)
       }
     } by {
-      prove points == points[..at] + [points[at]] + points[at + 1..]
       extra_point_keeps_corners(points[..at], points[at], points[at + 1..])
     }
   }
