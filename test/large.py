@@ -62,6 +62,14 @@ try:
     save("0-5", block)
     wait_for("out", "fault 1 is repaired", "its repair")
 
+    # A gap's rim is mended and its middle is left, which is still the same fault.
+    os.remove("map/3-3.area")
+    wait_for("out", "3-3.area removed", "a removed block")
+    save("3-3", ring(3, 3, 1), [(3400, 3400), (3600, 3400), (3500, 3600)])
+    wait_for("out", "fault 2 has changed", "its return with a hole")
+    save("3-3", ring(3, 3, 1))
+    wait_for("out", "fault 2 is repaired", "its repair")
+
     # Every file changes, and then one more fault shows that the watcher has caught up.
     save_all(7)
     os.remove("map/9-9.area")
