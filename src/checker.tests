@@ -201,6 +201,15 @@ test "a gap isn't repaired by a younger one that swallows it" {
     == "30: fault 1 by [1], 40: fault 2 by [2], 50: repaired 1 by [5], 50: repaired 2 by [5]"
 }
 
+test "what's left of two gaps that were joined keeps the older wait" {
+  var session = Session.grid()
+  session.save(0, "11", rectangle(13, 10, 20, 20))
+  session.save(10, "11", rectangle(13, 10, 17, 20))
+  session.apply(15, [reading("11", :absent)])
+  session.save(20, "11", Outline.new([ring(square(10, 20)), hole(square(11, 12))]))
+  expect session.finish() == "30: fault 1 by [1]"
+}
+
 test "a hole in ground that was sound is a new fault, even inside a repaired one" {
   var session = Session.grid()
   session.save(0, "11", rectangle(12, 12, 18, 18))
