@@ -1,4 +1,5 @@
 // These tests run the real main on a simulated machine. test/watch.sh uses the real one.
+import io
 import server/scenarios { HostProcess, remove_file, run_command, start_command, wait, write_file }
 
 fn west(border: Int) -> Text { "0 0\n{border} 0\n{border} 10\n0 10\n" }
@@ -108,6 +109,31 @@ test "a file that's briefly missing during a save doesn't restart the wait" with
     wait(11s)
     expect headings(watcher) == "fault 1: borders don't meet in a.area, c.area"
     expect not watcher.stdout().contains("save 2")
+  })
+}
+
+// An area that's sound, apart from its islet in a.area.
+const mainland = "30 0\n40 0\n40 10\n30 10\n"
+const islet = "island\n1 1\n2 1\n1 2\n"
+
+// Rewrites the file in place, and pauses when this many bytes are written.
+fn write_slowly(path: Path, text: Str, bytes: Int, pause: Duration) {
+  file = io.open_to_write(path, durable: false)
+  file.resize(0)
+  file.add(text[..bytes])
+  wait(pause)
+  file.add(text[bytes..])
+  file.close()
+}
+
+test "a file that's half written doesn't restart the wait" with scenarios {
+  with_watcher(watcher => {
+    write_file("map/c.area", mainland + islet)
+    wait(20s)
+    write_file("map/c.area", mainland + islet)
+    write_slowly("map/c.area", mainland + islet, mainland.size, 1s)
+    wait(10s)
+    expect headings(watcher) == "fault 1: borders don't meet in a.area, c.area"
   })
 }
 
