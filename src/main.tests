@@ -1,5 +1,6 @@
 // These tests run the real main on a simulated machine. test/watch.sh uses the real one.
 import io
+import random
 import server/scenarios { HostProcess, remove_file, run_command, start_command, wait, write_file }
 
 fn west(border: Int) -> Text { "0 0\n{border} 0\n{border} 10\n0 10\n" }
@@ -134,6 +135,28 @@ test "a file that's half written doesn't restart the wait" with scenarios {
     write_slowly("map/c.area", mainland + islet, mainland.size, 1s)
     wait(10s)
     expect headings(watcher) == "fault 1: borders don't meet in a.area, c.area"
+  })
+}
+
+test "saving the same text changes nothing, however the saves are paced" (seed: u32)
+    with scenarios {
+  with_watcher(watcher => {
+    var rng = random.new(seed)
+    text = mainland + islet
+    write_file("map/c.area", text)
+    wait(1s)
+    warning_due = Clock.monotonic() + 30s
+    while Clock.monotonic() < warning_due {
+      pauses = [1ms, 100ms, 300ms, 3s]
+      if rng.below(4) == 0 { remove_file("map/c.area") }
+      write_slowly("map/c.area", text, rng.below(text.size + 1), pauses[rng.below(4)])
+      wait(pauses[rng.below(4)])
+    }
+
+    expect headings(watcher) == "fault 1: borders don't meet in a.area, c.area"
+    wait(1m)
+    expect untimed(watcher).ends_with("opened by save 1: c.area created")
+    expect watcher.stdout().count("fault") == 1
   })
 }
 
