@@ -27,8 +27,10 @@
 ## Other rules
 - A file is read about 0.2 s after it's saved, and a fault's wait counts from then. Saves within that
   time are checked together, and several saves of one file count as one.
-- A file that's missing or open for writing gets 0.2 s more, so that an editor's way of saving isn't
-  taken for a removal. That, or a flood of saves, can make a warning a fraction of a second late.
+- A file counts as removed once it's been missing for 0.2 s, so that an editor's way of saving isn't
+  taken for a removal. Waiting for that, or for a save that's under way, can make a warning a
+  fraction of a second late, and so can a flood of saves.
+- A file that's being written isn't read until it's closed, or has been still for 10 s.
 - A fault stays the same one while it keeps any stretch of unmatched edge or any of its empty or
   overlapped ground, or is moved without one side coming to meet the other. If both sides are redrawn
   at once, any new fault between those areas keeps the old deadline.

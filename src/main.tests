@@ -132,6 +132,7 @@ test "a file that's half written doesn't restart the wait" with scenarios {
     write_file("map/c.area", mainland + islet)
     wait(20s)
     write_file("map/c.area", mainland + islet)
+    wait(50ms)
     write_slowly("map/c.area", mainland + islet, mainland.size, 1s)
     wait(10s)
     expect headings(watcher) == "fault 1: borders don't meet in a.area, c.area"
@@ -148,7 +149,7 @@ test "saving the same text changes nothing, however the saves are paced" (seed: 
     warning_due = Clock.monotonic() + 30s
     while Clock.monotonic() < warning_due {
       pauses = [1ms, 100ms, 300ms, 3s]
-      if rng.below(4) == 0 { remove_file("map/c.area") }
+      if rng.below(4) == 0 { io.remove("map/c.area", durable: false) }
       write_slowly("map/c.area", text, rng.below(text.size + 1), pauses[rng.below(4)])
       wait(pauses[rng.below(4)])
     }

@@ -7,18 +7,25 @@ import tasks
 import unix
 import ./area_file
 import ./checker { Checker, Notice }
-import ./folder
+import ./folder { Folder, Saved }
 import ./report
 
 // How long a save has to finish before the file is read. Saves within this time are checked
 // together.
 const settle_time = 200ms
 
-// When a change to a file was first noticed. Later changes don't put off reading it.
-data Noticed { since: MonotonicTime, time: Moment }
+// A file that's been written to and not closed is taken for finished once it's been still this
+// long.
+const stall_time = 10s
+
+// The last thing that's known to have happened to a file.
+type Progress = finished | written(MonotonicTime) | removed(MonotonicTime)
+
+// A file that has changed since it was read. Later changes don't move `since`.
+data Noticed { since: MonotonicTime, time: Moment, progress: Progress = :finished }
 
 type Watcher {
-  top: Path,
+  folder: Folder,
   events: TreeWatch,
   checker: Checker,
   unread: Map<Text, Noticed> = Map(),  // oldest first
@@ -32,9 +39,9 @@ fn is_ignored(name: [u8], is_folder: Bool) -> Bool {
 pub fn run(top: Path, wait: Duration) {
   // The watch begins before the first listing, so that no save can fall between the two.
   events = file_watch.watch_tree_filtered(top, [], is_ignored)
-  started = Clock.now()
-  files = folder.read_all(top, folder.area_names(top).map(name => (name, started)))
-  var watcher = Watcher { top, events, checker: Checker.new(files, wait, Clock.monotonic()) }
+  var folder = Folder.new(top)
+  files = folder.read_all(Clock.now())
+  var watcher = Watcher { folder, events, checker: Checker.new(files, wait, Clock.monotonic()) }
   areas = watcher.checker.files().size.with_noun("area", "areas")
   Log.line("watching {system.unquoted_line(areas)}, and waiting {wait} for matching edits")
 
@@ -76,51 +83,82 @@ fn Watcher.step(edit self) {
 fn Watcher.listen(edit self, limit: Duration) -> Bool {
   changes = tasks.limit_waits(limit, () => @events.next_skipping(is_ignored)) else return false
   noticed = Noticed { since: Clock.monotonic(), time: Clock.now() }
-  for change in changes {
-    for name in @changed_files(change) { _ = @unread.get_or_insert(name, noticed) }
-  }
-
+  for change in changes { @note(change, noticed) }
   true
 }
 
-fn Watcher.changed_files(self, change: unix.Change) -> List<Text> {
+fn Watcher.note(edit self, change: unix.Change, noticed: Noticed) {
   name = system.decode_file_name(change.name)
-  is_saved = match change.kind {
+  match change.kind {
     :watch_ended => fail error.other("the folder was removed or moved")
-    :events_lost => return @checker.files().keys() + folder.area_names(@top)
-    :closed_after_write | :moved_here | :moved_away | :removed => true
+    :events_lost => for area in @checker.files().keys() + @folder.area_names() {
+      @note_progress(area, noticed, @apparent_progress(area))
+    }
+    _ if not area_file.is_area_name(name) => {}
+    :written => @note_progress(name, noticed, :written(noticed.since))
+    :closed_after_write | :moved_here => @note_progress(name, noticed, :finished)
+    :moved_away | :removed => @note_progress(name, noticed, :removed(noticed.since))
     // A new link or a change of mode has no close after it.
-    :created | :metadata_changed => not folder.is_being_written(@top, name)
-    :written | :unreadable => false
+    :created | :metadata_changed => if not @folder.is_being_written(name) {
+      _ = @unread.get_or_insert(name, noticed)
+    }
+    :unreadable => {}
   }
+}
 
-  if is_saved and area_file.is_area_name(name) { [name] } else { [] }
+fn Watcher.note_progress(edit self, name: Str, noticed: Noticed, progress: Progress) {
+  edit known = @unread.get_or_insert(name, noticed)
+  known = Noticed { since: known.since, time: noticed.time, progress }
+}
+
+// For when no event says.
+fn Watcher.apparent_progress(self, name: Str) -> Progress {
+  if @folder.is_missing(name) { return :removed(Clock.monotonic()) }
+  if @folder.is_being_written(name) { :written(Clock.monotonic()) } else { :finished }
 }
 
 // A file that's caught in the middle of a save would look removed or cut short, and might make a
 // fault look repaired. So the others wait for it, but only once.
 fn Watcher.check_saves(edit self) {
-  if @unread.any((name, noticed) => is_unsettled(@top, name, noticed)) {
+  if @unread.any((name, noticed) => @is_unsettled(name, noticed)) {
     until = Clock.monotonic() + settle_time
     while Clock.monotonic() < until and not tasks.is_canceled() {
       _ = @listen(until - Clock.monotonic())
     }
   }
 
-  var ready = List<(Text, Moment)>()
-  @unread.retain((name, noticed) => {
-    must_wait = is_unsettled(@top, name, noticed)
-    if not must_wait { ready.push((name, noticed.time)) }
-    must_wait
-  })
+  var due = List<(Text, Noticed)>()
+  for name, noticed in replace(edit @unread, Map()) {
+    if @is_unsettled(name, noticed) { @unread[name] = noticed } else { due.push((name, noticed)) }
+  }
 
-  if ready.is_empty() { return }
-  readings = folder.read_all(@top, ready)
+  finished = due.filter(((name, noticed)) => not @is_half_written(name, noticed))
+  readings = @folder.read_whole(finished.map(((area, noticed)) => {
+    Saved { area, time: noticed.time, is_removed: noticed.progress is :removed(_) }
+  }))
+
+  // The rest go to the back of the line.
+  done = Set.of(readings.map(reading => copy reading.area))
+  for (name, noticed) in due {
+    if not done.has(name) {
+      @unread[name] = Noticed { ..noticed, since: Clock.monotonic() }
+    }
+  }
+
   @print(@checker.apply(readings, Clock.monotonic()))
 }
 
-fn is_unsettled(top: Path, name: Str, noticed: Noticed) -> Bool {
-  Clock.monotonic() < noticed.since + settle_time and folder.may_be_mid_save(top, name)
+fn Watcher.is_unsettled(self, name: Str, noticed: Noticed) -> Bool {
+  // Some editors save by moving the old file away and writing a new one.
+  if noticed.progress is :removed(time) { return Clock.monotonic() < time + settle_time }
+  Clock.monotonic() < noticed.since + settle_time and @folder.is_being_written(name)
+}
+
+// Part of a file can be a valid outline, so it mustn't be read.
+fn Watcher.is_half_written(self, name: Str, noticed: Noticed) -> Bool {
+  noticed.progress is :written(time)
+    and Clock.monotonic() < time + stall_time
+    and not @folder.is_closed(name)
 }
 
 fn Watcher.print(self, notices: [Notice]) {
