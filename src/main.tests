@@ -1,4 +1,5 @@
 // These tests run the real main on a simulated machine. test/watch.sh uses the real one.
+import file_details
 import io
 import random
 import server/scenarios { HostProcess, remove_file, run_command, start_command, wait, write_file }
@@ -158,6 +159,18 @@ test "saving the same text changes nothing, however the saves are paced" (seed: 
     wait(1m)
     expect untimed(watcher).ends_with("opened by save 1: c.area created")
     expect watcher.stdout().count("fault") == 1
+  })
+}
+
+test "a file that's linked into place before it's closed is read" with scenarios {
+  with_watcher(watcher => {
+    file = io.create_new("draft", replacing: none)
+    file.add(mainland + islet)
+    file_details.make_hard_link("draft", "map/c.area")
+    wait(50ms)
+    file.close()
+    wait(31s)
+    expect headings(watcher) == "fault 1: borders don't meet in a.area, c.area"
   })
 }
 
