@@ -31,6 +31,8 @@
   taken for a removal. Waiting for that, or for a save that's under way, can make a warning a
   fraction of a second late, and so can a flood of saves.
 - A file that's being written isn't read until it's closed, or has been still for 10 s.
+- A save that Linux doesn't report, as through a hard link in another folder or after a folder above
+  was replaced, is found within 10 s by the file's size, time and identity.
 - A fault stays the same one while it keeps any stretch of unmatched edge or any of its empty or
   overlapped ground, or is moved without one side coming to meet the other. If both sides are redrawn
   at once, any new fault between those areas keeps the old deadline.

@@ -15,6 +15,12 @@ pub fn Folder.area_names(self) -> List<Text> {
   io.list_names(@top).filter(name => area_file.is_area_name(name))
 }
 
+// The files that have been changed, created or removed since they were last read.
+pub fn Folder.changed_names(self) -> Set<Text> {
+  opened = io.Folder.open_to_read(@top)
+  Set.of(@area_names() + @stats.keys()).filter(name => stat_of(opened, name) != @stats.get(name))
+}
+
 pub fn Folder.read_all(edit self, time: Moment) -> List<Reading> {
   opened = io.Folder.open_to_read(@top)
   @area_names().map(area => Reading { area, content: @read(opened, area).content, time })

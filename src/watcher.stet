@@ -18,17 +18,24 @@ const settle_time = 200ms
 // long.
 const stall_time = 10s
 
+// Linux doesn't report every save, such as one through a link in another folder. So the files are
+// also looked over this often.
+const survey_interval = 10s
+
 // The last thing that's known to have happened to a file.
 type Progress = finished | written(MonotonicTime) | removed(MonotonicTime)
 
 // A file that has changed since it was read. Later changes don't move `since`.
 data Noticed { since: MonotonicTime, time: Moment, progress: Progress = :finished }
 
+fn Noticed.now() -> Noticed { Noticed { since: Clock.monotonic(), time: Clock.now() } }
+
 type Watcher {
   folder: Folder,
   events: TreeWatch,
   checker: Checker,
   unread: Map<Text, Noticed> = Map(),  // oldest first
+  survey_due: MonotonicTime,
 }
 
 fn is_ignored(name: [u8], is_folder: Bool) -> Bool {
@@ -41,7 +48,8 @@ pub fn run(top: Path, wait: Duration) {
   events = file_watch.watch_tree_filtered(top, [], is_ignored)
   var folder = Folder.new(top)
   files = folder.read_all(Clock.now())
-  var watcher = Watcher { folder, events, checker: Checker.new(files, wait, Clock.monotonic()) }
+  checker = Checker.new(files, wait, Clock.monotonic())
+  var watcher = Watcher { folder, events, checker, survey_due: Clock.monotonic() + survey_interval }
   areas = watcher.checker.files().size.with_noun("area", "areas")
   Log.line("watching {system.unquoted_line(areas)}, and waiting {wait} for matching edits")
 
@@ -66,15 +74,17 @@ fn Watcher.step(edit self) {
   never_due = MonotonicTime.distant_future()
   warning_due = @checker.ledger.next_due() else never_due
   reading_due = if @unread.is_empty() { never_due } else { @unread.value_at(0).since + settle_time }
+  next_due = min(@survey_due, min(warning_due, reading_due))
   now = Clock.monotonic()
-  if now < min(warning_due, reading_due) {
-    _ = @listen(min(warning_due, reading_due) - now)
+  if now < next_due {
+    _ = @listen(next_due - now)
     return
   }
 
   // A repair may have been saved while this process was busy or stopped. Looking for one has a
   // limit, so that a stream of saves can't hold back a warning.
   while Clock.monotonic() < now + settle_time and @listen(1ms) {}
+  if @survey_due <= now { @survey() }
   @check_saves()
   @print(@checker.warn(now))
 }
@@ -82,7 +92,7 @@ fn Watcher.step(edit self) {
 // Waits for changes, and returns whether any came in time.
 fn Watcher.listen(edit self, limit: Duration) -> Bool {
   changes = tasks.limit_waits(limit, () => @events.next_skipping(is_ignored)) else return false
-  noticed = Noticed { since: Clock.monotonic(), time: Clock.now() }
+  noticed = Noticed.now()
   for change in changes { @note(change, noticed) }
   true
 }
@@ -99,11 +109,20 @@ fn Watcher.note(edit self, change: unix.Change, noticed: Noticed) {
     :closed_after_write | :moved_here => @note_progress(name, noticed, :finished)
     :moved_away | :removed => @note_progress(name, noticed, :removed(noticed.since))
     // A new link or a change of mode has no close after it.
-    :created | :metadata_changed => if not @folder.is_being_written(name) {
-      _ = @unread.get_or_insert(name, noticed)
-    }
+    :created | :metadata_changed => @note_if_new(name, noticed)
     :unreadable => {}
   }
+}
+
+// Finds the files that have changed since they were read, without relying on events.
+fn Watcher.survey(edit self) {
+  noticed = Noticed.now()
+  for name in @folder.changed_names() { @note_if_new(name, noticed) }
+  @survey_due = Clock.monotonic() + survey_interval
+}
+
+fn Watcher.note_if_new(edit self, name: Str, noticed: Noticed) {
+  if not @unread.has(name) { @note_progress(name, noticed, @apparent_progress(name)) }
 }
 
 fn Watcher.note_progress(edit self, name: Str, noticed: Noticed, progress: Progress) {
