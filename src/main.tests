@@ -88,6 +88,20 @@ test "a repair at the last moment raises no warning" with scenarios {
   })
 }
 
+test "a repair in time counts, though it's behind a flood of other files' events" with scenarios {
+  with_watcher(watcher => {
+    write_file("map/a.area", west(8))
+    wait(29.5s)
+    watcher.signal(:stop)
+    for count in 0..3000 { write_file("map/noise{count % 2}", "") }
+    write_file("map/b.area", east(8))
+    wait(2s)
+    watcher.signal(:cont)
+    wait(1m)
+    expect watcher.stdout() == ""
+  })
+}
+
 test "saves that never pause don't hold back a warning" with scenarios {
   with_watcher(watcher => {
     for count in 0..206 {
