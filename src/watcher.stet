@@ -62,9 +62,15 @@ pub fn run(top: Path, wait: Duration) {
 }
 
 fn Watcher.step(edit self) {
-  // Deadlines are judged by a time that has come, and only after looking for a repair.
+  // Deadlines are judged by a time that has come.
   claim before Checker.warn(_, time) {
-    Watcher.check_saves returned _ and any Clock.monotonic() returned seen { seen == time }
+    any Clock.monotonic() returned seen { seen == time }
+  }
+
+  // First the files themselves are looked over for a repair, and the saves are checked.
+  claim before Checker.warn(_, _) {
+    Folder.changed_names returned _
+      and after Folder.changed_names(_) returned _ { Watcher.check_saves returned _ }
   }
 
   claim if succeeds {
