@@ -19,7 +19,7 @@ const settle_time = 200ms
 const stall_time = 10s
 
 // Linux doesn't report every save, such as one through a link in another folder. So the files are
-// also looked over this often.
+// also looked over this often, and before each warning.
 const survey_interval = 10s
 
 // The last thing that's known to have happened to a file.
@@ -87,12 +87,13 @@ fn Watcher.step(edit self) {
     return
   }
 
-  // A repair may have been saved while this process was busy or stopped. Looking for one has a
-  // limit, so that a stream of saves can't hold back a warning.
+  // Catching up has a limit, so that a stream of saves can't hold back a warning.
   while Clock.monotonic() < now + settle_time and @listen(1ms) {}
-  if @survey_due <= now { @survey() }
+
+  // A repair may have been saved in time, and its event be still on its way or lost.
+  if min(@survey_due, warning_due) <= now { @survey() }
   @check_saves()
-  @print(@checker.warn(now))
+  if warning_due <= now { @print(@checker.warn(now)) }
 }
 
 // Waits for changes, and returns whether any came in time.
