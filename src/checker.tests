@@ -133,6 +133,25 @@ test "a fault keeps its wait when a file is renamed" {
   expect session.finish() == "20: b is c, 30: fault 1 by [1]"
 }
 
+test "a removal is a fault though its neighbor is renamed at the same time" {
+  var session = Session.new()
+  session.apply(0, [reading("a", :absent), reading("b", :absent), reading("c", :drawn(east(10)))])
+  expect session.finish() == "30: fault 1 by [1, 3]"
+}
+
+test "a removal is a fault though a copy of its neighbor has just been removed" {
+  var session = Session.of([("a", west(10)), ("b", east(10)), ("copy", east(10))])
+  session.apply(0, [reading("copy", :absent)])
+  session.apply(10, [reading("a", :absent)])
+  expect session.finish() == "40: fault 2 by [2]"
+}
+
+test "an edge that never had a partner can't lose one" {
+  var session = Session.of([("a", west(10))])
+  session.save(0, "a", east(10))
+  expect session.finish() == ""
+}
+
 test "a fault at the start is reported, and again only if it changes" {
   var session = Session.of([("a", west(12)), ("b", east(10))])
   session.save(40, "a", rectangle(-5, 0, 12, 10))
