@@ -1,0 +1,96 @@
+// A board with no frame, so that areas come and go at the map's outer edge.
+import random
+import ./area_file { Content }
+import ./board { Cell, Side, block, outline_of, rim, sides_along }
+import ./checker { Checker, Reading }
+import ./inspection { Flaw }
+
+const names: List<Text> = ["a", "b", "c", "d"]
+
+type Areas = Map<Text, Set<Cell>>
+
+fn readings(areas: Areas) -> List<Reading> {
+  areas.map((area, cells) => {
+    content: Content = if cells.is_empty() { :absent } else { :drawn(outline_of(cells)) }
+    Reading { area, content, time: Moment.epoch() }
+  })
+}
+
+fn random_block(edit rng: random.Rng) -> Set<Cell> {
+  west = rng.below(4)
+  south = rng.below(3)
+  width = 1 + rng.below(3)
+  height = 1 + rng.below(3)
+  block(west, south, west + width, south + height)
+}
+
+// Each area grows, shrinks, is removed, takes another's shape, or is drawn anew.
+fn random_saves(areas: Areas, edit rng: random.Rng) -> Areas {
+  var saved: Areas = Map()
+  for _ in 0..[1, 1, 2, 3][rng.below(4)] {
+    area = names[rng.below(names.size)]
+    saved[area] = match rng.below(6) {
+      0 => areas[area].union(random_block(edit rng))
+      1 => areas[area].difference(random_block(edit rng))
+      2 | 3 => Set()
+      4 => areas[names[rng.below(names.size)]]
+      else => random_block(edit rng)
+    }
+  }
+
+  saved
+}
+
+type Coast { areas: Areas, checker: Checker, now: MonotonicTime }
+
+fn Coast.new(areas: Areas) -> Coast {
+  now = Clock.monotonic()
+  Coast { areas, checker: Checker.new(readings(areas), 30s, now), now }
+}
+
+fn Coast.save(edit self, saved: Areas) {
+  for area, cells in saved { @areas[area] = cells }
+  _ = @checker.apply(readings(saved), @now)
+}
+
+fn Coast.flaws(self) -> List<Flaw> {
+  @checker.ledger.faults.values().flat_map(fault => {
+    :border(flaws) = fault.trouble else panic("every file is usable")
+    copy flaws
+  })
+}
+
+fn Coast.drawn(self) -> Set<Side> { Set.of(@areas.values().flat_map(cells => rim(cells).keys())) }
+
+fn partnered(drawn: Set<Side>) -> Set<Side> { drawn.filter(side => drawn.has(side.reversed())) }
+
+fn sides_of(flaws: [Flaw]) -> Set<Side> {
+  Set.of(flaws.flat_map(flaw => sides_along(flaw.segment)))
+}
+
+// A partner is settled if it was there at the start, or through a whole wait with no fault. Until
+// then, taking it away may only be undoing a mistake.
+test "a side that loses a settled partner is a flaw, and one that had none loses none" (seed: u32) {
+  var rng = random.new(seed)
+  var areas: Areas = Map.of(names, area => (copy area, Set<Cell>()))
+  areas["a"] = block(1, 1, 3, 3)
+  areas["b"] = block(3, 1, 5, 3)
+  for area, cells in random_saves(areas, edit rng) {
+    if areas[area].is_empty() { areas[area] = cells }
+  }
+
+  var coast = Coast.new(areas)
+  var settled = partnered(coast.drawn()), had_partner = partnered(coast.drawn())
+  for _ in 0..8 {
+    coast.save(random_saves(coast.areas, edit rng))
+    (drawn, flaws) = (coast.drawn(), coast.flaws())
+    settled = settled.intersection(drawn)
+    had_partner = had_partner.intersection(drawn).union(partnered(drawn))
+    expect sides_of(flaws).has_all(settled.difference(partnered(drawn)))
+    expect had_partner.has_all(sides_of(flaws.filter(flaw => flaw.kind is :lost_partner(_))))
+
+    pause = 1s * rng.below(40)
+    coast.now += pause
+    if flaws.is_empty() and pause >= 30s { settled = partnered(drawn) }
+  }
+}
