@@ -70,7 +70,7 @@ fn sides_of(flaws: [Flaw]) -> Set<Side> {
 
 // A partner is settled if it was there at the start, or through a whole wait with no fault. Until
 // then, taking it away may only be undoing a mistake.
-test "a side that loses a settled partner is a flaw, and one that had none loses none" (seed: u32) {
+fn compare_partners(seed: u32) {
   var rng = random.new(seed)
   var areas: Areas = Map.of(names, area => (copy area, Set<Cell>()))
   areas["a"] = block(1, 1, 3, 3)
@@ -93,4 +93,12 @@ test "a side that loses a settled partner is a flaw, and one that had none loses
     coast.now += pause
     if flaws.is_empty() and pause >= 30s { settled = partnered(drawn) }
   }
+}
+
+test "a side that loses a settled partner is a flaw, and one that had none loses none" (seed: u32) {
+  compare_partners(seed)
+}
+
+test "a partner's loss is found after overlaps along the edge have come and gone" {
+  compare_partners(each(1692494479, 4294967295))
 }

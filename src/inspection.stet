@@ -8,6 +8,7 @@ import ./box_tree { BoxTree }
 import ./edges
 import ./gaps
 import ./geometry { Bounded, Segment }
+import ./partners { Orphan, Partners }
 
 pub type FlawKind = overlaps(Text) | lost_partner(Text) | borders_gap
 
@@ -36,20 +37,20 @@ pub fn areas_of(flaws: [Flaw]) -> Set<Text> {
 // The flaws in one place.
 pub data Finding { flaws: List<Flaw> = [] }
 
-// An edge that an area gained, or the reverse of one that it lost. If a loose stretch runs along a
-// lost one, it was that edge's partner.
-data Stroke { area: Text, is_lost: Bool, made: MonotonicTime }
+// An edge that an area gained, or the reverse of one that it lost, and when.
+type Stroke = (Segment, MonotonicTime)
 
 // Strokes that touch. They go clockwise around ground that was given up, and counterclockwise
 // around ground that was taken.
-data Shift { strokes: List<(Segment, Stroke)> = [], forgotten: MonotonicTime? = none }
+data Shift { strokes: List<Stroke> = [], forgotten: MonotonicTime? = none }
 
-// A loose stretch, and the positions of a stroke that it runs along and of one that it meets.
-data Piece { stretch: Stretch, stroke: Int?, touched: Int? }
+// A loose stretch, the area whose partner it was, and the positions of a stroke that it runs along
+// and of one that it meets.
+data Piece { stretch: Stretch, partner: Text?, stroke: Int?, touched: Int? }
 
-pub type Inspector { wait: Duration, shifts: List<Shift> = [] }
+pub type Inspector { wait: Duration, shifts: List<Shift> = [], partners: Partners }
 
-pub fn Inspector.new(wait: Duration) -> Inspector { Inspector { wait } }
+pub fn Inspector.new(wait: Duration) -> Inspector { Inspector { wait, partners: Partners.new() } }
 
 // Returns all the flaws of an atlas that has just had these revisions. No flaw runs past an end of
 // one of the `known` segments.
@@ -61,20 +62,23 @@ pub fn Inspector.inspect(
   now: MonotonicTime,
 ) -> List<Finding> {
   @shifts.retain(shift => not (shift.forgotten is some(time) and time <= now))
-  strokes = edges.net(@shifts.flat_map(shift => shift.strokes) + strokes_of(revisions, now))
+  earlier = @shifts.flat_map(shift => shift.strokes)
+  @partners.update(atlas, revisions, earlier.map(((segment, _)) => segment))
+  latest = edges.net_of(revisions.flat_map(revision => revision.loops()))
+  strokes = edges.net(earlier + latest.map(segment => (segment, now)))
   segments = strokes.map(((segment, _)) => segment)
   labels = edges.cluster_labels(segments)
-  pieces = cut_into_pieces(atlas, segments, known)
+  pieces = cut_into_pieces(atlas, segments, BoxTree.new(@partners.orphans), known)
   enclosed = gaps.enclosing(pieces.map(piece => copy piece.stretch))
   parted = parted_edges(pieces, strokes, labels)
 
   var flaws = List<Flaw>(), faulty = Set<Size>()
-  for Piece { stretch, stroke, .. } in pieces {
+  for Piece { stretch, partner, stroke, touched } in pieces {
     Stretch { area, segment, overlapped } = stretch
     var kinds = overlapped.map(other => FlawKind.overlaps(other))
     if kinds.is_empty() {
-      if stroke is some(at) and strokes[at].1.is_lost {
-        kinds.push(:lost_partner(strokes[at].1.area))
+      if partner is some(other) {
+        kinds.push(:lost_partner(other))
       } else if enclosed.has(segment) or parted.has(segment) {
         kinds.push(:borders_gap)
       }
@@ -82,6 +86,7 @@ pub fn Inspector.inspect(
 
     for kind in kinds { flaws.push(Flaw { area, kind, segment }) }
     if stroke is some(at) and not kinds.is_empty() { faulty.add(labels[at]) }
+    if touched is some(at) and partner is not none { faulty.add(labels[at]) }
   }
 
   @keep_unsettled(strokes, labels, faulty)
@@ -93,22 +98,13 @@ pub fn Inspector.faulty_shifts(self) -> List<List<Segment>> {
   @shifts.filter(shift => shift.forgotten is none).map(shift => shift.segments())
 }
 
-// Gains come first, so that when a file is renamed, its own gains are what its losses cancel.
-fn strokes_of(revisions: [Revision], now: MonotonicTime) -> List<(Segment, Stroke)> {
-  gains = revisions.flat_map(revision => {
-    revision.gained.map(edge => (edge, Stroke { area: revision.area, is_lost: false, made: now }))
-  })
-
-  losses = revisions.flat_map(revision => {
-    stroke = Stroke { area: revision.area, is_lost: true, made: now }
-    revision.lost.map(edge => (edge.reversed(), stroke))
-  })
-
-  edges.net(gains + losses)
-}
-
-fn cut_into_pieces(atlas: Atlas, strokes: [Segment], known: [Segment]) -> List<Piece> {
-  cutters = BoxTree.new(strokes + known)
+fn cut_into_pieces(
+  atlas: Atlas,
+  strokes: [Segment],
+  orphaned: BoxTree<Orphan>,
+  known: [Segment],
+) -> List<Piece> {
+  cutters = BoxTree.new(strokes + known + orphaned.items.map(orphan => orphan.segment))
   index = box_tree.index(strokes)
   atlas.loose_stretches().flat_map(whole => {
     edges.cut(whole.segment, edges.meeting(whole.segment, cutters)).map(segment => {
@@ -118,6 +114,11 @@ fn cut_into_pieces(atlas: Atlas, strokes: [Segment], known: [Segment]) -> List<P
         if strokes[marker.position].meets(segment) { touched = marker.position }
       })
 
+      var partner: Text? = none
+      orphaned.each_near(segment.bounds(), orphan => {
+        if orphan.segment.covers(segment) { partner = orphan.partner }
+      })
+
       is_alike = whole.overlapped.is_empty() or segment == whole.segment
       stretch = if is_alike {
         Stretch { ..whole, segment }
@@ -125,12 +126,12 @@ fn cut_into_pieces(atlas: Atlas, strokes: [Segment], known: [Segment]) -> List<P
         atlas.stretch(whole.area, segment)
       }
 
-      Piece { stretch, stroke, touched: stroke else touched }
+      Piece { stretch, partner, stroke, touched: stroke else touched }
     })
   })
 }
 
-fn shifts_by_label(strokes: [(Segment, Stroke)], labels: [Size]) -> Map<Size, Shift> {
+fn shifts_by_label(strokes: [Stroke], labels: [Size]) -> Map<Size, Shift> {
   var shifts = Map<Size, Shift>()
   for at, stroke in strokes {
     shifts.get_or_insert(labels[at], Shift {}).strokes.push(stroke)
@@ -154,11 +155,12 @@ fn has_lost_ground_on_right(edge: Segment, loops: BoxTree<Segment>) -> Bool {
 
 // Ground that was given up is a gap if it lies between two areas: an edge beside it lost its
 // partner, or two areas face each other across it. This returns the edges beside such ground.
-fn parted_edges(pieces: [Piece], strokes: [(Segment, Stroke)], labels: [Size]) -> Set<Segment> {
+fn parted_edges(pieces: [Piece], strokes: [Stroke], labels: [Size]) -> Set<Segment> {
   var banks = Map<Size, List<Stretch>>(), orphaned = Set<Size>()
   for piece in pieces {
-    if piece.touched is some(at) { banks.get_or_insert(labels[at], []).push(piece.stretch) }
-    if piece.stroke is some(at) and strokes[at].1.is_lost { orphaned.add(labels[at]) }
+    at = piece.touched else continue
+    banks.get_or_insert(labels[at], []).push(piece.stretch)
+    if piece.partner is not none { orphaned.add(labels[at]) }
   }
 
   shifts = shifts_by_label(strokes, labels)
@@ -186,12 +188,7 @@ fn has_facing_areas(stretches: [Stretch]) -> Bool {
 
 // A shift with no flaw has only moved the outer edge. If it gave up ground, it may yet turn out to
 // be the first half of a split, so it's kept for one waiting period.
-fn Inspector.keep_unsettled(
-  edit self,
-  strokes: [(Segment, Stroke)],
-  labels: [Size],
-  faulty: Set<Size>,
-) {
+fn Inspector.keep_unsettled(edit self, strokes: [Stroke], labels: [Size], faulty: Set<Size>) {
   @shifts.clear()
   for label, shift in shifts_by_label(strokes, labels) {
     if faulty.has(label) {
@@ -201,7 +198,7 @@ fn Inspector.keep_unsettled(
 
     loops = shift.loops()
     if loops.items.any(edge => has_lost_ground_on_right(edge, loops)) {
-      latest = shift.strokes.map(((_, stroke)) => stroke.made).max() else panic("it has strokes")
+      latest = shift.strokes.map(((_, made)) => made).max() else panic("it has strokes")
       @shifts.push(Shift { ..shift, forgotten: latest + @wait })
     }
   }
