@@ -167,6 +167,15 @@ test "an overlap at the start isn't repaired by backing off too far" {
   expect session.finish() == "30: fault 1 by [], 40: repaired 1 by [2]"
 }
 
+test "a gap at the start isn't repaired by opening it to the outside" {
+  lid = rectangle(0, 10, 20, 12)
+  var session =
+    Session.of([("a", west(9)), ("b", polygon([9, 0, 20, 0, 20, 10, 10, 10])), ("lid", lid)])
+  session.apply(20, [reading("lid", :absent)])
+  session.save(each(21, 40), "lid", lid)
+  expect session.finish().starts_with("30: fault 1 by []")
+}
+
 test "an unusable file is a fault of its own, and its last outline stands in for it" {
   var session = Session.new()
   session.apply(0, [reading("a", :unusable(:not_a_corner(1)))])
