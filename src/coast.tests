@@ -1,7 +1,7 @@
 // A board with no frame, so that areas come and go at the map's outer edge.
 import random
 import ./area_file { Content }
-import ./board { Cell, Side, block, outline_of, rim, sides_along }
+import ./board { Board, Cell, Side, block, outline_of, rim, sides_along }
 import ./checker { Checker, Reading }
 import ./inspection { Flaw }
 
@@ -101,4 +101,49 @@ test "a side that loses a settled partner is a flaw, and one that had none loses
 
 test "a partner's loss is found after overlaps along the edge have come and gone" {
   compare_partners(each(1692494479, 4294967295))
+}
+
+// Whether a row or a column of these cells leads straight from one area to another.
+fn Coast.parts_areas(self, cells: Set<Cell>) -> Bool {
+  rim(cells).any(near => {
+    var far = near.reversed()
+    while cells.has(far.right()) { far = Side { ..far, x: far.x + far.dy, y: far.y - far.dx } }
+    (one, other) = (@board().owners(near.right()), @board().owners(far.right()))
+    one.size == 1 and other.size == 1 and one != other
+  })
+}
+
+fn Coast.board(self) -> Board { Board { land: Set(), areas: @areas } }
+
+fn Coast.empty(self, cells: Set<Cell>) -> Set<Cell> {
+  cells.filter(cell => @areas.all((_, own) => not own.has(cell)))
+}
+
+fn follow_first_gap(seed: u32) {
+  var rng = random.new(seed)
+  gap = random_block(edit rng).intersection(block(1, 1, 5, 3))
+  var coast = Coast.new(Map.of_pairs([
+    ("a", block(0, 0, 3, 3).difference(gap)),
+    ("b", block(3, 0, 6, 3).difference(gap)),
+    ("c", block(0, 3, 6, 4)),
+    ("d", if rng.below(2) == 0 { Set() } else { random_block(edit rng) }),
+  ]))
+
+  var left = coast.empty(gap)
+  for _ in 0..6 {
+    if not coast.parts_areas(left) { return }
+    expect coast.checker.ledger.faults.any((_, fault) => {
+      fault.opened_by.is_empty()
+        and fault.trouble is :border(flaws)
+        and sides_of(flaws).any(side => side.borders(left))
+    })
+
+    coast.now += 1s * rng.below(40)
+    coast.save(random_saves(coast.areas, edit rng))
+    left = coast.empty(left)
+  }
+}
+
+test "a gap from the start stays a fault while any of it parts two areas" (seed: u32) {
+  follow_first_gap(seed)
 }
