@@ -64,9 +64,10 @@ pub fn Checker.new(take files: List<Reading>, wait: Duration, now: MonotonicTime
     }
   }
 
+  atlas = Atlas.new(outlines)
   var checker = Checker {
-    atlas: Atlas.new(outlines),
-    inspector: Inspector.new(wait),
+    inspector: Inspector.new(atlas, wait, now),
+    atlas,
     trades: Trades.new(wait),
     ledger,
     unusable,

@@ -4,9 +4,27 @@ import ./box_tree { BoxTree }
 import ./edges
 import ./geometry { Point, Segment }
 
-// Takes all the loose stretches, and returns those around an enclosed gap. Keeping empty ground on
-// the right leads clockwise around a gap, and counterclockwise around the map.
-pub fn enclosing(loose: [Stretch]) -> Set<Segment> {
+// Takes all the loose stretches, and returns those around an enclosed gap.
+pub fn enclosing(loose: [Stretch]) -> Set<Segment> { Set.of(rims(loose).join([])) }
+
+// Closed loops that go clockwise around the enclosed gaps and nothing else. Where a rim turns at a
+// crossing, its loop follows both edges to their ends, and joins those up.
+pub fn loops_around(loose: [Stretch]) -> List<Segment> {
+  var loops = List<Segment>()
+  for rim in rims(loose) {
+    for at, edge in rim {
+      loops.push(edge)
+      next = rim[(at + 1) % rim.size]
+      if edge.to != next.from { loops.push(Segment { from: edge.to, to: next.from }) }
+    }
+  }
+
+  loops
+}
+
+// Keeping empty ground on the right leads clockwise around a gap, and counterclockwise around the
+// map.
+fn rims(loose: [Stretch]) -> List<List<Segment>> {
   // A bare edge overlaps nothing, so it has empty ground on its right, and nothing crosses it.
   var leaving = Map<Point, List<Segment>>(), bare = List<Segment>(), others = List<Segment>()
   for Stretch { segment, overlapped, .. } in loose {
@@ -15,7 +33,7 @@ pub fn enclosing(loose: [Stretch]) -> Set<Segment> {
   }
 
   overlapping = BoxTree.new(others)
-  var visited = Set<Leg>(), found = Set<Segment>()
+  var visited = Set<Leg>(), found = List<List<Segment>>()
   for edge in bare {
     start = Leg { edge }
     var path = List<Segment>(), next: Leg? = start
@@ -25,7 +43,7 @@ pub fn enclosing(loose: [Stretch]) -> Set<Segment> {
         else sharpest_right(leg.edge, leaving.get(leg.edge.to) else []).map(on => Leg { edge: on })
     }
 
-    if next == start and is_clockwise(path) { found.extend(path) }
+    if next == start and is_clockwise(path) { found.push(path) }
   }
 
   found

@@ -50,7 +50,12 @@ data Piece { stretch: Stretch, partner: Text?, stroke: Int?, touched: Int? }
 
 pub type Inspector { wait: Duration, shifts: List<Shift> = [], partners: Partners }
 
-pub fn Inspector.new(wait: Duration) -> Inspector { Inspector { wait, partners: Partners.new() } }
+// The gaps that are already there count as ground that was given up, so that they're still known if
+// they come to open onto the outside.
+pub fn Inspector.new(atlas: Atlas, wait: Duration, now: MonotonicTime) -> Inspector {
+  strokes = gaps.loops_around(atlas.loose_stretches()).map(segment => (segment, now))
+  Inspector { wait, shifts: [Shift { strokes }], partners: Partners.new() }
+}
 
 // Returns all the flaws of an atlas that has just had these revisions. No flaw runs past an end of
 // one of the `known` segments.

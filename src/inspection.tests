@@ -7,7 +7,8 @@ type Desk { atlas: Atlas, inspector: Inspector, now: MonotonicTime }
 fn Desk.new() -> Desk {
   squares: Map<Text, Outline> =
     Map.of_pairs([("a", rectangle(0, 0, 10, 10)), ("b", rectangle(10, 0, 20, 10))])
-  Desk { atlas: Atlas.new(squares), inspector: Inspector.new(30s), now: Clock.monotonic() }
+  (atlas, now) = (Atlas.new(squares), Clock.monotonic())
+  Desk { inspector: Inspector.new(atlas, 30s, now), atlas, now }
 }
 
 // Returns the flaws of each finding.
