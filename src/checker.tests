@@ -245,6 +245,19 @@ test "a hole in ground that was sound is a new fault, even inside a repaired one
   expect session.finish() == "50: fault 2 by [2]"
 }
 
+test "a gap all round a village is one fault, which gives both of its banks" {
+  tract = Outline.new([ring(square(0, 30)), hole(square(10, 20))])
+  var session = Session.of([("tract", tract), ("village", polygon(square(10, 20)))])
+  if each(true, false) {
+    session.save(0, "village", polygon(square(11, 19)))
+  } else {
+    session.save(0, "tract", Outline.new([ring(square(0, 30)), hole(square(9, 21))]))
+  }
+
+  expect session.finish() == "30: fault 1 by [1]"
+  expect session.checker.ledger.faults[1].trouble is :border(flaws) and flaws.size == 8
+}
+
 test "a gap is repaired on its own, though its edges run on into an overlap" {
   var session = Session.new()
   session.save(0, "a", polygon([0, 0, 10, 0, 10, 5, 8, 5, 10, 7, 10, 10, 0, 10]))

@@ -147,3 +147,5 @@ fn follow_first_gap(seed: u32) {
 test "a gap from the start stays a fault while any of it parts two areas" (seed: u32) {
   follow_first_gap(seed)
 }
+
+test "a gap's bank is given though no edit touches it" { follow_first_gap(578307558) }
