@@ -163,10 +163,10 @@ fn Audit.check_coordinates(self) {
     }
   }
 
-  // A gap's outer rim is given in full.
+  // A gap's rim is given in full, with its islands.
   sides = Set.of(given.map(mark => mark.side))
   for gap in @board.patches().filter(patch => @board.owners(patch.keys()[0]).is_empty()) {
-    for side in rim(@board.filled(gap)) {
+    for side in rim(gap) {
       expect sides.has(side.reversed()) or @board.owners(side.right()).is_empty()
     }
   }

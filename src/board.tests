@@ -121,13 +121,6 @@ pub fn Board.patches(self) -> List<Set<Cell>> {
   patches
 }
 
-// The patch, and any islands in it.
-pub fn Board.filled(self, patch: Set<Cell>) -> Set<Cell> {
-  around = @land.union(Set.of(rim(@land).map(side => side.right())))
-  shore = around.difference(@land).keys()[0]
-  around.difference(flood(shore, around.difference(patch), past_corners: true))
-}
-
 fn Board.drawn_by(self, side: Side) -> Int {
   @areas.count((_, cells) => cells.has(side.left()) and not cells.has(side.right()))
 }

@@ -485,3 +485,31 @@ test "a save that only mends another place isn't named" { compare_with_cells(83,
 test "a gap from the start keeps its wait when an overlap crosses its rim" {
   compare_with_cells(each(1686, 3913), 3)
 }
+
+// A tract's hole and the village in it are redrawn in turn, and either may have an islet.
+test "warnings agree with a model of a village in a tract" (seed: u32) {
+  var rng = random.new(seed)
+  (land, middle) = (block(0, 0, 8, 8), block(2, 2, 6, 6))
+  var audited = Audit.new(Board {
+    land,
+    areas: Map.of_pairs([
+      ("frame", block(-1, -1, 9, 9).difference(land)),
+      ("tract", land.difference(middle)),
+      ("village", middle),
+    ]),
+  })
+
+  for _ in 0..5 {
+    margin = 1 + rng.below(3)
+    inner = block(margin, margin, 8 - margin, 8 - margin)
+    islet = if rng.below(3) == 0 { block(3, 3, 4, 4) } else { Set() }
+    saved: (Text, Set<Cell>) = if rng.below(2) == 0 {
+      ("tract", land.difference(inner).union(islet))
+    } else {
+      ("village", inner.difference(islet))
+    }
+
+    audited.save(Map.of_pairs([saved]))
+    audited.wait(1 + rng.below(20))
+  }
+}
