@@ -43,7 +43,7 @@
   unless it's been changed back. Its repair is reported only if it was warned about.
 - Of saves that are checked together, a fault names those that drew one of its edges, took the ground
   behind one, or emptied the ground in front.
-- A warning may leave out the edges of an island in a gap.
+- If a save encloses part of the outside, the warning leaves out the edges of any island there.
 - Faults that are there at the start get the same wait, and name no save.
 - Faults and saves are numbered from 1 in each run. A fault that's repaired in time uses up a
   number, and a save that changes no shape doesn't.

@@ -109,9 +109,11 @@ fn without_opposites<T: Copy + Owned>(take tagged: List<(Segment, T)>) -> List<(
 }
 
 // Labels each segment, so that those which meet, directly or through others, have the same label.
-pub fn cluster_labels(segments: [Segment]) -> List<Size> {
+// `links` has the positions of any more pairs that count as meeting.
+pub fn cluster_labels(segments: [Segment], links: [(Int, Int)] = []) -> List<Size> {
   index = box_tree.index(segments)
   var clusters = UnionFind.new()
+  for (one, other) in links { _ = clusters.union(one, other) }
   for at, segment in segments {
     index.each_near(segment.bounds(), other => {
       if other.position < at and segments[other.position].meets(segment) {

@@ -40,13 +40,20 @@ pub data Finding { flaws: List<Flaw> = [] }
 // An edge that an area gained, or the reverse of one that it lost, and when.
 type Stroke = (Segment, MonotonicTime)
 
-// Strokes that touch. They go clockwise around ground that was given up, and counterclockwise
-// around ground that was taken.
+// Strokes that touch, or that border the same empty ground. They go clockwise around ground that
+// was given up, and counterclockwise around ground that was taken.
 data Shift { strokes: List<Stroke> = [], forgotten: MonotonicTime? = none }
 
-// A loose stretch, the area whose partner it was, and the positions of a stroke that it runs along
-// and of one that it meets.
-data Piece { stretch: Stretch, partner: Text?, stroke: Int?, touched: Int? }
+// A loose stretch, and the area whose partner it was. The rest are positions of strokes.
+data Piece {
+  stretch: Stretch,
+  partner: Text?,
+  along: Int?,
+  touched: Int?,
+  across: Int?,  // on the rim of the given-up ground that's beside it
+}
+
+fn Piece.nearest_stroke(self) -> Int? { @along else @touched else @across }
 
 pub type Inspector { wait: Duration, shifts: List<Shift> = [], partners: Partners }
 
@@ -72,13 +79,14 @@ pub fn Inspector.inspect(
   latest = edges.net_of(revisions.flat_map(revision => revision.loops()))
   strokes = edges.net(earlier + latest.map(segment => (segment, now)))
   segments = strokes.map(((segment, _)) => segment)
-  labels = edges.cluster_labels(segments)
   pieces = cut_into_pieces(atlas, segments, BoxTree.new(@partners.orphans), known)
+  links = pieces.filter_map(piece => (try piece.nearest_stroke(), try piece.across))
+  labels = edges.cluster_labels(segments, links)
   enclosed = gaps.enclosing(pieces.map(piece => copy piece.stretch))
-  parted = parted_edges(pieces, strokes, labels)
+  parted = parted_edges(pieces, strokes, labels, enclosed)
 
-  var flaws = List<Flaw>(), faulty = Set<Size>()
-  for Piece { stretch, partner, stroke, touched } in pieces {
+  var flaws = List<(Flaw, Int?)>(), faulty = Set<Size>()
+  for Piece { stretch, partner, along, across, .. } in pieces {
     Stretch { area, segment, overlapped } = stretch
     var kinds = overlapped.map(other => FlawKind.overlaps(other))
     if kinds.is_empty() {
@@ -89,13 +97,12 @@ pub fn Inspector.inspect(
       }
     }
 
-    for kind in kinds { flaws.push(Flaw { area, kind, segment }) }
-    if stroke is some(at) and not kinds.is_empty() { faulty.add(labels[at]) }
-    if touched is some(at) and partner is not none { faulty.add(labels[at]) }
+    for kind in kinds { flaws.push((Flaw { area, kind, segment }, across)) }
+    if (along else across) is some(at) and not kinds.is_empty() { faulty.add(labels[at]) }
   }
 
   @keep_unsettled(strokes, labels, faulty)
-  group_by_place(flaws, segments)
+  group_by_place(flaws, segments, links)
 }
 
 // The loops of each unmatched edit that the last inspection found a flaw in.
@@ -110,12 +117,15 @@ fn cut_into_pieces(
   known: [Segment],
 ) -> List<Piece> {
   cutters = BoxTree.new(strokes + known + orphaned.items.map(orphan => orphan.segment))
-  index = box_tree.index(strokes)
+  (index, loops) = (box_tree.index(strokes), BoxTree.new(strokes))
+  var positions = Map<Segment, Int>()
+  for at, stroke in strokes { positions[stroke] = at }
+
   atlas.loose_stretches().flat_map(whole => {
     edges.cut(whole.segment, edges.meeting(whole.segment, cutters)).map(segment => {
-      var stroke: Int? = none, touched: Int? = none
+      var along: Int? = none, touched: Int? = none
       index.each_near(segment.bounds(), marker => {
-        if strokes[marker.position].covers(segment) { stroke = marker.position }
+        if strokes[marker.position].covers(segment) { along = marker.position }
         if strokes[marker.position].meets(segment) { touched = marker.position }
       })
 
@@ -131,7 +141,10 @@ fn cut_into_pieces(
         atlas.stretch(whole.area, segment)
       }
 
-      Piece { stretch, partner, stroke, touched: stroke else touched }
+      is_bank =
+        stretch.overlapped.is_empty() and edges.winding_left_of(segment.reversed(), loops) < 0
+      rim = if is_bank { edges.first_east_of(segment.reversed(), loops) } else { none }
+      Piece { stretch, partner, along, touched, across: rim.map(stroke => positions[stroke]) }
     })
   })
 }
@@ -158,12 +171,17 @@ fn has_lost_ground_on_right(edge: Segment, loops: BoxTree<Segment>) -> Bool {
   met.any(stroke => stroke.crosses(edge)) and edges.winding_left_of(edge, loops) < along
 }
 
-// Ground that was given up is a gap if it lies between two areas: an edge beside it lost its
-// partner, or two areas face each other across it. This returns the edges beside such ground.
-fn parted_edges(pieces: [Piece], strokes: [Stroke], labels: [Size]) -> Set<Segment> {
+// Ground that was given up is a gap if it's enclosed, if an edge beside it lost its partner, or if
+// two areas face each other across it. This returns the edges beside such ground.
+fn parted_edges(
+  pieces: [Piece],
+  strokes: [Stroke],
+  labels: [Size],
+  enclosed: Set<Segment>,
+) -> Set<Segment> {
   var banks = Map<Size, List<Stretch>>(), orphaned = Set<Size>()
   for piece in pieces {
-    at = piece.touched else continue
+    at = piece.nearest_stroke() else continue
     banks.get_or_insert(labels[at], []).push(piece.stretch)
     if piece.partner is not none { orphaned.add(labels[at]) }
   }
@@ -173,7 +191,8 @@ fn parted_edges(pieces: [Piece], strokes: [Stroke], labels: [Size]) -> Set<Segme
   for label, stretches in banks {
     loops = shifts[label].loops()
     beside = stretches.filter(stretch => has_lost_ground_on_right(stretch.segment, loops))
-    if orphaned.has(label) or has_facing_areas(beside) {
+    is_enclosed = beside.any(stretch => enclosed.has(stretch.segment))
+    if is_enclosed or orphaned.has(label) or has_facing_areas(beside) {
       parted.extend(beside.map(stretch => stretch.segment))
     }
   }
@@ -209,12 +228,21 @@ fn Inspector.keep_unsettled(edit self, strokes: [Stroke], labels: [Size], faulty
   }
 }
 
-// Strokes join flaws that don't touch, such as the two banks of a channel.
-fn group_by_place(flaws: [Flaw], strokes: [Segment]) -> List<Finding> {
-  labels = edges.cluster_labels(flaws.map(flaw => flaw.segment) + strokes)
+// Strokes join flaws that don't touch, such as the two banks of a channel. Each flaw comes with any
+// stroke that's across a gap from it, and `links` has the strokes that are joined that way.
+fn group_by_place(
+  flaws: [(Flaw, Int?)],
+  strokes: [Segment],
+  take links: List<(Int, Int)>,
+) -> List<Finding> {
+  for at, (_, across) in flaws {
+    if across is some(stroke) { links.push((strokes.size + at, stroke)) }
+  }
+
+  labels = edges.cluster_labels(strokes + flaws.map(((flaw, _)) => flaw.segment), links)
   var findings = Map<Size, Finding>()
-  for at, flaw in flaws {
-    findings.get_or_insert(labels[at], Finding {}).flaws.push(flaw)
+  for at, (flaw, _) in flaws {
+    findings.get_or_insert(labels[strokes.size + at], Finding {}).flaws.push(flaw)
   }
 
   findings.values()
