@@ -336,6 +336,13 @@ test "a short, slanted notch between two areas is a gap" {
   expect session.finish() == "30: fault 1 by [1]"
 }
 
+test "a coast that's trimmed in both files is no gap, though each has an inlet" {
+  var session = Session.new()
+  session.save(0, "a", polygon([0, 0, 10, 0, 10, 8, 4, 8, 3, 2, 2, 8, 0, 8]))
+  session.save(9, "b", polygon([10, 0, 20, 0, 20, 8, 18, 8, 17, 2, 16, 8, 10, 8]))
+  expect session.finish() == ""
+}
+
 test "a fault that moves up against a younger one keeps its own wait" {
   whole = [3; row_count]
   var session = Session.of([("a", staircase(0, whole)), ("b", staircase(6, whole))])
