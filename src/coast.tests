@@ -149,3 +149,30 @@ test "a gap from the start stays a fault while any of it parts two areas" (seed:
 }
 
 test "a gap's bank is given though no edit touches it" { follow_first_gap(578307558) }
+
+// Both areas are cut down to columns of these heights, and still meet exactly in the middle.
+test "a trimmed coast is a gap only where two areas see each other" (seed: u32) {
+  var rng = random.new(seed), heights = List<Int>()
+  for x in 0..10 {
+    heights.push(if x == 5 { heights[4] } else { 1 + rng.below(4) })
+  }
+
+  whole: Areas = Map.of_pairs([("a", block(0, 0, 5, 5)), ("b", block(5, 0, 10, 5))])
+  var coast = Coast.new(whole), given_up = Set<Cell>()
+  for area, cells in whole {
+    coast.save(Map.of_pairs([(area, cells.filter(cell => cell.y < heights[cell.x]))]))
+    given_up.add_all(coast.empty(cells))
+  }
+
+  // These columns each end in a wall that faces the other area.
+  west_walls = [0, 1, 2, 3].filter(x => heights[x] > heights[x + 1])
+  east_walls = [6, 7, 8, 9].filter(x => heights[x] > heights[x - 1])
+  may_see = west_walls.any(west => {
+    east_walls.any(east => {
+      heights[west + 1..east].all(between => between < max(heights[west], heights[east]))
+    })
+  })
+
+  if coast.parts_areas(given_up) { expect not coast.flaws().is_empty() }
+  if not may_see { expect coast.flaws().is_empty() }
+}
