@@ -174,9 +174,14 @@ pub fn BoxTree.positions_near<T: Bounded>(self, place: Bounds) -> List<Int> {
 }
 
 pub fn BoxTree.any_near<T: Bounded>(self, place: Bounds, is_wanted: fn(T) -> Bool) -> Bool {
-  var found = false
-  @each_near(place, item => { found = found or is_wanted(item) })
-  found
+  var next: Size = 0
+  while @next_leaf(next, place) is some(leaf) {
+    items = @items[leaf.first..leaf.end]
+    if items.any(item => item.bounds().meets(place) and is_wanted(item)) { return true }
+    next = leaf.next
+  }
+
+  false
 }
 
 // Stands in a tree for an item that's kept elsewhere.

@@ -164,11 +164,11 @@ test "a trimmed coast is a gap only where two areas see each other" (seed: u32) 
     given_up.add_all(coast.empty(cells))
   }
 
-  // These columns each end in a wall that faces the other area.
-  west_walls = [0, 1, 2, 3].filter(x => heights[x] > heights[x + 1])
-  east_walls = [6, 7, 8, 9].filter(x => heights[x] > heights[x - 1])
-  may_see = west_walls.any(west => {
-    east_walls.any(east => {
+  // On the slant, a wall that looks east faces level ground too. One that looks west faces only
+  // walls.
+  walls = [0, 1, 2, 3].filter(x => heights[x] > heights[x + 1])
+  may_see = walls.any(west => {
+    [5, 6, 7, 8, 9].any(east => {
       heights[west + 1..east].all(between => between < max(heights[west], heights[east]))
     })
   })

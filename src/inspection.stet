@@ -6,6 +6,7 @@
 import ./atlas { Atlas, Revision, Stretch }
 import ./box_tree { BoxTree }
 import ./edges
+import ./facing
 import ./gaps
 import ./geometry { Bounded, Segment }
 import ./partners { Orphan, Partners }
@@ -192,22 +193,12 @@ fn parted_edges(
     loops = shifts[label].loops()
     beside = stretches.filter(stretch => has_lost_ground_on_right(stretch.segment, loops))
     is_enclosed = beside.any(stretch => enclosed.has(stretch.segment))
-    if is_enclosed or orphaned.has(label) or has_facing_areas(beside) {
+    if is_enclosed or orphaned.has(label) or facing.has_facing_areas(beside, loops) {
       parted.extend(beside.map(stretch => stretch.segment))
     }
   }
 
   parted
-}
-
-fn has_facing_areas(stretches: [Stretch]) -> Bool {
-  var earlier = List<Segment>()
-  for _, own in stretches.group_by(stretch => copy stretch.area) {
-    if own.any(stretch => earlier.any(other => other.faces(stretch.segment))) { return true }
-    earlier.extend(own.map(stretch => stretch.segment))
-  }
-
-  false
 }
 
 // A shift with no flaw has only moved the outer edge. If it gave up ground, it may yet turn out to
