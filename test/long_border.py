@@ -1,7 +1,7 @@
 #!/usr/bin/env python3
 # A long check makes every warning late. This has the built program, $PROGRAM, check edits to a long,
-# wiggly border, and compares the processor time that it takes with that for a north-south one.
-import os, random, subprocess, time
+# wiggly border, laid in several directions. The processor time mustn't depend much on which.
+import math, os, random, subprocess, time
 
 CORNERS, STEP = 6000, 10
 LENGTH = CORNERS * STEP
@@ -16,7 +16,7 @@ def seconds_for(lay):
 
     def save(name, back, shift=0):
         corners = [(along, across + shift) for along, across in border]
-        corners += [(LENGTH, back), (LENGTH // 2, back), (0, back)]
+        corners += [(along, back) for along in range(LENGTH, -1, -LENGTH // 50)]
         with open(f"{top}/{name}.area", "w") as file:
             file.write("".join("%d %d\n" % lay(*corner) for corner in corners))
 
@@ -52,8 +52,24 @@ def east_west(along, across):
     return along, across
 
 
-usual = seconds_for(north_south)
-for lay in [east_west]:
+def west_east(along, across):
+    return -along, -across
+
+
+def diagonal(along, across):
+    return along - across, along + across
+
+
+def arch(along, across):
+    """Runs every way in turn."""
+    radius = LENGTH / 5
+    return (radius + across) * math.cos(along / radius), (radius + across) * math.sin(along / radius)
+
+
+usual, slow = seconds_for(north_south), []
+for lay in east_west, west_east, diagonal, arch:
     seconds = seconds_for(lay)
     print(f"{lay.__name__}: {seconds:.2f} s, against {usual:.2f} s", flush=True)
-    assert seconds < 6 * usual
+    if seconds > 6 * usual:
+        slow.append(lay.__name__)
+assert not slow, f"these borders took over six times as long: {slow}"
