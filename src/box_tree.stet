@@ -184,6 +184,15 @@ pub fn BoxTree.any_near<T: Bounded>(self, place: Bounds, is_wanted: fn(T) -> Boo
   false
 }
 
+// Whether fewer leaves meet `one` than `other`. It takes only as long as the smaller count.
+pub fn BoxTree.is_emptier<T: Bounded>(self, one: Bounds, other: Bounds) -> Bool {
+  var next: Size = 0, other_next: Size = 0
+  loop {
+    other_next = (@next_leaf(other_next, other) else return false).next
+    next = (@next_leaf(next, one) else return true).next
+  }
+}
+
 // Stands in a tree for an item that's kept elsewhere.
 pub data Marker { position: Int, place: Bounds }
 

@@ -31,32 +31,59 @@ pub fn meeting(segment: Segment, others: BoxTree<Segment>) -> List<Segment> {
 // `probe`, and just to its left. That spot is closer to the probe than any real distance, so it's
 // never on a line, and each tie is settled by the next value of a tuple.
 pub fn winding_left_of(probe: Segment, loops: BoxTree<Segment>) -> Int {
+  // Any way out gives the same count, but one that follows a wiggly border crosses most of it.
+  eastward = Bounds { low: probe.from, high: Point { x: max_coordinate, y: probe.from.y } }
+  northward = Bounds { low: probe.from, high: Point { x: probe.from.x, y: max_coordinate } }
   var winding = 0
-  each_east_of(probe, loops, edge => { winding += (edge.to.y - edge.from.y).sign() })
+  if loops.is_emptier(northward, eastward) {
+    loops.each_near(northward, edge => { winding += passes_east(turned(edge), turned(probe)) })
+  } else {
+    loops.each_near(eastward, edge => { winding += passes_east(edge, probe) })
+  }
+
   winding
 }
 
-// The first segment that's met on the way due east from that same spot.
-pub fn first_east_of(probe: Segment, segments: BoxTree<Segment>) -> Segment? {
-  var first: Segment? = none
-  each_east_of(probe, segments, edge => {
-    if not (first is some(other) and is_met_before(other, edge, probe)) { first = edge }
-  })
-
-  first
+// A quarter turn clockwise, which takes north to east.
+fn turned(segment: Segment) -> Segment {
+  Segment {
+    from: Point { x: segment.from.y, y: -segment.from.x },
+    to: Point { x: segment.to.y, y: -segment.to.x },
+  }
 }
 
-fn each_east_of(probe: Segment, segments: BoxTree<Segment>, visit: fn(Segment)) {
-  spot_y = (probe.from.y, probe.to.y - probe.from.y, probe.to.x - probe.from.x)
-  eastward = Bounds { low: probe.from, high: Point { x: max_coordinate, y: probe.from.y } }
-  segments.each_near(eastward, edge => {
-    starts_above = (edge.from.y, 0, 0) > spot_y
-    ends_above = (edge.to.y, 0, 0) > spot_y
-    if starts_above != ends_above {
-      is_left = (edge.side(probe.from), edge.cross(probe), edge.dot(probe)) > (0, i128(0), i128(0))
-      if is_left == ends_above { visit(edge) }
+// The first segment that's met on the way due east from that same spot. It's usually close by, so
+// the search widens in steps.
+pub fn first_east_of(probe: Segment, segments: BoxTree<Segment>) -> Segment? {
+  last_x = (try segments.extent()).high.x
+  var reach = max((probe.to.x - probe.from.x).abs(), 1)
+  loop {
+    end = Point { x: min(probe.from.x + reach, max_coordinate), y: probe.from.y }
+    var first: Segment? = none
+    segments.each_near(Bounds { low: probe.from, high: end }, edge => {
+      if passes_east(edge, probe) != 0
+          and not (first is some(other) and is_met_before(other, edge, probe)) {
+        first = edge
+      }
+    })
+
+    if end.x >= last_x or (first is some(edge) and Passage.of(edge, end.y).whole < end.x) {
+      return first
     }
-  })
+
+    reach *= 8
+  }
+}
+
+// 1 if the edge passes due east of the probe's spot going north, -1 if going south, and
+// otherwise 0.
+fn passes_east(edge: Segment, probe: Segment) -> Int {
+  spot_y = (probe.from.y, probe.to.y - probe.from.y, probe.to.x - probe.from.x)
+  starts_above = (edge.from.y, 0, 0) > spot_y
+  ends_above = (edge.to.y, 0, 0) > spot_y
+  if starts_above == ends_above { return 0 }
+  is_left = (edge.side(probe.from), edge.cross(probe), edge.dot(probe)) > (0, i128(0), i128(0))
+  if is_left == ends_above { (edge.to.y - edge.from.y).sign() } else { 0 }
 }
 
 // Compares where two segments pass the level of the probe's spot, without rounding.

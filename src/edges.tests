@@ -41,6 +41,18 @@ test "the winding beside a probe is that of a real point close enough to it" (
   expect winding_left_of(Segment { from: from.point(), to: to.point() }, triangle) == expected
 }
 
+test "the winding around many triangles is the sum of their own" (
+  triangles: [[Dot; 3]; 12],
+  from: Dot,
+  to: Dot,
+) {
+  if from == to { return }
+  probe = Segment { from: from.point(), to: to.point() }
+  loops = triangles.map(corners => loop_through(corners.map(dot => dot.point())))
+  expect winding_left_of(probe, BoxTree.new(loops.join([])))
+    == loops.sum(own => winding_left_of(probe, BoxTree.new(own)))
+}
+
 test "the first segment to the east is that of a real point close enough to the probe" (
   ends: [(Dot, Dot); 6],
   from: Dot,
