@@ -104,6 +104,28 @@ test "so do two saves at once, if one repairs a fault and the other opens the ne
   expect session.finish() == "50: fault 2 by [3]"
 }
 
+// The border between a and b is 100 long, and may bend to these values of x at y = 10, 50 and 90.
+fn bent(area: Str, bends: [Int; 3]) -> Reading {
+  far_side = if area == "a" { 0 } else { 20 }
+  var corners: List<Int> = [far_side, 100, far_side, 0, 10, 0]
+  for at, x in bends {
+    corners.extend([10, 40 * at + 5, x, 40 * at + 10, 10, 40 * at + 15])
+  }
+
+  reading(area, :drawn(polygon(corners + [10, 100])))
+}
+
+fn Session.long() -> Session {
+  Session.of([("a", rectangle(0, 0, 10, 100)), ("b", rectangle(10, 0, 20, 100))])
+}
+
+test "so do two saves that repair a fault together, and open another far along the border" {
+  var session = Session.long()
+  session.apply(0, [bent("a", [8, 10, 10])])
+  session.apply(29, [bent("a", [9, 10, 8]), bent("b", [9, 10, 10])])
+  expect session.finish() == "59: fault 2 by [2]"
+}
+
 test "a fault that's repaired and made again starts a new wait" {
   var session = Session.new()
   for second, border in [8, 10, 8] { session.save(second * 10, "a", west(border)) }
