@@ -542,3 +542,31 @@ test "warnings agree with a model of a village in a tract" (seed: u32) {
     audited.wait(1 + rng.below(20))
   }
 }
+
+test "places far apart on one border each have their own wait" (seed: u32) {
+  var rng = random.new(seed), session = Session.long(), bends = [[10; 3], [10; 3]]
+  var due: [MonotonicTime?; 3] = [none; 3]
+  for second in 0..12 {
+    sides: List<Int> = if rng.below(2) == 0 { [0, 1] } else { [rng.below(2)] }
+    for side in sides {
+      for place in 0..3 {
+        if rng.below(2) == 0 { bends[side][place] = 8 + rng.below(4) }
+      }
+    }
+
+    session.apply(second, sides.map(side => bent(["a", "b"][side], bends[side])))
+    for place in 0..3 {
+      is_faulty = bends[0][place] != bends[1][place]
+      due[place] = if is_faulty { due[place] else session.start + 30s + 1s * second } else { none }
+    }
+
+    var found: [MonotonicTime?; 3] = [none; 3]
+    for _, fault in session.checker.ledger.faults {
+      :border(flaws) = fault.trouble else panic("every file is usable")
+      for flaw in flaws { found[flaw.segment.from.y / 40] = fault.due }
+    }
+
+    expect found == due
+      and session.checker.ledger.faults.size == due.count(time => time is not none)
+  }
+}
