@@ -35,7 +35,7 @@
   was replaced, is found within 10 s by the file's size, time and identity.
 - A fault stays the same one while it keeps any stretch of unmatched edge or any of its empty or
   overlapped ground, or is moved without one side coming to meet the other. If both sides are redrawn
-  at once, any new fault between those areas keeps the old deadline.
+  at once, a new fault between those areas keeps the old deadline if one unbroken edit reaches both.
 - Ground that faults come to share belongs to the oldest. One that's swallowed by another stays open
   too, and both give the same coordinates.
 - Faults that only touch have their own waits. One that's repaired and made again starts a new wait.

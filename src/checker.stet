@@ -231,7 +231,7 @@ fn Checker.check_borders(
   before = replace(edit @latest, Snapshot.of(findings, @atlas, @inspector))
   left_over = remnants.find(open, before, revisions, @latest)
   @left_over = proof_only(left_over)
-  traced = lineage.trace(open, @latest.findings, left_over, @atlas)
+  traced = lineage.trace(open, @latest.findings, left_over, @atlas, revisions)
 
   notices = carry_on(edit @ledger, open, traced.continued, saves, now)
   open_all(edit @ledger, traced.opened, blame.culprits(traced.opened, revisions), saves, now)

@@ -1,5 +1,5 @@
 // Decides which flaws continue an open fault, and so keep its deadline, and which open a new one.
-import ./atlas { Atlas }
+import ./atlas { Atlas, Revision }
 import ./box_tree { BoxTree }
 import ./edges
 import ./geometry { Bounded, Bounds, Segment }
@@ -19,6 +19,7 @@ Trace is Bounded {
 data Upheaval {
   areas: Set<Text>,
   place: Bounds,
+  reach: List<Bounds>,    // of each unbroken edit there
   redrawn_by: Set<Text>,  // the areas that no longer have the edge that was flawed
   left_unmatched: Bool,   // none of it is left, and yet none of it found a partner
 }
@@ -57,6 +58,7 @@ pub fn trace(
   findings: [Finding],
   left_over: [Remnant],
   atlas: Atlas,
+  revisions: [Revision],
 ) -> Lineage {
   // A fault isn't taken for repaired while it has an edge or any ground left.
   claim every id, earlier in open {
@@ -92,7 +94,7 @@ pub fn trace(
   }
 
   spec known = lineage.continued
-  upheavals = Upheavals.of(open, lineage.continued, atlas)
+  upheavals = Upheavals.of(open, lineage.continued, atlas, revisions)
   heirs = heirs_of(left_over)
   for place in places {
     invariant every id, _ in known { lineage.continued.has(id) }
@@ -242,16 +244,22 @@ fn Lineage.tidy_continued(edit self) {
 
 data Upheavals { by_fault: Map<Int, Upheaval> = Map(), by_area: Map<Text, List<Int>> = Map() }
 
-fn Upheavals.of(open: Map<Int, List<Flaw>>, kept: Map<Int, List<Flaw>>, atlas: Atlas) -> Upheavals {
+fn Upheavals.of(
+  open: Map<Int, List<Flaw>>,
+  kept: Map<Int, List<Flaw>>,
+  atlas: Atlas,
+  revisions: [Revision],
+) -> Upheavals {
   claim every area, faults in result.by_area {
     every fault in faults { open.get(fault) is some(flaws) and involves(flaws, area) }
   }
 
   var upheavals = Upheavals {}
+  edits = unbroken_edits(revisions, areas_of(open.values().join([])))
   for fault, flaws in open {
     left = kept.get(fault) else []
     if covers_all(left, flaws) { continue }
-    upheavals.by_fault[fault] = Upheaval.of(flaws, left, atlas)
+    upheavals.by_fault[fault] = Upheaval.of(flaws, left, atlas, edits)
     for area in areas_of(flaws) { upheavals.by_area.get_or_insert(area, []).push(fault) }
   }
 
@@ -289,11 +297,28 @@ fn covers_all(left: [Flaw], earlier: [Flaw]) -> Bool {
   })
 }
 
-fn Upheaval.of(flaws: [Flaw], left: [Flaw], atlas: Atlas) -> Upheaval {
+// The bounds of each connected part of what these areas changed.
+fn unbroken_edits(revisions: [Revision], areas: Set<Text>) -> BoxTree<Bounds> {
+  var places = List<Bounds>()
+  for revision in revisions {
+    if not areas.has(revision.area) { continue }
+    loops = revision.loops()
+    var parts = Map<Size, List<Segment>>()
+    for at, label in edges.cluster_labels(loops) { parts.get_or_insert(label, []).push(loops[at]) }
+    places.extend(parts.map((_, segments) => edges.extent(segments)))
+  }
+
+  BoxTree.new(places)
+}
+
+fn Upheaval.of(flaws: [Flaw], left: [Flaw], atlas: Atlas, edits: BoxTree<Bounds>) -> Upheaval {
+  var reach = List<Bounds>()
+  edits.each_near(extent(flaws), place => reach.push(place))
   redrawn = flaws.filter(flaw => not atlas.draws(flaw.area, flaw.segment))
   Upheaval {
     areas: areas_of(flaws),
     place: extent(flaws),
+    reach,
     redrawn_by: Set.of(redrawn.map(flaw => copy flaw.area)),
     left_unmatched: left.is_empty()
       and not flaws.any(flaw => atlas.has_partner(flaw.area, flaw.segment)),
@@ -301,7 +326,8 @@ fn Upheaval.of(flaws: [Flaw], left: [Flaw], atlas: Atlas) -> Upheaval {
 }
 
 // A repair brings one side of a border to the other. If instead both sides were redrawn at once, or
-// nothing found a partner, then new flaws in that place or between those areas are the same fault.
+// nothing found a partner, then new flaws in that place are the same fault. So are those between
+// the same areas, if the edit runs on to them or if one area alone has moved.
 fn Upheavals.moved_here(self, flaws: [Flaw]) -> List<Int> {
   claim every fault in result { @is_related(fault, flaws) }
 
@@ -314,8 +340,10 @@ fn Upheavals.moved_here(self, flaws: [Flaw]) -> List<Int> {
   related.keys().filter(fault => {
     upheaval = @by_fault[fault]
     has_same_areas = upheaval.areas == areas or upheaval.areas.intersection(areas).size >= 2
+    has_hopped = upheaval.left_unmatched and upheaval.redrawn_by.size < 2
+    is_carried = has_hopped or upheaval.reach.any(edit_place => edit_place.meets(place))
     (redrawn_by.size >= 2 or upheaval.left_unmatched)
-      and (has_same_areas or upheaval.place.meets(place))
+      and (upheaval.place.meets(place) or (has_same_areas and is_carried))
   })
 }
 

@@ -4,11 +4,13 @@ fn gap(area: Str, x: Int, from_y: Int, to_y: Int) -> Flaw {
   Flaw { area, kind: :borders_gap, segment: segment(x, from_y, x, to_y) }
 }
 
-// Fault 1 is a channel between a and b.
+// Fault 1 is a channel between a and b, and a has just drawn back from it.
 fn after(flaws: [Flaw], atlas: Atlas = Atlas.new(Map())) -> Lineage {
   var open = Map<Int, List<Flaw>>()
   open[1] = [gap("a", 8, 0, 10), gap("b", 10, 10, 0)]
-  trace(open, [Finding { flaws }], [], atlas)
+  var drawn = Atlas.new(Map())
+  _ = drawn.revise([("a", rectangle(0, 0, 8, 10))])
+  trace(open, [Finding { flaws }], [], atlas, drawn.revise([("a", rectangle(0, 0, 6, 10))]))
 }
 
 test "a fault continues in what replaces a part of it" {
