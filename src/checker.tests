@@ -94,6 +94,15 @@ test "a save that repairs one fault and opens the next starts a new wait" {
   expect session.finish() == "50: fault 2 by [2]"
 }
 
+test "so does one beside an edge that the neighbor's own hole touches" {
+  village = [10, 2, 14, 1, 14, 3]
+  around = Outline.new([ring([10, 0, 20, 0, 20, 10, 10, 10]), hole(village)])
+  var session = Session.of([("a", west(10)), ("b", around), ("village", polygon(village))])
+  session.save(0, "a", polygon([0, 0, 10, 0, 8, 2, 10, 5, 10, 10, 0, 10]))
+  session.save(20, "a", polygon([0, 0, 10, 0, 10, 5, 8, 7, 10, 10, 0, 10]))
+  expect session.finish() == "50: fault 2 by [2]"
+}
+
 test "so do two saves at once, if one repairs a fault and the other opens the next" {
   var session = Session.new()
   session.save(0, "a", polygon([0, 0, 10, 0, 8, 2, 10, 5, 10, 10, 0, 10]))
