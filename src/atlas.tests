@@ -85,3 +85,17 @@ test "the contours count copies of an area and of its neighbor" {
   for at in 0..each(0..4) { _ = atlas.revise([("east {at}", rectangle(10, 3, 20, 12))]) }
   expect_true_contours(atlas)
 }
+
+test "an area draws each edge as it was written, whatever touches it" (
+  corners: [Dot; 3],
+  tip: Dot,
+) {
+  triangle = corners.map(dot => dot.point())
+  touching = [tip.point(), Point { x: 9, y: 20 }, Point { x: 10, y: 20 }]
+  outline = Outline.new([Ring { corners: triangle }, Ring { corners: touching }]) catch _ { return }
+  atlas = Atlas.new(Map.of_pairs([("a", outline)]))
+  for at, from in triangle {
+    edge = Segment { from, to: triangle[(at + 1) % 3] }
+    expect atlas.draws("a", edge) != atlas.draws("a", edge.reversed())
+  }
+}
