@@ -168,8 +168,7 @@ pub fn Atlas.areas(self) -> List<Text> { @outlines.keys() }
 
 // Whether the segment is part of this area's outline.
 pub fn Atlas.draws(self, area: Str, segment: Segment) -> Bool {
-  @outlines.get(area) is some(outline)
-    and outline.edges.any_near(segment.bounds(), edge => edge.covers(segment))
+  @outlines.get(area) is some(outline) and edges.is_covered(segment, outline.edges)
 }
 
 // Where the segment crosses this area's outline.

@@ -27,6 +27,12 @@ pub fn meeting(segment: Segment, others: BoxTree<Segment>) -> List<Segment> {
   found
 }
 
+// Whether `others` run along all of the segment between them, in its direction.
+pub fn is_covered(segment: Segment, others: BoxTree<Segment>) -> Bool {
+  cut(segment, meeting(segment, others))
+    .all(part => { others.any_near(part.bounds(), other => other.covers(part)) })
+}
+
 // How many times closed `loops` go counterclockwise around the ground that's just past the start of
 // `probe`, and just to its left. That spot is closer to the probe than any real distance, so it's
 // never on a line, and each tie is settled by the next value of a tuple.

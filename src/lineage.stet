@@ -290,11 +290,7 @@ spec fn Upheavals.is_related(self, fault: Int, flaws: [Flaw]) -> Bool {
 
 fn covers_all(left: [Flaw], earlier: [Flaw]) -> Bool {
   remaining = BoxTree.new(left.map(flaw => flaw.segment))
-  earlier.all(flaw => {
-    edges.cut(flaw.segment, edges.meeting(flaw.segment, remaining)).all(part => {
-      remaining.any_near(part.bounds(), other => other.covers(part))
-    })
-  })
+  earlier.all(flaw => edges.is_covered(flaw.segment, remaining))
 }
 
 // The bounds of each connected part of what these areas changed.
