@@ -330,6 +330,23 @@ test "a split that's finished late is warned about first" {
   expect session.finish() == "30: fault 1 by [1], 100: b is b+c, 100: repaired 1 by [2]"
 }
 
+test "a split is paired up though the area was drawn just before" {
+  var session = Session.new()
+  session.save(0, "c", rectangle(20, 0, 40, 10))
+  session.save(5, "c", rectangle(20, 0, 30, 10))
+  session.save(10, "d", rectangle(30, 0, 40, 10))
+  expect session.finish() == "10: c is c+d"
+}
+
+test "removing an area that was just drawn and renamed is no renaming" {
+  var session = Session.new()
+  islet = rectangle(50, 0, 60, 10)
+  session.save(0, "c", islet)
+  session.apply(5, [reading("c", :absent), reading("d", :drawn(islet))])
+  session.apply(10, [reading("d", :absent)])
+  expect session.finish() == "5: c is d"
+}
+
 test "a split whose halves don't meet is a fault" {
   var session = Session.new()
   session.save(0, "b", rectangle(10, 0, 20, 4))
