@@ -54,8 +54,9 @@
   saves to its target wouldn't be noticed.
 - A crossing between whole-number points is printed as "near" the closest one. Only the printing is
   rounded.
-- A split or a merger gets its note when its saves leave exactly the same ground covered. One that's
-  spread over several saves, beside another unfinished edit, waits for that edit too.
+- A split or a merger gets its note when its saves leave exactly the same ground covered. If another
+  edit to its borders comes between those saves, it waits for that edit's other half too. Neighbors
+  that are split, merged or renamed at the same time share one note, which says "regrouped".
 - Ground that's given up at the outer edge is remembered for one waiting period, in case it's the
   first half of a split.
 - A signal stops the watcher without warning about faults that are still waiting. It says how many

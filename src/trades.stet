@@ -12,8 +12,25 @@ pub data Regrouping { before: List<Text>, after: List<Text>, saves: List<Save> }
 
 data Step { save: Save, existed: Bool, exists: Bool }
 
+// Saves that were checked together, the loops around what they changed, and twice the net ground
+// that those take.
+data Round { steps: List<Step>, loops: List<Segment>, gain: i128 }
+
+fn Round.new(take steps: List<Step>, take loops: List<Segment>) -> Round {
+  var gain: i128 = 0
+  for edge in loops {
+    gain += i128(edge.from.x) * edge.to.y - i128(edge.to.x) * edge.from.y
+  }
+
+  Round { steps, loops, gain }
+}
+
 // Saves that pass ground among areas. `balance` goes around what isn't accounted for yet.
-data Trade { steps: List<Step>, balance: List<Segment>, latest: MonotonicTime }
+data Trade { rounds: List<Round>, balance: List<Segment>, latest: MonotonicTime }
+
+fn Trade.steps(self) -> List<Step> { steps_of(@rounds) }
+
+fn steps_of(rounds: [Round]) -> List<Step> { rounds.flat_map(round => copy round.steps) }
 
 pub type Trades { wait: Duration, unfinished: List<Trade> = [] }
 
@@ -24,7 +41,7 @@ pub fn Trades.new(wait: Duration) -> Trades { Trades { wait } }
 pub fn Trades.forget_idle(edit self, blamed: Set<Int>, now: MonotonicTime) {
   wait = @wait
   @unfinished.retain(trade => {
-    now < trade.latest + wait or trade.steps.any(step => blamed.has(step.save.number))
+    now < trade.latest + wait or trade.steps().any(step => blamed.has(step.save.number))
   })
 }
 
@@ -35,28 +52,70 @@ pub fn Trades.add(
   saves: Map<Text, Save>,
   now: MonotonicTime,
 ) -> List<Regrouping> {
-  latest = revisions.map(revision => {
+  singles = revisions.map(revision => {
     step = Step { save: saves[revision.area], existed: revision.existed, exists: revision.exists }
-    Trade { steps: [step], balance: revision.loops(), latest: now }
+    Trade { rounds: [Round.new([step], [])], balance: revision.loops(), latest: now }
   })
 
   // Saves that are complete among themselves needn't wait for an unfinished edit next door.
-  earlier = replace(edit @unfinished, [])
-  completed = @settle(latest)
-  completed + @settle(earlier + replace(edit @unfinished, []))
+  var at_once = List<List<Step>>(), in_turn = List<List<Step>>()
+  for trade in combined(singles) {
+    if trade.balance.is_empty() {
+      at_once.push(trade.steps())
+    } else {
+      @unfinished.push(Trade { ..trade, rounds: [Round.new(trade.steps(), trade.balance)] })
+    }
+  }
+
+  completed = @complete(at_once)
+  @unfinished = combined(replace(edit @unfinished, []))
+  for edit trade in @unfinished {
+    if trade.balance.is_empty() {
+      in_turn.push(trade.steps())
+    } else if trade.latest == now and trade.finish_latest() is some(steps) {
+      in_turn.push(steps)
+    }
+  }
+
+  @unfinished.retain(trade => not trade.balance.is_empty())
+  completed + @complete(in_turn)
 }
 
-fn Trades.settle(edit self, take trades: List<Trade>) -> List<Regrouping> {
-  var completed = List<Regrouping>()
-  for trade in combined(trades) {
-    if not trade.balance.is_empty() {
-      @unfinished.push(trade)
-    } else if regrouping(trade.steps) is some(found) {
-      completed.push(found)
+// Takes the steps of each finished trade. An unfinished one has to know if its areas are regrouped.
+fn Trades.complete(edit self, finished: [List<Step>]) -> List<Regrouping> {
+  var completed = List<Regrouping>(), by_area = Map<Text, Int>()
+  for at, steps in finished {
+    completed.push(regrouping(steps) else continue)
+    for step in steps { by_area[step.save.area] = at }
+  }
+
+  for edit trade in @unfinished {
+    for at in Set.of(trade.steps().filter_map(step => copy by_area.get(step.save.area))) {
+      trade.rounds.push(Round.new(finished[at], []))
     }
   }
 
   completed
+}
+
+// The latest rounds may be complete among themselves, as when a split follows an edit to the outer
+// edge, which has no other half. Those become one round, and this returns their steps.
+fn Trade.finish_latest(edit self) -> List<Step>? {
+  @rounds.sort_by(round => round.steps[0].save.number)
+  var gain: i128 = 0, has_loops = false
+  for first in reverse 0..@rounds.size {
+    gain += @rounds[first].gain
+    has_loops = has_loops or not @rounds[first].loops.is_empty()
+    if gain == 0
+        and has_loops
+        and edges.net_of(@rounds[first..].flat_map(round => copy round.loops)).is_empty() {
+      steps = steps_of(@rounds.split_off(first))
+      @rounds.push(Round.new(steps, []))
+      return steps
+    }
+  }
+
+  none
 }
 
 // Combines the trades in which one undoes some of another's change.
@@ -65,8 +124,8 @@ fn combined(take trades: List<Trade>) -> List<Trade> {
   var groups = Map<Size, Trade>()
   for at, trade in trades {
     edit group =
-      groups.get_or_insert(labels[at], Trade { steps: [], balance: [], latest: trade.latest })
-    group.steps.extend(trade.steps)
+      groups.get_or_insert(labels[at], Trade { rounds: [], balance: [], latest: trade.latest })
+    group.rounds.extend(trade.rounds)
     group.balance.extend(trade.balance)
     group.latest = max(group.latest, trade.latest)
   }
@@ -96,7 +155,8 @@ fn partner_labels(trades: [Trade]) -> List<Size> {
 
 // Returns none if the same areas are left, as when a border has only moved.
 fn regrouping(steps: [Step]) -> Regrouping? {
-  in_order = steps.sorted_by(step => step.save.number)
+  var in_order = steps.sorted_by(step => step.save.number)
+  in_order.dedup()
   var before = List<Text>(), after = List<Text>()
   for area, own in in_order.group_by(step => copy step.save.area) {
     if own[0].existed { before.push(area) }
