@@ -58,9 +58,13 @@ pub fn Atlas.revise(edit self, take saved: List<(Text, Outline?)>) -> List<Revis
   claim if (old saved).is_empty() { identical(self, old self) and result.is_empty() }
   claim every area: Text { @has_saved(area, old saved, old self) }
 
+  // No change goes unreported, or the borders wouldn't be checked.
+  claim if result.is_empty() { identical(self, old self) }
+
   var revisions = List<Revision>()
   for at, (area, outline) in take saved {
     invariant every name: Text { @has_saved(name, (old saved)[..at], old self) }
+    invariant if revisions.is_empty() { identical(self, old self) }
 
     if @outlines.get(area) == outline { continue }
     revisions.push(compare(area, @outlines.get(area), outline))

@@ -297,9 +297,20 @@ fn open_all(
   now: MonotonicTime,
 ) {
   claim ledger.follows(old ledger, now) and ledger.adds_to(old ledger)
+  claim every finding in opened { is_waiting(finding, ledger, now) }
 
   for at, finding in opened {
+    invariant every done in opened[..at] { is_waiting(done, ledger, now) }
+
     _ = ledger.open(:border(finding.flaws), blame.saves_of(culprits[at], saves), now)
+  }
+}
+
+spec fn is_waiting(finding: Finding, ledger: Ledger, now: MonotonicTime) -> Bool {
+  any id: Int {
+    ledger.faults.get(id) is some(fault)
+      and fault.trouble == :border(finding.flaws)
+      and fault.due == now + ledger.wait
   }
 }
 
