@@ -1,5 +1,6 @@
 import ./area_file
 import ./checker { Checker, Reading }
+import ./sketch { Dot, Small }
 
 fn reading(area: Str, corners: Str) -> Reading {
   Reading { area, content: area_file.parse(corners.replace(";", "\n")), time: Moment.epoch() }
@@ -43,3 +44,19 @@ test "each problem with a file is explained" {
 }
 
 test "a file's name can't start a line" { expect after_saving("x\nfault 9", "").lines().size == 2 }
+
+// Shapes that cross anywhere, on a small grid or at the limit of the coordinates.
+test "any saves of triangles can be checked and reported" (
+  saves: [([Dot; 3], Small); 10],
+  is_huge: Bool,
+) {
+  scale = if is_huge { max_coordinate / 2 } else { 1 }
+  var now = Clock.monotonic(), checker = Checker.new([], 2s, Clock.monotonic())
+  for (dots, area) in saves {
+    corners = dots.map(dot => "{(dot.x - 2) * scale} {(dot.y - 2) * scale}").join(";")
+    now += 1s
+    for notice in checker.apply([reading("{area}", corners)], now) + checker.warn(now) {
+      expect text(notice, checker.atlas).contains("by save")
+    }
+  }
+}
