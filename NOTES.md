@@ -4,14 +4,23 @@
 - **Where does the map end?** The spec names no outer boundary, so an edge that never had a partner
   is taken for the map's outer edge, and may be redrawn in one file. A gap that opens onto the
   outside is therefore only known by the saves that made it, and a restart accepts it as the new
-  outer edge. Overlaps and enclosed gaps are found again at every start.
+  outer edge. Overlaps and enclosed gaps are found again at every start. Two areas that both grow
+  outward and leave a sliver between their new edges raise no warning either, even at one unit. A file
+  for the map's outline would settle this question and the next two.
 - **Is a notch in the outer edge a gap?** Nothing in the files says. If two areas both give up
-  ground, it's a gap when their edges face each other at less than a right angle, and otherwise
-  it's a new outer edge. So a sharp inlet that's meant is warned about, and a wide notch isn't.
+  ground, it's a gap when their edges face each other across it, with no land between and at less
+  than a right angle. Otherwise it's a new outer edge. So a sharp inlet that's meant is warned about,
+  as a steep coast that's cut far back may be, and a wide notch isn't.
 - **How is a deliberate loss accepted?** Removing an area at the map's edge leaves its neighbors
   without partners, which is a fault. It stays open until it's repaired or the watcher is restarted.
 - **May a map have holes?** Here it may not: enclosed ground that no area covers is a gap, so a lake
   needs a file of its own.
+- **Are two overlaps on one straight outer edge two faults?** Here they're one while both last, as an
+  edge that's crossed is flawed as a whole. So the later one gets the earlier one's deadline and
+  saves, even if the earlier is then repaired in time. That falls short of rules 2 and 6. Telling
+  them apart would need flaws that end between whole-number points.
+- **Is a broken file the same fault under a new name?** Here it isn't, so renaming an unusable file
+  starts a new wait, and its last usable outline no longer stands in for it.
 - **How long is "briefly"?** 30 seconds, unless `--wait` says otherwise.
 
 ## Rules that must always hold
@@ -30,7 +39,9 @@
 - A file counts as removed once it's been missing for 0.2 s, so that an editor's way of saving isn't
   taken for a removal. Waiting for that, or for a save that's under way, can make a warning a
   fraction of a second late, and so can a flood of saves.
-- A file that's being written isn't read until it's closed, or has been still for 10 s.
+- A file that's being written isn't read until it's closed, or has been still for 10 s. One that's
+  rewritten in place with no pause at all may not be caught whole for some seconds, or until that
+  stops. Open faults don't wait for it.
 - A save that Linux doesn't report, as through a hard link in another folder or after a folder above
   was replaced, is found within 10 s by the file's size, time and identity.
 - A fault stays the same one while it keeps any stretch of unmatched edge or any of its empty or
@@ -45,6 +56,8 @@
   behind one, or emptied the ground in front.
 - If a save encloses part of the outside, the warning leaves out the edges of any island there.
 - Faults that are there at the start get the same wait, and name no save.
+- An edge doesn't lose its partner if the edit that first gave it one is undone while that edit is
+  still at fault.
 - Faults and saves are numbered from 1 in each run. A fault that's repaired in time uses up a
   number, and a save that changes no shape doesn't.
 - A file that can't be read, or isn't an outline, is a fault with the same wait. Its last usable
