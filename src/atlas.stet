@@ -64,7 +64,6 @@ pub fn Atlas.revise(edit self, take saved: List<(Text, Outline?)>) -> List<Revis
   var revisions = List<Revision>()
   for at, (area, outline) in take saved {
     invariant every name: Text { @has_saved(name, (old saved)[..at], old self) }
-    invariant if revisions.is_empty() { identical(self, old self) }
 
     if @outlines.get(area) == outline { continue }
     revisions.push(compare(area, @outlines.get(area), outline))

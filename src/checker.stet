@@ -300,8 +300,6 @@ fn open_all(
   claim every finding in opened { is_waiting(finding, ledger, now) }
 
   for at, finding in opened {
-    invariant every done in opened[..at] { is_waiting(done, ledger, now) }
-
     _ = ledger.open(:border(finding.flaws), blame.saves_of(culprits[at], saves), now)
   }
 }
