@@ -1,27 +1,12 @@
 # Notes
 
 ## Open questions
-- **Where does the map end?** The spec names no outer boundary, so an edge that never had a partner
-  is taken for the map's outer edge, and may be redrawn in one file. A gap that opens onto the
-  outside is therefore only known by the saves that made it, and a restart accepts it as the new
-  outer edge. Overlaps and enclosed gaps are found again at every start. Two areas that both grow
-  outward and leave a sliver between their new edges raise no warning either, even at one unit. A file
-  for the map's outline would settle this question and the next two.
-- **Is a notch in the outer edge a gap?** Nothing in the files says. If two areas both give up
-  ground, it's a gap when their edges face each other across it, with no land between and at less
-  than a right angle. Otherwise it's a new outer edge. So a sharp inlet that's meant is warned about,
-  as a steep coast that's cut far back may be, and a wide notch isn't.
-- **How is a deliberate loss accepted?** Removing an area at the map's edge leaves its neighbors
-  without partners, which is a fault. It stays open until it's repaired or the watcher is restarted.
-- **May a map have holes?** Here it may not: enclosed ground that no area covers is a gap, so a lake
-  needs a file of its own.
 - **Are two overlaps on one straight outer edge two faults?** Here they're one while both last, as an
   edge that's crossed is flawed as a whole. So the later one gets the earlier one's deadline and
   saves, even if the earlier is then repaired in time. That falls short of rules 2 and 6. Telling
   them apart would need flaws that end between whole-number points.
 - **Is a broken file the same fault under a new name?** Here it isn't, so renaming an unusable file
   starts a new wait, and its last usable outline no longer stands in for it.
-- **How long is "briefly"?** 30 seconds, unless `--wait` says otherwise.
 
 ## Rules that must always hold
 1. If my save leaves an overlap, an enclosed gap or an edge that lost its partner, and nobody repairs
@@ -34,6 +19,15 @@
 7. The watcher never changes my files.
 
 ## Other rules
+- The waiting period is 30 seconds, unless `--wait` says otherwise.
+- A map has no holes. Enclosed ground that no area covers is a gap, so a lake needs a file.
+- No file gives the map's outline. An edge that never had a partner is the outer edge, and may be
+  redrawn in one file. A gap that opens onto the outside is known only by the saves that made it.
+- If two areas both give up ground at the outer edge, the notch is a gap when their edges face each
+  other across it, with no land between and at less than a right angle. Otherwise it's a new outer
+  edge.
+- Removing an area at the map's edge leaves its neighbors without partners. That's a fault even if
+  it's meant, and it stays open until it's repaired or the watcher is restarted.
 - A file is read about 0.2 s after it's saved, and a fault's wait counts from then. Saves within that
   time are checked together, and several saves of one file count as one.
 - A file counts as removed once it's been missing for 0.2 s, so that an editor's way of saving isn't
