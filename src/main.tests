@@ -227,6 +227,48 @@ test "a removed area and an unusable file are faults" with scenarios {
   })
 }
 
+fn rename(from: Str, to: Str) { io.rename("map/{from}", "map/{to}", durable: false) }
+
+const typing_error = "can't be used: line 1 isn't two whole numbers"
+
+test "an unusable file keeps its fault and its outline under a new name" with scenarios {
+  with_watcher(watcher => {
+    write_file("map/a.area", "oops")
+    wait(18s)
+    rename("a.area", "x.area")
+    wait(12s)
+    expect headings(watcher) == "renamed: a.area into x.area"
+    wait(300ms)
+    expect untimed(watcher).ends_with("""
+      fault 1: x.area {typing_error}
+        opened by save 1: a.area changed
+        changed by save 3: x.area created
+      """)
+
+    wait(30s)
+    write_file("map/x.area", west(10))
+    wait(5m)
+    expect headings(watcher)
+      == "renamed: a.area into x.area; fault 1: x.area {typing_error}; fault 1 is repaired"
+  })
+}
+
+test "renaming an unusable file after its warning changes its fault" with scenarios {
+  with_watcher(watcher => {
+    write_file("map/a.area", "oops")
+    wait(40s)
+    rename("a.area", "x.area")
+    wait(30s)
+    expect headings(watcher) == "fault 1: a.area {typing_error}; renamed: a.area into x.area"
+    wait(5m)
+    expect untimed(watcher).ends_with("""
+      fault 1 has changed: x.area {typing_error}
+        opened by save 1: a.area changed
+        changed by save 3: x.area created
+      """)
+  })
+}
+
 test "a split, a merger and a renaming are each named, with no warning" with scenarios {
   with_watcher(watcher => {
     write_file("map/b.area", "10 0\n15 0\n15 10\n10 10\n")
