@@ -269,6 +269,61 @@ test "renaming an unusable file after its warning changes its fault" with scenar
   })
 }
 
+// Four squares in a row are renamed and saved again at any pace, often to a name that another has
+// just given up. The first two are unusable from the start, and the third is spoiled on the way.
+fn shuffle_names(seed: u32) {
+  var rng = random.new(seed), names = List.filled_by(6, at => "{at}.area")
+  squares = List.filled_by(4, x => "{x} 0\n{x + 1} 0\n{x + 1} 1\n{x} 1\n")
+  scenarios.run(main, autostart: false, () => {
+    for at, square in squares { write_file("map/{at}.area", square) }
+    watcher = start_command("map")
+    var texts = copy squares, spoiled = List<MonotonicTime>()
+    wait(1s)
+    for step in 0..24 {
+      if step is 0 | 1 | 12 {
+        texts[spoiled.size] = "oops"
+        write_file("map/{names[spoiled.size]}", "oops")
+        spoiled.push(Clock.monotonic())
+      }
+
+      file = rng.below(4)
+      if step < 2 {
+        wait(1s)
+      } else if rng.below(4) == 0 {
+        write_file("map/{names[file]}", texts[file])
+      } else {
+        free = 4 + rng.below(2)
+        rename(names[file], names[free])
+        names.swap(file, free)
+      }
+
+      wait([0ms, 0ms, 30ms, 110ms, 190ms, 700ms][rng.below(6)])
+    }
+
+    for at, time in spoiled[..2] {
+      wait(time + 30s - Clock.monotonic())
+      expect watcher.stdout().count("fault") == at
+      wait(300ms)
+      expect untimed(watcher).contains("""
+        fault {at + 1}: {names[at]} {typing_error}
+          opened by save {at + 1}: {at}.area changed
+        """)
+    }
+
+    // The third is read once its renamings let it be.
+    wait(spoiled[2] + 32s - Clock.monotonic())
+    expect watcher.stdout().contains(": {names[2]} {typing_error}")
+    for at, square in squares { write_file("map/{names[at]}", square) }
+    wait(5m)
+    expect watcher.stdout().count("fault") == 6 and watcher.stdout().count("is repaired") == 3
+  })
+}
+
+test "no renamings put off an unusable file's warning, or open another fault" (seed: u32)
+    with scenarios {
+  shuffle_names(seed)
+}
+
 test "a split, a merger and a renaming are each named, with no warning" with scenarios {
   with_watcher(watcher => {
     write_file("map/b.area", "10 0\n15 0\n15 10\n10 10\n")
