@@ -5,14 +5,13 @@
   edge that's crossed is flawed as a whole. So the later one gets the earlier one's deadline and
   saves, even if the earlier is then repaired in time. That falls short of rules 2 and 6. Telling
   them apart would need flaws that end between whole-number points.
-- **Is a broken file the same fault under a new name?** Here it isn't, so renaming an unusable file
-  starts a new wait, and its last usable outline no longer stands in for it.
 
 ## Rules that must always hold
 1. If my save leaves an overlap, an enclosed gap or an edge that lost its partner, and nobody repairs
    it, I'm warned.
 2. If I repair a fault within the waiting period, I'm not warned about it.
-3. No further save puts off the warning for a fault that remains, even one that changes its shape.
+3. No further save, and no renaming, puts off the warning for a fault that remains, even one that
+   changes its shape.
 4. Borders are compared exactly: one unit off is a fault, however large the coordinates.
 5. An extra point along a straight edge changes nothing.
 6. A warning gives the fault's coordinates, and the saves that opened it.
@@ -56,6 +55,8 @@
   number, and a save that changes no shape doesn't.
 - A file that can't be read, or isn't an outline, is a fault with the same wait. Its last usable
   outline stands in for it meanwhile.
+- An unusable file that's renamed to a free name in the folder takes its fault and that outline
+  along. The fault is changed by the new name's save, and the outline gets a renaming's note.
 - An area's rings may touch at points, but may not cross or share an edge.
 - Subfolders and names that begin with a dot are ignored. A symbolic link is an unusable file, since
   saves to its target wouldn't be noticed.

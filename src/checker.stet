@@ -9,8 +9,11 @@ import ./outline { Outline }
 import ./remnants { Remnant, Snapshot }
 import ./trades { Regrouping, Trades }
 
-// What a file held after it was saved, created or removed.
-pub data Reading { area: Text, content: Content, time: Moment }
+// What a file held after it was saved, created, renamed or removed.
+pub data Reading { area: Text, content: Content, time: Moment, renamed_from: Text? = none }
+
+// An unusable file's new name, and what's wrong with it.
+data Move { to: Text, problem: Problem }
 
 pub type Notice = warning(id: Int, Fault) | repaired(id: Int, List<Save>) | regrouped(Regrouping)
 
@@ -80,7 +83,8 @@ pub fn Checker.new(take files: List<Reading>, wait: Duration, now: MonotonicTime
 // The names of all the areas' files, usable or not.
 pub fn Checker.files(self) -> Set<Text> { Set.of(@atlas.areas() + @unusable.keys()) }
 
-// Takes files that were saved at about the same time, with one reading for each.
+// Takes files that were saved at about the same time, with one reading for each. A renamed file has
+// one for its old name too.
 pub fn Checker.apply(edit self, take readings: List<Reading>, now: MonotonicTime) -> List<Notice> {
   claim @ledger.follows(old @ledger, now)
 
@@ -101,13 +105,20 @@ pub fn Checker.apply(edit self, take readings: List<Reading>, now: MonotonicTime
     changed.is_empty() or Checker.check_borders called
   }
 
-  // An unusable file's fault stays open until the file is mended or removed.
+  // An unusable file's fault stays open until the file is mended, removed or replaced, and a
+  // renaming takes it along.
+  spec renamed = (old self).moves(old readings)
   claim every name, id in old @unusable {
-    is_mended(name, old readings) or @unusable.get(name) == id
+    is_mended(new_name(name, renamed), old readings)
+      or is_replaced(name, renamed)
+      or @unusable.get(new_name(name, renamed)) == id
   }
 
-  var saves = Map<Text, Save>(), notices = List<Notice>(), outlines = List<(Text, Outline?)>()
-  for at, Reading { area, content, time } in take readings {
+  moves = @moves(readings)
+  stand_ins = @stand_ins(moves)
+  saves = @number_saves(readings, Set.of(stand_ins.keys()))
+  var notices = @move_faults(moves, saves, now), outlines = List<(Text, Outline?)>()
+  for at, Reading { area, content, .. } in take readings {
     invariant @ledger.follows(old @ledger, now) and keeps_border_faults(@ledger, old @ledger)
     invariant if is_idle {
       identical(self, old self) and notices.is_empty() and outlines.is_empty()
@@ -115,7 +126,13 @@ pub fn Checker.apply(edit self, take readings: List<Reading>, now: MonotonicTime
 
     invariant identical(@atlas, old @atlas)
     invariant every (name, outline) in outlines {
-      any done in (old readings)[..at] { done.area == name and done.outline() == outline }
+      any done in (old readings)[..at] {
+        done.area == name and (done.content is :unusable(_) or done.outline() == outline)
+      }
+    }
+
+    invariant every name, _ in @unusable {
+      (old @unusable).has(name) or is_unusable(name, old readings)
     }
 
     invariant every done in (old readings)[..at] {
@@ -127,15 +144,15 @@ pub fn Checker.apply(edit self, take readings: List<Reading>, now: MonotonicTime
 
     invariant every name, id in @unusable { is_file_fault(@ledger, id, name) }
     invariant every name, id in old @unusable {
-      is_mended(name, (old readings)[..at]) or @unusable.get(name) == id
+      is_mended(new_name(name, moves), (old readings)[..at])
+        or is_replaced(name, moves)
+        or @unusable.get(new_name(name, moves)) == id
     }
 
-    kind = @save_kind(area, content) else continue
-    @save_count += 1
-    save = Save { number: @save_count, area, kind, time }
-    saves[area] = save
+    save = saves.get(area) else continue
     if content is :unusable(problem) {
       @note_unusable(save, problem, now)
+      if stand_ins.get(area) is some(outline) { outlines.push((area, outline)) }
       continue
     }
 
@@ -163,6 +180,23 @@ spec fn is_mended(name: Str, readings: [Reading]) -> Bool {
   any reading in readings { reading.area == name and reading.content is not :unusable(_) }
 }
 
+spec fn is_unusable(name: Str, readings: [Reading]) -> Bool {
+  any reading in readings { reading.area == name and reading.content is :unusable(_) }
+}
+
+spec fn new_name(name: Str, moves: Map<Text, Move>) -> Str {
+  if moves.get(name) is some(move) { move.to } else { name }
+}
+
+spec fn is_taken(name: Str, moves: Map<Text, Move>) -> Bool {
+  any _, move in moves { move.to == name }
+}
+
+// Whether another file was given the name that this one ends up with.
+spec fn is_replaced(name: Str, moves: Map<Text, Move>) -> Bool {
+  any from, move in moves { from != name and move.to == new_name(name, moves) }
+}
+
 fn Checker.pair_up(
   edit self,
   revisions: [Revision],
@@ -175,19 +209,119 @@ fn Checker.pair_up(
   @trades.add(revisions, saves, now).map(regrouping => Notice.regrouped(regrouping))
 }
 
+// The unusable files that were renamed, by their old names. Any other renaming is a removal and a
+// new file, whose outlines match.
+fn Checker.moves(self, readings: [Reading]) -> Map<Text, Move> {
+  claim every reading in readings {
+    if reading.renamed_from is some(from) and reading.content is :unusable(_) {
+      result.has(from) or not @unusable.has(from)
+    }
+  }
+
+  claim every from, move in result {
+    any reading in readings {
+      reading.renamed_from == from and reading.area == move.to and reading.content is :unusable(_)
+    }
+  }
+
+  var moves = Map<Text, Move>()
+  for reading in readings {
+    (some(from), :unusable(problem)) = (reading.renamed_from, reading.content) else continue
+    if @has_file(from) { moves[from] = Move { to: reading.area, problem } }
+  }
+
+  moves
+}
+
+fn Checker.has_file(self, area: Str) -> Bool {
+  @unusable.has(area) or @atlas.outline(area) is not none
+}
+
+// The outline that stands in for a file goes where the file goes.
+fn Checker.stand_ins(self, moves: Map<Text, Move>) -> Map<Text, Outline?> {
+  var outlines = Map<Text, Outline?>()
+  for from, _ in moves { outlines[from] = none }
+  for from, move in moves { outlines[move.to] = copy @atlas.outline(from) }
+  outlines
+}
+
+// The names in `moved` no longer stand for the same file, even if it has the same problem.
+fn Checker.number_saves(edit self, readings: [Reading], moved: Set<Text>) -> Map<Text, Save> {
+  claim identical(self, Checker { ..old self, save_count: @save_count })
+  claim every area, save in result { save.area == area }
+  claim if every reading in readings { (old self).already_has(reading) } {
+    identical(self, old self) and result.is_empty()
+  }
+
+  claim every reading in readings {
+    result.has(reading.area) or reading.content is not :drawn(_) or (old self).already_has(reading)
+  }
+
+  var saves = Map<Text, Save>()
+  for Reading { area, content, time, .. } in readings {
+    is_another = content is :unusable(_) and moved.has(area)
+    kind = @save_kind(area, content) else if is_another { :changed } else { continue }
+    @save_count += 1
+    saves[area] = Save { number: @save_count, area, kind, time }
+  }
+
+  saves
+}
+
 // Returns none for a save that changes nothing.
 fn Checker.save_kind(self, area: Str, content: Content) -> SaveKind? {
-  trouble = @unusable.get(area).map(id => copy @ledger.faults[id].trouble)
-  if trouble is none and @atlas.outline(area) is none {
+  if not @has_file(area) {
     return if content is :absent { none } else { :created }
   }
 
+  trouble = @unusable.get(area).map(id => copy @ledger.faults[id].trouble)
   match content {
     :absent => :removed
     :unusable(problem) if trouble == :file(area, problem) => none
     :drawn(outline) if trouble is none and @atlas.outline(area) == outline => none
     :unusable(_) | :drawn(_) => :changed
   }
+}
+
+// Files may take each other's names, so all the faults leave before any arrives.
+fn Checker.move_faults(
+  edit self,
+  moves: Map<Text, Move>,
+  saves: Map<Text, Save>,
+  now: MonotonicTime,
+) -> List<Notice> {
+  proved require every area, save in saves { save.area == area }
+  claim @ledger.follows(old @ledger, now) and keeps_border_faults(@ledger, old @ledger)
+  claim if moves.is_empty() { identical(self, old self) and result.is_empty() }
+  claim every name, _ in @unusable { (old @unusable).has(name) or is_taken(name, moves) }
+  claim every name, id in old @unusable {
+    is_replaced(name, moves) or @unusable.get(new_name(name, moves)) == id
+  }
+
+  if moves.is_empty() { return [] }
+  earlier = copy @unusable
+  @unusable.retain((name, _) => not moves.has(name))
+  var notices = List<Notice>()
+  for from, Move { to, problem } in moves {
+    invariant @ledger.follows(old @ledger, now) and keeps_border_faults(@ledger, old @ledger)
+    invariant every name, id in @unusable { is_file_fault(@ledger, id, name) }
+    invariant every name, _ in @unusable { earlier.has(name) or is_taken(name, moves) }
+    invariant every name, id in earlier {
+      if _rest.has(name) {
+        is_file_fault(@ledger, id, name) and @unusable.get(name) != id
+      } else {
+        is_replaced(name, moves) or @unusable.get(new_name(name, moves)) == id
+      }
+    }
+
+    // A fault that's still under the new name is of a file that's gone.
+    notices.extend(@note_mended(saves[to]))
+    id = earlier.get(from) else continue
+    @ledger.amend(id, :file(to, problem), [saves[to]], now)
+    @unusable[to] = id
+  }
+
+  notices
 }
 
 fn Checker.note_unusable(edit self, save: Save, problem: Problem, now: MonotonicTime) {

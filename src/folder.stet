@@ -21,6 +21,9 @@ pub fn Folder.changed_names(self) -> Set<Text> {
   Set.of(@area_names() + @stats.keys()).filter(name => stat_of(opened, name) != @stats.get(name))
 }
 
+// Whether there was a file when this name was last read.
+pub fn Folder.knows(self, name: Str) -> Bool { @stats.has(name) }
+
 pub fn Folder.read_all(edit self, time: Moment) -> List<Reading> {
   opened = io.Folder.open_to_read(@top)
   @area_names().map(area => Reading { area, content: @read(opened, area).content, time })

@@ -269,6 +269,33 @@ test "renaming an unusable file after its warning changes its fault" with scenar
   })
 }
 
+test "a draft that takes an unusable file's place is a save of that file" with scenarios {
+  with_watcher(watcher => {
+    write_file("map/a.area", "oops")
+    wait(20s)
+    write_file("map/draft.area", "oops again")
+    if each(true, false) { remove_file("map/a.area") }
+    rename("draft.area", "a.area")
+    wait(10.3s)
+    expect headings(watcher) == "fault 1: a.area {typing_error}"
+    wait(5m)
+    expect watcher.stdout().count("fault") == 1
+  })
+}
+
+test "a new file under an unusable file's old name is another fault" with scenarios {
+  with_watcher(watcher => {
+    write_file("map/a.area", "oops")
+    wait(20s)
+    rename("a.area", "x.area")
+    write_file("map/a.area", "oops")
+    wait(10.3s)
+    expect headings(watcher) == "renamed: a.area into x.area; fault 1: x.area {typing_error}"
+    wait(5m)
+    expect headings(watcher).ends_with("x.area {typing_error}; fault 2: a.area {typing_error}")
+  })
+}
+
 // Four squares in a row are renamed and saved again at any pace, often to a name that another has
 // just given up. The first two are unusable from the start, and the third is spoiled on the way.
 fn shuffle_names(seed: u32) {
@@ -322,6 +349,10 @@ fn shuffle_names(seed: u32) {
 test "no renamings put off an unusable file's warning, or open another fault" (seed: u32)
     with scenarios {
   shuffle_names(seed)
+}
+
+test "files may trade names just as they're read" with scenarios {
+  shuffle_names(each(2000, 7144, 2152372445))
 }
 
 test "a split, a merger and a renaming are each named, with no warning" with scenarios {

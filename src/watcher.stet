@@ -8,6 +8,7 @@ import unix
 import ./area_file
 import ./checker { Checker, Notice }
 import ./folder { Folder, Saved }
+import ./renamings { Renamings }
 import ./report
 
 // How long a save has to finish before the file is read. Saves within this time are checked
@@ -34,7 +35,8 @@ type Watcher {
   folder: Folder,
   events: TreeWatch,
   checker: Checker,
-  unread: Map<Text, Noticed> = Map(),  // oldest first
+  unread: Map<Text, Noticed> = Map(),      // oldest first
+  renamings: Renamings = Renamings.new(),  // among the unread
   survey_due: MonotonicTime,
 }
 
@@ -96,12 +98,20 @@ fn Watcher.step(edit self) {
   if warning_due <= now { @print(@checker.warn(now)) }
 }
 
+// Returns none if no changes come in time.
+fn Watcher.next_changes(edit self, limit: Duration) -> List<unix.Change>? {
+  tasks.limit_waits(limit, () => @events.next_skipping(is_ignored))
+}
+
 // Waits for changes, and returns whether any came in time.
 fn Watcher.listen(edit self, limit: Duration) -> Bool {
-  changes = tasks.limit_waits(limit, () => @events.next_skipping(is_ignored)) else return false
+  @note_all(@next_changes(limit) else return false)
+  true
+}
+
+fn Watcher.note_all(edit self, changes: [unix.Change]) {
   noticed = Noticed.now()
   for change in changes { @note(change, noticed) }
-  true
 }
 
 fn Watcher.note(edit self, change: unix.Change, noticed: Noticed) {
@@ -113,8 +123,17 @@ fn Watcher.note(edit self, change: unix.Change, noticed: Noticed) {
     }
     _ if not area_file.is_area_name(name) => {}
     :written => @note_progress(name, noticed, :written(noticed.since))
-    :closed_after_write | :moved_here => @note_progress(name, noticed, :finished)
-    :moved_away | :removed => @note_progress(name, noticed, :removed(noticed.since))
+    :closed_after_write => @note_progress(name, noticed, :finished)
+    :removed => @note_progress(name, noticed, :removed(noticed.since))
+    :moved_away => {
+      @renamings.depart(change.move_id, name)
+      @note_progress(name, noticed, :removed(noticed.since))
+    }
+    :moved_here => {
+      was_free = @unread.get(name)?.progress is some(:removed(_)) or not @folder.knows(name)
+      @renamings.arrive(change.move_id, name, was_free)
+      @note_progress(name, noticed, :finished)
+    }
     // A new link or a change of mode has no close after it.
     :created | :metadata_changed => @note_if_new(name, noticed)
     :unreadable => {}
@@ -159,9 +178,16 @@ fn Watcher.check_saves(edit self) {
   }
 
   finished = due.filter(((name, noticed)) => not @is_half_written(name, noticed))
-  readings = @folder.read_whole(finished.map(((area, noticed)) => {
+  saved = finished.map(((area, noticed)) => {
     Saved { area, time: noticed.time, is_removed: noticed.progress is :removed(_) }
-  }))
+  })
+
+  // A renaming during the reading may have put another file under a name.
+  var whole = @folder.read_whole(saved)
+  meanwhile = @next_changes(10ms) else []
+  renamed = renamed_names(meanwhile)
+  whole.retain(reading => not renamed.has(reading.area))
+  readings = @renamings.complete(whole)
 
   // The rest go to the back of the line.
   done = Set.of(readings.map(reading => copy reading.area))
@@ -171,7 +197,21 @@ fn Watcher.check_saves(edit self) {
     }
   }
 
+  @note_all(meanwhile)
   @print(@checker.apply(readings, Clock.monotonic()))
+}
+
+// An editor's save moves a file from or to a name that isn't watched, so only one half is reported.
+fn renamed_names(changes: [unix.Change]) -> Set<Text> {
+  var names = Set<Text>()
+  moves = changes.filter(change => change.kind is :moved_away | :moved_here)
+  for _, halves in moves.group_by(change => change.move_id) {
+    if halves.size > 1 {
+      names.extend(halves.map(half => system.decode_file_name(half.name)))
+    }
+  }
+
+  names
 }
 
 fn Watcher.is_unsettled(self, name: Str, noticed: Noticed) -> Bool {

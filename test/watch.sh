@@ -69,6 +69,11 @@ ln -s a.area map/link.area
 wait_for out "pipe.area can't be used"
 wait_for out "link.area can't be used"
 
+# An unusable file is the same fault under a new name.
+number=$(sed -n "s/^fault \([0-9]*\): pipe.area can't.*/\1/p" out)
+mv map/pipe.area map/hose.area
+wait_for out "fault $number has changed: hose.area can't be used"
+
 mv map elsewhere
 wait_for err 'the folder was removed or moved'
 status=0

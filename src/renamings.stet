@@ -1,0 +1,50 @@
+// Follows files from name to name, between one reading and the next.
+import ./checker { Reading }
+
+pub type Renamings {
+  // For each name that a file has left or come to, what the file that's there now was last read as.
+  origins: Map<Text, Text?> = Map(),
+  latest_departure: (Int, Text)? = none,
+}
+
+pub fn Renamings.new() -> Renamings { Renamings {} }
+
+// Linux reports a renaming in two halves, which have the same `move_id`.
+pub fn Renamings.depart(edit self, move_id: Int, name: Str) { @latest_departure = (move_id, name) }
+
+// Moving a file onto another is only a save of that one.
+pub fn Renamings.arrive(edit self, move_id: Int, name: Str, was_free: Bool) {
+  (id, from) = @latest_departure.take() else return
+  if id != move_id { return }
+  origin = @origins.put(from, none) else copy from
+  is_vacated = @origins.get(name) is some(none)
+  if was_free or is_vacated { @origins[name] = origin }
+}
+
+// Tells each reading what its file was last read as. Both names of a renaming have to be checked
+// together, so this leaves out a reading whose counterpart is missing.
+pub fn Renamings.complete(edit self, take readings: List<Reading>) -> List<Reading> {
+  var linked = Map<Text, List<Text>>()
+  for name, origin in @origins {
+    from = origin else continue
+    linked.get_or_insert(name, []).push(from)
+    linked.get_or_insert(from, []).push(name)
+  }
+
+  var ready = Set.of(readings.map(reading => copy reading.area))
+  var missing = linked.keys().filter(name => not ready.has(name))
+  while missing.pop() is some(name) {
+    for other in linked[name] {
+      if ready.swap_remove(other) { missing.push(other) }
+    }
+  }
+
+  readings.retain(reading => ready.has(reading.area))
+  for edit reading in readings {
+    if @origins.swap_remove(reading.area) is some(origin) and origin != reading.area {
+      reading.renamed_from = origin
+    }
+  }
+
+  readings
+}
