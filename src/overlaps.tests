@@ -1,9 +1,12 @@
 // Areas that stray across one long, straight outer edge, and what's printed about them.
+import arrays
+import random
 import ./area_file { Content }
 import ./checker { Checker, Notice, Reading }
-import ./outline { Outline }
+import ./geometry { Segment }
+import ./outline { Outline, Ring }
 import ./report
-import ./sketch { polygon, rectangle, ring }
+import ./sketch { point, polygon, rectangle, ring }
 
 fn readings(areas: [(Str, Outline)]) -> List<Reading> {
   areas.map(((area, outline)) => {
@@ -123,4 +126,169 @@ test "an overlap keeps its wait when it's widened" {
   expect watch.summary()
     == "2000: fault 1: a, l; opened by save 1: a changed; changed by save 2: a changed"
   expect watch.printed.contains("crosses a at (105, 10) and at (300, 10)\n")
+}
+
+// The model: small rectangles stand far apart along the top edge of l. Each is an overlap of its
+// own while its bottom is below that edge, and nothing else is a fault.
+data Stray { area: Text, west: Int, east: Int, bottom: Int }
+
+// The top edge of l runs from (0, top) to (1000, top + rise). `axes` then turns, mirrors, slants
+// or magnifies the whole map.
+data Shore { top: Int, rise: Int, axes: [Int; 4], strays: List<Stray> }
+
+fn Shore.ring(self, numbers: [Int]) -> Ring {
+  [xx, xy, yx, yy] = @axes
+  Ring {
+    corners: ring(numbers).corners.map(at => point(xx * at.x + xy * at.y, yx * at.x + yy * at.y)),
+  }
+}
+
+fn Shore.land(self) -> Ring { @ring([1000, @top + @rise, 0, @top, 0, 0, 1000, 0]) }
+
+fn Shore.stray_ring(self, stray: Stray) -> Ring {
+  Stray { west, east, bottom, .. } = stray
+  @ring([west, 50, west, bottom, east, bottom, east, 50])
+}
+
+fn Shore.outlines(self) -> Map<Text, Outline> {
+  var rings = Map<Text, List<Ring>>()
+  rings["l"] = [@land()]
+  for stray in @strays { rings.get_or_insert(stray.area, []).push(@stray_ring(stray)) }
+  var outlines = Map<Text, Outline>()
+  for area, own in rings {
+    outlines[area] = Outline.new(own) catch _ { panic("the rectangles are apart") }
+  }
+
+  outlines
+}
+
+// How a warning gives the two crossings, or none if there's no overlap.
+fn Shore.crossings(self, stray: Stray) -> Set<Text>? {
+  (land, own) = (@land().corners, @stray_ring(stray).corners)
+  var places = Set<Text>()
+  for at in [0, 2] {
+    side = Segment { from: own[at], to: own[at + 1] }
+    crossing = try side.crossing(Segment { from: land[0], to: land[1] })
+    places.add("{if crossing.is_exact { "at" } else { "near" }} {crossing.nearest}")
+  }
+
+  places
+}
+
+fn crossings_in(warning: Str) -> Set<Text> {
+  var places = Set<Text>()
+  for word in ["at", "near"] {
+    for at, rest in warning.split_text(" {word} (") {
+      if at > 0 { places.add("{word} ({rest.cut(')').0})") }
+    }
+  }
+
+  places
+}
+
+// `shape` is the overlap's crossings and its rectangle, as its latest warning gave them.
+data Expected { due: Int, opened_by: Set<Text>, shape: (Set<Text>, Stray)? = none }
+
+fn random_axes(edit rng: random.Rng) -> [Int; 4] {
+  scale = [1, 1, 100_000_000_003][rng.below(3)]
+  loop {
+    axes = arrays.map([0; 4], _ => (rng.below(5) - 2) * scale)
+    if i128(axes[0]) * axes[3] != i128(axes[1]) * axes[2] { return axes }
+  }
+}
+
+// A rectangle is raised or lowered. One that overlaps may instead be widened, narrowed or moved.
+fn Shore.redraw(edit self, at: Int, edit rng: random.Rng) {
+  is_astray = @crossings(@strays[at]) is not none
+  edit stray = @strays[at]
+  if is_astray and rng.below(2) == 0 {
+    stray.west = 100 + 200 * at + rng.below(30)
+    stray.east = stray.west + 2 + rng.below(12)
+  } else {
+    stray.bottom = [7, 8, 20, 40][rng.below(4)]
+  }
+}
+
+fn compare_with_strays(seed: u32) {
+  var rng = random.new(seed), strays = List<Stray>()
+  for at in 0..4 {
+    area = ["a", "a", "b", "c"][rng.below(4)]
+    bottom = [8, 20, 20, 40][rng.below(4)]
+    strays.push(Stray { area, west: 110 + 200 * at, east: 120 + 200 * at, bottom })
+  }
+
+  rise = [0, 0, 3, 7][rng.below(4)]
+  var shore = Shore { top: 10, rise, axes: random_axes(edit rng), strays }
+  var watch = Watch.of(shore.outlines().map((area, outline) => (area[..], copy outline)))
+  var expected = Map<Int, Expected>(), ms = 0, save_count = 0
+  for at, stray in strays {
+    if shore.crossings(stray) is not none {
+      expected[at] = Expected { due: 2000, opened_by: Set() }
+    }
+  }
+
+  for _ in 0..10 {
+    before = copy shore
+    for _ in 0..1 + rng.below(3) { shore.redraw(rng.below(4), edit rng) }
+    if rng.below(6) == 0 {
+      shore.top = if shore.top == 11 { 25 } else { shore.top + 1 }
+    }
+
+    (old_outlines, outlines) = (before.outlines(), shore.outlines())
+    saved = outlines.keys().filter(area => outlines[area] != old_outlines[area])
+    for at, stray in shore.strays {
+      if shore.crossings(stray) is none {
+        expected.swap_remove(at)
+      } else if not expected.has(at) {
+        var opened_by = Set<Text>()
+        for position, area in saved {
+          is_cause = if area == "l" {
+            true
+          } else {
+            area == stray.area and stray != before.strays[at]
+          }
+
+          if is_cause {
+            opened_by.add("  opened by save {save_count + position + 1}: {area} changed")
+          }
+        }
+
+        expected[at] = Expected { due: ms + 2000, opened_by }
+      }
+    }
+
+    save_count += saved.size
+    watch.save(ms, saved.map(area => (area[..], copy outlines[area])))
+    expect watch.checker.ledger.faults.size == expected.size
+    ms += 100 * (1 + rng.below(15))
+    watch.check_warnings(ms, shore, edit expected)
+  }
+}
+
+// Each warning until then is about one overlap, and each overlap gets its first on time.
+fn Watch.check_warnings(edit self, ms: Int, shore: Shore, edit expected: Map<Int, Expected>) {
+  while @checker.ledger.next_due() is some(due) and due <= @start + 1ms * ms {
+    for notice in @checker.warn(due) {
+      warning = report.text(notice, @checker.atlas).replace(" at 1970-01-01T00:00:00.000Z", "")
+      places = crossings_in(warning)
+      at = shore.strays.find_where(stray => shore.crossings(stray) == places)
+        else panic("no overlap has the crossings in {warning}")
+      expect warning.contains("meet in {shore.strays[at].area}, l\n")
+
+      edit own = expected[at]
+      named =
+        Set.of(warning.lines().filter(line => line.contains("opened by")).map(line => copy line))
+      expect own.opened_by.has_all(named) and named.is_empty() == own.opened_by.is_empty()
+      expect warning.contains("has changed") == (own.shape is not none)
+      if own.shape is none { expect (due - @start).ms() == own.due }
+      expect own.shape != (places, shore.strays[at])
+      own.shape = (places, shore.strays[at])
+    }
+  }
+
+  for _, own in expected { expect (own.shape is not none) == (own.due <= ms) }
+}
+
+test "each overlap along an edge has its own wait, saves and crossings" (seed: u32) {
+  compare_with_strays(seed)
 }
