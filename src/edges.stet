@@ -2,6 +2,7 @@
 import graph { UnionFind }
 import ./box_tree { BoxTree }
 import ./geometry { Bounded, Bounds, Point, Segment, max_coordinate }
+import ./spans { Level, Span, Spot }
 
 // Cuts the segment wherever one of `others` ends on it. The pieces are in order.
 pub fn cut(segment: Segment, others: [Segment]) -> List<Segment> {
@@ -33,47 +34,56 @@ pub fn is_covered(segment: Segment, others: BoxTree<Segment>) -> Bool {
     .all(part => { others.any_near(part.bounds(), other => other.covers(part)) })
 }
 
-// How many times closed `loops` go counterclockwise around the ground that's just past the start of
-// `probe`, and just to its left. That spot is closer to the probe than any real distance, so it's
-// never on a line, and each tie is settled by the next value of a tuple.
-pub fn winding_left_of(probe: Segment, loops: BoxTree<Segment>) -> Int {
+// Stands for the ground that's just past its start, and just to its left. That spot is closer to
+// the probe than any real distance, so it's never on a line, and each tie is settled by the next
+// value of a tuple.
+pub trait Probe { as_span(self) -> Span }
+
+pub Span is Probe {
+  fn as_span(self) -> Span { self }
+}
+
+pub Segment is Probe {
+  fn as_span(self) -> Span { Span.of(self) }
+}
+
+// How many times closed `loops` go counterclockwise around the probe's spot.
+pub fn winding_left_of<P: Probe>(probe: P, loops: BoxTree<Segment>) -> Int {
   // Any way out gives the same count, but one that follows a wiggly border crosses most of it.
-  eastward = Bounds { low: probe.from, high: Point { x: max_coordinate, y: probe.from.y } }
-  northward = Bounds { low: probe.from, high: Point { x: probe.from.x, y: max_coordinate } }
+  span = probe.as_span()
+  start = span.from.floor()
+  eastward = Bounds { low: start, high: Point { x: max_coordinate, y: start.y } }
+  northward = Bounds { low: start, high: Point { x: start.x, y: max_coordinate } }
   var winding = 0
   if loops.is_emptier(northward, eastward) {
-    loops.each_near(northward, edge => { winding += passes_east(turned(edge), turned(probe)) })
+    loops.each_near(northward, edge => { winding += passes_north(edge, span) })
   } else {
-    loops.each_near(eastward, edge => { winding += passes_east(edge, probe) })
+    loops.each_near(eastward, edge => { winding += passes_east(edge, span) })
   }
 
   winding
 }
 
-// A quarter turn clockwise, which takes north to east.
-fn turned(segment: Segment) -> Segment {
-  Segment {
-    from: Point { x: segment.from.y, y: -segment.from.x },
-    to: Point { x: segment.to.y, y: -segment.to.x },
-  }
-}
-
-// The first segment that's met on the way due east from that same spot. It's usually close by, so
+// The first segment that's met on the way due east from the probe's spot. It's usually close by, so
 // the search widens in steps.
-pub fn first_east_of(probe: Segment, segments: BoxTree<Segment>) -> Segment? {
+pub fn first_east_of<P: Probe>(probe: P, segments: BoxTree<Segment>) -> Segment? {
   last_x = (try segments.extent()).high.x
-  var reach = max((probe.to.x - probe.from.x).abs(), 1)
+  span = probe.as_span()
+  start = span.from.floor()
+  var reach = max((span.to.x.whole - start.x).abs(), 1)
   loop {
-    end = Point { x: min(probe.from.x + reach, max_coordinate), y: probe.from.y }
+    end = Point { x: min(start.x + reach, max_coordinate), y: start.y }
     var first: Segment? = none
-    segments.each_near(Bounds { low: probe.from, high: end }, edge => {
-      if passes_east(edge, probe) != 0
-          and not (first is some(other) and is_met_before(other, edge, probe)) {
+    segments.each_near(Bounds { low: start, high: end }, edge => {
+      if passes_east(edge, span) != 0
+          and not (first is some(other) and is_met_before(other, edge, span)) {
         first = edge
       }
     })
 
-    if end.x >= last_x or (first is some(edge) and Passage.of(edge, end.y).whole < end.x) {
+    levels = [start.y, span.from.y.ceiling()]
+    if end.x >= last_x
+        or (first is some(edge) and levels.all(y => Passage.of(edge, y).whole < end.x)) {
       return first
     }
 
@@ -81,23 +91,56 @@ pub fn first_east_of(probe: Segment, segments: BoxTree<Segment>) -> Segment? {
   }
 }
 
+// Takes parts of a segment, in order, and returns the one that's due east of the probe's spot.
+pub fn part_east_of(probe: Span, parts: [Span]) -> Span {
+  parts[parts.partition_point(part => is_above(part.to.y, probe) != (part.from.y < part.to.y))]
+}
+
+fn is_above(level: Level, probe: Span) -> Bool {
+  if level == probe.from.y { not is_lifted(probe.segment) } else { level > probe.from.y }
+}
+
+// Whether the probe's spot is north of its start.
+fn is_lifted(probe: Segment) -> Bool { (probe.to.y, probe.to.x) > (probe.from.y, probe.from.x) }
+
 // 1 if the edge passes due east of the probe's spot going north, -1 if going south, and
 // otherwise 0.
-fn passes_east(edge: Segment, probe: Segment) -> Int {
-  spot_y = (probe.from.y, probe.to.y - probe.from.y, probe.to.x - probe.from.x)
-  starts_above = (edge.from.y, 0, 0) > spot_y
-  ends_above = (edge.to.y, 0, 0) > spot_y
+fn passes_east(edge: Segment, probe: Span) -> Int {
+  Segment { from, to } = probe.segment
+  spot = (doubled(probe.from.y), to.y - from.y, to.x - from.x)
+  passes(edge, probe, (2 * edge.from.y, 2 * edge.to.y), spot)
+}
+
+// The same, after a quarter turn clockwise.
+fn passes_north(edge: Segment, probe: Span) -> Int {
+  Segment { from, to } = probe.segment
+  spot = (-doubled(probe.from.x), from.x - to.x, to.y - from.y)
+  passes(edge, probe, (-2 * edge.from.x, -2 * edge.to.x), spot)
+}
+
+// Any level between two whole numbers gives the odd number between their doubles.
+fn doubled(level: Level) -> Int { level.whole + level.ceiling() }
+
+// Takes the heights of the edge's ends, and of the probe's spot.
+fn passes(edge: Segment, probe: Span, ends: (Int, Int), spot: (Int, Int, Int)) -> Int {
+  (starts_above, ends_above) = ((ends.0, 0, 0) > spot, (ends.1, 0, 0) > spot)
   if starts_above == ends_above { return 0 }
-  is_left = (edge.side(probe.from), edge.cross(probe), edge.dot(probe)) > (0, i128(0), i128(0))
-  if is_left == ends_above { (edge.to.y - edge.from.y).sign() } else { 0 }
+  leftness = (probe.starting_side(edge), edge.cross(probe.segment), edge.dot(probe.segment))
+  if (leftness > (0, i128(0), i128(0))) == ends_above { (ends.1 - ends.0).sign() } else { 0 }
 }
 
 // Compares where two segments pass the level of the probe's spot, without rounding.
-fn is_met_before(one: Segment, other: Segment, probe: Segment) -> Bool {
-  (a, b) = (Passage.of(one, probe.from.y), Passage.of(other, probe.from.y))
-  lift = if (probe.to.y, probe.to.x) > (probe.from.y, probe.from.x) { 1 } else { -1 }
-  (a.whole, a.rest * b.rise, a.run * b.rise * lift)
+fn is_met_before(one: Segment, other: Segment, probe: Span) -> Bool {
+  floor = Level { whole: probe.from.y.whole }
+  (a, b) = (Passage.of(one, floor.whole), Passage.of(other, floor.whole))
+  lift = if is_above(floor, probe) { -1 } else { 1 }
+  is_before = (a.whole, a.rest * b.rise, a.run * b.rise * lift)
     < (b.whole, b.rest * a.rise, b.run * a.rise * lift)
+  if probe.from.y == floor or not one.crosses(other) { return is_before }
+
+  // They may change places between that whole level and the spot.
+  crossing = Spot.of_crossing(one, other).y
+  is_before != (crossing > floor and not is_above(crossing, probe))
 }
 
 // A segment passes some level at x = whole + rest / rise, and leans east by run / rise.

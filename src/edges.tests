@@ -1,4 +1,4 @@
-import ./sketch { Dot, point, segment }
+import ./sketch { Dot, point, scaled, segment }
 
 fn loop_through(corners: [Point]) -> List<Segment> {
   List.filled_by(corners.size, at => {
@@ -70,6 +70,31 @@ test "the first segment to the east is that of a real point close enough to the 
     expect x_at(edge, y) is some(passed) and (passed - expected).abs() < 1e-12
   }
 }
+
+test "a probe may start at a crossing" (triangles: [[Dot; 3]; 4], ends: [Dot; 4]) {
+  (line, cutter) = (through(ends[0], ends[1]), through(ends[2], ends[3]))
+  if not line.crosses(cutter) { return }
+  probe = Span.of(line).cut([cutter])[1]
+  loops = triangles.flat_map(corners => loop_through(corners.map(dot => dot.point())))
+
+  // On a grid that's this much finer, the crossing is a whole-number point.
+  scale = Int(line.cross(cutter).abs())
+  start = scaled(line, scale).crossing(scaled(cutter, scale)) else panic("they cross")
+  fine = Segment { from: start.nearest, to: scaled(line, scale).to }
+  (tree, fine_tree) = (BoxTree.new(loops), BoxTree.new(loops.map(edge => scaled(edge, scale))))
+  expect winding_left_of(probe, tree) == winding_left_of(fine, fine_tree)
+
+  (found, expected) = (first_east_of(probe, tree), first_east_of(fine, fine_tree))
+  expect (found is none) == (expected is none)
+  if found is some(edge) and expected is some(other) {
+    large = scaled(edge, scale)
+    expect other.side(large.from) == 0 and other.side(large.to) == 0
+    part = part_east_of(probe, Span.of(edge).cut(loops))
+    expect is_above(part.from.y, probe) != is_above(part.to.y, probe)
+  }
+}
+
+fn through(from: Dot, to: Dot) -> Segment { Segment { from: from.point(), to: to.point() } }
 
 fn x_at(edge: Segment, y: F64) -> F64? {
   if (F64(edge.from.y) < y) == (F64(edge.to.y) < y) { return none }

@@ -153,7 +153,7 @@ pub fn Segment.reaches_before(self, one: Segment, other: Segment) -> Bool {
 }
 
 // How far along this segment another crosses it, as a part of a whole.
-fn Segment.fraction_to(self, other: Segment) -> (i128, i128) {
+pub fn Segment.fraction_to(self, other: Segment) -> (i128, i128) {
   (Segment { from: @from, to: other.from }.cross(other).abs(), @cross(other).abs())
 }
 

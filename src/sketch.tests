@@ -8,6 +8,10 @@ pub fn segment(from_x: Int, from_y: Int, to_x: Int, to_y: Int) -> Segment {
   Segment { from: point(from_x, from_y), to: point(to_x, to_y) }
 }
 
+pub fn scaled(line: Segment, scale: Int) -> Segment {
+  segment(line.from.x * scale, line.from.y * scale, line.to.x * scale, line.to.y * scale)
+}
+
 // On so small a grid, generated shapes often touch and line up.
 pub type Small = Int where 0 <= it <= 4
 pub data Dot { x: Small, y: Small }
