@@ -3,6 +3,7 @@ import ./atlas { Stretch }
 import ./box_tree { BoxTree }
 import ./edges
 import ./geometry { Point, Segment }
+import ./spans { Span }
 
 // Takes all the loose stretches, and returns those around an enclosed gap.
 pub fn enclosing(loose: [Stretch]) -> Set<Segment> { Set.of(rims(loose).join([])) }
@@ -26,9 +27,9 @@ pub fn loops_around(loose: [Stretch]) -> List<Segment> {
 // map.
 fn rims(loose: [Stretch]) -> List<List<Segment>> {
   // A bare edge overlaps nothing, so it has empty ground on its right, and nothing crosses it.
-  var leaving = Map<Point, List<Segment>>(), bare = List<Segment>(), others = List<Segment>()
+  var leaving = Map<Point, List<Span>>(), bare = List<Segment>(), others = List<Segment>()
   for Stretch { segment, overlapped, .. } in loose {
-    leaving.get_or_insert(segment.from, []).push(segment)
+    leaving.get_or_insert(segment.from, []).push(Span.of(segment))
     if overlapped.is_empty() { bare.push(segment) } else { others.push(segment) }
   }
 
@@ -40,7 +41,8 @@ fn rims(loose: [Stretch]) -> List<List<Segment>> {
     while next is some(leg) and visited.add(leg) {
       path.push(leg.edge)
       next = leg.next_crossing(overlapping)
-        else sharpest_right(leg.edge, leaving.get(leg.edge.to) else []).map(on => Leg { edge: on })
+        else sharpest_right(Span.of(leg.edge), leaving.get(leg.edge.to) else [])
+          .map(on => Leg { edge: on.segment })
     }
 
     if next == start and is_clockwise(path) { found.push(path) }
@@ -81,15 +83,17 @@ fn is_clockwise(path: [Segment]) -> Bool {
 }
 
 // Where several rims touch, this keeps to the same piece of ground on the right.
-pub fn sharpest_right(arriving: Segment, choices: [Segment]) -> Segment? {
+pub fn sharpest_right(arriving: Span, choices: [Span]) -> Span? {
   var best = try choices.first()
   for choice in choices {
     (rank, best_rank) = (turn_rank(arriving, choice), turn_rank(arriving, best))
-    if rank < best_rank or (rank == best_rank and best.cross(choice) < 0) { best = choice }
+    if rank < best_rank or (rank == best_rank and turn_rank(best, choice) < 0) { best = choice }
   }
 
   best
 }
 
 // Right turns come first, then straight on, and then left turns.
-fn turn_rank(arriving: Segment, leaving: Segment) -> Int { arriving.side(leaving.to) }
+fn turn_rank(arriving: Span, leaving: Span) -> Int {
+  Int(arriving.segment.cross(leaving.segment).sign())
+}

@@ -4,17 +4,19 @@ import graph { UnionFind }
 import ./box_tree { BoxTree }
 import ./edges
 import ./gaps
-import ./geometry { Bounded, Bounds, Crossing, Segment }
+import ./geometry { Bounded, Bounds, Segment }
+import ./spans { Span, Spot }
 
 // Names a patch of one Ground. Patches that touch only at a point are separate.
 pub type Patch = enclosed(Size) | open_gap(Size)
 
-// The outside of the map, or the ground beside a contour that has no area, or more than one.
-type Bank = outside | empty(Segment) | crowded(Segment)
+// The outside of the map, or the ground that has no area, or more than one, beside a contour
+// from one crossing to the next.
+type Bank = outside | empty(Spot, Spot) | crowded(Spot, Spot)
 
-fn Bank.of(contour: Segment, area_count: Int) -> Bank {
-  either_way = min(contour, contour.reversed())
-  if area_count == 0 { :empty(either_way) } else { :crowded(either_way) }
+fn Bank.of(part: Span, area_count: Int) -> Bank {
+  (first, last) = part.ends_in_order()
+  if area_count == 0 { :empty(first, last) } else { :crowded(first, last) }
 }
 
 // Loops that go clockwise around ground that was given up.
@@ -30,14 +32,15 @@ pub data Terrain { contours: List<Segment> = [], given_up: List<List<Segment>> =
 
 pub type Ground {
   contours: BoxTree<Segment>,
-  surveyed: BoxTree<Segment>,  // the contours whose banks have labels
-  labels: Map<Bank, Size>,     // the same for all the banks of a patch
+  surveyed: BoxTree<Segment>,       // the contours whose banks have labels
+  parts: Map<Segment, List<Span>>,  // of each of those, cut at its crossings
+  labels: Map<Bank, Size>,          // the same for all the banks of a patch
   open_gaps: BoxTree<OpenGap>,
 }
 
 // Finds the patches that reach into these places. A whole map would take too long for each save.
 pub fn Ground.new(terrain: Terrain, places: [Bounds]) -> Ground {
-  contours = BoxTree.new(cut_at_crossings(BoxTree.new(terrain.contours)))
+  contours = BoxTree.new(copy terrain.contours)
   var survey = Survey { patches: UnionFind.new() }
   survey.link(:outside, :outside)
   for place in places { survey.enter(place, contours) }
@@ -45,10 +48,12 @@ pub fn Ground.new(terrain: Terrain, places: [Bounds]) -> Ground {
     if survey.visited.add(contour) { survey.visit(contour, contours) }
   }
 
+  survey.link_corners()
   labels = survey.patches.labels(survey.numbers.size)
   Ground {
     contours,
     surveyed: BoxTree.new(survey.visited.keys()),
+    parts: survey.parts,
     labels: Map.of_pairs(survey.numbers.map((bank, number) => (bank, labels[number]))),
     open_gaps: BoxTree.new(List.filled_by(terrain.given_up.size, position => {
       OpenGap { position, loops: BoxTree.new(terrain.given_up[position]) }
@@ -56,25 +61,13 @@ pub fn Ground.new(terrain: Terrain, places: [Bounds]) -> Ground {
   }
 }
 
-// A crossing between whole-number points can't be cut, so the gaps along such a contour count as
-// one patch, and so do its overlaps.
-fn cut_at_crossings(contours: BoxTree<Segment>) -> List<Segment> {
-  contours.items.flat_map(contour => {
-    var stops = List<Segment>()
-    contours.each_near(contour.bounds(), other => {
-      if contour.crossing(other) is some(Crossing { nearest, is_exact: true }) {
-        stops.push(Segment { from: nearest, to: nearest })
-      }
-    })
-
-    edges.cut(contour, stops)
-  })
-}
-
 // A walk from contour to contour, which joins up their banks.
 type Survey {
   waiting: List<Segment> = [],
   visited: Set<Segment> = Set(),
+  parts: Map<Segment, List<Span>> = Map(),
+  spokes: Map<Spot, List<Span>> = Map(),  // the parts that leave each spot, whichever way they run
+  faulty: List<(Span, Int)> = [],  // those with faulty ground on the left, and its count of areas
   numbers: Map<Bank, Size> = Map(),
   patches: UnionFind,
 }
@@ -90,32 +83,34 @@ fn Survey.enter(edit self, place: Bounds, contours: BoxTree<Segment>) {
   }
 }
 
-// Two banks are of one patch if they meet at a crossing or a corner, or if one is due east of the
-// other. That last joins an island's rim to the rim around it.
+// Two banks are of one patch if one is due east of the other. That joins an island's rim to the rim
+// around it.
 fn Survey.visit(edit self, contour: Segment, contours: BoxTree<Segment>) {
   met = edges.meeting(contour, contours)
   @waiting.extend(met)
-  for other in met.filter(other => other.crosses(contour)) {
-    for area_count in [0, 2] {
-      @link(Bank.of(contour, area_count), Bank.of(other, area_count))
-    }
-  }
-
-  both_ways = met + met.map(other => other.reversed())
-  for spoke in [contour, contour.reversed()] {
+  parts = @parts.get_or_insert_by(contour, () => Span.of(contour).cut(met))
+  for spoke in parts + parts.map(part => part.reversed()) {
+    @spokes.get_or_insert(spoke.from, []).push(spoke)
     area_count = edges.winding_left_of(spoke, contours)
     if area_count == 1 { continue }
-    bank = Bank.of(spoke, area_count)
-    others = both_ways.filter(other => other.from == spoke.from and other != spoke)
-    if gaps.sharpest_right(spoke.reversed(), others) is some(next) {
-      @link(bank, Bank.of(next, area_count))
+    @faulty.push((spoke, area_count))
+    var across = Bank.outside
+    if edges.first_east_of(spoke, contours) is some(east) {
+      theirs = @parts.get_or_insert_by(east, () => Span.of(east).cut(edges.meeting(east, contours)))
+      across = Bank.of(edges.part_east_of(spoke, theirs), area_count)
+      @waiting.push(east)
     }
 
-    if edges.first_east_of(spoke, contours) is some(east) {
-      @link(bank, Bank.of(east, area_count))
-      @waiting.push(east)
-    } else {
-      @link(bank, :outside)
+    @link(Bank.of(spoke, area_count), across)
+  }
+}
+
+// So are two banks that meet at a crossing or a corner.
+fn Survey.link_corners(edit self) {
+  for (spoke, area_count) in replace(edit @faulty, []) {
+    others = @spokes[spoke.from].filter(other => other != spoke)
+    if gaps.sharpest_right(spoke.reversed(), others) is some(next) {
+      @link(Bank.of(spoke, area_count), Bank.of(next, area_count))
     }
   }
 }
@@ -126,64 +121,60 @@ fn Survey.link(edit self, one: Bank, other: Bank) {
 }
 
 // The patch just past the start of the probe and just to its left, or none if that spot is sound.
-pub fn Ground.patch_left_of(self, probe: Segment) -> Patch? {
+pub fn Ground.patch_left_of(self, probe: Span) -> Patch? {
   area_count = edges.winding_left_of(probe, @contours)
   if area_count == 1 { return none }
   east = edges.first_east_of(probe, @contours) else return @patch(:outside, probe)
-  bank = Bank.of(east, area_count)
+  if @parts.get(east) is some(parts) {
+    bank = Bank.of(edges.part_east_of(probe, parts), area_count)
+    if @labels.has(bank) { return @patch(bank, probe) }
+  }
 
   // The way east from an open gap may end at a shore that's far from the survey.
-  @patch(if bank is :empty(_) and not @labels.has(bank) { :outside } else { bank }, probe)
+  if area_count == 0 { @patch(:outside, probe) } else { none }
 }
 
-fn Ground.patch(self, bank: Bank, probe: Segment) -> Patch? {
-  label = try @labels.get(bank)
+fn Ground.patch(self, bank: Bank, probe: Span) -> Patch? {
+  label = @labels[bank]
   if label != @labels[:outside] { return :enclosed(label) }
   var found: Patch? = none
-  @open_gaps.each_near(Bounds { low: probe.from, high: probe.from }, gap => {
+  start = probe.from.floor()
+  @open_gaps.each_near(Bounds { low: start, high: start }, gap => {
     if edges.winding_left_of(probe, gap.loops) < 0 { found = :open_gap(gap.position) }
   })
 
   found
 }
 
-// The patches on either side of a loose part of an area's edge.
-pub fn Ground.patches_beside(self, segment: Segment) -> Set<Patch> {
-  var patches = Set<Patch>()
-  met = edges.meeting(segment, @surveyed)
-  for part in edges.cut(segment, met) {
-    contour = met.first_where(contour => contour.covers(part)) else continue
-    patches.extend([part, part.reversed()].filter_map(probe => @patch_left_of(probe)))
-    if met.any(other => other.crosses(part)) {
-      patches.extend([0, 2].filter_map(count => @patch(Bank.of(contour, count), part.reversed())))
-    }
-  }
+// The edges of any patch that meet this span.
+fn Ground.rims_meeting(self, span: Span) -> List<Segment> {
+  var met = span.meeting(@contours)
+  @open_gaps.each_near(span.bounds(), gap => met.extend(span.meeting(gap.loops)))
+  met
+}
 
-  patches
+// The patches on either side of a loose part of an area's edge.
+pub fn Ground.patches_beside(self, span: Span) -> Set<Patch> {
+  along =
+    span.meeting(@surveyed).map(contour => Span.of(contour)).filter(own => own.runs_with(span))
+  if along.is_empty() { return Set() }
+  index = BoxTree.new(along)
+  parts = span.cut(@rims_meeting(span))
+    .filter(part => index.any_near(part.bounds(), own => own.covers(part)))
+  Set.of((parts + parts.map(part => part.reversed())).filter_map(probe => @patch_left_of(probe)))
 }
 
 // Each pair of a patch of this ground and one of the later ground that have a spot in common.
 pub fn Ground.shared_with(self, later: Ground) -> Set<(Patch, Patch)> {
-  // Whatever two patches share has a corner, where contours either end or cross.
-  var pairs = Set<(Patch, Patch)>(), parts = Set<Segment>()
-  for contour in @surveyed.items {
-    met = edges.meeting(contour, later.contours)
-    parts.extend(edges.cut(contour, met))
-    for other in met.filter(other => other.crosses(contour)) {
-      for before in @patches_beside(contour) {
-        pairs.extend(later.patches_beside(other).map(after => (before, after)))
-      }
-    }
-  }
-
-  for contour in later.surveyed.items {
-    parts.extend(edges.cut(contour, edges.meeting(contour, @contours)))
-  }
-
-  for part in parts {
-    for probe in [part, part.reversed()] {
-      if @patch_left_of(probe) is some(before) and later.patch_left_of(probe) is some(after) {
-        pairs.add((before, after))
+  // Whatever two patches share has a corner, where their edges either end or cross.
+  var pairs = Set<(Patch, Patch)>()
+  for contour in Set.of(@surveyed.items + later.surveyed.items) {
+    whole = Span.of(contour)
+    for part in whole.cut(@rims_meeting(whole) + later.rims_meeting(whole)) {
+      for probe in [part, part.reversed()] {
+        if @patch_left_of(probe) is some(before) and later.patch_left_of(probe) is some(after) {
+          pairs.add((before, after))
+        }
       }
     }
   }

@@ -2,7 +2,7 @@ import random
 import ./atlas { Atlas }
 import ./geometry { Point }
 import ./outline { Outline }
-import ./sketch { polygon, rectangle, segment }
+import ./sketch { polygon, rectangle, segment, span }
 
 fn ground_of(outlines: [Outline], given_up: [List<Segment>] = []) -> Ground {
   var named = Map<Text, Outline>()
@@ -11,14 +11,22 @@ fn ground_of(outlines: [Outline], given_up: [List<Segment>] = []) -> Ground {
   Ground.new(terrain, [edges.extent(terrain.contours)])
 }
 
-fn Ground.at(self, x: Int, y: Int) -> Patch? { @patch_left_of(segment(x, y, x + 1, y)) }
+fn Ground.at(self, x: Int, y: Int) -> Patch? { @patch_left_of(span(x, y, x + 1, y)) }
 
 test "an overlap may have only crossings for corners" {
   upright = each(rectangle(4, 0, 6, 10), polygon([3, 0, 6, 0, 7, 10, 4, 10]))
   ground = ground_of([rectangle(0, 4, 10, 6), upright])
   middle = ground.at(5, 5) else panic("it's in both")
   expect ground.at(1, 5) is none and ground.at(1, 1) is none
-  expect ground.patches_beside(segment(0, 4, 10, 4)).keys() == [middle]
+  expect ground.patches_beside(span(0, 4, 10, 4)).keys() == [middle]
+}
+
+test "overlaps along one edge are separate patches, wherever they cross it" {
+  land = polygon([0, 0, 1000, 0, 1000, each(10, 17), 0, 10])
+  ground = ground_of([land, rectangle(100, 8, 110, 30), rectangle(800, 8, 810, 30)])
+  expect ground.at(105, 9) is some(first) and ground.at(805, 9) is some(second) and first != second
+  expect ground.patches_beside(span(100, 8, 110, 8)).keys()
+    == [ground.at(105, 9) else panic("it's in both")]
 }
 
 test "a channel is faulty only as far as ground was given up" {
@@ -27,8 +35,8 @@ test "a channel is faulty only as far as ground was given up" {
 
   ground = ground_of(banks, [rectangle(8, 0, 10, 10).edges.items.map(edge => edge.reversed())])
   expect ground.at(9, 5) == :open_gap(0) and ground.at(9, 11) is none
-  expect ground.patches_beside(segment(8, 0, 8, 10)).keys() == [:open_gap(0)]
-  expect ground.patches_beside(segment(0, 0, 8, 0)).is_empty()
+  expect ground.patches_beside(span(8, 0, 8, 10)).keys() == [:open_gap(0)]
+  expect ground.patches_beside(span(0, 0, 8, 0)).is_empty()
 }
 
 test "two overlaps share ground if one holds or crosses the other, and not if they touch" {
@@ -61,15 +69,15 @@ fn random_counts(edit rng: random.Rng) -> List<Int> {
 }
 
 // The board is slanted, and the cell is on the left of its base.
-fn base_of(cell: Int) -> Segment {
+fn base_of(cell: Int) -> Span {
   (x, y) = (cell % width, cell / width)
-  segment(3 * x + y, x + 2 * y, 3 * x + y + 3, x + 2 * y + 1)
+  span(3 * x + y, x + 2 * y, 3 * x + y + 3, x + 2 * y + 1)
 }
 
 fn board(counts: [Int]) -> Ground {
   var outlines = List<Outline>()
   for cell, count in counts {
-    Point { x, y } = base_of(cell).from
+    Point { x, y } = base_of(cell).segment.from
     outlines.grow_by(count, polygon([x, y, x + 3, y + 1, x + 4, y + 3, x + 1, y + 2]))
   }
 

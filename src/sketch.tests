@@ -1,11 +1,16 @@
 // Short ways to write geometry in tests.
 import ./geometry { Point, Segment }
 import ./outline { Outline, Ring }
+import ./spans { Span }
 
 pub fn point(x: Int, y: Int) -> Point { Point { x, y } }
 
 pub fn segment(from_x: Int, from_y: Int, to_x: Int, to_y: Int) -> Segment {
   Segment { from: point(from_x, from_y), to: point(to_x, to_y) }
+}
+
+pub fn span(from_x: Int, from_y: Int, to_x: Int, to_y: Int) -> Span {
+  Span.of(segment(from_x, from_y, to_x, to_y))
 }
 
 pub fn scaled(line: Segment, scale: Int) -> Segment {
