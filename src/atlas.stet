@@ -1,12 +1,16 @@
 // All the areas' outlines, and the stretches of their edges that have no partner.
 import ./box_tree { BoxTree, Marker }
 import ./edges
-import ./geometry { Bounded, Crossing, Segment }
+import ./geometry { Bounded, Bounds, Crossing, Segment }
 import ./outline { Outline }
+import ./spans { Span }
 
 // Part of an area's edge that has no partner, or that another area claims too. Unless it overlaps
 // other areas, there's empty ground on its right: either a gap, or the outside of the map.
 pub data Stretch { area: Text, segment: Segment, overlapped: List<Text> = [] }
+
+// Part of a stretch, from one crossing to the next. A shore has empty ground on its right.
+pub data Part { span: Span, overlapped: List<Text> = [], is_shore: Bool }
 
 // How one area's outline changed.
 pub data Revision {
@@ -117,21 +121,55 @@ fn Atlas.loose_parts(self, area: Str, edge: Segment) -> List<Stretch> {
 // Describes a part of the area's edge that's known to be loose.
 pub fn Atlas.stretch(self, area: Str, segment: Segment) -> Stretch {
   var overlapped = List<Text>()
-  @each_neighbor(area, segment, (name, neighbor) => {
+  @each_neighbor(area, segment.bounds(), (name, neighbor) => {
     if neighbor.overlaps(segment) { overlapped.push(name) }
   })
 
   Stretch { area, segment, overlapped: overlapped.sorted() }
 }
 
+pub fn Atlas.parts(self, stretch: Stretch) -> List<Part> {
+  Stretch { area, segment, overlapped } = stretch
+  if overlapped.is_empty() { return [Part { span: Span.of(segment), is_shore: true }] }
+  met = @edges_meeting(area, segment)
+  rival_count = met.count(other => other.covers(segment))
+  has_partner = met.any(other => other.runs_against(segment))
+  Span.of(segment).cut(met).map(span => {
+    own = if span.is_whole() { copy overlapped } else { @covering(area, span) }
+    Part { span, is_shore: own.size == rival_count and not has_partner, overlapped: own }
+  })
+}
+
+// The other areas that cover the ground on the left of a span that nothing crosses.
+fn Atlas.covering(self, area: Str, span: Span) -> List<Text> {
+  var names = List<Text>()
+  @each_neighbor(area, span.bounds(), (name, neighbor) => {
+    if edges.winding_left_of(span, neighbor.edges) != 0 { names.push(name) }
+  })
+
+  names.sorted()
+}
+
+pub fn shores_of(parts: [Part]) -> List<Span> {
+  parts.filter_map(part => if part.is_shore { part.span } else { none })
+}
+
+pub fn Atlas.shores(self) -> List<Span> {
+  @loose_stretches().flat_map(stretch => shores_of(@parts(stretch)))
+}
+
 fn Atlas.edges_meeting(self, area: Str, segment: Segment) -> List<Segment> {
   var met = List<Segment>()
-  @each_neighbor(area, segment, (_, neighbor) => met.extend(edges.meeting(segment, neighbor.edges)))
+  @each_neighbor(
+    area,
+    segment.bounds(),
+    (_, neighbor) => met.extend(edges.meeting(segment, neighbor.edges)),
+  )
   met
 }
 
-fn Atlas.each_neighbor(self, area: Str, segment: Segment, visit: fn(Str, Outline)) {
-  @index.each_near(segment.bounds(), marker => {
+fn Atlas.each_neighbor(self, area: Str, place: Bounds, visit: fn(Str, Outline)) {
+  @index.each_near(place, marker => {
     name = @outlines.key_at(marker.position)
     if name != area { visit(name, @outlines.value_at(marker.position)) }
   })

@@ -33,6 +33,14 @@ test "a copy of an area overlaps it, and so does an area inside it" {
     .has_overlap()
 }
 
+test "a stretch's parts each overlap just the areas that cover them" {
+  var atlas = atlas_of(polygon([0, 0, 99, 0, 99, 17, 0, 10]), rectangle(10, 8, 20, 30))
+  _ = atlas.revise([("c", rectangle(15, 9, 40, 20))])
+  parts = atlas.parts(atlas.stretch("a", segment(99, 17, 0, 10)))
+  expect parts.map(part => part.overlapped.join("")) == ["", "c", "bc", "b", ""]
+  expect shores_of(parts) == [parts[0].span, parts[4].span]
+}
+
 fn triangle(dots: [Dot; 3]) -> Outline? {
   Outline.new([Ring { corners: dots.map(dot => dot.point()) }]) catch _ { none }
 }

@@ -5,7 +5,7 @@ import ./sketch { polygon, rectangle, segment }
 fn rim_of(outlines: [Outline]) -> List<Segment> {
   var named = Map<Text, Outline>()
   for at, outline in outlines { named["{at}"] = outline }
-  enclosing(Atlas.new(named).loose_stretches()).keys().sorted()
+  enclosing(Atlas.new(named).shores()).map(shore => shore.segment).sorted()
 }
 
 test "a sliver between two areas is a gap, and a bay isn't" {
@@ -29,6 +29,12 @@ test "an area that crosses both banks of a bay makes a gap of the inner part onl
   rim = rim_of(bay + [polygon([8, 8, 17, 9, 17, 12, 8, 10])])
   expect rim
     == [segment(8, 8, 17, 9), segment(10, 0, 10, 20), segment(13, 3, 10, 0), segment(14, 16, 13, 3)]
+}
+
+test "a gap may have only crossings for corners" {
+  zigzag = polygon([0, 30, 0, 7, 10, 13, 20, 7, 20, 30])
+  expect rim_of([rectangle(-9, 0, 29, 11), zigzag])
+    == [segment(0, 7, 10, 13), segment(10, 13, 20, 7), segment(29, 11, -9, 11)]
 }
 
 // Floods the board from outside, and counts the sides between full cells and empty dry ones.

@@ -3,7 +3,7 @@
 // Overlaps and enclosed gaps show in the outlines themselves. A gap that opens onto the outside
 // looks like any bay, so it's known only by the edits that made it. Those are kept here as strokes,
 // until matching edits cancel them.
-import ./atlas { Atlas, Revision, Stretch }
+import ./atlas { Atlas, Revision, Stretch, shores_of }
 import ./box_tree { BoxTree }
 import ./edges
 import ./facing
@@ -61,7 +61,7 @@ pub type Inspector { wait: Duration, shifts: List<Shift> = [], partners: Partner
 // The gaps that are already there count as ground that was given up, so that they're still known if
 // they come to open onto the outside.
 pub fn Inspector.new(atlas: Atlas, wait: Duration, now: MonotonicTime) -> Inspector {
-  strokes = gaps.loops_around(atlas.loose_stretches()).map(segment => (segment, now))
+  strokes = gaps.loops_around(atlas.shores()).map(segment => (segment, now))
   Inspector { wait, shifts: [Shift { strokes }], partners: Partners.new() }
 }
 
@@ -83,7 +83,8 @@ pub fn Inspector.inspect(
   pieces = cut_into_pieces(atlas, segments, BoxTree.new(@partners.orphans), known)
   links = pieces.filter_map(piece => (try piece.nearest_stroke(), try piece.across))
   labels = edges.cluster_labels(segments, links)
-  enclosed = gaps.enclosing(pieces.map(piece => copy piece.stretch))
+  shores = pieces.flat_map(piece => shores_of(atlas.parts(piece.stretch)))
+  enclosed = Set.of(gaps.enclosing(shores).map(shore => shore.segment))
   parted = parted_edges(pieces, strokes, labels, enclosed)
 
   var flaws = List<(Flaw, Int?)>(), faulty = Set<Size>()
