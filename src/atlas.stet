@@ -189,7 +189,7 @@ pub fn Atlas.contours(self) -> List<Segment> {
   var present = Set.of(contours)
   for Stretch { area, segment, overlapped } in stretches {
     if overlapped.is_empty() or present.has(segment.reversed()) { continue }
-    if @has_partner(area, segment) {
+    if @has_partner(area, Span.of(segment)) {
       present.add(segment.reversed())
       contours.push(segment.reversed())
     }
@@ -198,21 +198,21 @@ pub fn Atlas.contours(self) -> List<Segment> {
   contours
 }
 
-// Whether another area's edge runs against any part of this segment.
-pub fn Atlas.has_partner(self, area: Str, segment: Segment) -> Bool {
-  @edges_meeting(area, segment).any(other => other.runs_against(segment))
+// Whether another area's edge runs against any part of this span.
+pub fn Atlas.has_partner(self, area: Str, span: Span) -> Bool {
+  var is_found = false
+  @each_neighbor(area, span.bounds(), (_, neighbor) => {
+    is_found = is_found or not neighbor.edges_along(span.reversed()).is_empty()
+  })
+
+  is_found
 }
 
 pub fn Atlas.outline(self, area: Str) -> read Outline? { @outlines.get(area) }
 
 pub fn Atlas.areas(self) -> List<Text> { @outlines.keys() }
 
-// Whether the segment is part of this area's outline.
-pub fn Atlas.draws(self, area: Str, segment: Segment) -> Bool {
-  @outlines.get(area) is some(outline) and edges.is_covered(segment, outline.edges)
-}
-
-// Where the segment crosses this area's outline.
-pub fn Atlas.crossings(self, area: Str, segment: Segment) -> List<Crossing> {
-  @outlines[area].crossings(segment)
+// Whether the span is part of this area's outline.
+pub fn Atlas.draws(self, area: Str, span: Span) -> Bool {
+  @outlines.get(area) is some(outline) and span.is_covered(outline.edges_along(span))
 }

@@ -104,6 +104,6 @@ test "an area draws each edge as it was written, whatever touches it" (
   atlas = Atlas.new(Map.of_pairs([("a", outline)]))
   for at, from in triangle {
     edge = Segment { from, to: triangle[(at + 1) % 3] }
-    expect atlas.draws("a", edge) != atlas.draws("a", edge.reversed())
+    expect atlas.draws("a", Span.of(edge)) != atlas.draws("a", Span.of(edge.reversed()))
   }
 }

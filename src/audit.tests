@@ -13,7 +13,7 @@ data Mark { area: Text, kind: FlawKind, side: Side }
 fn marks_of(trouble: Trouble) -> Set<Mark> {
   :border(flaws) = trouble else panic("every file is usable")
   all = flaws.flat_map(flaw => {
-    sides_along(flaw.segment).map(side => Mark { area: flaw.area, kind: flaw.kind, side })
+    sides_along(flaw.span).map(side => Mark { area: flaw.area, kind: flaw.kind, side })
   })
 
   marks = Set.of(all)
@@ -146,10 +146,8 @@ fn Audit.check_coordinates(self) {
     expect not @board.is_matched(side)
     if kind is :lost_partner(other) { expect @ever_drawn.has((other, side.reversed())) }
 
-    // An edge that crosses into another area is given whole.
     if kind is :overlaps(other) {
-      expect other != area
-        and @board.stretch(side).any(part => @board.areas[other].has(part.left()))
+      expect other != area and @board.areas[other].has(side.left())
     } else {
       expect @board.land.has(side.right()) and @board.owners(side.right()).is_empty()
     }

@@ -12,7 +12,7 @@ pub fn culprits(opened: [Finding], revisions: [Revision]) -> List<Set<Text>> {
   var flaws = List<(Int, Flaw)>()
   for at, finding in opened { flaws.extend(finding.flaws.map(flaw => (at, copy flaw))) }
 
-  index = box_tree.index(flaws.map(((_, flaw)) => flaw.segment))
+  index = box_tree.index(flaws.map(((_, flaw)) => flaw.span))
   for revision in revisions {
     place = edges.extent(revision.loops())
     if not index.any_near(place, _ => true) { continue }
@@ -35,10 +35,8 @@ pub fn culprits(opened: [Finding], revisions: [Revision]) -> List<Set<Text>> {
 // Whether a revision of this area, with these loops, drew the flawed edge, took the ground behind
 // it, or gave up ground that's now empty in front of it.
 fn spoils(area: Str, loops: BoxTree<Segment>, flaw: Flaw) -> Bool {
-  met = edges.meeting(flaw.segment, loops)
-  if met.any(edge => edge.crosses(flaw.segment)) { return true }
   counts_losses = flaw.area == area or flaw.kind is not :overlaps(_)
-  edges.cut(flaw.segment, met).any(part => {
+  flaw.span.cut(flaw.span.meeting(loops)).any(part => {
     edges.winding_left_of(part, loops) > 0
       or (counts_losses and edges.winding_left_of(part.reversed(), loops) < 0)
   })

@@ -1,6 +1,7 @@
 // A model of a map, in which each area is a set of cells. It uses none of the program's geometry.
-import ./geometry { Point, Segment }
+import ./geometry { Point }
 import ./outline { Outline, Ring }
+import ./spans { Span }
 
 pub data Cell { x: Int, y: Int }
 
@@ -64,8 +65,9 @@ fn unslanted(point: Point) -> (Int, Int) {
   (x, y)
 }
 
-pub fn sides_along(segment: Segment) -> List<Side> {
-  ((x, y), (end_x, end_y)) = (unslanted(segment.from), unslanted(segment.to))
+pub fn sides_along(span: Span) -> List<Side> {
+  expect span.from.is_whole() and span.to.is_whole()
+  ((x, y), (end_x, end_y)) = (unslanted(span.from.floor()), unslanted(span.to.floor()))
   (dx, dy) = ((end_x - x).sign(), (end_y - y).sign())
   expect (dx == 0) != (dy == 0)
   List.filled_by((end_x - x + end_y - y).abs(), at => Side {
@@ -129,29 +131,9 @@ pub fn Board.is_matched(self, side: Side) -> Bool {
   @drawn_by(side) == 1 and @drawn_by(side.reversed()) > 0
 }
 
-// The sides in line with this one, as far as a corner of any area in each direction.
-pub fn Board.stretch(self, side: Side) -> List<Side> {
-  var sides: List<Side> = [side]
-  for step in [1, -1] {
-    var last = side
-    loop {
-      next = Side { ..side, x: last.x + step * side.dx, y: last.y + step * side.dy }
-      if @areas.any((_, cells) => contrast(cells, next) != contrast(cells, last)) { break }
-      sides.push(next)
-      last = next
-    }
-  }
-
-  sides
-}
-
-fn contrast(cells: Set<Cell>, side: Side) -> (Bool, Bool) {
-  (left, right) = (cells.has(side.left()), cells.has(side.right()))
-  (left and not right, right and not left)
-}
-
 test "an outline has just the sides of its cells" (bits: u32) {
   cells = block(0, 0, 5, 5).filter(cell => ((Int(bits) >> (5 * cell.x + cell.y)) & 1) == 0)
   if cells.is_empty() { return }
-  expect Set.of(outline_of(cells).edges.items.flat_map(edge => sides_along(edge))) == rim(cells)
+  expect Set.of(outline_of(cells).edges.items.flat_map(edge => sides_along(Span.of(edge))))
+    == rim(cells)
 }

@@ -589,7 +589,7 @@ test "places far apart on one border each have their own wait" (seed: u32) {
     var found: [MonotonicTime?; 3] = [none; 3]
     for _, fault in session.checker.ledger.faults {
       :border(flaws) = fault.trouble else panic("every file is usable")
-      for flaw in flaws { found[flaw.segment.from.y / 40] = fault.due }
+      for flaw in flaws { found[flaw.span.segment.from.y / 40] = fault.due }
     }
 
     expect found == due

@@ -64,9 +64,7 @@ fn Coast.drawn(self) -> Set<Side> { Set.of(@areas.values().flat_map(cells => rim
 
 fn partnered(drawn: Set<Side>) -> Set<Side> { drawn.filter(side => drawn.has(side.reversed())) }
 
-fn sides_of(flaws: [Flaw]) -> Set<Side> {
-  Set.of(flaws.flat_map(flaw => sides_along(flaw.segment)))
-}
+fn sides_of(flaws: [Flaw]) -> Set<Side> { Set.of(flaws.flat_map(flaw => sides_along(flaw.span))) }
 
 // A partner is settled if it was there at the start, or through a whole wait with no fault. Until
 // then, taking it away may only be undoing a mistake.

@@ -28,12 +28,6 @@ pub fn meeting(segment: Segment, others: BoxTree<Segment>) -> List<Segment> {
   found
 }
 
-// Whether `others` run along all of the segment between them, in its direction.
-pub fn is_covered(segment: Segment, others: BoxTree<Segment>) -> Bool {
-  cut(segment, meeting(segment, others))
-    .all(part => { others.any_near(part.bounds(), other => other.covers(part)) })
-}
-
 // Stands for the ground that's just past its start, and just to its left. That spot is closer to
 // the probe than any real distance, so it's never on a line, and each tie is settled by the next
 // value of a tuple.
@@ -201,32 +195,8 @@ pub fn cluster_labels(segments: [Segment], links: [(Int, Int)] = []) -> List<Siz
   clusters.labels(segments.size)
 }
 
-// Joins segments that carry straight on from one another.
-pub fn joined(segments: [Segment]) -> List<Segment> {
-  var result = List<Segment>(), reaching = Map<Point, List<Int>>()
-  for segment in segments.sorted_by(segment => segment.ends_in_order()) {
-    (first, last) = segment.ends_in_order()
-    earlier = (reaching.get(first) else []).first_where(at => {
-      result[at].cross(segment) == 0 and result[at].dot(segment) > 0
-    })
-
-    at = earlier else result.size
-    if at == result.size {
-      result.push(segment)
-    } else if segment.to == last {
-      result[at].to = last
-    } else {
-      result[at].from = last
-    }
-
-    reaching.get_or_insert(last, []).push(at)
-  }
-
-  result
-}
-
-// The smallest rectangle around the segments.
-pub fn extent(segments: [Segment]) -> Bounds {
+// The smallest rectangle around the segments or spans.
+pub fn extent<T: Bounded>(segments: [T]) -> Bounds {
   require not segments.is_empty()
 
   var bounds = segments[0].bounds()

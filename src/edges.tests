@@ -118,9 +118,3 @@ test "segments that touch or cross form a cluster" {
   ])
   expect labels[0] == labels[2] and labels[0] == labels[3] and labels[0] != labels[1]
 }
-
-test "only segments that carry straight on are joined" {
-  pieces = [segment(3, 1, 0, 0), segment(9, 3, 6, 2), segment(6, 2, 3, 1), segment(3, 1, 3, 5)]
-  expect joined(pieces).sorted() == [segment(3, 1, 3, 5), segment(9, 3, 0, 0)]
-  expect joined([segment(0, 0, 1, 0), segment(2, 0, 1, 0)]).size == 2
-}

@@ -3,18 +3,20 @@
 // Overlaps and enclosed gaps show in the outlines themselves. A gap that opens onto the outside
 // looks like any bay, so it's known only by the edits that made it. Those are kept here as strokes,
 // until matching edits cancel them.
-import ./atlas { Atlas, Revision, Stretch, shores_of }
+import graph { UnionFind }
+import ./atlas { Atlas, Part, Revision, Stretch, shores_of }
 import ./box_tree { BoxTree }
 import ./edges
 import ./facing
 import ./gaps
 import ./geometry { Bounded, Segment }
 import ./partners { Orphan, Partners }
+import ./spans { Span, Spot }
 
 pub type FlawKind = overlaps(Text) | lost_partner(Text) | borders_gap
 
-// A stretch of one area's edge, and what's wrong with it.
-pub data Flaw { area: Text, kind: FlawKind, segment: Segment }
+// A part of one area's edge, and what's wrong with it.
+pub data Flaw { area: Text, kind: FlawKind, span: Span }
 
 pub spec fn involves(flaws: [Flaw], area: Str) -> Bool {
   any flaw in flaws {
@@ -48,6 +50,7 @@ data Shift { strokes: List<Stroke> = [], forgotten: MonotonicTime? = none }
 // A loose stretch, and the area whose partner it was. The rest are positions of strokes.
 data Piece {
   stretch: Stretch,
+  parts: List<Part>,
   partner: Text?,
   along: Int?,
   touched: Int?,
@@ -66,12 +69,12 @@ pub fn Inspector.new(atlas: Atlas, wait: Duration, now: MonotonicTime) -> Inspec
 }
 
 // Returns all the flaws of an atlas that has just had these revisions. No flaw runs past an end of
-// one of the `known` segments.
+// one of the `known` spans that it lies along.
 pub fn Inspector.inspect(
   edit self,
   atlas: Atlas,
   revisions: [Revision],
-  known: [Segment],
+  known: [Span],
   now: MonotonicTime,
 ) -> List<Finding> {
   @shifts.retain(shift => not (shift.forgotten is some(time) and time <= now))
@@ -80,31 +83,48 @@ pub fn Inspector.inspect(
   latest = edges.net_of(revisions.flat_map(revision => revision.loops()))
   strokes = edges.net(earlier + latest.map(segment => (segment, now)))
   segments = strokes.map(((segment, _)) => segment)
-  pieces = cut_into_pieces(atlas, segments, BoxTree.new(@partners.orphans), known)
+  known_segments = Set.of(known.map(span => span.segment)).keys()
+  pieces = cut_into_pieces(atlas, segments, BoxTree.new(@partners.orphans), known_segments)
   links = pieces.filter_map(piece => (try piece.nearest_stroke(), try piece.across))
   labels = edges.cluster_labels(segments, links)
-  shores = pieces.flat_map(piece => shores_of(atlas.parts(piece.stretch)))
-  enclosed = Set.of(gaps.enclosing(shores).map(shore => shore.segment))
-  parted = parted_edges(pieces, strokes, labels, enclosed)
+  enclosed = gaps.enclosing(pieces.flat_map(piece => shores_of(piece.parts)))
+  gap_loops = loops_around_gaps(pieces, strokes, labels, enclosed)
+  known_spans = BoxTree.new(copy known)
 
   var flaws = List<(Flaw, Int?)>(), faulty = Set<Size>()
-  for Piece { stretch, partner, along, across, .. } in pieces {
-    Stretch { area, segment, overlapped } = stretch
-    var kinds = overlapped.map(other => FlawKind.overlaps(other))
-    if kinds.is_empty() {
-      if partner is some(other) {
-        kinds.push(:lost_partner(other))
-      } else if enclosed.has(segment) or parted.has(segment) {
-        kinds.push(:borders_gap)
+  for piece in pieces {
+    for (kind, whole) in piece.parts.flat_map(
+      part => wrongs(part, piece.partner, enclosed, gap_loops)
+    ) {
+      for span in whole.cut_along(known_spans) {
+        flaws.push((Flaw { area: piece.stretch.area, kind, span }, piece.across))
       }
-    }
 
-    for kind in kinds { flaws.push((Flaw { area, kind, segment }, across)) }
-    if (along else across) is some(at) and not kinds.is_empty() { faulty.add(labels[at]) }
+      if (piece.along else piece.across) is some(at) { faulty.add(labels[at]) }
+    }
   }
 
   @keep_unsettled(strokes, labels, faulty)
-  group_by_place(flaws, segments, links)
+  group_by_place(flaws, atlas, segments, labels)
+}
+
+// What's wrong with a part of a piece, and where.
+fn wrongs(
+  part: Part,
+  partner: Text?,
+  enclosed: Set<Span>,
+  gap_loops: BoxTree<Segment>,
+) -> List<(FlawKind, Span)> {
+  Part { span, overlapped, .. } = part
+  if not overlapped.is_empty() {
+    return overlapped.map(other => (FlawKind.overlaps(other), span))
+  }
+
+  if partner is some(other) { return [(:lost_partner(other), span)] }
+  if enclosed.has(span) { return [(:borders_gap, span)] }
+  span.cut(span.meeting(gap_loops))
+    .filter(bank => edges.winding_left_of(bank.reversed(), gap_loops) < 0)
+    .map(bank => (FlawKind.borders_gap, bank))
 }
 
 // The loops of each unmatched edit that the last inspection found a flaw in.
@@ -146,7 +166,8 @@ fn cut_into_pieces(
       is_bank =
         stretch.overlapped.is_empty() and edges.winding_left_of(segment.reversed(), loops) < 0
       rim = if is_bank { edges.first_east_of(segment.reversed(), loops) } else { none }
-      Piece { stretch, partner, along, touched, across: rim.map(stroke => positions[stroke]) }
+      across = rim.map(stroke => positions[stroke])
+      Piece { parts: atlas.parts(stretch), stretch, partner, along, touched, across }
     })
   })
 }
@@ -174,13 +195,13 @@ fn has_lost_ground_on_right(edge: Segment, loops: BoxTree<Segment>) -> Bool {
 }
 
 // Ground that was given up is a gap if it's enclosed, if an edge beside it lost its partner, or if
-// two areas face each other across it. This returns the edges beside such ground.
-fn parted_edges(
+// two areas face each other across it. This returns the loops around such ground.
+fn loops_around_gaps(
   pieces: [Piece],
   strokes: [Stroke],
   labels: [Size],
-  enclosed: Set<Segment>,
-) -> Set<Segment> {
+  enclosed: Set<Span>,
+) -> BoxTree<Segment> {
   var banks = Map<Size, List<Stretch>>(), orphaned = Set<Size>()
   for piece in pieces {
     at = piece.nearest_stroke() else continue
@@ -189,17 +210,18 @@ fn parted_edges(
   }
 
   shifts = shifts_by_label(strokes, labels)
-  var parted = Set<Segment>()
+  rims = Set.of(enclosed.map(span => span.segment))
+  var found = List<Segment>()
   for label, stretches in banks {
     loops = shifts[label].loops()
     beside = stretches.filter(stretch => has_lost_ground_on_right(stretch.segment, loops))
-    is_enclosed = beside.any(stretch => enclosed.has(stretch.segment))
+    is_enclosed = beside.any(stretch => rims.has(stretch.segment))
     if is_enclosed or orphaned.has(label) or facing.has_facing_areas(beside, loops) {
-      parted.extend(beside.map(stretch => stretch.segment))
+      found.extend(loops.items)
     }
   }
 
-  parted
+  BoxTree.new(found)
 }
 
 // A shift with no flaw has only moved the outer edge. If it gave up ground, it may yet turn out to
@@ -220,22 +242,59 @@ fn Inspector.keep_unsettled(edit self, strokes: [Stroke], labels: [Size], faulty
   }
 }
 
-// Strokes join flaws that don't touch, such as the two banks of a channel. Each flaw comes with any
-// stroke that's across a gap from it, and `links` has the strokes that are joined that way.
+// Flaws that touch are in one place. Strokes join others, such as the two banks of a channel. Each
+// flaw comes with any stroke that's across a gap from it, and joined strokes have the same label.
 fn group_by_place(
   flaws: [(Flaw, Int?)],
+  atlas: Atlas,
   strokes: [Segment],
-  take links: List<(Int, Int)>,
+  stroke_labels: [Size],
 ) -> List<Finding> {
-  for at, (_, across) in flaws {
-    if across is some(stroke) { links.push((strokes.size + at, stroke)) }
+  // No flaw has another's end or a crossing between its ends.
+  var places = UnionFind.new(), first_at = Map<Spot, Size>()
+  for at, (flaw, _) in flaws {
+    for end in [flaw.span.from, flaw.span.to] {
+      _ = places.union(at, first_at.get_or_insert(end, at))
+    }
   }
 
-  labels = edges.cluster_labels(strokes + flaws.map(((flaw, _)) => flaw.segment), links)
+  touching = places.labels(flaws.size)
+  apart = overlaps_apart(flaws, touching, atlas)
+  index = box_tree.index(strokes)
+  for at, (flaw, across) in flaws {
+    if apart.has(touching[at]) { continue }
+    if across is some(stroke) { _ = places.union(at, flaws.size + stroke_labels[stroke]) }
+    index.each_near(flaw.span.bounds(), stroke => {
+      if flaw.span.meets(strokes[stroke.position]) {
+        _ = places.union(at, flaws.size + stroke_labels[stroke.position])
+      }
+    })
+  }
+
+  labels = places.labels(flaws.size)
   var findings = Map<Size, Finding>()
   for at, (flaw, _) in flaws {
-    findings.get_or_insert(labels[strokes.size + at], Finding {}).flaws.push(flaw)
+    findings.get_or_insert(labels[at], Finding {}).flaws.push(flaw)
   }
 
   findings.values()
+}
+
+// The labels of the overlaps that have an edge in common with flaws that they don't touch. No
+// stroke joins those, though it may run all along that edge.
+fn overlaps_apart(flaws: [(Flaw, Int?)], labels: [Size], atlas: Atlas) -> Set<Size> {
+  var overlaps = Set<Size>()
+  for at, (flaw, _) in flaws {
+    if flaw.kind is :overlaps(_) { overlaps.add(labels[at]) }
+  }
+
+  if overlaps.is_empty() or labels.all(label => label == labels[0]) { return Set() }
+  var first_on = Map<(Text, Segment), Size>(), sharing = Set<Size>()
+  for at, (Flaw { area, span, .. }, _) in flaws {
+    outline = atlas.outline(area) else panic("it has a flaw")
+    first = first_on.get_or_insert((area, outline.edges_along(span)[0].segment), labels[at])
+    if first != labels[at] { sharing.extend([first, labels[at]]) }
+  }
+
+  overlaps.intersection(sharing)
 }

@@ -1,5 +1,5 @@
 import ./outline { Outline }
-import ./sketch { polygon, rectangle, segment }
+import ./sketch { polygon, rectangle, span }
 
 // Two squares, a and b, that share the line x = 10.
 type Desk { atlas: Atlas, inspector: Inspector, now: MonotonicTime }
@@ -23,8 +23,8 @@ test "an edge loses its partner, until the matching edit" {
   var desk = Desk.new()
   [flaws] = desk.save("a", rectangle(0, 0, 8, 10)) else panic("one finding")
   expect flaws == [
-    Flaw { area: "a", kind: :borders_gap, segment: segment(8, 0, 8, 10) },
-    Flaw { area: "b", kind: :lost_partner("a"), segment: segment(10, 10, 10, 0) },
+    Flaw { area: "a", kind: :borders_gap, span: span(8, 0, 8, 10) },
+    Flaw { area: "b", kind: :lost_partner("a"), span: span(10, 10, 10, 0) },
   ]
   expect desk.save("b", rectangle(8, 0, 20, 10)).is_empty() and desk.inspector.shifts.is_empty()
 }
@@ -63,7 +63,7 @@ test "an area that's removed leaves its neighbor without a partner, however new 
   var desk = Desk.new()
   _ = desk.save("c", rectangle(20, 0, 30, 10))
   [flaws] = desk.save("c", none) else panic("one finding")
-  expect flaws == [Flaw { area: "b", kind: :lost_partner("c"), segment: segment(20, 0, 20, 10) }]
+  expect flaws == [Flaw { area: "b", kind: :lost_partner("c"), span: span(20, 0, 20, 10) }]
 }
 
 test "a split at the outer edge mustn't leave a sliver" {

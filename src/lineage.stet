@@ -5,14 +5,15 @@ import ./edges
 import ./geometry { Bounded, Bounds, Segment }
 import ./inspection { Finding, Flaw, FlawKind, areas_of, involves }
 import ./remnants { Remnant }
+import ./spans { Span }
 
 // An open fault that isn't among the `continued` has been repaired.
 pub data Lineage { continued: Map<Int, List<Flaw>> = Map(), opened: List<Finding> = [] }
 
-data Trace { segment: Segment, fault: Int }
+data Trace { span: Span, fault: Int }
 
 Trace is Bounded {
-  fn bounds(self) -> Bounds { @segment.bounds() }
+  fn bounds(self) -> Bounds { @span.bounds() }
 }
 
 // What the latest saves did to a fault that lost some of its flaws.
@@ -32,7 +33,7 @@ pub spec fn is_found_again(earlier: [Flaw], findings: [Finding]) -> Bool {
 }
 
 pub spec fn lies_along(flaw: Flaw, earlier: [Flaw]) -> Bool {
-  any other in earlier { other.segment.covers(flaw.segment) }
+  any other in earlier { other.span.covers(flaw.span) }
 }
 
 pub spec fn has_area_at_fault(earlier: [Flaw], findings: [Finding]) -> Bool {
@@ -129,28 +130,28 @@ fn traces_of(open: Map<Int, List<Flaw>>) -> BoxTree<Trace> {
   var all = List<Trace>()
   for fault, flaws in open {
     invariant every id, earlier in open {
-      _rest.has(id) or every flaw in earlier { all.has(Trace { segment: flaw.segment, fault: id }) }
+      _rest.has(id) or every flaw in earlier { all.has(Trace { span: flaw.span, fault: id }) }
     }
 
     invariant every item in all {
-      open.get(item.fault) is some(earlier) and earlier.any(flaw => flaw.segment == item.segment)
+      open.get(item.fault) is some(earlier) and earlier.any(flaw => flaw.span == item.span)
     }
 
-    all.extend(flaws.map(flaw => Trace { segment: flaw.segment, fault }))
+    all.extend(flaws.map(flaw => Trace { span: flaw.span, fault }))
   }
 
   BoxTree.new(all)
 }
 
 spec fn is_traced(flaw: Flaw, fault: Int, traces: [Trace]) -> Bool {
-  any item in traces { item.fault == fault and item.segment.covers(flaw.segment) }
+  any item in traces { item.fault == fault and item.span.covers(flaw.span) }
 }
 
 fn faults_along(flaw: Flaw, traces: BoxTree<Trace>) -> Set<Int> {
   claim every fault: Int { result.has(fault) == is_traced(flaw, fault, traces.items) }
 
-  near = traces.positions_near(flaw.segment.bounds())
-  along = near.filter(at => traces.items[at].segment.covers(flaw.segment))
+  near = traces.positions_near(flaw.span.bounds())
+  along = near.filter(at => traces.items[at].span.covers(flaw.span))
   Set.of(along.map(at => traces.items[at].fault))
 }
 
@@ -227,11 +228,11 @@ fn Lineage.share_rims(edit self, left_over: [Remnant]) {
   }
 
   if left_over.is_empty() { return }
-  var held = Set<(Int, Segment)>()
-  for fault, flaws in @continued { held.extend(flaws.map(flaw => (fault, flaw.segment))) }
+  var held = Set<(Int, Span)>()
+  for fault, flaws in @continued { held.extend(flaws.map(flaw => (fault, flaw.span))) }
   for Remnant { fault, rim } in left_over {
-    if @continued.has(fault) and rim.any(flaw => held.has((fault, flaw.segment))) { continue }
-    held.extend(rim.map(flaw => (fault, flaw.segment)))
+    if @continued.has(fault) and rim.any(flaw => held.has((fault, flaw.span))) { continue }
+    held.extend(rim.map(flaw => (fault, flaw.span)))
     @continued.get_or_insert(fault, []).extend(rim)
   }
 }
@@ -289,8 +290,11 @@ spec fn Upheavals.is_related(self, fault: Int, flaws: [Flaw]) -> Bool {
 }
 
 fn covers_all(left: [Flaw], earlier: [Flaw]) -> Bool {
-  remaining = BoxTree.new(left.map(flaw => flaw.segment))
-  earlier.all(flaw => edges.is_covered(flaw.segment, remaining))
+  remaining = BoxTree.new(left.map(flaw => flaw.span))
+  earlier.all(flaw => {
+    near = remaining.positions_near(flaw.span.bounds())
+    flaw.span.is_covered(near.map(at => remaining.items[at]))
+  })
 }
 
 // The bounds of each connected part of what these areas changed.
@@ -310,14 +314,14 @@ fn unbroken_edits(revisions: [Revision], areas: Set<Text>) -> BoxTree<Bounds> {
 fn Upheaval.of(flaws: [Flaw], left: [Flaw], atlas: Atlas, edits: BoxTree<Bounds>) -> Upheaval {
   var reach = List<Bounds>()
   edits.each_near(extent(flaws), place => reach.push(place))
-  redrawn = flaws.filter(flaw => not atlas.draws(flaw.area, flaw.segment))
+  redrawn = flaws.filter(flaw => not atlas.draws(flaw.area, flaw.span))
   Upheaval {
     areas: areas_of(flaws),
     place: extent(flaws),
     reach,
     redrawn_by: Set.of(redrawn.map(flaw => copy flaw.area)),
     left_unmatched: left.is_empty()
-      and not flaws.any(flaw => atlas.has_partner(flaw.area, flaw.segment)),
+      and not flaws.any(flaw => atlas.has_partner(flaw.area, flaw.span)),
   }
 }
 
@@ -343,15 +347,14 @@ fn Upheavals.moved_here(self, flaws: [Flaw]) -> List<Int> {
   })
 }
 
-fn extent(flaws: [Flaw]) -> Bounds { edges.extent(flaws.map(flaw => flaw.segment)) }
+fn extent(flaws: [Flaw]) -> Bounds { edges.extent(flaws.map(flaw => flaw.span)) }
 
 // Joins and sorts the flaws, so that a fault that hasn't changed compares equal.
 fn tidy(flaws: [Flaw]) -> List<Flaw> {
   var tidied = List<Flaw>()
   for (area, kind), alike in flaws.group_by(flaw => (copy flaw.area, copy flaw.kind)) {
-    segments = edges.joined(alike.map(flaw => flaw.segment))
-    tidied.extend(segments.map(segment => Flaw { area, kind, segment }))
+    tidied.extend(spans.joined(alike.map(flaw => flaw.span)).map(span => Flaw { area, kind, span }))
   }
 
-  tidied.sorted_by(flaw => (copy flaw.area, flaw.segment, "{flaw.kind}"))
+  tidied.sorted_by(flaw => (copy flaw.area, flaw.span.from, flaw.span.to, "{flaw.kind}"))
 }

@@ -1,7 +1,7 @@
-import ./sketch { rectangle, segment }
+import ./sketch { rectangle, span }
 
 fn gap(area: Str, x: Int, from_y: Int, to_y: Int) -> Flaw {
-  Flaw { area, kind: :borders_gap, segment: segment(x, from_y, x, to_y) }
+  Flaw { area, kind: :borders_gap, span: span(x, from_y, x, to_y) }
 }
 
 // Fault 1 is a channel between a and b, and a has just drawn back from it.

@@ -2,6 +2,7 @@
 import ./box_tree { BoxTree }
 import ./edges
 import ./geometry { Bounded, Bounds, Crossing, Point, Segment }
+import ./spans { Span }
 
 part proofs/outline
 
@@ -156,9 +157,7 @@ pub fn Outline.overlaps(self, edge: Segment) -> Bool {
     or edges.cut(edge, met).any(part => edges.winding_left_of(part, @edges) != 0)
 }
 
-// Where the edge crosses this outline.
-pub fn Outline.crossings(self, edge: Segment) -> List<Crossing> {
-  edges.meeting(edge, @edges)
-    .filter_map(own => own.crossing(edge))
-    .sorted_by(found => found.nearest)
+// The edges that have some length in common with the span, in its direction.
+pub fn Outline.edges_along(self, span: Span) -> List<Span> {
+  span.meeting(@edges).map(edge => Span.of(edge)).filter(edge => edge.runs_with(span))
 }

@@ -3,6 +3,7 @@ import ./atlas { Atlas, Revision, Stretch }
 import ./box_tree { BoxTree }
 import ./edges
 import ./geometry { Bounded, Bounds, Segment }
+import ./spans { Span }
 
 // A stretch that's been drawn ever since this area stopped drawing its partner.
 pub data Orphan { segment: Segment, partner: Text }
@@ -41,7 +42,7 @@ pub fn Partners.update(edit self, atlas: Atlas, revisions: [Revision], unmatched
     var near = List<Record>()
     records.each_near(whole.bounds(), record => near.push(record))
     for segment in edges.cut(whole, near.map(record => record.segment)) {
-      if not overlapped.is_empty() and atlas.has_partner(area, segment) { continue }
+      if not overlapped.is_empty() and atlas.has_partner(area, Span.of(segment)) { continue }
       if former_partner(area, segment, near) is some(partner) {
         @orphans.push(Orphan { segment, partner })
       } else {

@@ -5,7 +5,6 @@ import ./edges
 import ./geometry { Bounds }
 import ./ground { Ground, Patch, Terrain }
 import ./inspection { Finding, Flaw, Inspector }
-import ./spans { Span }
 
 // A patch of faulty ground, some of which was this fault's before the latest saves.
 pub data Remnant { fault: Int, rim: List<Flaw> }
@@ -22,7 +21,7 @@ pub fn Snapshot.of(take findings: List<Finding>, atlas: Atlas, inspector: Inspec
 }
 
 fn Snapshot.places(self) -> List<Bounds> {
-  @findings.map(finding => edges.extent(finding.flaws.map(flaw => flaw.segment)))
+  @findings.map(finding => edges.extent(finding.flaws.map(flaw => flaw.span)))
     + @terrain.given_up.map(loops => edges.extent(loops))
 }
 
@@ -50,15 +49,13 @@ pub fn find(
 
   var owners = Map<Patch, Int>(), rims = Map<Patch, List<Flaw>>()
   for fault, flaws in open {
-    for patch in flaws.flat_map(flaw => earlier.patches_beside(Span.of(flaw.segment)).keys()) {
+    for patch in flaws.flat_map(flaw => earlier.patches_beside(flaw.span).keys()) {
       owners[patch] = min(fault, owners.get(patch) else fault)
     }
   }
 
   for flaw in after.findings.flat_map(finding => finding.flaws) {
-    for patch in later.patches_beside(Span.of(flaw.segment)) {
-      rims.get_or_insert(patch, []).push(flaw)
-    }
+    for patch in later.patches_beside(flaw.span) { rims.get_or_insert(patch, []).push(flaw) }
   }
 
   earlier.shared_with(later).filter_map(((was, now)) => {

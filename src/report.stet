@@ -3,10 +3,13 @@ import printf
 import time
 import ./area_file { Problem }
 import ./atlas { Atlas }
+import ./box_tree { BoxTree }
 import ./checker { Notice }
-import ./geometry { Crossing, Segment, max_coordinate }
-import ./inspection { Flaw, areas_of }
+import ./edges
+import ./geometry { Bounded, Crossing, Segment, max_coordinate }
+import ./inspection { Flaw, FlawKind, areas_of }
 import ./ledger { Fault, Save }
+import ./spans { Span }
 import ./trades { Regrouping }
 
 // A heading, and indented lines below it.
@@ -27,7 +30,7 @@ fn warning_lines(id: Int, fault: Fault, atlas: Atlas) -> List<Text> {
   match fault.trouble {
     :border(flaws) => {
       lines.push("{title}: borders don't meet in {areas_of(flaws).keys().sorted().join(", ")}")
-      lines.extend(flaws.map(flaw => flaw_line(flaw, atlas)))
+      lines.extend(flaw_lines(flaws, atlas))
     }
     :file(name, problem) => lines.push("{title}: {name} can't be used: {describe(problem)}")
   }
@@ -53,23 +56,58 @@ fn save_lines(role: Str, saves: [Save]) -> List<Text> {
   })
 }
 
-fn flaw_line(flaw: Flaw, atlas: Atlas) -> Text {
-  edge = "{flaw.area} {span(flaw.segment)}"
-  match flaw.kind {
-    :borders_gap => "{edge} borders a gap"
-    :lost_partner(other) => "{edge} has lost its partner in {other}"
+// A line gives a whole edge, since a flaw may end between whole-number points. One that overlaps is
+// given only for that, though the rest of it may border a gap.
+fn flaw_lines(flaws: [Flaw], atlas: Atlas) -> List<Text> {
+  overlapping = BoxTree.new(
+    Set.of(flaws.filter(flaw => flaw.kind is :overlaps(_)).map(flaw => flaw.span.segment)).keys()
+  )
+  var lines = List<(Text, Segment, Text, Text)>()
+  for (area, kind), alike in flaws.group_by(flaw => (copy flaw.area, copy flaw.kind)) {
+    own = BoxTree.new(alike.map(flaw => flaw.span))
+    left_out = if kind is :overlaps(_) { BoxTree.new(List<Segment>()) } else { overlapping }
+    for segment in whole_edges(own.items, left_out) {
+      lines.push((area, segment, "{kind}", wrong(kind, segment, own, atlas)))
+    }
+  }
+
+  lines.sorted().map(((area, segment, _, words)) => "{area} {ends(segment)} {words}")
+}
+
+// The spans' segments, without what runs along any of those that are left out.
+fn whole_edges(own: [Span], left_out: BoxTree<Segment>) -> List<Segment> {
+  segments = BoxTree.new(Set.of(own.map(span => span.segment)).keys())
+  var parts = Set<Segment>()
+  for segment in segments.items {
+    others = edges.meeting(segment, left_out)
+    for part in edges.cut(segment, edges.meeting(segment, segments) + others) {
+      if not left_out.any_near(part.bounds(), other => other.covers(part)) { parts.add(part) }
+    }
+  }
+
+  spans.joined(parts.map(part => Span.of(part))).map(span => span.segment)
+}
+
+// Of the segment's crossings, only those that are on the fault's `own` spans are given.
+fn wrong(kind: FlawKind, segment: Segment, own: BoxTree<Span>, atlas: Atlas) -> Text {
+  match kind {
+    :borders_gap => "borders a gap"
+    :lost_partner(other) => "has lost its partner in {other}"
     :overlaps(other) => {
-      places = atlas.crossings(other, flaw.segment).map(crossing => place(crossing))
-      if places.is_empty() {
-        "{edge} overlaps {other}"
-      } else {
-        "{edge} crosses {other} {places.join(" and ")}"
-      }
+      outline = atlas.outline(other) else panic("it's overlapped")
+      var met = Set<Segment>()
+      own.each_near(segment.bounds(), span => {
+        if segment.covers(span.segment) { met.extend(span.meeting(outline.edges)) }
+      })
+
+      crossings = met.keys().filter_map(edge => edge.crossing(segment))
+      places = crossings.sorted_by(found => found.nearest).map(crossing => place(crossing))
+      if places.is_empty() { "overlaps {other}" } else { "crosses {other} {places.join(" and ")}" }
     }
   }
 }
 
-fn span(segment: Segment) -> Text {
+fn ends(segment: Segment) -> Text {
   (first, last) = segment.ends_in_order()
   "from {first} to {last}"
 }
@@ -86,7 +124,7 @@ fn describe(problem: Problem) -> Text {
       "line {line} has a number more than {max_coordinate.with_commas()} from 0"
     :bad_shape(:too_few_corners) => "a ring needs at least three corners"
     :bad_shape(:crosses_itself(crossing)) => "it crosses itself {place(crossing)}"
-    :bad_shape(:retraces(segment)) => "it runs along itself {span(segment)}"
+    :bad_shape(:retraces(segment)) => "it runs along itself {ends(segment)}"
     :bad_shape(:misplaced_ring(point)) =>
       "it covers ground twice, or has a hole outside itself, at {point}"
   }

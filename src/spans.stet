@@ -100,7 +100,7 @@ pub fn Span.runs_with(self, other: Span) -> Bool {
 
 // Whether all of `part` lies along this span, in the same direction.
 pub fn Span.covers(self, part: Span) -> Bool {
-  @runs_with(part) and @has(part.from) and @has(part.to)
+  @bounds().meets(part.bounds()) and @runs_with(part) and @has(part.from) and @has(part.to)
 }
 
 // Whether the two have any point in common.
@@ -146,4 +146,56 @@ fn Span.cut_at(self, take stops: List<Spot>) -> List<Span> {
   stops.dedup()
   if not @is_rising() { stops.reverse() }
   List.filled_by(stops.size - 1, at => Span { ..self, from: stops[at], to: stops[at + 1] })
+}
+
+// Cuts the span wherever one of `others` that runs with it ends.
+pub fn Span.cut_along(self, others: BoxTree<Span>) -> List<Span> {
+  var stops = List<Spot>()
+  others.each_near(@bounds(), other => {
+    if @runs_with(other) { stops.extend([other.from, other.to]) }
+  })
+
+  @cut_at(stops)
+}
+
+// Whether `others` run along all of the span between them, in its direction.
+pub fn Span.is_covered(self, others: [Span]) -> Bool {
+  (first, last) = @ends_in_order()
+  var reached = first
+  for (from, to) in others
+      .filter(other => @runs_with(other))
+      .map(other => other.ends_in_order())
+      .sorted() {
+    if from <= reached { reached = max(reached, to) }
+  }
+
+  reached >= last
+}
+
+// Joins spans that carry straight on from one another, and their segments too.
+pub fn joined(spans: [Span]) -> List<Span> {
+  var result = List<Span>(), reaching = Map<Spot, List<Int>>()
+  for span in spans.sorted_by(span => span.ends_in_order()) {
+    (first, last) = span.ends_in_order()
+    earlier = (reaching.get(first) else []).first_where(at => {
+      result[at].segment.cross(span.segment) == 0 and result[at].segment.dot(span.segment) > 0
+    })
+
+    at = earlier else result.size
+    if at == result.size {
+      result.push(span)
+    } else if span.is_rising() {
+      result[at] = result[at].followed_by(span)
+    } else {
+      result[at] = span.followed_by(result[at])
+    }
+
+    reaching.get_or_insert(last, []).push(at)
+  }
+
+  result
+}
+
+fn Span.followed_by(self, next: Span) -> Span {
+  Span { segment: Segment { from: @segment.from, to: next.segment.to }, from: @from, to: next.to }
 }

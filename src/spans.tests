@@ -1,6 +1,6 @@
 import big
 import ./geometry { max_coordinate }
-import ./sketch { Dot, point, scaled, segment }
+import ./sketch { Dot, point, scaled, segment, span }
 
 fn through(ends: (Dot, Dot)) -> Segment { Segment { from: ends.0.point(), to: ends.1.point() } }
 
@@ -41,14 +41,14 @@ test "crossings are told apart however close they are" {
 }
 
 // Every crossing on the small grid is a whole-number point of one that's this much finer.
-fn finer(span: Span, cutter: Segment) -> (Int, Segment) {
-  scale = max(Int(span.segment.cross(cutter).abs()), 1)
-  ends = [span.from, span.to].map(end => {
+fn finer(part: Span, cutter: Segment) -> (Int, Segment) {
+  scale = max(Int(part.segment.cross(cutter).abs()), 1)
+  ends = [part.from, part.to].map(end => {
     if end.is_whole() {
       return scaled(Segment { from: end.floor(), to: end.floor() }, scale).from
     }
 
-    crossing = scaled(span.segment, scale).crossing(scaled(cutter, scale)) else panic("they cross")
+    crossing = scaled(part.segment, scale).crossing(scaled(cutter, scale)) else panic("they cross")
     crossing.nearest
   })
 
@@ -58,13 +58,29 @@ fn finer(span: Span, cutter: Segment) -> (Int, Segment) {
 test "a span behaves as a segment does on a finer grid" (lines: [(Dot, Dot); 3]) {
   if lines.any(ends => ends.0 == ends.1) { return }
   (whole, cutter, other) = (through(lines[0]), through(lines[1]), through(lines[2]))
-  for span in Span.of(whole).cut([cutter]) {
-    (scale, own) = finer(span, cutter)
+  for part in Span.of(whole).cut([cutter]) {
+    (scale, own) = finer(part, cutter)
     large = scaled(other, scale)
-    expect span.starting_side(other) == large.side(own.from)
-    expect span.meets(other) == own.meets(large)
-    expect span.runs_with(Span.of(other)) == own.runs_against(large.reversed())
-    expect span.covers(Span.of(other)) == own.covers(large)
-    expect Span.of(other).covers(span) == large.covers(own)
+    expect part.starting_side(other) == large.side(own.from)
+    expect part.meets(other) == own.meets(large)
+    expect part.runs_with(Span.of(other)) == own.runs_against(large.reversed())
+    expect part.covers(Span.of(other)) == own.covers(large)
+    expect Span.of(other).covers(part) == large.covers(own)
   }
+}
+
+test "only spans that carry straight on are joined" {
+  pieces = [span(3, 1, 0, 0), span(9, 3, 6, 2), span(6, 2, 3, 1), span(3, 1, 3, 5)]
+  expect Set.of(joined(pieces)) == Set.of([span(3, 1, 3, 5), span(9, 3, 0, 0)])
+  expect joined([span(0, 0, 1, 0), span(2, 0, 1, 0)]).size == 2
+}
+
+test "a span's parts cover it and join up again, unless one is missing" (lines: [(Dot, Dot); 5]) {
+  if lines[0].0 == lines[0].1 { return }
+  whole = Span.of(through(lines[0]))
+  var parts = whole.cut(lines.map(ends => through(ends)))
+  expect whole.is_covered(parts) and joined(parts) == [whole]
+  expect whole.cut_along(BoxTree.new(copy parts)) == parts
+  _ = parts.remove(parts.size / 2)
+  expect not whole.is_covered(parts) and joined(parts) != [whole]
 }
