@@ -37,13 +37,20 @@ fn sees_any(
       if first_crossed(line, loops) is some(screen) {
         screens.insert(0, screen)
       } else if not banks.any_near(line.bounds(), bank => blocks(bank, line))
-          and [line, line.reversed()].any(way => edges.winding_left_of(way, loops) < 0) {
+          and is_over_lost_ground(line, loops) {
         return true
       }
     }
   }
 
   false
+}
+
+// A line that crosses no loop may still leave that ground at a corner.
+fn is_over_lost_ground(line: Segment, loops: BoxTree<Segment>) -> Bool {
+  edges.cut(line, edges.meeting(line, loops)).all(part => {
+    [part, part.reversed()].any(way => edges.winding_left_of(way, loops) < 0)
+  })
 }
 
 fn first_crossed(line: Segment, loops: BoxTree<Segment>) -> Segment? {

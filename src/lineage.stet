@@ -3,6 +3,7 @@ import ./atlas { Atlas, Revision }
 import ./box_tree { BoxTree }
 import ./edges
 import ./geometry { Bounded, Bounds, Segment }
+import ./hops { RingEdits }
 import ./inspection { Finding, Flaw, FlawKind, areas_of, involves }
 import ./remnants { Remnant }
 import ./spans { Span }
@@ -19,10 +20,18 @@ Trace is Bounded {
 // What the latest saves did to a fault that lost some of its flaws.
 data Upheaval {
   areas: Set<Text>,
+  makeup: Makeup,
   place: Bounds,
   reach: List<Bounds>,    // of each unbroken edit there
   redrawn_by: Set<Text>,  // the areas that no longer have the edge that was flawed
   left_unmatched: Bool,   // none of it is left, and yet none of it found a partner
+}
+
+type Makeup = overlaps | gaps | both
+
+fn makeup_of(flaws: [Flaw]) -> Makeup {
+  count = flaws.count(flaw => flaw.kind is :overlaps(_))
+  if count == 0 { :gaps } else if count == flaws.size { :overlaps } else { :both }
 }
 
 // Whether a flaw was found along any stretch of these earlier ones.
@@ -53,7 +62,7 @@ pub spec fn has_remnant(fault: Int, left_over: [Remnant]) -> Bool {
 // of three ways:
 // 1. It's on the rim of a remnant of that fault.
 // 2. It's in a place where the saves replaced a part of that fault and left another part.
-// 3. That fault was moved and not mended (see `moved_here`).
+// 3. That fault was moved and not mended (see `moved_here` and `hops`).
 pub fn trace(
   open: Map<Int, List<Flaw>>,
   findings: [Finding],
@@ -97,7 +106,13 @@ pub fn trace(
   spec known = lineage.continued
   upheavals = Upheavals.of(open, lineage.continued, atlas, revisions)
   heirs = heirs_of(left_over)
-  for place in places {
+  reshaped = places.map(place => upheavals.oldest_reshaped(place))
+  var accounted = Set.of(lineage.continued.keys() + left_over.map(remnant => remnant.fault))
+  accounted.extend(reshaped.filter_map(fault => fault))
+  landings =
+    List.filled_by(places.size, at => Landing.of(places[at].fresh, reshaped[at], heirs, open))
+  hopped = upheavals.hops(open, accounted, landings, atlas, revisions)
+  for at, place in places {
     invariant every id, _ in known { lineage.continued.has(id) }
     invariant every id, earlier in open {
       if lineage.continued.has(id) {
@@ -105,7 +120,7 @@ pub fn trace(
       }
     }
 
-    lineage.add_fresh(place.fresh, upheavals.oldest_reshaped(place), heirs)
+    lineage.add_fresh(place.fresh, older(reshaped[at], hopped.get(at)), heirs)
   }
 
   lineage.share_rims(left_over)
@@ -243,7 +258,10 @@ fn Lineage.tidy_continued(edit self) {
   for fault in @continued.keys() { @continued[fault] = tidy(@continued[fault]) }
 }
 
-data Upheavals { by_fault: Map<Int, Upheaval> = Map(), by_area: Map<Text, List<Int>> = Map() }
+data Upheavals {
+  by_fault: Map<Int, Upheaval> = Map(),
+  by_area: Map<(Text, Makeup), List<Int>> = Map(),
+}
 
 fn Upheavals.of(
   open: Map<Int, List<Flaw>>,
@@ -251,7 +269,7 @@ fn Upheavals.of(
   atlas: Atlas,
   revisions: [Revision],
 ) -> Upheavals {
-  claim every area, faults in result.by_area {
+  claim every (area, _), faults in result.by_area {
     every fault in faults { open.get(fault) is some(flaws) and involves(flaws, area) }
   }
 
@@ -260,8 +278,12 @@ fn Upheavals.of(
   for fault, flaws in open {
     left = kept.get(fault) else []
     if covers_all(left, flaws) { continue }
-    upheavals.by_fault[fault] = Upheaval.of(flaws, left, atlas, edits)
-    for area in areas_of(flaws) { upheavals.by_area.get_or_insert(area, []).push(fault) }
+    upheaval = Upheaval.of(flaws, left, atlas, edits)
+    for area in areas_of(flaws) {
+      upheavals.by_area.get_or_insert((area, upheaval.makeup), []).push(fault)
+    }
+
+    upheavals.by_fault[fault] = upheaval
   }
 
   upheavals
@@ -274,19 +296,21 @@ fn Upheavals.oldest_reshaped(self, place: Place) -> Int? {
   older(replaced.min(), @moved_here(place.fresh).min())
 }
 
-fn Upheavals.related_to(self, flaws: [Flaw]) -> Set<Int> {
+fn Upheavals.related_to(self, flaws: [Flaw], makeups: [Makeup]) -> Set<Int> {
   claim every fault in result { @is_related(fault, flaws) }
 
   var related = Set<Int>()
   for area in areas_of(flaws) {
-    if @by_area.get(area) is some(faults) { related.extend(faults) }
+    for makeup in makeups {
+      if @by_area.get((area, makeup)) is some(faults) { related.extend(faults) }
+    }
   }
 
   related
 }
 
 spec fn Upheavals.is_related(self, fault: Int, flaws: [Flaw]) -> Bool {
-  any area, faults in @by_area { faults.has(fault) and involves(flaws, area) }
+  any (area, _), faults in @by_area { faults.has(fault) and involves(flaws, area) }
 }
 
 fn covers_all(left: [Flaw], earlier: [Flaw]) -> Bool {
@@ -317,6 +341,7 @@ fn Upheaval.of(flaws: [Flaw], left: [Flaw], atlas: Atlas, edits: BoxTree<Bounds>
   redrawn = flaws.filter(flaw => not atlas.draws(flaw.area, flaw.span))
   Upheaval {
     areas: areas_of(flaws),
+    makeup: makeup_of(flaws),
     place: extent(flaws),
     reach,
     redrawn_by: Set.of(redrawn.map(flaw => copy flaw.area)),
@@ -326,24 +351,104 @@ fn Upheaval.of(flaws: [Flaw], left: [Flaw], atlas: Atlas, edits: BoxTree<Bounds>
 }
 
 // A repair brings one side of a border to the other. If instead both sides were redrawn at once, or
-// nothing found a partner, then new flaws in that place are the same fault. So are those between
-// the same areas, if the edit runs on to them or if one area alone has moved.
+// nothing found a partner, then new flaws in that place may be the same fault. So may those between
+// the same areas, if the edit runs on to them or if one area alone has hopped there.
+fn Upheaval.leads_to(
+  self,
+  areas: Set<Text>,
+  place: Bounds,
+  is_both_redrawn: Bool,
+  may_hop: Bool,
+) -> Bool {
+  if not (is_both_redrawn or @left_unmatched) { return false }
+  has_same_areas = @areas == areas or @areas.intersection(areas).size >= 2
+  has_hopped = may_hop and @left_unmatched and @redrawn_by.size < 2
+  is_carried = has_hopped or @reach.any(edit_place => edit_place.meets(place))
+  @place.meets(place) or (has_same_areas and is_carried)
+}
+
+// Overlaps that lie apart are separate faults, so none is taken for another's new place just
+// because of its areas or its bounds. That's left to `hops`.
 fn Upheavals.moved_here(self, flaws: [Flaw]) -> List<Int> {
   claim every fault in result { @is_related(fault, flaws) }
 
-  (areas, place) = (areas_of(flaws), extent(flaws))
-  related = @related_to(flaws)
+  (areas, place, makeup) = (areas_of(flaws), extent(flaws), makeup_of(flaws))
+  related =
+    @related_to(flaws, Makeup.all.filter(other => (makeup, other) != (:overlaps, :overlaps)))
   var redrawn_by = Set<Text>()
 
   // Faults that had grown together may each hold only one side.
   for fault in related { redrawn_by.add_all(@by_fault[fault].redrawn_by) }
   related.keys().filter(fault => {
     upheaval = @by_fault[fault]
-    has_same_areas = upheaval.areas == areas or upheaval.areas.intersection(areas).size >= 2
-    has_hopped = upheaval.left_unmatched and upheaval.redrawn_by.size < 2
-    is_carried = has_hopped or upheaval.reach.any(edit_place => edit_place.meets(place))
-    (redrawn_by.size >= 2 or upheaval.left_unmatched)
-      and (upheaval.place.meets(place) or (has_same_areas and is_carried))
+    may_hop = (makeup, upheaval.makeup) == (:gaps, :gaps)
+    upheaval.leads_to(areas, place, redrawn_by.size >= 2, may_hop)
+  })
+}
+
+// A place's new flaws, and those of their areas that aren't in a fault that goes on there.
+data Landing { flaws: [Flaw], areas: Set<Text>, place: Bounds, newcomers: Set<Text> }
+
+fn Landing.of(
+  flaws: [Flaw],
+  reshaped: Int?,
+  heirs: Map<Flaw, Int>,
+  open: Map<Int, List<Flaw>>,
+) -> Landing {
+  areas = areas_of(flaws)
+  owners = Set.of(flaws.filter_map(flaw => older(reshaped, heirs.get(flaw))))
+  newcomers = areas.difference(areas_of(owners.keys().flat_map(fault => copy open[fault])))
+  Landing { flaws, areas, place: extent(flaws), newcomers }
+}
+
+// A fault that's not `accounted` for has moved to the nearest landing that it leads to, and that
+// one of its areas has just come to. Returns the fault for the position of each such landing.
+fn Upheavals.hops(
+  self,
+  open: Map<Int, List<Flaw>>,
+  accounted: Set<Int>,
+  landings: [Landing],
+  atlas: Atlas,
+  revisions: [Revision],
+) -> Map<Int, Int> {
+  gone = @by_fault.keys().filter(fault => not accounted.has(fault)).sorted()
+  if gone.is_empty() or landings.all(landing => landing.newcomers.is_empty()) { return Map() }
+  areas = Set.of(gone.flat_map(fault => @by_fault[fault].areas.keys()))
+  var edits = Map<Text, RingEdits>()
+  for revision in revisions {
+    if areas.has(revision.area) { edits[revision.area] = RingEdits.new(revision, atlas) }
+  }
+
+  left = gone.map(fault => rings_at(open[fault], edits))
+  reached = landings.map(landing => rings_at(landing.flaws, edits))
+  sources = gone.map(fault => @by_fault[fault].place)
+  paired = hops.pair_nearest(sources, landings.map(landing => landing.place), (from, to) => {
+    (upheaval, landing) = (@by_fault[gone[from]], landings[to])
+    left[from].any((area, _) => landing.newcomers.has(area))
+      and has_same_rings(left[from], reached[to])
+      and upheaval.leads_to(
+        landing.areas,
+        landing.place,
+        upheaval.redrawn_by.size >= 2,
+        may_hop: true,
+      )
+  })
+
+  Map.of_pairs(paired.map((to, from) => (to, gone[from])))
+}
+
+// For each of the flaws' areas that was revised, its lasting rings that were edited there.
+fn rings_at(flaws: [Flaw], edits: Map<Text, RingEdits>) -> Map<Text, Set<Size>> {
+  Map.of_pairs(
+    areas_of(flaws).keys().filter_map(area => (area, (try edits.get(area)).rings_at(flaws)))
+  )
+}
+
+// A fault can't hop from one ring to another that was there already. A whole ring may hop, though.
+fn has_same_rings(left: Map<Text, Set<Size>>, reached: Map<Text, Set<Size>>) -> Bool {
+  left.all((area, rings) => {
+    others = reached.get(area) else return true
+    rings.has_any(others) or (rings.is_empty() and others.is_empty())
   })
 }
 

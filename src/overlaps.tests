@@ -128,6 +128,41 @@ test "an overlap keeps its wait when it's widened" {
   expect watch.printed.contains("crosses a at (105, 10) and at (300, 10)\n")
 }
 
+test "an overlap keeps its wait when it's moved along the edge, or onto a younger one" {
+  var watch = Watch.of([("l", each(long(), sloping())), a(up), b(up)])
+  watch.save(0, [a(low)])
+  watch.save(600, [b(low)])
+  watch.save(1200, [("a", small([(each(110, 500, 790, 795), low)]))])
+  expect watch.summary().starts_with("2000: fault 1: a, ")
+}
+
+test "so does a tooth that's moved along its ring" {
+  var watch = Watch.of([("l", long()), ("a", rectangle(0, 20, 900, 30))])
+  for (ms, x) in [(0, 100), (1200, 800)] {
+    tooth = [x, 20, x, 8, x + 10, 8, x + 10, 20]
+    watch.save(ms, [("a", polygon(tooth + [900, 20, 900, 30, 0, 30, 0, 20]))])
+  }
+
+  expect watch.summary()
+    == "2000: fault 1: a, l; opened by save 1: a changed; changed by save 2: a changed"
+}
+
+test "one save may put one island back and lower another" {
+  var watch = Watch.of([("l", long()), both(up, up)])
+  watch.save(0, [both(low, up)])
+  watch.save(1200, [both(up, low)])
+  expect watch.summary() == "3200: fault 2: a, l; opened by save 2: a changed"
+}
+
+test "or put one back and move the other" {
+  var watch = Watch.of([("l", long()), both(up, up)])
+  watch.save(0, [both(low, up)])
+  watch.save(1200, [both(low, low)])
+  watch.save(1600, [("a", small([(100, up), (each(805, 120), low)]))])
+  expect watch.summary()
+    == "3200: fault 2: a, l; opened by save 2: a changed; changed by save 3: a changed"
+}
+
 // The model: small rectangles stand far apart along the top edge of l. Each is an overlap of its
 // own while its bottom is below that edge, and nothing else is a fault.
 data Stray { area: Text, west: Int, east: Int, bottom: Int }
@@ -162,17 +197,26 @@ fn Shore.outlines(self) -> Map<Text, Outline> {
   outlines
 }
 
-// How a warning gives the two crossings, or none if there's no overlap.
-fn Shore.crossings(self, stray: Stray) -> Set<Text>? {
+// The ways in which a warning may give each of the two crossings, or none if there's no overlap.
+// One that's just halfway between two points is near either.
+fn Shore.crossings(self, stray: Stray) -> List<Set<Text>>? {
   (land, own) = (@land().corners, @stray_ring(stray).corners)
-  var places = Set<Text>()
-  for at in [0, 2] {
-    side = Segment { from: own[at], to: own[at + 1] }
-    crossing = try side.crossing(Segment { from: land[0], to: land[1] })
-    places.add("{if crossing.is_exact { "at" } else { "near" }} {crossing.nearest}")
-  }
+  top = Segment { from: land[0], to: land[1] }
+  sides = [0, 2].map(at => Segment { from: own[at], to: own[at + 1] })
+  if not sides[0].crosses(top) { return none }
+  sides.map(side => {
+    pairs = [(side, top), (side.reversed(), top), (top, side), (top.reversed(), side)]
+    Set.of(pairs.filter_map(((one, other)) => one.crossing(other)).map(crossing => {
+      "{if crossing.is_exact { "at" } else { "near" }} {crossing.nearest}"
+    }))
+  })
+}
 
-  places
+fn Shore.has_crossings(self, stray: Stray, places: Set<Text>) -> Bool {
+  @crossings(stray) is some([one, other])
+    and places.has_any(one)
+    and places.has_any(other)
+    and one.union(other).has_all(places)
 }
 
 fn crossings_in(warning: Str) -> Set<Text> {
@@ -229,7 +273,10 @@ fn compare_with_strays(seed: u32) {
 
   for _ in 0..10 {
     before = copy shore
-    for _ in 0..1 + rng.below(3) { shore.redraw(rng.below(4), edit rng) }
+    for at in Set.of(List.filled_by(1 + rng.below(3), _ => rng.below(4))) {
+      shore.redraw(at, edit rng)
+    }
+
     if rng.below(6) == 0 {
       shore.top = if shore.top == 11 { 25 } else { shore.top + 1 }
     }
@@ -271,7 +318,7 @@ fn Watch.check_warnings(edit self, ms: Int, shore: Shore, edit expected: Map<Int
     for notice in @checker.warn(due) {
       warning = report.text(notice, @checker.atlas).replace(" at 1970-01-01T00:00:00.000Z", "")
       places = crossings_in(warning)
-      at = shore.strays.find_where(stray => shore.crossings(stray) == places)
+      at = shore.strays.find_where(stray => shore.has_crossings(stray, places))
         else panic("no overlap has the crossings in {warning}")
       expect warning.contains("meet in {shore.strays[at].area}, l\n")
 
@@ -291,4 +338,8 @@ fn Watch.check_warnings(edit self, ms: Int, shore: Shore, edit expected: Map<Int
 
 test "each overlap along an edge has its own wait, saves and crossings" (seed: u32) {
   compare_with_strays(seed)
+}
+
+test "two rectangles that each give up ground don't face each other along their tops" {
+  compare_with_strays(4261411847)
 }

@@ -65,8 +65,13 @@ fn flaw_lines(flaws: [Flaw], atlas: Atlas) -> List<Text> {
   var lines = List<(Text, Segment, Text, Text)>()
   for (area, kind), alike in flaws.group_by(flaw => (copy flaw.area, copy flaw.kind)) {
     own = BoxTree.new(alike.map(flaw => flaw.span))
-    left_out = if kind is :overlaps(_) { BoxTree.new(List<Segment>()) } else { overlapping }
-    for segment in whole_edges(own.items, left_out) {
+    segments = if kind is :overlaps(_) {
+      whole_edges(own.items, BoxTree.new([]))
+    } else {
+      whole_edges(own.items, overlapping)
+    }
+
+    for segment in segments {
       lines.push((area, segment, "{kind}", wrong(kind, segment, own, atlas)))
     }
   }

@@ -1,0 +1,89 @@
+// Helps to decide where a fault has gone, when none of its edges or its ground is left.
+import ./atlas { Atlas, Revision }
+import ./box_tree { BoxTree, Marker }
+import ./edges
+import ./geometry { Bounds, Point, Segment, max_coordinate }
+import ./inspection { Flaw }
+
+// One area's edits to the rings that it has both before and after them. Each has its ring's label.
+pub type RingEdits { edits: List<(Segment, Size)>, index: BoxTree<Marker> }
+
+pub fn RingEdits.new(revision: Revision, atlas: Atlas) -> RingEdits {
+  (loops, gained) = (revision.loops(), Set.of(revision.gained))
+  drawn = atlas.outline(revision.area)?.edges.items else []
+  labels = edges.cluster_labels(loops + drawn)
+  var before = Set.of(labels[revision.gained.size..loops.size]), after = Set<Size>()
+  for at, edge in drawn {
+    after.add(labels[loops.size + at])
+    if not gained.has(edge) { before.add(labels[loops.size + at]) }
+  }
+
+  edits = List
+    .filled_by(loops.size, at => (loops[at], labels[at]))
+    .filter(((_, ring)) => before.has(ring) and after.has(ring))
+  RingEdits { index: box_tree.index(edits.map(((edge, _)) => edge)), edits }
+}
+
+// Those of the rings that were edited at these flaws.
+pub fn RingEdits.rings_at(self, flaws: [Flaw]) -> Set<Size> {
+  var rings = Set<Size>()
+  for flaw in flaws {
+    @index.each_near(flaw.span.bounds(), marker => {
+      (edge, ring) = @edits[marker.position]
+      if flaw.span.meets(edge) { rings.add(ring) }
+    })
+  }
+
+  rings
+}
+
+// Gives each of the `targets` at most one of the `sources`, by their positions. The nearest pairs
+// come first, and then the earliest sources. The search widens in steps.
+pub fn pair_nearest(
+  sources: [Bounds],
+  targets: [Bounds],
+  may_pair: fn(Int, Int) -> Bool,
+) -> Map<Int, Int> {
+  var paired = Map<Int, Int>(), used = Set<Int>(), reach = 0
+  if sources.is_empty() or targets.is_empty() { return paired }
+  (index, all) = (box_tree.index(targets), edges.extent(sources + targets))
+  loop {
+    var pairs = List<(Int, Int, Int)>()
+    for source, place in sources {
+      if used.has(source) { continue }
+      index.each_near(widened(place, reach), target => {
+        if not paired.has(target.position) and may_pair(source, target.position) {
+          pairs.push((distance(place, target.place), source, target.position))
+        }
+      })
+    }
+
+    for (_, source, target) in pairs.sorted() {
+      if not paired.has(target) and used.add(source) { paired[target] = source }
+    }
+
+    is_done = paired.size == min(sources.size, targets.size)
+    if is_done or reach >= max(all.high.x - all.low.x, all.high.y - all.low.y) { return paired }
+    reach = 4 * reach + 1
+  }
+}
+
+// It stops at the limit of the coordinates, beyond which there's nothing to find.
+fn widened(place: Bounds, by: Int) -> Bounds {
+  Bounds {
+    low: Point {
+      x: max(place.low.x - by, -max_coordinate),
+      y: max(place.low.y - by, -max_coordinate),
+    },
+    high: Point {
+      x: min(place.high.x + by, max_coordinate),
+      y: min(place.high.y + by, max_coordinate),
+    },
+  }
+}
+
+// How far one has to be widened to meet the other.
+fn distance(one: Bounds, other: Bounds) -> Int {
+  across = max(one.low.x - other.high.x, other.low.x - one.high.x)
+  max(0, max(across, max(one.low.y - other.high.y, other.low.y - one.high.y)))
+}
