@@ -1,15 +1,13 @@
 # Notes
 
 ## Open questions
-- **Are two overlaps on one straight outer edge two faults?** Here they're one while both last, as an
-  edge that's crossed is flawed as a whole. So the later one gets the earlier one's deadline and
-  saves, even if the earlier is then repaired in time. That falls short of rules 2 and 6. Telling
-  them apart would need flaws that end between whole-number points.
+None.
 
 ## Rules that must always hold
 1. If my save leaves an overlap, an enclosed gap or an edge that lost its partner, and nobody repairs
    it, I'm warned.
-2. If I repair a fault within the waiting period, I'm not warned about it.
+2. If I repair a fault within the waiting period, I'm not warned about it, whatever is wrong
+   elsewhere on the same edge.
 3. No further save, and no renaming, puts off the warning for a fault that remains, even one that
    changes its shape.
 4. Borders are compared exactly: one unit off is a fault, however large the coordinates.
@@ -40,6 +38,12 @@
 - A fault stays the same one while it keeps any stretch of unmatched edge or any of its empty or
   overlapped ground, or is moved without one side coming to meet the other. If both sides are redrawn
   at once, a new fault between those areas keeps the old deadline if one unbroken edit reaches both.
+- Overlaps that lie apart, with only an edge in common, are separate faults, even if one save made
+  both. A chain of overlaps and gaps that touch, as along a redrawn river, is one.
+- A line of a warning may give the whole of a crossed edge, with only its own fault's crossings.
+  Cutting or lengthening that edge elsewhere doesn't change the fault.
+- An overlap that vanishes as a save makes new ones has moved to the nearest of the same areas. It
+  hasn't if that one is already a fault of those areas, or is on another ring that was there before.
 - Ground that faults come to share belongs to the oldest. One that's swallowed by another stays open
   too, and both give the same coordinates.
 - Faults that only touch have their own waits. One that's repaired and made again starts a new wait.

@@ -456,7 +456,7 @@ pub fn Checker.warn(edit self, time: MonotonicTime) -> List<Notice> {
 
   claim every id, was in (old @ledger).faults {
     if is_overdue(was, time) {
-      was.reported == was.trouble or result.has(:warning(id, was))
+      was.is_reported() or result.has(:warning(id, was))
     } else {
       @ledger.faults.get(id) == was
     }

@@ -18,6 +18,9 @@ pub type FlawKind = overlaps(Text) | lost_partner(Text) | borders_gap
 // A part of one area's edge, and what's wrong with it.
 pub data Flaw { area: Text, kind: FlawKind, span: Span }
 
+// All of a flaw, apart from the segment that it's on.
+pub fn Flaw.gist(self) -> (Str, read FlawKind, Spot, Spot) { (@area, @kind, @span.from, @span.to) }
+
 pub spec fn involves(flaws: [Flaw], area: Str) -> Bool {
   any flaw in flaws {
     flaw.area == area or (flaw.kind is :overlaps(other) | :lost_partner(other) and other == area)

@@ -9,6 +9,18 @@ pub data Save { number: Int, area: Text, kind: SaveKind, time: Moment }
 
 pub type Trouble = border(List<Flaw>) | file(name: Text, problem: Problem)
 
+// Whether the same things are wrong in just the same places. The edges that they're part of may
+// have been cut or lengthened elsewhere.
+fn Trouble.is_same_as(self, other: Trouble) -> Bool {
+  (:border(own), :border(others)) = (self, other) else return self == other
+  if own.size != others.size { return false }
+  for at, flaw in own {
+    if flaw.gist() != others[at].gist() { return false }
+  }
+
+  true
+}
+
 pub data Fault {
   trouble: Trouble,
   opened_by: List<Save>,        // empty if it was there at the start
@@ -16,6 +28,8 @@ pub data Fault {
   due: MonotonicTime?,          // none once it's been warned about, until it changes
   reported: Trouble? = none,    // what the last warning said
 }
+
+pub fn Fault.is_reported(self) -> Bool { @reported is some(last) and last.is_same_as(@trouble) }
 
 pub type Ledger {
   pub readonly wait: Duration,
@@ -25,7 +39,7 @@ pub type Ledger {
   claim every id, _ in @faults { id < @next_id }
 
   // No fault is left with neither a warning nor a deadline for one.
-  claim every _, fault in @faults { fault.due is not none or fault.reported == fault.trouble }
+  claim every _, fault in @faults { fault.due is not none or fault.is_reported() }
 
   // Only a warning ends a fault's wait, and nothing moves its deadline or rewrites its origin.
   claim every method except [warn, warn_all] {
@@ -86,8 +100,9 @@ pub fn Ledger.amend(edit self, id: Int, take trouble: Trouble, saves: [Save], no
   }
 
   edit fault = @faults[id]
-  if fault.trouble == trouble { return }
+  is_changed = not fault.trouble.is_same_as(trouble)
   fault.trouble = trouble
+  if not is_changed { return }
   fault.changed_by.extend(saves)
   if fault.due is none { fault.due = now + @wait }
 }
@@ -109,7 +124,7 @@ fn Ledger.warn(edit self, id: Int, now: MonotonicTime) -> Fault? {
   require @faults.has(id)
   spec was = (old @faults)[id]
   spec is_due = is_overdue(was, now)
-  claim result == if is_due and was.reported != was.trouble { was } else { none }
+  claim result == if is_due and not was.is_reported() { was } else { none }
   claim if not is_due { @faults.get(id) == was }
   claim @faults.get(id) is some(fault)
     and fault.opened_by == was.opened_by
@@ -120,7 +135,7 @@ fn Ledger.warn(edit self, id: Int, now: MonotonicTime) -> Fault? {
 
   edit fault = @faults[id]
   if not (fault.due is some(due) and due <= now) { return none }
-  warning = if fault.reported == fault.trouble { none } else { copy fault }
+  warning = if fault.is_reported() { none } else { copy fault }
   fault.reported = fault.trouble
   fault.changed_by.clear()
   fault.due = none
@@ -134,7 +149,7 @@ pub fn Ledger.warn_all(edit self, now: MonotonicTime) -> List<(Int, Fault)> {
   // No lasting fault is passed over, and the others go on waiting as they were.
   claim every id, was in old @faults {
     if is_overdue(was, now) {
-      was.reported == was.trouble or result.has((id, was))
+      was.is_reported() or result.has((id, was))
     } else {
       @faults.get(id) == was
     }

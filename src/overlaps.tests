@@ -163,6 +163,17 @@ test "or put one back and move the other" {
     == "3200: fault 2: a, l; opened by save 2: a changed; changed by save 3: a changed"
 }
 
+test "an overlap isn't changed by what's done elsewhere on its edge" {
+  notched = polygon([0, 0, 1000, 0, 1000, 10, 810, 10, 810, 8, 800, 8, 800, 10, 0, 10])
+  touching = polygon([800, 10, 805, 8, 810, 10, 805, 30])
+  var watch = Watch.new()
+  watch.save(0, [a(low)])
+  ms = each(1200, 5000)
+  watch.save(ms, [each(b(low), ("b", touching))])
+  watch.save(ms + 100, each([("l", notched), b(low)], [b(10)]))
+  expect watch.summary() == "2000: fault 1: a, l; opened by save 1: a changed"
+}
+
 // The model: small rectangles stand far apart along the top edge of l. Each is an overlap of its
 // own while its bottom is below that edge, and nothing else is a fault.
 data Stray { area: Text, west: Int, east: Int, bottom: Int }

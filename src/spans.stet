@@ -1,10 +1,12 @@
 // Parts of segments. Their ends may be crossings, which can fall between whole-number points.
 import ./box_tree { BoxTree }
-import ./geometry { Bounded, Bounds, Coordinate, Point, Segment }
+import ./geometry { Bounded, Bounds, Coordinate, Point, Segment, max_coordinate }
 
 // A crossing's coordinate is a fraction whose denominator is below 2^103, so two that differ do so
 // by more than 2^-206. That makes 208 binary places enough to compare them exactly.
 pub data Level { whole: Coordinate, places: (i128, i128) = (0, 0) }
+  where places == (0, 0) or whole < max_coordinate
+
 pub Level is Ordered
 
 const half_of_places: i128 = 1 << 104
