@@ -28,6 +28,26 @@ test "a warning gives the edges, where they cross, and the save" {
     """
 }
 
+test "a warning gives the islands of a gap that's made by enclosing the outside" {
+  now = Clock.monotonic()
+  bay = reading("u", "0 0;30 0;30 30;20 30;20 10;10 10;10 30;0 30")
+  var checker = Checker.new([reading("v", "14 14;16 14;16 16;14 16"), bay], 1s, now)
+  _ = checker.apply([reading("lid", "0 30;30 30;30 40;0 40")], now)
+  expect checker.warn(now + 1s).map(notice => text(notice, checker.atlas)).join("") == """
+    fault 1: borders don't meet in lid, u, v
+      lid from (10, 30) to (20, 30) borders a gap
+      u from (10, 10) to (10, 30) borders a gap
+      u from (10, 10) to (20, 10) borders a gap
+      u from (20, 10) to (20, 30) borders a gap
+      v from (14, 14) to (16, 14) borders a gap
+      v from (14, 14) to (14, 16) borders a gap
+      v from (16, 14) to (16, 16) borders a gap
+      v from (14, 16) to (16, 16) borders a gap
+      opened by save 1: lid created at 1970-01-01T00:00:00.000Z
+
+    """
+}
+
 test "each problem with a file is explained" {
   (corners, message) = each(
     ("0 0;x", "line 2 isn't two whole numbers"),
