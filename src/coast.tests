@@ -1,7 +1,7 @@
 // A board with no frame, so that areas come and go at the map's outer edge.
 import random
 import ./area_file { Content }
-import ./board { Board, Cell, Side, block, outline_of, rim, sides_along }
+import ./board { Board, Cell, Side, block, flood, outline_of, rim, sides_along }
 import ./checker { Checker, Reading }
 import ./inspection { Flaw }
 
@@ -173,4 +173,52 @@ test "a trimmed coast is a gap only where two areas see each other" (seed: u32) 
 
   if coast.parts_areas(given_up) { expect not coast.flaws().is_empty() }
   if not may_see { expect coast.flaws().is_empty() }
+}
+
+// Each piece of empty ground on the board that the outside doesn't reach.
+fn Coast.enclosed(self, board: Set<Cell>) -> List<Set<Cell>> {
+  empty = @empty(board)
+  var gaps = List<Set<Cell>>(), seen = flood(board.keys()[0], empty)
+  for cell in empty {
+    if seen.has(cell) { continue }
+    gap = flood(cell, empty)
+    seen.add_all(gap)
+    gaps.push(gap)
+  }
+
+  gaps
+}
+
+// Two walls and two sets of islands are drawn in any order, and may overlap.
+test "a gap's fault gives all of its rim, however it came to be enclosed" (seed: u32) {
+  var rng = random.new(seed), order = copy names
+  wall = block(0, 0, 9, 9).difference(block(1, 1, 8, 8))
+  pond = block(2, 2, 7, 7).difference(block(3, 3, 6, 6))
+  (west_end, east_start) = (3 + rng.below(3), 2 + rng.below(2))
+  drawn: Areas = Map.of_pairs([
+    ("a", wall.filter(cell => cell.x < west_end)),
+    ("b", wall.filter(cell => cell.x >= east_start)),
+    ("c", if rng.below(3) == 0 { pond } else { block(1, 1, 8, 8).filter(_ => rng.below(8) == 0) }),
+    ("d", block(1, 1, 12, 8).filter(_ => rng.below(10) == 0)),
+  ])
+
+  rng.shuffle(edit order)
+  var coast = Coast.new(Map())
+  for area in order {
+    was_sound = coast.flaws().is_empty()
+    coast.save(Map.of_pairs([(area, drawn[area])]))
+    for gap in coast.enclosed(block(-1, -1, 13, 10)) {
+      banks = Set.of(rim(gap).map(side => side.reversed()))
+      expect sides_of(coast.flaws()).has_all(banks)
+      expect not was_sound or coast.checker.ledger.faults.any((_, fault) => {
+        fault.trouble is :border(flaws) and sides_of(flaws).has_all(banks)
+      })
+    }
+
+    // No outer edge is taken for a gap's.
+    outside = flood(Cell { x: -1, y: -1 }, coast.empty(block(-1, -1, 13, 10)))
+    gap_sides = sides_of(coast.flaws().filter(flaw => flaw.kind is :borders_gap))
+    expect not gap_sides.any(side => side.borders(outside))
+    coast.now += 1s * rng.below(40)
+  }
 }
