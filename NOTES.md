@@ -12,7 +12,7 @@ None.
    changes its shape.
 4. Borders are compared exactly: one unit off is a fault, however large the coordinates.
 5. An extra point along a straight edge changes nothing.
-6. A warning gives the fault's coordinates, and the saves that opened it.
+6. A warning gives the coordinates of its own fault, islands included, and the saves that opened it.
 7. The watcher never changes my files.
 
 ## Other rules
@@ -51,7 +51,6 @@ None.
   unless it's been changed back. Its repair is reported only if it was warned about.
 - Of saves that are checked together, a fault names those that drew one of its edges, took the ground
   behind one, or emptied the ground in front.
-- If a save encloses part of the outside, the warning leaves out the edges of any island there.
 - Faults that are there at the start get the same wait, and name no save.
 - An edge doesn't lose its partner if the edit that first gave it one is undone while that edit is
   still at fault.

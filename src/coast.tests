@@ -4,6 +4,7 @@ import ./area_file { Content }
 import ./board { Board, Cell, Side, block, flood, outline_of, rim, sides_along }
 import ./checker { Checker, Reading }
 import ./inspection { Flaw }
+import ./spans { Span }
 
 const names: List<Text> = ["a", "b", "c", "d"]
 
@@ -130,10 +131,15 @@ fn follow_first_gap(seed: u32) {
   var left = coast.empty(gap)
   for _ in 0..6 {
     if not coast.parts_areas(left) { return }
+
+    // The loops around such a gap may cut a flaw short mid-cell, but a warning gives the whole
+    // edge.
     expect coast.checker.ledger.faults.any((_, fault) => {
       fault.opened_by.is_empty()
         and fault.trouble is :border(flaws)
-        and sides_of(flaws).any(side => side.borders(left))
+        and flaws
+          .flat_map(flaw => sides_along(Span.of(flaw.span.segment)))
+          .any(side => side.borders(left))
     })
 
     coast.now += 1s * rng.below(40)
@@ -147,6 +153,8 @@ test "a gap from the start stays a fault while any of it parts two areas" (seed:
 }
 
 test "a gap's bank is given though no edit touches it" { follow_first_gap(578307558) }
+
+test "and though the loop around the gap cuts across it" { follow_first_gap(43417) }
 
 // Both areas are cut down to columns of these heights, and still meet exactly in the middle.
 test "a trimmed coast is a gap only where two areas see each other" (seed: u32) {

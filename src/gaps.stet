@@ -1,16 +1,51 @@
 // Finds empty ground that areas surround.
-import ./geometry { Segment }
+import ./box_tree { BoxTree }
+import ./edges
+import ./geometry { Bounded, Point, Segment }
 import ./spans { Span, Spot }
 
-// Takes all the shores, and returns those around an enclosed gap.
-pub fn enclosing(shores: [Span]) -> Set<Span> { Set.of(rims(shores).join([])) }
+// The shores around enclosed gaps and around their islands. `ferries` joins a corner of each island
+// to a corner of another shore of its gap.
+pub data Enclosed { shores: Set<Span>, ferries: List<(Spot, Spot)> = [] }
+
+// Takes all the shores.
+pub fn enclosing(shores: [Span]) -> Enclosed {
+  Circuits { rims, coasts } = circuits(shores)
+  var enclosed = Enclosed { shores: Set.of(rims.join([])) }
+  extents = BoxTree.new(rims.map(rim => edges.extent(rim)))
+  nearby = coasts.map(coast => (east_tip(coast), copy coast)).filter(((tip, _)) => {
+    extents.any_near(Segment { from: tip, to: tip }.bounds(), extent => tip.x < extent.high.x)
+  })
+
+  if nearby.is_empty() { return enclosed }
+
+  // Land is in a gap if the next shore to its east is. That may be another island's, so the search
+  // goes from east to west.
+  parts = Set.of(shores).keys().group_by(shore => shore.segment)
+  segments = BoxTree.new(parts.keys())
+  for (tip, coast) in reverse nearby.sorted_by(((tip, _)) => tip) {
+    probe = Span.of(Segment { from: tip, to: Point { ..tip, x: tip.x + 1 } })
+    east = edges.first_east_of(probe, segments) else continue
+    across = edges.part_east_of(probe, parts[east])
+    if not enclosed.shores.has(across) { continue }
+    enclosed.shores.extend(coast)
+    enclosed.ferries.push((probe.from, across.from))
+  }
+
+  enclosed
+}
+
+// It's a corner of an area, since a crossing never juts out.
+fn east_tip(coast: [Span]) -> Point {
+  (coast.map(shore => shore.from).max() else panic("a coast has shores")).floor()
+}
 
 // Closed loops that go clockwise around the enclosed gaps and nothing else. Where a rim turns at a
 // crossing, its loop follows both edges to their ends, and joins those up. A zigzag's gaps have
 // only crossed edges, and are left out, since each would need its own copy of the long one.
 pub fn loops_around(shores: [Span]) -> List<Segment> {
   var loops = List<Segment>()
-  for rim in rims(shores).filter(rim => rim.any(shore => shore.is_whole())) {
+  for rim in circuits(shores).rims.filter(rim => rim.any(shore => shore.is_whole())) {
     for at, shore in rim {
       (edge, next) = (shore.segment, rim[(at + 1) % rim.size].segment)
       loops.push(edge)
@@ -21,13 +56,15 @@ pub fn loops_around(shores: [Span]) -> List<Segment> {
   loops
 }
 
-// Keeping empty ground on the right leads clockwise around a gap, and counterclockwise around the
-// map.
-fn rims(shores: [Span]) -> List<List<Span>> {
+// Keeping empty ground on the right leads clockwise around a gap's rim, and counterclockwise around
+// the coast of a piece of land.
+data Circuits { rims: List<List<Span>> = [], coasts: List<List<Span>> = [] }
+
+fn circuits(shores: [Span]) -> Circuits {
   var leaving = Map<Spot, List<Span>>()
   for shore in shores { leaving.get_or_insert(shore.from, []).push(shore) }
 
-  var visited = Set<Span>(), found = List<List<Span>>()
+  var visited = Set<Span>(), found = Circuits {}
   for start in shores {
     var path = List<Span>(), next: Span? = start
     while next is some(shore) and visited.add(shore) {
@@ -35,7 +72,12 @@ fn rims(shores: [Span]) -> List<List<Span>> {
       next = sharpest_right(shore, leaving.get(shore.to) else [])
     }
 
-    if next == start and is_clockwise(path.map(shore => shore.segment)) { found.push(path) }
+    if path.is_empty() or next != start { continue }
+    if is_clockwise(path.map(shore => shore.segment)) {
+      found.rims.push(path)
+    } else {
+      found.coasts.push(path)
+    }
   }
 
   found

@@ -5,7 +5,7 @@ import ./sketch { polygon, rectangle, segment }
 fn rim_of(outlines: [Outline]) -> List<Segment> {
   var named = Map<Text, Outline>()
   for at, outline in outlines { named["{at}"] = outline }
-  enclosing(Atlas.new(named).shores()).map(shore => shore.segment).sorted()
+  enclosing(Atlas.new(named).shores()).shores.map(shore => shore.segment).sorted()
 }
 
 test "a sliver between two areas is a gap, and a bay isn't" {
@@ -35,6 +35,24 @@ test "a gap may have only crossings for corners" {
   zigzag = polygon([0, 30, 0, 7, 10, 13, 20, 7, 20, 30])
   expect rim_of([rectangle(-9, 0, 29, 11), zigzag])
     == [segment(0, 7, 10, 13), segment(10, 13, 20, 7), segment(29, 11, -9, 11)]
+}
+
+test "an island is in a gap though the shore to its east is crossed, or is another island's" {
+  around = [
+    polygon([0, 0, 50, 0, 50, 50, 40, 50, 43, 10, 10, 10, 10, 50, 0, 50]),
+    rectangle(0, 50, 50, 60),
+  ]
+  bar = rectangle(35, each(12, 20, 35), 45, each(36, 41))
+  rim = rim_of(around + [bar, rectangle(12, 30, 14, 32), rectangle(20, 29, 22, 35)])
+  expect rim.has(segment(12, 30, 14, 30)) and rim.has(segment(20, 29, 22, 29))
+}
+
+test "land that's only near a gap isn't in it" {
+  wedge = [
+    polygon([0, 0, 50, 0, 50, 50, 45, 40, 45, 5, 10, 5]),
+    polygon([0, 0, 10, 5, 45, 40, 50, 50]),
+  ]
+  expect rim_of(wedge + [rectangle(12, 30, 14, 32)]) == rim_of(wedge) and rim_of(wedge).size == 3
 }
 
 // Floods the board from outside, and counts the sides between full cells and empty dry ones.

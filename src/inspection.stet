@@ -91,13 +91,13 @@ pub fn Inspector.inspect(
   links = pieces.filter_map(piece => (try piece.nearest_stroke(), try piece.across))
   labels = edges.cluster_labels(segments, links)
   enclosed = gaps.enclosing(pieces.flat_map(piece => shores_of(piece.parts)))
-  gap_loops = loops_around_gaps(pieces, strokes, labels, enclosed)
+  gap_loops = loops_around_gaps(pieces, strokes, labels, enclosed.shores)
   known_spans = BoxTree.new(copy known)
 
   var flaws = List<(Flaw, Int?)>(), faulty = Set<Size>()
   for piece in pieces {
     for (kind, whole) in piece.parts.flat_map(
-      part => wrongs(part, piece.partner, enclosed, gap_loops)
+      part => wrongs(part, piece.partner, enclosed.shores, gap_loops)
     ) {
       for span in whole.cut_along(known_spans) {
         flaws.push((Flaw { area: piece.stretch.area, kind, span }, piece.across))
@@ -108,7 +108,7 @@ pub fn Inspector.inspect(
   }
 
   @keep_unsettled(strokes, labels, faulty)
-  group_by_place(flaws, atlas, segments, labels)
+  group_by_place(flaws, enclosed.ferries, atlas, segments, labels)
 }
 
 // What's wrong with a part of a piece, and where.
@@ -245,10 +245,12 @@ fn Inspector.keep_unsettled(edit self, strokes: [Stroke], labels: [Size], faulty
   }
 }
 
-// Flaws that touch are in one place. Strokes join others, such as the two banks of a channel. Each
-// flaw comes with any stroke that's across a gap from it, and joined strokes have the same label.
+// Flaws that touch are in one place, and so are a gap's islands. Strokes join others, such as the
+// two banks of a channel. Each flaw comes with any stroke that's across a gap from it, and joined
+// strokes have the same label.
 fn group_by_place(
   flaws: [(Flaw, Int?)],
+  ferries: [(Spot, Spot)],
   atlas: Atlas,
   strokes: [Segment],
   stroke_labels: [Size],
@@ -261,6 +263,7 @@ fn group_by_place(
     }
   }
 
+  for (island, across) in ferries { _ = places.union(first_at[island], first_at[across]) }
   touching = places.labels(flaws.size)
   apart = overlaps_apart(flaws, touching, atlas)
   index = box_tree.index(strokes)
