@@ -360,8 +360,7 @@ fn Checker.check_borders(
   }
 
   open = border_faults(@ledger)
-  known = open.values().flat_map(flaws => flaws.map(flaw => flaw.span))
-  findings = @inspector.inspect(@atlas, revisions, known, now)
+  findings = @inspector.inspect(@atlas, revisions, open.values().join([]), now)
   before = replace(edit @latest, Snapshot.of(findings, @atlas, @inspector))
   left_over = remnants.find(open, before, revisions, @latest)
   @left_over = proof_only(left_over)

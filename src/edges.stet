@@ -75,14 +75,17 @@ pub fn first_east_of<P: Probe>(probe: P, segments: BoxTree<Segment>) -> Segment?
       }
     })
 
-    levels = [start.y, span.from.y.ceiling()]
-    if end.x >= last_x
-        or (first is some(edge) and levels.all(y => Passage.of(edge, y).whole < end.x)) {
-      return first
-    }
-
+    if end.x >= last_x or (first is some(edge) and is_met_by(edge, end.x, span)) { return first }
     reach *= 8
   }
+}
+
+// Whether the way east from the probe's spot, which meets this edge, has met it by this x.
+fn is_met_by(edge: Segment, x: Int, probe: Span) -> Bool {
+  (west, east) = edge.ends_in_order()
+  if east.x <= x or west.x >= x { return east.x <= x }
+  meridian = Segment { from: Point { x, y: 0 }, to: Point { x, y: 1 } }
+  is_above(Spot.of_crossing(edge, meridian).y, probe) == (west.y < east.y)
 }
 
 // Takes parts of a segment, in order, and returns the one that's due east of the probe's spot.
@@ -195,7 +198,7 @@ pub fn cluster_labels(segments: [Segment], links: [(Int, Int)] = []) -> List<Siz
   clusters.labels(segments.size)
 }
 
-// The smallest rectangle around the segments or spans.
+// The smallest rectangle around the segments, or other items.
 pub fn extent<T: Bounded>(segments: [T]) -> Bounds {
   require not segments.is_empty()
 

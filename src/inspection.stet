@@ -5,11 +5,11 @@
 // until matching edits cancel them.
 import graph { UnionFind }
 import ./atlas { Atlas, Part, Revision, Stretch, shores_of }
-import ./box_tree { BoxTree }
+import ./box_tree { BoxTree, Marker }
 import ./edges
 import ./facing
 import ./gaps
-import ./geometry { Bounded, Segment }
+import ./geometry { Bounded, Bounds, Segment }
 import ./partners { Orphan, Partners }
 import ./spans { Span, Spot }
 
@@ -18,8 +18,19 @@ pub type FlawKind = overlaps(Text) | lost_partner(Text) | borders_gap
 // A part of one area's edge, and what's wrong with it.
 pub data Flaw { area: Text, kind: FlawKind, span: Span }
 
+pub Flaw is Bounded {
+  fn bounds(self) -> Bounds { @span.bounds() }
+}
+
 // All of a flaw, apart from the segment that it's on.
 pub fn Flaw.gist(self) -> (Str, read FlawKind, Spot, Spot) { (@area, @kind, @span.from, @span.to) }
+
+// The spans of those flaws that are near this span. `index` has the flaws' positions.
+pub fn spans_near(span: Span, flaws: [Flaw], index: BoxTree<Marker>) -> List<Span> {
+  var near = List<Span>()
+  index.each_near(span.bounds(), marker => near.push(flaws[marker.position].span))
+  near
+}
 
 pub spec fn involves(flaws: [Flaw], area: Str) -> Bool {
   any flaw in flaws {
@@ -72,12 +83,12 @@ pub fn Inspector.new(atlas: Atlas, wait: Duration, now: MonotonicTime) -> Inspec
 }
 
 // Returns all the flaws of an atlas that has just had these revisions. No flaw runs past an end of
-// one of the `known` spans that it lies along.
+// one of the `known` flaws that it lies along.
 pub fn Inspector.inspect(
   edit self,
   atlas: Atlas,
   revisions: [Revision],
-  known: [Span],
+  known: [Flaw],
   now: MonotonicTime,
 ) -> List<Finding> {
   @shifts.retain(shift => not (shift.forgotten is some(time) and time <= now))
@@ -86,20 +97,20 @@ pub fn Inspector.inspect(
   latest = edges.net_of(revisions.flat_map(revision => revision.loops()))
   strokes = edges.net(earlier + latest.map(segment => (segment, now)))
   segments = strokes.map(((segment, _)) => segment)
-  known_segments = Set.of(known.map(span => span.segment)).keys()
+  known_segments = Set.of(known.map(flaw => flaw.span.segment)).keys()
   pieces = cut_into_pieces(atlas, segments, BoxTree.new(@partners.orphans), known_segments)
   links = pieces.filter_map(piece => (try piece.nearest_stroke(), try piece.across))
   labels = edges.cluster_labels(segments, links)
   enclosed = gaps.enclosing(pieces.flat_map(piece => shores_of(piece.parts)))
   gap_loops = loops_around_gaps(pieces, strokes, labels, enclosed.shores)
-  known_spans = BoxTree.new(copy known)
+  known_index = box_tree.index(known)
 
   var flaws = List<(Flaw, Int?)>(), faulty = Set<Size>()
   for piece in pieces {
     for (kind, whole) in piece.parts.flat_map(
       part => wrongs(part, piece.partner, enclosed.shores, gap_loops)
     ) {
-      for span in whole.cut_along(known_spans) {
+      for span in whole.cut_along(spans_near(whole, known, known_index)) {
         flaws.push((Flaw { area: piece.stretch.area, kind, span }, piece.across))
       }
 

@@ -4,7 +4,7 @@ import ./box_tree { BoxTree }
 import ./edges
 import ./geometry { Bounded, Bounds, Segment }
 import ./hops { RingEdits }
-import ./inspection { Finding, Flaw, FlawKind, areas_of, involves }
+import ./inspection { Finding, Flaw, FlawKind, areas_of, involves, spans_near }
 import ./remnants { Remnant }
 import ./spans { Span }
 
@@ -273,8 +273,9 @@ fn Upheavals.of(
     every fault in faults { open.get(fault) is some(flaws) and involves(flaws, area) }
   }
 
-  var upheavals = Upheavals {}
-  edits = unbroken_edits(revisions, areas_of(open.values().join([])))
+  var upheavals = Upheavals {}, areas = Set<Text>()
+  for _, flaws in open { areas.add_all(areas_of(flaws)) }
+  edits = unbroken_edits(revisions, areas)
   for fault, flaws in open {
     left = kept.get(fault) else []
     if covers_all(left, flaws) { continue }
@@ -314,11 +315,8 @@ spec fn Upheavals.is_related(self, fault: Int, flaws: [Flaw]) -> Bool {
 }
 
 fn covers_all(left: [Flaw], earlier: [Flaw]) -> Bool {
-  remaining = BoxTree.new(left.map(flaw => flaw.span))
-  earlier.all(flaw => {
-    near = remaining.positions_near(flaw.span.bounds())
-    flaw.span.is_covered(near.map(at => remaining.items[at]))
-  })
+  index = box_tree.index(left)
+  earlier.all(flaw => flaw.span.is_covered(spans_near(flaw.span, left, index)))
 }
 
 // The bounds of each connected part of what these areas changed.
@@ -337,12 +335,12 @@ fn unbroken_edits(revisions: [Revision], areas: Set<Text>) -> BoxTree<Bounds> {
 
 fn Upheaval.of(flaws: [Flaw], left: [Flaw], atlas: Atlas, edits: BoxTree<Bounds>) -> Upheaval {
   var reach = List<Bounds>()
-  edits.each_near(extent(flaws), place => reach.push(place))
+  edits.each_near(edges.extent(flaws), place => reach.push(place))
   redrawn = flaws.filter(flaw => not atlas.draws(flaw.area, flaw.span))
   Upheaval {
     areas: areas_of(flaws),
     makeup: makeup_of(flaws),
-    place: extent(flaws),
+    place: edges.extent(flaws),
     reach,
     redrawn_by: Set.of(redrawn.map(flaw => copy flaw.area)),
     left_unmatched: left.is_empty()
@@ -372,7 +370,7 @@ fn Upheaval.leads_to(
 fn Upheavals.moved_here(self, flaws: [Flaw]) -> List<Int> {
   claim every fault in result { @is_related(fault, flaws) }
 
-  (areas, place, makeup) = (areas_of(flaws), extent(flaws), makeup_of(flaws))
+  (areas, place, makeup) = (areas_of(flaws), edges.extent(flaws), makeup_of(flaws))
   related =
     @related_to(flaws, Makeup.all.filter(other => (makeup, other) != (:overlaps, :overlaps)))
   var redrawn_by = Set<Text>()
@@ -398,7 +396,7 @@ fn Landing.of(
   areas = areas_of(flaws)
   owners = Set.of(flaws.filter_map(flaw => older(reshaped, heirs.get(flaw))))
   newcomers = areas.difference(areas_of(owners.keys().flat_map(fault => copy open[fault])))
-  Landing { flaws, areas, place: extent(flaws), newcomers }
+  Landing { flaws, areas, place: edges.extent(flaws), newcomers }
 }
 
 // A fault that's not `accounted` for has moved to the nearest landing that it leads to, and that
@@ -451,8 +449,6 @@ fn has_same_rings(left: Map<Text, Set<Size>>, reached: Map<Text, Set<Size>>) -> 
     rings.has_any(others) or (rings.is_empty() and others.is_empty())
   })
 }
-
-fn extent(flaws: [Flaw]) -> Bounds { edges.extent(flaws.map(flaw => flaw.span)) }
 
 // Joins and sorts the flaws, so that a fault that hasn't changed compares equal.
 fn tidy(flaws: [Flaw]) -> List<Flaw> {

@@ -21,7 +21,7 @@ pub fn Snapshot.of(take findings: List<Finding>, atlas: Atlas, inspector: Inspec
 }
 
 fn Snapshot.places(self) -> List<Bounds> {
-  @findings.map(finding => edges.extent(finding.flaws.map(flaw => flaw.span)))
+  @findings.map(finding => edges.extent(finding.flaws))
     + @terrain.given_up.map(loops => edges.extent(loops))
 }
 

@@ -151,11 +151,11 @@ fn Span.cut_at(self, take stops: List<Spot>) -> List<Span> {
 }
 
 // Cuts the span wherever one of `others` that runs with it ends.
-pub fn Span.cut_along(self, others: BoxTree<Span>) -> List<Span> {
+pub fn Span.cut_along(self, others: [Span]) -> List<Span> {
   var stops = List<Spot>()
-  others.each_near(@bounds(), other => {
-    if @runs_with(other) { stops.extend([other.from, other.to]) }
-  })
+  for other in others {
+    if other != self and @runs_with(other) { stops.extend([other.from, other.to]) }
+  }
 
   @cut_at(stops)
 }

@@ -80,7 +80,7 @@ test "a span's parts cover it and join up again, unless one is missing" (lines: 
   whole = Span.of(through(lines[0]))
   var parts = whole.cut(lines.map(ends => through(ends)))
   expect whole.is_covered(parts) and joined(parts) == [whole]
-  expect whole.cut_along(BoxTree.new(copy parts)) == parts
+  expect whole.cut_along(parts) == parts
   _ = parts.remove(parts.size / 2)
   expect not whole.is_covered(parts) and joined(parts) != [whole]
 }
