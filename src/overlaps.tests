@@ -174,6 +174,42 @@ test "an overlap isn't changed by what's done elsewhere on its edge" {
   expect watch.summary() == "2000: fault 1: a, l; opened by save 1: a changed"
 }
 
+// Two teeth that cross the edge, and enclose a gap between them.
+fn arch(x: Int, bottom: Int) -> Outline {
+  polygon([x, bottom, x + 3, bottom, x + 5, 25, x + 7, bottom, x + 10, bottom, x + 10, 30, x, 30])
+}
+
+test "an overlap has its own wait beside any other fault on its edge" {
+  (sound, faulty) = each((small([(100, 10)]), small([(100, 12)])), (arch(100, up), arch(100, low)))
+  var watch = Watch.of([("l", long()), ("a", sound), b(up)])
+  if each(true, false) {
+    for (ms, area) in [(0, ("a", faulty)), (1200, b(low)), (1600, ("a", sound))] {
+      watch.save(ms, [area])
+    }
+
+    expect watch.summary() == "3200: fault 2: b, l; opened by save 2: b changed"
+  } else {
+    for (ms, area) in [(0, b(low)), (1200, ("a", faulty)), (1600, b(up))] { watch.save(ms, [area]) }
+    expect watch.summary() == "3200: fault 2: a, l; opened by save 2: a changed"
+  }
+}
+
+test "a chain of overlaps and gaps is one fault, and two chains are two" {
+  zigzag = polygon([800, 30, 800, 7, 810, 19, 820, 7, 830, 19, 840, 7, 840, 30])
+  var watch = Watch.of([("l", each(long(), sloping())), ("a", arch(100, low)), ("b", zigzag)])
+  expect watch.summary()
+    == "2000: fault 1: b, l; already there at the start; 2000: fault 2: a, l; already there at the start"
+}
+
+test "overlaps lie apart however little is between them" {
+  // All four crossings are between x = 5 and x = 6.
+  var watch = Watch.of([("l", polygon([0, 0, 1000, 0, 1000, 11, 0, 10]))])
+  watch.save(0, [("a", polygon([6, 8, 5, 11, 4, 13]))])
+  watch.save(1200, [("b", polygon([6, 10, 5, 20, 5, 30]))])
+  expect watch.summary()
+    == "2000: fault 1: a, l; opened by save 1: a created; 3200: fault 2: b, l; opened by save 2: b created"
+}
+
 // The model: small rectangles stand far apart along the top edge of l. Each is an overlap of its
 // own while its bottom is below that edge, and nothing else is a fault.
 data Stray { area: Text, west: Int, east: Int, bottom: Int }

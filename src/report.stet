@@ -29,8 +29,10 @@ fn warning_lines(id: Int, fault: Fault, atlas: Atlas) -> List<Text> {
   var lines = List<Text>()
   match fault.trouble {
     :border(flaws) => {
-      lines.push("{title}: borders don't meet in {areas_of(flaws).keys().sorted().join(", ")}")
-      lines.extend(flaw_lines(flaws, atlas))
+      given = as_given(flaws, atlas)
+      areas = areas_of(given.map(((flaw, _)) => copy flaw)).keys().sorted()
+      lines.push("{title}: borders don't meet in {areas.join(", ")}")
+      lines.extend(given.map(((flaw, words)) => "{flaw.area} {ends(flaw.span.segment)} {words}"))
     }
     :file(name, problem) => lines.push("{title}: {name} can't be used: {describe(problem)}")
   }
@@ -56,31 +58,30 @@ fn save_lines(role: Str, saves: [Save]) -> List<Text> {
   })
 }
 
-// A line gives a whole edge, since a flaw may end between whole-number points. One that overlaps is
-// given only for that, though the rest of it may border a gap.
-fn flaw_lines(flaws: [Flaw], atlas: Atlas) -> List<Text> {
-  overlapping = BoxTree.new(
-    Set.of(flaws.filter(flaw => flaw.kind is :overlaps(_)).map(flaw => flaw.span.segment)).keys()
-  )
-  var lines = List<(Text, Segment, Text, Text)>()
+// Each line's flaw, and what it says is wrong. It gives a whole edge, since a flaw may end between
+// whole-number points. One that overlaps is given only for that, though its rest may border a gap.
+fn as_given(flaws: [Flaw], atlas: Atlas) -> List<(Flaw, Text)> {
+  overlaps = flaws.filter(flaw => flaw.kind is :overlaps(_))
+  overlapping = BoxTree.new(Set.of(overlaps.map(flaw => flaw.span.segment)).keys())
+  var given = List<(Flaw, Text)>()
   for (area, kind), alike in flaws.group_by(flaw => (copy flaw.area, copy flaw.kind)) {
     own = BoxTree.new(alike.map(flaw => flaw.span))
-    segments = if kind is :overlaps(_) {
+    whole = if kind is :overlaps(_) {
       whole_edges(own.items, BoxTree.new([]))
     } else {
       whole_edges(own.items, overlapping)
     }
 
-    for segment in segments {
-      lines.push((area, segment, "{kind}", wrong(kind, segment, own, atlas)))
-    }
+    given.extend(
+      whole.map(span => (Flaw { area, kind, span }, wrong(kind, span.segment, own, atlas)))
+    )
   }
 
-  lines.sorted().map(((area, segment, _, words)) => "{area} {ends(segment)} {words}")
+  given.sorted_by(((flaw, _)) => (copy flaw.area, flaw.span.segment, "{flaw.kind}"))
 }
 
 // The spans' segments, without what runs along any of those that are left out.
-fn whole_edges(own: [Span], left_out: BoxTree<Segment>) -> List<Segment> {
+fn whole_edges(own: [Span], left_out: BoxTree<Segment>) -> List<Span> {
   segments = BoxTree.new(Set.of(own.map(span => span.segment)).keys())
   var parts = Set<Segment>()
   for segment in segments.items {
@@ -90,7 +91,7 @@ fn whole_edges(own: [Span], left_out: BoxTree<Segment>) -> List<Segment> {
     }
   }
 
-  spans.joined(parts.map(part => Span.of(part))).map(span => span.segment)
+  spans.joined(parts.map(part => Span.of(part)))
 }
 
 // Of the segment's crossings, only those that are on the fault's `own` spans are given.

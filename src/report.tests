@@ -48,6 +48,15 @@ test "a warning gives the islands of a gap that's made by enclosing the outside"
     """
 }
 
+test "a heading names only the areas that its lines do" {
+  now = Clock.monotonic()
+  files = [reading("a", "0 0;10 0;10 10;0 10"), reading("b", "10 0;20 0;20 10;10 10")]
+  var checker = Checker.new(files, 1s, now)
+  _ = checker.apply([Reading { ..files[0], content: :absent }, reading("c", "5 4;12 4;12 6")], now)
+  [notice] = checker.warn(now + 1s) else panic("there's one fault")
+  expect text(notice, checker.atlas).starts_with("fault 1: borders don't meet in b, c\n")
+}
+
 test "each problem with a file is explained" {
   (corners, message) = each(
     ("0 0;x", "line 2 isn't two whole numbers"),
