@@ -44,22 +44,40 @@ pub fn pair_nearest(
   targets: [Bounds],
   may_pair: fn(Int, Int) -> Bool,
 ) -> Map<Int, Int> {
-  var paired = Map<Int, Int>(), used = Set<Int>(), reach = 0
+  claim every target, source in result {
+    0 <= source < sources.size and 0 <= target < targets.size and may_pair(source, target)
+  }
+
+  var paired = Map<Int, Int>(), reach = 0
+  var is_used = List.filled(sources.size, false), is_taken = List.filled(targets.size, false)
   if sources.is_empty() or targets.is_empty() { return paired }
   (index, all) = (box_tree.index(targets), edges.extent(sources + targets))
   loop {
-    var pairs = List<(Int, Int, Int)>()
+    invariant every target, source in paired {
+      0 <= source < sources.size and 0 <= target < targets.size and may_pair(source, target)
+    }
+
+    var pairs = List<(Int, Int)>()
     for source, place in sources {
-      if used.has(source) { continue }
+      if is_used[source] { continue }
       index.each_near(widened(place, reach), target => {
-        if not paired.has(target.position) and may_pair(source, target.position) {
-          pairs.push((distance(place, target.place), source, target.position))
-        }
+        if not is_taken[target.position] { pairs.push((source, target.position)) }
       })
     }
 
-    for (_, source, target) in pairs.sorted() {
-      if not paired.has(target) and used.add(source) { paired[target] = source }
+    pairs.retain(pair => may_pair(pair.0, pair.1))
+    pairs.sort_by(
+      ((source, target)) => (distance(sources[source], targets[target]), source, target)
+    )
+    for (source, target) in pairs {
+      invariant every to, from in paired {
+        0 <= from < sources.size and 0 <= to < targets.size and may_pair(from, to)
+      }
+
+      if is_used[source] or is_taken[target] { continue }
+      is_used[source] = true
+      is_taken[target] = true
+      paired[target] = source
     }
 
     is_done = paired.size == min(sources.size, targets.size)

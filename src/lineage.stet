@@ -106,12 +106,21 @@ pub fn trace(
   spec known = lineage.continued
   upheavals = Upheavals.of(open, lineage.continued, atlas, revisions)
   heirs = heirs_of(left_over)
-  reshaped = places.map(place => upheavals.oldest_reshaped(place))
-  var accounted = Set.of(lineage.continued.keys() + left_over.map(remnant => remnant.fault))
-  accounted.extend(reshaped.filter_map(fault => fault))
-  landings =
-    List.filled_by(places.size, at => Landing.of(places[at].fresh, reshaped[at], heirs, open))
-  hopped = upheavals.hops(open, accounted, landings, atlas, revisions)
+  var moved = places.map(place => upheavals.oldest_reshaped(place))
+  prove every at in 0..places.size { places[at].may_continue(moved[at], open) }
+  landings = List.filled_by(places.size, at => Landing.of(places[at].fresh, moved[at], heirs, open))
+  accounted = Set.of(
+    lineage.continued.keys()
+      + left_over.map(remnant => remnant.fault)
+      + moved.filter_map(fault => fault)
+  )
+  for (at, fault) in upheavals.hops(open, accounted, landings, atlas, revisions) {
+    invariant moved.size == places.size
+      and every n in 0..places.size { places[n].may_continue(moved[n], open) }
+
+    moved[at] = older(moved[at], fault)
+  }
+
   for at, place in places {
     invariant every id, _ in known { lineage.continued.has(id) }
     invariant every id, earlier in open {
@@ -120,7 +129,7 @@ pub fn trace(
       }
     }
 
-    lineage.add_fresh(place.fresh, older(reshaped[at], hopped.get(at)), heirs)
+    lineage.add_fresh(place.fresh, moved[at], heirs)
   }
 
   lineage.share_rims(left_over)
@@ -133,6 +142,11 @@ data Place { fresh: List<Flaw> = [], present: Set<Int> = Set() }
 
 spec fn Place.is_in(self, finding: Finding) -> Bool {
   every flaw in @fresh { finding.flaws.has(flaw) }
+}
+
+spec fn Place.may_continue(self, fault: Int?, open: Map<Int, List<Flaw>>) -> Bool {
+  id = fault else return true
+  @present.has(id) or (open.get(id) is some(flaws) and shares_area(@fresh, flaws))
 }
 
 fn traces_of(open: Map<Int, List<Flaw>>) -> BoxTree<Trace> {
@@ -385,7 +399,8 @@ fn Upheavals.moved_here(self, flaws: [Flaw]) -> List<Int> {
 }
 
 // A place's new flaws, and those of their areas that aren't in a fault that goes on there.
-data Landing { flaws: [Flaw], areas: Set<Text>, place: Bounds, newcomers: Set<Text> }
+type Landing { flaws: [Flaw], areas: Set<Text>, place: Bounds, newcomers: Set<Text> }
+  claim every area in @newcomers { involves(@flaws, area) }
 
 fn Landing.of(
   flaws: [Flaw],
@@ -393,6 +408,8 @@ fn Landing.of(
   heirs: Map<Flaw, Int>,
   open: Map<Int, List<Flaw>>,
 ) -> Landing {
+  claim result.flaws == flaws
+
   areas = areas_of(flaws)
   owners = Set.of(flaws.filter_map(flaw => older(reshaped, heirs.get(flaw))))
   newcomers = areas.difference(areas_of(owners.keys().flat_map(fault => copy open[fault])))
@@ -400,7 +417,7 @@ fn Landing.of(
 }
 
 // A fault that's not `accounted` for has moved to the nearest landing that it leads to, and that
-// one of its areas has just come to. Returns the fault for the position of each such landing.
+// one of its areas has just come to. Returns the position of each such landing, and its fault.
 fn Upheavals.hops(
   self,
   open: Map<Int, List<Flaw>>,
@@ -408,9 +425,15 @@ fn Upheavals.hops(
   landings: [Landing],
   atlas: Atlas,
   revisions: [Revision],
-) -> Map<Int, Int> {
+) -> List<(Int, Int)> {
+  claim every (at, fault) in result {
+    landings.get(at) is some(landing)
+      and open.get(fault) is some(flaws)
+      and shares_area(landing.flaws, flaws)
+  }
+
   gone = @by_fault.keys().filter(fault => not accounted.has(fault)).sorted()
-  if gone.is_empty() or landings.all(landing => landing.newcomers.is_empty()) { return Map() }
+  if gone.is_empty() or landings.all(landing => landing.newcomers.is_empty()) { return [] }
   areas = Set.of(gone.flat_map(fault => @by_fault[fault].areas.keys()))
   var edits = Map<Text, RingEdits>()
   for revision in revisions {
@@ -418,6 +441,10 @@ fn Upheavals.hops(
   }
 
   left = gone.map(fault => rings_at(open[fault], edits))
+  prove every at in 0..gone.size {
+    every area, _ in left[at] { involves(open[gone[at]], area) }
+  }
+
   reached = landings.map(landing => rings_at(landing.flaws, edits))
   sources = gone.map(fault => @by_fault[fault].place)
   paired = hops.pair_nearest(sources, landings.map(landing => landing.place), (from, to) => {
@@ -432,11 +459,20 @@ fn Upheavals.hops(
       )
   })
 
-  Map.of_pairs(paired.map((to, from) => (to, gone[from])))
+  prove every to, from in paired {
+    landings.get(to) is some(landing)
+      and gone.get(from) is some(fault)
+      and open.get(fault) is some(flaws)
+      and shares_area(landing.flaws, flaws)
+  }
+
+  paired.map((to, from) => (to, gone[from]))
 }
 
 // For each of the flaws' areas that was revised, its lasting rings that were edited there.
 fn rings_at(flaws: [Flaw], edits: Map<Text, RingEdits>) -> Map<Text, Set<Size>> {
+  claim every area, _ in result { involves(flaws, area) }
+
   Map.of_pairs(
     areas_of(flaws).keys().filter_map(area => (area, (try edits.get(area)).rings_at(flaws)))
   )
