@@ -1,7 +1,10 @@
 # Notes
 
 ## Open questions
-None.
+- **Has an overlap moved, or was it repaired and another made?** When one save ends an overlap and
+  begins another of the same areas, the files don't always say. Here it has moved and keeps its wait,
+  unless the new one is on another ring that was there before. So drawing back one tooth of a ring
+  and lowering another, in one save, counts as a move.
 
 ## Rules that must always hold
 1. If my save leaves an overlap, an enclosed gap or an edge that lost its partner, and nobody repairs
@@ -42,8 +45,8 @@ None.
   both. A chain of overlaps and gaps that touch, as along a redrawn river, is one.
 - A line of a warning may give the whole of a crossed edge, with only its own fault's crossings.
   Cutting or lengthening that edge elsewhere doesn't change the fault.
-- An overlap that vanishes as a save makes new ones has moved to the nearest of the same areas. It
-  hasn't if that one is already a fault of those areas, or is on another ring that was there before.
+- An overlap that's moved clear of its old ground goes on as just one new overlap, the nearest. It
+  doesn't take over another fault of the same areas. One that's narrowed into two stays one fault.
 - Ground that faults come to share belongs to the oldest. One that's swallowed by another stays open
   too, and both give the same coordinates.
 - Faults that only touch have their own waits. One that's repaired and made again starts a new wait.

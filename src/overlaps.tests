@@ -198,7 +198,8 @@ test "a chain of overlaps and gaps is one fault, and two chains are two" {
   zigzag = polygon([800, 30, 800, 7, 810, 19, 820, 7, 830, 19, 840, 7, 840, 30])
   var watch = Watch.of([("l", each(long(), sloping())), ("a", arch(100, low)), ("b", zigzag)])
   expect watch.summary()
-    == "2000: fault 1: b, l; already there at the start; 2000: fault 2: a, l; already there at the start"
+    == "2000: fault 1: b, l; already there at the start; "
+      + "2000: fault 2: a, l; already there at the start"
 }
 
 test "overlaps lie apart however little is between them" {
@@ -207,7 +208,8 @@ test "overlaps lie apart however little is between them" {
   watch.save(0, [("a", polygon([6, 8, 5, 11, 4, 13]))])
   watch.save(1200, [("b", polygon([6, 10, 5, 20, 5, 30]))])
   expect watch.summary()
-    == "2000: fault 1: a, l; opened by save 1: a created; 3200: fault 2: b, l; opened by save 2: b created"
+    == "2000: fault 1: a, l; opened by save 1: a created; "
+      + "3200: fault 2: b, l; opened by save 2: b created"
 }
 
 // The model: small rectangles stand far apart along the top edge of l. Each is an overlap of its
