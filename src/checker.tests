@@ -427,6 +427,10 @@ test "an open gap is given in full, though one of its banks runs on into an over
   compare_with_rows(5960, false)
 }
 
+test "an overlap that both files move keeps its wait, though they open another beside it" {
+  compare_with_rows(4294901763, false)
+}
+
 fn row_cells(side: Int, borders: [Int]) -> Set<Cell> {
   block(0, 0, 6, row_count).filter(cell => (cell.x < borders[cell.y]) == (side == 0))
 }

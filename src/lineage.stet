@@ -17,12 +17,19 @@ Trace is Bounded {
   fn bounds(self) -> Bounds { @span.bounds() }
 }
 
+// The bounds of a connected part of what one area changed.
+data Edit { area: Text, place: Bounds }
+
+Edit is Bounded {
+  fn bounds(self) -> Bounds { @place }
+}
+
 // What the latest saves did to a fault that lost some of its flaws.
 data Upheaval {
   areas: Set<Text>,
   makeup: Makeup,
   place: Bounds,
-  reach: List<Bounds>,    // of each unbroken edit there
+  reach: List<Edit>,      // the edits there
   redrawn_by: Set<Text>,  // the areas that no longer have the edge that was flawed
   left_unmatched: Bool,   // none of it is left, and yet none of it found a partner
 }
@@ -273,6 +280,7 @@ fn Lineage.tidy_continued(edit self) {
 }
 
 data Upheavals {
+  edits: BoxTree<Edit>,
   by_fault: Map<Int, Upheaval> = Map(),
   by_area: Map<(Text, Makeup), List<Int>> = Map(),
 }
@@ -287,13 +295,13 @@ fn Upheavals.of(
     every fault in faults { open.get(fault) is some(flaws) and involves(flaws, area) }
   }
 
-  var upheavals = Upheavals {}, areas = Set<Text>()
+  var areas = Set<Text>()
   for _, flaws in open { areas.add_all(areas_of(flaws)) }
-  edits = unbroken_edits(revisions, areas)
+  var upheavals = Upheavals { edits: unbroken_edits(revisions, areas) }
   for fault, flaws in open {
     left = kept.get(fault) else []
     if covers_all(left, flaws) { continue }
-    upheaval = Upheaval.of(flaws, left, atlas, edits)
+    upheaval = Upheaval.of(flaws, left, atlas, upheavals.edits)
     for area in areas_of(flaws) {
       upheavals.by_area.get_or_insert((area, upheaval.makeup), []).push(fault)
     }
@@ -333,29 +341,39 @@ fn covers_all(left: [Flaw], earlier: [Flaw]) -> Bool {
   earlier.all(flaw => flaw.span.is_covered(spans_near(flaw.span, left, index)))
 }
 
-// The bounds of each connected part of what these areas changed.
-fn unbroken_edits(revisions: [Revision], areas: Set<Text>) -> BoxTree<Bounds> {
-  var places = List<Bounds>()
+fn unbroken_edits(revisions: [Revision], areas: Set<Text>) -> BoxTree<Edit> {
+  var edits = List<Edit>()
   for revision in revisions {
     if not areas.has(revision.area) { continue }
     loops = revision.loops()
     var parts = Map<Size, List<Segment>>()
     for at, label in edges.cluster_labels(loops) { parts.get_or_insert(label, []).push(loops[at]) }
-    places.extend(parts.map((_, segments) => edges.extent(segments)))
+    edits.extend(parts.map((_, segments) => Edit {
+      area: revision.area,
+      place: edges.extent(segments),
+    }))
   }
 
-  BoxTree.new(places)
+  BoxTree.new(edits)
 }
 
-fn Upheaval.of(flaws: [Flaw], left: [Flaw], atlas: Atlas, edits: BoxTree<Bounds>) -> Upheaval {
-  var reach = List<Bounds>()
-  edits.each_near(edges.extent(flaws), place => reach.push(place))
+fn edits_near(place: Bounds, edits: BoxTree<Edit>) -> List<Edit> {
+  edits.positions_near(place).map(at => copy edits.items[at])
+}
+
+// Whether two of these areas each have an edit that reaches the place.
+fn has_two_sides(edits: [Edit], areas: Set<Text>, place: Bounds) -> Bool {
+  reaching = edits.filter(change => change.place.meets(place) and areas.has(change.area))
+  reaching.any(change => change.area != reaching[0].area)
+}
+
+fn Upheaval.of(flaws: [Flaw], left: [Flaw], atlas: Atlas, edits: BoxTree<Edit>) -> Upheaval {
   redrawn = flaws.filter(flaw => not atlas.draws(flaw.area, flaw.span))
   Upheaval {
     areas: areas_of(flaws),
     makeup: makeup_of(flaws),
     place: edges.extent(flaws),
-    reach,
+    reach: edits_near(edges.extent(flaws), edits),
     redrawn_by: Set.of(redrawn.map(flaw => copy flaw.area)),
     left_unmatched: left.is_empty()
       and not flaws.any(flaw => atlas.has_partner(flaw.area, flaw.span)),
@@ -375,24 +393,26 @@ fn Upheaval.leads_to(
   if not (is_both_redrawn or @left_unmatched) { return false }
   has_same_areas = @areas == areas or @areas.intersection(areas).size >= 2
   has_hopped = may_hop and @left_unmatched and @redrawn_by.size < 2
-  is_carried = has_hopped or @reach.any(edit_place => edit_place.meets(place))
+  is_carried = has_hopped or @reach.any(change => change.place.meets(place))
   @place.meets(place) or (has_same_areas and is_carried)
 }
 
-// Overlaps that lie apart are separate faults, so none is taken for another's new place just
-// because of its areas or its bounds. That's left to `hops`.
+// Overlaps that lie apart are separate faults. So one is taken for another's new place only if the
+// edits of both sides run from the one to the other. Any other move is left to `hops`.
 fn Upheavals.moved_here(self, flaws: [Flaw]) -> List<Int> {
   claim every fault in result { @is_related(fault, flaws) }
 
   (areas, place, makeup) = (areas_of(flaws), edges.extent(flaws), makeup_of(flaws))
-  related =
-    @related_to(flaws, Makeup.all.filter(other => (makeup, other) != (:overlaps, :overlaps)))
+  may_be_overlap = makeup != :overlaps or has_two_sides(edits_near(place, @edits), areas, place)
+  related = @related_to(flaws, Makeup.all.filter(other => other != :overlaps or may_be_overlap))
   var redrawn_by = Set<Text>()
 
   // Faults that had grown together may each hold only one side.
   for fault in related { redrawn_by.add_all(@by_fault[fault].redrawn_by) }
   related.keys().filter(fault => {
     upheaval = @by_fault[fault]
+    are_overlaps = (makeup, upheaval.makeup) == (:overlaps, :overlaps)
+    if are_overlaps and not has_two_sides(upheaval.reach, areas, place) { return false }
     may_hop = (makeup, upheaval.makeup) == (:gaps, :gaps)
     upheaval.leads_to(areas, place, redrawn_by.size >= 2, may_hop)
   })
