@@ -45,8 +45,8 @@
   both. A chain of overlaps and gaps that touch, as along a redrawn river, is one.
 - A line of a warning may give the whole of a crossed edge, with only its own fault's crossings.
   Cutting or lengthening that edge elsewhere doesn't change the fault.
-- An overlap that's moved clear of its old ground goes on as just one new overlap, the nearest. It
-  doesn't take over another fault of the same areas. One that's narrowed into two stays one fault.
+- An overlap that one side moves clear of its old ground goes on as just one new overlap, the nearest.
+  It doesn't take over another fault of the same areas. One that's narrowed into two stays one.
 - Ground that faults come to share belongs to the oldest. One that's swallowed by another stays open
   too, and both give the same coordinates.
 - Faults that only touch have their own waits. One that's repaired and made again starts a new wait.

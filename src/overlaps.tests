@@ -1,5 +1,4 @@
 // Areas that stray across one long, straight outer edge, and what's printed about them.
-import arrays
 import random
 import ./area_file { Content }
 import ./checker { Checker, Notice, Reading }
@@ -285,7 +284,8 @@ data Expected { due: Int, opened_by: Set<Text>, shape: (Set<Text>, Stray)? = non
 fn random_axes(edit rng: random.Rng) -> [Int; 4] {
   scale = [1, 1, 100_000_000_003][rng.below(3)]
   loop {
-    axes = arrays.map([0; 4], _ => (rng.below(5) - 2) * scale)
+    var axes = [0; 4]
+    for edit factor in axes { factor = (rng.below(5) - 2) * scale }
     if i128(axes[0]) * axes[3] != i128(axes[1]) * axes[2] { return axes }
   }
 }
