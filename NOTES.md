@@ -1,10 +1,9 @@
 # Notes
 
 ## Open questions
-- **Has an overlap moved, or was it repaired and another made?** When one save ends an overlap and
-  begins another of the same areas, the files don't always say. Here it has moved and keeps its wait,
-  unless the new one is on another ring that was there before. So drawing back one tooth of a ring
-  and lowering another, in one save, counts as a move.
+- **Is an emptied folder still held to an area that's gone?** After a merger, `t2/` may be left with
+  no parts and no `t2.area`. Here it's still held to the last outline of `t2.area`, so that's a gap
+  until the folder is removed too. A restart forgets that outline, and then ignores the folder.
 
 ## Rules that must always hold
 1. If my save leaves an overlap, an enclosed gap or an edge that lost its partner, and nobody repairs
@@ -17,6 +16,11 @@
 5. An extra point along a straight edge changes nothing.
 6. A warning gives the coordinates of its own fault, islands included, and the saves that opened it.
 7. The watcher never changes my files.
+8. With `--parts`, if no fault is open, each area's parts cover its ground exactly once, and nothing
+   else. That depends on the files alone, so a restart forgives nothing.
+9. If I bring every level into line within the waiting period, I'm not warned.
+10. No save of an area or its parts, and no renaming of a folder, puts off the warning for a fault
+    that remains.
 
 ## Other rules
 - The waiting period is 30 seconds, unless `--wait` says otherwise.
@@ -47,6 +51,9 @@
   Cutting or lengthening that edge elsewhere doesn't change the fault.
 - An overlap that one side moves clear of its old ground goes on as just one new overlap, the nearest.
   It doesn't take over another fault of the same areas. One that's narrowed into two stays one.
+- When one save ends an overlap and begins another of the same areas, it has moved and keeps its
+  wait, unless the new one is on another ring that was there before. So drawing back one tooth of a
+  ring and lowering another, in one save, counts as a move.
 - Ground that faults come to share belongs to the oldest. One that's swallowed by another stays open
   too, and both give the same coordinates.
 - Faults that only touch have their own waits. One that's repaired and made again starts a new wait.
@@ -64,8 +71,9 @@
 - An unusable file that's renamed to a free name in the folder takes its fault and that outline
   along. The fault is changed by the new name's save, and the outline gets a renaming's note.
 - An area's rings may touch at points, but may not cross or share an edge.
-- Subfolders and names that begin with a dot are ignored. A symbolic link is an unusable file, since
-  saves to its target wouldn't be noticed.
+- Names that begin with a dot are ignored, and so are subfolders without `--parts`. A symbolic link
+  with an area's name is an unusable file, since saves to its target wouldn't be noticed. Any other
+  link is ignored.
 - A crossing between whole-number points is printed as "near" the closest one. Only the printing is
   rounded.
 - A split or a merger gets its note when its saves leave exactly the same ground covered. If another
@@ -75,3 +83,26 @@
   first half of a split.
 - A signal stops the watcher without warning about faults that are still waiting. It says how many
   are open.
+
+With `--parts`:
+- The areas in one folder are neighbors, by the rules above, and aren't compared with those in
+  another. Only the watched folder has an outer edge, and a folder with no outline to be held to.
+- Ground that an area's parts leave uncovered is a gap, however it came about, so an empty folder is
+  one. An edge that follows the area's outline from inside has its partner, and can lose it.
+- Each fault belongs to one folder. A save of an area can open, change or repair one among its parts.
+- An edge that crosses the outline is given as crossing the area's file, and the outline as crossing
+  the part.
+- While an area's file is unusable or missing, its parts are held to its last usable outline. A
+  folder that's made after the file was removed has none.
+- A folder with no file of its name beside it is a fault if there's an area file anywhere in it.
+- A folder that can't be read is a fault, and what it last held stands in for it. If it's never been
+  read, it isn't taken for empty.
+- Making, renaming or removing a folder is one save. A renaming is given as its new name `created`.
+  The files in a new folder are saves too, but not those that go with a folder that's removed.
+- A folder counts as removed once it's been missing for 0.2 s, which ends all the faults in it. One
+  that's replaced sooner is the same folder, with its files saved.
+- A folder that's renamed in place to a free name takes along its stand-in outline and all the faults
+  in it, with no notes. They're changed by that save, so one that was warned about is warned about
+  again under its new name. The saves that opened them keep the names they had.
+- A file or folder that's moved into another folder is removed from one and created in the other. A
+  folder that's moved onto an empty one is removed, and its files are created in that one.
