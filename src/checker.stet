@@ -393,9 +393,9 @@ fn carry_on(
   saves: Map<Text, Save>,
   now: MonotonicTime,
 ) -> List<Notice> {
-  proved require every id, _ in open { ledger.faults.has(id) }
+  proved require every id, flaws in open { ledger.faults.get(id)?.trouble == :border(flaws) }
   claim ledger.follows(old ledger, now)
-  claim every id, _ in open { ledger.faults.has(id) == continued.has(id) }
+  claim every id, _ in open { is_carried_on(ledger.faults.get(id), continued.get(id)) }
   claim every id: Int {
     open.has(id) or ledger.faults.get(id) == (old ledger).faults.get(id)
   }
@@ -404,7 +404,7 @@ fn carry_on(
   for id, earlier in open {
     invariant every other: Int {
       if open.has(other) and not _rest.has(other) {
-        ledger.faults.has(other) == continued.has(other)
+        is_carried_on(ledger.faults.get(other), continued.get(other))
       } else {
         ledger.faults.get(other) == (old ledger).faults.get(other)
       }
@@ -420,6 +420,11 @@ fn carry_on(
   }
 
   notices
+}
+
+// No change to a fault is left out of the ledger, which would keep it from being warned about.
+spec fn is_carried_on(fault: Fault?, continued: List<Flaw>?) -> Bool {
+  if continued is some(flaws) { fault?.trouble == :border(flaws) } else { fault is none }
 }
 
 fn open_all(

@@ -11,7 +11,19 @@ pub type Trouble = border(List<Flaw>) | file(name: Text, problem: Problem)
 
 // Whether the same things are wrong in just the same places. The edges that they're part of may
 // have been cut or lengthened elsewhere.
+spec fn is_unchanged(was: Trouble, now: Trouble) -> Bool {
+  (:border(earlier), :border(later)) = (was, now) else return was == now
+  earlier.size == later.size and every at in 0..earlier.size {
+    earlier[at].area == later[at].area
+      and earlier[at].kind == later[at].kind
+      and earlier[at].span.from == later[at].span.from
+      and earlier[at].span.to == later[at].span.to
+  }
+}
+
 fn Trouble.is_same_as(self, other: Trouble) -> Bool {
+  claim result == is_unchanged(self, other)
+
   (:border(own), :border(others)) = (self, other) else return self == other
   if own.size != others.size { return false }
   for at, flaw in own {
@@ -29,7 +41,16 @@ pub data Fault {
   reported: Trouble? = none,    // what the last warning said
 }
 
-pub fn Fault.is_reported(self) -> Bool { @reported is some(last) and last.is_same_as(@trouble) }
+// Whether it's been warned about, and hasn't changed since.
+pub spec fn Fault.is_reported(self) -> Bool {
+  @reported is some(last) and is_unchanged(last, @trouble)
+}
+
+fn Fault.needs_warning(self) -> Bool {
+  claim result == not @is_reported()
+
+  not (@reported is some(last) and last.is_same_as(@trouble))
+}
 
 pub type Ledger {
   pub readonly wait: Duration,
@@ -95,6 +116,9 @@ pub fn Ledger.amend(edit self, id: Int, take trouble: Trouble, saves: [Save], no
   require @faults.has(id)
   claim @follows(old self, now)
   claim @faults.get(id) is some(fault) and fault.trouble == old trouble
+  claim (old @faults)[id].due is not none
+    or is_unchanged((old @faults)[id].trouble, old trouble)
+    or @faults[id].due == now + @wait
   claim every other: Int {
     other == id or @faults.get(other) == (old @faults).get(other)
   }
@@ -128,14 +152,14 @@ fn Ledger.warn(edit self, id: Int, now: MonotonicTime) -> Fault? {
   claim if not is_due { @faults.get(id) == was }
   claim @faults.get(id) is some(fault)
     and fault.opened_by == was.opened_by
-    and (not is_due or fault.due is none)
+    and (not is_due or (fault.due is none and fault.reported == was.trouble))
   claim every other: Int {
     other == id or @faults.get(other) == (old @faults).get(other)
   }
 
   edit fault = @faults[id]
   if not (fault.due is some(due) and due <= now) { return none }
-  warning = if fault.is_reported() { none } else { copy fault }
+  warning = if fault.needs_warning() { copy fault } else { none }
   fault.reported = fault.trouble
   fault.changed_by.clear()
   fault.due = none
