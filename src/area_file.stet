@@ -2,8 +2,8 @@
 import ./geometry { Coordinate, Point }
 import ./outline { Defect, Outline, Ring }
 
-// What the folder has under an area's name.
-pub type Content = drawn(Outline) | unusable(Problem) | absent
+// What there is under an area's name. Under a folder's, it's `listed` if it can be read.
+pub type Content = drawn(Outline) | listed | unusable(Problem) | absent
 
 pub type Problem =
   | unreadable(Text)

@@ -1,7 +1,8 @@
 // Runs a checker beside a board of cells, and holds each fault and each notice to the rules.
 import ./area_file { Content }
 import ./board { Board, Cell, Side, flood, outline_of, rim, sides_along }
-import ./checker { Checker, Notice, Reading }
+import ./census { Census }
+import ./checker { Notice, Reading }
 import ./inspection { FlawKind }
 import ./ledger { Save, SaveKind, Trouble }
 
@@ -37,7 +38,7 @@ data Change { save: Save, cells: Set<Cell> }
 
 pub type Audit {
   pub readonly board: Board,
-  checker: Checker,
+  census: Census,
   start: MonotonicTime,
   second: Int = 0,
   save_count: Int = 0,
@@ -54,7 +55,7 @@ fn reading(area: Str, cells: Set<Cell>, second: Int) -> Reading {
 pub fn Audit.new(board: Board) -> Audit {
   start = Clock.monotonic()
   files = board.areas.map((area, cells) => reading(area, cells, 0))
-  var audit = Audit { board, checker: Checker.new(files, 1s * wait_seconds, start), start }
+  var audit = Audit { board, census: Census.new(files, 1s * wait_seconds, start), start }
   audit.check(board, [], [])
   audit
 }
@@ -83,15 +84,15 @@ pub fn Audit.save(edit self, saved: Map<Text, Set<Cell>>) {
   }
 
   readings = saved.map((area, cells) => reading(area, cells, @second))
-  notices = @checker.apply(readings, @start + 1s * @second)
+  notices = @census.apply(readings, @start + 1s * @second)
   @check(before, changes, notices)
 }
 
 // Each fault's first warning comes one wait after it opened, with its coordinates and its saves.
 pub fn Audit.wait(edit self, seconds: Int) {
   @second += seconds
-  while @checker.ledger.next_due() is some(due) and due <= @start + 1s * @second {
-    for notice in @checker.warn(due) {
+  while @census.next_due() is some(due) and due <= @start + 1s * @second {
+    for notice in @census.warn(due) {
       :warning(id, fault) = notice else panic("only warnings come with time")
       edit case = @cases[id]
       expect marks_of(fault.trouble) == case.marks and fault.opened_by == case.opened_by
@@ -111,7 +112,7 @@ pub fn Audit.wait(edit self, seconds: Int) {
 
 fn Audit.check(edit self, before: Board, changes: [Change], notices: [Notice]) {
   earlier = replace(edit @cases, Map())
-  for id, fault in @checker.ledger.faults {
+  for id, fault in @census.checkers[""].ledger.faults {
     marks = marks_of(fault.trouble)
     @cases[id] = if earlier.get(id) is some(case) {
       Case { ..case, marks }

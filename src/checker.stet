@@ -1,10 +1,11 @@
-// Takes saves and the time, and says what to report. It reads no files and no clock.
+// Takes one folder's saves and the time, and says what to report. It reads no files and no clock.
 import ./area_file { Content, Problem }
 import ./atlas { Atlas, Revision }
 import ./blame
 import ./inspection { Finding, Flaw, Inspector, areas_of }
 import ./ledger { Fault, Ledger, Save, SaveKind, is_overdue }
 import ./lineage { has_area_at_fault, has_remnant, is_found_again }
+import ./names
 import ./outline { Outline }
 import ./remnants { Remnant, Snapshot }
 import ./trades { Regrouping, Trades }
@@ -25,7 +26,6 @@ pub type Checker {
   trades: Trades,
   pub readonly ledger: Ledger,
   unusable: Map<Text, Int> = Map(),  // the id of each unusable file's fault
-  save_count: Int = 0,
 }
   claim every name, id in @unusable { is_file_fault(@ledger, id, name) }
 
@@ -53,17 +53,24 @@ spec fn keeps_border_faults(ledger: Ledger, earlier: Ledger) -> Bool {
 
 // Faults that are already there get a waiting period too, since someone may be halfway through an
 // edit.
-pub fn Checker.new(take files: List<Reading>, wait: Duration, now: MonotonicTime) -> Checker {
+pub fn Checker.new(
+  take files: List<Reading>,
+  folder: Str,
+  first_id: Int,
+  wait: Duration,
+  now: MonotonicTime,
+) -> Checker {
   claim every _, fault in result.ledger.faults { fault.due == now + wait }
 
-  var outlines = Map<Text, Outline>(), ledger = Ledger.new(wait), unusable = Map<Text, Int>()
+  var outlines = Map<Text, Outline>(), unusable = Map<Text, Int>()
+  var ledger = Ledger.new(folder, first_id, wait)
   for Reading { area, content, .. } in take files {
     invariant ledger.wait == wait and every _, fault in ledger.faults { fault.due == now + wait }
 
     match take content {
       :drawn(outline) => outlines[area] = outline
       :unusable(problem) => unusable[area] = ledger.open(:file(area, problem), [], now)
-      :absent => {}
+      :absent | :listed => {}
     }
   }
 
@@ -83,9 +90,19 @@ pub fn Checker.new(take files: List<Reading>, wait: Duration, now: MonotonicTime
 // The names of all the areas' files, usable or not.
 pub fn Checker.files(self) -> Set<Text> { Set.of(@atlas.areas() + @unusable.keys()) }
 
+pub fn Checker.number_faults_from(edit self, id: Int) { @ledger.skip_to(id) }
+
 // Takes files that were saved at about the same time, with one reading for each. A renamed file has
-// one for its old name too.
-pub fn Checker.apply(edit self, take readings: List<Reading>, now: MonotonicTime) -> List<Notice> {
+// one for its old name too. There's a save for each of their `save_kinds`.
+pub fn Checker.apply(
+  edit self,
+  take readings: List<Reading>,
+  saves: Map<Text, Save>,
+  now: MonotonicTime,
+) -> List<Notice> {
+  require readings.all(
+    reading => saves.has(reading.area) or @save_kind(reading.area, reading.content) is none
+  )
   claim @ledger.follows(old @ledger, now)
 
   // Saves that change no outline change nothing at all. Those that only add or drop extra points
@@ -116,7 +133,6 @@ pub fn Checker.apply(edit self, take readings: List<Reading>, now: MonotonicTime
 
   moves = @moves(readings)
   stand_ins = @stand_ins(moves)
-  saves = @number_saves(readings, Set.of(stand_ins.keys()))
   var notices = @move_faults(moves, saves, now), outlines = List<(Text, Outline?)>()
   for at, Reading { area, content, .. } in take readings {
     invariant @ledger.follows(old @ledger, now) and keeps_border_faults(@ledger, old @ledger)
@@ -151,12 +167,12 @@ pub fn Checker.apply(edit self, take readings: List<Reading>, now: MonotonicTime
 
     save = saves.get(area) else continue
     if content is :unusable(problem) {
-      @note_unusable(save, problem, now)
+      @note_unusable(area, problem, [save], now)
       if stand_ins.get(area) is some(outline) { outlines.push((area, outline)) }
       continue
     }
 
-    notices.extend(@note_mended(save))
+    notices.extend(@note_mended(area, [save]))
     outlines.push((area, if take content is :drawn(outline) { outline } else { none }))
   }
 
@@ -206,7 +222,12 @@ fn Checker.pair_up(
   var blamed = Set<Int>()
   for _, fault in @ledger.faults { blamed.extend(fault.opened_by.map(save => save.number)) }
   @trades.forget_idle(blamed, now)
-  @trades.add(revisions, saves, now).map(regrouping => Notice.regrouped(regrouping))
+  folder = @ledger.folder
+  @trades.add(revisions, saves, now).map(found => Notice.regrouped(Regrouping {
+    ..found,
+    before: found.before.map(area => names.path_of(folder, area)),
+    after: found.after.map(area => names.path_of(folder, area)),
+  }))
 }
 
 // The unusable files that were renamed, by their old names. Any other renaming is a removal and a
@@ -245,27 +266,22 @@ fn Checker.stand_ins(self, moves: Map<Text, Move>) -> Map<Text, Outline?> {
   outlines
 }
 
-// The names in `moved` no longer stand for the same file, even if it has the same problem.
-fn Checker.number_saves(edit self, readings: [Reading], moved: Set<Text>) -> Map<Text, Save> {
-  claim identical(self, Checker { ..old self, save_count: @save_count })
-  claim every area, save in result { save.area == area }
-  claim if every reading in readings { (old self).already_has(reading) } {
-    identical(self, old self) and result.is_empty()
-  }
-
+// The readings that count as saves. A name that a file was moved to or from no longer stands for
+// the same file, even if it has the same problem.
+pub fn Checker.save_kinds(self, readings: [Reading]) -> Map<Text, SaveKind> {
+  claim if every reading in readings { @already_has(reading) } { result.is_empty() }
   claim every reading in readings {
-    result.has(reading.area) or reading.content is not :drawn(_) or (old self).already_has(reading)
+    result.has(reading.area) or reading.content is not :drawn(_) or @already_has(reading)
   }
 
-  var saves = Map<Text, Save>()
-  for Reading { area, content, time, .. } in readings {
+  moved = @stand_ins(@moves(readings))
+  var kinds = Map<Text, SaveKind>()
+  for Reading { area, content, .. } in readings {
     is_another = content is :unusable(_) and moved.has(area)
-    kind = @save_kind(area, content) else if is_another { :changed } else { continue }
-    @save_count += 1
-    saves[area] = Save { number: @save_count, area, kind, time }
+    kinds[area] = @save_kind(area, content) else if is_another { :changed } else { continue }
   }
 
-  saves
+  kinds
 }
 
 // Returns none for a save that changes nothing.
@@ -276,7 +292,7 @@ fn Checker.save_kind(self, area: Str, content: Content) -> SaveKind? {
 
   trouble = @unusable.get(area).map(id => copy @ledger.faults[id].trouble)
   match content {
-    :absent => :removed
+    :absent | :listed => :removed
     :unusable(problem) if trouble == :file(area, problem) => none
     :drawn(outline) if trouble is none and @atlas.outline(area) == outline => none
     :unusable(_) | :drawn(_) => :changed
@@ -290,7 +306,6 @@ fn Checker.move_faults(
   saves: Map<Text, Save>,
   now: MonotonicTime,
 ) -> List<Notice> {
-  proved require every area, save in saves { save.area == area }
   claim @ledger.follows(old @ledger, now) and keeps_border_faults(@ledger, old @ledger)
   claim if moves.is_empty() { identical(self, old self) and result.is_empty() }
   claim every name, _ in @unusable { (old @unusable).has(name) or is_taken(name, moves) }
@@ -315,7 +330,7 @@ fn Checker.move_faults(
     }
 
     // A fault that's still under the new name is of a file that's gone.
-    notices.extend(@note_mended(saves[to]))
+    notices.extend(@note_mended(to, [saves[to]]))
     id = earlier.get(from) else continue
     @ledger.amend(id, :file(to, problem), [saves[to]], now)
     @unusable[to] = id
@@ -324,24 +339,30 @@ fn Checker.move_faults(
   notices
 }
 
-fn Checker.note_unusable(edit self, save: Save, problem: Problem, now: MonotonicTime) {
-  claim @unusable.has(save.area)
+fn Checker.note_unusable(
+  edit self,
+  name: Str,
+  problem: Problem,
+  saves: [Save],
+  now: MonotonicTime,
+) {
+  claim @unusable.has(name)
   claim @ledger.follows(old @ledger, now) and keeps_border_faults(@ledger, old @ledger)
-  claim every name, id in old @unusable { @unusable.get(name) == id }
+  claim every other, id in old @unusable { @unusable.get(other) == id }
 
-  if @unusable.get(save.area) is some(id) {
-    @ledger.amend(id, :file(save.area, problem), [save], now)
+  if @unusable.get(name) is some(id) {
+    @ledger.amend(id, :file(name, problem), saves, now)
   } else {
-    @unusable[save.area] = @ledger.open(:file(save.area, problem), [save], now)
+    @unusable[name] = @ledger.open(:file(name, problem), saves, now)
   }
 }
 
-fn Checker.note_mended(edit self, save: Save) -> List<Notice> {
-  claim if (old @unusable).get(save.area) is some(id) { not @ledger.faults.has(id) }
+fn Checker.note_mended(edit self, name: Str, saves: [Save]) -> List<Notice> {
+  claim if (old @unusable).get(name) is some(id) { not @ledger.faults.has(id) }
   claim keeps_border_faults(@ledger, old @ledger)
 
-  id = @unusable.swap_remove(save.area) else return []
-  if @ledger.close(id) { [:repaired(id, [save])] } else { [] }
+  id = @unusable.swap_remove(name) else return []
+  if @ledger.close(id) { [:repaired(id, saves)] } else { [] }
 }
 
 fn Checker.check_borders(
@@ -450,21 +471,28 @@ spec fn is_waiting(finding: Finding, ledger: Ledger, now: MonotonicTime) -> Bool
   }
 }
 
-// Warns about each fault whose wait was up by `time`.
-pub fn Checker.warn(edit self, time: MonotonicTime) -> List<Notice> {
-  claim every notice in result {
-    notice is :warning(id, fault)
-      and (old @ledger).faults.get(id) == fault
-      and is_overdue(fault, time)
+pub fn Checker.warn(edit self, time: MonotonicTime) -> List<(Int, Fault)> {
+  claim has_warned(old @ledger, @ledger, result, time)
+  claim every (id, fault) in result {
+    (old @ledger).faults.get(id) == fault and is_overdue(fault, time)
   }
 
-  claim every id, was in (old @ledger).faults {
+  @ledger.warn_all(time)
+}
+
+// Each fault whose time was up is among the warnings, unless it's the same as at its last one. The
+// others go on waiting as they were.
+pub spec fn has_warned(
+  earlier: Ledger,
+  later: Ledger,
+  warnings: [(Int, Fault)],
+  time: MonotonicTime,
+) -> Bool {
+  every id, was in earlier.faults {
     if is_overdue(was, time) {
-      was.is_reported() or result.has(:warning(id, was))
+      was.is_reported() or warnings.has((id, was))
     } else {
-      @ledger.faults.get(id) == was
+      later.faults.get(id) == was
     }
   }
-
-  @ledger.warn_all(time).sorted_by(((id, _)) => id).map(((id, fault)) => Notice.warning(id, fault))
 }

@@ -1,10 +1,11 @@
 import random
 import ./audit { Audit }
 import ./board { Board, Cell, block }
+import ./census { Census }
 import ./sketch { hole, polygon, rectangle, ring }
 
 // A checker with a wait of 30 s, and a short record of what it has reported.
-type Session { checker: Checker, start: MonotonicTime, log: List<Text> = [] }
+type Session { census: Census, start: MonotonicTime, log: List<Text> = [] }
 
 fn reading(area: Str, take content: Content) -> Reading {
   Reading { area, content, time: Moment.epoch() }
@@ -13,7 +14,7 @@ fn reading(area: Str, take content: Content) -> Reading {
 fn Session.of(areas: [(Str, Outline)]) -> Session {
   start = Clock.monotonic()
   files = areas.map(((area, outline)) => reading(area, :drawn(outline)))
-  Session { checker: Checker.new(files, 30s, start), start }
+  Session { census: Census.new(files, 30s, start), start }
 }
 
 // Two squares that share the line x = 10.
@@ -35,14 +36,14 @@ fn Session.record(edit self, second: Int, notices: [Notice]) {
 }
 
 fn Session.wait_until(edit self, second: Int) {
-  while @checker.ledger.next_due() is some(due) and due <= @start + 1s * second {
-    @record((due - @start).seconds(), @checker.warn(due))
+  while @census.next_due() is some(due) and due <= @start + 1s * second {
+    @record((due - @start).seconds(), @census.warn(due))
   }
 }
 
 fn Session.apply(edit self, second: Int, take readings: List<Reading>) {
   @wait_until(second)
-  @record(second, @checker.apply(readings, @start + 1s * second))
+  @record(second, @census.apply(readings, @start + 1s * second))
 }
 
 fn Session.save(edit self, second: Int, area: Str, outline: Outline) {
@@ -286,7 +287,7 @@ test "a gap all round a village is one fault, which gives both of its banks" {
   }
 
   expect session.finish() == "30: fault 1 by [1]"
-  expect session.checker.ledger.faults[1].trouble is :border(flaws) and flaws.size == 8
+  expect session.census.checkers[""].ledger.faults[1].trouble is :border(flaws) and flaws.size == 8
 }
 
 test "a gap is repaired on its own, though its edges run on into an overlap" {
@@ -591,12 +592,12 @@ test "places far apart on one border each have their own wait" (seed: u32) {
     }
 
     var found: [MonotonicTime?; 3] = [none; 3]
-    for _, fault in session.checker.ledger.faults {
+    for _, fault in session.census.checkers[""].ledger.faults {
       :border(flaws) = fault.trouble else panic("every file is usable")
       for flaw in flaws { found[flaw.span.segment.from.y / 40] = fault.due }
     }
 
     expect found == due
-      and session.checker.ledger.faults.size == due.count(time => time is not none)
+      and session.census.checkers[""].ledger.faults.size == due.count(time => time is not none)
   }
 }

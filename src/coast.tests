@@ -2,7 +2,8 @@
 import random
 import ./area_file { Content }
 import ./board { Board, Cell, Side, block, flood, outline_of, rim, sides_along }
-import ./checker { Checker, Reading }
+import ./census { Census }
+import ./checker { Reading }
 import ./inspection { Flaw }
 import ./spans { Span }
 
@@ -42,20 +43,20 @@ fn random_saves(areas: Areas, edit rng: random.Rng) -> Areas {
   saved
 }
 
-type Coast { areas: Areas, checker: Checker, now: MonotonicTime }
+type Coast { areas: Areas, census: Census, now: MonotonicTime }
 
 fn Coast.new(areas: Areas) -> Coast {
   now = Clock.monotonic()
-  Coast { areas, checker: Checker.new(readings(areas), 30s, now), now }
+  Coast { areas, census: Census.new(readings(areas), 30s, now), now }
 }
 
 fn Coast.save(edit self, saved: Areas) {
   for area, cells in saved { @areas[area] = cells }
-  _ = @checker.apply(readings(saved), @now)
+  _ = @census.apply(readings(saved), @now)
 }
 
 fn Coast.flaws(self) -> List<Flaw> {
-  @checker.ledger.faults.values().flat_map(fault => {
+  @census.checkers[""].ledger.faults.values().flat_map(fault => {
     :border(flaws) = fault.trouble else panic("every file is usable")
     copy flaws
   })
@@ -134,7 +135,7 @@ fn follow_first_gap(seed: u32) {
 
     // The loops around such a gap may cut a flaw short mid-cell, but a warning gives the whole
     // edge.
-    expect coast.checker.ledger.faults.any((_, fault) => {
+    expect coast.census.checkers[""].ledger.faults.any((_, fault) => {
       fault.opened_by.is_empty()
         and fault.trouble is :border(flaws)
         and flaws
@@ -218,7 +219,7 @@ test "a gap's fault gives all of its rim, however it came to be enclosed" (seed:
     for gap in coast.enclosed(block(-1, -1, 13, 10)) {
       banks = Set.of(rim(gap).map(side => side.reversed()))
       expect sides_of(coast.flaws()).has_all(banks)
-      expect not was_sound or coast.checker.ledger.faults.any((_, fault) => {
+      expect not was_sound or coast.census.checkers[""].ledger.faults.any((_, fault) => {
         fault.trouble is :border(flaws) and sides_of(flaws).has_all(banks)
       })
     }

@@ -1,11 +1,11 @@
-// The open faults, and when to warn about each.
+// One folder's open faults, and when to warn about each.
 import ./area_file { Problem }
 import ./inspection { Flaw }
 
 pub type SaveKind = created | changed | removed
 
-// Saves are numbered from 1, in the order that they were seen.
-pub data Save { number: Int, area: Text, kind: SaveKind, time: Moment }
+// Saves are numbered from 1, in the order that they were seen. `folder` is where the file was then.
+pub data Save { number: Int, folder: Text = "", area: Text, kind: SaveKind, time: Moment }
 
 pub type Trouble = border(List<Flaw>) | file(name: Text, problem: Problem)
 
@@ -34,6 +34,7 @@ fn Trouble.is_same_as(self, other: Trouble) -> Bool {
 }
 
 pub data Fault {
+  folder: Text,
   trouble: Trouble,
   opened_by: List<Save>,        // empty if it was there at the start
   changed_by: List<Save> = [],  // since it was opened or last warned about
@@ -53,9 +54,10 @@ fn Fault.needs_warning(self) -> Bool {
 }
 
 pub type Ledger {
+  pub readonly folder: Text,
   pub readonly wait: Duration,
   pub readonly faults: Map<Int, Fault> = Map(),
-  next_id: Int = 1,
+  pub readonly next_id: Int,
 }
   claim every id, _ in @faults { id < @next_id }
 
@@ -92,7 +94,16 @@ pub spec fn Fault.has_wait_of(self, was: Fault) -> Bool {
   @opened_by == was.opened_by and @reported == was.reported and (was.due is none or @due == was.due)
 }
 
-pub fn Ledger.new(wait: Duration) -> Ledger { Ledger { wait } }
+pub fn Ledger.new(folder: Str, first_id: Int, wait: Duration) -> Ledger {
+  Ledger { folder, wait, next_id: first_id }
+}
+
+// Passes over the numbers that other folders' faults have taken.
+pub fn Ledger.skip_to(edit self, id: Int) {
+  require id >= @next_id
+
+  @next_id = id
+}
 
 pub fn Ledger.open(edit self, take trouble: Trouble, saves: [Save], now: MonotonicTime) -> Int {
   claim @follows(old self, now)
@@ -106,7 +117,7 @@ pub fn Ledger.open(edit self, take trouble: Trouble, saves: [Save], now: Monoton
 
   id = @next_id
   @next_id += 1
-  @faults[id] = Fault { trouble, opened_by: saves, due: now + @wait }
+  @faults[id] = Fault { folder: @folder, trouble, opened_by: saves, due: now + @wait }
   id
 }
 

@@ -6,7 +6,7 @@ fn save(number: Int) -> Save {
 
 test "a fault is warned about once, when its wait is up, however it changed meanwhile" {
   start = Clock.monotonic()
-  var ledger = Ledger.new(30s)
+  var ledger = Ledger.new("", 1, 30s)
   id = ledger.open(bad_line(1), [save(1)], start)
   ledger.amend(id, bad_line(2), [save(2)], start + 29s)
   expect ledger.next_due() == start + 30s and ledger.warn(id, start + 30s - 1us) is none
@@ -19,14 +19,14 @@ test "a fault is warned about once, when its wait is up, however it changed mean
 }
 
 test "a fault that's repaired in time leaves nothing to say" {
-  var ledger = Ledger.new(30s)
+  var ledger = Ledger.new("", 1, 30s)
   id = ledger.open(bad_line(1), [save(1)], Clock.monotonic())
   expect not ledger.close(id) and ledger.next_due() is none
 }
 
 test "a change after a warning gets its own wait, and no warning if it's undone" {
   start = Clock.monotonic()
-  var ledger = Ledger.new(30s)
+  var ledger = Ledger.new("", 1, 30s)
   id = ledger.open(bad_line(1), [], start)
   _ = ledger.warn(id, start + 30s)
   ledger.amend(id, bad_line(2), [save(1)], start + 40s)

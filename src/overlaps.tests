@@ -1,7 +1,8 @@
 // Areas that stray across one long, straight outer edge, and what's printed about them.
 import random
 import ./area_file { Content }
-import ./checker { Checker, Notice, Reading }
+import ./census { Census }
+import ./checker { Notice, Reading }
 import ./geometry { Segment }
 import ./outline { Outline, Ring }
 import ./report
@@ -14,30 +15,30 @@ fn readings(areas: [(Str, Outline)]) -> List<Reading> {
 }
 
 // A checker with a wait of 2 s. Each notice is printed after its time, in milliseconds.
-type Watch { checker: Checker, start: MonotonicTime, printed: Text = "" }
+type Watch { census: Census, start: MonotonicTime, printed: Text = "" }
 
 fn Watch.of(areas: [(Str, Outline)]) -> Watch {
   start = Clock.monotonic()
-  Watch { checker: Checker.new(readings(areas), 2s, start), start }
+  Watch { census: Census.new(readings(areas), 2s, start), start }
 }
 
 fn Watch.print(edit self, time: MonotonicTime, notices: [Notice]) {
   for notice in notices {
-    text = report.text(notice, @checker.atlas).replace(" at 1970-01-01T00:00:00.000Z", "")
+    text = report.text(notice, @census).replace(" at 1970-01-01T00:00:00.000Z", "")
     @printed.add("{(time - @start).ms()}: {text}")
   }
 }
 
 fn Watch.wait_until(edit self, ms: Int) {
-  while @checker.ledger.next_due() is some(due) and due <= @start + 1ms * ms {
-    @print(due, @checker.warn(due))
+  while @census.next_due() is some(due) and due <= @start + 1ms * ms {
+    @print(due, @census.warn(due))
   }
 }
 
 fn Watch.save(edit self, ms: Int, areas: [(Str, Outline)]) {
   @wait_until(ms)
   now = @start + 1ms * ms
-  @print(now, @checker.apply(readings(areas), now))
+  @print(now, @census.apply(readings(areas), now))
 }
 
 fn Watch.finish(edit self) -> Text {
@@ -355,7 +356,7 @@ fn compare_with_strays(seed: u32) {
 
     save_count += saved.size
     watch.save(ms, saved.map(area => (area[..], copy outlines[area])))
-    expect watch.checker.ledger.faults.size == expected.size
+    expect watch.census.checkers[""].ledger.faults.size == expected.size
     ms += 100 * (1 + rng.below(15))
     watch.check_warnings(ms, shore, edit expected)
   }
@@ -363,9 +364,9 @@ fn compare_with_strays(seed: u32) {
 
 // Each warning until then is about one overlap, and each overlap gets its first on time.
 fn Watch.check_warnings(edit self, ms: Int, shore: Shore, edit expected: Map<Int, Expected>) {
-  while @checker.ledger.next_due() is some(due) and due <= @start + 1ms * ms {
-    for notice in @checker.warn(due) {
-      warning = report.text(notice, @checker.atlas).replace(" at 1970-01-01T00:00:00.000Z", "")
+  while @census.next_due() is some(due) and due <= @start + 1ms * ms {
+    for notice in @census.warn(due) {
+      warning = report.text(notice, @census).replace(" at 1970-01-01T00:00:00.000Z", "")
       places = crossings_in(warning)
       at = shore.strays.find_where(stray => shore.has_crossings(stray, places))
         else panic("no overlap has the crossings in {warning}")

@@ -1,7 +1,8 @@
 // Cells only ever cross at whole-number points. These triangles cross anywhere.
 import random
 import ./area_file { Content }
-import ./checker { Checker, Reading }
+import ./census { Census }
+import ./checker { Reading }
 import ./outline { Outline }
 import ./sketch { hole, ring }
 
@@ -45,17 +46,17 @@ fn follow_spots(seed: u32, scale: Int) {
   var triangles = List.filled_by(2 + rng.below(2), _ => random_triangle(edit rng))
   start = Clock.monotonic()
   files = List.filled_by(triangles.size, at => reading(at, triangles[at], scale))
-  var checker = Checker.new(files, 30s, start)
+  var census = Census.new(files, 30s, start)
   for second in 0..8 {
     at = rng.below(triangles.size)
     triangles[at] = random_triangle(edit rng)
-    _ = checker.apply([reading(at, triangles[at], scale)], start + 1s * second)
+    _ = census.apply([reading(at, triangles[at], scale)], start + 1s * second)
     for spot in 0..24 * 24 {
       if area_count(triangles, spot) == 1 {
         faulty_since.swap_remove(spot)
       } else {
         since = faulty_since.get_or_insert(spot, second)
-        expect checker.ledger.next_due() is some(due) and due <= start + 1s * since + 30s
+        expect census.next_due() is some(due) and due <= start + 1s * since + 30s
       }
     }
   }

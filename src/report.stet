@@ -4,18 +4,20 @@ import time
 import ./area_file { Problem }
 import ./atlas { Atlas }
 import ./box_tree { BoxTree }
+import ./census { Census }
 import ./checker { Notice }
 import ./edges
 import ./geometry { Bounded, Crossing, Segment, max_coordinate }
 import ./inspection { Flaw, FlawKind, areas_of }
 import ./ledger { Fault, Save }
+import ./names { path_of }
 import ./spans { Span }
 import ./trades { Regrouping }
 
 // A heading, and indented lines below it.
-pub fn text(notice: Notice, atlas: Atlas) -> Text {
+pub fn text(notice: Notice, census: Census) -> Text {
   lines: List<Text> = match notice {
-    :warning(id, fault) => warning_lines(id, fault, atlas)
+    :warning(id, fault) => warning_lines(id, fault, census.checkers[fault.folder].atlas)
     :repaired(id, saves) => headed("fault {id} is repaired", save_lines("by", saves))
     :regrouped(regrouping) => headed(summary(regrouping), save_lines("by", regrouping.saves))
   }
@@ -26,15 +28,22 @@ pub fn text(notice: Notice, atlas: Atlas) -> Text {
 
 fn warning_lines(id: Int, fault: Fault, atlas: Atlas) -> List<Text> {
   title = if fault.reported is none { "fault {id}" } else { "fault {id} has changed" }
+  folder = fault.folder
   var lines = List<Text>()
   match fault.trouble {
     :border(flaws) => {
-      given = as_given(flaws, atlas)
-      areas = areas_of(given.map(((flaw, _)) => copy flaw)).keys().sorted()
+      given = as_given(flaws, folder, atlas)
+      areas =
+        areas_of(given.map(((flaw, _)) => copy flaw)).map(area => path_of(folder, area)).sorted()
       lines.push("{title}: borders don't meet in {areas.join(", ")}")
-      lines.extend(given.map(((flaw, words)) => "{flaw.area} {ends(flaw.span.segment)} {words}"))
+      lines.extend(
+        given.map(
+          ((flaw, words)) => "{path_of(folder, flaw.area)} {ends(flaw.span.segment)} {words}"
+        )
+      )
     }
-    :file(name, problem) => lines.push("{title}: {name} can't be used: {describe(problem)}")
+    :file(name, problem) =>
+      lines.push("{title}: {path_of(folder, name)} can't be used: {describe(problem)}")
   }
 
   if fault.opened_by.is_empty() { lines.push("already there at the start") }
@@ -54,13 +63,14 @@ fn summary(regrouping: Regrouping) -> Text {
 
 fn save_lines(role: Str, saves: [Save]) -> List<Text> {
   saves.map(save => {
-    "{role} save {save.number}: {save.area} {save.kind.name} at {time.format_ms(save.time)}"
+    path = path_of(save.folder, save.area)
+    "{role} save {save.number}: {path} {save.kind.name} at {time.format_ms(save.time)}"
   })
 }
 
 // Each line's flaw, and what it says is wrong. It gives a whole edge, since a flaw may end between
 // whole-number points. One that overlaps is given only for that, though its rest may border a gap.
-fn as_given(flaws: [Flaw], atlas: Atlas) -> List<(Flaw, Text)> {
+fn as_given(flaws: [Flaw], folder: Str, atlas: Atlas) -> List<(Flaw, Text)> {
   overlaps = flaws.filter(flaw => flaw.kind is :overlaps(_))
   overlapping = BoxTree.new(Set.of(overlaps.map(flaw => flaw.span.segment)).keys())
   var given = List<(Flaw, Text)>()
@@ -73,7 +83,7 @@ fn as_given(flaws: [Flaw], atlas: Atlas) -> List<(Flaw, Text)> {
     }
 
     given.extend(
-      whole.map(span => (Flaw { area, kind, span }, wrong(kind, span.segment, own, atlas)))
+      whole.map(span => (Flaw { area, kind, span }, wrong(kind, span.segment, own, folder, atlas)))
     )
   }
 
@@ -95,10 +105,10 @@ fn whole_edges(own: [Span], left_out: BoxTree<Segment>) -> List<Span> {
 }
 
 // Of the segment's crossings, only those that are on the fault's `own` spans are given.
-fn wrong(kind: FlawKind, segment: Segment, own: BoxTree<Span>, atlas: Atlas) -> Text {
+fn wrong(kind: FlawKind, segment: Segment, own: BoxTree<Span>, folder: Str, atlas: Atlas) -> Text {
   match kind {
     :borders_gap => "borders a gap"
-    :lost_partner(other) => "has lost its partner in {other}"
+    :lost_partner(other) => "has lost its partner in {path_of(folder, other)}"
     :overlaps(other) => {
       outline = atlas.outline(other) else panic("it's overlapped")
       var met = Set<Segment>()
@@ -108,7 +118,8 @@ fn wrong(kind: FlawKind, segment: Segment, own: BoxTree<Span>, atlas: Atlas) -> 
 
       crossings = met.keys().filter_map(edge => edge.crossing(segment))
       places = crossings.sorted_by(found => found.nearest).map(crossing => place(crossing))
-      if places.is_empty() { "overlaps {other}" } else { "crosses {other} {places.join(" and ")}" }
+      path = path_of(folder, other)
+      if places.is_empty() { "overlaps {path}" } else { "crosses {path} {places.join(" and ")}" }
     }
   }
 }

@@ -1,5 +1,5 @@
 import ./area_file
-import ./checker { Checker, Reading }
+import ./checker { Reading }
 import ./sketch { Dot, Small }
 
 fn reading(area: Str, corners: Str) -> Reading {
@@ -10,9 +10,9 @@ fn reading(area: Str, corners: Str) -> Reading {
 fn after_saving(area: Str, corners: Str) -> Text {
   now = Clock.monotonic()
   files = [reading("a", "0 0;10 0;10 10;0 10"), reading("b", "10 0;20 0;20 10;10 10")]
-  var checker = Checker.new(files, 1s, now)
-  _ = checker.apply([reading(area, corners)], now)
-  checker.warn(now + 1s).map(notice => text(notice, checker.atlas)).join("")
+  var census = Census.new(files, 1s, now)
+  _ = census.apply([reading(area, corners)], now)
+  census.warn(now + 1s).map(notice => text(notice, census)).join("")
 }
 
 test "a warning gives the edges, where they cross, and the save" {
@@ -31,9 +31,9 @@ test "a warning gives the edges, where they cross, and the save" {
 test "a warning gives the islands of a gap that's made by enclosing the outside" {
   now = Clock.monotonic()
   bay = reading("u", "0 0;30 0;30 30;20 30;20 10;10 10;10 30;0 30")
-  var checker = Checker.new([reading("v", "14 14;16 14;16 16;14 16"), bay], 1s, now)
-  _ = checker.apply([reading("lid", "0 30;30 30;30 40;0 40")], now)
-  expect checker.warn(now + 1s).map(notice => text(notice, checker.atlas)).join("") == """
+  var census = Census.new([reading("v", "14 14;16 14;16 16;14 16"), bay], 1s, now)
+  _ = census.apply([reading("lid", "0 30;30 30;30 40;0 40")], now)
+  expect census.warn(now + 1s).map(notice => text(notice, census)).join("") == """
     fault 1: borders don't meet in lid, u, v
       lid from (10, 30) to (20, 30) borders a gap
       u from (10, 10) to (10, 30) borders a gap
@@ -51,10 +51,10 @@ test "a warning gives the islands of a gap that's made by enclosing the outside"
 test "a heading names only the areas that its lines do" {
   now = Clock.monotonic()
   files = [reading("a", "0 0;10 0;10 10;0 10"), reading("b", "10 0;20 0;20 10;10 10")]
-  var checker = Checker.new(files, 1s, now)
-  _ = checker.apply([Reading { ..files[0], content: :absent }, reading("c", "5 4;12 4;12 6")], now)
-  [notice] = checker.warn(now + 1s) else panic("there's one fault")
-  expect text(notice, checker.atlas).starts_with("fault 1: borders don't meet in b, c\n")
+  var census = Census.new(files, 1s, now)
+  _ = census.apply([Reading { ..files[0], content: :absent }, reading("c", "5 4;12 4;12 6")], now)
+  [notice] = census.warn(now + 1s) else panic("there's one fault")
+  expect text(notice, census).starts_with("fault 1: borders don't meet in b, c\n")
 }
 
 test "each problem with a file is explained" {
@@ -80,12 +80,12 @@ test "any saves of triangles can be checked and reported" (
   is_huge: Bool,
 ) {
   scale = if is_huge { max_coordinate / 2 } else { 1 }
-  var now = Clock.monotonic(), checker = Checker.new([], 2s, Clock.monotonic())
+  var now = Clock.monotonic(), census = Census.new([], 2s, Clock.monotonic())
   for (dots, area) in saves {
     corners = dots.map(dot => "{(dot.x - 2) * scale} {(dot.y - 2) * scale}").join(";")
     now += 1s
-    for notice in checker.apply([reading("{area}", corners)], now) + checker.warn(now) {
-      expect text(notice, checker.atlas).contains("by save")
+    for notice in census.apply([reading("{area}", corners)], now) + census.warn(now) {
+      expect text(notice, census).contains("by save")
     }
   }
 }

@@ -6,7 +6,8 @@ import system
 import tasks
 import unix
 import ./area_file
-import ./checker { Checker, Notice }
+import ./census { Census }
+import ./checker { Notice }
 import ./folder { Folder, Saved }
 import ./renamings { Renamings }
 import ./report
@@ -34,7 +35,7 @@ fn Noticed.now() -> Noticed { Noticed { since: Clock.monotonic(), time: Clock.no
 type Watcher {
   folder: Folder,
   events: TreeWatch,
-  checker: Checker,
+  census: Census,
   unread: Map<Text, Noticed> = Map(),      // oldest first
   renamings: Renamings = Renamings.new(),  // among the unread
   survey_due: MonotonicTime,
@@ -50,14 +51,14 @@ pub fn run(top: Path, wait: Duration) {
   events = file_watch.watch_tree_filtered(top, [], is_ignored)
   var folder = Folder.new(top)
   files = folder.read_all(Clock.now())
-  checker = Checker.new(files, wait, Clock.monotonic())
-  var watcher = Watcher { folder, events, checker, survey_due: Clock.monotonic() + survey_interval }
-  areas = watcher.checker.files().size.with_noun("area", "areas")
+  census = Census.new(files, wait, Clock.monotonic())
+  var watcher = Watcher { folder, events, census, survey_due: Clock.monotonic() + survey_interval }
+  areas = watcher.census.files().size.with_noun("area", "areas")
   Log.line("watching {system.unquoted_line(areas)}, and waiting {wait} for matching edits")
 
   while not tasks.is_canceled() { watcher.step() }
 
-  open = watcher.checker.ledger.faults.size
+  open = watcher.census.fault_count()
   if open > 0 {
     Log.line("stopped with {system.unquoted_line(open.with_noun("fault", "faults"))} still open")
   }
@@ -65,22 +66,22 @@ pub fn run(top: Path, wait: Duration) {
 
 fn Watcher.step(edit self) {
   // Deadlines are judged by a time that has come.
-  claim before Checker.warn(_, time) {
+  claim before Census.warn(_, time) {
     any Clock.monotonic() returned seen { seen == time }
   }
 
   // First the files themselves are looked over for a repair, and the saves are checked.
-  claim before Checker.warn(_, _) {
+  claim before Census.warn(_, _) {
     Folder.changed_names returned _
       and after Folder.changed_names(_) returned _ { Watcher.check_saves returned _ }
   }
 
   claim if succeeds {
-    after Checker.warn(_, _) returned warnings { Watcher.print(_, warnings) returned _ }
+    after Census.warn(_, _) returned warnings { Watcher.print(_, warnings) returned _ }
   }
 
   never_due = MonotonicTime.distant_future()
-  warning_due = @checker.ledger.next_due() else never_due
+  warning_due = @census.next_due() else never_due
   reading_due = if @unread.is_empty() { never_due } else { @unread.value_at(0).since + settle_time }
   next_due = min(@survey_due, min(warning_due, reading_due))
   now = Clock.monotonic()
@@ -95,7 +96,7 @@ fn Watcher.step(edit self) {
   // A repair may have been saved in time, and its event be still on its way or lost.
   if min(@survey_due, warning_due) <= now { @survey() }
   @check_saves()
-  if warning_due <= now { @print(@checker.warn(now)) }
+  if warning_due <= now { @print(@census.warn(now)) }
 }
 
 // Returns none if no changes come in time.
@@ -118,7 +119,7 @@ fn Watcher.note(edit self, change: unix.Change, noticed: Noticed) {
   name = system.decode_file_name(change.name)
   match change.kind {
     :watch_ended => fail error.other("the folder was removed or moved")
-    :events_lost => for area in @checker.files().keys() + @folder.area_names() {
+    :events_lost => for area in @census.files() + @folder.area_names() {
       @note_progress(area, noticed, @apparent_progress(area))
     }
     _ if not area_file.is_area_name(name) => {}
@@ -198,7 +199,7 @@ fn Watcher.check_saves(edit self) {
   }
 
   @note_all(meanwhile)
-  @print(@checker.apply(readings, Clock.monotonic()))
+  @print(@census.apply(readings, Clock.monotonic()))
 }
 
 // An editor's save moves a file from or to a name that isn't watched, so only one half is reported.
@@ -228,5 +229,5 @@ fn Watcher.is_half_written(self, name: Str, noticed: Noticed) -> Bool {
 }
 
 fn Watcher.print(self, notices: [Notice]) {
-  for notice in notices { io.write_stdout(report.text(notice, @checker.atlas)) }
+  for notice in notices { io.write_stdout(report.text(notice, @census)) }
 }
