@@ -1,5 +1,5 @@
 // The format of an area's file: a corner on each line, and a word before each further ring.
-import ./geometry { Coordinate, Point }
+import ./geometry { Coordinate, Point, max_written }
 import ./outline { Defect, Outline, Ring }
 
 // What there is under an area's name. Under a folder's, it's `listed` if it can be read.
@@ -48,5 +48,6 @@ fn parse_coordinate(word: [u8], line_number: Int) -> Coordinate {
   }
 
   number = word.to_int() else fail Problem.out_of_range(line_number)
-  Coordinate.of(number) else fail Problem.out_of_range(line_number)
+  if number < -max_written or number > max_written { fail Problem.out_of_range(line_number) }
+  number
 }

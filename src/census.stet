@@ -3,6 +3,7 @@
 import ./checker { Checker, Notice, Reading, has_warned }
 import ./ledger { Fault, Save, SaveKind, is_overdue }
 import ./names
+import ./outline { Outline }
 
 pub type Census {
   wait: Duration,
@@ -19,7 +20,8 @@ pub fn Census.new(take readings: List<Reading>, wait: Duration, now: MonotonicTi
   var census = Census { wait }, rounds = by_folder(readings)
   _ = rounds.get_or_insert("", Round {})
   for folder in rounds.keys().sorted() {
-    files = replace(edit rounds[folder].readings, [])
+    var files = replace(edit rounds[folder].readings, [])
+    if census.frame_of(folder) is some(outline) { files.push(frame_reading(outline)) }
     checker = Checker.new(files, folder, census.next_fault, wait, now)
     census.next_fault = checker.ledger.next_id
     census.checkers[folder] = checker
@@ -41,6 +43,18 @@ fn by_folder(take readings: List<Reading>) -> Map<Text, Round> {
   rounds
 }
 
+// Returns none unless the folder's area has an outline, or one that stands in for it.
+fn Census.frame_of(self, folder: Str) -> Outline? {
+  if folder.is_empty() { return none }
+  (parent, area) = names.split(names.area_of(folder))
+  (try @checkers[parent].atlas.outline(area)).complement()
+}
+
+// Only a reading's save is ever dated, and the frame's is that of another.
+fn frame_reading(take outline: Outline) -> Reading {
+  Reading { area: names.frame, content: :drawn(outline), time: Moment.epoch() }
+}
+
 // The paths of all the areas' files, usable or not.
 pub fn Census.files(self) -> List<Text> {
   @checkers
@@ -58,8 +72,16 @@ pub fn Census.apply(edit self, take readings: List<Reading>, now: MonotonicTime)
   order = readings.map(reading => (copy reading.area, reading.time))
   var rounds = by_folder(readings), notices = List<Notice>()
   @number_saves(order, edit rounds)
+  for (path, _) in order {
+    parts = names.parts_of(path)
+    if @checkers.has(parts) { _ = rounds.get_or_insert(parts, Round {}) }
+  }
+
+  // A folder comes after the one above it, which has its area.
   for folder in rounds.keys().sorted() {
+    cause = area_save(folder, rounds)
     edit round = rounds[folder]
+    if cause is some(save) { @add_frame(edit round, folder, save) }
     edit checker = @checkers[folder]
     checker.number_faults_from(@next_fault)
     notices.append(checker.apply(replace(edit round.readings, []), round.saves, now))
@@ -67,6 +89,21 @@ pub fn Census.apply(edit self, take readings: List<Reading>, now: MonotonicTime)
   }
 
   notices
+}
+
+fn area_save(folder: Str, rounds: Map<Text, Round>) -> Save? {
+  if folder.is_empty() { return none }
+  (parent, area) = names.split(names.area_of(folder))
+  copy rounds.get(parent)?.saves.get(area)
+}
+
+// The frame is checked together with the parts, if this save has changed it. It's never taken away,
+// so the parts are held to their area's last outline.
+fn Census.add_frame(self, edit round: Round, folder: Str, save: Save) {
+  outline = @frame_of(folder) else return
+  if @checkers[folder].atlas.outline(names.frame) == outline { return }
+  round.readings.push(frame_reading(outline))
+  round.saves[names.frame] = save
 }
 
 fn Census.number_saves(edit self, order: [(Text, Moment)], edit rounds: Map<Text, Round>) {

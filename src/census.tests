@@ -1,7 +1,8 @@
 import ./area_file { Content }
-import ./outline { Outline }
+import ./geometry { max_written }
+import ./outline { Outline, Ring }
 import ./report
-import ./sketch { rectangle }
+import ./sketch { hole, polygon, rectangle, ring }
 
 fn reading(path: Str, take content: Content) -> Reading {
   Reading { area: path, content, time: Moment.epoch() }
@@ -87,4 +88,132 @@ test "saves and faults each have one numbering, whatever their folders" {
     32: fault 3: borders don't meet in t1/a.area, t1/b.area
       opened by save 4: t1/b.area changed
     """
+}
+
+test "a border that's moved between two tracts and not their blocks is a fault in each" {
+  var desk = Desk.new()
+  desk.save(0, [strip("t1.area", 0, 18)])
+  desk.save(5, [strip("t2.area", 18, 40)])
+  desk.save(40, [strip("t1/b.area", 10, 18), strip("t2.area", 20, 40)])
+  desk.save(45, [strip("t1.area", 0, 20), strip("t1/b.area", 10, 20)])
+  expect desk.finish() == """
+    30: fault 2: borders don't meet in t1.area, t1/b.area
+      t1.area from (18, 0) to (18, 10) has no part along it
+      t1/b.area from (18, 0) to (20, 0) lies outside t1.area
+      t1/b.area from (20, 0) to (20, 10) lies outside t1.area
+      t1/b.area from (18, 10) to (20, 10) lies outside t1.area
+      opened by save 1: t1.area changed
+    35: fault 3: borders don't meet in t2.area, t2/c.area
+      t2.area from (18, 0) to (18, 10) has no part along it
+      t2.area from (18, 10) to (20, 10) has no part along it
+      t2.area from (18, 0) to (20, 0) has no part along it
+      t2/c.area from (20, 0) to (20, 10) has lost its partner in t2.area
+      opened by save 2: t2.area changed
+    40: fault 2 is repaired
+      by save 3: t1/b.area changed
+    40: fault 3 is repaired
+      by save 4: t2.area changed
+    """
+}
+
+test "an edge that crosses the outline is given as any crossing is" {
+  var desk = Desk.new()
+  desk.save(0, [drawn("t1/a.area", polygon([0, 0, 10, 0, 10, 10, 0, 10, 2, 6, -2, 4]))])
+  expect desk.finish() == """
+    30: fault 1: borders don't meet in t1.area, t1/a.area
+      t1.area from (0, 0) to (0, 10) crosses t1/a.area at (0, 5)
+      t1/a.area from (-2, 4) to (0, 0) lies outside t1.area
+      t1/a.area from (0, 10) to (2, 6) borders a gap
+      t1/a.area from (-2, 4) to (2, 6) crosses t1.area at (0, 5)
+      opened by save 1: t1/a.area changed
+    """
+}
+
+test "an outline that a part follows isn't given, though another lies against it outside" {
+  var desk = Desk.new()
+  desk.save(0, [strip("t2/b.area", 10, 20)])
+  expect desk.finish().starts_with("30: fault 1: borders don't meet in t2.area, t2/b.area\n")
+  expect desk.printed.count("lies outside t2.area") == 4 and desk.printed.count(" from ") == 4
+}
+
+test "a side of the outline is given once, however many parts cover it" {
+  var desk = Desk.new()
+  desk.save(0, [
+    drawn("t1/a.area", polygon([0, 0, 10, 0, 10, 10, 0, 12])),
+    drawn("t1/b.area", polygon([10, 0, 20, 0, 20, 10, 18, 12, 10, 10])),
+  ])
+  expect desk.finish().contains("t1.area from (0, 10) to (20, 10) has no part along it")
+  expect desk.printed.count("has no part along it") == 1
+}
+
+test "the border between two parts crosses an outline that's drawn back over it" {
+  var desk = Desk.new()
+  desk.save(0, [drawn("t1.area", rectangle(0, 0, 20, 8))])
+  expect desk.finish().contains("t1.area from (0, 8) to (20, 8) crosses t1/a.area at (10, 8)")
+  expect desk.printed.count("lies outside t1.area") == 4
+}
+
+test "parts have to cover an area's islands, and leave its holes" {
+  (mainland, lake) = (ring([0, 0, 9, 0, 9, 9, 0, 9]), hole([3, 3, 6, 3, 3, 6]))
+  islet = ring([20, 0, 22, 0, 20, 2])
+  (rings, count): (List<Ring>, Int) = each(
+    ([mainland, lake, islet], 0),
+    ([mainland, lake], 1),
+    ([mainland, islet], 1),
+    ([mainland], 2),
+  )
+  var desk = Desk.of([
+    drawn("t.area", Outline.new([mainland, lake, islet])),
+    drawn("lake.area", polygon([3, 3, 6, 3, 3, 6])),
+    listed("t/"),
+    drawn("t/a.area", Outline.new(rings)),
+  ])
+  expect desk.finish().count("already there at the start") == count
+  expect desk.printed.count("has no part along it") == 3 * count
+}
+
+test "an area may reach the limit of the coordinates, and one unit off is a fault" {
+  (far, short) = (max_written, each(0, 1))
+  var desk = Desk.of([drawn("t.area", rectangle(-far, -far, far, far)), listed("t/")])
+  desk.save(0, [drawn("t/a.area", rectangle(-far, -far, far - short, far))])
+  expect desk.finish().count(" from ") == 4 * short
+}
+
+test "parts are held to the last usable outline" {
+  var desk = Desk.new()
+  desk.save(0, [reading("t1.area", :unusable(:not_a_corner(1)))])
+  desk.save(1, [strip("t1/a.area", 1, 10)])
+  desk.save(2, [strip("t1.area", 0, 20)])
+  expect desk.summary() == """
+    31: fault 2: borders don't meet in t1.area, t1/a.area
+      opened by save 2: t1/a.area changed
+    """
+}
+
+test "parts have an outer edge until their area has an outline, and then each fault has its own wait" {
+  var desk = Desk.of([
+    reading("t.area", :unusable(:not_a_corner(1))),
+    listed("t/"),
+    strip("t/a.area", 0, 20),
+  ])
+  desk.save(0, [strip("t/a.area", 1, 19)])
+  desk.save(10, [strip("t.area", 0, 20)])
+  desk.save(20, [strip("t/a.area", 1, 20)])
+  desk.save(25, [strip("t/a.area", 1, 21)])
+  expect desk.summary() == """
+    40: fault 2: borders don't meet in t.area, t/a.area
+      opened by save 2: t.area changed
+    55: fault 4: borders don't meet in t.area, t/a.area
+      opened by save 4: t/a.area changed
+    """
+}
+
+test "a split among parts gets its note, and a change to their area is no regrouping" {
+  var desk = Desk.new()
+  desk.save(0, [strip("t2/d.area", 30, 35)])
+  desk.save(10, [strip("t2/e.area", 35, 40)])
+  desk.save(50, [reading("t2/e.area", :absent)])
+  desk.save(60, [strip("t2.area", 20, 35)])
+  expect desk.finish().lines()[0] == "10: split: t2/d.area into t2/d.area, t2/e.area"
+  expect desk.printed.lines().size == 3
 }

@@ -88,7 +88,9 @@ pub fn Checker.new(
 }
 
 // The names of all the areas' files, usable or not.
-pub fn Checker.files(self) -> Set<Text> { Set.of(@atlas.areas() + @unusable.keys()) }
+pub fn Checker.files(self) -> Set<Text> {
+  Set.of(@atlas.areas() + @unusable.keys()).filter(name => name != names.frame)
+}
 
 pub fn Checker.number_faults_from(edit self, id: Int) { @ledger.skip_to(id) }
 
@@ -223,11 +225,12 @@ fn Checker.pair_up(
   for _, fault in @ledger.faults { blamed.extend(fault.opened_by.map(save => save.number)) }
   @trades.forget_idle(blamed, now)
   folder = @ledger.folder
-  @trades.add(revisions, saves, now).map(found => Notice.regrouped(Regrouping {
-    ..found,
-    before: found.before.map(area => names.path_of(folder, area)),
-    after: found.after.map(area => names.path_of(folder, area)),
-  }))
+  @trades.add(revisions.filter(revision => revision.area != names.frame), saves, now)
+    .map(found => Notice.regrouped(Regrouping {
+      ..found,
+      before: found.before.map(area => names.path_of(folder, area)),
+      after: found.after.map(area => names.path_of(folder, area)),
+    }))
 }
 
 // The unusable files that were renamed, by their old names. Any other renaming is a removal and a

@@ -1,7 +1,10 @@
 // Exact geometry on whole-number points. Left and right are as on a map, with y pointing north.
 
-// Within this range, every product below fits in an i128.
-pub const max_coordinate = 1_000_000_000_000_000
+// How far from 0 a file's numbers may be.
+pub const max_written = 1_000_000_000_000_000
+
+// This leaves room for a ring around any area. Within it, every product below fits in an i128.
+pub const max_coordinate = max_written + 1
 
 pub type Coordinate = Int where -max_coordinate <= it <= max_coordinate
 

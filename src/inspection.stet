@@ -10,6 +10,7 @@ import ./edges
 import ./facing
 import ./gaps
 import ./geometry { Bounded, Bounds, Segment }
+import ./names
 import ./partners { Orphan, Partners }
 import ./spans { Span, Spot }
 
@@ -78,8 +79,11 @@ pub type Inspector { wait: Duration, shifts: List<Shift> = [], partners: Partner
 // The gaps that are already there count as ground that was given up, so that they're still known if
 // they come to open onto the outside.
 pub fn Inspector.new(atlas: Atlas, wait: Duration, now: MonotonicTime) -> Inspector {
-  strokes = gaps.loops_around(atlas.shores()).map(segment => (segment, now))
-  Inspector { wait, shifts: [Shift { strokes }], partners: Partners.new() }
+  Inspector { wait, shifts: [Shift { strokes: around_gaps(atlas, now) }], partners: Partners.new() }
+}
+
+fn around_gaps(atlas: Atlas, now: MonotonicTime) -> List<Stroke> {
+  gaps.loops_around(atlas.shores()).map(segment => (segment, now))
 }
 
 // Returns all the flaws of an atlas that has just had these revisions. No flaw runs past an end of
@@ -94,8 +98,7 @@ pub fn Inspector.inspect(
   @shifts.retain(shift => not (shift.forgotten is some(time) and time <= now))
   earlier = @shifts.flat_map(shift => shift.strokes)
   @partners.update(atlas, revisions, earlier.map(((segment, _)) => segment))
-  latest = edges.net_of(revisions.flat_map(revision => revision.loops()))
-  strokes = edges.net(earlier + latest.map(segment => (segment, now)))
+  strokes = edges.net(unmatched_strokes(atlas, earlier, revisions, now))
   segments = strokes.map(((segment, _)) => segment)
   known_segments = Set.of(known.map(flaw => flaw.span.segment)).keys()
   pieces = cut_into_pieces(atlas, segments, BoxTree.new(@partners.orphans), known_segments)
@@ -107,6 +110,7 @@ pub fn Inspector.inspect(
 
   var flaws = List<(Flaw, Int?)>(), faulty = Set<Size>()
   for piece in pieces {
+    if is_followed_outline(piece.stretch, atlas) { continue }
     for (kind, whole) in piece.parts.flat_map(
       part => wrongs(part, piece.partner, enclosed.shores, gap_loops)
     ) {
@@ -120,6 +124,27 @@ pub fn Inspector.inspect(
 
   @keep_unsettled(strokes, labels, faulty)
   group_by_place(flaws, enclosed.ferries, atlas, segments, labels)
+}
+
+// A new frame is like a new start. As an edit it would never be matched, and its strokes would join
+// all the faults along the outline.
+fn unmatched_strokes(
+  atlas: Atlas,
+  earlier: [Stroke],
+  revisions: [Revision],
+  now: MonotonicTime,
+) -> List<Stroke> {
+  if revisions.any(revision => revision.area == names.frame and not revision.existed) {
+    return around_gaps(atlas, now)
+  }
+
+  latest = edges.net_of(revisions.flat_map(revision => revision.loops()))
+  earlier + latest.map(segment => (segment, now))
+}
+
+// An area's outline has no flaw where a part follows it from inside, whatever lies beyond it.
+fn is_followed_outline(stretch: Stretch, atlas: Atlas) -> Bool {
+  stretch.area == names.frame and atlas.has_partner(stretch.area, Span.of(stretch.segment))
 }
 
 // What's wrong with a part of a piece, and where.

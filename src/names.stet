@@ -5,6 +5,10 @@
 // The name by which a folder's checker knows the folder.
 pub const itself = ""
 
+// Parts have one more neighbor, the frame, which has all the ground that isn't their area's. So
+// they fill that area just when they have no gap or overlap.
+pub const frame = ".."
+
 pub fn is_folder(path: Str) -> Bool { path.ends_with("/") }
 
 // The folder that a file is in, and its name there. A folder gives its own path, and `itself`.
@@ -13,7 +17,15 @@ pub fn split(path: Str) -> (Str, Str) {
   (path[..start], path[start..])
 }
 
-pub fn path_of(folder: Str, name: Str) -> Text { folder + name }
+// The frame is known to the user as its area's file.
+pub fn path_of(folder: Str, name: Str) -> Text {
+  if name == frame { area_of(folder) } else { folder + name }
+}
+
+// The file whose parts are in this folder, and the other way round.
+pub fn area_of(folder: Str) -> Text { folder.trim_suffix("/") + ".area" }
+pub fn parts_of(area: Str) -> Text { area.trim_suffix(".area") + "/" }
 
 expect split("t1/b/c.area") == ("t1/b/", "c.area") and split("c.area") == ("", "c.area")
+expect path_of("t1/b/", frame) == "t1/b.area" and parts_of("t1/b.area") == "t1/b/"
 expect split("t1/") == ("t1/", itself)

@@ -1,7 +1,7 @@
 // The shape of one area.
 import ./box_tree { BoxTree }
 import ./edges
-import ./geometry { Bounded, Bounds, Crossing, Point, Segment }
+import ./geometry { Bounded, Bounds, Crossing, Point, Segment, max_coordinate }
 import ./spans { Span }
 
 part proofs/outline
@@ -147,6 +147,14 @@ fn true_corners(written: [Point]) -> List<Point> {
   }
 
   corners
+}
+
+// All the ground that isn't this area's, out to a ring that no file can reach.
+pub fn Outline.complement(self) -> Outline {
+  far = max_coordinate
+  corners = [(-far, -far), (far, -far), (far, far), (-far, far)].map(((x, y)) => Point { x, y })
+  pieces = directed_edges(Ring { corners }) catch _ { panic("it has four corners") }
+  Outline { edges: BoxTree.new((pieces + @edges.items.map(edge => edge.reversed())).sorted()) }
 }
 
 // Whether this area covers any of the ground just to the left of another area's edge.

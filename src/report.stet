@@ -7,10 +7,10 @@ import ./box_tree { BoxTree }
 import ./census { Census }
 import ./checker { Notice }
 import ./edges
-import ./geometry { Bounded, Crossing, Segment, max_coordinate }
+import ./geometry { Bounded, Crossing, Segment, max_written }
 import ./inspection { Flaw, FlawKind, areas_of }
 import ./ledger { Fault, Save }
-import ./names { path_of }
+import ./names { frame, path_of }
 import ./spans { Span }
 import ./trades { Regrouping }
 
@@ -73,7 +73,7 @@ fn save_lines(role: Str, saves: [Save]) -> List<Text> {
 fn as_given(flaws: [Flaw], folder: Str, atlas: Atlas) -> List<(Flaw, Text)> {
   overlaps = flaws.filter(flaw => flaw.kind is :overlaps(_))
   overlapping = BoxTree.new(Set.of(overlaps.map(flaw => flaw.span.segment)).keys())
-  var given = List<(Flaw, Text)>()
+  var given = List<(Flaw, Text)>(), bare = List<Span>()
   for (area, kind), alike in flaws.group_by(flaw => (copy flaw.area, copy flaw.kind)) {
     own = BoxTree.new(alike.map(flaw => flaw.span))
     whole = if kind is :overlaps(_) {
@@ -82,12 +82,22 @@ fn as_given(flaws: [Flaw], folder: Str, atlas: Atlas) -> List<(Flaw, Text)> {
       whole_edges(own.items, overlapping)
     }
 
-    given.extend(
-      whole.map(span => (Flaw { area, kind, span }, wrong(kind, span.segment, own, folder, atlas)))
-    )
+    for span in whole {
+      crossed = crossings(kind, span.segment, own, atlas)
+      if area == frame and crossed.is_empty() {
+        bare.push(span)
+      } else {
+        given.push((Flaw { area, kind, span }, wrong(kind, crossed, folder)))
+      }
+    }
   }
 
-  given.sorted_by(((flaw, _)) => (copy flaw.area, flaw.span.segment, "{flaw.kind}"))
+  // An outline that no part crosses is given once, however many parts cover it or have left it.
+  for span in whole_edges(bare, BoxTree.new([])) {
+    given.push((Flaw { area: frame, kind: :borders_gap, span }, "has no part along it"))
+  }
+
+  given.sorted_by(((flaw, _)) => (path_of(folder, flaw.area), flaw.span.segment, "{flaw.kind}"))
 }
 
 // The spans' segments, without what runs along any of those that are left out.
@@ -105,22 +115,25 @@ fn whole_edges(own: [Span], left_out: BoxTree<Segment>) -> List<Span> {
 }
 
 // Of the segment's crossings, only those that are on the fault's `own` spans are given.
-fn wrong(kind: FlawKind, segment: Segment, own: BoxTree<Span>, folder: Str, atlas: Atlas) -> Text {
+fn crossings(kind: FlawKind, segment: Segment, own: BoxTree<Span>, atlas: Atlas) -> List<Crossing> {
+  :overlaps(other) = kind else return []
+  outline = atlas.outline(other) else panic("it's overlapped")
+  var met = Set<Segment>()
+  own.each_near(segment.bounds(), span => {
+    if segment.covers(span.segment) { met.extend(span.meeting(outline.edges)) }
+  })
+
+  met.keys().filter_map(edge => edge.crossing(segment)).sorted_by(found => found.nearest)
+}
+
+fn wrong(kind: FlawKind, crossed: [Crossing], folder: Str) -> Text {
   match kind {
     :borders_gap => "borders a gap"
     :lost_partner(other) => "has lost its partner in {path_of(folder, other)}"
-    :overlaps(other) => {
-      outline = atlas.outline(other) else panic("it's overlapped")
-      var met = Set<Segment>()
-      own.each_near(segment.bounds(), span => {
-        if segment.covers(span.segment) { met.extend(span.meeting(outline.edges)) }
-      })
-
-      crossings = met.keys().filter_map(edge => edge.crossing(segment))
-      places = crossings.sorted_by(found => found.nearest).map(crossing => place(crossing))
-      path = path_of(folder, other)
-      if places.is_empty() { "overlaps {path}" } else { "crosses {path} {places.join(" and ")}" }
-    }
+    :overlaps(other) if crossed.is_empty() =>
+      "{if other == frame { "lies outside" } else { "overlaps" }} {path_of(folder, other)}"
+    :overlaps(other) =>
+      "crosses {path_of(folder, other)} {crossed.map(found => place(found)).join(" and ")}"
   }
 }
 
@@ -137,8 +150,7 @@ fn describe(problem: Problem) -> Text {
   match problem {
     :unreadable(reason) => reason
     :not_a_corner(line) => "line {line} isn't two whole numbers"
-    :out_of_range(line) =>
-      "line {line} has a number more than {max_coordinate.with_commas()} from 0"
+    :out_of_range(line) => "line {line} has a number more than {max_written.with_commas()} from 0"
     :bad_shape(:too_few_corners) => "a ring needs at least three corners"
     :bad_shape(:crosses_itself(crossing)) => "it crosses itself {place(crossing)}"
     :bad_shape(:retraces(segment)) => "it runs along itself {ends(segment)}"

@@ -79,7 +79,7 @@ test "any saves of triangles can be checked and reported" (
   saves: [([Dot; 3], Small); 10],
   is_huge: Bool,
 ) {
-  scale = if is_huge { max_coordinate / 2 } else { 1 }
+  scale = if is_huge { max_written / 2 } else { 1 }
   var now = Clock.monotonic(), census = Census.new([], 2s, Clock.monotonic())
   for (dots, area) in saves {
     corners = dots.map(dot => "{(dot.x - 2) * scale} {(dot.y - 2) * scale}").join(";")
