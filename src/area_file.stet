@@ -6,6 +6,7 @@ import ./outline { Defect, Outline, Ring }
 pub type Content = drawn(Outline) | listed | unusable(Problem) | absent
 
 pub type Problem =
+  | missing  // though its parts are there
   | unreadable(Text)
   | not_a_corner(line_number: Int)
   | out_of_range(line_number: Int)

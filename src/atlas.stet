@@ -212,6 +212,10 @@ pub fn Atlas.outline(self, area: Str) -> read Outline? { @outlines.get(area) }
 
 pub fn Atlas.areas(self) -> List<Text> { @outlines.keys() }
 
+pub fn Atlas.has_any(self, is_wanted: fn(Str) -> Bool) -> Bool {
+  @outlines.any((area, _) => is_wanted(area))
+}
+
 // Whether the span is part of this area's outline.
 pub fn Atlas.draws(self, area: Str, span: Span) -> Bool {
   @outlines.get(area) is some(outline) and span.is_covered(outline.edges_along(span))

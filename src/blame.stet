@@ -4,7 +4,8 @@ import ./box_tree { BoxTree }
 import ./edges
 import ./geometry { Segment }
 import ./inspection { Finding, Flaw, areas_of }
-import ./ledger { Save }
+import ./ledger { Save, in_order }
+import ./names
 
 // The areas whose revisions opened each of these new faults.
 pub fn culprits(opened: [Finding], revisions: [Revision]) -> List<Set<Text>> {
@@ -43,8 +44,12 @@ fn spoils(area: Str, loops: BoxTree<Segment>, flaw: Flaw) -> Bool {
 }
 
 // The saves of these areas. If there are none, another area was the cause, as when a new one fills
-// a gap, and it may have been any that was saved.
+// a gap, and it may have been any that was saved. A frame may have come with its folder's save too.
 pub fn saves_of(areas: Set<Text>, saves: Map<Text, Save>) -> List<Save> {
-  own = areas.keys().filter_map(area => copy saves.get(area))
-  (if own.is_empty() { saves.values() } else { own }).sorted_by(save => save.number)
+  var own = areas.keys().filter_map(area => copy saves.get(area))
+  if areas.has(names.frame) and saves.has(names.frame) and saves.get(names.itself) is some(save) {
+    own.push(save)
+  }
+
+  in_order(if own.is_empty() { saves.values() } else { own })
 }

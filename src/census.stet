@@ -1,5 +1,6 @@
 // Gives each folder a checker of its own, and numbers the saves and the faults of them all. Like a
 // checker, it reads no files and no clock. Its readings and notices name files by their paths.
+import ./area_file { Content, Problem }
 import ./checker { Checker, Notice, Reading, has_warned }
 import ./ledger { Fault, Save, SaveKind, is_overdue }
 import ./names
@@ -12,32 +13,53 @@ pub type Census {
   next_fault: Int = 1,
 }
 
-// The readings of one folder that are checked together, and those that count as saves.
-data Round { readings: List<Reading> = [], saves: Map<Text, Save> = Map() }
+// What was read of one folder at about the same time, and which of that counts as saves.
+data Round { own: Content? = none, files: List<Reading> = [], saves: Map<Text, Save> = Map() }
+
+fn Round.problem(self) -> Problem? {
+  if @own is some(:unusable(problem)) { problem } else { none }
+}
+
+// A reading, without its content.
+data Sighting { path: Text, time: Moment, is_removed_folder: Bool }
 
 // Takes a reading of each file, and of each folder below the watched one.
 pub fn Census.new(take readings: List<Reading>, wait: Duration, now: MonotonicTime) -> Census {
   var census = Census { wait }, rounds = by_folder(readings)
   _ = rounds.get_or_insert("", Round {})
   for folder in rounds.keys().sorted() {
-    var files = replace(edit rounds[folder].readings, [])
-    if census.frame_of(folder) is some(outline) { files.push(frame_reading(outline)) }
+    var files = replace(edit rounds[folder].files, [])
+    problem = rounds[folder].problem()
+    if problem is none and census.frame_of(folder) is some(outline) {
+      files.push(frame_reading(outline))
+    }
+
     checker = Checker.new(files, folder, census.next_fault, wait, now)
     census.next_fault = checker.ledger.next_id
     census.checkers[folder] = checker
+    _ = census.set_problem(folder, names.itself, problem, [], now)
   }
 
+  _ = census.check_for_areas(Map(), [], now)
   census
+}
+
+fn is_removed_folder(reading: Reading) -> Bool {
+  names.is_folder(reading.area) and reading.content is :absent
 }
 
 fn by_folder(take readings: List<Reading>) -> Map<Text, Round> {
   var rounds = Map<Text, Round>()
+  readings.retain(reading => not is_removed_folder(reading))
   for Reading { area: path, content, time, renamed_from } in take readings {
     (folder, area) = names.split(path)
     edit round = rounds.get_or_insert(folder, Round {})
-    if area == names.itself { continue }
-    former_name = renamed_from.map(from => copy names.split(from).1)
-    round.readings.push(Reading { area, content, time, renamed_from: former_name })
+    if area == names.itself {
+      round.own = content
+    } else {
+      former_name = renamed_from.map(from => copy names.split(from).1)
+      round.files.push(Reading { area, content, time, renamed_from: former_name })
+    }
   }
 
   rounds
@@ -67,54 +89,175 @@ pub fn Census.fault_count(self) -> Int {
 }
 
 // Takes what was saved at about the same time, in order, with one reading for each file. A renamed
-// file has one for its old name too, which is in the same folder.
+// file has one for its old name too, which is in the same folder. A folder has one if it's been
+// made or removed, or if whether it can be read has changed. What's in a removed folder has none.
 pub fn Census.apply(edit self, take readings: List<Reading>, now: MonotonicTime) -> List<Notice> {
-  order = readings.map(reading => (copy reading.area, reading.time))
+  order = readings.map(reading => Sighting {
+    path: reading.area,
+    time: reading.time,
+    is_removed_folder: is_removed_folder(reading),
+  })
+
+  ended = @remove_folders(readings)
   var rounds = by_folder(readings), notices = List<Notice>()
-  @number_saves(order, edit rounds)
-  for (path, _) in order {
-    parts = names.parts_of(path)
+  saves = @number_saves(order, edit rounds, now)
+  for save in saves {
+    if save.area == names.itself and save.kind is :removed {
+      notices.extend(ended[save.folder].map(id => Notice.repaired(id, [save])))
+    }
+
+    parts = names.parts_of(save.folder + save.area)
     if @checkers.has(parts) { _ = rounds.get_or_insert(parts, Round {}) }
   }
 
   // A folder comes after the one above it, which has its area.
   for folder in rounds.keys().sorted() {
-    cause = area_save(folder, rounds)
-    edit round = rounds[folder]
-    if cause is some(save) { @add_frame(edit round, folder, save) }
-    edit checker = @checkers[folder]
-    checker.number_faults_from(@next_fault)
-    notices.append(checker.apply(replace(edit round.readings, []), round.saves, now))
-    @next_fault = checker.ledger.next_id
+    causes = saves_of_whole(folder, rounds)
+    notices.append(@check(folder, edit rounds[folder], causes, now))
   }
 
+  notices + @check_for_areas(rounds, saves, now)
+}
+
+// Returns the faults that were warned about in each removed folder, or below it.
+fn Census.remove_folders(edit self, readings: [Reading]) -> Map<Text, List<Int>> {
+  var ended = Map<Text, List<Int>>()
+  for reading in readings {
+    if is_removed_folder(reading) { ended[reading.area] = [] }
+  }
+
+  if ended.is_empty() { return ended }
+  for folder, checker in take replace(edit @checkers, Map()) {
+    if names.nearest(folder, ended) is some(removed) {
+      ended[removed].extend(checker.ledger.warned_ids())
+    } else {
+      @checkers[folder] = checker
+    }
+  }
+
+  ended
+}
+
+// Returns all the saves. Each new folder gets its checker here.
+fn Census.number_saves(
+  edit self,
+  order: [Sighting],
+  edit rounds: Map<Text, Round>,
+  now: MonotonicTime,
+) -> List<Save> {
+  var kinds = Map<Text, Map<Text, SaveKind>>(), saves = List<Save>()
+  for folder, round in rounds {
+    is_new = not @checkers.has(folder)
+    if is_new {
+      @checkers[folder] = Checker.new([], folder, @next_fault, @wait, now)
+    }
+
+    kinds[folder] = @checkers[folder].save_kinds(round.files)
+    kinds[folder][names.itself] = if is_new { :created } else { :changed }
+  }
+
+  for Sighting { path, time, is_removed_folder } in order {
+    (folder, area) = names.split(path)
+    kind: SaveKind = if is_removed_folder {
+      :removed
+    } else {
+      kinds[folder].get(area) else continue
+    }
+
+    @save_count += 1
+    save = Save { number: @save_count, folder, area, kind, time }
+    if not is_removed_folder { rounds[folder].saves[area] = save }
+    saves.push(save)
+  }
+
+  saves
+}
+
+// Any save of the folder's area, and then any of the folder itself.
+fn saves_of_whole(folder: Str, rounds: Map<Text, Round>) -> List<Save> {
+  if folder.is_empty() { return [] }
+  [names.area_of(folder), copy folder].filter_map(path => {
+    (parent, name) = names.split(path)
+    copy rounds.get(parent)?.saves.get(name)
+  })
+}
+
+// The frame is checked together with the parts, if one of the `causes` has changed it. It's never
+// taken away, so the parts are held to their area's last outline.
+fn Census.check(
+  edit self,
+  folder: Str,
+  edit round: Round,
+  causes: [Save],
+  now: MonotonicTime,
+) -> List<Notice> {
+  var notices = List<Notice>()
+  if round.saves.get(names.itself) is some(save) {
+    notices = @set_problem(folder, names.itself, round.problem(), [save], now)
+  }
+
+  if causes.first() is some(save) and @new_frame_of(folder) is some(outline) {
+    round.files.push(frame_reading(outline))
+    round.saves[names.frame] = save
+  }
+
+  edit checker = @checkers[folder]
+  checker.number_faults_from(@next_fault)
+  notices.append(checker.apply(replace(edit round.files, []), round.saves, now))
+  @next_fault = checker.ledger.next_id
   notices
 }
 
-fn area_save(folder: Str, rounds: Map<Text, Round>) -> Save? {
-  if folder.is_empty() { return none }
-  (parent, area) = names.split(names.area_of(folder))
-  copy rounds.get(parent)?.saves.get(area)
+// A folder that could never be read gets no frame, since it isn't known to be empty.
+fn Census.new_frame_of(self, folder: Str) -> Outline? {
+  checker = @checkers[folder]
+  had = checker.atlas.outline(names.frame)
+  if checker.has_problem(names.itself) and had is none and not checker.has_files() { return none }
+  outline = try @frame_of(folder)
+  if had == outline { none } else { outline }
 }
 
-// The frame is checked together with the parts, if this save has changed it. It's never taken away,
-// so the parts are held to their area's last outline.
-fn Census.add_frame(self, edit round: Round, folder: Str, save: Save) {
-  outline = @frame_of(folder) else return
-  if @checkers[folder].atlas.outline(names.frame) == outline { return }
-  round.readings.push(frame_reading(outline))
-  round.saves[names.frame] = save
+fn Census.set_problem(
+  edit self,
+  folder: Str,
+  name: Str,
+  problem: Problem?,
+  saves: [Save],
+  now: MonotonicTime,
+) -> List<Notice> {
+  edit checker = @checkers[folder]
+  checker.number_faults_from(@next_fault)
+  notices = checker.set_problem(name, problem, saves, now)
+  @next_fault = checker.ledger.next_id
+  notices
 }
 
-fn Census.number_saves(edit self, order: [(Text, Moment)], edit rounds: Map<Text, Round>) {
-  var kinds = Map<Text, Map<Text, SaveKind>>()
-  for folder, round in rounds { kinds[folder] = @checkers[folder].save_kinds(round.readings) }
-  for (path, time) in order {
-    (folder, area) = names.split(path)
-    kind = kinds[folder].get(area) else continue
-    @save_count += 1
-    rounds[folder].saves[area] = Save { number: @save_count, folder, area, kind, time }
+// A folder that has an area file anywhere in it needs a file of its own name beside it.
+fn Census.check_for_areas(
+  edit self,
+  rounds: Map<Text, Round>,
+  saves: [Save],
+  now: MonotonicTime,
+) -> List<Notice> {
+  var occupied = Set<Text>(), notices = List<Notice>()
+  for folder, checker in @checkers {
+    if checker.has_files() { occupied.extend(names.upward(folder).map(path => copy path)) }
   }
+
+  for folder in @checkers.keys().filter(path => not path.is_empty()).sorted() {
+    (parent, area) = names.split(names.area_of(folder))
+    lacks_area = occupied.has(folder) and not @checkers[parent].has_file(area)
+    if lacks_area == @checkers[folder].has_problem(names.frame) { continue }
+    var causes = saves_of_whole(folder, rounds).sorted_by(save => save.number)
+    if causes.is_empty() {
+      causes = saves.filter(save => save.folder.starts_with(folder))
+    }
+
+    problem: Problem? = if lacks_area { :missing } else { none }
+    notices.append(@set_problem(folder, names.frame, problem, causes, now))
+  }
+
+  notices
 }
 
 pub fn Census.next_due(self) -> MonotonicTime? {

@@ -217,3 +217,99 @@ test "a split among parts gets its note, and a change to their area is no regrou
   expect desk.finish().lines()[0] == "10: split: t2/d.area into t2/d.area, t2/e.area"
   expect desk.printed.lines().size == 3
 }
+
+test "an empty folder leaves its area a gap, until it's filled or removed" {
+  var desk = Desk.new()
+  desk.save(0, [strip("t3.area", 40, 50), listed("t3/")])
+  ending = each(strip("t3/e.area", 40, 50), reading("t3/", :absent))
+  desk.save(40, [ending])
+  expect desk.summary() == """
+    30: fault 1: borders don't meet in t3.area
+      opened by save 1: t3.area created
+      opened by save 2: t3/ created
+    40: fault 1 is repaired
+      by save 3: {ending.area} {if ending.content is :absent { "removed" } else { "created" }}
+    """
+  expect desk.printed.count("has no part along it") == 4
+}
+
+test "removing a folder ends the faults below it too" {
+  var desk = Desk.new()
+  desk.save(0, [listed("t1/a/"), strip("t1/a/x.area", 0, 9)])
+  desk.save(20, [strip("t1/b.area", 10, 19)])
+  desk.save(40, [reading("t1/", :absent)])
+  expect desk.summary() == """
+    30: fault 1: borders don't meet in t1/a.area, t1/a/x.area
+      opened by save 1: t1/a/ created
+      opened by save 2: t1/a/x.area created
+    40: fault 1 is repaired
+      by save 4: t1/ removed
+    """
+  expect desk.census.files().size == 4 and desk.census.fault_count() == 0
+}
+
+test "a folder needs its area's file once there's an area file anywhere in it" {
+  var desk = Desk.of([listed("x/"), listed("x/y/")])
+  desk.save(50, [strip("x/y/a.area", 0, 10)])
+  desk.save(90, [reading("x.area", :unusable(:not_a_corner(1)))])
+  desk.save(100, [reading("x/y/", :absent), strip("x.area", 0, 10), strip("x/y.area", 0, 10)])
+  expect desk.finish() == """
+    80: fault 1: x/ has no x.area
+      opened by save 1: x/y/a.area created
+    80: fault 2: x/y/ has no x/y.area
+      opened by save 1: x/y/a.area created
+    90: fault 1 is repaired
+      by save 2: x.area created
+    100: fault 2 is repaired
+      by save 3: x/y/ removed
+    """
+}
+
+test "parts are held to the outline of a file that's missing, even when none is left" {
+  var desk = Desk.of([strip("t.area", 0, 20), listed("t/"), strip("t/a.area", 0, 20)])
+  desk.save(0, [reading("t.area", :absent)])
+  desk.save(10, [strip("t/a.area", 0, 19)])
+  desk.save(35, [reading("t/a.area", :absent)])
+  expect desk.summary() == """
+    30: fault 1: t/ has no t.area
+      opened by save 1: t.area removed
+    35: fault 1 is repaired
+      by save 3: t/a.area removed
+    40: fault 2: borders don't meet in t.area
+      opened by save 2: t/a.area changed
+      changed by save 3: t/a.area removed
+    """
+}
+
+const denied: Content = :unusable(:unreadable("permission denied"))
+
+test "what a folder held stands in for it while it can't be read" {
+  var desk = Desk.new()
+  desk.save(0, [reading("t1/", denied)])
+  desk.save(10, [strip("t1.area", 1, 20)])
+  desk.save(50, [listed("t1/"), strip("t1/a.area", 1, 10)])
+  expect desk.summary() == """
+    30: fault 1: t1/ can't be used: permission denied
+      opened by save 1: t1/ changed
+    40: fault 2: borders don't meet in t1.area, t1/a.area
+      opened by save 2: t1.area changed
+    50: fault 1 is repaired
+      by save 3: t1/ changed
+    50: fault 2 is repaired
+      by save 4: t1/a.area changed
+    """
+}
+
+test "a folder that has never been read isn't taken for empty" {
+  var desk = Desk.of([strip("t.area", 0, 20), reading("t/", denied)])
+  desk.save(10, [strip("t.area", 0, 21)])
+  desk.save(50, [listed("t/")])
+  expect desk.summary() == """
+    30: fault 1: t/ can't be used: permission denied
+      already there at the start
+    50: fault 1 is repaired
+      by save 2: t/ changed
+    80: fault 2: borders don't meet in t.area
+      opened by save 2: t/ changed
+    """
+}

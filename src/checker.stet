@@ -89,7 +89,31 @@ pub fn Checker.new(
 
 // The names of all the areas' files, usable or not.
 pub fn Checker.files(self) -> Set<Text> {
-  Set.of(@atlas.areas() + @unusable.keys()).filter(name => name != names.frame)
+  Set.of(@atlas.areas() + @unusable.keys()).filter(name => names.is_file(name))
+}
+
+pub fn Checker.has_files(self) -> Bool {
+  @atlas.has_any(name => names.is_file(name)) or @unusable.any((name, _) => names.is_file(name))
+}
+
+pub fn Checker.has_problem(self, name: Str) -> Bool { @unusable.has(name) }
+
+// The folder itself and its area's file, which is the frame's, can be at fault as a file can.
+pub fn Checker.set_problem(
+  edit self,
+  name: Str,
+  problem: Problem?,
+  saves: [Save],
+  now: MonotonicTime,
+) -> List<Notice> {
+  claim @ledger.follows(old @ledger, now) and keeps_border_faults(@ledger, old @ledger)
+  claim @has_problem(name) == (problem is not none)
+  claim every other, id in old @unusable {
+    @unusable.get(other) == id or (other == name and problem is none)
+  }
+
+  @note_unusable(name, problem else return @note_mended(name, saves), saves, now)
+  []
 }
 
 pub fn Checker.number_faults_from(edit self, id: Int) { @ledger.skip_to(id) }
@@ -257,7 +281,7 @@ fn Checker.moves(self, readings: [Reading]) -> Map<Text, Move> {
   moves
 }
 
-fn Checker.has_file(self, area: Str) -> Bool {
+pub fn Checker.has_file(self, area: Str) -> Bool {
   @unusable.has(area) or @atlas.outline(area) is not none
 }
 

@@ -7,6 +7,13 @@ pub type SaveKind = created | changed | removed
 // Saves are numbered from 1, in the order that they were seen. `folder` is where the file was then.
 pub data Save { number: Int, folder: Text = "", area: Text, kind: SaveKind, time: Moment }
 
+// Gives each save once.
+pub fn in_order(take saves: List<Save>) -> List<Save> {
+  saves.sort_by(save => save.number)
+  saves.dedup()
+  saves
+}
+
 pub type Trouble = border(List<Flaw>) | file(name: Text, problem: Problem)
 
 // Whether the same things are wrong in just the same places. The edges that they're part of may
@@ -140,6 +147,10 @@ pub fn Ledger.amend(edit self, id: Int, take trouble: Trouble, saves: [Save], no
   if not is_changed { return }
   fault.changed_by.extend(saves)
   if fault.due is none { fault.due = now + @wait }
+}
+
+pub fn Ledger.warned_ids(self) -> List<Int> {
+  @faults.keys().filter(id => @faults[id].reported is not none).sorted()
 }
 
 // Forgets a repaired fault, and returns whether it had been warned about.

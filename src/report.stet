@@ -42,6 +42,7 @@ fn warning_lines(id: Int, fault: Fault, atlas: Atlas) -> List<Text> {
         )
       )
     }
+    :file(name, :missing) => lines.push("{title}: {folder} has no {path_of(folder, name)}")
     :file(name, problem) =>
       lines.push("{title}: {path_of(folder, name)} can't be used: {describe(problem)}")
   }
@@ -148,6 +149,7 @@ fn place(crossing: Crossing) -> Text {
 
 fn describe(problem: Problem) -> Text {
   match problem {
+    :missing => "it's missing"
     :unreadable(reason) => reason
     :not_a_corner(line) => "line {line} isn't two whole numbers"
     :out_of_range(line) => "line {line} has a number more than {max_written.with_commas()} from 0"
