@@ -14,7 +14,12 @@ pub type Census {
 }
 
 // What was read of one folder at about the same time, and which of that counts as saves.
-data Round { own: Content? = none, files: List<Reading> = [], saves: Map<Text, Save> = Map() }
+data Round {
+  own: Content? = none,
+  is_renamed: Bool = false,
+  files: List<Reading> = [],
+  saves: Map<Text, Save> = Map(),
+}
 
 fn Round.problem(self) -> Problem? {
   if @own is some(:unusable(problem)) { problem } else { none }
@@ -56,6 +61,7 @@ fn by_folder(take readings: List<Reading>) -> Map<Text, Round> {
     edit round = rounds.get_or_insert(folder, Round {})
     if area == names.itself {
       round.own = content
+      round.is_renamed = renamed_from is not none
     } else {
       former_name = renamed_from.map(from => copy names.split(from).1)
       round.files.push(Reading { area, content, time, renamed_from: former_name })
@@ -89,8 +95,11 @@ pub fn Census.fault_count(self) -> Int {
 }
 
 // Takes what was saved at about the same time, in order, with one reading for each file. A renamed
-// file has one for its old name too, which is in the same folder. A folder has one if it's been
-// made or removed, or if whether it can be read has changed. What's in a removed folder has none.
+// file has one for its old name too, which is in the same folder.
+//
+// A folder has one if it's been made, renamed or removed, or if whether it can be read has changed.
+// What's in it needs none for that. If it's renamed, or was removed from one that's renamed, its
+// `renamed_from` is the path that it had at the last call.
 pub fn Census.apply(edit self, take readings: List<Reading>, now: MonotonicTime) -> List<Notice> {
   order = readings.map(reading => Sighting {
     path: reading.area,
@@ -98,7 +107,7 @@ pub fn Census.apply(edit self, take readings: List<Reading>, now: MonotonicTime)
     is_removed_folder: is_removed_folder(reading),
   })
 
-  ended = @remove_folders(readings)
+  Rearranged { ended, moved } = @rearrange(readings)
   var rounds = by_folder(readings), notices = List<Notice>()
   saves = @number_saves(order, edit rounds, now)
   for save in saves {
@@ -110,6 +119,10 @@ pub fn Census.apply(edit self, take readings: List<Reading>, now: MonotonicTime)
     if @checkers.has(parts) { _ = rounds.get_or_insert(parts, Round {}) }
   }
 
+  for folder, renamed in moved {
+    @checkers[folder].move_to(folder, rounds[renamed].saves[names.itself], now)
+  }
+
   // A folder comes after the one above it, which has its area.
   for folder in rounds.keys().sorted() {
     causes = saves_of_whole(folder, rounds)
@@ -119,23 +132,41 @@ pub fn Census.apply(edit self, take readings: List<Reading>, now: MonotonicTime)
   notices + @check_for_areas(rounds, saves, now)
 }
 
-// Returns the faults that were warned about in each removed folder, or below it.
-fn Census.remove_folders(edit self, readings: [Reading]) -> Map<Text, List<Int>> {
-  var ended = Map<Text, List<Int>>()
-  for reading in readings {
-    if is_removed_folder(reading) { ended[reading.area] = [] }
-  }
+data Rearranged {
+  ended: Map<Text, List<Int>> = Map(),  // the faults that were warned about, by removed folder
+  moved: Map<Text, Text> = Map(),       // for each new path, the renamed folder that it's in or is
+}
 
-  if ended.is_empty() { return ended }
-  for folder, checker in take replace(edit @checkers, Map()) {
-    if names.nearest(folder, ended) is some(removed) {
-      ended[removed].extend(checker.ledger.warned_ids())
-    } else {
-      @checkers[folder] = checker
+// Folders may take each other's names, so all of them leave before any arrives.
+fn Census.rearrange(edit self, readings: [Reading]) -> Rearranged {
+  var result = Rearranged {}, changed = Map<Text, Reading>()
+  for reading in readings {
+    if is_removed_folder(reading) {
+      result.ended[reading.area] = []
+      changed[reading.renamed_from else reading.area] = reading
+    } else if names.is_folder(reading.area) and reading.renamed_from is some(from) {
+      changed[from] = reading
     }
   }
 
-  ended
+  if changed.is_empty() { return result }
+  for folder, checker in take replace(edit @checkers, Map()) {
+    from = names.nearest(folder, changed) else {
+      @checkers[folder] = checker
+      continue
+    }
+
+    to = changed[from].area
+    if is_removed_folder(changed[from]) {
+      result.ended[to].extend(checker.ledger.warned_ids())
+    } else {
+      path = to + folder[from.size..]
+      result.moved[path] = to
+      @checkers[path] = checker
+    }
+  }
+
+  result
 }
 
 // Returns all the saves. Each new folder gets its checker here.
@@ -153,7 +184,7 @@ fn Census.number_saves(
     }
 
     kinds[folder] = @checkers[folder].save_kinds(round.files)
-    kinds[folder][names.itself] = if is_new { :created } else { :changed }
+    kinds[folder][names.itself] = if is_new or round.is_renamed { :created } else { :changed }
   }
 
   for Sighting { path, time, is_removed_folder } in order {

@@ -313,3 +313,64 @@ test "a folder that has never been read isn't taken for empty" {
       opened by save 2: t/ changed
     """
 }
+
+fn renamed(from: Str, to: Str) -> Reading { Reading { ..listed(to), renamed_from: from } }
+
+test "a renamed folder keeps its faults and its stand-in outline, whichever is renamed first" {
+  var desk = Desk.new()
+  desk.save(0, [drawn("t1/b.area", rectangle(10, 0, 20, 9))])
+  steps: List<List<Reading>> = [
+    [reading("t1.area", :absent), strip("t9.area", 0, 20)],
+    [renamed("t1/", "t9/")],
+  ]
+  first = each(0, 1)
+  desk.save(10, steps[first])
+  desk.save(20, steps[1 - first])
+  expect desk.summary().lines()[3..] == [
+    "30: fault 1: borders don't meet in t9.area, t9/a.area, t9/b.area",
+    "  opened by save 1: t1/b.area changed",
+    "  changed by save {4 - 2 * first}: t9/ created",
+  ]
+  expect desk.printed.count(" from ") == 4 and desk.printed.count("renamed: ") == 1
+}
+
+test "a renaming changes every kind of fault below it, and puts off none" {
+  var desk = Desk.of([listed("x/"), reading("x/y/", denied), reading("x/a.area", denied)])
+  desk.save(20, [renamed("x/", "w/")])
+  desk.save(40, [renamed("w/", "v/")])
+  desk.save(50, [renamed("v/", "u/")])
+  expect desk.finish().lines().filter(line => not line.starts_with(" ")) == [
+    "30: fault 1: w/a.area can't be used: permission denied",
+    "30: fault 2: w/y/ can't be used: permission denied",
+    "30: fault 3: w/ has no w.area",
+    "70: fault 1 has changed: u/a.area can't be used: permission denied",
+    "70: fault 2 has changed: u/y/ can't be used: permission denied",
+    "70: fault 3 has changed: u/ has no u.area",
+  ]
+}
+
+test "a folder that's renamed and renamed back isn't warned about again" {
+  var desk = Desk.of([listed("x/"), strip("x/a.area", 0, 10)])
+  desk.save(40, [renamed("x/", "w/")])
+  desk.save(50, [renamed("w/", "x/")])
+  expect desk.finish().count("fault") == 1
+}
+
+test "folders may trade names, and one may be removed from another that's renamed" {
+  var desk = Desk.new()
+  desk.save(0, [listed("t1/a/"), strip("t2/d.area", 30, 39)])
+  desk.save(40, [
+    strip("t1.area", 20, 40),
+    strip("t2.area", 0, 20),
+    renamed("t1/", "t2/"),
+    renamed("t2/", "t1/"),
+    Reading { ..reading("t2/a/", :absent), renamed_from: "t1/a/" },
+  ])
+  expect desk.summary().lines()[4..] == [
+    "40: fault 1 is repaired",
+    "  by save 7: t2/a/ removed",
+    "70: fault 2 has changed: borders don't meet in t1.area, t1/d.area",
+    "  opened by save 2: t2/d.area changed",
+    "  changed by save 6: t1/ created",
+  ]
+}

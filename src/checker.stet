@@ -116,6 +116,10 @@ pub fn Checker.set_problem(
   []
 }
 
+pub fn Checker.move_to(edit self, folder: Str, save: Save, now: MonotonicTime) {
+  @ledger.move_to(folder, save, now)
+}
+
 pub fn Checker.number_faults_from(edit self, id: Int) { @ledger.skip_to(id) }
 
 // Takes files that were saved at about the same time, with one reading for each. A renamed file has

@@ -46,18 +46,21 @@ pub data Fault {
   opened_by: List<Save>,        // empty if it was there at the start
   changed_by: List<Save> = [],  // since it was opened or last warned about
   due: MonotonicTime?,          // none once it's been warned about, until it changes
-  reported: Trouble? = none,    // what the last warning said
+  reported: Warned? = none,
 }
+
+// What a fault's last warning said.
+pub data Warned { folder: Text, trouble: Trouble }
 
 // Whether it's been warned about, and hasn't changed since.
 pub spec fn Fault.is_reported(self) -> Bool {
-  @reported is some(last) and is_unchanged(last, @trouble)
+  @reported is some(last) and last.folder == @folder and is_unchanged(last.trouble, @trouble)
 }
 
 fn Fault.needs_warning(self) -> Bool {
   claim result == not @is_reported()
 
-  not (@reported is some(last) and last.is_same_as(@trouble))
+  not (@reported is some(last) and last.folder == @folder and last.trouble.is_same_as(@trouble))
 }
 
 pub type Ledger {
@@ -144,9 +147,27 @@ pub fn Ledger.amend(edit self, id: Int, take trouble: Trouble, saves: [Save], no
   edit fault = @faults[id]
   is_changed = not fault.trouble.is_same_as(trouble)
   fault.trouble = trouble
-  if not is_changed { return }
-  fault.changed_by.extend(saves)
-  if fault.due is none { fault.due = now + @wait }
+  if is_changed { fault.note_change(saves, now + @wait) }
+}
+
+fn Fault.note_change(edit self, saves: [Save], due: MonotonicTime) {
+  @changed_by = in_order(@changed_by + saves)
+  if @due is none { @due = due }
+}
+
+// A folder that's renamed keeps its faults. Their files' paths change, and so the faults do.
+pub fn Ledger.move_to(edit self, folder: Str, save: Save, now: MonotonicTime) {
+  claim @follows(old self, now)
+  claim every id, was in old @faults {
+    @faults.get(id) is some(fault) and fault.trouble == was.trouble and fault.folder == folder
+  }
+
+  @folder = folder
+  for id in @faults.keys() {
+    edit fault = @faults[id]
+    fault.folder = folder
+    fault.note_change([save], now + @wait)
+  }
 }
 
 pub fn Ledger.warned_ids(self) -> List<Int> {
@@ -174,7 +195,10 @@ fn Ledger.warn(edit self, id: Int, now: MonotonicTime) -> Fault? {
   claim if not is_due { @faults.get(id) == was }
   claim @faults.get(id) is some(fault)
     and fault.opened_by == was.opened_by
-    and (not is_due or (fault.due is none and fault.reported == was.trouble))
+    and (not is_due
+      or (fault.due is none
+        and fault.reported?.trouble == was.trouble
+        and fault.reported?.folder == was.folder))
   claim every other: Int {
     other == id or @faults.get(other) == (old @faults).get(other)
   }
@@ -182,7 +206,7 @@ fn Ledger.warn(edit self, id: Int, now: MonotonicTime) -> Fault? {
   edit fault = @faults[id]
   if not (fault.due is some(due) and due <= now) { return none }
   warning = if fault.needs_warning() { copy fault } else { none }
-  fault.reported = fault.trouble
+  fault.reported = Warned { folder: fault.folder, trouble: fault.trouble }
   fault.changed_by.clear()
   fault.due = none
   warning
