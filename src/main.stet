@@ -1,4 +1,4 @@
-// borders FOLDER [--wait DURATION]
+// borders FOLDER [--wait DURATION] [--parts]
 import cli
 import io
 import sockets
@@ -12,6 +12,7 @@ claim never uses files except [files.read]
 data Options {
   folder: cli.File,
   wait: Wait = 30s,  // how long a fault may last before it's warned about
+  parts: Bool,       // also check that the areas in each folder NAME fill NAME.area
 }
 
 Options is cli.Cli { folder as "FOLDER", wait as "--wait DURATION" }
@@ -19,7 +20,7 @@ Options is cli.Cli { folder as "FOLDER", wait as "--wait DURATION" }
 type Wait = Duration where it >= 0s
 
 fn watch(options: Options) -> u8 {
-  watcher.run(options.folder.path(), options.wait) catch e {
+  watcher.run(options.folder.path(), options.wait, options.parts) catch e {
     // A signal also makes file calls fail, which isn't worth reporting.
     if not tasks.is_canceled() { return io.report(1, "borders: {e}") }
   }

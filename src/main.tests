@@ -389,3 +389,269 @@ test "a wrong command line is refused" with scenarios {
     expect run_command("").exit_code == 2 and run_command("map --wait=-1s").exit_code == 2
   })
 }
+
+// The rest is about --parts, with a wait of 2 s.
+fn box(west: Int, south: Int, east: Int, north: Int) -> Text {
+  "{west} {south}\n{east} {south}\n{east} {north}\n{west} {north}\n"
+}
+
+fn save_strip(name: Str, west: Int, east: Int) {
+  write_file("map/{name}.area", box(west, 0, east, 10))
+}
+
+// Two tracts of two blocks each, in a row.
+fn save_tracts() {
+  save_strip("t1", 0, 20)
+  save_strip("t2", 20, 40)
+  for at, name in ["t1/a", "t1/b", "t2/c", "t2/d"] { save_strip(name, 10 * at, 10 * at + 10) }
+}
+
+fn with_tracts(scene: fn(HostProcess), options: Str = "--parts", areas: Int = 6) {
+  scenarios.run(main, autostart: false, () => {
+    save_tracts()
+    watcher = start_command("map --wait 2s {options}")
+    wait(1s)
+    expect watcher.stderr().contains("watching {areas} areas")
+    scene(watcher)
+  })
+}
+
+fn inside(path: Str, top: Path = "map") -> Path {
+  top.inside(path) else panic("it is a plain path")
+}
+
+fn move(from: Str, to: Str) { io.rename(inside(from), inside(to), durable: false) }
+fn make_folder(path: Str) { io.make_folders(inside(path), durable: false) }
+
+// Waits until 0.1 s after a notice is due, and checks that it came in the last 0.2 s.
+fn expect_after(watcher: HostProcess, due: Duration, notice: Str) {
+  before = untimed(watcher)
+  wait(due - 100ms)
+  expect untimed(watcher) == before
+  wait(200ms)
+  expect untimed(watcher).strip_prefix(before)?.trim() == notice
+}
+
+fn expect_no_more(watcher: HostProcess) {
+  before = watcher.stdout()
+  wait(1m)
+  expect watcher.stdout() == before
+}
+
+test "a border that's moved at every level in time raises no warning" with scenarios {
+  with_tracts(watcher => {
+    for (name, west, east) in [("t1", 0, 18), ("t2", 18, 40), ("t1/b", 10, 18), ("t2/c", 18, 30)] {
+      save_strip(name, west, east)
+      wait(500ms)
+    }
+
+    wait(1m)
+    expect watcher.stdout() == ""
+  })
+}
+
+test "blocks that are forgotten are warned about in each tract" with scenarios {
+  with_tracts(watcher => {
+    save_strip("t1", 0, 18)
+    wait(500ms)
+    save_strip("t2", 18, 40)
+    expect_after(watcher, 1.7s, """
+      fault 2: borders don't meet in t1.area, t1/b.area
+        t1.area from (18, 0) to (18, 10) has no part along it
+        t1/b.area from (18, 0) to (20, 0) lies outside t1.area
+        t1/b.area from (20, 0) to (20, 10) lies outside t1.area
+        t1/b.area from (18, 10) to (20, 10) lies outside t1.area
+        opened by save 1: t1.area changed
+      """)
+    expect_after(watcher, 400ms, """
+      fault 3: borders don't meet in t2.area, t2/c.area
+        t2.area from (18, 0) to (18, 10) has no part along it
+        t2.area from (18, 10) to (20, 10) has no part along it
+        t2.area from (18, 0) to (20, 0) has no part along it
+        t2/c.area from (20, 0) to (20, 10) has lost its partner in t2.area
+        opened by save 2: t2.area changed
+      """)
+    expect_no_more(watcher)
+  })
+}
+
+test "without the option, folders are ignored" with scenarios {
+  with_tracts(options: "", areas: 2, scene: watcher => {
+    save_strip("t1", 0, 18)
+    wait(500ms)
+    save_strip("t2", 18, 40)
+    save_strip("t3/e", 0, 5)
+    wait(1m)
+    expect watcher.stdout() == ""
+  })
+}
+
+test "a gap between parts is found at the start, though it reaches the outline" with scenarios {
+  scenarios.run(main, autostart: false, () => {
+    save_tracts()
+    save_strip("t1/a", 0, 9)
+    watcher = start_command("map --parts --wait 2s")
+    expect_after(watcher, 2s, """
+      fault 1: borders don't meet in t1.area, t1/a.area, t1/b.area
+        t1.area from (9, 10) to (10, 10) has no part along it
+        t1.area from (9, 0) to (10, 0) has no part along it
+        t1/a.area from (9, 0) to (9, 10) borders a gap
+        t1/b.area from (10, 0) to (10, 10) borders a gap
+        already there at the start
+      """)
+    expect_no_more(watcher)
+  })
+}
+
+test "a block at the map's edge may be removed, if its tract follows in time" with scenarios {
+  with_tracts(watcher => {
+    remove_file("map/t2/d.area")
+    wait(1s)
+    if each(true, false) {
+      save_strip("t2", 20, 30)
+      wait(1m)
+      expect watcher.stdout() == ""
+      return
+    }
+
+    expect_after(watcher, 1.2s, """
+      fault 1: borders don't meet in t2.area, t2/c.area, t2/d.area
+        t2.area from (30, 10) to (40, 10) has no part along it
+        t2.area from (30, 0) to (40, 0) has no part along it
+        t2.area from (40, 0) to (40, 10) has no part along it
+        t2/c.area from (30, 0) to (30, 10) has lost its partner in t2/d.area
+        opened by save 1: t2/d.area removed
+      """)
+    wait(700ms)
+    save_strip("t2", 20, 30)
+    expect_after(watcher, 200ms, "fault 1 is repaired\n  by save 2: t2.area changed")
+    expect_no_more(watcher)
+  })
+}
+
+test "a block may be moved to the next tract" with scenarios {
+  with_tracts(watcher => {
+    move("t1/b.area", "t2/b.area")
+    wait(500ms)
+    save_strip("t1", 0, 10)
+    wait(500ms)
+    save_strip("t2", 10, 40)
+    wait(1m)
+    expect watcher.stdout() == ""
+  })
+}
+
+test "parts are held to an unusable file's last outline" with scenarios {
+  with_tracts(watcher => {
+    write_file("map/t1.area", "oops")
+    wait(1s)
+    save_strip("t1/a", -1, 10)
+    expect_after(
+      watcher,
+      1.2s,
+      "fault 1: t1.area {typing_error}\n  opened by save 1: t1.area changed",
+    )
+    expect_after(watcher, 900ms, """
+      fault 2: borders don't meet in t1.area, t1/a.area
+        t1.area from (0, 0) to (0, 10) has no part along it
+        t1/a.area from (-1, 0) to (0, 0) lies outside t1.area
+        t1/a.area from (-1, 0) to (-1, 10) lies outside t1.area
+        t1/a.area from (-1, 10) to (0, 10) lies outside t1.area
+        opened by save 2: t1/a.area changed
+      """)
+    expect_no_more(watcher)
+  })
+}
+
+test "a new folder is watched, and its parts have to leave their area's hole" with scenarios {
+  scenarios.run(main, autostart: false, () => {
+    around = box(0, 0, 30, 30) + "hole\n" + box(10, 10, 20, 20)
+    for name in ["county", "county/t"] { write_file("map/{name}.area", around) }
+    write_file("map/city.area", box(10, 10, 20, 20))
+    watcher = start_command("map --parts --wait 2s")
+    wait(1s)
+    make_folder("county/t")
+    write_file("map/county/t/a.area", box(0, 0, 30, 30))
+    expect_after(watcher, 2.2s, """
+      fault 1: borders don't meet in county/t.area
+        county/t.area from (10, 10) to (20, 10) has no part along it
+        county/t.area from (10, 10) to (10, 20) has no part along it
+        county/t.area from (20, 10) to (20, 20) has no part along it
+        county/t.area from (10, 20) to (20, 20) has no part along it
+        opened by save 1: county/t/ created
+        opened by save 2: county/t/a.area created
+      """)
+    wait(700ms)
+    write_file("map/county/t/a.area", around)
+    expect_after(watcher, 200ms, "fault 1 is repaired\n  by save 3: county/t/a.area changed")
+    expect_no_more(watcher)
+  })
+}
+
+test "removing a folder ends its faults, however it goes" with scenarios {
+  with_tracts(watcher => {
+    save_strip("t1/a", 1, 10)
+    wait(3s)
+    if each(true, false) { io.remove_tree("map/t1", durable: false) } else { move("t1", ".t1") }
+    wait(1s)
+    expect untimed(watcher).ends_with("fault 1 is repaired\n  by save 2: t1/ removed")
+    expect_no_more(watcher)
+  })
+}
+
+test "a folder that's replaced at once keeps its faults' waits" with scenarios {
+  with_tracts(watcher => {
+    save_strip("t1/a", 1, 10)
+    wait(1s)
+    io.remove_tree("map/t1", durable: false)
+    wait(100ms)
+    save_strip("t1/a", 1, 10)
+    save_strip("t1/b", 10, 20)
+    wait(1.2s)
+    expect untimed(watcher).ends_with("opened by save 1: t1/a.area changed")
+    expect_no_more(watcher)
+  })
+}
+
+test "a folder that's moved into another is removed and created" with scenarios {
+  with_tracts(watcher => {
+    save_strip("t1/a", 1, 10)
+    wait(1s)
+    move("t1", "t2/x")
+    expect_after(
+      watcher,
+      2.2s,
+      "fault 2: t2/x/ has no t2/x.area\n  opened by save 3: t2/x/ created",
+    )
+    expect_no_more(watcher)
+  })
+}
+
+test "dotted names, links to folders and folders with no areas are ignored" with scenarios {
+  with_tracts(watcher => {
+    save_strip(".old/a", 0, 5)
+    save_strip("t1/.old/a", 0, 5)
+    save_strip("t1/.a", 0, 5)
+    write_file("map/docs/more/notes.txt", "")
+    file_details.make_symlink("t1", "map/t3")
+    file_details.make_symlink("../t2", "map/t1/a")
+    wait(1m)
+    expect watcher.stdout() == ""
+  })
+}
+
+test "a folder that can't be read is a fault, and its saves are found once it can" with scenarios {
+  with_tracts(watcher => {
+    save_strip("t1/a", 1, 10)
+    file_details.chmod("map/t1", 0)
+    expect_after(watcher, 2.2s, """
+      fault 1: t1/ can't be used: access is denied
+        opened by save 1: t1/ changed
+      """)
+    expect_no_more(watcher)
+    file_details.chmod("map/t1", 0x1ed)
+    expect_after(watcher, 200ms, "fault 1 is repaired\n  by save 2: t1/ changed")
+    wait(2s)
+    expect untimed(watcher).ends_with("opened by save 3: t1/a.area changed")
+  })
+}

@@ -1,5 +1,6 @@
 // Follows files from name to name, between one reading and the next.
 import ./checker { Reading }
+import ./names
 
 pub type Renamings {
   // For each name that a file has left or come to, what the file that's there now was last read as.
@@ -12,14 +13,18 @@ pub fn Renamings.new() -> Renamings { Renamings {} }
 // Linux reports a renaming in two halves, which have the same `move_id`.
 pub fn Renamings.depart(edit self, move_id: Int, name: Str) { @latest_departure = (move_id, name) }
 
-// Moving a file onto another is only a save of that one.
+// Moving a file onto another is only a save of that one, and moving it to another folder is no
+// renaming.
 pub fn Renamings.arrive(edit self, move_id: Int, name: Str, was_free: Bool) {
   (id, from) = @latest_departure.take() else return
-  if id != move_id { return }
+  if id != move_id or names.split(from).0 != names.split(name).0 { return }
   origin = @origins.put(from, none) else copy from
   is_vacated = @origins.get(name) is some(none)
   if was_free or is_vacated { @origins[name] = origin }
 }
+
+// For a file that won't be read, since its folder won't.
+pub fn Renamings.forget(edit self, name: Str) { @origins.swap_remove(name) }
 
 // Tells each reading what its file was last read as. Both names of a renaming have to be checked
 // together, so this leaves out a reading whose counterpart is missing.

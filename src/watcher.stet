@@ -5,10 +5,10 @@ import io
 import system
 import tasks
 import unix
-import ./area_file
 import ./census { Census }
-import ./checker { Notice }
-import ./folder { Folder, Saved }
+import ./checker { Notice, Reading }
+import ./folder { Folder, Followed, Saved }
+import ./names
 import ./renamings { Renamings }
 import ./report
 
@@ -27,10 +27,14 @@ const survey_interval = 10s
 // The last thing that's known to have happened to a file.
 type Progress = finished | written(MonotonicTime) | removed(MonotonicTime)
 
-// A file that has changed since it was read. Later changes don't move `since`.
+// A file or a folder that has changed since it was read. Later changes don't move `since`.
 data Noticed { since: MonotonicTime, time: Moment, progress: Progress = :finished }
 
 fn Noticed.now() -> Noticed { Noticed { since: Clock.monotonic(), time: Clock.now() } }
+
+fn Noticed.saved(self, area: Str) -> Saved {
+  Saved { area, time: @time, is_removed: @progress is :removed(_) }
+}
 
 type Watcher {
   folder: Folder,
@@ -41,15 +45,19 @@ type Watcher {
   survey_due: MonotonicTime,
 }
 
-fn is_ignored(name: [u8], is_folder: Bool) -> Bool {
-  is_folder or not area_file.is_area_name(system.decode_file_name(name))
+fn is_ignored(path: [u8], is_folder: Bool, has_parts: Bool) -> Bool {
+  folder.is_ignored(names.split(system.decode_file_name(path)).1, is_folder, has_parts)
 }
 
 // Watches until the task is canceled.
-pub fn run(top: Path, wait: Duration) {
+pub fn run(top: Path, wait: Duration, has_parts: Bool) {
   // The watch begins before the first listing, so that no save can fall between the two.
-  events = file_watch.watch_tree_filtered(top, [], is_ignored)
-  var folder = Folder.new(top)
+  events = file_watch.watch_tree_filtered(
+    top,
+    [],
+    (path, is_folder) => is_ignored(path, is_folder, has_parts),
+  )
+  var folder = Folder.new(top, has_parts)
   files = folder.read_all(Clock.now())
   census = Census.new(files, wait, Clock.monotonic())
   var watcher = Watcher { folder, events, census, survey_due: Clock.monotonic() + survey_interval }
@@ -101,7 +109,11 @@ fn Watcher.step(edit self) {
 
 // Returns none if no changes come in time.
 fn Watcher.next_changes(edit self, limit: Duration) -> List<unix.Change>? {
-  tasks.limit_waits(limit, () => @events.next_skipping(is_ignored))
+  has_parts = @folder.has_parts
+  tasks.limit_waits(
+    limit,
+    () => @events.next_skipping((path, is_folder) => is_ignored(path, is_folder, has_parts)),
+  )
 }
 
 // Waits for changes, and returns whether any came in time.
@@ -119,10 +131,13 @@ fn Watcher.note(edit self, change: unix.Change, noticed: Noticed) {
   name = system.decode_file_name(change.name)
   match change.kind {
     :watch_ended => fail error.other("the folder was removed or moved")
-    :events_lost => for area in @census.files() + @folder.area_names() {
+    :events_lost => for area in @census.files() + @folder.changed_names().keys() {
       @note_progress(area, noticed, @apparent_progress(area))
     }
-    _ if not area_file.is_area_name(name) => {}
+    _ if name.is_empty() or is_ignored(change.name, change.is_folder, @folder.has_parts) => {}
+    _ if change.is_folder => @note_folder("{name}/", change.kind, noticed)
+    // These are the files in a folder that has just arrived, which are found when it's followed.
+    _ if change.was_listed => {}
     :written => @note_progress(name, noticed, :written(noticed.since))
     :closed_after_write => @note_progress(name, noticed, :finished)
     :removed => @note_progress(name, noticed, :removed(noticed.since))
@@ -138,6 +153,15 @@ fn Watcher.note(edit self, change: unix.Change, noticed: Noticed) {
     // A new link or a change of mode has no close after it.
     :created | :metadata_changed => @note_if_new(name, noticed)
     :unreadable => {}
+  }
+}
+
+fn Watcher.note_folder(edit self, path: Str, kind: unix.ChangeKind, noticed: Noticed) {
+  if kind is :removed | :moved_away {
+    @folder.note_departure(path, if kind is :removed { :deleted } else { :left })
+    @note_progress(path, noticed, :removed(noticed.since))
+  } else {
+    @note_progress(path, noticed, :finished)
   }
 }
 
@@ -173,15 +197,21 @@ fn Watcher.check_saves(edit self) {
     }
   }
 
+  followed = @follow_folders()
+  order = if followed.readings.is_empty() { [] } else { @unread.keys() }
   var due = List<(Text, Noticed)>()
   for name, noticed in replace(edit @unread, Map()) {
-    if @is_unsettled(name, noticed) { @unread[name] = noticed } else { due.push((name, noticed)) }
+    if @is_unsettled(name, noticed) {
+      @unread[name] = noticed
+    } else if not names.is_folder(name) and @folder.reaches(name) {
+      due.push((name, noticed))
+    } else {
+      @renamings.forget(name)
+    }
   }
 
   finished = due.filter(((name, noticed)) => not @is_half_written(name, noticed))
-  saved = finished.map(((area, noticed)) => {
-    Saved { area, time: noticed.time, is_removed: noticed.progress is :removed(_) }
-  })
+  saved = finished.map(((area, noticed)) => noticed.saved(area))
 
   // A renaming during the reading may have put another file under a name.
   var whole = @folder.read_whole(saved)
@@ -198,21 +228,52 @@ fn Watcher.check_saves(edit self) {
     }
   }
 
+  for path in followed.strays { @note_if_new(path, Noticed.now()) }
   @note_all(meanwhile)
-  @print(@census.apply(readings, Clock.monotonic()))
+  @print(@census.apply(merged(followed.readings, readings, order), Clock.monotonic()))
+}
+
+// Finds what's become of the folders that have changed, and adds their files to the unread.
+fn Watcher.follow_folders(edit self) -> Followed {
+  saved = @unread.filter_map((path, noticed) => {
+    if names.is_folder(path) and not @is_unsettled(path, noticed) {
+      noticed.saved(path)
+    } else {
+      none
+    }
+  })
+
+  if saved.is_empty() { return Followed {} }
+  now = Noticed.now()
+  followed = @folder.follow(saved, now.time)
+  for path in followed.readings.map(reading => copy reading.area) + followed.files {
+    @note_if_new(path, names.nearest(path, @unread).map(around => @unread[around]) else now)
+  }
+
+  followed
+}
+
+// Saves are numbered in the order that they were seen.
+fn merged(folders: [Reading], take files: List<Reading>, order: [Text]) -> List<Reading> {
+  if folders.is_empty() { return files }
+  var positions = Map<Text, Int>()
+  for at, path in order { positions[path] = at }
+  files.extend(folders)
+  files.sort_by_int(reading => positions[reading.area])
+  files
 }
 
 // An editor's save moves a file from or to a name that isn't watched, so only one half is reported.
 fn renamed_names(changes: [unix.Change]) -> Set<Text> {
-  var names = Set<Text>()
+  var renamed = Set<Text>()
   moves = changes.filter(change => change.kind is :moved_away | :moved_here)
   for _, halves in moves.group_by(change => change.move_id) {
     if halves.size > 1 {
-      names.extend(halves.map(half => system.decode_file_name(half.name)))
+      renamed.extend(halves.map(half => system.decode_file_name(half.name)))
     }
   }
 
-  names
+  renamed
 }
 
 fn Watcher.is_unsettled(self, name: Str, noticed: Noticed) -> Bool {
