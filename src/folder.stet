@@ -48,6 +48,17 @@ fn Folder.look(self, path: Str, listing: Listing) -> Sight {
   if take entries is some(found) { :listed(found) } else { :elsewhere }
 }
 
+// A listing takes time, so it's tried again if a subfolder seems to be gone.
+fn Folder.look_hard(self, path: Str, listing: Listing) -> Sight {
+  for _ in 0..3 {
+    sight = @look(path, listing)
+    :listed(entries) = sight else return sight
+    if not subfolders.lacks_any(listing.subfolders, entries.subfolders) { return sight }
+  }
+
+  @look(path, listing)
+}
+
 fn Folder.entries(self, path: Str, listing: Listing) -> Entries? {
   opened = try @open(path, listing)
   var entries = Entries {}
@@ -110,7 +121,7 @@ pub fn Folder.knows(self, path: Str) -> Bool {
 }
 
 // Only the first report counts, since a later one is about some other folder.
-pub fn Folder.note_departure(edit self, path: Str, fate: Fate) {
+pub fn Folder.note_fate(edit self, path: Str, fate: Fate) {
   (parent, name) = names.split(path.trim_suffix("/"))
   edit listing = @listings.get(parent) else return
   edit known = listing.subfolders.get("{name}/") else return
@@ -155,7 +166,8 @@ fn Folder.walk(edit self, take hints: Map<Text, Saved>, care: Care, time: Moment
 
     listing.identity = visit.identity
     is_skipped = visit.care is :not_at_all or (visit.care is :hinted and not hinted.has(visit.path))
-    walk.visit(visit, edit listing, if is_skipped { none } else { @look(visit.path, listing) })
+    sight: Sight? = if is_skipped { none } else { @look_hard(visit.path, listing) }
+    walk.visit(visit, edit listing, sight)
     @listings[visit.path] = listing
   }
 

@@ -35,6 +35,12 @@ pub fn nearest<T>(path: Str, folders: Map<Text, T>) -> Text? {
   copy upward(path).first_where(folder => folders.has(folder))
 }
 
+// Where a file or folder has gone, if one of these folders took it along to its new path.
+pub fn moved(path: Str, new_paths: Map<Text, Text>) -> Text? {
+  from = try nearest(path, new_paths)
+  new_paths[from] + path[from.size..]
+}
+
 // The frame is known to the user as its area's file.
 pub fn path_of(folder: Str, name: Str) -> Text {
   if name == frame { area_of(folder) } else { folder + name }

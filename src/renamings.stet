@@ -23,6 +23,24 @@ pub fn Renamings.arrive(edit self, move_id: Int, name: Str, was_free: Bool) {
   if was_free or is_vacated { @origins[name] = origin }
 }
 
+// Takes the new paths of folders that were renamed. A file in one may have been renamed before
+// that, or after it, or both.
+pub fn Renamings.move_folders(edit self, new_paths: Map<Text, Text>) {
+  var earlier = Map<Text, Text?>(), later = Map<Text, Text?>()
+  for name, origin in @origins {
+    if names.moved(name, new_paths) is some(path) {
+      earlier[path] = if origin is some(from) { names.moved(from, new_paths) } else { none }
+    } else {
+      later[name] = origin
+    }
+  }
+
+  @origins = copy earlier
+  for name, origin in later {
+    @origins[name] = if origin is some(from) { copy earlier.get(from) else origin } else { none }
+  }
+}
+
 // For a file that won't be read, since its folder won't.
 pub fn Renamings.forget(edit self, name: Str) { @origins.swap_remove(name) }
 

@@ -157,12 +157,15 @@ fn Watcher.note(edit self, change: unix.Change, noticed: Noticed) {
 }
 
 fn Watcher.note_folder(edit self, path: Str, kind: unix.ChangeKind, noticed: Noticed) {
-  if kind is :removed | :moved_away {
-    @folder.note_departure(path, if kind is :removed { :deleted } else { :left })
-    @note_progress(path, noticed, :removed(noticed.since))
-  } else {
-    @note_progress(path, noticed, :finished)
+  match kind {
+    :removed => @folder.note_fate(path, :deleted)
+    :moved_away => @folder.note_fate(path, :left)
+    :moved_here => @folder.note_fate(path, :covered)
+    else => {}
   }
+
+  is_gone = kind is :removed | :moved_away
+  @note_progress(path, noticed, if is_gone { :removed(noticed.since) } else { :finished })
 }
 
 // Finds the files that have changed since they were read, without relying on events.
@@ -246,11 +249,32 @@ fn Watcher.follow_folders(edit self) -> Followed {
   if saved.is_empty() { return Followed {} }
   now = Noticed.now()
   followed = @folder.follow(saved, now.time)
+  @take_unread_along(followed.readings)
   for path in followed.readings.map(reading => copy reading.area) + followed.files {
     @note_if_new(path, names.nearest(path, @unread).map(around => @unread[around]) else now)
   }
 
   followed
+}
+
+// An unread file goes where its folder has gone. Its path is kept too, since it may have been
+// noticed when another folder had taken that name.
+fn Watcher.take_unread_along(edit self, folders: [Reading]) {
+  var new_paths = Map<Text, Text>()
+  for reading in folders {
+    if reading.content is not :absent and reading.renamed_from is some(from) {
+      new_paths[from] = reading.area
+    }
+  }
+
+  if new_paths.is_empty() { return }
+  @renamings.move_folders(new_paths)
+  for path, noticed in replace(edit @unread, Map()) {
+    @note_progress(path, noticed, noticed.progress)
+    if not names.is_folder(path) and names.moved(path, new_paths) is some(moved) {
+      @note_progress(moved, noticed, noticed.progress)
+    }
+  }
 }
 
 // Saves are numbered in the order that they were seen.
