@@ -1,10 +1,12 @@
-// Runs a checker beside a board of cells, and holds each fault and each notice to the rules.
+// Runs a checker beside a board of cells, and holds each fault and each notice to the rules. If the
+// board has a `frame`, its other areas are the parts of t.area, which has the rest of the land.
 import ./area_file { Content }
 import ./board { Board, Cell, Side, flood, outline_of, rim, sides_along }
 import ./census { Census }
 import ./checker { Notice, Reading }
 import ./inspection { FlawKind }
 import ./ledger { Save, SaveKind, Trouble }
+import ./names { frame }
 
 const wait_seconds = 30
 
@@ -34,7 +36,7 @@ fn Case.sides(self) -> Set<Side> { Set.of(@marks.map(mark => mark.side)) }
 fn Case.areas(self) -> Set<Text> { Set.of(@marks.keys().flat_map(mark => mark.areas())) }
 
 // A save, and the cells that it took or gave up.
-data Change { save: Save, cells: Set<Cell> }
+data Change { area: Text, save: Save, cells: Set<Cell> }
 
 pub type Audit {
   pub readonly board: Board,
@@ -47,14 +49,30 @@ pub type Audit {
   ever_drawn: Set<(Text, Side)> = Set(),
 }
 
-fn reading(area: Str, cells: Set<Cell>, second: Int) -> Reading {
+fn folder_of(board: Board) -> Str {
+  if board.areas.has(frame) { "t/" } else { "" }
+}
+
+// An area's folder, and its file's name there.
+fn file_of(area: Str, board: Board) -> (Text, Text) {
+  if area == frame { ("", "t.area") } else { (folder_of(board), area) }
+}
+
+fn reading(area: Str, board: Board, second: Int) -> Reading {
+  (folder, name) = file_of(area, board)
+  cells = if area == frame {
+    board.land.difference(board.areas[area])
+  } else {
+    copy board.areas[area]
+  }
+
   content: Content = if cells.is_empty() { :absent } else { :drawn(outline_of(cells)) }
-  Reading { area, content, time: Moment.from_seconds(second) }
+  Reading { area: folder + name, content, time: Moment.from_seconds(second) }
 }
 
 pub fn Audit.new(board: Board) -> Audit {
   start = Clock.monotonic()
-  files = board.areas.map((area, cells) => reading(area, cells, 0))
+  files = board.areas.keys().map(area => reading(area, board, 0))
   var audit = Audit { board, census: Census.new(files, 1s * wait_seconds, start), start }
   audit.check(board, [], [])
   audit
@@ -79,12 +97,27 @@ pub fn Audit.save(edit self, saved: Map<Text, Set<Cell>>) {
       :changed
     }
 
-    save = Save { number: @save_count, area, kind, time: Moment.from_seconds(@second) }
-    changes.push(Change { save, cells: had.difference(cells).union(cells.difference(had)) })
+    (folder, name) = file_of(area, @board)
+    save = Save {
+      number: @save_count,
+      folder,
+      area: name,
+      kind,
+      time: Moment.from_seconds(@second),
+    }
+
+    changes.push(Change { area, save, cells: had.difference(cells).union(cells.difference(had)) })
   }
 
-  readings = saved.map((area, cells) => reading(area, cells, @second))
-  notices = @census.apply(readings, @start + 1s * @second)
+  readings = saved.keys().map(area => reading(area, @board, @second))
+  elsewhere = if folder_of(@board).is_empty() {
+    []
+  } else {
+    @census.checkers[""].ledger.faults.keys()
+  }
+
+  var notices = @census.apply(readings, @start + 1s * @second)
+  notices.retain(notice => not (notice is :repaired(id, _) and elsewhere.has(id)))
   @check(before, changes, notices)
 }
 
@@ -94,6 +127,7 @@ pub fn Audit.wait(edit self, seconds: Int) {
   while @census.next_due() is some(due) and due <= @start + 1s * @second {
     for notice in @census.warn(due) {
       :warning(id, fault) = notice else panic("only warnings come with time")
+      if fault.folder != folder_of(@board) { continue }
       edit case = @cases[id]
       expect marks_of(fault.trouble) == case.marks and fault.opened_by == case.opened_by
       expect (fault.reported is not none) == case.is_warned
@@ -112,7 +146,7 @@ pub fn Audit.wait(edit self, seconds: Int) {
 
 fn Audit.check(edit self, before: Board, changes: [Change], notices: [Notice]) {
   earlier = replace(edit @cases, Map())
-  for id, fault in @census.checkers[""].ledger.faults {
+  for id, fault in @census.checkers[folder_of(@board)].ledger.faults {
     marks = marks_of(fault.trouble)
     @cases[id] = if earlier.get(id) is some(case) {
       Case { ..case, marks }
@@ -139,12 +173,17 @@ fn Audit.check(edit self, before: Board, changes: [Change], notices: [Notice]) {
   }
 }
 
+// An outline is sound wherever a part follows it from inside.
+fn Audit.is_sound(self, area: Str, side: Side) -> Bool {
+  @board.is_matched(side) or (area == frame and @board.drawn_by(side.reversed()) > 0)
+}
+
 // Rules 1 and 6: the faults give just the unmatched sides of faulty cells, and say what's wrong.
 fn Audit.check_coordinates(self) {
   given = Set.of(@cases.values().flat_map(case => case.marks.keys()))
   for Mark { area, kind, side } in given {
     expect @board.areas[area].has(side.left()) and not @board.areas[area].has(side.right())
-    expect not @board.is_matched(side)
+    expect not @is_sound(area, side)
     if kind is :lost_partner(other) { expect @ever_drawn.has((other, side.reversed())) }
 
     if kind is :overlaps(other) {
@@ -155,7 +194,7 @@ fn Audit.check_coordinates(self) {
   }
 
   for area, cells in @board.areas {
-    for side in rim(cells).filter(side => not @board.is_matched(side)) {
+    for side in rim(cells).filter(side => not @is_sound(area, side)) {
       for other in @board.owners(side.left()).filter(other => other != area) {
         expect given.has(Mark { area, kind: :overlaps(other), side })
       }
@@ -232,7 +271,7 @@ fn Audit.check_saves_named(self, case: Case, before: Board, changes: [Change]) {
   expect named.all(change => change.cells.has_any(place))
   for change in changes {
     own = change.cells.intersection(spoiled).filter(cell => {
-      @board.owners(cell).is_empty() or @board.owners(cell).has(change.save.area)
+      @board.owners(cell).is_empty() or @board.owners(cell).has(change.area)
     })
 
     if case.borders(own) { expect named.has(change) }

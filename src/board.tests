@@ -123,7 +123,7 @@ pub fn Board.patches(self) -> List<Set<Cell>> {
   patches
 }
 
-fn Board.drawn_by(self, side: Side) -> Int {
+pub fn Board.drawn_by(self, side: Side) -> Int {
   @areas.count((_, cells) => cells.has(side.left()) and not cells.has(side.right()))
 }
 

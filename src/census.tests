@@ -2,7 +2,7 @@ import ./area_file { Content }
 import ./geometry { max_written }
 import ./outline { Outline, Ring }
 import ./report
-import ./sketch { hole, polygon, rectangle, ring }
+import ./sketch { Dot, hole, polygon, rectangle, ring }
 
 fn reading(path: Str, take content: Content) -> Reading {
   Reading { area: path, content, time: Moment.epoch() }
@@ -373,4 +373,67 @@ test "folders may trade names, and one may be removed from another that's rename
     "  opened by save 2: t2/d.area changed",
     "  changed by save 6: t1/ created",
   ]
+}
+
+type Triangle = [Dot; 3]
+
+fn twice_area(t: Triangle) -> Int {
+  (t[1].x - t[0].x) * (t[2].y - t[0].y) - (t[1].y - t[0].y) * (t[2].x - t[0].x)
+}
+
+// Counts the steps from one whole-number point to the next, counterclockwise around the triangle.
+fn add_steps(edit steps: Map<(Int, Int, Int, Int), Int>, corners: Triangle, weight: Int) {
+  turn = twice_area(corners).sign() * weight
+  for at, from in corners {
+    to = corners[(at + 1) % 3]
+    count = (to.x - from.x).gcd(to.y - from.y)
+    for step in 0..count {
+      (dx, dy) = ((to.x - from.x) / count, (to.y - from.y) / count)
+      (x, y) = (from.x + step * dx, from.y + step * dy)
+      steps.get_or_insert((x, y, dx, dy), 0) += turn
+      steps.get_or_insert((x + dx, y + dy, -dx, -dy), 0) -= turn
+    }
+  }
+}
+
+// Parts cover a whole exactly once just when their edges add up to its edges.
+fn fill(parts: [Triangle], whole: Triangle) -> Bool {
+  var steps = Map<(Int, Int, Int, Int), Int>()
+  add_steps(edit steps, whole, -1)
+  for part in parts { add_steps(edit steps, part, 1) }
+  steps.all((_, count) => count == 0)
+}
+
+fn triangle(path: Str, corners: Triangle, scale: Int) -> Reading {
+  if twice_area(corners) == 0 { return reading(path, :absent) }
+  drawn(path, polygon(corners.flat_map(dot => copy [(dot.x - 2) * scale, (dot.y - 2) * scale][..])))
+}
+
+// Each step has new corners for the whole and a hub for its three parts, and saves any of the four.
+test "no fault is open just when the parts fill their area, before and after a restart" (
+  steps: [(Triangle, Dot, u8); 6],
+  is_huge: Bool,
+) {
+  scale = if is_huge { max_written / 2 } else { 1 }
+  paths: List<Text> = ["t/a.area", "t/b.area", "t/c.area", "t.area"]
+  var whole: Triangle = [Dot { x: 0, y: 0 }, Dot { x: 4, y: 0 }, Dot { x: 0, y: 4 }]
+  var files = [whole; 4]
+  var desk = Desk.of(List.filled_by(4, at => triangle(paths[at], files[at], scale)))
+  for second, (corners, hub, choice) in steps {
+    if twice_area(corners) != 0 and choice % 3 == 0 { whole = corners }
+    var saved = List<Reading>()
+    for at in 0..4 {
+      if choice >= 128 and ((choice >> at) & 1) == 0 { continue }
+      files[at] = if at == 3 { whole } else { [whole[at], whole[(at + 1) % 3], hub] }
+      saved.push(triangle(paths[at], files[at], scale))
+    }
+
+    desk.save(20 * second, saved)
+    restarted = Desk.of(List.filled_by(4, at => triangle(paths[at], files[at], scale)))
+    is_filled = fill(files[..3], files[3])
+    expect desk.census.checkers["t/"].ledger.faults.is_empty() == is_filled
+    expect (restarted.census.fault_count() == 0) == is_filled
+  }
+
+  _ = desk.finish()
 }

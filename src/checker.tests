@@ -218,10 +218,10 @@ test "an unusable file is a fault of its own, and its last outline stands in for
 
 // Squares of side 10, named by their column and row. The inner one is "11".
 fn Session.grid() -> Session {
-  names = List.filled_by(9, at => "{at % 3}{at / 3}")
+  squares = List.filled_by(9, at => "{at % 3}{at / 3}")
   Session.of(List.filled_by(9, at => {
     (x, y) = (at % 3 * 10, at / 3 * 10)
-    (names[at][..], rectangle(x, y, x + 10, y + 10))
+    (squares[at][..], rectangle(x, y, x + 10, y + 10))
   }))
 }
 
@@ -504,11 +504,12 @@ fn redrawn(area: Str, map: Board, edit rng: random.Rng) -> Set<Cell> {
 }
 
 // Four areas inside a frame, and two more that may be created. The first `early_edits` are made
-// before the checker starts.
-fn compare_with_cells(seed: u32, early_edits: Int) {
+// before the checker starts. If they `are_parts`, their area is redrawn too, but never removed.
+fn compare_with_cells(seed: u32, early_edits: Int, are_parts: Bool = false) {
   var rng = random.new(seed)
   var map = Board { land: block(0, 0, land_width, land_width), areas: Map() }
-  map.areas["frame"] = block(-1, -1, land_width + 1, land_width + 1).difference(map.land)
+  around = block(-1, -1, land_width + 1, land_width + 1).difference(map.land)
+  map.areas[if are_parts { names.frame } else { "frame" }] = around
   for at, area in area_names {
     (x, y) = (at % 2 * 3, at / 2 * 3)
     map.areas[area] = block(x, y, x + 3, y + 3).intersection(map.land)
@@ -520,8 +521,11 @@ fn compare_with_cells(seed: u32, early_edits: Int) {
   for _ in 0..10 {
     var saved = Map<Text, Set<Cell>>()
     for _ in 0..[1, 1, 1, 2, 3][rng.below(5)] {
-      area = area_names[rng.below(area_names.size)]
-      map.areas[area] = redrawn(area, map, edit rng)
+      is_whole = are_parts and rng.below(3) == 0
+      area = if is_whole { names.frame } else { area_names[rng.below(area_names.size)][..] }
+      cells = redrawn(area, map, edit rng)
+      if is_whole and cells.has_all(map.land) { continue }
+      map.areas[area] = if is_whole { cells.union(around) } else { cells }
       saved[area] = map.areas[area]
     }
 
@@ -534,6 +538,10 @@ fn compare_with_cells(seed: u32, early_edits: Int) {
 
 test "warnings agree with a model of areas that come and go" (seed: u32, starts_sound: Bool) {
   compare_with_cells(seed, if starts_sound { 0 } else { 3 })
+}
+
+test "warnings agree with a model of an area and its parts" (seed: u32, starts_sound: Bool) {
+  compare_with_cells(seed, if starts_sound { 0 } else { 3 }, are_parts: true)
 }
 
 test "a gap isn't forgotten when an overlap reaches another that it touches" {
