@@ -59,7 +59,8 @@ fn index_of(outlines: Map<Text, Outline>) -> BoxTree<Marker> {
 // Replaces or removes outlines, and rechecks the areas around them. An outline that still has the
 // same shape gets no revision.
 pub fn Atlas.revise(edit self, take saved: List<(Text, Outline?)>) -> List<Revision> {
-  claim if (old saved).is_empty() { identical(self, old self) and result.is_empty() }
+  spec is_idle = every (area, outline) in old saved { (old self).outline(area) == outline }
+  claim if is_idle { identical(self, old self) and result.is_empty() }
   claim every area: Text { @has_saved(area, old saved, old self) }
 
   // No change goes unreported, or the borders wouldn't be checked.
@@ -68,6 +69,7 @@ pub fn Atlas.revise(edit self, take saved: List<(Text, Outline?)>) -> List<Revis
   var revisions = List<Revision>()
   for at, (area, outline) in take saved {
     invariant every name: Text { @has_saved(name, (old saved)[..at], old self) }
+    invariant if is_idle { identical(self, old self) and revisions.is_empty() }
 
     if @outlines.get(area) == outline { continue }
     revisions.push(compare(area, @outlines.get(area), outline))

@@ -137,7 +137,6 @@ data Rearranged {
   moved: Map<Text, Text> = Map(),       // for each new path, the renamed folder that it's in or is
 }
 
-// Folders may take each other's names, so all of them leave before any arrives.
 fn Census.rearrange(edit self, readings: [Reading]) -> Rearranged {
   var result = Rearranged {}, changed = Map<Text, Reading>()
   for reading in readings {
@@ -150,9 +149,10 @@ fn Census.rearrange(edit self, readings: [Reading]) -> Rearranged {
   }
 
   if changed.is_empty() { return result }
-  for folder, checker in take replace(edit @checkers, Map()) {
+  var new_paths = Map<Text, Text>()
+  for folder, checker in @checkers {
     from = names.nearest(folder, changed) else {
-      @checkers[folder] = checker
+      new_paths[folder] = folder
       continue
     }
 
@@ -160,13 +160,34 @@ fn Census.rearrange(edit self, readings: [Reading]) -> Rearranged {
     if is_removed_folder(changed[from]) {
       result.ended[to].extend(checker.ledger.warned_ids())
     } else {
-      path = to + folder[from.size..]
-      result.moved[path] = to
-      @checkers[path] = checker
+      new_paths[folder] = to + folder[from.size..]
+      result.moved[new_paths[folder]] = to
     }
   }
 
+  @move_checkers(new_paths)
   result
+}
+
+// Drops those that have no new path. Folders may take each other's, so all leave before any
+// arrives.
+fn Census.move_checkers(edit self, new_paths: Map<Text, Text>) {
+  // A folder's faults and outlines all go with it.
+  claim every from, to in new_paths { identical(@checkers.get(to), (old @checkers).get(from)) }
+
+  var earlier = replace(edit @checkers, Map())
+  for from, to in new_paths {
+    invariant every was, path in new_paths {
+      if _rest.has(was) {
+        identical(earlier.get(was), (old @checkers).get(was))
+      } else {
+        @checkers.has(path) and identical(@checkers.get(path), (old @checkers).get(was))
+      }
+    }
+
+    if @checkers.has(to) { panic("no two folders have one path") }
+    @checkers[to] = earlier.swap_remove(from) else panic("it had a checker")
+  }
 }
 
 // Returns all the saves. Each new folder gets its checker here.
@@ -176,6 +197,8 @@ fn Census.number_saves(
   edit rounds: Map<Text, Round>,
   now: MonotonicTime,
 ) -> List<Save> {
+  claim every folder, checker in old @checkers { identical(@checkers.get(folder), checker) }
+
   var kinds = Map<Text, Map<Text, SaveKind>>(), saves = List<Save>()
   for folder, round in rounds {
     is_new = not @checkers.has(folder)

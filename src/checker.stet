@@ -117,6 +117,14 @@ pub fn Checker.set_problem(
 }
 
 pub fn Checker.move_to(edit self, folder: Str, save: Save, now: MonotonicTime) {
+  // No renaming of a folder puts off a warning, or loses a stand-in outline.
+  claim identical(@atlas, old @atlas)
+  claim every id, was in (old @ledger).faults {
+    @ledger.faults.get(id) is some(fault)
+      and fault.has_wait_of(was)
+      and fault.trouble == was.trouble
+  }
+
   @ledger.move_to(folder, save, now)
 }
 
@@ -167,7 +175,9 @@ pub fn Checker.apply(
   for at, Reading { area, content, .. } in take readings {
     invariant @ledger.follows(old @ledger, now) and keeps_border_faults(@ledger, old @ledger)
     invariant if is_idle {
-      identical(self, old self) and notices.is_empty() and outlines.is_empty()
+      identical(self, old self)
+        and notices.is_empty()
+        and every (name, outline) in outlines { @atlas.outline(name) == outline }
     }
 
     invariant identical(@atlas, old @atlas)

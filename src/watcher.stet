@@ -80,8 +80,8 @@ fn Watcher.step(edit self) {
 
   // First the files themselves are looked over for a repair, and the saves are checked.
   claim before Census.warn(_, _) {
-    Folder.changed_names returned _
-      and after Folder.changed_names(_) returned _ { Watcher.check_saves returned _ }
+    Watcher.survey returned _
+      and after Watcher.survey(_) returned _ { Watcher.check_saves returned _ }
   }
 
   claim if succeeds {
@@ -170,6 +170,8 @@ fn Watcher.note_folder(edit self, path: Str, kind: unix.ChangeKind, noticed: Not
 
 // Finds the files that have changed since they were read, without relying on events.
 fn Watcher.survey(edit self) {
+  claim if succeeds { Folder.changed_names returned _ }
+
   noticed = Noticed.now()
   for name in @folder.changed_names() { @note_if_new(name, noticed) }
   @survey_due = Clock.monotonic() + survey_interval
