@@ -25,7 +25,7 @@
 ## Other rules
 - The waiting period is 30 seconds, unless `--wait` says otherwise.
 - A map has no holes. Enclosed ground that no area covers is a gap, so a lake needs a file.
-- No file gives the map's outline. An edge that never had a partner is the outer edge, and may be
+- No file gives the watched folder's outline. An edge that never had a partner is the outer edge, and may be
   redrawn in one file. A gap that opens onto the outside is known only by the saves that made it.
 - If two areas both give up ground at the outer edge, the notch is a gap when their edges face each
   other across it, with no land between and at less than a right angle. Otherwise it's a new outer
