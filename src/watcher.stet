@@ -202,11 +202,15 @@ fn Watcher.check_saves(edit self) {
     }
   }
 
-  followed = @follow_folders()
+  // A folder that settles while the others are followed has to be kept for the next time.
+  held = Set.of(
+    @unread.keys().filter(path => names.is_folder(path) and @is_unsettled(path, @unread[path]))
+  )
+  followed = @follow_folders(held)
   order = if followed.readings.is_empty() { [] } else { @unread.keys() }
   var due = List<(Text, Noticed)>()
   for name, noticed in replace(edit @unread, Map()) {
-    if @is_unsettled(name, noticed) {
+    if held.has(name) or @is_unsettled(name, noticed) {
       @unread[name] = noticed
     } else if not names.is_folder(name) and @folder.reaches(name) {
       due.push((name, noticed))
@@ -239,13 +243,9 @@ fn Watcher.check_saves(edit self) {
 }
 
 // Finds what's become of the folders that have changed, and adds their files to the unread.
-fn Watcher.follow_folders(edit self) -> Followed {
+fn Watcher.follow_folders(edit self, held: Set<Text>) -> Followed {
   saved = @unread.filter_map((path, noticed) => {
-    if names.is_folder(path) and not @is_unsettled(path, noticed) {
-      noticed.saved(path)
-    } else {
-      none
-    }
+    if names.is_folder(path) and not held.has(path) { noticed.saved(path) } else { none }
   })
 
   if saved.is_empty() { return Followed {} }
