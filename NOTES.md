@@ -1,9 +1,9 @@
 # Notes
 
 ## Open questions
-- **Is an emptied folder still held to an area that's gone?** After a merger, `t2/` may be left with
-  no parts and no `t2.area`. Here it's still held to the last outline of `t2.area`, so that's a gap
-  until the folder is removed too. A restart forgets that outline, and then ignores the folder.
+- **May the to-do file be named like an area?** It may be kept anywhere, but `--todo map/w.area` would
+  empty an area, and a new `map/todo.area` would be one. Rule 7 comes first here, so a `NAME.area`
+  anywhere in the watched folder, or a link to one, counts as a file that can't be written.
 
 ## Rules that must always hold
 1. If my save leaves an overlap, an enclosed gap or an edge that lost its partner, and nobody repairs
@@ -15,12 +15,15 @@
 4. Borders are compared exactly: one unit off is a fault, however large the coordinates.
 5. An extra point along a straight edge changes nothing.
 6. A warning gives the coordinates of its own fault, islands included, and the saves that opened it.
-7. The watcher never changes my files.
+7. The watcher never changes my files. It writes only the to-do file, if I ask for one.
 8. With `--parts`, if no fault is open, each area's parts cover its ground exactly once, and nothing
    else. That depends on the files alone, so a restart forgives nothing.
 9. If I bring every level into line within the waiting period, I'm not warned.
 10. No save of an area or its parts, and no renaming of a folder, puts off the warning for a fault
     that remains.
+11. The to-do file has exactly the faults that I've been warned about, and haven't been told are
+    repaired.
+12. Whenever I read the to-do file, I get a whole list, and never part of an update.
 
 ## Other rules
 - The waiting period is 30 seconds, unless `--wait` says otherwise.
@@ -94,9 +97,12 @@ With `--parts`:
   the part.
 - While an area's file is unusable or missing, its parts are held to its last usable outline. A
   folder that's made after the file was removed has none.
+- A folder with no area file anywhere in it, and no file of its name beside it, is held to nothing
+  and has no stand-in outline. Its gap is repaired by the saves that leave it so. That goes for an
+  empty folder that's renamed apart from its file too, and the gap is a new fault once they match.
 - A folder with no file of its name beside it is a fault if there's an area file anywhere in it.
-- A folder that can't be read is a fault, and what it last held stands in for it. If it's never been
-  read, it isn't taken for empty.
+- A folder that can't be read is a fault, and what it last held stands in for it. It isn't taken for
+  empty, and nor is a folder that it's in.
 - Making, renaming or removing a folder is one save. A renaming is given as its new name `created`.
   The files in a new folder are saves too, but not those that go with a folder that's removed.
 - A folder counts as removed once it's been missing for 0.2 s, which ends all the faults in it. One
@@ -106,3 +112,13 @@ With `--parts`:
   again under its new name. The saves that opened them keep the names they had.
 - A file or folder that's moved into another folder is removed from one and created in the other. A
   folder that's moved onto an empty one is removed, and its files are created in that one.
+
+With `--todo FILE`:
+- FILE has the latest warning of each fault that isn't repaired, as it was printed, in order of their
+  numbers. A fault that changes keeps its old text until its next warning.
+- It's made or emptied before the "watching" line, once the folder has been found. If it can't be, the
+  watcher exits with 1. A later failure is reported, and it's tried again at the next warning or repair.
+- It's updated just before warnings or repairs are printed, once for all those of one check, and
+  stays as it is when the watcher stops. If they then can't be printed, they're taken out of it again.
+- An update replaces FILE with a new file, so its folder has to be writable. It's no save, even in
+  the map's folder.
