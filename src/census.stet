@@ -2,7 +2,7 @@
 // checker, it reads no files and no clock. Its readings and notices name files by their paths.
 import ./area_file { Content, Problem }
 import ./checker { Checker, Notice, Reading, has_warned }
-import ./ledger { Fault, Save, SaveKind, is_overdue }
+import ./ledger { Fault, Save, SaveKind, in_order, is_overdue }
 import ./names
 import ./outline { Outline }
 
@@ -123,8 +123,15 @@ pub fn Census.apply(edit self, take readings: List<Reading>, now: MonotonicTime)
     @checkers[folder].move_to(folder, rounds[renamed].saves[names.itself], now)
   }
 
+  abandoned = @abandoned_folders(rounds, saves)
+  for folder, _ in abandoned { _ = rounds.get_or_insert(folder, Round {}) }
+
   // A folder comes after the one above it, which has its area.
   for folder in rounds.keys().sorted() {
+    if abandoned.get(folder) is some(by) {
+      notices.append(@checkers[folder].forget_borders(by, now))
+    }
+
     causes = saves_of_whole(folder, rounds)
     notices.append(@check(folder, edit rounds[folder], causes, now))
   }
@@ -236,8 +243,55 @@ fn saves_of_whole(folder: Str, rounds: Map<Text, Round>) -> List<Save> {
   })
 }
 
-// The frame is checked together with the parts, if one of the `causes` has changed it. It's never
-// taken away, so the parts are held to their area's last outline.
+// The folders that have a frame, and that these saves leave with no area file in or beside them.
+// Each comes with the saves that do so. They're found before the checks, which would otherwise open
+// a gap as the last parts go.
+fn Census.abandoned_folders(
+  self,
+  rounds: Map<Text, Round>,
+  saves: [Save],
+) -> Map<Text, List<Save>> {
+  var abandoned = Map<Text, List<Save>>()
+  for folder, checker in @checkers {
+    if checker.atlas.outline(names.frame) is none { continue }
+    (parent, area) = names.split(names.area_of(folder))
+    if not @will_have_file(parent, area, rounds) {
+      abandoned[folder] = saves_of_whole(folder, rounds)
+    }
+  }
+
+  if abandoned.is_empty() { return abandoned }
+  for folder, _ in @checkers {
+    if @will_be_empty(folder, rounds) { continue }
+    for path in names.upward(folder) { abandoned.swap_remove(path) }
+  }
+
+  for save in saves {
+    for path in names.upward(save.folder) {
+      if edit abandoned.get(path) is some(by) { by.push(save) }
+    }
+  }
+
+  Map.of_pairs(abandoned.map((folder, by) => (copy folder, in_order(by))))
+}
+
+fn Census.will_have_file(self, folder: Str, name: Str, rounds: Map<Text, Round>) -> Bool {
+  save = rounds.get(folder)?.saves.get(name) else return @checkers[folder].has_file(name)
+  save.kind is not :removed
+}
+
+// Its subfolders don't count. One that can't be read isn't known to be empty.
+fn Census.will_be_empty(self, folder: Str, rounds: Map<Text, Round>) -> Bool {
+  checker = @checkers[folder]
+  was_readable = not checker.has_problem(names.itself)
+  round = rounds.get(folder) else return was_readable and not checker.has_files()
+  is_readable = if round.own is none { was_readable } else { round.problem() is none }
+  files = checker.files().keys() + round.files.map(file => copy file.area)
+  is_readable and not files.any(name => @will_have_file(folder, name, rounds))
+}
+
+// The frame is checked together with the parts, if one of the `causes` has changed it. It stays
+// until the folder is abandoned, so the parts are held to their area's last outline.
 fn Census.check(
   edit self,
   folder: Str,

@@ -265,20 +265,109 @@ test "a folder needs its area's file once there's an area file anywhere in it" {
     """
 }
 
-test "parts are held to the outline of a file that's missing, even when none is left" {
+test "parts are held to the outline of a file that's missing, until none is left" {
   var desk = Desk.of([strip("t.area", 0, 20), listed("t/"), strip("t/a.area", 0, 20)])
   desk.save(0, [reading("t.area", :absent)])
   desk.save(10, [strip("t/a.area", 0, 19)])
-  desk.save(35, [reading("t/a.area", :absent)])
+  desk.save(45, [reading("t/a.area", :absent)])
   expect desk.summary() == """
     30: fault 1: t/ has no t.area
       opened by save 1: t.area removed
-    35: fault 1 is repaired
-      by save 3: t/a.area removed
-    40: fault 2: borders don't meet in t.area
+    40: fault 2: borders don't meet in t.area, t/a.area
       opened by save 2: t/a.area changed
-      changed by save 3: t/a.area removed
+    45: fault 2 is repaired
+      by save 3: t/a.area removed
+    45: fault 1 is repaired
+      by save 3: t/a.area removed
     """
+}
+
+fn removed(path: Str) -> Reading { reading(path, :absent) }
+
+test "an empty folder's gap is repaired by the save that parts it from its file" {
+  var desk = Desk.of([strip("t.area", 0, 20), listed("t/")])
+  (ending, save) = each((removed("t.area"), "t.area removed"), (renamed("t/", "u/"), "u/ created"))
+  desk.save(40, [strip("other.area", 50, 60), ending])
+  expect desk.summary().lines()[2..] == ["40: fault 1 is repaired", "  by save 2: {save}"]
+  expect desk.census.fault_count() == 0
+}
+
+test "an empty folder that's renamed together with its file keeps its gap's wait" {
+  var desk = Desk.of([strip("t.area", 0, 20), listed("t/")])
+  desk.save(20, [removed("t.area"), strip("u.area", 0, 20), renamed("t/", "u/")])
+  expect desk.finish().contains("30: fault 1: borders don't meet in u.area\n")
+}
+
+test "an abandoned folder opens no gap, and is held to nothing until its file is back" {
+  var desk = Desk.of([strip("t.area", 0, 20), listed("t/"), strip("t/a.area", 0, 20)])
+  desk.save(0, [removed("t/a.area"), removed("t.area")])
+  desk.save(1, [strip("t/b.area", 0, 5)])
+  desk.save(50, [strip("t.area", 0, 20)])
+  expect desk.summary() == """
+    31: fault 1: t/ has no t.area
+      opened by save 3: t/b.area created
+    50: fault 1 is repaired
+      by save 4: t.area created
+    80: fault 2: borders don't meet in t.area, t/b.area
+      opened by save 4: t.area created
+    """
+}
+
+test "a folder keeps its gap while it may have an area file, however deep" {
+  (inner, ending, kind): (Reading, Reading, Str) = each(
+    (strip("t/x/a.area", 0, 5), removed("t/x/a.area"), "removed"),
+    (strip("t/x/a.area", 0, 5), removed("t/x/"), "removed"),
+    (reading("t/a.area", denied), removed("t/a.area"), "removed"),
+    (reading("t/", denied), listed("t/"), "changed"),
+    (reading("t/x/", denied), listed("t/x/"), "changed"),
+  )
+  var desk = Desk.of([strip("t.area", 0, 20), listed("t/"), listed("t/x/")])
+  desk.save(10, [inner, removed("t.area")])
+  desk.save(50, [strip("other.area", 50, 60), ending])
+  expect desk.summary().starts_with("30: fault 1: borders don't meet in t.area\n")
+  expect desk.printed.contains("50: fault 1 is repaired\n  by save 4: {ending.area} {kind}\n")
+  expect desk.census.fault_count() == 0
+}
+
+// Each step saves or removes any of these, in folders that stay. The model is the ticket's words.
+test "a folder has an outline once its file has, until there's no file in or beside it" (
+  steps: [(u8, u8); 10],
+) {
+  paths: List<Text> = ["t.area", "t/a.area", "t/b.area", "t/a/x.area", "t/a/y.area"]
+  folders: List<Text> = ["t/", "t/a/"]
+  var desk = Desk.of(folders.map(path => listed(path))), files = Map<Text, Reading>()
+  var held = Set<Text>()
+  for second, (touched, kinds) in steps {
+    var saved = List<Reading>()
+    for at, path in paths {
+      if ((touched >> at) & 1) == 0 { continue }
+      file = match (kinds >> at) & 7 {
+        0 | 1 => strip(path, at, 10)
+        2 => reading(path, denied)
+        else => removed(path)
+      }
+
+      if file.content is :absent { files.swap_remove(path) } else { files[path] = file }
+      saved.push(file)
+    }
+
+    desk.save(20 * second, saved)
+    for folder in folders {
+      (own, checker) = (files.get(names.area_of(folder)), desk.census.checkers[folder])
+      if own?.content is some(:drawn(_)) { held.add(folder) }
+      if own is none and not files.any((path, _) => path.starts_with(folder)) {
+        held.swap_remove(folder)
+        expect checker.ledger.faults.is_empty()
+      }
+
+      expect (checker.atlas.outline(names.frame) is not none) == held.has(folder)
+    }
+  }
+
+  // Each warning's fault is still open, or has been repaired by some save.
+  printed = desk.finish()
+  warned = printed.count(": fault ") - printed.count(" has changed") - printed.count(" is repaired")
+  expect warned - printed.count(" is repaired\n  by save") == desk.census.fault_count()
 }
 
 const denied: Content = :unusable(:unreadable("permission denied"))

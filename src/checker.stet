@@ -128,6 +128,33 @@ pub fn Checker.move_to(edit self, folder: Str, save: Save, now: MonotonicTime) {
   @ledger.move_to(folder, save, now)
 }
 
+// For a folder that's left with nothing to compare. It forgets all its outlines and edits, as a
+// restart does, and these saves repair its border faults.
+pub fn Checker.forget_borders(edit self, saves: [Save], now: MonotonicTime) -> List<Notice> {
+  claim @atlas.outline(names.frame) is none
+
+  // No warning is left standing without a repair, and no other fault is touched.
+  claim every id, was in (old @ledger).faults {
+    if was.trouble is :border(_) {
+      not @ledger.faults.has(id) and (was.reported is none or result.has(:repaired(id, saves)))
+    } else {
+      @ledger.faults.get(id) == was
+    }
+  }
+
+  @atlas = Atlas.new(Map())
+  @inspector = Inspector.new(@atlas, @ledger.wait, now)
+  @latest = Snapshot {}
+  @left_over = proof_only([])
+  @trades = Trades.new(@ledger.wait)
+  var notices = List<Notice>()
+  for id in border_faults(@ledger).keys().sorted() {
+    if @ledger.close(id) { notices.push(:repaired(id, saves)) }
+  }
+
+  notices
+}
+
 pub fn Checker.number_faults_from(edit self, id: Int) { @ledger.skip_to(id) }
 
 // Takes files that were saved at about the same time, with one reading for each. A renamed file has

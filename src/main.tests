@@ -541,6 +541,21 @@ test "a block may be moved to the next tract" with scenarios {
   })
 }
 
+test "a merger may leave an empty folder behind" with scenarios {
+  with_tracts(watcher => {
+    save_strip("t1", 0, 40)
+    wait(300ms)
+    remove_file("map/t2.area")
+    for block in ["c", "d"] {
+      wait(300ms)
+      move("t2/{block}.area", "t1/{block}.area")
+    }
+
+    wait(1m)
+    expect headings(watcher) == "merged: t1.area, t2.area into t1.area"
+  })
+}
+
 test "parts are held to an unusable file's last outline" with scenarios {
   with_tracts(watcher => {
     write_file("map/t1.area", "oops")
