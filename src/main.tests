@@ -2,7 +2,9 @@
 import file_details
 import io
 import random
-import server/scenarios { HostProcess, remove_file, run_command, start_command, wait, write_file }
+import server/scenarios {
+  HostProcess, read_file, remove_file, run_command, start_command, wait, write_file,
+}
 
 fn west(border: Int) -> Text { "0 0\n{border} 0\n{border} 10\n0 10\n" }
 fn east(border: Int) -> Text { "{border} 0\n20 0\n20 10\n{border} 10\n" }
@@ -390,7 +392,7 @@ test "a wrong command line is refused" with scenarios {
   })
 }
 
-// The rest is about --parts, with a wait of 2 s.
+// These are about --parts, with a wait of 2 s.
 fn box(west: Int, south: Int, east: Int, north: Int) -> Text {
   "{west} {south}\n{east} {south}\n{east} {north}\n{west} {north}\n"
 }
@@ -542,7 +544,7 @@ test "a block may be moved to the next tract" with scenarios {
 }
 
 test "a merger may leave an empty folder behind" with scenarios {
-  with_tracts(watcher => {
+  with_tracts(options: "--parts --todo todo.txt", scene: watcher => {
     save_strip("t1", 0, 40)
     wait(300ms)
     remove_file("map/t2.area")
@@ -551,7 +553,7 @@ test "a merger may leave an empty folder behind" with scenarios {
       move("t2/{block}.area", "t1/{block}.area")
     }
 
-    wait(1m)
+    expect scenarios.consistently(1m, () => read_file("todo.txt") == "")
     expect headings(watcher) == "merged: t1.area, t2.area into t1.area"
   })
 }
@@ -800,4 +802,167 @@ fn shuffle_folders(seed: u32) {
 
 test "no renamings of folders put off a warning, or bring another" (seed: u32) with scenarios {
   shuffle_folders(seed)
+}
+
+// The rest is about --todo, with a wait of 2 s.
+fn save_pairs() {
+  save_strip("w", 0, 10)
+  save_strip("e", 10, 20)
+  write_file("map/p.area", box(0, 100, 10, 110))
+  write_file("map/q.area", box(10, 100, 20, 110))
+}
+
+fn start_with_todo(todo: Str) -> HostProcess {
+  watcher = start_command("map --wait 2s --todo {todo}")
+  wait(1s)
+  expect watcher.stderr().starts_with("watching 4 areas") and read_file(todo) == ""
+  watcher
+}
+
+// Opens fault 1, and fault 2 a second later. The scene begins then, at 1 s.
+fn with_two_faults(scene: fn(HostProcess), todo: Str = "todo.txt") {
+  scenarios.run(main, autostart: false, () => {
+    save_pairs()
+    io.make_folders("out", durable: false)
+    watcher = start_with_todo(todo)
+    save_strip("w", 0, 8)
+    wait(1s)
+    write_file("map/p.area", box(0, 100, 8, 110))
+    scene(watcher)
+  })
+}
+
+// Each notice that's been printed, with the lines below its heading.
+fn notices(watcher: HostProcess) -> List<Text> {
+  var found = List<Text>()
+  for line in watcher.stdout().lines() {
+    if not line.starts_with(" ") { found.push("") }
+    found[found.size - 1].add("{line}\n")
+  }
+
+  found
+}
+
+test "a fault that's repaired in time is never in the to-do file" with scenarios {
+  scenarios.run(main, autostart: false, () => {
+    save_pairs()
+    _ = start_with_todo("todo.txt")
+    save_strip("w", 0, 8)
+    expect scenarios.consistently(1s, () => read_file("todo.txt") == "")
+    save_strip("e", 8, 20)
+    expect scenarios.consistently(5s, () => read_file("todo.txt") == "")
+  })
+}
+
+test "the to-do file has each fault from its warning to its repair, wherever it's kept"
+    with scenarios {
+  todo = each("todo.txt", "map/todo.txt")
+  with_two_faults(todo: todo, scene: watcher => {
+    wait(700ms)
+    expect read_file(todo) == ""
+    wait(1s)
+    [first] = notices(watcher) else panic("there's one warning")
+    expect read_file(todo) == first and first.starts_with("fault 1: ") and first.count("\n") == 4
+    wait(1s)
+    [_, second] = notices(watcher) else panic("there are two warnings")
+    expect read_file(todo) == first + second and second.count("\n") == 4
+    wait(300ms)
+    save_strip("e", 8, 20)
+    wait(700ms)
+    expect read_file(todo) == second
+    wait(300ms)
+    write_file("map/q.area", box(8, 100, 20, 110))
+    wait(700ms)
+    expect read_file(todo) == ""
+    expect_no_more(watcher)
+    expect untimed(watcher).lines().filter(line => line.contains(" save ")) == [
+      "  opened by save 1: w.area changed",
+      "  opened by save 2: p.area changed",
+      "  by save 3: e.area changed",
+      "  by save 4: q.area changed",
+    ]
+  })
+}
+
+test "a fault that changes keeps its place in the to-do file, and its text until it's warned about"
+    with scenarios {
+  with_two_faults(watcher => {
+    wait(3s)
+    save_strip("w", 0, 7)
+    wait(1s)
+    expect read_file("todo.txt") == watcher.stdout()
+    wait(1.7s)
+    [_, second, changed] = notices(watcher) else panic("there are three warnings")
+    expect changed.starts_with("fault 1 has changed") and changed.count("\n") == 5
+    expect read_file("todo.txt") == changed + second
+  })
+}
+
+test "the to-do file stays when the watcher stops, and is emptied when it starts" with scenarios {
+  with_two_faults(watcher => {
+    wait(1.7s)
+    watcher.signal(:term)
+    expect watcher.wait_for_exit(1s) == 143
+    expect watcher.stderr().ends_with("stopped with 2 faults still open\n")
+    expect read_file("todo.txt") == watcher.stdout() and watcher.stdout().count("\n") == 4
+
+    expect run_command("mistyped --todo todo.txt").exit_code == 1
+    expect read_file("todo.txt") == watcher.stdout()
+    save_pairs()
+    _ = start_with_todo("todo.txt")
+  })
+}
+
+test "a to-do file that can't be written at the start is refused" with scenarios {
+  scenarios.run(main, autostart: false, () => {
+    save_pairs()
+    todo = each("out/todo.txt", "map")
+    result = run_command("map --wait 2s --todo {todo}")
+    expect result.exit_code == 1 and result.stdout == ""
+    expect result.stderr.contains(todo) and not result.stderr.contains("watching")
+    expect run_command("map --todo").exit_code == 2
+  })
+}
+
+test "a to-do file that can't be written later is tried again at the next warning" with scenarios {
+  with_two_faults(todo: "out/todo.txt", scene: watcher => {
+    wait(500ms)
+    io.remove_tree("out", durable: false)
+    wait(600ms)
+    expect watcher.stdout() == "" and not watcher.stderr().contains("out/todo.txt")
+    wait(200ms)
+    expect notices(watcher).size == 1 and watcher.stderr().contains("out/todo.txt")
+    wait(400ms)
+    io.make_folders("out", durable: false)
+    wait(400ms)
+    expect notices(watcher).size == 1 and read_file("out/todo.txt") is none
+    wait(200ms)
+    expect notices(watcher).size == 2 and read_file("out/todo.txt") == watcher.stdout()
+    expect watcher.stderr().count("out/todo.txt") == 1
+  })
+}
+
+test "an emptied folder's gap leaves the to-do file when its area is merged away" with scenarios {
+  with_tracts(options: "--parts --todo todo.txt", scene: watcher => {
+    remove_file("map/t2/c.area")
+    remove_file("map/t2/d.area")
+    wait(2.7s)
+    expect read_file("todo.txt") == watcher.stdout() and watcher.stdout().starts_with("fault 1: ")
+    expect watcher.stdout().count("t2.area from ") == 4
+    expect watcher.stdout().count("has no part along it") == 4
+    wait(300ms)
+    save_strip("t1", 0, 40)
+    save_strip("t1/b", 10, 40)
+    remove_file("map/t2.area")
+    wait(1s)
+    expect untimed(watcher).ends_with("""
+      merged: t1.area, t2.area into t1.area
+        by save 3: t1.area changed
+        by save 5: t2.area removed
+      fault 1 is repaired
+        by save 5: t2.area removed
+      """)
+    expect read_file("todo.txt") == ""
+    expect_no_more(watcher)
+  })
 }

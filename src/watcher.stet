@@ -11,6 +11,7 @@ import ./folder { Folder, Followed, Saved }
 import ./names
 import ./renamings { Renamings }
 import ./report
+import ./todo { Message, Todo }
 
 // How long a save has to finish before the file is read. Saves within this time are checked
 // together.
@@ -40,6 +41,7 @@ type Watcher {
   folder: Folder,
   events: TreeWatch,
   census: Census,
+  todo: Todo?,
   unread: Map<Text, Noticed> = Map(),      // oldest first
   renamings: Renamings = Renamings.new(),  // among the unread
   survey_due: MonotonicTime,
@@ -50,17 +52,19 @@ fn is_ignored(path: [u8], is_folder: Bool, has_parts: Bool) -> Bool {
 }
 
 // Watches until the task is canceled.
-pub fn run(top: Path, wait: Duration, has_parts: Bool) {
+pub fn run(top: Path, wait: Duration, has_parts: Bool, todo_path: Path?) {
   // The watch begins before the first listing, so that no save can fall between the two.
   events = file_watch.watch_tree_filtered(
     top,
     [],
     (path, is_folder) => is_ignored(path, is_folder, has_parts),
   )
+  todo = todo_path.map(path => Todo.start(path))
   var folder = Folder.new(top, has_parts)
   files = folder.read_all(Clock.now())
   census = Census.new(files, wait, Clock.monotonic())
-  var watcher = Watcher { folder, events, census, survey_due: Clock.monotonic() + survey_interval }
+  survey_due = Clock.monotonic() + survey_interval
+  var watcher = Watcher { folder, events, census, todo, survey_due }
   areas = watcher.census.files().size.with_noun("area", "areas")
   Log.line("watching {system.unquoted_line(areas)}, and waiting {wait} for matching edits")
 
@@ -315,6 +319,10 @@ fn Watcher.is_half_written(self, name: Str, noticed: Noticed) -> Bool {
     and not @folder.is_closed(name)
 }
 
-fn Watcher.print(self, notices: [Notice]) {
-  for notice in notices { io.write_stdout(report.text(notice, @census)) }
+fn Watcher.print(edit self, notices: [Notice]) {
+  if edit @todo is some(todo) {
+    todo.print(notices.map(notice => Message { notice, text: report.text(notice, @census) }))
+  } else {
+    for notice in notices { io.write_stdout(report.text(notice, @census)) }
+  }
 }
