@@ -942,6 +942,33 @@ test "a to-do file that can't be written later is tried again at the next warnin
   })
 }
 
+test "the to-do file never takes an area's place" with scenarios {
+  scenarios.run(main, autostart: false, () => {
+    save_tracts()
+    file_details.make_symlink("map/t1.area", "link")
+    file_details.make_symlink("link", "chain")
+    file_details.make_symlink("map/new.area", "dangling")
+    file_details.make_symlink("map/t1", "tract")
+    todo =
+      each("map/t1.area", "map/new.area", "map/t1/../t1.area", "tract/a.area", "chain", "dangling")
+    result = run_command("map --parts --todo {todo}")
+    expect result.exit_code == 1 and result.stderr.contains(todo)
+    expect result.stderr.contains("is an area's file") and read_file("map/new.area") is none
+    expect read_file("map/t1.area") == box(0, 0, 20, 10)
+    expect read_file("map/t1/a.area") == box(0, 0, 10, 10)
+  })
+}
+
+test "a link to an area that takes the to-do file's place isn't written through" with scenarios {
+  with_two_faults(todo: "out/todo.area", scene: watcher => {
+    remove_file("out/todo.area")
+    file_details.make_symlink("../map/e.area", "out/todo.area")
+    wait(3s)
+    expect notices(watcher).size == 2 and watcher.stderr().count("is an area's file") == 2
+    expect read_file("map/e.area") == box(10, 0, 20, 10)
+  })
+}
+
 test "an emptied folder's gap leaves the to-do file when its area is merged away" with scenarios {
   with_tracts(options: "--parts --todo todo.txt", scene: watcher => {
     remove_file("map/t2/c.area")

@@ -1,5 +1,8 @@
 // The to-do file, which has the latest warning of each fault that isn't yet repaired.
+import file_details
 import io
+import system
+import ./area_file
 import ./checker { Notice }
 
 // A notice, and its words.
@@ -8,11 +11,17 @@ pub data Message { notice: read Notice, text: Text }
 // By the faults' numbers.
 type Warnings = Map<Int, Text>
 
-pub type Todo { path: Path, printed: Warnings = Map() }
+pub type Todo { path: Path, map: Path, printed: Warnings = Map() }
+
+type IsArea { path: Path }
+
+IsArea is Shown {
+  fn text(self) -> LogLine { "{@path} is an area's file, and can't be the to-do file" }
+}
 
 // Makes or empties the file.
-pub fn Todo.start(path: Path) -> Todo {
-  todo = Todo { path }
+pub fn Todo.start(path: Path, map: Path) -> Todo {
+  todo = Todo { path, map }
   todo.save(todo.printed)
   todo
 }
@@ -41,7 +50,18 @@ fn Todo.save_or_report(self, warnings: Warnings) {
   @save(warnings) catch e { Log.line("borders: the to-do file is out of date: {e}") }
 }
 
-// The file is replaced whole, so nobody can read part of an update.
+// The file is replaced whole, so nobody can read part of an update. `io.save` wouldn't refuse a
+// device, such as standard output.
 fn Todo.save(self, warnings: Warnings) {
-  io.save(@path, warnings.keys().sorted().map(id => warnings[id][..]).join(""))
+  claim before io.save_with(_, _, _) { last Todo.is_area(_) returned false }
+
+  if @is_area() { fail IsArea { path: @path } }
+  io.save_with(@path, add => for id in warnings.keys().sorted() { add(warnings[id]) })
+}
+
+// A save follows a link, which may have been made since the start.
+fn Todo.is_area(self) -> Bool {
+  target = file_details.resolve_link(@path)
+  name = target.name() else return false
+  area_file.is_area_name(system.decode_file_name(name.bytes)) and io.is_within(target, @map)
 }
