@@ -34,7 +34,10 @@ fn watch(options: Options) -> u8 {
 
 fn main() -> u8 {
   options = cli.read<Options>("borders") catch e { return cli.report(e) }
-  (exit_code, received) = sockets.until_signal([:int, :term, :hup], 2s, () => watch(options))
+
+  // Printing that's stuck gives up within 7 s of a signal, and the to-do file is then put right.
+  grace = if options.todo is none { 2s } else { 10s }
+  (exit_code, received) = sockets.until_signal([:int, :term, :hup], grace, () => watch(options))
   if received is some(signal) { Signals.exit_with_signal(signal) }
   exit_code
 }

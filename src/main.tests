@@ -942,6 +942,42 @@ test "a to-do file that can't be written later is tried again at the next warnin
   })
 }
 
+test "the to-do file agrees with what's printed, though a signal comes as it's updated"
+    with scenarios {
+  with_two_faults(watcher => {
+    scenarios.set_disk_fault(:slow(100ms), optional: true)
+    wait(1.1s + 50ms * each(0..8))
+    seen = read_file("todo.txt") else panic("it's always there")
+    watcher.signal(:term)
+    expect watcher.wait_for_exit(1s) == 143
+    expect read_file("todo.txt") == watcher.stdout() and watcher.stdout().starts_with(seen)
+  })
+}
+
+test "a warning or a repair that can't be printed is taken out of the to-do file" with scenarios {
+  with_two_faults(watcher => {
+    wait(1.5s)
+    watcher.close_output()
+    if each(true, false) { save_strip("e", 8, 20) }
+    expect watcher.wait_for_exit(2s) == 1
+    expect notices(watcher).size == 1 and read_file("todo.txt") == watcher.stdout()
+  })
+}
+
+test "a full disk leaves a whole list in the to-do file, and holds back no warning" with scenarios {
+  with_two_faults(watcher => {
+    wait(1.5s)
+    scenarios.set_disk_fault(:full)
+    wait(800ms)
+    [first, second] = notices(watcher) else panic("there are two warnings")
+    expect read_file("todo.txt") == first and watcher.stderr().contains("todo.txt")
+    scenarios.set_disk_fault(:ok)
+    save_strip("e", 8, 20)
+    wait(300ms)
+    expect read_file("todo.txt") == second
+  })
+}
+
 test "the to-do file never takes an area's place" with scenarios {
   scenarios.run(main, autostart: false, () => {
     save_tracts()

@@ -2,6 +2,7 @@
 import file_details
 import io
 import system
+import tasks
 import ./area_file
 import ./checker { Notice }
 
@@ -26,12 +27,28 @@ pub fn Todo.start(path: Path, map: Path) -> Todo {
   todo
 }
 
-// The file is updated first, and just once, since one check may give thousands of warnings.
+// The file is updated first, and just once, since one check may give thousands of warnings. A
+// signal doesn't come between that and the printing, unless nobody reads what's printed.
 pub fn Todo.print(edit self, messages: [Message]) {
+  if tasks.is_canceled() { return }
   warnings = updated(@printed, messages)
-  if messages.any(message => message.notice is not :regrouped(_)) { @save_or_report(warnings) }
-  for message in messages { io.write_stdout(message.text) }
+  is_news = messages.any(message => message.notice is not :regrouped(_))
+  as_cleanup(() => {
+    if is_news { @save_or_report(warnings) }
+    for at, message in messages {
+      io.write_stdout(message.text) catch e {
+        if is_news { @fall_back_to(messages[..at]) }
+        fail e
+      }
+    }
+  })
+
   @printed = warnings
+}
+
+// For when the output is lost, and only these messages were printed.
+fn Todo.fall_back_to(self, messages: [Message]) {
+  tasks.uncanceled(forever, () => @save_or_report(updated(@printed, messages)))
 }
 
 fn updated(take warnings: Warnings, messages: [Message]) -> Warnings {
