@@ -1029,3 +1029,50 @@ test "an emptied folder's gap leaves the to-do file when its area is merged away
     expect_no_more(watcher)
   })
 }
+
+// The latest of these notices about each fault, unless that's its repair.
+fn still_to_do(printed: [Text]) -> Text {
+  List
+    .filled_by(100, at => at + 1)
+    .filter_map(id => copy printed.last_where(notice => {
+      notice.starts_with("fault {id}:") or notice.starts_with("fault {id} ")
+    }))
+    .filter(notice => not notice.contains(" is repaired\n"))
+    .join("")
+}
+
+// Two watchers see the same edits, and only one has the option. Files are redrawn, spoiled, removed
+// and renamed, and a folder goes to and fro.
+test "the to-do file follows what's printed, and changes none of it" (seed: u32) with scenarios {
+  var rng = random.new(seed)
+  todo = ["todo.txt", "map/todo.txt", "map/t1/todo.txt"][rng.below(3)]
+  with_tracts(options: "--parts --todo {todo}", scene: watcher => {
+    plain = start_command("map --parts --wait 2s")
+    wait(1s)
+    var tract = "t2"
+    for _ in 0..16 {
+      (name, west, east) = [
+        (copy "t1", 0, 20),
+        (copy "t2", 20, 40),
+        (copy "t1/a", 0, 10),
+        (copy "t1/b", 10, 20),
+        ("{tract}/c", 20, 30),
+        ("{tract}/d", 30, 40),
+      ][rng.below(6)]
+      match rng.below(8) {
+        0 => write_file("map/{name}.area", "oops")
+        1 | 2 => io.remove(inside("{name}.area"), durable: false)
+        3 => {
+          other = if tract == "t2" { "t3" } else { "t2" }
+          move(tract, other)
+          tract = other
+        }
+        else => save_strip(name, west, east + rng.below(3) - 1)
+      }
+
+      wait([730ms, 1730ms, 2930ms][rng.below(3)])
+      expect read_file(todo) == still_to_do(notices(watcher))
+      expect untimed(watcher) == untimed(plain)
+    }
+  })
+}
