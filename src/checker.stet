@@ -148,7 +148,19 @@ pub fn Checker.forget_borders(edit self, saves: [Save], now: MonotonicTime) -> L
   @left_over = proof_only([])
   @trades = Trades.new(@ledger.wait)
   var notices = List<Notice>()
-  for id in border_faults(@ledger).keys().sorted() {
+  open = border_faults(@ledger)
+  for id, _ in open {
+    invariant every other: Int {
+      is_closed = open.has(other) and not _rest.has(other)
+      @ledger.faults.get(other) == if is_closed { none } else { (old @ledger).faults.get(other) }
+    }
+
+    invariant every other, _ in open {
+      _rest.has(other)
+        or (old @ledger).faults[other].reported is none
+        or notices.has(:repaired(other, saves))
+    }
+
     if @ledger.close(id) { notices.push(:repaired(id, saves)) }
   }
 

@@ -30,7 +30,15 @@ pub fn Todo.start(path: Path, map: Path) -> Todo {
 // The file is updated first, and just once, since one check may give thousands of warnings. A
 // signal doesn't come between that and the printing, unless nobody reads what's printed.
 pub fn Todo.print(edit self, messages: [Message]) {
-  if tasks.is_canceled() { return }
+  // No warning or repair is printed until a save has been tried, of the list that has them all.
+  claim before io.write_stdout(_) {
+    messages.all(message => message.notice is :regrouped(_))
+      or any Todo.save(_, saved) returned _ { is_up_to_date(saved, old @printed, messages) }
+      or any Todo.save(_, tried) failed { is_up_to_date(tried, old @printed, messages) }
+  }
+
+  claim if succeeds { is_up_to_date(@printed, old @printed, messages) }
+
   warnings = updated(@printed, messages)
   is_news = messages.any(message => message.notice is not :regrouped(_))
   as_cleanup(() => {
@@ -52,7 +60,11 @@ fn Todo.fall_back_to(self, messages: [Message]) {
 }
 
 fn updated(take warnings: Warnings, messages: [Message]) -> Warnings {
-  for message in messages {
+  claim is_up_to_date(result, old warnings, messages)
+
+  for at, message in messages {
+    invariant is_up_to_date(warnings, old warnings, messages[..at])
+
     match message.notice {
       :warning(id, _) => warnings[id] = message.text
       :repaired(id, _) => _ = warnings.swap_remove(id)
@@ -61,6 +73,18 @@ fn updated(take warnings: Warnings, messages: [Message]) -> Warnings {
   }
 
   warnings
+}
+
+// A fault is listed just if the last that's said of it is a warning, and then in those words.
+spec fn is_up_to_date(warnings: Warnings, earlier: Warnings, messages: [Message]) -> Bool {
+  every id: Int { warnings.get(id) == last_word(id, earlier.get(id), messages) }
+}
+
+spec fn last_word(id: Int, earlier: Text?, messages: [Message]) -> Text? {
+  last = messages.last() else return earlier
+  if last.notice is :warning(about, _) and about == id { return last.text }
+  if last.notice is :repaired(about, _) and about == id { return none }
+  last_word(id, earlier, messages[..messages.size - 1])
 }
 
 fn Todo.save_or_report(self, warnings: Warnings) {

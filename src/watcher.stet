@@ -321,6 +321,8 @@ fn Watcher.is_half_written(self, name: Str, noticed: Noticed) -> Bool {
 
 fn Watcher.print(edit self, notices: [Notice]) {
   if edit @todo is some(todo) {
+    // This would print even after a signal, which may have cut short the wait for a repair.
+    if tasks.is_canceled() { return }
     todo.print(notices.map(notice => Message { notice, text: report.text(notice, @census) }))
   } else {
     for notice in notices { io.write_stdout(report.text(notice, @census)) }
