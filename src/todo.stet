@@ -62,9 +62,7 @@ fn Todo.fall_back_to(self, messages: [Message]) {
 fn updated(take warnings: Warnings, messages: [Message]) -> Warnings {
   claim is_up_to_date(result, old warnings, messages)
 
-  for at, message in messages {
-    invariant is_up_to_date(warnings, old warnings, messages[..at])
-
+  for message in messages {
     match message.notice {
       :warning(id, _) => warnings[id] = message.text
       :repaired(id, _) => _ = warnings.swap_remove(id)
