@@ -119,6 +119,7 @@ With `--todo FILE`:
 - It's made or emptied before the "watching" line, once the folder has been found. If it can't be, the
   watcher exits with 1. A later failure is reported, and it's tried again at the next warning or repair.
 - It's updated just before warnings or repairs are printed, once for all those of one check, and
-  stays as it is when the watcher stops. If they then can't be printed, they're taken out of it again.
+  stays as it is when the watcher stops. A signal lets those be printed first. If they can't be, it
+  goes back to what was printed.
 - An update replaces FILE with a new file, so its folder has to be writable. It's no save, even in
   the map's folder.
