@@ -1,0 +1,79 @@
+# Reviews
+
+## 2027-01-09, of e812a52
+Four bugs, all seen in the built program. A rectangle is given by two opposite corners, and the wait
+is 2 s unless it says otherwise.
+
+### Bugs
+**1. An edge loses its partner with no warning, if a new area has a fault somewhere else.**
+- Input: start with a.area (0, 0)-(10, 10) and b.area (1000, 0)-(1010, 10). At 0 s create n.area
+  (10, 0)-(1001, 10), which meets a exactly and overlaps b by one unit. At 5 s, after that warning,
+  mistype one of n's corners: (10, 10) becomes (11, 10). At 8 s repair the overlap, by saving b.area
+  as (1001, 0)-(1010, 10).
+- Right: a warning at about 7.2 s, that a.area from (10, 0) to (10, 10) has lost its partner in
+  n.area (rules 1 and 4). It does come if n never overlapped b, or if n was there at the start. NOTES.md
+  lets off an edit that's undone, but n is still there, and only one corner has moved.
+- Seen: only the overlap's warning and `fault 1 is repaired`. The to-do file ends up empty and no
+  fault is open, with the sliver still between a and n. A restart would take it for the outer edge.
+
+**2. Moving an overlap along a shared border puts off its warning.**
+- Input: start with w.area (0, 0)-(10, 100) and e.area (10, 0)-(20, 100). Save w.area with a tooth
+  (10, y)-(12, y + 2) on its east side, at 0, 1.5, 3, 4.5 and 6 s, with y = 10, 20, 30, 40 and 50.
+- Right: `fault 1` at about 2.2 s, opened by save 1. NOTES.md says that "drawing back one tooth of a
+  ring and lowering another, in one save, counts as a move", which keeps its wait (rule 3). That's what
+  happens if e.area begins at x = 11, so that the two have no border in common.
+- Seen: nothing until 8.2 s, and then `fault 5`, opened by save 5, though w overlapped e throughout.
+- The owner may prefer this, since each save does put one stretch right. If so, that line of NOTES.md
+  is what's wrong.
+
+**3. A gap that a new file fills is said to be repaired by the wrong saves.**
+- Input, with a wait of 1 s: start with t0.area to t1999.area, where `ti` is (10i, 0)-(10i + 10, 10)
+  with the hole (10i + 3, 3)-(10i + 6, 6). After the warnings, `cp` in a lake's file for each hole.
+- Right: each repair names its own lake's save, in 4,000 lines altogether.
+- Seen: each repair names all 2,000 saves. That's 4,002,000 lines and 630 MB of memory. Three lakes
+  are enough to show it. Moving in 5,000 printed 12.5 million lines, or 820 MB, and took 1.1 GB.
+- The real repair can be left out, too. Start with t.area (0, 0)-(10, 10), with the hole (3, 3)-(6, 6).
+  After the warning, create lake.area (3, 3)-(6, 6), and at once move t's north side to y = 12. It
+  prints only `by save 2: t.area changed`, which did nothing to the gap.
+
+**4. `--todo` empties an area's file that's reached through a link in the map.**
+- Input: master/x.area is (20, 0)-(30, 10), and map/x.area is a symbolic link to ../master/x.area.
+  Run `main map --todo map/x.area`.
+- Right: exit 1, with nothing changed. NOTES.md says that a `NAME.area` anywhere in the watched folder
+  counts as a file that can't be written (rule 7).
+- Seen: it starts watching, and master/x.area has 0 bytes. This takes a slip on the command line, but
+  it's the slip that the refusal is there for.
+
+### Known gaps, for the owner to decide
+README.md or NOTES.md names each of these. All were seen, and could hurt.
+- **A restart loses a gap that opens onto the outside, and now empties its only record.** Draw w.area
+  back from e.area, wait for the warning, and restart. The to-do file is empty, and the gap is still there.
+- Such a gap is also forgotten if the area across it is taken out for longer than the wait and put
+  back, when the map has no other areas. It's called repaired.
+- A one-unit sliver between two areas that both grew outward gets no warning, and nor does a wide
+  notch. A sharp inlet that's meant gets one, and so does removing an area at the map's edge. The only
+  way to accept those is a restart, which drops the real gaps above too.
+- With `--parts`, a folder of parts that's a symbolic link is passed over without a word. Its parts
+  covered half their area, and the to-do file was empty.
+- Renaming a folder onto an empty one starts its faults' waits again: the warning came at 3.9 s, and
+  not 2 s. So does renaming an unusable file by way of another ending.
+- A repair that's written in time, by a program that then keeps the file open, still gets a warning.
+- After a SIGKILL with a stalled reader, the to-do file had 3,000 faults, of which 672 were printed.
+
+One more isn't named anywhere. With `--todo log > log`, standard output goes to a file that's been
+replaced, so repairs and notes are lost without a word.
+
+### Tried, with nothing found
+- 1,500 random runs of saves, removals, renamings, moves, copies and swaps of files and nested folders.
+  The to-do file matched the output, and a restart found the same unusable files and faulty parts' folders.
+- 5,000 random runs of crossing polygons, with and without an outline, some out to 10^15. None
+  panicked, and each edge that a restart found at fault was in the to-do file.
+- 4,200 runs of matching edits, splits and mergers on a mesh of triangles, inland, on the coast and
+  among parts. Those in time got no warning, and those that were late were all repaired.
+- Odd names (not UTF-8, a newline, `a.area.area`, 245 bytes), a pipe or a folder with an area's name,
+  waits of 0 s and of centuries, `nohup`, and other ways to point `--todo` at an area or a device.
+- 8,000 separate gaps on one river, moved and turned into overlaps, took under 3 s a save. Copying in
+  and resurveying 10,000 areas in random order took about as long.
+
+Not tried: files and folders that can't be read or written, since the review ran as root, a full
+disk, and the slow trimming of a coast that README.md gives.
