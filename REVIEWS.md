@@ -1,5 +1,77 @@
 # Reviews
 
+## 2027-01-09, of 83859a5
+Five more bugs, all seen in the built program. The code is the same as in the review below, so its
+four are still open. Rectangles and the wait are as they are there.
+
+### Bugs
+**1. A border can come apart from end to end with no warning, or be called repaired.**
+- Input: start with w.area (0, 0)-(10, 10) and e.area (10, 0)-(20, 10). Save w.area as (0, -1)-(9, 11)
+  at 0 s, and e.area as (11, 0)-(20, 10) at 1 s.
+- Right: a warning at about 2.2 s. Both areas gave up ground, and their edges face each other across
+  it, which NOTES.md calls a gap. It does come if w is saved as (0, 0)-(9, 10). README.md lets off two
+  areas that both grow outward, but e only shrinks, and the gap is on ground that was covered.
+- Seen: no output, no fault open and an empty to-do file. With e saved first and w 3 s later, the
+  warning comes, and then `fault 1 is repaired`, by the save that made the gap twice as wide.
+- A slip of one unit in a matching edit is missed too, if both ends of the border move out to sea.
+  Start with (0, 0)-(100, 100) and (100, 0)-(200, 100). Move their border to (90, -5)-(110, 105) in the
+  first, and to (90, -5)-(111, 105) in the second. Here both grow, but the sliver runs across the map.
+
+**2. Undoing a mistake in time brings a warning, on a map that's just as it was at the start.**
+- Input: start with w.area (0, 0)-(10, 10), n.area (0, 10)-(10, 20) and ne.area (10, 10)-(20, 20). Save
+  w.area as (2, 0)-(12, 10) at 0 s, which parts it from some of n. Put it back at 1 s.
+- Right: nothing (rule 2). NOTES.md says that "an edge doesn't lose its partner if the edit that first
+  gave it one is undone while that edit is still at fault".
+- Seen: at 3.2 s, `fault 2`, with `ne.area from (10, 10) to (12, 10) has lost its partner in w.area`
+  and `w.area from (10, 0) to (10, 10) borders a gap`. It stays open and in the to-do file, with nothing
+  to repair. The same happens if the undoing comes after the first warning.
+
+**3. A second wrong try at many lakes or islands holds up all warnings for minutes.**
+- Input: for i and j from 0 to 99, an island's file is (100i + 30, 100j + 30)-(100i + 60, 100j + 60).
+  sea.area is (0, 0)-(10000, 10000), with a hole for each. Save the sea with its holes moved by (1, 1).
+  After the warnings, save all the islands moved by (2, 2). Then save an unusable file, to time it.
+- Right: a few seconds. The first save takes 2 s, and README.md gives 4 s for moving 30,000 overlaps.
+- Seen: the unusable file's warning came after 343 s, and not 2.2 s. With 4,900 islands it took 92 s,
+  and with 2,500 it took 21 s. Moving just the holes a second time, with 10,000, took over 20 s.
+
+**4. Trimming an evenly toothed coast takes minutes, where README.md gives 1 s.**
+- Input: w.area and e.area lie side by side, from y = 0 up to a coast with the corners
+  (10i, 10000 + 50 (i mod 2)). w has i from 0 to 4,000, and e from 4,000 to 8,000. Save both at once,
+  with the coast 5 units lower.
+- Right: about the "1 s for 4,000 corners each" of README.md. An uneven coast of 2,000 takes no time.
+- Seen: nothing was printed for 390 s, not even another file's warning. With 2,000 corners each it was
+  54 s, and with 1,000 it was 7 s.
+
+**5. A file that's being written when the watcher starts is read half done.**
+- Input: nine squares of side 10 fill (0, 0)-(30, 30). Write three corners of the middle one's file, and
+  keep it open. Start the watcher, and 5 s later write the fourth corner and close the file.
+- Right: nothing, as when the same save begins after the start. NOTES.md says that such a file isn't
+  read until it's closed, or has been still for 10 s.
+- Seen: a warning at 2 s of a triangular gap, `already there at the start`, and its repair at 5.2 s.
+  It takes a save that outlasts the wait, so it's unlikely with the usual 30 s.
+
+### For the owner to decide
+- README.md says that a meant inlet may be warned about. It takes little: lowering a rough coast by
+  5 units in two files did it in 4 tries of 8. The warning then lists both whole coasts as a gap, in
+  3,957 lines for 2,000 corners each, and hides where the inlet is.
+- If an area is renamed while it's at fault, the warning names both files. It says `has lost its
+  partner in w.area`, after the note that w.area is now v.area.
+- The watcher exits with 1 as soon as the map's folder can't be read, however briefly. It also does
+  if a folder above is replaced and the old copy is then deleted, though the map is there.
+- 300 copies of one area give 360,000 lines of warning, and take 19 s and 650 MB.
+
+### Tried, with nothing else found
+- Files, folders and to-do files that can't be read or written, from the start and later, with the
+  watcher held to their modes. A limit on file size stood in for a full disk, which is still untried.
+- 2,400 random runs of up to six edits under way at once, some left unfinished: inland, on the coast
+  and among parts. Each unfinished one was warned about on time, and no other.
+- 6,000 runs of typos that were then undone, which found bug 2. 6,000 of a border that's moved where it
+  meets the coast, rightly or with a slip, which found bug 1.
+- 6,000 runs of areas with holes, islands and rings that touch, with and without an outline.
+- Saves by vim, sed and git, a map that's reached by a link, Windows line endings, signs and leading
+  zeros. Splits and mergers that were late, undone, mistyped or beside another fault.
+- Shifting, scaling or half removing a map of 720,000 corners took about 10 s at most.
+
 ## 2027-01-09, of e812a52
 Four bugs, all seen in the built program. A rectangle is given by two opposite corners, and the wait
 is 2 s unless it says otherwise.
