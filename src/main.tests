@@ -1076,3 +1076,65 @@ test "the to-do file follows what's printed, and changes none of it" (seed: u32)
     }
   })
 }
+
+// Starts watching these areas, with a to-do file.
+fn with_areas(areas: [(Str, Text)], scene: fn(HostProcess)) {
+  scenarios.run(main, autostart: false, () => {
+    for (name, text) in areas { write_file("map/{name}.area", text) }
+    watcher = start_command("map --wait 2s --todo todo.txt")
+    wait(1s)
+    scene(watcher)
+  })
+}
+
+test "a border that comes apart is a gap, though one area is lengthened past both its ends"
+    with scenarios {
+  with_areas([("w", west(10)), ("e", east(10))], watcher => {
+    write_file("map/w.area", box(0, -1, 9, 11))
+    wait(1s)
+    write_file("map/e.area", east(11))
+    wait(1s)
+    expect watcher.stdout() == ""
+    wait(400ms)
+    expect untimed(watcher) == """
+      fault 1: borders don't meet in e.area, w.area
+        e.area from (11, 0) to (11, 10) borders a gap
+        w.area from (9, -1) to (9, 11) borders a gap
+        opened by save 1: w.area changed
+        changed by save 2: e.area changed
+      """
+
+    wait(1.6s)
+    write_file("map/w.area", box(0, -1, 11, 11))
+    wait(1m)
+    expect untimed(watcher).ends_with("fault 1 is repaired\n  by save 3: w.area changed")
+    expect notices(watcher).size == 2 and read_file("todo.txt") == ""
+  })
+}
+
+test "such a gap isn't repaired by the save that widens it" with scenarios {
+  with_areas([("w", west(10)), ("e", east(10))], watcher => {
+    write_file("map/e.area", east(11))
+    wait(3s)
+    write_file("map/w.area", box(0, -1, 9, 11))
+    wait(2s)
+    [first] = notices(watcher) else panic("there's one warning")
+    expect read_file("todo.txt") == first and first.starts_with("fault 1: ")
+    wait(400ms)
+    [_, changed] = notices(watcher) else panic("there are two warnings")
+    expect read_file("todo.txt") == changed and changed.starts_with("fault 1 has changed: ")
+  })
+}
+
+test "a slip of one unit is a gap, though both ends of the border move out to sea" with scenarios {
+  x = each(110, 111)
+  with_areas([("w", box(0, 0, 100, 100)), ("e", box(100, 0, 200, 100))], watcher => {
+    write_file("map/w.area", "0 0\n90 -5\n110 105\n0 100\n")
+    wait(1s)
+    write_file("map/e.area", "90 -5\n200 0\n200 100\n{x} 105\n")
+    wait(1.4s)
+    expect headings(watcher)
+      == if x == 110 { "" } else { "fault 1: borders don't meet in e.area, w.area" }
+    expect_no_more(watcher)
+  })
+}
