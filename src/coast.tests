@@ -5,6 +5,7 @@ import ./board { Board, Cell, Side, block, flood, outline_of, rim, sides_along }
 import ./census { Census }
 import ./checker { Reading }
 import ./inspection { Flaw }
+import ./sketch { polygon }
 import ./spans { Span }
 
 const names: List<Text> = ["a", "b", "c", "d"]
@@ -230,4 +231,72 @@ test "a gap's fault gives all of its rim, however it came to be enclosed" (seed:
     expect not gap_sides.any(side => side.borders(outside))
     coast.now += 1s * rng.below(40)
   }
+}
+
+// Each area has the cells from its far side up to this x in each row, starting with row `south`.
+fn rows(far_side: Int, south: Int, ends: [Int]) -> Set<Cell> {
+  block(0, south, 24, south + ends.size).filter(cell => {
+    end = ends[cell.y - south]
+    min(far_side, end) <= cell.x < max(far_side, end)
+  })
+}
+
+// The border is x = 8, in seven rows, though bays may leave as little as one of those. Either area
+// then draws back again and again, and runs on out to sea by any amount.
+test "a strip along a border stays the same fault, however it's widened or lengthened" (seed: u32) {
+  var rng = random.new(seed)
+  (neck, depth) = (rng.below(7), rng.below(4))
+  bays = List.filled_by(7, row => min((row - neck).abs() * depth, 6))
+  var coast = Coast.new(Map.of_pairs([
+    ("a", rows(0, 0, bays.map(bay => 8 - bay))),
+    ("b", rows(16, 0, bays.map(bay => 8 + bay))),
+  ]))
+
+  var back = [0, 0]
+  for _ in 0..5 {
+    var saved: Areas = Map()
+    for side in [[0, 0], [1, 1], [0, 1]][rng.below(3)] {
+      back[side] = min(back[side] + 1 + rng.below(4), 7)
+      south = -rng.below(3)
+      height = 7 - south + rng.below(3)
+      saved[names[side]] = if side == 0 {
+        rows(0, south, List.filled(height, 8 - back[0]))
+      } else {
+        rows(16, south, List.filled(height, 8 + back[1]))
+      }
+    }
+
+    coast.save(saved)
+    expect coast.census.checkers[""].ledger.faults.get(1) is some(fault)
+      and fault.trouble is :border(flaws)
+      and sides_of(flaws).any(side => side.right().y == neck)
+    coast.now += 1s * rng.below(40)
+  }
+}
+
+// The coast bends where the border meets it. The new border runs any way across the land, and ends
+// inland, on the coast or out at sea. The second file may have one corner one unit astray.
+test "a moved border is at fault just if its two files differ" (seed: u32) {
+  var rng = random.new(seed), border = List<[Int; 2]>()
+  scale = [1, 1_000_000_000_003][rng.below(2)]
+  (south, north) = (rng.below(21) - 10, 90 + rng.below(21))
+  for y in [-20 + rng.below(30), 40 + rng.below(20), 120 - rng.below(30)] {
+    border.push([(70 + rng.below(60)) * scale + rng.below(2), y * scale])
+  }
+
+  if rng.below(2) == 0 { _ = border.remove(1) }
+  former = [100 * scale, south * scale, 100 * scale, north * scale]
+  (west, east) = ([0, 100 * scale, 0, 0], [200 * scale, 100 * scale, 200 * scale, 0])
+  var census =
+    Census.new([file("a", west[..] + former), file("b", east[..] + former)], 30s, Clock.monotonic())
+  var saves: List<Reading> = [file("a", west[..] + border.flat_map(corner => copy corner[..]))]
+  slip = rng.below(3) - 1
+  border[rng.below(border.size)][0] += slip
+  saves.insert(rng.below(2), file("b", east[..] + border.flat_map(corner => copy corner[..])))
+  for together in saves.chunks(1 + rng.below(2)) { _ = census.apply(together, Clock.monotonic()) }
+  expect (census.fault_count() == 0) == (slip == 0)
+}
+
+fn file(area: Str, numbers: [Int]) -> Reading {
+  Reading { area, content: :drawn(polygon(numbers)), time: Moment.epoch() }
 }
