@@ -43,6 +43,12 @@ pub fn Bounds.union(self, other: Bounds) -> Bounds {
   }
 }
 
+// How far one has to be widened to meet the other.
+pub fn Bounds.distance(self, other: Bounds) -> Int {
+  across = max(@low.x - other.high.x, other.low.x - @high.x)
+  max(0, max(across, max(@low.y - other.high.y, other.low.y - @high.y)))
+}
+
 pub trait Bounded { bounds(self) -> Bounds }
 
 pub Bounds is Bounded {

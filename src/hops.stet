@@ -66,9 +66,7 @@ pub fn pair_nearest(
     }
 
     pairs.retain(pair => may_pair(pair.0, pair.1))
-    pairs.sort_by(
-      ((source, target)) => (distance(sources[source], targets[target]), source, target)
-    )
+    pairs.sort_by(((source, target)) => (sources[source].distance(targets[target]), source, target))
     for (source, target) in pairs {
       invariant every to, from in paired {
         0 <= from < sources.size and 0 <= to < targets.size and may_pair(from, to)
@@ -98,10 +96,4 @@ fn widened(place: Bounds, by: Int) -> Bounds {
       y: min(place.high.y + by, max_coordinate),
     },
   }
-}
-
-// How far one has to be widened to meet the other.
-fn distance(one: Bounds, other: Bounds) -> Int {
-  across = max(one.low.x - other.high.x, other.low.x - one.high.x)
-  max(0, max(across, max(one.low.y - other.high.y, other.low.y - one.high.y)))
 }

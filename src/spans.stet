@@ -9,7 +9,8 @@ pub data Level { whole: Coordinate, places: (i128, i128) = (0, 0) }
 
 pub Level is Ordered
 
-const half_of_places: i128 = 1 << 104
+pub const places_in_half = 104
+const half_of_places: i128 = 1 << places_in_half
 
 // The level that's `part / whole` of the way from one coordinate to another.
 fn Level.between(from: Coordinate, to: Coordinate, part: i128, whole: i128) -> Level {
@@ -52,6 +53,10 @@ pub fn Spot.of_crossing(segment: Segment, other: Segment) -> Spot {
 pub fn Spot.is_whole(self) -> Bool { @x.is_whole() and @y.is_whole() }
 pub fn Spot.floor(self) -> Point { Point { x: @x.whole, y: @y.whole } }
 
+pub fn Spot.bounds(self) -> Bounds {
+  Bounds { low: @floor(), high: Point { x: @x.ceiling(), y: @y.ceiling() } }
+}
+
 // The part of a segment from one spot to a later one.
 pub data Span { segment: Segment, from: Spot, to: Spot }
 
@@ -60,15 +65,7 @@ pub fn Span.of(segment: Segment) -> Span {
 }
 
 pub Span is Bounded {
-  fn bounds(self) -> Bounds {
-    Bounds {
-      low: Point { x: min(@from.x.whole, @to.x.whole), y: min(@from.y.whole, @to.y.whole) },
-      high: Point {
-        x: max(@from.x.ceiling(), @to.x.ceiling()),
-        y: max(@from.y.ceiling(), @to.y.ceiling()),
-      },
-    }
-  }
+  fn bounds(self) -> Bounds { @from.bounds().union(@to.bounds()) }
 }
 
 pub fn Span.reversed(self) -> Span { Span { segment: @segment.reversed(), from: @to, to: @from } }
