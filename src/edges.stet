@@ -58,6 +58,12 @@ pub fn winding_left_of<P: Probe>(probe: P, loops: BoxTree<Segment>) -> Int {
   winding
 }
 
+// The parts of the span that have ground on their right which `loops` go clockwise around. An edge
+// may run on past that ground at both ends.
+pub fn banks_of(span: Span, loops: BoxTree<Segment>) -> List<Span> {
+  span.cut(span.meeting(loops)).filter(part => winding_left_of(part.reversed(), loops) < 0)
+}
+
 // The first segment that's met on the way due east from the probe's spot. It's usually close by, so
 // the search widens in steps.
 pub fn first_east_of<P: Probe>(probe: P, segments: BoxTree<Segment>) -> Segment? {

@@ -1,69 +1,53 @@
 // Decides whether two areas face each other across ground that was given up.
-import ./atlas { Stretch }
 import ./box_tree { BoxTree }
 import ./edges
-import ./geometry { Bounded, Point, Segment }
+import ./geometry { Segment }
+import ./sight { Rim }
+import ./spans { Span }
 
-// Takes the stretches beside that ground, and the loops that go clockwise around it.
-pub fn has_facing_areas(stretches: [Stretch], loops: BoxTree<Segment>) -> Bool {
-  banks = BoxTree.new(stretches.map(stretch => stretch.segment))
-  var earlier = List<Segment>()
-  for _, own in stretches.group_by(stretch => copy stretch.area) {
-    for Stretch { segment, .. } in own {
-      faced = earlier.filter(other => other.faces(segment))
-      if [segment.from, segment.to].any(eye => sees_any(eye, faced, banks, loops)) { return true }
-    }
+// A shore that has some of that ground on its right. One that `is_outer` faces nothing.
+pub data Bank { area: Text, span: Span, is_outer: Bool = false }
 
-    earlier.extend(own.map(stretch => stretch.segment))
-  }
-
-  false
+// Takes the loops that go clockwise around that ground.
+pub fn has_facing_areas(banks: [Bank], loops: BoxTree<Segment>) -> Bool {
+  by_area = banks
+    .filter(bank => not bank.is_outer)
+    .group_by(bank => copy bank.area)
+    .map((_, own) => own.map(bank => bank.span))
+  by_area.size >= 2 and any_face(by_area, rim_of(banks.map(bank => bank.span), loops))
 }
 
-// Whether a straight line over the given-up ground leads to an end of any of the targets.
-fn sees_any(
-  eye: Point,
-  targets: [Segment],
-  banks: BoxTree<Segment>,
-  loops: BoxTree<Segment>,
-) -> Bool {
-  // What hides one target usually hides the next, so it's tried first.
-  var screens = List<Segment>()
-  for target in targets {
-    for end in [target.from, target.to] {
-      line = Segment { from: eye, to: end }
-      if end == eye { return true }
-      if screens.any(screen => screen.crosses(line)) { continue }
-      if first_crossed(line, loops) is some(screen) {
-        screens.insert(0, screen)
-      } else if not banks.any_near(line.bounds(), bank => blocks(bank, line))
-          and is_over_lost_ground(line, loops) {
-        return true
-      }
-    }
-  }
-
-  false
+// Divides the areas in two, and then each half, so that any two are once on opposite sides.
+fn any_face(by_area: [List<Span>], rim: Rim) -> Bool {
+  if by_area.size < 2 { return false }
+  (ones, others) = (by_area[..by_area.size / 2], by_area[by_area.size / 2..])
+  are_facing(ones.join([]), others.join([]), rim) or any_face(ones, rim) or any_face(others, rim)
 }
 
-// A line that crosses no loop may still leave that ground at a corner.
-fn is_over_lost_ground(line: Segment, loops: BoxTree<Segment>) -> Bool {
-  edges.cut(line, edges.meeting(line, loops)).all(part => {
-    [part, part.reversed()].any(way => edges.winding_left_of(way, loops) < 0)
+fn are_facing(ones: [Span], take others: List<Span>, rim: Rim) -> Bool {
+  index = BoxTree.new(others)
+  targets = Rim.new(index)
+  ones.any(bank => {
+    index.any_near(bank.bounds(), other => make_inlet(bank, other)) or rim.has_facing(bank, targets)
   })
 }
 
-fn first_crossed(line: Segment, loops: BoxTree<Segment>) -> Segment? {
-  var first: Segment? = none
-  loops.each_near(line.bounds(), edge => {
-    if edge.crosses(line) and not (first is some(other) and line.reaches_before(other, edge)) {
-      first = edge
-    }
-  })
-
-  first
+// Two banks that meet need no line of sight.
+fn make_inlet(one: Span, other: Span) -> Bool {
+  (one.from == other.to or one.to == other.from) and one.segment.faces(other.segment)
 }
 
-fn blocks(bank: Segment, line: Segment) -> Bool {
-  bank.crosses(line) or line.has_between_ends(bank.from) or line.has_between_ends(bank.to)
+// The banks, and the former coast, where the given-up ground ends in open sea.
+fn rim_of(banks: [Span], loops: BoxTree<Segment>) -> Rim {
+  shores = BoxTree.new(copy banks)
+  cutters = BoxTree.new(loops.items + Set.of(banks.map(bank => bank.segment)).keys())
+  former_coast = loops.items
+    .flat_map(stroke => Span.of(stroke).cut(edges.meeting(stroke, cutters)))
+    .filter(part => {
+      not shores.any_near(part.bounds(), bank => bank.runs_with(part))
+        and edges.winding_left_of(part.reversed(), loops) < 0
+        and edges.winding_left_of(part, loops) >= 0
+    })
+
+  Rim.new(BoxTree.new(shores.items + former_coast))
 }

@@ -7,7 +7,7 @@ import graph { UnionFind }
 import ./atlas { Atlas, Part, Revision, Stretch, shores_of }
 import ./box_tree { BoxTree, Marker }
 import ./edges
-import ./facing
+import ./facing { Bank }
 import ./gaps
 import ./geometry { Bounded, Bounds, Segment }
 import ./names
@@ -161,9 +161,7 @@ fn wrongs(
 
   if partner is some(other) { return [(:lost_partner(other), span)] }
   if enclosed.has(span) { return [(:borders_gap, span)] }
-  span.cut(span.meeting(gap_loops))
-    .filter(bank => edges.winding_left_of(bank.reversed(), gap_loops) < 0)
-    .map(bank => (FlawKind.borders_gap, bank))
+  edges.banks_of(span, gap_loops).map(bank => (FlawKind.borders_gap, bank))
 }
 
 // The loops of each unmatched edit that the last inspection found a flaw in.
@@ -224,13 +222,13 @@ fn Shift.segments(self) -> List<Segment> { @strokes.map(((segment, _)) => segmen
 
 fn Shift.loops(self) -> BoxTree<Segment> { BoxTree.new(@segments()) }
 
-// Both ends are tried, since they differ if the edge crosses a loop.
-fn has_lost_ground_on_right(edge: Segment, loops: BoxTree<Segment>) -> Bool {
-  if edges.winding_left_of(edge.reversed(), loops) < 0 { return true }
-  met = edges.meeting(edge, loops)
-  along =
-    met.count(stroke => stroke.covers(edge)) - met.count(stroke => stroke.covers(edge.reversed()))
-  met.any(stroke => stroke.crosses(edge)) and edges.winding_left_of(edge, loops) < along
+// An edge that no edit drew, and that runs on past the given-up ground both ways, is only the outer
+// edge that another area had strayed across.
+fn Piece.banks(self, loops: BoxTree<Segment>) -> List<Bank> {
+  whole = Span.of(@stretch.segment)
+  found = shores_of(@parts).flat_map(shore => edges.banks_of(shore, loops))
+  is_outer = @along is none and found.all(span => span.from != whole.from and span.to != whole.to)
+  found.map(span => Bank { area: @stretch.area, span, is_outer })
 }
 
 // Ground that was given up is a gap if it's enclosed, if an edge beside it lost its partner, or if
@@ -241,21 +239,21 @@ fn loops_around_gaps(
   labels: [Size],
   enclosed: Set<Span>,
 ) -> BoxTree<Segment> {
-  var banks = Map<Size, List<Stretch>>(), orphaned = Set<Size>()
-  for piece in pieces {
+  var nearby = Map<Size, List<Int>>()
+  for position, piece in pieces {
     at = piece.nearest_stroke() else continue
-    banks.get_or_insert(labels[at], []).push(piece.stretch)
-    if piece.partner is not none { orphaned.add(labels[at]) }
+    nearby.get_or_insert(labels[at], []).push(position)
   }
 
   shifts = shifts_by_label(strokes, labels)
   rims = Set.of(enclosed.map(span => span.segment))
   var found = List<Segment>()
-  for label, stretches in banks {
+  for label, positions in nearby {
     loops = shifts[label].loops()
-    beside = stretches.filter(stretch => has_lost_ground_on_right(stretch.segment, loops))
-    is_enclosed = beside.any(stretch => rims.has(stretch.segment))
-    if is_enclosed or orphaned.has(label) or facing.has_facing_areas(beside, loops) {
+    banks = positions.flat_map(at => pieces[at].banks(loops))
+    is_enclosed = banks.any(bank => rims.has(bank.span.segment))
+    is_orphaned = positions.any(at => pieces[at].partner is not none)
+    if is_enclosed or is_orphaned or facing.has_facing_areas(banks, loops) {
       found.extend(loops.items)
     }
   }
@@ -274,7 +272,7 @@ fn Inspector.keep_unsettled(edit self, strokes: [Stroke], labels: [Size], faulty
     }
 
     loops = shift.loops()
-    if loops.items.any(edge => has_lost_ground_on_right(edge, loops)) {
+    if loops.items.any(edge => not edges.banks_of(Span.of(edge), loops).is_empty()) {
       latest = shift.strokes.map(((_, made)) => made).max() else panic("it has strokes")
       @shifts.push(Shift { ..shift, forgotten: latest + @wait })
     }

@@ -213,7 +213,7 @@ test "overlaps lie apart however little is between them" {
 }
 
 // The model: small rectangles stand far apart along the top edge of l. Each is an overlap of its
-// own while its bottom is below that edge, and nothing else is a fault.
+// own while its bottom is below that edge, and nothing else is a fault while l stays put.
 data Stray { area: Text, west: Int, east: Int, bottom: Int }
 
 // The top edge of l runs from (0, top) to (1000, top + rise). `axes` then turns, mirrors, slants
@@ -356,10 +356,19 @@ fn compare_with_strays(seed: u32) {
 
     save_count += saved.size
     watch.save(ms, saved.map(area => (area[..], copy outlines[area])))
+
+    // Once l's top has been redrawn too, ground that a rectangle leaves bare may be a gap.
+    if shore.top != 10 and watch.has_gap() { return }
     expect watch.census.checkers[""].ledger.faults.size == expected.size
     ms += 100 * (1 + rng.below(15))
     watch.check_warnings(ms, shore, edit expected)
   }
+}
+
+fn Watch.has_gap(self) -> Bool {
+  @census.checkers[""].ledger.faults.any((_, fault) => {
+    fault.trouble is :border(flaws) and flaws.any(flaw => flaw.kind is :borders_gap)
+  })
 }
 
 // Each warning until then is about one overlap, and each overlap gets its first on time.
@@ -392,4 +401,20 @@ test "each overlap along an edge has its own wait, saves and crossings" (seed: u
 
 test "two rectangles that each give up ground don't face each other along their tops" {
   compare_with_strays(4261411847)
+
+  var watch = Watch.of([("l", long()), a(low), b(low)])
+  watch.save(0, [
+    ("l", rectangle(0, 0, 1000, 11)),
+    ("a", rectangle(100, low, 105, 30)),
+    ("b", rectangle(805, low, 810, 30)),
+  ])
+  expect not watch.has_gap()
+}
+
+test "an overlap from the start is lifted clear of an outer edge, unless that's been redrawn too" {
+  top = each(10, 11)
+  var watch = Watch.of([("l", long()), a(low)])
+  watch.save(0, [("l", rectangle(0, 0, 1000, top))])
+  watch.save(1000, [a(up)])
+  expect watch.has_gap() == (top == 11) and (watch.finish() == "") == (top == 10)
 }
