@@ -609,3 +609,25 @@ test "places far apart on one border each have their own wait" (seed: u32) {
       and session.census.checkers[""].ledger.faults.size == due.count(time => time is not none)
   }
 }
+
+test "a gap isn't repaired by moving one area off all of its ground" {
+  saves = [reading("a", :drawn(west(9))), reading("b", :drawn(rectangle(25, 0, 35, 10)))]
+  first = each(0, 1)
+  var session = Session.new()
+  session.apply(0, [saves[first]])
+  session.apply(each(10, 40), [saves[1 - first]])
+  session.save(50, "b", east(9))
+  expect session.finish() == "30: fault 1 by [1], 50: repaired 1 by [3]"
+}
+
+test "a short border may be trimmed away, if its areas are still joined by another" {
+  var session = Session.of([
+    ("a", polygon([0, 0, 10, 8, 10, 10, 0, 10])),
+    ("b", polygon([20, 0, 20, 10, 10, 10, 10, 8])),
+    ("c", polygon([0, 0, 20, 0, 10, 8])),
+  ])
+  session.save(0, "a", polygon([0, 0, 5, 4, 0, 6]))
+  session.save(10, "b", polygon([20, 0, 20, 6, 15, 4]))
+  session.save(20, "c", polygon([0, 0, 20, 0, 15, 4, 5, 4]))
+  expect session.finish() == ""
+}

@@ -242,7 +242,8 @@ fn rows(far_side: Int, south: Int, ends: [Int]) -> Set<Cell> {
 }
 
 // The border is x = 8, in seven rows, though bays may leave as little as one of those. Either area
-// then draws back again and again, and runs on out to sea by any amount.
+// then draws back again and again, and runs on out to sea by any amount. In the end b may leave its
+// ground altogether.
 test "a strip along a border stays the same fault, however it's widened or lengthened" (seed: u32) {
   var rng = random.new(seed)
   (neck, depth) = (rng.below(7), rng.below(4))
@@ -261,6 +262,8 @@ test "a strip along a border stays the same fault, however it's widened or lengt
       height = 7 - south + rng.below(3)
       saved[names[side]] = if side == 0 {
         rows(0, south, List.filled(height, 8 - back[0]))
+      } else if back[1] == 7 {
+        rows(24, south, List.filled(height, 15 + rng.below(5)))
       } else {
         rows(16, south, List.filled(height, 8 + back[1]))
       }
