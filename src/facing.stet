@@ -8,6 +8,13 @@ import ./spans { Span }
 // A shore that has some of that ground on its right. One that `is_outer` faces nothing.
 pub data Bank { area: Text, span: Span, is_outer: Bool = false }
 
+// Whether it faces one of these former edges, whose ground the loops go clockwise around.
+pub fn Bank.faces_any(self, former: [Segment], loops: BoxTree<Segment>) -> Bool {
+  former.any(edge => {
+    edge.faces(@span.segment) and not edges.banks_of(Span.of(edge.reversed()), loops).is_empty()
+  })
+}
+
 // Takes the loops that go clockwise around that ground.
 pub fn has_facing_areas(banks: [Bank], loops: BoxTree<Segment>) -> Bool {
   by_area = banks

@@ -58,9 +58,9 @@ pub fn loops_around(shores: [Span]) -> List<Segment> {
 
 // Keeping empty ground on the right leads clockwise around a gap's rim, and counterclockwise around
 // the coast of a piece of land.
-data Circuits { rims: List<List<Span>> = [], coasts: List<List<Span>> = [] }
+pub data Circuits { rims: List<List<Span>> = [], coasts: List<List<Span>> = [] }
 
-fn circuits(shores: [Span]) -> Circuits {
+pub fn circuits(shores: [Span]) -> Circuits {
   var leaving = Map<Spot, List<Span>>()
   for shore in shores { leaving.get_or_insert(shore.from, []).push(shore) }
 

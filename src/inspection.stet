@@ -11,6 +11,7 @@ import ./facing { Bank }
 import ./gaps
 import ./geometry { Bounded, Bounds, Segment }
 import ./names
+import ./partings { Partings }
 import ./partners { Orphan, Partners }
 import ./spans { Span, Spot }
 
@@ -74,12 +75,22 @@ data Piece {
 
 fn Piece.nearest_stroke(self) -> Int? { @along else @touched else @across }
 
-pub type Inspector { wait: Duration, shifts: List<Shift> = [], partners: Partners }
+pub type Inspector {
+  wait: Duration,
+  shifts: List<Shift> = [],
+  partners: Partners,
+  partings: Partings,
+}
 
 // The gaps that are already there count as ground that was given up, so that they're still known if
 // they come to open onto the outside.
 pub fn Inspector.new(atlas: Atlas, wait: Duration, now: MonotonicTime) -> Inspector {
-  Inspector { wait, shifts: [Shift { strokes: around_gaps(atlas, now) }], partners: Partners.new() }
+  Inspector {
+    wait,
+    shifts: [Shift { strokes: around_gaps(atlas, now) }],
+    partners: Partners.new(),
+    partings: Partings.new(),
+  }
 }
 
 fn around_gaps(atlas: Atlas, now: MonotonicTime) -> List<Stroke> {
@@ -105,7 +116,8 @@ pub fn Inspector.inspect(
   links = pieces.filter_map(piece => (try piece.nearest_stroke(), try piece.across))
   labels = edges.cluster_labels(segments, links)
   enclosed = gaps.enclosing(pieces.flat_map(piece => shores_of(piece.parts)))
-  gap_loops = loops_around_gaps(pieces, strokes, labels, enclosed.shores)
+  parted = @partings.update(atlas, revisions, BoxTree.new(copy segments))
+  gap_loops = loops_around_gaps(pieces, strokes, labels, enclosed.shores, parted)
   known_index = box_tree.index(known)
 
   var flaws = List<(Flaw, Int?)>(), faulty = Set<Size>()
@@ -231,13 +243,15 @@ fn Piece.banks(self, loops: BoxTree<Segment>) -> List<Bank> {
   found.map(span => Bank { area: @stretch.area, span, is_outer })
 }
 
-// Ground that was given up is a gap if it's enclosed, if an edge beside it lost its partner, or if
-// two areas face each other across it. This returns the loops around such ground.
+// Ground that was given up is a gap if it's enclosed, if an edge beside it lost its partner, if a
+// border has come apart across it, or if two areas face each other across it. This returns the
+// loops around such ground.
 fn loops_around_gaps(
   pieces: [Piece],
   strokes: [Stroke],
   labels: [Size],
   enclosed: Set<Span>,
+  parted: Map<Text, List<Segment>>,
 ) -> BoxTree<Segment> {
   var nearby = Map<Size, List<Int>>()
   for position, piece in pieces {
@@ -253,7 +267,10 @@ fn loops_around_gaps(
     banks = positions.flat_map(at => pieces[at].banks(loops))
     is_enclosed = banks.any(bank => rims.has(bank.span.segment))
     is_orphaned = positions.any(at => pieces[at].partner is not none)
-    if is_enclosed or is_orphaned or facing.has_facing_areas(banks, loops) {
+    if is_enclosed
+        or is_orphaned
+        or banks.any(bank => bank.faces_any(parted.get(bank.area) else [], loops))
+        or facing.has_facing_areas(banks, loops) {
       found.extend(loops.items)
     }
   }

@@ -45,7 +45,14 @@ pub fn find(
 ) -> List<Remnant> {
   places = reworked_places(before, revisions, after)
   if places.is_empty() { return [] }
-  (earlier, later) = (Ground.new(before.terrain, places), Ground.new(after.terrain, places))
+
+  // A gap that opens onto the outside may have been widened until its banks are clear of its place.
+  reworked = BoxTree.new(copy places)
+  widened = after.terrain.given_up
+    .map(loops => edges.extent(loops))
+    .filter(place => reworked.any_near(place, _ => true))
+  (earlier, later) =
+    (Ground.new(before.terrain, places), Ground.new(after.terrain, places + widened))
 
   var owners = Map<Patch, Int>(), rims = Map<Patch, List<Flaw>>()
   for fault, flaws in open {
