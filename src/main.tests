@@ -1138,3 +1138,47 @@ test "a slip of one unit is a gap, though both ends of the border move out to se
     expect_no_more(watcher)
   })
 }
+
+// n.area is new. It meets a.area exactly, and overlaps b.area.
+fn with_new_area(scene: fn(HostProcess)) {
+  with_areas([("a", west(10)), ("b", box(1000, 0, 1010, 10))], watcher => {
+    save_strip("n", 10, 1001)
+    scene(watcher)
+  })
+}
+
+test "a new area's typo is warned about, though the area is at fault elsewhere" with scenarios {
+  with_new_area(watcher => {
+    wait(3s)
+    write_file("map/n.area", "10 0\n1001 0\n1001 10\n11 10\n")
+    wait(2s)
+    expect headings(watcher) == "fault 1: borders don't meet in b.area, n.area"
+    wait(400ms)
+    expect untimed(watcher).ends_with("""
+      fault 2: borders don't meet in a.area, n.area
+        a.area from (10, 0) to (10, 10) has lost its partner in n.area
+        n.area from (10, 0) to (11, 10) borders a gap
+        opened by save 2: n.area changed
+      """)
+
+    wait(600ms)
+    save_strip("b", 1001, 1010)
+    wait(1s)
+    [_, typo, repair] = notices(watcher) else panic("there are three notices")
+    expect repair.starts_with("fault 1 is repaired") and read_file("todo.txt") == typo
+    expect_no_more(watcher)
+  })
+}
+
+test "a new area can be taken away again while it's at fault, even under another name"
+    with scenarios {
+  with_new_area(watcher => {
+    wait(500ms)
+    name = each("n.area", "m.area")
+    if name != "n.area" { move("n.area", name) }
+    wait(500ms)
+    io.remove(inside(name), durable: false)
+    wait(1m)
+    expect not watcher.stdout().contains("fault")
+  })
+}
