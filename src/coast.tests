@@ -4,7 +4,7 @@ import ./area_file { Content }
 import ./board { Board, Cell, Side, block, flood, outline_of, rim, sides_along }
 import ./census { Census }
 import ./checker { Reading }
-import ./inspection { Flaw }
+import ./inspection { Flaw, FlawKind }
 import ./sketch { polygon }
 import ./spans { Span }
 
@@ -302,4 +302,42 @@ test "a moved border is at fault just if its two files differ" (seed: u32) {
 
 fn file(area: Str, numbers: [Int]) -> Reading {
   Reading { area, content: :drawn(polygon(numbers)), time: Moment.epoch() }
+}
+
+// One save gives a's coast a partner, which is new or has grown. Its far end may overlap c. It then
+// draws back from some of a, and a may draw back too, in either order. These are all the flaws
+// then, but for the overlap.
+fn flaws_after_slip(seed: u32, is_at_fault: Bool) -> Set<(Text, FlawKind, Side)> {
+  var rng = random.new(seed)
+  (start, joined) =
+    (block(6, 0, 8, rng.below(3)), block(3, 0, if is_at_fault { 11 } else { 10 }, 4))
+  var coast = Coast.new(Map.of_pairs([
+    ("a", block(0, 0, 3, 4 + rng.below(2))),
+    ("b", start),
+    ("c", block(10, 0, 13, 4)),
+  ]))
+
+  coast.save(Map.of_pairs([("b", joined)]))
+  for _ in 0..1 + rng.below(3) {
+    coast.now += 1s * rng.below(40)
+    (area, depth) = (names[rng.below(2)], 1 + rng.below(2))
+    south = rng.below(4)
+    north = south + 1 + rng.below(4 - south)
+    left = if area == "a" {
+      block(3 - depth, south, 3, north)
+    } else {
+      block(3, south, 3 + depth, north)
+    }
+
+    coast.save(Map.of_pairs([(area, coast.areas[area].difference(left))]))
+  }
+
+  Set.of(coast.flaws().filter(flaw => flaw.kind is not :overlaps(_)).flat_map(flaw => {
+    sides_along(flaw.span).map(side => (copy flaw.area, copy flaw.kind, side))
+  }))
+}
+
+test "a slip on a new border has the same flaws, whether or not its area is at fault" (seed: u32) {
+  flaws = flaws_after_slip(seed, is_at_fault: false)
+  expect not flaws.is_empty() and flaws_after_slip(seed, is_at_fault: true) == flaws
 }
