@@ -1182,3 +1182,22 @@ test "a new area can be taken away again while it's at fault, even under another
     expect not watcher.stdout().contains("fault")
   })
 }
+
+test "sliding an area along its neighbors and back leaves no fault" with scenarios {
+  areas: List<(Str, Text)> = [
+    ("w", west(10)),
+    ("n", box(0, 10, 10, 20)),
+    ("ne", box(10, 10, 20, 20)),
+  ]
+  with_areas(areas, watcher => {
+    save_strip("w", 2, 12)
+    pause = each(1s, 3s)
+    wait(pause)
+    save_strip("w", 0, 10)
+    wait(1m)
+    late = "fault 1: borders don't meet in n.area, w.area; fault 1 is repaired"
+    expect headings(watcher) == if pause < 2s { "" } else { late }
+    expect pause < 2s or untimed(watcher).ends_with("\n  by save 2: w.area changed")
+    expect read_file("todo.txt") == ""
+  })
+}
