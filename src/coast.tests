@@ -341,3 +341,72 @@ test "a slip on a new border has the same flaws, whether or not its area is at f
   flaws = flaws_after_slip(seed, is_at_fault: false)
   expect not flaws.is_empty() and flaws_after_slip(seed, is_at_fault: true) == flaws
 }
+
+// The area slides, grows or shrinks. It may end up anywhere, on or beside any others.
+fn mistaken(cells: Set<Cell>, edit rng: random.Rng) -> Set<Cell> {
+  east = rng.below(5) - 2
+  north = [0, 0, 0, -1, 1][rng.below(5)]
+  match rng.below(4) {
+    0 => cells.union(random_block(edit rng))
+    1 if cells.size > 9 => cells.difference(random_block(edit rng))
+    else => Set.of(cells.map(cell => Cell { x: cell.x + east, y: cell.y + north }))
+  }
+}
+
+// Four areas that lie apart or side by side, with no fault.
+fn sound_coast(edit rng: random.Rng) -> Coast {
+  loop {
+    var areas: Areas = Map()
+    for area in names {
+      drawn = random_block(edit rng).union(random_block(edit rng))
+      areas[area] = drawn.filter(cell => areas.all((_, own) => not own.has(cell)))
+    }
+
+    coast = Coast.new(areas)
+    if coast.flaws().is_empty() and areas.all((_, own) => not own.is_empty()) { return coast }
+  }
+}
+
+test "an area that's put back within the wait leaves no fault" (seed: u32) {
+  var rng = random.new(seed), coast = sound_coast(edit rng)
+  start = copy coast.areas
+  for _ in 0..1 + rng.below(3) {
+    coast.save(Map.of_pairs([("a", mistaken(coast.areas["a"], edit rng))]))
+    coast.now += 1s * rng.below(10)
+  }
+
+  coast.save(start)
+  expect coast.flaws() == []
+}
+
+test "nor does one that's put back at any time, if its save was at fault" (seed: u32) {
+  var rng = random.new(seed), coast = sound_coast(edit rng)
+  start = copy coast.areas
+  coast.save(Map.of_pairs([("a", mistaken(start["a"], edit rng))]))
+  if coast.flaws().is_empty() { return }
+  for at in 0..rng.below(3) {
+    coast.now += 1s * rng.below(100)
+    coast.save(Map.of_pairs([("far{at}", block(20, 2 * at, 21, 2 * at + 1))]))
+  }
+
+  coast.now += 1s * rng.below(100)
+  coast.save(start)
+  expect coast.flaws() == []
+}
+
+test "nor do several areas, if they're put back in time, together or one by one" (seed: u32) {
+  var rng = random.new(seed)
+  var coast = sound_coast(edit rng)
+  var order = names[..2 + rng.below(3)].map(area => copy area)
+  start = copy coast.areas
+  for together in order.chunks(1 + rng.below(2)) {
+    coast.save(Map.of(together, area => (copy area, mistaken(start[area], edit rng))))
+  }
+
+  rng.shuffle(edit order)
+  for together in order.chunks(1 + rng.below(2)) {
+    coast.save(Map.of(together, area => (copy area, copy start[area])))
+  }
+
+  expect coast.flaws() == []
+}
