@@ -177,6 +177,8 @@ fn Atlas.each_neighbor(self, area: Str, place: Bounds, visit: fn(Str, Outline)) 
   })
 }
 
+pub fn Atlas.is_loose(self, area: Str) -> Bool { @loose.has(area) }
+
 pub fn Atlas.loose_stretches(self) -> List<Stretch> {
   var all = List<Stretch>()
   for _, stretches in @loose { all.extend(stretches) }

@@ -631,3 +631,48 @@ test "a short border may be trimmed away, if its areas are still joined by anoth
   session.save(20, "c", polygon([0, 0, 20, 0, 15, 4, 5, 4]))
   expect session.finish() == ""
 }
+
+// a can grow east along b's outer edge, and c is in its way if it goes too far.
+fn Session.ledge() -> Session {
+  Session.of([("a", west(10)), ("b", rectangle(0, 10, 30, 20)), ("c", rectangle(20, 0, 30, 5))])
+}
+
+test "a save with no fault can be undone only within the wait" {
+  second = each(29, 30)
+  var session = Session.ledge()
+  session.save(0, "a", west(14))
+  session.save(second, "a", west(10))
+  expect session.finish() == if second < 30 { "" } else { "60: fault 1 by [2]" }
+}
+
+test "giving back only some of the ground is no undoing, until the rest follows" {
+  var session = Session.ledge()
+  session.save(0, "a", west(14))
+  session.save(10, "a", west(12))
+  is_finished = each(true, false)
+  if is_finished { session.save(20, "a", west(10)) }
+  expect session.finish() == if is_finished { "" } else { "40: fault 1 by [2]" }
+}
+
+test "a mistake can be undone though another change in the same save is kept" {
+  var session = Session.ledge()
+  session.save(0, "a", rectangle(-5, 0, 22, 10))
+  session.save(40, "a", rectangle(-5, 0, 10, 10))
+  expect session.finish() == "30: fault 1 by [1], 40: repaired 1 by [2]"
+}
+
+test "an area's older fault doesn't let it undo a later save at any time" {
+  var session = Session.ledge()
+  spike = [0, 10, 0, 0, 10, 0, 10, 10, 4, 10, 3, 12, 2, 10]
+  session.save(0, "a", polygon(spike))
+  session.save(10, "a", polygon([0, 10, 0, 0, 14, 0, 14, 10, 4, 10, 3, 12, 2, 10]))
+  session.save(50, "a", polygon(spike))
+  expect session.finish() == "30: fault 1 by [1], 80: fault 2 by [3]"
+}
+
+test "a new area's overlap can be repaired by drawing it well back" {
+  var session = Session.of([("a", west(10)), ("b", rectangle(1000, 0, 1010, 10))])
+  session.save(0, "c", rectangle(10, 0, 1001, 10))
+  session.save(10, "c", rectangle(10, 0, 101, 10))
+  expect session.finish() == ""
+}

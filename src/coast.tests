@@ -101,7 +101,7 @@ test "a side that loses a settled partner is a flaw, and one that had none loses
 }
 
 test "a partner's loss is found after overlaps along the edge have come and gone" {
-  compare_partners(each(1692494479, 4294967295))
+  compare_partners(each(1692494479, 4294967295, 3866141637))
 }
 
 // Whether a row or a column of these cells leads straight from one area to another.
@@ -367,7 +367,7 @@ fn sound_coast(edit rng: random.Rng) -> Coast {
   }
 }
 
-test "an area that's put back within the wait leaves no fault" (seed: u32) {
+fn put_back_one(seed: u32) {
   var rng = random.new(seed), coast = sound_coast(edit rng)
   start = copy coast.areas
   for _ in 0..1 + rng.below(3) {
@@ -377,6 +377,12 @@ test "an area that's put back within the wait leaves no fault" (seed: u32) {
 
   coast.save(start)
   expect coast.flaws() == []
+}
+
+test "an area that's put back within the wait leaves no fault" (seed: u32) { put_back_one(seed) }
+
+test "though a second try went past its old place, or filled a gap" {
+  put_back_one(each(12, 2549700730))
 }
 
 test "nor does one that's put back at any time, if its save was at fault" (seed: u32) {
@@ -394,7 +400,7 @@ test "nor does one that's put back at any time, if its save was at fault" (seed:
   expect coast.flaws() == []
 }
 
-test "nor do several areas, if they're put back in time, together or one by one" (seed: u32) {
+fn put_back_several(seed: u32) {
   var rng = random.new(seed)
   var coast = sound_coast(edit rng)
   var order = names[..2 + rng.below(3)].map(area => copy area)
@@ -404,9 +410,17 @@ test "nor do several areas, if they're put back in time, together or one by one"
   }
 
   rng.shuffle(edit order)
-  for together in order.chunks(1 + rng.below(2)) {
+  for together in order.chunks(1 + rng.below(4)) {
     coast.save(Map.of(together, area => (copy area, copy start[area])))
   }
 
   expect coast.flaws() == []
+}
+
+test "nor do several areas that are put back in time, in any order" (seed: u32) {
+  put_back_several(seed)
+}
+
+test "though one has taken another's place" {
+  put_back_several(each(256, 2524418364, 2911678140, 2069326685))
 }

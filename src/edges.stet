@@ -64,6 +64,27 @@ pub fn banks_of(span: Span, loops: BoxTree<Segment>) -> List<Span> {
   span.cut(span.meeting(loops)).filter(part => winding_left_of(part.reversed(), loops) < 0)
 }
 
+// Whether there's any ground that both sets of closed loops go counterclockwise around.
+pub fn share_ground(one: BoxTree<Segment>, other: BoxTree<Segment>) -> Bool {
+  // Such ground would be on the left of some part of a loop.
+  (some(place), some(other_place)) = (one.extent(), other.extent()) else return false
+  one.any_near(other_place, edge => has_shared_on_left(edge, one, other))
+    or other.any_near(place, edge => has_shared_on_left(edge, one, other))
+}
+
+fn has_shared_on_left(edge: Segment, one: BoxTree<Segment>, other: BoxTree<Segment>) -> Bool {
+  Span.of(edge).cut(meeting(edge, one) + meeting(edge, other)).any(part => {
+    winding_left_of(part, one) > 0 and winding_left_of(part, other) > 0
+  })
+}
+
+// Whether any of the segments has some length in common with one of the others, in its direction.
+pub fn run_along(segments: [Segment], others: BoxTree<Segment>) -> Bool {
+  segments.any(segment => {
+    others.any_near(segment.bounds(), other => other.runs_against(segment.reversed()))
+  })
+}
+
 // The first segment that's met on the way due east from the probe's spot. It's usually close by, so
 // the search widens in steps.
 pub fn first_east_of<P: Probe>(probe: P, segments: BoxTree<Segment>) -> Segment? {

@@ -4,6 +4,7 @@
 // looks like any bay, so it's known only by the edits that made it. Those are kept here as strokes,
 // until matching edits cancel them.
 import graph { UnionFind }
+import ./advances { Advances, Shores }
 import ./atlas { Atlas, Part, Revision, Stretch, shores_of }
 import ./box_tree { BoxTree, Marker }
 import ./edges
@@ -80,6 +81,7 @@ pub type Inspector {
   shifts: List<Shift> = [],
   partners: Partners,
   partings: Partings,
+  advances: Advances,
 }
 
 // The gaps that are already there count as ground that was given up, so that they're still known if
@@ -90,6 +92,7 @@ pub fn Inspector.new(atlas: Atlas, wait: Duration, now: MonotonicTime) -> Inspec
     shifts: [Shift { strokes: around_gaps(atlas, now) }],
     partners: Partners.new(),
     partings: Partings.new(),
+    advances: Advances.new(wait),
   }
 }
 
@@ -106,10 +109,7 @@ pub fn Inspector.inspect(
   known: [Flaw],
   now: MonotonicTime,
 ) -> List<Finding> {
-  @shifts.retain(shift => not (shift.forgotten is some(time) and time <= now))
-  earlier = @shifts.flat_map(shift => shift.strokes)
-  @partners.update(atlas, revisions, earlier.map(((segment, _)) => segment))
-  strokes = edges.net(unmatched_strokes(atlas, earlier, revisions, now))
+  strokes = edges.net(@follow(atlas, revisions, known, now))
   segments = strokes.map(((segment, _)) => segment)
   known_segments = Set.of(known.map(flaw => flaw.span.segment)).keys()
   pieces = cut_into_pieces(atlas, segments, BoxTree.new(@partners.orphans), known_segments)
@@ -135,23 +135,36 @@ pub fn Inspector.inspect(
   }
 
   @keep_unsettled(strokes, labels, faulty)
+  @advances.note_faults(@faulty_shifts().join([]))
   group_by_place(flaws, enclosed.ferries, atlas, segments, labels)
 }
 
-// A new frame is like a new start. As an edit it would never be matched, and its strokes would join
-// all the faults along the outline.
-fn unmatched_strokes(
+// Brings the partners up to date, and returns the strokes of all the unmatched edits.
+fn Inspector.follow(
+  edit self,
   atlas: Atlas,
-  earlier: [Stroke],
   revisions: [Revision],
+  known: [Flaw],
   now: MonotonicTime,
 ) -> List<Stroke> {
+  // A new frame is like a new start. As an edit it would never be matched, and its strokes would
+  // join all the faults along the outline.
   if revisions.any(revision => revision.area == names.frame and not revision.existed) {
+    @advances = Advances.new(@wait)
+    @partners.update(atlas, revisions, [])
     return around_gaps(atlas, now)
   }
 
-  latest = edges.net_of(revisions.flat_map(revision => revision.loops()))
-  earlier + latest.map(segment => (segment, now))
+  forgotten = @shifts.filter(shift => shift.is_forgotten(now))
+  @advances.keep_forgotten(forgotten.map(shift => shift.segments()))
+  @shifts.retain(shift => not shift.is_forgotten(now))
+
+  banks = known.filter(flaw => flaw.kind is :borders_gap).map(flaw => flaw.span.segment)
+  shores = Shores { single: BoxTree.new(copy @partners.single), banks: BoxTree.new(banks) }
+  outcome = @advances.follow(atlas, revisions, shores, now)
+  @partners.update(atlas, revisions, outcome.freed)
+  latest = edges.net_of(revisions.flat_map(revision => revision.loops()) + outcome.strokes)
+  @shifts.flat_map(shift => shift.strokes) + latest.map(segment => (segment, now))
 }
 
 // An area's outline has no flaw where a part follows it from inside, whatever lies beyond it.
@@ -230,6 +243,8 @@ fn shifts_by_label(strokes: [Stroke], labels: [Size]) -> Map<Size, Shift> {
   shifts
 }
 
+fn Shift.is_forgotten(self, now: MonotonicTime) -> Bool { @forgotten is some(time) and time <= now }
+
 fn Shift.segments(self) -> List<Segment> { @strokes.map(((segment, _)) => segment) }
 
 fn Shift.loops(self) -> BoxTree<Segment> { BoxTree.new(@segments()) }
@@ -289,10 +304,9 @@ fn Inspector.keep_unsettled(edit self, strokes: [Stroke], labels: [Size], faulty
     }
 
     loops = shift.loops()
-    if loops.items.any(edge => not edges.banks_of(Span.of(edge), loops).is_empty()) {
-      latest = shift.strokes.map(((_, made)) => made).max() else panic("it has strokes")
-      @shifts.push(Shift { ..shift, forgotten: latest + @wait })
-    }
+    has_lost = loops.items.any(edge => not edges.banks_of(Span.of(edge), loops).is_empty())
+    latest = shift.strokes.map(((_, made)) => made).max() else panic("it has strokes")
+    @shifts.push(Shift { ..shift, forgotten: if has_lost { latest + @wait } else { latest } })
   }
 }
 

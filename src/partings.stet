@@ -28,9 +28,8 @@ pub fn Partings.update(
   loops: BoxTree<Segment>,
 ) -> Map<Text, List<Segment>> {
   // Most of a large edit is inland.
-  coastal = Set.of(atlas.loose_stretches().map(stretch => copy stretch.area))
   for Revision { area, lost, .. } in revisions {
-    if coastal.has(area) {
+    if atlas.is_loose(area) {
       @formers.extend(lost.map(segment => Former { area, segment }))
     }
   }

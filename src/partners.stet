@@ -14,8 +14,7 @@ pub Orphan is Bounded {
 
 pub type Partners {
   pub readonly orphans: List<Orphan> = [],
-  single: List<Segment> = [],      // the other stretches that have no partner
-  was_single: List<Segment> = [],  // before the last revisions, or before an unmatched edit
+  pub readonly single: List<Segment> = [],  // the other stretches that have no partner
 }
 
 pub fn Partners.new() -> Partners { Partners {} }
@@ -29,12 +28,11 @@ Record is Bounded {
   fn bounds(self) -> Bounds { @segment.bounds() }
 }
 
-// The atlas has just had these revisions. `unmatched` has the loops of earlier edits that are still
-// unmatched. If one of those gave a stretch its first partner, undoing it orphans nothing.
-pub fn Partners.update(edit self, atlas: Atlas, revisions: [Revision], unmatched: [Segment]) {
-  @was_single = Set.of(@single + parts_against(@was_single, BoxTree.new(unmatched))).keys()
+// The atlas has just had these revisions. They undid whatever gave the `freed` stretches a partner,
+// so those have lost none.
+pub fn Partners.update(edit self, atlas: Atlas, revisions: [Revision], freed: [Segment]) {
   stretches = atlas.loose_stretches()
-  records = @records(revisions, BoxTree.new(stretches.map(stretch => stretch.segment)))
+  records = @records(revisions, freed, BoxTree.new(stretches.map(stretch => stretch.segment)))
 
   @orphans.clear()
   @single.clear()
@@ -56,21 +54,19 @@ pub fn Partners.update(edit self, atlas: Atlas, revisions: [Revision], unmatched
   @single.retain(segment => not orphaned.has(segment))
 }
 
-fn parts_against(segments: [Segment], others: BoxTree<Segment>) -> List<Segment> {
-  segments.flat_map(segment => {
-    met = edges.meeting(segment, others)
-    edges.cut(segment, met).filter(part => met.any(other => other.covers(part.reversed())))
-  })
-}
-
 // Leaves out what's far from any loose stretch, which is most of a large edit.
-fn Partners.records(self, revisions: [Revision], loose: BoxTree<Segment>) -> BoxTree<Record> {
+fn Partners.records(
+  self,
+  revisions: [Revision],
+  freed: [Segment],
+  loose: BoxTree<Segment>,
+) -> BoxTree<Record> {
   var records = List<Record>()
   for Orphan { segment, partner } in @orphans {
     records.push(Record { segment, fact: :orphaned_by(partner) })
   }
 
-  for segment in @was_single { records.push(Record { segment, fact: :was_single }) }
+  for segment in @single + freed { records.push(Record { segment, fact: :was_single }) }
   for Revision { area, gained, lost, .. } in revisions {
     for segment in gained.filter(edge => loose.any_near(edge.bounds(), _ => true)) {
       records.push(Record { segment, fact: :gained_by(area) })
@@ -86,11 +82,12 @@ fn Partners.records(self, revisions: [Revision], loose: BoxTree<Segment>) -> Box
 
 // The segment is part of this area's edge. It has no partner, and no record ends partway along it.
 fn former_partner(area: Str, segment: Segment, records: [Record]) -> Text? {
-  var is_gained = false, is_handed_over = false, partner: Text? = none
+  var is_gained = false, is_handed_over = false
+  var earlier: Text? = none, partner: Text? = none
   for record in records {
     if record.segment.covers(segment) {
       match record.fact {
-        :orphaned_by(other) => return other
+        :orphaned_by(other) => earlier = other
         :was_single => return none
         :gained_by(other) => is_gained = is_gained or other == area
         :lost_by(_) => is_handed_over = true
@@ -100,5 +97,5 @@ fn former_partner(area: Str, segment: Segment, records: [Record]) -> Text? {
     }
   }
 
-  if is_gained and not is_handed_over { none } else { partner }
+  earlier else if is_gained and not is_handed_over { none } else { partner }
 }

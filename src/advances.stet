@@ -1,0 +1,246 @@
+// Remembers the ground that saves have taken, for as long as taking it may be undone. It's undone
+// in one place when the area has given back all that the save took there.
+import graph { UnionFind }
+import ./atlas { Atlas, Revision }
+import ./box_tree { BoxTree }
+import ./edges
+import ./geometry { Bounded, Bounds, Segment }
+
+// What a save changed in one place.
+data Change { loops: BoxTree<Segment> }
+
+Change is Bounded {
+  fn bounds(self) -> Bounds { @loops.extent() else panic("it has loops") }
+}
+
+// A change that took ground which the area didn't have before its first step.
+data Advance {
+  change: Change,
+  joined: List<Segment> = [],  // the outer edges that it gave their first partner
+  filled: List<Segment> = [],  // the banks of gaps that it did
+  owed: List<Segment> = [],    // what the inspector's strokes would lack if it were undone
+}
+
+// One save of an area.
+data Step {
+  loops: List<Segment>,
+  dropped: List<Segment>,  // edges that had never had a partner
+  made: MonotonicTime,
+  existed: Bool,
+  advances: List<Advance> = [],
+  is_at_fault: Bool = true,
+}
+
+// Each area's steps go back for one waiting period, or to the earliest that's at fault.
+pub type Advances { wait: Duration, steps: Map<Text, List<Step>> = Map() }
+
+pub fn Advances.new(wait: Duration) -> Advances { Advances { wait } }
+
+// The stretches that had no partner and had lost none, and those that were the banks of gaps.
+pub data Shores { single: BoxTree<Segment>, banks: BoxTree<Segment> }
+
+// The stretches that are back to never having had a partner, and strokes to add to the revisions'.
+pub data Outcome { freed: List<Segment> = [], strokes: List<Segment> = [] }
+
+// The atlas has just had these revisions, and had these shores before them.
+pub fn Advances.follow(
+  edit self,
+  atlas: Atlas,
+  revisions: [Revision],
+  shores: Shores,
+  now: MonotonicTime,
+) -> Outcome {
+  @forget_settled(now)
+  renamed = @follow_renamings(revisions)
+  var outcome = Outcome {}
+  for revision in revisions {
+    // Most of a large edit is inland, and at fault nowhere.
+    area = revision.area
+    if renamed.has(area) or not (@steps.has(area) or atlas.is_loose(area)) { continue }
+    add_step(edit @steps.get_or_insert(area, []), revision, shores, now, edit outcome)
+  }
+
+  @pass_on(outcome.freed)
+  outcome
+}
+
+// A stretch that's freed may still have a partner, in another advance.
+fn Advances.pass_on(edit self, freed: [Segment]) {
+  if freed.is_empty() { return }
+  shores = Shores { single: BoxTree.new(copy freed), banks: BoxTree.new([]) }
+  for _, edit steps in @steps {
+    for edit step in steps {
+      for edit advance in step.advances { advance.note_partners(copy advance.change, shores) }
+    }
+  }
+}
+
+fn add_step(
+  edit steps: List<Step>,
+  revision: Revision,
+  shores: Shores,
+  now: MonotonicTime,
+  edit outcome: Outcome,
+) {
+  var step = Step {
+    loops: revision.loops(),
+    dropped: parts_along(revision.lost, shores.single),
+    made: now,
+    existed: revision.existed,
+  }
+
+  // These loops go counterclockwise around what the area has gained since before its first step.
+  held = BoxTree.new(edges.net_of(steps.flat_map(earlier => copy earlier.loops) + step.loops))
+  if held.items.is_empty() {
+    dropped = BoxTree.new(steps.flat_map(earlier => copy earlier.dropped))
+    outcome.freed.extend(parts_along(revision.gained, dropped))
+  }
+
+  changes = BoxTree.new(by_place(step.loops))
+  for edit earlier in steps {
+    for advance in earlier.advances.take() {
+      if not changes.any_near(advance.change.bounds(), _ => true) {
+        earlier.advances.push(advance)
+      } else if edges.share_ground(advance.change.loops, held) {
+        earlier.advances.push(advance.reworked(changes, shores, edit outcome.strokes))
+      } else {
+        outcome.freed.extend(advance.joined + advance.filled)
+        outcome.strokes.extend(advance.owed)
+      }
+    }
+  }
+
+  for change in changes.items {
+    if not edges.share_ground(change.loops, held) { continue }
+    var advance = Advance { change }
+    advance.note_partners(change, shores)
+    step.advances.push(advance)
+  }
+
+  steps.push(step)
+}
+
+// Loops whose bounds meet are in one place, so an area that grows all round takes only a ring.
+fn by_place(loops: [Segment]) -> List<Change> {
+  clusters = grouped(loops, edges.cluster_labels(loops))
+  extents = clusters.map(cluster => edges.extent(cluster))
+  (index, count) = (box_tree.index(extents), extents.size)
+  var places = UnionFind.new()
+  for at, extent in extents {
+    index.each_near(extent, other => { _ = places.union(at, other.position) })
+  }
+
+  grouped(clusters, places.labels(count)).map(own => Change { loops: BoxTree.new(own.join([])) })
+}
+
+fn grouped<T: Copy>(items: [T], labels: [Size]) -> List<List<T>> {
+  var groups = Map<Size, List<T>>()
+  for at, item in items { groups.get_or_insert(labels[at], []).push(item) }
+  groups.values()
+}
+
+fn Advance.note_partners(edit self, change: Change, shores: Shores) {
+  for part in parts_along(change.loops.items.map(stroke => stroke.reversed()), shores.single) {
+    if edges.run_along([part], shores.banks) { @filled.push(part) } else { @joined.push(part) }
+  }
+}
+
+fn parts_along(segments: [Segment], others: BoxTree<Segment>) -> List<Segment> {
+  segments.flat_map(segment => {
+    met = edges.meeting(segment, others)
+    edges.cut(segment, met).filter(part => met.any(other => other.covers(part)))
+  })
+}
+
+// Takes later changes that leave the area with some of this ground.
+//
+// Drawing back from a new border opens a gap. But the inspector's strokes may still have the
+// advance in them, which would cancel that loss. So such a change is added to them a second time,
+// and so are those that rework it.
+fn Advance.reworked(
+  take self,
+  changes: BoxTree<Change>,
+  shores: Shores,
+  edit strokes: List<Segment>,
+) -> Advance {
+  (place, reopened) = (@change.bounds(), BoxTree.new(@joined + @owed))
+  changes.each_near(place, change => {
+    @note_partners(change, shores)
+    if edges.run_along(change.loops.items, reopened) {
+      strokes.extend(change.loops.items)
+      @owed.extend(change.loops.items.map(stroke => stroke.reversed()))
+    }
+  })
+
+  Advance { ..self, owed: edges.net_of(@owed) }
+}
+
+// An area that's removed, while another is created with the same outline, goes on as that one.
+// Returns both names of each.
+fn Advances.follow_renamings(edit self, revisions: [Revision]) -> Set<Text> {
+  var removed = Map<List<Segment>, Text>(), renamed = Set<Text>()
+  for Revision { area, exists, lost, .. } in revisions {
+    if not exists and @steps.has(area) { removed[lost.sorted()] = area }
+  }
+
+  if removed.is_empty() { return renamed }
+  for Revision { area, existed, gained, .. } in revisions {
+    if not existed and removed.swap_remove(gained.sorted()) is some(former) {
+      @steps[area] = @steps.swap_remove(former) else panic("it has steps")
+      renamed.extend([former, area])
+    }
+  }
+
+  renamed
+}
+
+// Takes each set of loops that the inspector is about to forget. If they include an advance,
+// undoing it will need them, or it would seem to give up ground.
+pub fn Advances.keep_forgotten(edit self, forgotten: [List<Segment>]) {
+  if forgotten.is_empty() { return }
+  index = box_tree.index(forgotten.map(loops => edges.extent(loops)))
+  var left = forgotten.map(loops => BoxTree.new(loops))
+  for _, edit steps in @steps {
+    for edit step in reverse steps {
+      for edit advance in step.advances {
+        for at in index.positions_near(advance.change.bounds()) {
+          edit loops = left[index.items[at].position]
+          if edges.run_along(advance.change.loops.items, loops) {
+            advance.owed.extend(replace(edit loops, BoxTree.new([])).items)
+          }
+        }
+      }
+    }
+  }
+}
+
+// Takes the strokes of the edits that a flaw was just found in. A save is at fault while any of
+// those is its own, or a later save's of the same area.
+pub fn Advances.note_faults(edit self, take strokes: List<Segment>) {
+  if @steps.is_empty() { return }
+  faulty = BoxTree.new(strokes)
+  for _, edit steps in @steps {
+    var is_at_fault = false
+    for edit step in reverse steps {
+      is_at_fault = is_at_fault or edges.run_along(step.loops, faulty)
+      step.is_at_fault = is_at_fault
+    }
+  }
+}
+
+// A save that isn't at fault may still be undone within the waiting period. But removing an area is
+// a fault however new it is, and so is opening a gap that was filled.
+fn Advances.forget_settled(edit self, now: MonotonicTime) {
+  wait = @wait
+  for _, edit steps in @steps {
+    first = steps.find_where(step => step.is_at_fault or now < step.made + wait)
+    steps.remove_range(0, first else steps.size)
+    for edit step in steps {
+      if step.is_at_fault { continue }
+      if not step.existed or now >= step.made + wait { step.advances.clear() }
+      for edit advance in step.advances { advance.filled.clear() }
+    }
+  }
+
+  @steps.retain((_, steps) => not steps.is_empty())
+}
