@@ -1201,3 +1201,22 @@ test "sliding an area along its neighbors and back leaves no fault" with scenari
     expect read_file("todo.txt") == ""
   })
 }
+
+test "a to-do file that's named like an area is refused wherever it is" with scenarios {
+  scenarios.run(main, autostart: false, () => {
+    write_file("map/w.area", west(10))
+    write_file("master/x.area", box(20, 0, 30, 10))
+    file_details.make_symlink("../master/x.area", "map/x.area")
+    file_details.make_symlink("master/x.area", "list")
+    todo = each("map/x.area", "master/x.area", "master/new.area", "list")
+    watcher = start_command("map --wait 2s --todo {todo}")
+    wait(1s)
+    expect read_file("master/x.area") == box(20, 0, 30, 10) and read_file("master/new.area") is none
+    expect watcher.wait_for_exit(1s) == 1 and watcher.stderr().contains(todo)
+
+    other = start_command("map --wait 2s --todo master/x.area.txt")
+    wait(3s)
+    expect read_file("master/x.area.txt") == other.stdout()
+      and other.stdout().starts_with("fault 1")
+  })
+}
