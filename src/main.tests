@@ -2,6 +2,7 @@
 import file_details
 import io
 import random
+import system
 import server/scenarios {
   HostProcess, read_file, remove_file, run_command, start_command, wait, write_file,
 }
@@ -1218,5 +1219,37 @@ test "a to-do file that's named like an area is refused wherever it is" with sce
     wait(3s)
     expect read_file("master/x.area.txt") == other.stdout()
       and other.stdout().starts_with("fault 1")
+  })
+}
+
+// The to-do file leads by up to three links, from folder to folder, to a file that may be missing.
+test "the watcher changes no file that's named like an area, or that such a name leads to" (
+  seed: u32,
+) with scenarios {
+  var rng = random.new(seed), chain = List<Text>()
+  for at in 0..1 + rng.below(4) {
+    folder = ["map", "map/t1", "master", "backup"][rng.below(4)]
+    (start, ending) =
+      (["", "", "."][rng.below(3)], ["", ".txt", ".area.txt", ".area"][rng.below(4)])
+    chain.push("{folder}/{start}list{at}{ending}")
+  }
+
+  (last, outline) = (chain[chain.size - 1], if rng.below(3) > 0 { east(10) } else { none })
+  scenarios.run(main, autostart: false, () => {
+    for folder in ["map", "map/t1", "master", "backup"] { write_file("{folder}/w.area", west(10)) }
+    if outline is some(text) { write_file(last, text) }
+    for at in 1..chain.size {
+      up = "../".repeat(chain[at - 1].count("/"))
+      file_details.make_symlink(system.any_path(up + chain[at]), system.any_path(chain[at - 1]))
+    }
+
+    watcher = start_command("map --todo {chain[0]}")
+    wait(1s)
+    if chain.any(path => path.ends_with(".area")) {
+      expect read_file(last) == outline
+      expect watcher.wait_for_exit(1s) == 1 and watcher.stderr().contains(chain[0])
+    } else {
+      expect read_file(last) == "" and watcher.stderr().starts_with("watching")
+    }
   })
 }
