@@ -1,9 +1,7 @@
 // The to-do file, which has the latest warning of each fault that isn't yet repaired.
 import file_details
 import io
-import system
 import tasks
-import ./area_file
 import ./checker { Notice }
 
 // A notice, and its words.
@@ -12,7 +10,7 @@ pub data Message { notice: read Notice, text: Text }
 // By the faults' numbers.
 type Warnings = Map<Int, Text>
 
-pub type Todo { path: Path, map: Path, printed: Warnings = Map() }
+pub type Todo { path: Path, printed: Warnings = Map() }
 
 type IsArea { path: Path }
 
@@ -21,8 +19,8 @@ IsArea is Shown {
 }
 
 // Makes or empties the file.
-pub fn Todo.start(path: Path, map: Path) -> Todo {
-  todo = Todo { path, map }
+pub fn Todo.start(path: Path) -> Todo {
+  todo = Todo { path }
   todo.save(todo.printed)
   todo
 }
@@ -98,9 +96,10 @@ fn Todo.save(self, warnings: Warnings) {
   io.save_with(@path, add => for id in warnings.keys().sorted() { add(warnings[id]) })
 }
 
-// A save follows a link, which may have been made since the start.
+// A save follows links, which may have been made since the start. The program may read only the
+// first of those, so of any others it knows just where they end.
 fn Todo.is_area(self) -> Bool {
-  target = file_details.resolve_link(@path)
-  name = target.name() else return false
-  area_file.is_area_name(system.decode_file_name(name.bytes)) and io.is_within(target, @map)
+  [@path, file_details.resolve_link(@path)].any(path => path.display().ends_with(".area"))
+    or (file_details.metadata(@path, follow: false)?.kind is some(:link)
+      and file_details.link_target(@path).ends_with(".area"))
 }

@@ -59,7 +59,7 @@ pub fn run(top: Path, wait: Duration, has_parts: Bool, todo_path: Path?) {
     [],
     (path, is_folder) => is_ignored(path, is_folder, has_parts),
   )
-  todo = todo_path.map(path => Todo.start(path, top))
+  todo = todo_path.map(path => Todo.start(path))
   var folder = Folder.new(top, has_parts)
   files = folder.read_all(Clock.now())
   census = Census.new(files, wait, Clock.monotonic())
