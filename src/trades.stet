@@ -4,7 +4,7 @@ import graph { UnionFind }
 import ./atlas { Revision }
 import ./box_tree
 import ./edges
-import ./geometry { Bounded, Segment }
+import ./geometry { Bounded, Point, Segment }
 import ./ledger { Save }
 
 // The ground of the areas `before` is now exactly that of the areas `after`.
@@ -102,13 +102,14 @@ fn Trades.complete(edit self, finished: [List<Step>]) -> List<Regrouping> {
 // edge, which has no other half. Those become one round, and this returns their steps.
 fn Trade.finish_latest(edit self) -> List<Step>? {
   @rounds.sort_by(round => round.steps[0].save.number)
-  var gain: i128 = 0, has_loops = false
+  var gain: i128 = 0, has_loops = false, ends = Ends {}, counted = @rounds.size
   for first in reverse 0..@rounds.size {
     gain += @rounds[first].gain
     has_loops = has_loops or not @rounds[first].loops.is_empty()
-    if gain == 0
-        and has_loops
-        and edges.net_of(@rounds[first..].flat_map(round => copy round.loops)).is_empty() {
+    if gain != 0 or not has_loops { continue }
+    for round in @rounds[first..counted] { ends.add(round.loops) }
+    counted = first
+    if ends.counts.is_empty() {
       steps = steps_of(@rounds.split_off(first))
       @rounds.push(Round.new(steps, []))
       return steps
@@ -116,6 +117,23 @@ fn Trade.finish_latest(edit self) -> List<Step>? {
   }
 
   none
+}
+
+// How many more segments start than end at each point, along each line through it. That's 0 for all
+// of them just if the segments cancel out, so each needs to be looked at only once.
+data Ends { counts: Map<(Point, Int, Int), Int> = Map() }
+
+fn Ends.add(edit self, segments: [Segment]) {
+  for segment in segments {
+    (first, last) = segment.ends_in_order()
+    (run, rise) = (last.x - first.x, last.y - first.y)
+    steps = run.gcd(rise)
+    for (point, count) in [(segment.from, 1), (segment.to, -1)] {
+      key = (point, run / steps, rise / steps)
+      @counts.get_or_insert(key, 0) += count
+      if @counts[key] == 0 { @counts.swap_remove(key) }
+    }
+  }
 }
 
 // Combines the trades in which one undoes some of another's change.

@@ -1,7 +1,7 @@
 import random
 import ./atlas { Atlas }
 import ./ledger { SaveKind }
-import ./sketch { rectangle }
+import ./sketch { Dot, rectangle }
 
 // Each area is a strip of a long island.
 data Strip { name: Text, west: Int, east: Int }
@@ -80,4 +80,18 @@ test "each split, merger and renaming gets its note, whatever came just before" 
 
     now += 1s
   }
+}
+
+test "segments' ends are even just if the segments cancel out" (paths: List<List<Dot>>) {
+  var segments = List<Segment>(), ends = Ends {}
+  for path in paths {
+    points = path.first_items(4).map(dot => dot.point())
+    for at, from in points {
+      to = points[(at + 1) % points.size]
+      if from != to { segments.push(Segment { from, to }) }
+    }
+  }
+
+  ends.add(segments)
+  expect ends.counts.is_empty() == edges.net_of(segments).is_empty()
 }
