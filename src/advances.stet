@@ -122,7 +122,7 @@ fn add_step(
 
 // Loops whose bounds meet are in one place, so an area that grows all round takes only a ring.
 fn by_place(loops: [Segment]) -> List<Change> {
-  clusters = grouped(loops, edges.cluster_labels(loops))
+  clusters = edges.grouped(loops, edges.cluster_labels(loops))
   extents = clusters.map(cluster => edges.extent(cluster))
   (index, count) = (box_tree.index(extents), extents.size)
   var places = UnionFind.new()
@@ -130,13 +130,8 @@ fn by_place(loops: [Segment]) -> List<Change> {
     index.each_near(extent, other => { _ = places.union(at, other.position) })
   }
 
-  grouped(clusters, places.labels(count)).map(own => Change { loops: BoxTree.new(own.join([])) })
-}
-
-fn grouped<T: Copy>(items: [T], labels: [Size]) -> List<List<T>> {
-  var groups = Map<Size, List<T>>()
-  for at, item in items { groups.get_or_insert(labels[at], []).push(item) }
-  groups.values()
+  edges.grouped(clusters, places.labels(count))
+    .map(own => Change { loops: BoxTree.new(own.join([])) })
 }
 
 fn Advance.note_partners(edit self, change: Change, shores: Shores) {

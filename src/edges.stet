@@ -58,12 +58,6 @@ pub fn winding_left_of<P: Probe>(probe: P, loops: BoxTree<Segment>) -> Int {
   winding
 }
 
-// The parts of the span that have ground on their right which `loops` go clockwise around. An edge
-// may run on past that ground at both ends.
-pub fn banks_of(span: Span, loops: BoxTree<Segment>) -> List<Span> {
-  span.cut(span.meeting(loops)).filter(part => winding_left_of(part.reversed(), loops) < 0)
-}
-
 // Whether there's any ground that both sets of closed loops go counterclockwise around.
 pub fn share_ground(one: BoxTree<Segment>, other: BoxTree<Segment>) -> Bool {
   // Such ground would be on the left of some part of a loop.
@@ -223,6 +217,13 @@ pub fn cluster_labels(segments: [Segment], links: [(Int, Int)] = []) -> List<Siz
   }
 
   clusters.labels(segments.size)
+}
+
+// The items that have each label.
+pub fn grouped<T: Copy>(items: [T], labels: [Size]) -> List<List<T>> {
+  var groups = Map<Size, List<T>>()
+  for at, item in items { groups.get_or_insert(labels[at], []).push(item) }
+  groups.values()
 }
 
 // The smallest rectangle around the segments, or other items.

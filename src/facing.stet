@@ -2,6 +2,7 @@
 import ./box_tree { BoxTree }
 import ./edges
 import ./geometry { Segment }
+import ./loops { Loops }
 import ./sight { Rim }
 import ./spans { Span }
 
@@ -9,14 +10,14 @@ import ./spans { Span }
 pub data Bank { area: Text, span: Span, is_outer: Bool = false }
 
 // Whether it faces one of these former edges, whose ground the loops go clockwise around.
-pub fn Bank.faces_any(self, former: [Segment], loops: BoxTree<Segment>) -> Bool {
+pub fn Bank.faces_any(self, former: [Segment], loops: Loops) -> Bool {
   former.any(edge => {
-    edge.faces(@span.segment) and not edges.banks_of(Span.of(edge.reversed()), loops).is_empty()
+    edge.faces(@span.segment) and not loops.banks_of(Span.of(edge.reversed())).is_empty()
   })
 }
 
 // Takes the loops that go clockwise around that ground.
-pub fn has_facing_areas(banks: [Bank], loops: BoxTree<Segment>) -> Bool {
+pub fn has_facing_areas(banks: [Bank], loops: Loops) -> Bool {
   by_area = banks
     .filter(bank => not bank.is_outer)
     .group_by(bank => copy bank.area)
@@ -45,15 +46,15 @@ fn make_inlet(one: Span, other: Span) -> Bool {
 }
 
 // The banks, and the former coast, where the given-up ground ends in open sea.
-fn rim_of(banks: [Span], loops: BoxTree<Segment>) -> Rim {
+fn rim_of(banks: [Span], loops: Loops) -> Rim {
   shores = BoxTree.new(copy banks)
-  cutters = BoxTree.new(loops.items + Set.of(banks.map(bank => bank.segment)).keys())
-  former_coast = loops.items
+  cutters = BoxTree.new(loops.segments.items + Set.of(banks.map(bank => bank.segment)).keys())
+  former_coast = loops.segments.items
     .flat_map(stroke => Span.of(stroke).cut(edges.meeting(stroke, cutters)))
     .filter(part => {
       not shores.any_near(part.bounds(), bank => bank.runs_with(part))
-        and edges.winding_left_of(part.reversed(), loops) < 0
-        and edges.winding_left_of(part, loops) >= 0
+        and loops.winding_left_of(part.reversed()) < 0
+        and loops.winding_left_of(part) >= 0
     })
 
   Rim.new(BoxTree.new(shores.items + former_coast))

@@ -5,6 +5,7 @@ import ./box_tree { BoxTree }
 import ./edges
 import ./gaps
 import ./geometry { Bounded, Bounds, Segment }
+import ./loops { Loops }
 import ./spans { Span, Spot }
 
 // Names a patch of one Ground. Patches that touch only at a point are separate.
@@ -31,7 +32,7 @@ OpenGap is Bounded {
 pub data Terrain { contours: List<Segment> = [], given_up: List<List<Segment>> = [] }
 
 pub type Ground {
-  contours: BoxTree<Segment>,
+  contours: Loops,
   surveyed: BoxTree<Segment>,       // the contours whose banks have labels
   parts: Map<Segment, List<Span>>,  // of each of those, cut at its crossings
   labels: Map<Bank, Size>,          // the same for all the banks of a patch
@@ -40,7 +41,7 @@ pub type Ground {
 
 // Finds the patches that reach into these places. A whole map would take too long for each save.
 pub fn Ground.new(terrain: Terrain, places: [Bounds]) -> Ground {
-  contours = BoxTree.new(copy terrain.contours)
+  contours = Loops.new(copy terrain.contours)
   var survey = Survey { patches: UnionFind.new() }
   survey.link(:outside, :outside)
   for place in places { survey.enter(place, contours) }
@@ -72,31 +73,34 @@ type Survey {
   patches: UnionFind,
 }
 
-fn Survey.enter(edit self, place: Bounds, contours: BoxTree<Segment>) {
-  contours.each_near(place, contour => @waiting.push(contour))
+fn Survey.enter(edit self, place: Bounds, contours: Loops) {
+  contours.segments.each_near(place, contour => @waiting.push(contour))
 
   // The place may be wholly inside a patch.
   diagonal = Segment { from: place.low, to: place.high }
-  if edges.winding_left_of(diagonal, contours) != 1
-      and edges.first_east_of(diagonal, contours) is some(rim) {
+  if contours.winding_left_of(diagonal) != 1
+      and edges.first_east_of(diagonal, contours.segments) is some(rim) {
     @waiting.push(rim)
   }
 }
 
 // Two banks are of one patch if one is due east of the other. That joins an island's rim to the rim
 // around it.
-fn Survey.visit(edit self, contour: Segment, contours: BoxTree<Segment>) {
-  met = edges.meeting(contour, contours)
+fn Survey.visit(edit self, contour: Segment, contours: Loops) {
+  met = edges.meeting(contour, contours.segments)
   @waiting.extend(met)
   parts = @parts.get_or_insert_by(contour, () => Span.of(contour).cut(met))
   for spoke in parts + parts.map(part => part.reversed()) {
     @spokes.get_or_insert(spoke.from, []).push(spoke)
-    area_count = edges.winding_left_of(spoke, contours)
+    area_count = contours.winding_left_of(spoke)
     if area_count == 1 { continue }
     @faulty.push((spoke, area_count))
     var across = Bank.outside
-    if edges.first_east_of(spoke, contours) is some(east) {
-      theirs = @parts.get_or_insert_by(east, () => Span.of(east).cut(edges.meeting(east, contours)))
+    if edges.first_east_of(spoke, contours.segments) is some(east) {
+      theirs = @parts.get_or_insert_by(
+        east,
+        () => Span.of(east).cut(edges.meeting(east, contours.segments)),
+      )
       across = Bank.of(edges.part_east_of(spoke, theirs), area_count)
       @waiting.push(east)
     }
@@ -122,9 +126,9 @@ fn Survey.link(edit self, one: Bank, other: Bank) {
 
 // The patch just past the start of the probe and just to its left, or none if that spot is sound.
 pub fn Ground.patch_left_of(self, probe: Span) -> Patch? {
-  area_count = edges.winding_left_of(probe, @contours)
+  area_count = @contours.winding_left_of(probe)
   if area_count == 1 { return none }
-  east = edges.first_east_of(probe, @contours) else return @patch(:outside, probe)
+  east = edges.first_east_of(probe, @contours.segments) else return @patch(:outside, probe)
   if @parts.get(east) is some(parts) {
     bank = Bank.of(edges.part_east_of(probe, parts), area_count)
     if @labels.has(bank) { return @patch(bank, probe) }
@@ -148,7 +152,7 @@ fn Ground.patch(self, bank: Bank, probe: Span) -> Patch? {
 
 // The edges of any patch that meet this span.
 fn Ground.rims_meeting(self, span: Span) -> List<Segment> {
-  var met = span.meeting(@contours)
+  var met = span.meeting(@contours.segments)
   @open_gaps.each_near(span.bounds(), gap => met.extend(span.meeting(gap.loops)))
   met
 }

@@ -54,7 +54,8 @@ test "two overlaps share ground if one holds or crosses the other, and not if th
 
 test "a survey reaches the rim around its place, and leaves other patches alone" {
   whole = ground_of([rectangle(0, 0, 30, 10), rectangle(1, 1, 9, 9), rectangle(21, 1, 29, 9)])
-  ground = Ground.new(Terrain { contours: whole.contours.items }, [segment(4, 4, 5, 5).bounds()])
+  ground =
+    Ground.new(Terrain { contours: whole.contours.segments.items }, [segment(4, 4, 5, 5).bounds()])
   expect ground.at(4, 4) is not none and ground.surveyed.items.size == 4
 }
 

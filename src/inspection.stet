@@ -11,6 +11,7 @@ import ./edges
 import ./facing { Bank }
 import ./gaps
 import ./geometry { Bounded, Bounds, Segment }
+import ./loops { Loops }
 import ./names
 import ./partings { Partings }
 import ./partners { Orphan, Partners }
@@ -112,11 +113,12 @@ pub fn Inspector.inspect(
   strokes = edges.net(@follow(atlas, revisions, known, now))
   segments = strokes.map(((segment, _)) => segment)
   known_segments = Set.of(known.map(flaw => flaw.span.segment)).keys()
-  pieces = cut_into_pieces(atlas, segments, BoxTree.new(@partners.orphans), known_segments)
+  loops = Loops.new(copy segments)
+  pieces = cut_into_pieces(atlas, segments, loops, BoxTree.new(@partners.orphans), known_segments)
   links = pieces.filter_map(piece => (try piece.nearest_stroke(), try piece.across))
   labels = edges.cluster_labels(segments, links)
   enclosed = gaps.enclosing(pieces.flat_map(piece => shores_of(piece.parts)))
-  parted = @partings.update(atlas, revisions, BoxTree.new(copy segments))
+  parted = @partings.update(atlas, revisions, loops)
   gap_loops = loops_around_gaps(pieces, strokes, labels, enclosed.shores, parted)
   known_index = box_tree.index(known)
 
@@ -177,7 +179,7 @@ fn wrongs(
   part: Part,
   partner: Text?,
   enclosed: Set<Span>,
-  gap_loops: BoxTree<Segment>,
+  gap_loops: Loops,
 ) -> List<(FlawKind, Span)> {
   Part { span, overlapped, .. } = part
   if not overlapped.is_empty() {
@@ -186,7 +188,7 @@ fn wrongs(
 
   if partner is some(other) { return [(:lost_partner(other), span)] }
   if enclosed.has(span) { return [(:borders_gap, span)] }
-  edges.banks_of(span, gap_loops).map(bank => (FlawKind.borders_gap, bank))
+  gap_loops.banks_of(span).map(bank => (FlawKind.borders_gap, bank))
 }
 
 // The loops of each unmatched edit that the last inspection found a flaw in.
@@ -197,11 +199,12 @@ pub fn Inspector.faulty_shifts(self) -> List<List<Segment>> {
 fn cut_into_pieces(
   atlas: Atlas,
   strokes: [Segment],
+  loops: Loops,
   orphaned: BoxTree<Orphan>,
   known: [Segment],
 ) -> List<Piece> {
   cutters = BoxTree.new(strokes + known + orphaned.items.map(orphan => orphan.segment))
-  (index, loops) = (box_tree.index(strokes), BoxTree.new(strokes))
+  index = box_tree.index(strokes)
   var positions = Map<Segment, Int>()
   for at, stroke in strokes { positions[stroke] = at }
 
@@ -225,9 +228,8 @@ fn cut_into_pieces(
         atlas.stretch(whole.area, segment)
       }
 
-      is_bank =
-        stretch.overlapped.is_empty() and edges.winding_left_of(segment.reversed(), loops) < 0
-      rim = if is_bank { edges.first_east_of(segment.reversed(), loops) } else { none }
+      is_bank = stretch.overlapped.is_empty() and loops.winding_left_of(segment.reversed()) < 0
+      rim = if is_bank { edges.first_east_of(segment.reversed(), loops.segments) } else { none }
       across = rim.map(stroke => positions[stroke])
       Piece { parts: atlas.parts(stretch), stretch, partner, along, touched, across }
     })
@@ -247,13 +249,13 @@ fn Shift.is_forgotten(self, now: MonotonicTime) -> Bool { @forgotten is some(tim
 
 fn Shift.segments(self) -> List<Segment> { @strokes.map(((segment, _)) => segment) }
 
-fn Shift.loops(self) -> BoxTree<Segment> { BoxTree.new(@segments()) }
+fn Shift.loops(self) -> Loops { Loops.new(@segments()) }
 
 // An edge that no edit drew, and that runs on past the given-up ground both ways, is only the outer
 // edge that another area had strayed across.
-fn Piece.banks(self, loops: BoxTree<Segment>) -> List<Bank> {
+fn Piece.banks(self, loops: Loops) -> List<Bank> {
   whole = Span.of(@stretch.segment)
-  found = shores_of(@parts).flat_map(shore => edges.banks_of(shore, loops))
+  found = shores_of(@parts).flat_map(shore => loops.banks_of(shore))
   is_outer = @along is none and found.all(span => span.from != whole.from and span.to != whole.to)
   found.map(span => Bank { area: @stretch.area, span, is_outer })
 }
@@ -267,7 +269,7 @@ fn loops_around_gaps(
   labels: [Size],
   enclosed: Set<Span>,
   parted: Map<Text, List<Segment>>,
-) -> BoxTree<Segment> {
+) -> Loops {
   var nearby = Map<Size, List<Int>>()
   for position, piece in pieces {
     at = piece.nearest_stroke() else continue
@@ -286,11 +288,11 @@ fn loops_around_gaps(
         or is_orphaned
         or banks.any(bank => bank.faces_any(parted.get(bank.area) else [], loops))
         or facing.has_facing_areas(banks, loops) {
-      found.extend(loops.items)
+      found.extend(loops.segments.items)
     }
   }
 
-  BoxTree.new(found)
+  Loops.new(found)
 }
 
 // A shift with no flaw has only moved the outer edge. If it gave up ground, it may yet turn out to
@@ -304,7 +306,7 @@ fn Inspector.keep_unsettled(edit self, strokes: [Stroke], labels: [Size], faulty
     }
 
     loops = shift.loops()
-    has_lost = loops.items.any(edge => not edges.banks_of(Span.of(edge), loops).is_empty())
+    has_lost = loops.segments.items.any(edge => not loops.banks_of(Span.of(edge)).is_empty())
     latest = shift.strokes.map(((_, made)) => made).max() else panic("it has strokes")
     @shifts.push(Shift { ..shift, forgotten: if has_lost { latest + @wait } else { latest } })
   }

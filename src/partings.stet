@@ -2,9 +2,9 @@
 // has no edge beside the ground that was given up, so this goes by where the border was.
 import ./atlas { Atlas, Revision, shores_of }
 import ./box_tree { BoxTree }
-import ./edges
 import ./gaps
 import ./geometry { Bounded, Bounds, Segment }
+import ./loops { Loops }
 import ./spans { Span }
 
 // An edge that an area had, with ground behind it that's been given up.
@@ -25,7 +25,7 @@ pub fn Partings.update(
   edit self,
   atlas: Atlas,
   revisions: [Revision],
-  loops: BoxTree<Segment>,
+  loops: Loops,
 ) -> Map<Text, List<Segment>> {
   // Most of a large edit is inland.
   for Revision { area, lost, .. } in revisions {
@@ -35,7 +35,7 @@ pub fn Partings.update(
   }
 
   @formers.retain(former => {
-    not edges.banks_of(Span.of(former.segment.reversed()), loops).is_empty()
+    not loops.banks_of(Span.of(former.segment.reversed())).is_empty()
   })
 
   var borders = List<(Text, Former)>(), parted = Map<Text, List<Segment>>()
