@@ -1,6 +1,6 @@
 // Decides which flaws continue an open fault, and so keep its deadline, and which open a new one.
 import ./atlas { Atlas, Revision }
-import ./box_tree { BoxTree }
+import ./box_tree { BoxTree, Marker }
 import ./edges
 import ./geometry { Bounded, Bounds, Segment }
 import ./hops { RingEdits }
@@ -113,7 +113,8 @@ pub fn trace(
   spec known = lineage.continued
   upheavals = Upheavals.of(open, lineage.continued, atlas, revisions)
   heirs = heirs_of(left_over)
-  var moved = places.map(place => upheavals.oldest_reshaped(place))
+  leads = Leads.of(upheavals.by_fault)
+  var moved = places.map(place => upheavals.oldest_reshaped(place, leads))
   prove every at in 0..places.size { places[at].may_continue(moved[at], open) }
   landings = List.filled_by(places.size, at => Landing.of(places[at].fresh, moved[at], heirs, open))
   accounted = Set.of(
@@ -282,7 +283,7 @@ fn Lineage.tidy_continued(edit self) {
 data Upheavals {
   edits: BoxTree<Edit>,
   by_fault: Map<Int, Upheaval> = Map(),
-  by_area: Map<(Text, Makeup), List<Int>> = Map(),
+  by_area: Map<(Text, Makeup), Set<Int>> = Map(),
 }
 
 fn Upheavals.of(
@@ -303,7 +304,7 @@ fn Upheavals.of(
     if covers_all(left, flaws) { continue }
     upheaval = Upheaval.of(flaws, left, atlas, upheavals.edits)
     for area in areas_of(flaws) {
-      upheavals.by_area.get_or_insert((area, upheaval.makeup), []).push(fault)
+      upheavals.by_area.get_or_insert((area, upheaval.makeup), Set()).add(fault)
     }
 
     upheavals.by_fault[fault] = upheaval
@@ -312,24 +313,50 @@ fn Upheavals.of(
   upheavals
 }
 
-fn Upheavals.oldest_reshaped(self, place: Place) -> Int? {
+fn Upheavals.oldest_reshaped(self, place: Place, leads: Leads) -> Int? {
   claim if result is some(fault) { place.present.has(fault) or @is_related(fault, place.fresh) }
 
   replaced = place.present.keys().filter(fault => @by_fault.has(fault))
-  older(replaced.min(), @moved_here(place.fresh).min())
+  older(replaced.min(), @moved_here(place.fresh, leads).min())
 }
 
-fn Upheavals.related_to(self, flaws: [Flaw], makeups: [Makeup]) -> Set<Int> {
-  claim every fault in result { @is_related(fault, flaws) }
+// Finds the few upheavals that may lead to a place. A sea has thousands, and as many places.
+data Leads {
+  by_reach: BoxTree<Marker>,  // each one's position is its fault
+  hoppers: Map<Text, List<Int>> = Map(),  // each area's gaps that may have hopped, oldest first
+  redrawn_by: Map<(Text, Makeup), Set<Text>> = Map(),  // for each area's faults. Two are enough.
+}
 
-  var related = Set<Int>()
-  for area in areas_of(flaws) {
-    for makeup in makeups {
-      if @by_area.get((area, makeup)) is some(faults) { related.extend(faults) }
+fn Leads.of(upheavals: Map<Int, Upheaval>) -> Leads {
+  markers = upheavals.map((position, upheaval) => Marker {
+    position,
+    place: edges.extent(upheaval.reach.map(change => change.place) + [upheaval.place]),
+  })
+
+  var leads = Leads { by_reach: BoxTree.new(markers) }
+  for fault in upheavals.keys().sorted() {
+    upheaval = upheavals[fault]
+    for area in upheaval.areas {
+      edit names = leads.redrawn_by.get_or_insert((area, upheaval.makeup), Set())
+      if names.size < 2 { names.extend(upheaval.redrawn_by.keys().first_items(2)) }
+      if upheaval.makeup == :gaps and upheaval.may_have_hopped() {
+        leads.hoppers.get_or_insert(area, []).push(fault)
+      }
     }
   }
 
-  related
+  leads
+}
+
+// Those whose edits reach the place, and the oldest that may have hopped to it from anywhere.
+fn Leads.to(self, place: Bounds, areas: Set<Text>, has_same_areas: fn(Int) -> Bool) -> List<Int> {
+  var faults = List<Int>()
+  @by_reach.each_near(place, marker => faults.push(marker.position))
+
+  // A fault that has two of the areas is in two lists, so the longest can be left out.
+  var lists = areas.keys().sorted_by(area => @hoppers.get(area)?.size else 0)
+  if lists.size > 1 { _ = lists.pop() }
+  faults + lists.filter_map(area => copy (try @hoppers.get(area)).first_where(has_same_areas))
 }
 
 spec fn Upheavals.is_related(self, fault: Int, flaws: [Flaw]) -> Bool {
@@ -391,24 +418,37 @@ fn Upheaval.leads_to(
   may_hop: Bool,
 ) -> Bool {
   if not (is_both_redrawn or @left_unmatched) { return false }
-  has_same_areas = @areas == areas or @areas.intersection(areas).size >= 2
-  has_hopped = may_hop and @left_unmatched and @redrawn_by.size < 2
+  has_hopped = may_hop and @may_have_hopped()
   is_carried = has_hopped or @reach.any(change => change.place.meets(place))
-  @place.meets(place) or (has_same_areas and is_carried)
+  @place.meets(place) or (is_carried and @has_same_areas(areas))
 }
+
+fn Upheaval.has_same_areas(self, areas: Set<Text>) -> Bool {
+  @areas == areas or @areas.intersection(areas).size >= 2
+}
+
+fn Upheaval.may_have_hopped(self) -> Bool { @left_unmatched and @redrawn_by.size < 2 }
 
 // Overlaps that lie apart are separate faults. So one is taken for another's new place only if the
 // edits of both sides run from the one to the other. Any other move is left to `hops`.
-fn Upheavals.moved_here(self, flaws: [Flaw]) -> List<Int> {
+fn Upheavals.moved_here(self, flaws: [Flaw], leads: Leads) -> List<Int> {
   claim every fault in result { @is_related(fault, flaws) }
 
   (areas, place, makeup) = (areas_of(flaws), edges.extent(flaws), makeup_of(flaws))
   may_be_overlap = makeup != :overlaps or has_two_sides(edits_near(place, @edits), areas, place)
-  related = @related_to(flaws, Makeup.all.filter(other => other != :overlaps or may_be_overlap))
-  var redrawn_by = Set<Text>()
+  makeups = Makeup.all.filter(other => other != :overlaps or may_be_overlap)
+  candidates = leads.to(place, areas, fault => @by_fault[fault].has_same_areas(areas))
+  var related = Set<Int>(), redrawn_by = Set<Text>()
+  for area in areas {
+    for other in makeups {
+      faults = @by_area.get((area, other)) else continue
+      related.extend(candidates.filter(fault => faults.has(fault)))
 
-  // Faults that had grown together may each hold only one side.
-  for fault in related { redrawn_by.add_all(@by_fault[fault].redrawn_by) }
+      // Faults that had grown together may each hold only one side.
+      redrawn_by.add_all(leads.redrawn_by[(area, other)])
+    }
+  }
+
   related.keys().filter(fault => {
     upheaval = @by_fault[fault]
     are_overlaps = (makeup, upheaval.makeup) == (:overlaps, :overlaps)
