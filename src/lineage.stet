@@ -359,6 +359,32 @@ fn Leads.to(self, place: Bounds, areas: Set<Text>, has_same_areas: fn(Int) -> Bo
   faults + lists.filter_map(area => copy (try @hoppers.get(area)).first_where(has_same_areas))
 }
 
+// Some of the areas that redrew a fault of any of these areas, and at least two if there are two.
+fn Leads.redrawers(self, areas: Set<Text>, makeups: [Makeup]) -> Set<Text> {
+  var names = Set<Text>()
+  for area in areas {
+    for makeup in makeups {
+      if @redrawn_by.get((area, makeup)) is some(own) { names.add_all(own) }
+    }
+  }
+
+  names
+}
+
+fn Upheavals.related_to(self, flaws: [Flaw], makeups: [Makeup], among: [Int]) -> Set<Int> {
+  claim every fault in result { @is_related(fault, flaws) }
+
+  var related = Set<Int>()
+  for area in areas_of(flaws) {
+    for makeup in makeups {
+      faults = @by_area.get((area, makeup)) else continue
+      related.extend(among.filter(fault => faults.has(fault)))
+    }
+  }
+
+  related
+}
+
 spec fn Upheavals.is_related(self, fault: Int, flaws: [Flaw]) -> Bool {
   any (area, _), faults in @by_area { faults.has(fault) and involves(flaws, area) }
 }
@@ -438,23 +464,16 @@ fn Upheavals.moved_here(self, flaws: [Flaw], leads: Leads) -> List<Int> {
   may_be_overlap = makeup != :overlaps or has_two_sides(edits_near(place, @edits), areas, place)
   makeups = Makeup.all.filter(other => other != :overlaps or may_be_overlap)
   candidates = leads.to(place, areas, fault => @by_fault[fault].has_same_areas(areas))
-  var related = Set<Int>(), redrawn_by = Set<Text>()
-  for area in areas {
-    for other in makeups {
-      faults = @by_area.get((area, other)) else continue
-      related.extend(candidates.filter(fault => faults.has(fault)))
+  related = @related_to(flaws, makeups, candidates)
 
-      // Faults that had grown together may each hold only one side.
-      redrawn_by.add_all(leads.redrawn_by[(area, other)])
-    }
-  }
-
+  // Faults that had grown together may each hold only one side.
+  is_both_redrawn = leads.redrawers(areas, makeups).size >= 2
   related.keys().filter(fault => {
     upheaval = @by_fault[fault]
     are_overlaps = (makeup, upheaval.makeup) == (:overlaps, :overlaps)
     if are_overlaps and not has_two_sides(upheaval.reach, areas, place) { return false }
     may_hop = (makeup, upheaval.makeup) == (:gaps, :gaps)
-    upheaval.leads_to(areas, place, redrawn_by.size >= 2, may_hop)
+    upheaval.leads_to(areas, place, is_both_redrawn, may_hop)
   })
 }
 
