@@ -620,6 +620,14 @@ test "a gap isn't repaired by moving one area off all of its ground" {
   expect session.finish() == "30: fault 1 by [1], 50: repaired 1 by [3]"
 }
 
+test "nor by renaming that area" {
+  var session = Session.new()
+  far = rectangle(25, 0, 35, 10)
+  session.apply(0, [reading("a", :drawn(west(9))), reading("b", :drawn(far))])
+  session.apply(10, [reading("b", :absent), reading("c", :drawn(far))])
+  expect session.finish() == "10: b is c, 30: fault 1 by [1]"
+}
+
 test "a short border may be trimmed away, if its areas are still joined by another" {
   var session = Session.of([
     ("a", polygon([0, 0, 10, 8, 10, 10, 0, 10])),

@@ -304,20 +304,21 @@ fn file(area: Str, numbers: [Int]) -> Reading {
   Reading { area, content: :drawn(polygon(numbers)), time: Moment.epoch() }
 }
 
-// One save gives a's coast a partner, which is new or has grown. Its far end may overlap c. It then
-// draws back from some of a, and a may draw back too, in either order. These are all the flaws
-// then, but for the overlap.
+// b is new or has grown, and meets a, which may be new too. b's far end may overlap c. The two then
+// draw back from some of their border, in any order. These are all the flaws then, but for the
+// overlap.
 fn flaws_after_slip(seed: u32, is_at_fault: Bool) -> Set<(Text, FlawKind, Side)> {
   var rng = random.new(seed)
   (start, joined) =
     (block(6, 0, 8, rng.below(3)), block(3, 0, if is_at_fault { 11 } else { 10 }, 4))
+  (neighbor, is_new) = (block(0, 0, 3, 4 + rng.below(2)), rng.below(2) == 0)
   var coast = Coast.new(Map.of_pairs([
-    ("a", block(0, 0, 3, 4 + rng.below(2))),
+    ("a", if is_new { Set() } else { neighbor }),
     ("b", start),
     ("c", block(10, 0, 13, 4)),
   ]))
 
-  coast.save(Map.of_pairs([("b", joined)]))
+  coast.save(Map.of_pairs([("a", neighbor), ("b", joined)]))
   for _ in 0..1 + rng.below(3) {
     coast.now += 1s * rng.below(40)
     (area, depth) = (names[rng.below(2)], 1 + rng.below(2))
