@@ -1,7 +1,7 @@
 // Remembers the ground that saves have taken, for as long as taking it may be undone. It's undone
 // in one place when the area has given back all that the save took there.
 import graph { UnionFind }
-import ./atlas { Atlas, Revision }
+import ./atlas { Atlas, Revision, new_names }
 import ./box_tree { BoxTree }
 import ./edges
 import ./geometry { Bounded, Bounds, Segment }
@@ -82,27 +82,24 @@ fn add_step(
   now: MonotonicTime,
   edit outcome: Outcome,
 ) {
-  var step = Step {
-    loops: revision.loops(),
-    dropped: parts_along(revision.lost, shores.single),
-    made: now,
-    existed: revision.existed,
-  }
+  Division { along: outer, apart: bordered } = divided(revision.lost, shores.single)
+  var step = Step { loops: revision.loops(), dropped: outer, made: now, existed: revision.existed }
 
   // These loops go counterclockwise around what the area has gained since before its first step.
   held = BoxTree.new(edges.net_of(steps.flat_map(earlier => copy earlier.loops) + step.loops))
   if held.items.is_empty() {
     dropped = BoxTree.new(steps.flat_map(earlier => copy earlier.dropped))
-    outcome.freed.extend(parts_along(revision.gained, dropped))
+    outcome.freed.extend(divided(revision.gained, dropped).along)
   }
 
   changes = BoxTree.new(by_place(step.loops))
+  borders = BoxTree.new(bordered)
   for edit earlier in steps {
     for advance in earlier.advances.take() {
       if not changes.any_near(advance.change.bounds(), _ => true) {
         earlier.advances.push(advance)
       } else if edges.share_ground(advance.change.loops, held) {
-        earlier.advances.push(advance.reworked(changes, shores, edit outcome.strokes))
+        earlier.advances.push(advance.reworked(changes, borders, shores, edit outcome.strokes))
       } else {
         outcome.freed.extend(advance.joined + advance.filled)
         outcome.strokes.extend(advance.owed)
@@ -135,19 +132,31 @@ fn by_place(loops: [Segment]) -> List<Change> {
 }
 
 fn Advance.note_partners(edit self, change: Change, shores: Shores) {
-  for part in parts_along(change.loops.items.map(stroke => stroke.reversed()), shores.single) {
-    if edges.run_along([part], shores.banks) { @filled.push(part) } else { @joined.push(part) }
-  }
+  partnered = divided(divided(reversed(change.loops.items), shores.single).along, shores.banks)
+  @filled.extend(partnered.along)
+  @joined.extend(partnered.apart)
 }
 
-fn parts_along(segments: [Segment], others: BoxTree<Segment>) -> List<Segment> {
-  segments.flat_map(segment => {
+// The parts of the segments that lie along any of the others, and the parts that don't.
+fn divided(segments: [Segment], others: BoxTree<Segment>) -> Division {
+  var division = Division {}
+  for segment in segments {
     met = edges.meeting(segment, others)
-    edges.cut(segment, met).filter(part => met.any(other => other.covers(part)))
-  })
+    for part in edges.cut(segment, met) {
+      edit side = if met.any(other => other.covers(part)) { division.along } else { division.apart }
+      side.push(part)
+    }
+  }
+
+  division
 }
 
-// Takes later changes that leave the area with some of this ground.
+data Division { along: List<Segment> = [], apart: List<Segment> = [] }
+
+fn reversed(segments: [Segment]) -> List<Segment> { segments.map(segment => segment.reversed()) }
+
+// Takes later changes that leave the area with some of this ground, and the `borders` that they
+// drop.
 //
 // Drawing back from a new border opens a gap. But the inspector's strokes may still have the
 // advance in them, which would cancel that loss. So such a change is added to them a second time,
@@ -155,35 +164,29 @@ fn parts_along(segments: [Segment], others: BoxTree<Segment>) -> List<Segment> {
 fn Advance.reworked(
   take self,
   changes: BoxTree<Change>,
+  borders: BoxTree<Segment>,
   shores: Shores,
   edit strokes: List<Segment>,
 ) -> Advance {
-  (place, reopened) = (@change.bounds(), BoxTree.new(@joined + @owed))
-  changes.each_near(place, change => {
+  former_partners = reversed(divided(@change.loops.items, borders).along)
+  reopened = BoxTree.new(divided(former_partners, BoxTree.new(copy @filled)).apart + @owed)
+  changes.each_near(@change.bounds(), change => {
     @note_partners(change, shores)
     if edges.run_along(change.loops.items, reopened) {
       strokes.extend(change.loops.items)
-      @owed.extend(change.loops.items.map(stroke => stroke.reversed()))
+      @owed.extend(reversed(change.loops.items))
     }
   })
 
   Advance { ..self, owed: edges.net_of(@owed) }
 }
 
-// An area that's removed, while another is created with the same outline, goes on as that one.
-// Returns both names of each.
+// An area's steps go with it. Returns both names of each area that had any.
 fn Advances.follow_renamings(edit self, revisions: [Revision]) -> Set<Text> {
-  var removed = Map<List<Segment>, Text>(), renamed = Set<Text>()
-  for Revision { area, exists, lost, .. } in revisions {
-    if not exists and @steps.has(area) { removed[lost.sorted()] = area }
-  }
-
-  if removed.is_empty() { return renamed }
-  for Revision { area, existed, gained, .. } in revisions {
-    if not existed and removed.swap_remove(gained.sorted()) is some(former) {
-      @steps[area] = @steps.swap_remove(former) else panic("it has steps")
-      renamed.extend([former, area])
-    }
+  var renamed = Set<Text>()
+  for former, name in new_names(revisions) {
+    @steps[name] = @steps.swap_remove(former) else continue
+    renamed.extend([former, name])
   }
 
   renamed
@@ -224,15 +227,17 @@ pub fn Advances.note_faults(edit self, take strokes: List<Segment>) {
 }
 
 // A save that isn't at fault may still be undone within the waiting period. But removing an area is
-// a fault however new it is, and so is opening a gap that was filled.
+// a fault however new it is, and so is opening a gap again once the area is sound.
 fn Advances.forget_settled(edit self, now: MonotonicTime) {
   wait = @wait
   for _, edit steps in @steps {
     first = steps.find_where(step => step.is_at_fault or now < step.made + wait)
     steps.remove_range(0, first else steps.size)
+    is_sound = not steps.any(step => step.is_at_fault)
     for edit step in steps {
       if step.is_at_fault { continue }
       if not step.existed or now >= step.made + wait { step.advances.clear() }
+      if not is_sound { continue }
       for edit advance in step.advances { advance.filled.clear() }
     }
   }

@@ -24,6 +24,21 @@ pub data Revision {
 // The change as closed loops. A matching edit next door has just the opposite ones.
 pub fn Revision.loops(self) -> List<Segment> { @gained + @lost.map(edge => edge.reversed()) }
 
+// The new name of each area that's removed, while another is created with the same outline.
+pub fn new_names(revisions: [Revision]) -> Map<Text, Text> {
+  var removed = Map<List<Segment>, Text>(), names = Map<Text, Text>()
+  for Revision { area, exists, lost, .. } in revisions {
+    if not exists { removed[lost.sorted()] = area }
+  }
+
+  if removed.is_empty() { return names }
+  for Revision { area, existed, gained, .. } in revisions {
+    if not existed and removed.swap_remove(gained.sorted()) is some(former) { names[former] = area }
+  }
+
+  names
+}
+
 fn compare(area: Str, before: read Outline?, after: read Outline?) -> Revision {
   change = edges.net(
     (after?.edges.items else []).map(edge => (edge, true))

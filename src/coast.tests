@@ -383,7 +383,7 @@ fn put_back_one(seed: u32) {
 test "an area that's put back within the wait leaves no fault" (seed: u32) { put_back_one(seed) }
 
 test "though a second try went past its old place, or filled a gap" {
-  put_back_one(each(12, 2549700730))
+  put_back_one(each(12, 2549700730, 3804102447))
 }
 
 test "nor does one that's put back at any time, if its save was at fault" (seed: u32) {

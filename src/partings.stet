@@ -1,6 +1,6 @@
 // Finds borders that have come apart from end to end. One of the areas may have gone so far that it
 // has no edge beside the ground that was given up, so this goes by where the border was.
-import ./atlas { Atlas, Revision, shores_of }
+import ./atlas { Atlas, Revision, new_names, shores_of }
 import ./box_tree { BoxTree }
 import ./gaps
 import ./geometry { Bounded, Bounds, Segment }
@@ -27,6 +27,11 @@ pub fn Partings.update(
   revisions: [Revision],
   loops: Loops,
 ) -> Map<Text, List<Segment>> {
+  renamed = new_names(revisions)
+  for edit former in @formers {
+    if renamed.get(former.area) is some(name) { former.area = name }
+  }
+
   // Most of a large edit is inland.
   for Revision { area, lost, .. } in revisions {
     if atlas.is_loose(area) {
