@@ -5,6 +5,7 @@ import ./atlas { Atlas, Revision, new_names }
 import ./box_tree { BoxTree }
 import ./edges
 import ./geometry { Bounded, Bounds, Segment }
+import ./loops { Loops }
 
 // What a save changed in one place.
 data Change { loops: BoxTree<Segment> }
@@ -17,8 +18,10 @@ Change is Bounded {
 data Advance {
   change: Change,
   joined: List<Segment> = [],  // the outer edges that it gave their first partner
-  filled: List<Segment> = [],  // the banks of gaps that it did
-  owed: List<Segment> = [],    // what the inspector's strokes would lack if it were undone
+  filled: List<Segment> = [],  // the banks of gaps that it gave theirs
+  // strokes with this change in them, that the inspector has dropped
+  forgotten: List<Segment> = [],
+  doubled: List<Segment> = [],  // later strokes that the inspector was given twice
 }
 
 // One save of an area.
@@ -36,18 +39,19 @@ pub type Advances { wait: Duration, steps: Map<Text, List<Step>> = Map() }
 
 pub fn Advances.new(wait: Duration) -> Advances { Advances { wait } }
 
-// The stretches that had no partner and had lost none, and those that were the banks of gaps.
-pub data Shores { single: BoxTree<Segment>, banks: BoxTree<Segment> }
+// What was known before some revisions: the stretches that had no partner and had lost none, those
+// that were the banks of gaps, and the strokes of the unmatched edits.
+pub data Past { single: BoxTree<Segment>, banks: BoxTree<Segment>, unmatched: Loops }
 
 // The stretches that are back to never having had a partner, and strokes to add to the revisions'.
 pub data Outcome { freed: List<Segment> = [], strokes: List<Segment> = [] }
 
-// The atlas has just had these revisions, and had these shores before them.
+// The atlas has just had these revisions.
 pub fn Advances.follow(
   edit self,
   atlas: Atlas,
   revisions: [Revision],
-  shores: Shores,
+  past: Past,
   now: MonotonicTime,
 ) -> Outcome {
   @forget_settled(now)
@@ -57,7 +61,7 @@ pub fn Advances.follow(
     // Most of a large edit is inland, and at fault nowhere.
     area = revision.area
     if renamed.has(area) or not (@steps.has(area) or atlas.is_loose(area)) { continue }
-    add_step(edit @steps.get_or_insert(area, []), revision, shores, now, edit outcome)
+    add_step(edit @steps.get_or_insert(area, []), atlas, revision, past, now, edit outcome)
   }
 
   @pass_on(outcome.freed)
@@ -67,22 +71,23 @@ pub fn Advances.follow(
 // A stretch that's freed may still have a partner, in another advance.
 fn Advances.pass_on(edit self, freed: [Segment]) {
   if freed.is_empty() { return }
-  shores = Shores { single: BoxTree.new(copy freed), banks: BoxTree.new([]) }
+  past = Past { single: BoxTree.new(copy freed), banks: BoxTree.new([]), unmatched: Loops.new([]) }
   for _, edit steps in @steps {
     for edit step in steps {
-      for edit advance in step.advances { advance.note_partners(copy advance.change, shores) }
+      for edit advance in step.advances { advance.note_partners(copy advance.change, past) }
     }
   }
 }
 
 fn add_step(
   edit steps: List<Step>,
+  atlas: Atlas,
   revision: Revision,
-  shores: Shores,
+  past: Past,
   now: MonotonicTime,
   edit outcome: Outcome,
 ) {
-  Division { along: outer, apart: bordered } = divided(revision.lost, shores.single)
+  Division { along: outer, apart: bordered } = divided(revision.lost, past.single)
   var step = Step { loops: revision.loops(), dropped: outer, made: now, existed: revision.existed }
 
   // These loops go counterclockwise around what the area has gained since before its first step.
@@ -93,16 +98,22 @@ fn add_step(
   }
 
   changes = BoxTree.new(by_place(step.loops))
-  borders = BoxTree.new(bordered)
+
+  // Borders whose ground is left bare, though an unmatched edit took it. The two would cancel out,
+  // as if it had never been covered.
+  hidden = BoxTree.new(bordered.filter(edge => {
+    past.unmatched.winding_left_of(edge) > 0 and atlas.is_bare_left_of(edge)
+  }))
+
   for edit earlier in steps {
     for advance in earlier.advances.take() {
       if not changes.any_near(advance.change.bounds(), _ => true) {
         earlier.advances.push(advance)
       } else if edges.share_ground(advance.change.loops, held) {
-        earlier.advances.push(advance.reworked(changes, borders, shores, edit outcome.strokes))
+        earlier.advances.push(advance.reworked(changes, hidden, past, edit outcome.strokes))
       } else {
         outcome.freed.extend(advance.joined + advance.filled)
-        outcome.strokes.extend(advance.owed)
+        outcome.strokes.extend(advance.forgotten + reversed(advance.doubled))
       }
     }
   }
@@ -110,7 +121,7 @@ fn add_step(
   for change in changes.items {
     if not edges.share_ground(change.loops, held) { continue }
     var advance = Advance { change }
-    advance.note_partners(change, shores)
+    advance.note_partners(change, past)
     step.advances.push(advance)
   }
 
@@ -131,8 +142,8 @@ fn by_place(loops: [Segment]) -> List<Change> {
     .map(own => Change { loops: BoxTree.new(own.join([])) })
 }
 
-fn Advance.note_partners(edit self, change: Change, shores: Shores) {
-  partnered = divided(divided(reversed(change.loops.items), shores.single).along, shores.banks)
+fn Advance.note_partners(edit self, change: Change, past: Past) {
+  partnered = divided(divided(reversed(change.loops.items), past.single).along, past.banks)
   @filled.extend(partnered.along)
   @joined.extend(partnered.apart)
 }
@@ -155,30 +166,26 @@ data Division { along: List<Segment> = [], apart: List<Segment> = [] }
 
 fn reversed(segments: [Segment]) -> List<Segment> { segments.map(segment => segment.reversed()) }
 
-// Takes later changes that leave the area with some of this ground, and the `borders` that they
-// drop.
-//
-// Drawing back from a new border opens a gap. But the inspector's strokes may still have the
-// advance in them, which would cancel that loss. So such a change is added to them a second time,
-// and so are those that rework it.
+// Takes later changes that leave the area with some of this ground. Drawing back from a new border
+// opens a gap, so a change that's `hidden` there is added to the strokes a second time. So are
+// those that rework it.
 fn Advance.reworked(
   take self,
   changes: BoxTree<Change>,
-  borders: BoxTree<Segment>,
-  shores: Shores,
+  hidden: BoxTree<Segment>,
+  past: Past,
   edit strokes: List<Segment>,
 ) -> Advance {
-  former_partners = reversed(divided(@change.loops.items, borders).along)
-  reopened = BoxTree.new(divided(former_partners, BoxTree.new(copy @filled)).apart + @owed)
+  reopened = BoxTree.new(reversed(divided(@change.loops.items, hidden).along + @doubled))
   changes.each_near(@change.bounds(), change => {
-    @note_partners(change, shores)
+    @note_partners(change, past)
     if edges.run_along(change.loops.items, reopened) {
       strokes.extend(change.loops.items)
-      @owed.extend(reversed(change.loops.items))
+      @doubled.extend(change.loops.items)
     }
   })
 
-  Advance { ..self, owed: edges.net_of(@owed) }
+  Advance { ..self, doubled: edges.net_of(@doubled) }
 }
 
 // An area's steps go with it. Returns both names of each area that had any.
@@ -204,7 +211,7 @@ pub fn Advances.keep_forgotten(edit self, forgotten: [List<Segment>]) {
         for at in index.positions_near(advance.change.bounds()) {
           edit loops = left[index.items[at].position]
           if edges.run_along(advance.change.loops.items, loops) {
-            advance.owed.extend(replace(edit loops, BoxTree.new([])).items)
+            advance.forgotten.extend(replace(edit loops, BoxTree.new([])).items)
           }
         }
       }

@@ -167,6 +167,13 @@ fn Atlas.covering(self, area: Str, span: Span) -> List<Text> {
   names.sorted()
 }
 
+// Whether no area covers the ground just past the segment's start, and just to its left.
+pub fn Atlas.is_bare_left_of(self, segment: Segment) -> Bool {
+  not @index.any_near(segment.bounds(), marker => {
+    edges.winding_left_of(segment, @outlines.value_at(marker.position).edges) != 0
+  })
+}
+
 pub fn shores_of(parts: [Part]) -> List<Span> {
   parts.filter_map(part => if part.is_shore { part.span } else { none })
 }

@@ -432,6 +432,10 @@ test "an overlap that both files move keeps its wait, though they open another b
   compare_with_rows(4294901763, false)
 }
 
+test "a gap isn't hidden by an earlier edit that took ground beside a border" {
+  compare_with_rows(each(3435057277, 3859338979), false)
+}
+
 fn row_cells(side: Int, borders: [Int]) -> Set<Cell> {
   block(0, 0, 6, row_count).filter(cell => (cell.x < borders[cell.y]) == (side == 0))
 }

@@ -4,7 +4,7 @@
 // looks like any bay, so it's known only by the edits that made it. Those are kept here as strokes,
 // until matching edits cancel them.
 import graph { UnionFind }
-import ./advances { Advances, Shores }
+import ./advances { Advances, Past }
 import ./atlas { Atlas, Part, Revision, Stretch, shores_of }
 import ./box_tree { BoxTree, Marker }
 import ./edges
@@ -162,11 +162,17 @@ fn Inspector.follow(
   @shifts.retain(shift => not shift.is_forgotten(now))
 
   banks = known.filter(flaw => flaw.kind is :borders_gap).map(flaw => flaw.span.segment)
-  shores = Shores { single: BoxTree.new(copy @partners.single), banks: BoxTree.new(banks) }
-  outcome = @advances.follow(atlas, revisions, shores, now)
+  earlier = @shifts.flat_map(shift => shift.strokes)
+  past = Past {
+    single: BoxTree.new(copy @partners.single),
+    banks: BoxTree.new(banks),
+    unmatched: Loops.new(earlier.map(((segment, _)) => segment)),
+  }
+
+  outcome = @advances.follow(atlas, revisions, past, now)
   @partners.update(atlas, revisions, outcome.freed)
   latest = edges.net_of(revisions.flat_map(revision => revision.loops()) + outcome.strokes)
-  @shifts.flat_map(shift => shift.strokes) + latest.map(segment => (segment, now))
+  earlier + latest.map(segment => (segment, now))
 }
 
 // An area's outline has no flaw where a part follows it from inside, whatever lies beyond it.
