@@ -1,9 +1,12 @@
 # Notes
 
 ## Open questions
-- **May the to-do file be named like an area?** It may be kept anywhere, but `--todo map/w.area` would
-  empty an area, and a new `map/todo.area` would be one. Rule 7 comes first here, so a `NAME.area`
-  anywhere in the watched folder, or a link to one, counts as a file that can't be written.
+- **Is lifting an overlap clear of a long outer edge a gap?** It leaves covered ground bare between
+  edges that face each other, but it's also the plain way to repair an overlap that was there at the
+  start. Rule 2 comes first here: it's a repair if no edit has redrawn that edge, and it runs on past
+  the bare ground both ways.
+- **Is removing a sound new area within the wait an undoing?** Rule 14 suggests so, and rule 1 that it
+  isn't. It's still a fault, unless the area is at fault. So is opening a gap again that was repaired.
 
 ## Rules that must always hold
 1. If my save leaves an overlap, an enclosed gap or an edge that lost its partner, and nobody repairs
@@ -11,28 +14,34 @@
 2. If I repair a fault within the waiting period, I'm not warned about it, whatever is wrong
    elsewhere on the same edge.
 3. No further save, and no renaming, puts off the warning for a fault that remains, even one that
-   changes its shape.
+   changes its shape. That doesn't cover the gap of an empty folder (see rule 10).
 4. Borders are compared exactly: one unit off is a fault, however large the coordinates.
 5. An extra point along a straight edge changes nothing.
 6. A warning gives the coordinates of its own fault, islands included, and the saves that opened it.
-7. The watcher never changes my files. It writes only the to-do file, if I ask for one.
+7. The watcher never changes my files. It writes only the to-do file, if I ask for one, and never a
+   file that's named like an area.
 8. With `--parts`, if no fault is open, each area's parts cover its ground exactly once, and nothing
    else. That depends on the files alone, so a restart forgives nothing.
 9. If I bring every level into line within the waiting period, I'm not warned.
 10. No save of an area or its parts, and no renaming of a folder, puts off the warning for a fault
-    that remains.
+    that remains. An empty folder that's renamed apart from its area's file ends its gap, so neither
+    this nor rule 3 covers it.
 11. The to-do file has exactly the faults that I've been warned about, and haven't been told are
     repaired.
 12. Whenever I read the to-do file, I get a whole list, and never part of an update.
+13. If my saves open a strip of bare ground along a shared border, I'm warned, and widening it never
+    repairs it.
+14. If I undo a mistake within the waiting period, I'm not warned.
 
 ## Other rules
 - The waiting period is 30 seconds, unless `--wait` says otherwise.
 - A map has no holes. Enclosed ground that no area covers is a gap, so a lake needs a file.
 - No file gives the watched folder's outline. An edge that never had a partner is the outer edge, and may be
   redrawn in one file. A gap that opens onto the outside is known only by the saves that made it.
-- If two areas both give up ground at the outer edge, the notch is a gap when their edges face each
-  other across it, with no land between and at less than a right angle. Otherwise it's a new outer
-  edge.
+- Ground that was covered and is left bare is a gap when two areas' edges face each other across it,
+  however far they run on. They do if they're at less than a right angle, and either meet or are
+  joined by a straight line over that ground. Otherwise it's a new outer edge.
+- It's also a gap if two areas have both left their border, and no longer have a shore in common.
 - Removing an area at the map's edge leaves its neighbors without partners. That's a fault even if
   it's meant, and it stays open until it's repaired or the watcher is restarted.
 - A file is read about 0.2 s after it's saved, and a fault's wait counts from then. Saves within that
@@ -54,9 +63,11 @@
   Cutting or lengthening that edge elsewhere doesn't change the fault.
 - An overlap that one side moves clear of its old ground goes on as just one new overlap, the nearest.
   It doesn't take over another fault of the same areas. One that's narrowed into two stays one.
-- When one save ends an overlap and begins another of the same areas, it has moved and keeps its
-  wait, unless the new one is on another ring that was there before. So drawing back one tooth of a
-  ring and lowering another, in one save, counts as a move.
+- A save that puts one stretch of a shared border right, and spoils another that lies apart from it,
+  ends one fault and begins a new one, with a new wait.
+- Where the areas share no border there, a save that ends an overlap and begins another of the same
+  areas has moved it. It keeps its wait, unless the new one is on another ring that was there before.
+  So drawing one tooth of a ring back from an outer edge and lowering another counts as a move.
 - Ground that faults come to share belongs to the oldest. One that's swallowed by another stays open
   too, and both give the same coordinates.
 - Faults that only touch have their own waits. One that's repaired and made again starts a new wait.
@@ -65,8 +76,10 @@
 - Of saves that are checked together, a fault names those that drew one of its edges, took the ground
   behind one, or emptied the ground in front.
 - Faults that are there at the start get the same wait, and name no save.
-- An edge doesn't lose its partner if the edit that first gave it one is undone while that edit is
-  still at fault.
+- A save is undone in one place when its area has given back all the new ground that it took there.
+  Then no edge loses the first partner that it gave it, and that ground is no gap.
+- A save can be undone for as long as it, or a later save of its area, is at fault anywhere. One that
+  isn't at fault can be undone within the waiting period, unless it created the area.
 - Faults and saves are numbered from 1 in each run. A fault that's repaired in time uses up a
   number, and a save that changes no shape doesn't.
 - A file that can't be read, or isn't an outline, is a fault with the same wait. Its last usable
@@ -116,6 +129,8 @@ With `--parts`:
 With `--todo FILE`:
 - FILE has the latest warning of each fault that isn't repaired, as it was printed, in order of their
   numbers. A fault that changes keeps its old text until its next warning.
+- A FILE whose name ends in `.area`, or that leads by links to such a name, counts as a file that
+  can't be written, wherever it is and whether or not it exists.
 - It's made or emptied before the "watching" line, once the folder has been found. If it can't be, the
   watcher exits with 1. A later failure is reported, and it's tried again at the next warning or repair.
 - It's updated just before warnings or repairs are printed, once for all those of one check, and

@@ -1,4 +1,6 @@
 # Reviews
+Two of these bugs are still open: 5 of the later review, and 3 of the earlier. The owner has settled
+the earlier one's bug 2 as meant, and the rest are fixed.
 
 ## 2027-01-09, of 83859a5
 Five more bugs, all seen in the built program. The code is the same as in the review below, so its
