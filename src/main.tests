@@ -6,34 +6,17 @@ import system
 import server/scenarios {
   HostProcess, read_file, remove_file, run_command, start_command, wait, write_file,
 }
-
-fn west(border: Int) -> Text { "0 0\n{border} 0\n{border} 10\n0 10\n" }
-fn east(border: Int) -> Text { "{border} 0\n20 0\n20 10\n{border} 10\n" }
-
-// Watches two squares that share the line x = 10, with the usual wait of 30 s.
-fn with_watcher(scene: fn(HostProcess)) {
-  (a, b) = (west(10), east(10))
-  scenarios.run(main, autostart: false, files: [("map/a.area", a), ("map/b.area", b)], () => {
-    watcher = start_command("map")
-    wait(1s)
-    expect watcher.stderr().contains("watching 2 areas")
-    scene(watcher)
-  })
-}
-
-fn headings(watcher: HostProcess) -> Text {
-  watcher.stdout().lines().filter(line => not line.starts_with(" ")).join("; ")
-}
-
-fn untimed(watcher: HostProcess) -> Text {
-  watcher.stdout().lines().map(line => line.cut_text(" at 2027").0).join("\n")
+import ./scenes/machine {
+  Area, box, east, expect_after, expect_no_more, headings, inside, make_folder, move, notices,
+  save_strip, squares, start_watcher, strip, tracts, typing_error, untimed, west, with_map,
+  with_watcher,
 }
 
 const first_warning = "fault 1: borders don't meet in a.area, b.area"
 
 test "a lasting fault is reported with its coordinates and its save, and so is its repair"
     with scenarios {
-  with_watcher(watcher => {
+  with_watcher(squares, "", watcher => {
     write_file("map/a.area", west(8))
     wait(30s)
     expect watcher.stdout() == ""
@@ -52,7 +35,7 @@ test "a lasting fault is reported with its coordinates and its save, and so is i
 }
 
 test "a gap that shrinks is warned about on time, and again after it changes" with scenarios {
-  with_watcher(watcher => {
+  with_watcher(squares, "", watcher => {
     remove_file("map/a.area")
     wait(20s)
     write_file("map/a.area", west(10) + "hole\n4 4\n6 4\n4 6\n")
@@ -82,7 +65,7 @@ test "a gap that shrinks is warned about on time, and again after it changes" wi
 }
 
 test "a repair at the last moment raises no warning" with scenarios {
-  with_watcher(watcher => {
+  with_watcher(squares, "", watcher => {
     write_file("map/a.area", west(12))
     wait(each(0s, 1s, 29s, 30.1s))
     write_file("map/b.area", east(12))
@@ -92,7 +75,7 @@ test "a repair at the last moment raises no warning" with scenarios {
 }
 
 test "a repair in time counts, though it's behind a flood of other files' events" with scenarios {
-  with_watcher(watcher => {
+  with_watcher(squares, "", watcher => {
     write_file("map/a.area", west(8))
     wait(29.5s)
     watcher.signal(:stop)
@@ -106,7 +89,7 @@ test "a repair in time counts, though it's behind a flood of other files' events
 }
 
 test "saves that never pause don't hold back a warning" with scenarios {
-  with_watcher(watcher => {
+  with_watcher(squares, "", watcher => {
     for count in 0..206 {
       write_file("map/a.area", west(5 + count % 3))
       remove_file("map/other{count}.area")
@@ -118,7 +101,7 @@ test "saves that never pause don't hold back a warning" with scenarios {
 }
 
 test "a file that's briefly missing during a save doesn't restart the wait" with scenarios {
-  with_watcher(watcher => {
+  with_watcher(squares, "", watcher => {
     inside = "1 1\n2 1\n1 2\n"
     write_file("map/c.area", inside)
     wait(each(20s, 30.15s))
@@ -146,7 +129,7 @@ fn write_slowly(path: Path, text: Str, bytes: Int, pause: Duration) {
 }
 
 test "a file that's half written doesn't restart the wait" with scenarios {
-  with_watcher(watcher => {
+  with_watcher(squares, "", watcher => {
     write_file("map/c.area", mainland + islet)
     wait(20s)
     write_file("map/c.area", mainland + islet)
@@ -159,7 +142,7 @@ test "a file that's half written doesn't restart the wait" with scenarios {
 
 test "saving the same text changes nothing, however the saves are paced" (seed: u32)
     with scenarios {
-  with_watcher(watcher => {
+  with_watcher(squares, "", watcher => {
     var rng = random.new(seed)
     text = mainland + islet
     write_file("map/c.area", text)
@@ -180,7 +163,7 @@ test "saving the same text changes nothing, however the saves are paced" (seed: 
 }
 
 test "a file that's linked into place before it's closed is read" with scenarios {
-  with_watcher(watcher => {
+  with_watcher(squares, "", watcher => {
     file = io.create_new("draft", replacing: none)
     file.add(mainland + islet)
     file_details.make_hard_link("draft", "map/c.area")
@@ -192,7 +175,7 @@ test "a file that's linked into place before it's closed is read" with scenarios
 }
 
 test "extra points and other files change nothing" with scenarios {
-  with_watcher(watcher => {
+  with_watcher(squares, "", watcher => {
     write_file("map/a.area", "10 10\n10 7\n10 3\n10 0\n0 0\n0 10\n")
     for name in ["notes.txt", ".#a.area", "a.area~", "old/a.area"] {
       write_file("map/{name}", west(15))
@@ -204,7 +187,7 @@ test "extra points and other files change nothing" with scenarios {
 }
 
 test "extra points along a fault change neither its wait nor its warning" with scenarios {
-  with_watcher(watcher => {
+  with_watcher(squares, "", watcher => {
     write_file("map/a.area", west(8))
     wait(20s)
     write_file("map/a.area", "0 0\n8 0\n8 4\n8 10\n0 10\n")
@@ -219,7 +202,7 @@ test "extra points along a fault change neither its wait nor its warning" with s
 }
 
 test "a removed area and an unusable file are faults" with scenarios {
-  with_watcher(watcher => {
+  with_watcher(squares, "", watcher => {
     remove_file("map/a.area")
     wait(1s)
     write_file("map/b.area", "ten 0")
@@ -230,15 +213,11 @@ test "a removed area and an unusable file are faults" with scenarios {
   })
 }
 
-fn rename(from: Str, to: Str) { io.rename("map/{from}", "map/{to}", durable: false) }
-
-const typing_error = "can't be used: line 1 isn't two whole numbers"
-
 test "an unusable file keeps its fault and its outline under a new name" with scenarios {
-  with_watcher(watcher => {
+  with_watcher(squares, "", watcher => {
     write_file("map/a.area", "oops")
     wait(18s)
-    rename("a.area", "x.area")
+    move("a.area", "x.area")
     wait(12s)
     expect headings(watcher) == "renamed: a.area into x.area"
     wait(300ms)
@@ -257,10 +236,10 @@ test "an unusable file keeps its fault and its outline under a new name" with sc
 }
 
 test "renaming an unusable file after its warning changes its fault" with scenarios {
-  with_watcher(watcher => {
+  with_watcher(squares, "", watcher => {
     write_file("map/a.area", "oops")
     wait(40s)
-    rename("a.area", "x.area")
+    move("a.area", "x.area")
     wait(30s)
     expect headings(watcher) == "fault 1: a.area {typing_error}; renamed: a.area into x.area"
     wait(5m)
@@ -273,12 +252,12 @@ test "renaming an unusable file after its warning changes its fault" with scenar
 }
 
 test "a draft that takes an unusable file's place is a save of that file" with scenarios {
-  with_watcher(watcher => {
+  with_watcher(squares, "", watcher => {
     write_file("map/a.area", "oops")
     wait(20s)
     write_file("map/draft.area", "oops again")
     if each(true, false) { remove_file("map/a.area") }
-    rename("draft.area", "a.area")
+    move("draft.area", "a.area")
     wait(10.3s)
     expect headings(watcher) == "fault 1: a.area {typing_error}"
     wait(5m)
@@ -287,10 +266,10 @@ test "a draft that takes an unusable file's place is a save of that file" with s
 }
 
 test "a new file under an unusable file's old name is another fault" with scenarios {
-  with_watcher(watcher => {
+  with_watcher(squares, "", watcher => {
     write_file("map/a.area", "oops")
     wait(20s)
-    rename("a.area", "x.area")
+    move("a.area", "x.area")
     write_file("map/a.area", "oops")
     wait(10.3s)
     expect headings(watcher) == "renamed: a.area into x.area; fault 1: x.area {typing_error}"
@@ -303,11 +282,11 @@ test "a new file under an unusable file's old name is another fault" with scenar
 // just given up. The first two are unusable from the start, and the third is spoiled on the way.
 fn shuffle_names(seed: u32) {
   var rng = random.new(seed), names = List.filled_by(6, at => "{at}.area")
-  squares = List.filled_by(4, x => "{x} 0\n{x + 1} 0\n{x + 1} 1\n{x} 1\n")
-  scenarios.run(main, autostart: false, () => {
-    for at, square in squares { write_file("map/{at}.area", square) }
+  row = List.filled_by(4, x => "{x} 0\n{x + 1} 0\n{x + 1} 1\n{x} 1\n")
+  with_map([], () => {
+    for at, square in row { write_file("map/{at}.area", square) }
     watcher = start_command("map")
-    var texts = copy squares, spoiled = List<MonotonicTime>()
+    var texts = copy row, spoiled = List<MonotonicTime>()
     wait(1s)
     for step in 0..24 {
       if step is 0 | 1 | 12 {
@@ -323,7 +302,7 @@ fn shuffle_names(seed: u32) {
         write_file("map/{names[file]}", texts[file])
       } else {
         free = 4 + rng.below(2)
-        rename(names[file], names[free])
+        move(names[file], names[free])
         names.swap(file, free)
       }
 
@@ -343,7 +322,7 @@ fn shuffle_names(seed: u32) {
     // The third is read once its renamings let it be.
     wait(spoiled[2] + 32s - Clock.monotonic())
     expect watcher.stdout().contains(": {names[2]} {typing_error}")
-    for at, square in squares { write_file("map/{names[at]}", square) }
+    for at, square in row { write_file("map/{names[at]}", square) }
     wait(5m)
     expect watcher.stdout().count("fault") == 6 and watcher.stdout().count("is repaired") == 3
   })
@@ -359,7 +338,7 @@ test "files may trade names just as they're read" with scenarios {
 }
 
 test "a split, a merger and a renaming are each named, with no warning" with scenarios {
-  with_watcher(watcher => {
+  with_watcher(squares, "", watcher => {
     write_file("map/b.area", "10 0\n15 0\n15 10\n10 10\n")
     write_file("map/c.area", east(15))
     wait(5s)
@@ -377,7 +356,7 @@ test "a split, a merger and a renaming are each named, with no warning" with sce
 }
 
 test "stopping says how many faults are open" with scenarios {
-  with_watcher(watcher => {
+  with_watcher(squares, "", watcher => {
     write_file("map/a.area", west(8))
     wait(1s)
     watcher.signal(:term)
@@ -387,62 +366,14 @@ test "stopping says how many faults are open" with scenarios {
 }
 
 test "a wrong command line is refused" with scenarios {
-  scenarios.run(main, autostart: false, () => {
+  with_map([], () => {
     expect run_command("nowhere").exit_code == 1
     expect run_command("").exit_code == 2 and run_command("map --wait=-1s").exit_code == 2
   })
 }
 
-// These are about --parts, with a wait of 2 s.
-fn box(west: Int, south: Int, east: Int, north: Int) -> Text {
-  "{west} {south}\n{east} {south}\n{east} {north}\n{west} {north}\n"
-}
-
-fn save_strip(name: Str, west: Int, east: Int) {
-  write_file("map/{name}.area", box(west, 0, east, 10))
-}
-
-// Two tracts of two blocks each, in a row.
-fn save_tracts() {
-  save_strip("t1", 0, 20)
-  save_strip("t2", 20, 40)
-  for at, name in ["t1/a", "t1/b", "t2/c", "t2/d"] { save_strip(name, 10 * at, 10 * at + 10) }
-}
-
-fn with_tracts(scene: fn(HostProcess), options: Str = "--parts", areas: Int = 6) {
-  scenarios.run(main, autostart: false, () => {
-    save_tracts()
-    watcher = start_command("map --wait 2s {options}")
-    wait(1s)
-    expect watcher.stderr().contains("watching {areas} areas")
-    scene(watcher)
-  })
-}
-
-fn inside(path: Str, top: Path = "map") -> Path {
-  top.inside(path) else panic("it is a plain path")
-}
-
-fn move(from: Str, to: Str) { io.rename(inside(from), inside(to), durable: false) }
-fn make_folder(path: Str) { io.make_folders(inside(path), durable: false) }
-
-// Waits until 0.1 s after a notice is due, and checks that it came in the last 0.2 s.
-fn expect_after(watcher: HostProcess, due: Duration, notice: Str) {
-  before = untimed(watcher)
-  wait(due - 100ms)
-  expect untimed(watcher) == before
-  wait(200ms)
-  expect untimed(watcher).strip_prefix(before)?.trim() == notice
-}
-
-fn expect_no_more(watcher: HostProcess) {
-  before = watcher.stdout()
-  wait(1m)
-  expect watcher.stdout() == before
-}
-
 test "a border that's moved at every level in time raises no warning" with scenarios {
-  with_tracts(watcher => {
+  with_watcher(tracts, "--parts --wait 2s", watcher => {
     for (name, west, east) in [("t1", 0, 18), ("t2", 18, 40), ("t1/b", 10, 18), ("t2/c", 18, 30)] {
       save_strip(name, west, east)
       wait(500ms)
@@ -454,7 +385,7 @@ test "a border that's moved at every level in time raises no warning" with scena
 }
 
 test "blocks that are forgotten are warned about in each tract" with scenarios {
-  with_tracts(watcher => {
+  with_watcher(tracts, "--parts --wait 2s", watcher => {
     save_strip("t1", 0, 18)
     wait(500ms)
     save_strip("t2", 18, 40)
@@ -479,7 +410,8 @@ test "blocks that are forgotten are warned about in each tract" with scenarios {
 }
 
 test "without the option, folders are ignored" with scenarios {
-  with_tracts(options: "", areas: 2, scene: watcher => {
+  with_map(tracts, () => {
+    watcher = start_watcher("--wait 2s", area_count: 2)
     save_strip("t1", 0, 18)
     wait(500ms)
     save_strip("t2", 18, 40)
@@ -490,8 +422,7 @@ test "without the option, folders are ignored" with scenarios {
 }
 
 test "a gap between parts is found at the start, though it reaches the outline" with scenarios {
-  scenarios.run(main, autostart: false, () => {
-    save_tracts()
+  with_map(tracts, () => {
     save_strip("t1/a", 0, 9)
     watcher = start_command("map --parts --wait 2s")
     expect_after(watcher, 2s, """
@@ -507,7 +438,7 @@ test "a gap between parts is found at the start, though it reaches the outline" 
 }
 
 test "a block at the map's edge may be removed, if its tract follows in time" with scenarios {
-  with_tracts(watcher => {
+  with_watcher(tracts, "--parts --wait 2s", watcher => {
     remove_file("map/t2/d.area")
     wait(1s)
     if each(true, false) {
@@ -533,7 +464,7 @@ test "a block at the map's edge may be removed, if its tract follows in time" wi
 }
 
 test "a block may be moved to the next tract" with scenarios {
-  with_tracts(watcher => {
+  with_watcher(tracts, "--parts --wait 2s", watcher => {
     move("t1/b.area", "t2/b.area")
     wait(500ms)
     save_strip("t1", 0, 10)
@@ -545,7 +476,7 @@ test "a block may be moved to the next tract" with scenarios {
 }
 
 test "a merger may leave an empty folder behind" with scenarios {
-  with_tracts(options: "--parts --todo todo.txt", scene: watcher => {
+  with_watcher(tracts, "--parts --wait 2s --todo todo.txt", watcher => {
     save_strip("t1", 0, 40)
     wait(300ms)
     remove_file("map/t2.area")
@@ -560,7 +491,7 @@ test "a merger may leave an empty folder behind" with scenarios {
 }
 
 test "parts are held to an unusable file's last outline" with scenarios {
-  with_tracts(watcher => {
+  with_watcher(tracts, "--parts --wait 2s", watcher => {
     write_file("map/t1.area", "oops")
     wait(1s)
     save_strip("t1/a", -1, 10)
@@ -582,7 +513,7 @@ test "parts are held to an unusable file's last outline" with scenarios {
 }
 
 test "a new folder is watched, and its parts have to leave their area's hole" with scenarios {
-  scenarios.run(main, autostart: false, () => {
+  with_map([], () => {
     around = box(0, 0, 30, 30) + "hole\n" + box(10, 10, 20, 20)
     for name in ["county", "county/t"] { write_file("map/{name}.area", around) }
     write_file("map/city.area", box(10, 10, 20, 20))
@@ -607,7 +538,7 @@ test "a new folder is watched, and its parts have to leave their area's hole" wi
 }
 
 test "removing a folder ends its faults, however it goes" with scenarios {
-  with_tracts(watcher => {
+  with_watcher(tracts, "--parts --wait 2s", watcher => {
     save_strip("t1/a", 1, 10)
     wait(3s)
     if each(true, false) { io.remove_tree("map/t1", durable: false) } else { move("t1", ".t1") }
@@ -618,7 +549,7 @@ test "removing a folder ends its faults, however it goes" with scenarios {
 }
 
 test "a folder that's replaced at once keeps its faults' waits" with scenarios {
-  with_tracts(watcher => {
+  with_watcher(tracts, "--parts --wait 2s", watcher => {
     save_strip("t1/a", 1, 10)
     wait(1s)
     io.remove_tree("map/t1", durable: false)
@@ -632,7 +563,7 @@ test "a folder that's replaced at once keeps its faults' waits" with scenarios {
 }
 
 test "a folder that's moved into another is removed and created" with scenarios {
-  with_tracts(watcher => {
+  with_watcher(tracts, "--parts --wait 2s", watcher => {
     save_strip("t1/a", 1, 10)
     wait(1s)
     move("t1", "t2/x")
@@ -646,7 +577,7 @@ test "a folder that's moved into another is removed and created" with scenarios 
 }
 
 test "dotted names, links to folders and folders with no areas are ignored" with scenarios {
-  with_tracts(watcher => {
+  with_watcher(tracts, "--parts --wait 2s", watcher => {
     save_strip(".old/a", 0, 5)
     save_strip("t1/.old/a", 0, 5)
     save_strip("t1/.a", 0, 5)
@@ -659,7 +590,7 @@ test "dotted names, links to folders and folders with no areas are ignored" with
 }
 
 test "a folder that can't be read is a fault, and its saves are found once it can" with scenarios {
-  with_tracts(watcher => {
+  with_watcher(tracts, "--parts --wait 2s", watcher => {
     save_strip("t1/a", 1, 10)
     file_details.chmod("map/t1", 0)
     expect_after(watcher, 2.2s, """
@@ -686,7 +617,7 @@ fn gap_in(tract: Str) -> Text {
 }
 
 test "a tract's file and its folder are renamed without putting off a warning" with scenarios {
-  with_tracts(watcher => {
+  with_watcher(tracts, "--parts --wait 2s", watcher => {
     write_file("map/t1/b.area", box(10, 0, 20, 9))
     wait(600ms)
     move("t1.area", "t9.area")
@@ -709,7 +640,7 @@ test "a tract's file and its folder are renamed without putting off a warning" w
 }
 
 test "an unusable file keeps its fault when it's renamed as its folder is" with scenarios {
-  with_tracts(watcher => {
+  with_watcher(tracts, "--parts --wait 2s", watcher => {
     write_file("map/t1/a.area", "oops")
     wait(1s)
     pause = each(1ms, 150ms, 300ms)
@@ -725,7 +656,7 @@ test "an unusable file keeps its fault when it's renamed as its folder is" with 
 
 test "a folder that can't be read keeps its fault and what it held under a new name"
     with scenarios {
-  with_tracts(watcher => {
+  with_watcher(tracts, "--parts --wait 2s", watcher => {
     file_details.chmod("map/t1", 0)
     wait(1s)
     move("t1.area", "t9.area")
@@ -738,7 +669,7 @@ test "a folder that can't be read keeps its fault and what it held under a new n
 }
 
 test "a folder that's moved onto an empty one is a save of that one" with scenarios {
-  with_tracts(watcher => {
+  with_watcher(tracts, "--parts --wait 2s", watcher => {
     move("t1.area", "t9.area")
     make_folder("t9")
     wait(1s)
@@ -754,7 +685,7 @@ test "a folder that's moved onto an empty one is a save of that one" with scenar
 // either order, often to a name that another has just given up. Their blocks are saved meanwhile.
 fn shuffle_folders(seed: u32) {
   var rng = random.new(seed), names: List<Text> = ["c", "p", "q", "r", "s"]
-  scenarios.run(main, autostart: false, () => {
+  with_map([], () => {
     for (name, west, east) in [("c", 0, 40), ("c/p", 0, 20), ("c/q", 20, 40)] {
       save_strip(name, west, east)
     }
@@ -805,25 +736,23 @@ test "no renamings of folders put off a warning, or bring another" (seed: u32) w
   shuffle_folders(seed)
 }
 
-// The rest is about --todo, with a wait of 2 s.
-fn save_pairs() {
-  save_strip("w", 0, 10)
-  save_strip("e", 10, 20)
-  write_file("map/p.area", box(0, 100, 10, 110))
-  write_file("map/q.area", box(10, 100, 20, 110))
-}
+// Two pairs of squares, far apart.
+const pairs: List<Area> = [
+  ("w", west(10)),
+  ("e", east(10)),
+  ("p", box(0, 100, 10, 110)),
+  ("q", box(10, 100, 20, 110)),
+]
 
 fn start_with_todo(todo: Str) -> HostProcess {
-  watcher = start_command("map --wait 2s --todo {todo}")
-  wait(1s)
-  expect watcher.stderr().starts_with("watching 4 areas") and read_file(todo) == ""
+  watcher = start_watcher("--wait 2s --todo {todo}", pairs.size)
+  expect read_file(todo) == ""
   watcher
 }
 
 // Opens fault 1, and fault 2 a second later. The scene begins then, at 1 s.
 fn with_two_faults(scene: fn(HostProcess), todo: Str = "todo.txt") {
-  scenarios.run(main, autostart: false, () => {
-    save_pairs()
+  with_map(pairs, () => {
     io.make_folders("out", durable: false)
     watcher = start_with_todo(todo)
     save_strip("w", 0, 8)
@@ -833,20 +762,8 @@ fn with_two_faults(scene: fn(HostProcess), todo: Str = "todo.txt") {
   })
 }
 
-// Each notice that's been printed, with the lines below its heading.
-fn notices(watcher: HostProcess) -> List<Text> {
-  var found = List<Text>()
-  for line in watcher.stdout().lines() {
-    if not line.starts_with(" ") { found.push("") }
-    found[found.size - 1].add("{line}\n")
-  }
-
-  found
-}
-
 test "a fault that's repaired in time is never in the to-do file" with scenarios {
-  scenarios.run(main, autostart: false, () => {
-    save_pairs()
+  with_map(pairs, () => {
     _ = start_with_todo("todo.txt")
     save_strip("w", 0, 8)
     expect scenarios.consistently(1s, () => read_file("todo.txt") == "")
@@ -909,14 +826,13 @@ test "the to-do file stays when the watcher stops, and is emptied when it starts
 
     expect run_command("mistyped --todo todo.txt").exit_code == 1
     expect read_file("todo.txt") == watcher.stdout()
-    save_pairs()
+    for (name, text) in pairs { write_file("map/{name}.area", text) }
     _ = start_with_todo("todo.txt")
   })
 }
 
 test "a to-do file that can't be written at the start is refused" with scenarios {
-  scenarios.run(main, autostart: false, () => {
-    save_pairs()
+  with_map(pairs, () => {
     todo = each("out/todo.txt", "map")
     result = run_command("map --wait 2s --todo {todo}")
     expect result.exit_code == 1 and result.stdout == ""
@@ -980,8 +896,7 @@ test "a full disk leaves a whole list in the to-do file, and holds back no warni
 }
 
 test "the to-do file never takes an area's place" with scenarios {
-  scenarios.run(main, autostart: false, () => {
-    save_tracts()
+  with_map(tracts, () => {
     file_details.make_symlink("map/t1.area", "link")
     file_details.make_symlink("link", "chain")
     file_details.make_symlink("map/new.area", "dangling")
@@ -1007,7 +922,7 @@ test "a link to an area that takes the to-do file's place isn't written through"
 }
 
 test "an emptied folder's gap leaves the to-do file when its area is merged away" with scenarios {
-  with_tracts(options: "--parts --todo todo.txt", scene: watcher => {
+  with_watcher(tracts, "--parts --wait 2s --todo todo.txt", watcher => {
     remove_file("map/t2/c.area")
     remove_file("map/t2/d.area")
     wait(2.7s)
@@ -1047,7 +962,7 @@ fn still_to_do(printed: [Text]) -> Text {
 test "the to-do file follows what's printed, and changes none of it" (seed: u32) with scenarios {
   var rng = random.new(seed)
   todo = ["todo.txt", "map/todo.txt", "map/t1/todo.txt"][rng.below(3)]
-  with_tracts(options: "--parts --todo {todo}", scene: watcher => {
+  with_watcher(tracts, "--parts --wait 2s --todo {todo}", watcher => {
     plain = start_command("map --parts --wait 2s")
     wait(1s)
     var tract = "t2"
@@ -1078,19 +993,9 @@ test "the to-do file follows what's printed, and changes none of it" (seed: u32)
   })
 }
 
-// Starts watching these areas, with a to-do file.
-fn with_areas(areas: [(Str, Text)], scene: fn(HostProcess)) {
-  scenarios.run(main, autostart: false, () => {
-    for (name, text) in areas { write_file("map/{name}.area", text) }
-    watcher = start_command("map --wait 2s --todo todo.txt")
-    wait(1s)
-    scene(watcher)
-  })
-}
-
 test "a border that comes apart is a gap, though one area is lengthened past both its ends"
     with scenarios {
-  with_areas([("w", west(10)), ("e", east(10))], watcher => {
+  with_watcher([("w", west(10)), ("e", east(10))], "--wait 2s --todo todo.txt", watcher => {
     write_file("map/w.area", box(0, -1, 9, 11))
     wait(1s)
     write_file("map/e.area", east(11))
@@ -1114,7 +1019,7 @@ test "a border that comes apart is a gap, though one area is lengthened past bot
 }
 
 test "such a gap isn't repaired by the save that widens it" with scenarios {
-  with_areas([("w", west(10)), ("e", east(10))], watcher => {
+  with_watcher([("w", west(10)), ("e", east(10))], "--wait 2s --todo todo.txt", watcher => {
     write_file("map/e.area", east(11))
     wait(3s)
     write_file("map/w.area", box(0, -1, 9, 11))
@@ -1129,23 +1034,31 @@ test "such a gap isn't repaired by the save that widens it" with scenarios {
 
 test "a slip of one unit is a gap, though both ends of the border move out to sea" with scenarios {
   x = each(110, 111)
-  with_areas([("w", box(0, 0, 100, 100)), ("e", box(100, 0, 200, 100))], watcher => {
-    write_file("map/w.area", "0 0\n90 -5\n110 105\n0 100\n")
-    wait(1s)
-    write_file("map/e.area", "90 -5\n200 0\n200 100\n{x} 105\n")
-    wait(1.4s)
-    expect headings(watcher)
-      == if x == 110 { "" } else { "fault 1: borders don't meet in e.area, w.area" }
-    expect_no_more(watcher)
-  })
+  with_watcher(
+    [("w", box(0, 0, 100, 100)), ("e", box(100, 0, 200, 100))],
+    "--wait 2s --todo todo.txt",
+    watcher => {
+      write_file("map/w.area", "0 0\n90 -5\n110 105\n0 100\n")
+      wait(1s)
+      write_file("map/e.area", "90 -5\n200 0\n200 100\n{x} 105\n")
+      wait(1.4s)
+      expect headings(watcher)
+        == if x == 110 { "" } else { "fault 1: borders don't meet in e.area, w.area" }
+      expect_no_more(watcher)
+    },
+  )
 }
 
 // n.area is new. It meets a.area exactly, and overlaps b.area.
 fn with_new_area(scene: fn(HostProcess)) {
-  with_areas([("a", west(10)), ("b", box(1000, 0, 1010, 10))], watcher => {
-    save_strip("n", 10, 1001)
-    scene(watcher)
-  })
+  with_watcher(
+    [("a", west(10)), ("b", box(1000, 0, 1010, 10))],
+    "--wait 2s --todo todo.txt",
+    watcher => {
+      save_strip("n", 10, 1001)
+      scene(watcher)
+    },
+  )
 }
 
 test "a new area's typo is warned about, though the area is at fault elsewhere" with scenarios {
@@ -1185,12 +1098,8 @@ test "a new area can be taken away again while it's at fault, even under another
 }
 
 test "sliding an area along its neighbors and back leaves no fault" with scenarios {
-  areas: List<(Str, Text)> = [
-    ("w", west(10)),
-    ("n", box(0, 10, 10, 20)),
-    ("ne", box(10, 10, 20, 20)),
-  ]
-  with_areas(areas, watcher => {
+  areas: List<Area> = [("w", west(10)), ("n", box(0, 10, 10, 20)), ("ne", box(10, 10, 20, 20))]
+  with_watcher(areas, "--wait 2s --todo todo.txt", watcher => {
     save_strip("w", 2, 12)
     pause = each(1s, 3s)
     wait(pause)
@@ -1204,7 +1113,7 @@ test "sliding an area along its neighbors and back leaves no fault" with scenari
 }
 
 test "a to-do file that's named like an area is refused wherever it is" with scenarios {
-  scenarios.run(main, autostart: false, () => {
+  with_map([], () => {
     write_file("map/w.area", west(10))
     write_file("master/x.area", box(20, 0, 30, 10))
     file_details.make_symlink("../master/x.area", "map/x.area")
@@ -1235,7 +1144,7 @@ test "the watcher changes no file that's named like an area, or that such a name
   }
 
   (last, outline) = (chain[chain.size - 1], if rng.below(3) > 0 { east(10) } else { none })
-  scenarios.run(main, autostart: false, () => {
+  with_map([], () => {
     for folder in ["map", "map/t1", "master", "backup"] { write_file("{folder}/w.area", west(10)) }
     if outline is some(text) { write_file(last, text) }
     for at in 1..chain.size {
