@@ -18,8 +18,9 @@ pub fn east(border: Int) -> Text { strip(border, 20) }
 // An area's path in the map, without its ending, and the text of its file.
 pub type Area = (Text, Text)
 
-// Two squares that share the line x = 10.
+// Two squares that share the line x = 10, under two pairs of names.
 pub const squares: List<Area> = [("a", west(10)), ("b", east(10))]
+pub const west_and_east: List<Area> = [("w", west(10)), ("e", east(10))]
 
 // Two tracts of two blocks each, in a row.
 pub const tracts: List<Area> = [
@@ -65,6 +66,9 @@ pub fn make_folder(path: Str) { io.make_folders(inside(path), durable: false) }
 pub fn inside(path: Str, top: Path = "map") -> Path {
   top.inside(path) else panic("it is a plain path")
 }
+
+// The heading when the two squares have come apart.
+pub const first_warning = "fault 1: borders don't meet in a.area, b.area"
 
 // What's said of a file that has a word on its first line.
 pub const typing_error = "can't be used: line 1 isn't two whole numbers"

@@ -1,0 +1,120 @@
+// What's printed about a map with no parts, and when.
+import server/scenarios { remove_file, wait, write_file }
+import ./machine { east, first_warning, headings, squares, untimed, west, with_watcher }
+
+test "a lasting fault is reported with its coordinates and its save, and so is its repair"
+    with scenarios {
+  with_watcher(squares, "", watcher => {
+    write_file("map/a.area", west(8))
+    wait(30s)
+    expect watcher.stdout() == ""
+    wait(300ms)
+    expect watcher.stdout().starts_with("""
+      fault 1: borders don't meet in a.area, b.area
+        a.area from (8, 0) to (8, 10) borders a gap
+        b.area from (10, 0) to (10, 10) has lost its partner in a.area
+        opened by save 1: a.area changed at 2027-03-01T09:00:01
+      """)
+
+    write_file("map/b.area", east(8))
+    wait(1s)
+    expect watcher.stdout().contains("fault 1 is repaired\n  by save 2: b.area changed at ")
+  })
+}
+
+test "a gap that shrinks is warned about on time, and again after it changes" with scenarios {
+  with_watcher(squares, "", watcher => {
+    remove_file("map/a.area")
+    wait(20s)
+    write_file("map/a.area", west(10) + "hole\n4 4\n6 4\n4 6\n")
+    wait(10.5s)
+    expect untimed(watcher) == """
+      fault 1: borders don't meet in a.area
+        a.area from (4, 4) to (4, 6) borders a gap
+        a.area from (4, 6) to (6, 4) borders a gap
+        a.area from (4, 4) to (6, 4) borders a gap
+        opened by save 1: a.area removed
+        changed by save 2: a.area created
+      """
+
+    write_file("map/a.area", west(10) + "hole\n4 4\n5 4\n4 6\n")
+    wait(30s)
+    expect not watcher.stdout().contains("has changed")
+    wait(300ms)
+    expect untimed(watcher).ends_with("""
+      fault 1 has changed: borders don't meet in a.area
+        a.area from (4, 4) to (4, 6) borders a gap
+        a.area from (4, 6) to (5, 4) borders a gap
+        a.area from (4, 4) to (5, 4) borders a gap
+        opened by save 1: a.area removed
+        changed by save 3: a.area changed
+      """)
+  })
+}
+
+test "a repair at the last moment raises no warning" with scenarios {
+  with_watcher(squares, "", watcher => {
+    write_file("map/a.area", west(12))
+    wait(each(0s, 1s, 29s, 30.1s))
+    write_file("map/b.area", east(12))
+    wait(5m)
+    expect watcher.stdout() == ""
+  })
+}
+
+test "a removed area and an unusable file are faults" with scenarios {
+  with_watcher(squares, "", watcher => {
+    remove_file("map/a.area")
+    wait(1s)
+    write_file("map/b.area", "ten 0")
+    wait(1m)
+    expect headings(watcher)
+      == "{first_warning}; fault 2: b.area can't be used: line 1 isn't two whole numbers"
+    expect watcher.stdout().contains("opened by save 1: a.area removed at ")
+  })
+}
+
+test "extra points and other files change nothing" with scenarios {
+  with_watcher(squares, "", watcher => {
+    write_file("map/a.area", "10 10\n10 7\n10 3\n10 0\n0 0\n0 10\n")
+    for name in ["notes.txt", ".#a.area", "a.area~", "old/a.area"] {
+      write_file("map/{name}", west(15))
+    }
+
+    wait(5m)
+    expect watcher.stdout() == ""
+  })
+}
+
+test "extra points along a fault change neither its wait nor its warning" with scenarios {
+  with_watcher(squares, "", watcher => {
+    write_file("map/a.area", west(8))
+    wait(20s)
+    write_file("map/a.area", "0 0\n8 0\n8 4\n8 10\n0 10\n")
+    wait(10.3s)
+    warning = watcher.stdout()
+    expect warning.contains("a.area from (8, 0) to (8, 10) ") and not warning.contains("save 2")
+
+    write_file("map/b.area", "10 7\n" + east(10))
+    wait(5m)
+    expect watcher.stdout() == warning
+  })
+}
+
+test "a split, a merger and a renaming are each named, with no warning" with scenarios {
+  with_watcher(squares, "", watcher => {
+    write_file("map/b.area", "10 0\n15 0\n15 10\n10 10\n")
+    write_file("map/c.area", east(15))
+    wait(5s)
+    remove_file("map/b.area")
+    wait(5s)
+    write_file("map/a.area", west(15))
+    wait(5s)
+    write_file("map/d.area", east(15))
+    remove_file("map/c.area")
+    wait(5m)
+    expect headings(watcher)
+      == "split: b.area into b.area, c.area; merged: a.area, b.area into a.area; "
+        + "renamed: c.area into d.area"
+  })
+}
