@@ -1,9 +1,9 @@
 // Gaps that open onto the outside, and undoing a save at the map's edge.
 import io
-import server/scenarios { HostProcess, read_file, wait, write_file }
+import server/scenarios { HostProcess, read_file, remove_file, wait, write_file }
 import ./machine {
-  Area, box, east, expect_no_more, headings, inside, move, notices, save_strip, untimed, west,
-  west_and_east, with_watcher,
+  Area, box, east, expect_after, expect_no_more, headings, inside, move, notices, save_strip, strip,
+  untimed, west, west_and_east, with_watcher,
 }
 
 test "a border that comes apart is a gap, though one area is lengthened past both its ends"
@@ -60,6 +60,25 @@ test "a slip of one unit is a gap, though both ends of the border move out to se
   })
 }
 
+test "lifting an overlap clear of a long, untouched outer edge is a repair" with scenarios {
+  areas: List<Area> = [("l", strip(0, 1000)), ("a", box(100, 8, 110, 30))]
+  with_watcher(areas, "--wait 2s --todo todo.txt", watcher => {
+    expect_after(watcher, 1s, """
+      fault 1: borders don't meet in a.area, l.area
+        a.area from (100, 8) to (110, 8) overlaps l.area
+        a.area from (100, 8) to (100, 30) crosses l.area at (100, 10)
+        a.area from (110, 8) to (110, 30) crosses l.area at (110, 10)
+        l.area from (0, 10) to (1000, 10) crosses a.area at (100, 10) and at (110, 10)
+        already there at the start
+      """)
+    wait(900ms)
+    write_file("map/a.area", box(100, 20, 110, 30))
+    expect_after(watcher, 200ms, "fault 1 is repaired\n  by save 1: a.area changed")
+    expect_no_more(watcher)
+    expect read_file("todo.txt") == ""
+  })
+}
+
 // n.area is new. It meets a.area exactly, and overlaps b.area.
 fn with_new_area(scene: fn(HostProcess)) {
   areas: List<Area> = [("a", west(10)), ("b", box(1000, 0, 1010, 10))]
@@ -102,6 +121,37 @@ test "a new area can be taken away again while it's at fault, even under another
     io.remove(inside(name), durable: false)
     wait(1m)
     expect not watcher.stdout().contains("fault")
+  })
+}
+
+test "removing a sound new area is a fault, even within the wait" with scenarios {
+  with_watcher(west_and_east, "--wait 2s --todo todo.txt", watcher => {
+    save_strip("n", 20, 30)
+    wait(1s)
+    remove_file("map/n.area")
+    expect_after(watcher, 2.2s, """
+      fault 1: borders don't meet in e.area, n.area
+        e.area from (20, 0) to (20, 10) has lost its partner in n.area
+        opened by save 2: n.area removed
+      """)
+    expect_no_more(watcher)
+  })
+}
+
+test "opening a repaired gap again is a fault, even within the wait" with scenarios {
+  with_watcher(west_and_east, "--wait 2s --todo todo.txt", watcher => {
+    for (name, text) in [("w", west(8)), ("e", east(8)), ("e", east(10))] {
+      wait(500ms)
+      write_file("map/{name}.area", text)
+    }
+
+    expect_after(watcher, 2.2s, """
+      fault 2: borders don't meet in e.area, w.area
+        e.area from (10, 0) to (10, 10) borders a gap
+        w.area from (8, 0) to (8, 10) has lost its partner in e.area
+        opened by save 3: e.area changed
+      """)
+    expect_no_more(watcher)
   })
 }
 

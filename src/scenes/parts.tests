@@ -1,8 +1,8 @@
 // With --parts, the areas in a folder have to fill the area of its name.
 import server/scenarios { read_file, remove_file, start_command, wait, write_file }
 import ./machine {
-  expect_after, expect_no_more, headings, move, save_strip, start_watcher, tracts, typing_error,
-  with_map, with_watcher,
+  Area, expect_after, expect_no_more, headings, move, save_strip, start_watcher, strip, tracts,
+  typing_error, with_map, with_watcher,
 }
 
 test "without --parts, folders are ignored" with scenarios {
@@ -49,6 +49,37 @@ test "blocks that are forgotten are warned about in each tract" with scenarios {
         t2.area from (18, 0) to (20, 0) has no part along it
         t2/c.area from (20, 0) to (20, 10) has lost its partner in t2.area
         opened by save 2: t2.area changed
+      """)
+    expect_no_more(watcher)
+  })
+}
+
+test "a block that's slid along its tract leaves a gap, and lies outside, until it's put back"
+    with scenarios {
+  areas: List<Area> = [("t1", strip(0, 20)), ("t1/a", strip(0, 10)), ("t1/b", strip(10, 20))]
+  with_watcher(areas, "--parts --wait 2s --todo todo.txt", watcher => {
+    save_strip("t1/b", 12, 22)
+    expect_after(watcher, 2.2s, """
+      fault 1: borders don't meet in t1.area, t1/a.area, t1/b.area
+        t1.area from (10, 10) to (12, 10) has no part along it
+        t1.area from (10, 0) to (12, 0) has no part along it
+        t1/a.area from (10, 0) to (10, 10) has lost its partner in t1/b.area
+        t1/b.area from (12, 0) to (12, 10) borders a gap
+        opened by save 1: t1/b.area changed
+      fault 2: borders don't meet in t1.area, t1/b.area
+        t1.area from (20, 0) to (20, 10) has no part along it
+        t1/b.area from (20, 0) to (22, 0) lies outside t1.area
+        t1/b.area from (22, 0) to (22, 10) lies outside t1.area
+        t1/b.area from (20, 10) to (22, 10) lies outside t1.area
+        opened by save 1: t1/b.area changed
+      """)
+    wait(700ms)
+    save_strip("t1/b", 10, 20)
+    expect_after(watcher, 200ms, """
+      fault 1 is repaired
+        by save 2: t1/b.area changed
+      fault 2 is repaired
+        by save 2: t1/b.area changed
       """)
     expect_no_more(watcher)
   })
