@@ -1,28 +1,18 @@
 import ./area_file { Content }
 import ./geometry { max_written }
 import ./outline { Outline, Ring }
-import ./report
+import ./session { Session, drawn, reading, removed }
 import ./sketch { Dot, hole, polygon, rectangle, ring }
 
-fn reading(path: Str, take content: Content) -> Reading {
-  Reading { area: path, content, time: Moment.epoch() }
-}
-
-fn drawn(path: Str, outline: Outline) -> Reading { reading(path, :drawn(outline)) }
 fn strip(path: Str, west: Int, east: Int) -> Reading { drawn(path, rectangle(west, 0, east, 10)) }
 fn listed(path: Str) -> Reading { reading(path, :listed) }
+fn renamed(from: Str, to: Str) -> Reading { Reading { ..listed(to), renamed_from: from } }
 
-// A census with a wait of 30 s. Each notice is printed after its time, in seconds.
-type Desk { census: Census, start: MonotonicTime, printed: Text = "" }
-
-fn Desk.of(take readings: List<Reading>) -> Desk {
-  start = Clock.monotonic()
-  Desk { census: Census.new(readings, 30s, start), start }
-}
+const denied: Content = :unusable(:unreadable("permission denied"))
 
 // Two tracts of two blocks each, in a row.
-fn Desk.new() -> Desk {
-  Desk.of([
+fn tracts() -> Session {
+  Session([
     strip("t1.area", 0, 20),
     strip("t2.area", 20, 40),
     listed("t1/"),
@@ -34,41 +24,12 @@ fn Desk.new() -> Desk {
   ])
 }
 
-fn Desk.print(edit self, time: MonotonicTime, notices: [Notice]) {
-  for notice in notices {
-    text = report.text(notice, @census).replace(" at 1970-01-01T00:00:00.000Z", "")
-    @printed.add("{(time - @start).seconds()}: {text}")
-  }
-}
-
-fn Desk.wait_until(edit self, second: Int) {
-  while @census.next_due() is some(due) and due <= @start + 1s * second {
-    @print(due, @census.warn(due))
-  }
-}
-
-fn Desk.save(edit self, second: Int, take readings: List<Reading>) {
-  @wait_until(second)
-  now = @start + 1s * second
-  @print(now, @census.apply(readings, now))
-}
-
-fn Desk.finish(edit self) -> Text {
-  @wait_until(100_000)
-  @printed.trim_end()
-}
-
-// What's printed, without the edges.
-fn Desk.summary(edit self) -> Text {
-  @finish().lines().filter(line => not line.contains(" from (")).join("\n")
-}
-
 test "areas are compared only within a folder, and are named by their paths" {
-  var desk = Desk.new()
-  expect desk.census.files().size == 6 and desk.census.fault_count() == 0
-  desk.save(0, [strip("t2/d.area", 30, 35), strip("t2/e.area", 35, 40)])
-  desk.save(1, [reading("t1/a.area", :unusable(:not_a_corner(1)))])
-  expect desk.finish() == """
+  var session = tracts()
+  expect session.census.files().size == 6 and session.census.fault_count() == 0
+  session.save(0s, [strip("t2/d.area", 30, 35), strip("t2/e.area", 35, 40)])
+  session.save(1s, [reading("t1/a.area", :unusable(:not_a_corner(1)))])
+  expect session.finish() == """
     0: split: t2/d.area into t2/d.area, t2/e.area
       by save 1: t2/d.area changed
       by save 2: t2/e.area created
@@ -78,11 +39,11 @@ test "areas are compared only within a folder, and are named by their paths" {
 }
 
 test "saves and faults each have one numbering, whatever their folders" {
-  var desk = Desk.new()
-  desk.save(0, [strip("t2/c.area", 20, 31), strip("t1.area", 0, 20), strip("t1/a.area", 0, 11)])
-  desk.save(1, [strip("t1/a.area", 0, 10)])
-  desk.save(2, [strip("t1/b.area", 9, 20)])
-  expect desk.summary() == """
+  var session = tracts()
+  session.save(0s, [strip("t2/c.area", 20, 31), strip("t1.area", 0, 20), strip("t1/a.area", 0, 11)])
+  session.save(1s, [strip("t1/a.area", 0, 10)])
+  session.save(2s, [strip("t1/b.area", 9, 20)])
+  expect session.summary() == """
     30: fault 2: borders don't meet in t2/c.area, t2/d.area
       opened by save 1: t2/c.area changed
     32: fault 3: borders don't meet in t1/a.area, t1/b.area
@@ -91,12 +52,12 @@ test "saves and faults each have one numbering, whatever their folders" {
 }
 
 test "a border that's moved between two tracts and not their blocks is a fault in each" {
-  var desk = Desk.new()
-  desk.save(0, [strip("t1.area", 0, 18)])
-  desk.save(5, [strip("t2.area", 18, 40)])
-  desk.save(40, [strip("t1/b.area", 10, 18), strip("t2.area", 20, 40)])
-  desk.save(45, [strip("t1.area", 0, 20), strip("t1/b.area", 10, 20)])
-  expect desk.finish() == """
+  var session = tracts()
+  session.save(0s, [strip("t1.area", 0, 18)])
+  session.save(5s, [strip("t2.area", 18, 40)])
+  session.save(40s, [strip("t1/b.area", 10, 18), strip("t2.area", 20, 40)])
+  session.save(45s, [strip("t1.area", 0, 20), strip("t1/b.area", 10, 20)])
+  expect session.finish() == """
     30: fault 2: borders don't meet in t1.area, t1/b.area
       t1.area from (18, 0) to (18, 10) has no part along it
       t1/b.area from (18, 0) to (20, 0) lies outside t1.area
@@ -117,9 +78,9 @@ test "a border that's moved between two tracts and not their blocks is a fault i
 }
 
 test "an edge that crosses the outline is given as any crossing is" {
-  var desk = Desk.new()
-  desk.save(0, [drawn("t1/a.area", polygon([0, 0, 10, 0, 10, 10, 0, 10, 2, 6, -2, 4]))])
-  expect desk.finish() == """
+  var session = tracts()
+  session.save(0s, [drawn("t1/a.area", polygon([0, 0, 10, 0, 10, 10, 0, 10, 2, 6, -2, 4]))])
+  expect session.finish() == """
     30: fault 1: borders don't meet in t1.area, t1/a.area
       t1.area from (0, 0) to (0, 10) crosses t1/a.area at (0, 5)
       t1/a.area from (-2, 4) to (0, 0) lies outside t1.area
@@ -130,27 +91,28 @@ test "an edge that crosses the outline is given as any crossing is" {
 }
 
 test "an outline that a part follows isn't given, though another lies against it outside" {
-  var desk = Desk.new()
-  desk.save(0, [strip("t2/b.area", 10, 20)])
-  expect desk.finish().starts_with("30: fault 1: borders don't meet in t2.area, t2/b.area\n")
-  expect desk.printed.count("lies outside t2.area") == 4 and desk.printed.count(" from ") == 4
+  var session = tracts()
+  session.save(0s, [strip("t2/b.area", 10, 20)])
+  expect session.finish().starts_with("30: fault 1: borders don't meet in t2.area, t2/b.area\n")
+  expect session.printed().count("lies outside t2.area") == 4
+    and session.printed().count(" from ") == 4
 }
 
 test "a side of the outline is given once, however many parts cover it" {
-  var desk = Desk.new()
-  desk.save(0, [
+  var session = tracts()
+  session.save(0s, [
     drawn("t1/a.area", polygon([0, 0, 10, 0, 10, 10, 0, 12])),
     drawn("t1/b.area", polygon([10, 0, 20, 0, 20, 10, 18, 12, 10, 10])),
   ])
-  expect desk.finish().contains("t1.area from (0, 10) to (20, 10) has no part along it")
-  expect desk.printed.count("has no part along it") == 1
+  expect session.finish().contains("t1.area from (0, 10) to (20, 10) has no part along it")
+  expect session.printed().count("has no part along it") == 1
 }
 
 test "the border between two parts crosses an outline that's drawn back over it" {
-  var desk = Desk.new()
-  desk.save(0, [drawn("t1.area", rectangle(0, 0, 20, 8))])
-  expect desk.finish().contains("t1.area from (0, 8) to (20, 8) crosses t1/a.area at (10, 8)")
-  expect desk.printed.count("lies outside t1.area") == 4
+  var session = tracts()
+  session.save(0s, [drawn("t1.area", rectangle(0, 0, 20, 8))])
+  expect session.finish().contains("t1.area from (0, 8) to (20, 8) crosses t1/a.area at (10, 8)")
+  expect session.printed().count("lies outside t1.area") == 4
 }
 
 test "parts have to cover an area's islands, and leave its holes" {
@@ -162,45 +124,45 @@ test "parts have to cover an area's islands, and leave its holes" {
     ([mainland, islet], 1),
     ([mainland], 2),
   )
-  var desk = Desk.of([
+  var session = Session([
     drawn("t.area", Outline.new([mainland, lake, islet])),
     drawn("lake.area", polygon([3, 3, 6, 3, 3, 6])),
     listed("t/"),
     drawn("t/a.area", Outline.new(rings)),
   ])
-  expect desk.finish().count("already there at the start") == count
-  expect desk.printed.count("has no part along it") == 3 * count
+  expect session.finish().count("already there at the start") == count
+  expect session.printed().count("has no part along it") == 3 * count
 }
 
 test "an area may reach the limit of the coordinates, and one unit off is a fault" {
   (far, short) = (max_written, each(0, 1))
-  var desk = Desk.of([drawn("t.area", rectangle(-far, -far, far, far)), listed("t/")])
-  desk.save(0, [drawn("t/a.area", rectangle(-far, -far, far - short, far))])
-  expect desk.finish().count(" from ") == 4 * short
+  var session = Session([drawn("t.area", rectangle(-far, -far, far, far)), listed("t/")])
+  session.save(0s, [drawn("t/a.area", rectangle(-far, -far, far - short, far))])
+  expect session.finish().count(" from ") == 4 * short
 }
 
 test "parts are held to the last usable outline" {
-  var desk = Desk.new()
-  desk.save(0, [reading("t1.area", :unusable(:not_a_corner(1)))])
-  desk.save(1, [strip("t1/a.area", 1, 10)])
-  desk.save(2, [strip("t1.area", 0, 20)])
-  expect desk.summary() == """
+  var session = tracts()
+  session.save(0s, [reading("t1.area", :unusable(:not_a_corner(1)))])
+  session.save(1s, [strip("t1/a.area", 1, 10)])
+  session.save(2s, [strip("t1.area", 0, 20)])
+  expect session.summary() == """
     31: fault 2: borders don't meet in t1.area, t1/a.area
       opened by save 2: t1/a.area changed
     """
 }
 
 test "parts have an outer edge until their area has an outline, and then each fault has its own wait" {
-  var desk = Desk.of([
+  var session = Session([
     reading("t.area", :unusable(:not_a_corner(1))),
     listed("t/"),
     strip("t/a.area", 0, 20),
   ])
-  desk.save(0, [strip("t/a.area", 1, 19)])
-  desk.save(10, [strip("t.area", 0, 20)])
-  desk.save(20, [strip("t/a.area", 1, 20)])
-  desk.save(25, [strip("t/a.area", 1, 21)])
-  expect desk.summary() == """
+  session.save(0s, [strip("t/a.area", 1, 19)])
+  session.save(10s, [strip("t.area", 0, 20)])
+  session.save(20s, [strip("t/a.area", 1, 20)])
+  session.save(25s, [strip("t/a.area", 1, 21)])
+  expect session.summary() == """
     40: fault 2: borders don't meet in t.area, t/a.area
       opened by save 2: t.area changed
     55: fault 4: borders don't meet in t.area, t/a.area
@@ -209,51 +171,51 @@ test "parts have an outer edge until their area has an outline, and then each fa
 }
 
 test "a split among parts gets its note, and a change to their area is no regrouping" {
-  var desk = Desk.new()
-  desk.save(0, [strip("t2/d.area", 30, 35)])
-  desk.save(10, [strip("t2/e.area", 35, 40)])
-  desk.save(50, [reading("t2/e.area", :absent)])
-  desk.save(60, [strip("t2.area", 20, 35)])
-  expect desk.finish().lines()[0] == "10: split: t2/d.area into t2/d.area, t2/e.area"
-  expect desk.printed.lines().size == 3
+  var session = tracts()
+  session.save(0s, [strip("t2/d.area", 30, 35)])
+  session.save(10s, [strip("t2/e.area", 35, 40)])
+  session.save(50s, [removed("t2/e.area")])
+  session.save(60s, [strip("t2.area", 20, 35)])
+  expect session.finish().lines()[0] == "10: split: t2/d.area into t2/d.area, t2/e.area"
+  expect session.printed().lines().size == 3
 }
 
 test "an empty folder leaves its area a gap, until it's filled or removed" {
-  var desk = Desk.new()
-  desk.save(0, [strip("t3.area", 40, 50), listed("t3/")])
-  ending = each(strip("t3/e.area", 40, 50), reading("t3/", :absent))
-  desk.save(40, [ending])
-  expect desk.summary() == """
+  var session = tracts()
+  session.save(0s, [strip("t3.area", 40, 50), listed("t3/")])
+  ending = each(strip("t3/e.area", 40, 50), removed("t3/"))
+  session.save(40s, [ending])
+  expect session.summary() == """
     30: fault 1: borders don't meet in t3.area
       opened by save 1: t3.area created
       opened by save 2: t3/ created
     40: fault 1 is repaired
       by save 3: {ending.area} {if ending.content is :absent { "removed" } else { "created" }}
     """
-  expect desk.printed.count("has no part along it") == 4
+  expect session.printed().count("has no part along it") == 4
 }
 
 test "removing a folder ends the faults below it too" {
-  var desk = Desk.new()
-  desk.save(0, [listed("t1/a/"), strip("t1/a/x.area", 0, 9)])
-  desk.save(20, [strip("t1/b.area", 10, 19)])
-  desk.save(40, [reading("t1/", :absent)])
-  expect desk.summary() == """
+  var session = tracts()
+  session.save(0s, [listed("t1/a/"), strip("t1/a/x.area", 0, 9)])
+  session.save(20s, [strip("t1/b.area", 10, 19)])
+  session.save(40s, [removed("t1/")])
+  expect session.summary() == """
     30: fault 1: borders don't meet in t1/a.area, t1/a/x.area
       opened by save 1: t1/a/ created
       opened by save 2: t1/a/x.area created
     40: fault 1 is repaired
       by save 4: t1/ removed
     """
-  expect desk.census.files().size == 4 and desk.census.fault_count() == 0
+  expect session.census.files().size == 4 and session.census.fault_count() == 0
 }
 
 test "a folder needs its area's file once there's an area file anywhere in it" {
-  var desk = Desk.of([listed("x/"), listed("x/y/")])
-  desk.save(50, [strip("x/y/a.area", 0, 10)])
-  desk.save(90, [reading("x.area", :unusable(:not_a_corner(1)))])
-  desk.save(100, [reading("x/y/", :absent), strip("x.area", 0, 10), strip("x/y.area", 0, 10)])
-  expect desk.finish() == """
+  var session = Session([listed("x/"), listed("x/y/")])
+  session.save(50s, [strip("x/y/a.area", 0, 10)])
+  session.save(90s, [reading("x.area", :unusable(:not_a_corner(1)))])
+  session.save(100s, [removed("x/y/"), strip("x.area", 0, 10), strip("x/y.area", 0, 10)])
+  expect session.finish() == """
     80: fault 1: x/ has no x.area
       opened by save 1: x/y/a.area created
     80: fault 2: x/y/ has no x/y.area
@@ -266,11 +228,11 @@ test "a folder needs its area's file once there's an area file anywhere in it" {
 }
 
 test "parts are held to the outline of a file that's missing, until none is left" {
-  var desk = Desk.of([strip("t.area", 0, 20), listed("t/"), strip("t/a.area", 0, 20)])
-  desk.save(0, [reading("t.area", :absent)])
-  desk.save(10, [strip("t/a.area", 0, 19)])
-  desk.save(45, [reading("t/a.area", :absent)])
-  expect desk.summary() == """
+  var session = Session([strip("t.area", 0, 20), listed("t/"), strip("t/a.area", 0, 20)])
+  session.save(0s, [removed("t.area")])
+  session.save(10s, [strip("t/a.area", 0, 19)])
+  session.save(45s, [removed("t/a.area")])
+  expect session.summary() == """
     30: fault 1: t/ has no t.area
       opened by save 1: t.area removed
     40: fault 2: borders don't meet in t.area, t/a.area
@@ -282,28 +244,26 @@ test "parts are held to the outline of a file that's missing, until none is left
     """
 }
 
-fn removed(path: Str) -> Reading { reading(path, :absent) }
-
 test "an empty folder's gap is repaired by the save that parts it from its file" {
-  var desk = Desk.of([strip("t.area", 0, 20), listed("t/")])
+  var session = Session([strip("t.area", 0, 20), listed("t/")])
   (ending, save) = each((removed("t.area"), "t.area removed"), (renamed("t/", "u/"), "u/ created"))
-  desk.save(40, [strip("other.area", 50, 60), ending])
-  expect desk.summary().lines()[2..] == ["40: fault 1 is repaired", "  by save 2: {save}"]
-  expect desk.census.fault_count() == 0
+  session.save(40s, [strip("other.area", 50, 60), ending])
+  expect session.summary().lines()[2..] == ["40: fault 1 is repaired", "  by save 2: {save}"]
+  expect session.census.fault_count() == 0
 }
 
 test "an empty folder that's renamed together with its file keeps its gap's wait" {
-  var desk = Desk.of([strip("t.area", 0, 20), listed("t/")])
-  desk.save(20, [removed("t.area"), strip("u.area", 0, 20), renamed("t/", "u/")])
-  expect desk.finish().contains("30: fault 1: borders don't meet in u.area\n")
+  var session = Session([strip("t.area", 0, 20), listed("t/")])
+  session.save(20s, [removed("t.area"), strip("u.area", 0, 20), renamed("t/", "u/")])
+  expect session.finish().contains("30: fault 1: borders don't meet in u.area\n")
 }
 
 test "an abandoned folder opens no gap, and is held to nothing until its file is back" {
-  var desk = Desk.of([strip("t.area", 0, 20), listed("t/"), strip("t/a.area", 0, 20)])
-  desk.save(0, [removed("t/a.area"), removed("t.area")])
-  desk.save(1, [strip("t/b.area", 0, 5)])
-  desk.save(50, [strip("t.area", 0, 20)])
-  expect desk.summary() == """
+  var session = Session([strip("t.area", 0, 20), listed("t/"), strip("t/a.area", 0, 20)])
+  session.save(0s, [removed("t/a.area"), removed("t.area")])
+  session.save(1s, [strip("t/b.area", 0, 5)])
+  session.save(50s, [strip("t.area", 0, 20)])
+  expect session.summary() == """
     31: fault 1: t/ has no t.area
       opened by save 3: t/b.area created
     50: fault 1 is repaired
@@ -321,21 +281,21 @@ test "a folder keeps its gap while it may have an area file, however deep" {
     (reading("t/", denied), listed("t/"), "changed"),
     (reading("t/x/", denied), listed("t/x/"), "changed"),
   )
-  var desk = Desk.of([strip("t.area", 0, 20), listed("t/"), listed("t/x/")])
-  desk.save(10, [inner, removed("t.area")])
-  desk.save(50, [strip("other.area", 50, 60), ending])
-  expect desk.summary().starts_with("30: fault 1: borders don't meet in t.area\n")
-  expect desk.printed.contains("50: fault 1 is repaired\n  by save 4: {ending.area} {kind}\n")
-  expect desk.census.fault_count() == 0
+  var session = Session([strip("t.area", 0, 20), listed("t/"), listed("t/x/")])
+  session.save(10s, [inner, removed("t.area")])
+  session.save(50s, [strip("other.area", 50, 60), ending])
+  expect session.summary().starts_with("30: fault 1: borders don't meet in t.area\n")
+  expect session.printed().contains("50: fault 1 is repaired\n  by save 4: {ending.area} {kind}\n")
+  expect session.census.fault_count() == 0
 }
 
-// Each step saves or removes any of these, in folders that stay. The model is the ticket's words.
+// Each step saves or removes any of these, in folders that stay.
 test "a folder has an outline once its file has, until there's no file in or beside it" (
   steps: [(u8, u8); 10],
 ) {
   paths: List<Text> = ["t.area", "t/a.area", "t/b.area", "t/a/x.area", "t/a/y.area"]
   folders: List<Text> = ["t/", "t/a/"]
-  var desk = Desk.of(folders.map(path => listed(path))), files = Map<Text, Reading>()
+  var session = Session(folders.map(path => listed(path))), files = Map<Text, Reading>()
   var held = Set<Text>()
   for second, (touched, kinds) in steps {
     var saved = List<Reading>()
@@ -351,9 +311,9 @@ test "a folder has an outline once its file has, until there's no file in or bes
       saved.push(file)
     }
 
-    desk.save(20 * second, saved)
+    session.save(20s * second, saved)
     for folder in folders {
-      (own, checker) = (files.get(names.area_of(folder)), desk.census.checkers[folder])
+      (own, checker) = (files.get(names.area_of(folder)), session.census.checkers[folder])
       if own?.content is some(:drawn(_)) { held.add(folder) }
       if own is none and not files.any((path, _) => path.starts_with(folder)) {
         held.swap_remove(folder)
@@ -365,19 +325,17 @@ test "a folder has an outline once its file has, until there's no file in or bes
   }
 
   // Each warning's fault is still open, or has been repaired by some save.
-  printed = desk.finish()
+  printed = session.finish()
   warned = printed.count(": fault ") - printed.count(" has changed") - printed.count(" is repaired")
-  expect warned - printed.count(" is repaired\n  by save") == desk.census.fault_count()
+  expect warned - printed.count(" is repaired\n  by save") == session.census.fault_count()
 }
 
-const denied: Content = :unusable(:unreadable("permission denied"))
-
 test "what a folder held stands in for it while it can't be read" {
-  var desk = Desk.new()
-  desk.save(0, [reading("t1/", denied)])
-  desk.save(10, [strip("t1.area", 1, 20)])
-  desk.save(50, [listed("t1/"), strip("t1/a.area", 1, 10)])
-  expect desk.summary() == """
+  var session = tracts()
+  session.save(0s, [reading("t1/", denied)])
+  session.save(10s, [strip("t1.area", 1, 20)])
+  session.save(50s, [listed("t1/"), strip("t1/a.area", 1, 10)])
+  expect session.summary() == """
     30: fault 1: t1/ can't be used: permission denied
       opened by save 1: t1/ changed
     40: fault 2: borders don't meet in t1.area, t1/a.area
@@ -390,10 +348,10 @@ test "what a folder held stands in for it while it can't be read" {
 }
 
 test "a folder that has never been read isn't taken for empty" {
-  var desk = Desk.of([strip("t.area", 0, 20), reading("t/", denied)])
-  desk.save(10, [strip("t.area", 0, 21)])
-  desk.save(50, [listed("t/")])
-  expect desk.summary() == """
+  var session = Session([strip("t.area", 0, 20), reading("t/", denied)])
+  session.save(10s, [strip("t.area", 0, 21)])
+  session.save(50s, [listed("t/")])
+  expect session.summary() == """
     30: fault 1: t/ can't be used: permission denied
       already there at the start
     50: fault 1 is repaired
@@ -403,32 +361,30 @@ test "a folder that has never been read isn't taken for empty" {
     """
 }
 
-fn renamed(from: Str, to: Str) -> Reading { Reading { ..listed(to), renamed_from: from } }
-
 test "a renamed folder keeps its faults and its stand-in outline, whichever is renamed first" {
-  var desk = Desk.new()
-  desk.save(0, [drawn("t1/b.area", rectangle(10, 0, 20, 9))])
+  var session = tracts()
+  session.save(0s, [drawn("t1/b.area", rectangle(10, 0, 20, 9))])
   steps: List<List<Reading>> = [
-    [reading("t1.area", :absent), strip("t9.area", 0, 20)],
+    [removed("t1.area"), strip("t9.area", 0, 20)],
     [renamed("t1/", "t9/")],
   ]
   first = each(0, 1)
-  desk.save(10, steps[first])
-  desk.save(20, steps[1 - first])
-  expect desk.summary().lines()[3..] == [
+  session.save(10s, steps[first])
+  session.save(20s, steps[1 - first])
+  expect session.summary().lines()[3..] == [
     "30: fault 1: borders don't meet in t9.area, t9/a.area, t9/b.area",
     "  opened by save 1: t1/b.area changed",
     "  changed by save {4 - 2 * first}: t9/ created",
   ]
-  expect desk.printed.count(" from ") == 4 and desk.printed.count("renamed: ") == 1
+  expect session.printed().count(" from ") == 4 and session.printed().count("renamed: ") == 1
 }
 
 test "a renaming changes every kind of fault below it, and puts off none" {
-  var desk = Desk.of([listed("x/"), reading("x/y/", denied), reading("x/a.area", denied)])
-  desk.save(20, [renamed("x/", "w/")])
-  desk.save(40, [renamed("w/", "v/")])
-  desk.save(50, [renamed("v/", "u/")])
-  expect desk.finish().lines().filter(line => not line.starts_with(" ")) == [
+  var session = Session([listed("x/"), reading("x/y/", denied), reading("x/a.area", denied)])
+  session.save(20s, [renamed("x/", "w/")])
+  session.save(40s, [renamed("w/", "v/")])
+  session.save(50s, [renamed("v/", "u/")])
+  expect session.finish().lines().filter(line => not line.starts_with(" ")) == [
     "30: fault 1: w/a.area can't be used: permission denied",
     "30: fault 2: w/y/ can't be used: permission denied",
     "30: fault 3: w/ has no w.area",
@@ -439,23 +395,23 @@ test "a renaming changes every kind of fault below it, and puts off none" {
 }
 
 test "a folder that's renamed and renamed back isn't warned about again" {
-  var desk = Desk.of([listed("x/"), strip("x/a.area", 0, 10)])
-  desk.save(40, [renamed("x/", "w/")])
-  desk.save(50, [renamed("w/", "x/")])
-  expect desk.finish().count("fault") == 1
+  var session = Session([listed("x/"), strip("x/a.area", 0, 10)])
+  session.save(40s, [renamed("x/", "w/")])
+  session.save(50s, [renamed("w/", "x/")])
+  expect session.finish().count("fault") == 1
 }
 
 test "folders may trade names, and one may be removed from another that's renamed" {
-  var desk = Desk.new()
-  desk.save(0, [listed("t1/a/"), strip("t2/d.area", 30, 39)])
-  desk.save(40, [
+  var session = tracts()
+  session.save(0s, [listed("t1/a/"), strip("t2/d.area", 30, 39)])
+  session.save(40s, [
     strip("t1.area", 20, 40),
     strip("t2.area", 0, 20),
     renamed("t1/", "t2/"),
     renamed("t2/", "t1/"),
-    Reading { ..reading("t2/a/", :absent), renamed_from: "t1/a/" },
+    Reading { ..removed("t2/a/"), renamed_from: "t1/a/" },
   ])
-  expect desk.summary().lines()[4..] == [
+  expect session.summary().lines()[4..] == [
     "40: fault 1 is repaired",
     "  by save 7: t2/a/ removed",
     "70: fault 2 has changed: borders don't meet in t1.area, t1/d.area",
@@ -494,7 +450,7 @@ fn fill(parts: [Triangle], whole: Triangle) -> Bool {
 }
 
 fn triangle(path: Str, corners: Triangle, scale: Int) -> Reading {
-  if twice_area(corners) == 0 { return reading(path, :absent) }
+  if twice_area(corners) == 0 { return removed(path) }
   drawn(path, polygon(corners.flat_map(dot => copy [(dot.x - 2) * scale, (dot.y - 2) * scale][..])))
 }
 
@@ -507,7 +463,7 @@ test "no fault is open just when the parts fill their area, before and after a r
   paths: List<Text> = ["t/a.area", "t/b.area", "t/c.area", "t.area"]
   var whole: Triangle = [Dot { x: 0, y: 0 }, Dot { x: 4, y: 0 }, Dot { x: 0, y: 4 }]
   var files = [whole; 4]
-  var desk = Desk.of(List.filled_by(4, at => triangle(paths[at], files[at], scale)))
+  var session = Session(List.filled_by(4, at => triangle(paths[at], files[at], scale)))
   for second, (corners, hub, choice) in steps {
     if twice_area(corners) != 0 and choice % 3 == 0 { whole = corners }
     var saved = List<Reading>()
@@ -517,12 +473,12 @@ test "no fault is open just when the parts fill their area, before and after a r
       saved.push(triangle(paths[at], files[at], scale))
     }
 
-    desk.save(20 * second, saved)
-    restarted = Desk.of(List.filled_by(4, at => triangle(paths[at], files[at], scale)))
+    session.save(20s * second, saved)
+    restarted = Session(List.filled_by(4, at => triangle(paths[at], files[at], scale)))
     is_filled = fill(files[..3], files[3])
-    expect desk.census.checkers["t/"].ledger.faults.is_empty() == is_filled
+    expect session.faults("t/").is_empty() == is_filled
     expect (restarted.census.fault_count() == 0) == is_filled
   }
 
-  _ = desk.finish()
+  _ = session.finish()
 }

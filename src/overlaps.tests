@@ -1,55 +1,16 @@
 // Areas that stray across one long, straight outer edge, and what's printed about them.
 import random
-import ./area_file { Content }
-import ./census { Census }
-import ./checker { Notice, Reading }
+import ./checker { Reading }
 import ./geometry { Segment }
 import ./outline { Outline, Ring }
-import ./report
+import ./session { Entry, Session, drawn }
 import ./sketch { point, polygon, rectangle, ring }
 
-fn readings(areas: [(Str, Outline)]) -> List<Reading> {
-  areas.map(((area, outline)) => {
-    Reading { area, content: Content.drawn(outline), time: Moment.epoch() }
-  })
-}
+fn watching(take areas: List<Reading>) -> Session { Session(areas, wait: 2s) }
 
-// A checker with a wait of 2 s. Each notice is printed after its time, in milliseconds.
-type Watch { census: Census, start: MonotonicTime, printed: Text = "" }
-
-fn Watch.of(areas: [(Str, Outline)]) -> Watch {
-  start = Clock.monotonic()
-  Watch { census: Census.new(readings(areas), 2s, start), start }
-}
-
-fn Watch.print(edit self, time: MonotonicTime, notices: [Notice]) {
-  for notice in notices {
-    text = report.text(notice, @census).replace(" at 1970-01-01T00:00:00.000Z", "")
-    @printed.add("{(time - @start).ms()}: {text}")
-  }
-}
-
-fn Watch.wait_until(edit self, ms: Int) {
-  while @census.next_due() is some(due) and due <= @start + 1ms * ms {
-    @print(due, @census.warn(due))
-  }
-}
-
-fn Watch.save(edit self, ms: Int, areas: [(Str, Outline)]) {
-  @wait_until(ms)
-  now = @start + 1ms * ms
-  @print(now, @census.apply(readings(areas), now))
-}
-
-fn Watch.finish(edit self) -> Text {
-  @wait_until(100_000)
-  @printed.trim_end()
-}
-
-// Leaves out the edges.
-fn Watch.summary(edit self) -> Text {
-  lines = @finish().replace("borders don't meet in ", "").lines().map(line => copy line.trim())
-  lines.filter(line => not line.contains(" from ")).join("; ")
+// The summary, cut short and joined into one line.
+fn Session.in_one_line(edit self) -> Text {
+  @summary().replace("borders don't meet in ", "").replace("\n  ", "; ").replace("\n", "; ")
 }
 
 const up = 20
@@ -64,14 +25,14 @@ fn small(places: [(Int, Int)]) -> Outline {
   Outline.new(rings) catch _ { panic("the rectangles are apart") }
 }
 
-fn a(bottom: Int) -> (Str, Outline) { ("a", small([(100, bottom)])) }
-fn b(bottom: Int) -> (Str, Outline) { ("b", small([(800, bottom)])) }
-fn both(first: Int, second: Int) -> (Str, Outline) { ("a", small([(100, first), (800, second)])) }
+fn a(bottom: Int) -> Reading { drawn("a", small([(100, bottom)])) }
+fn b(bottom: Int) -> Reading { drawn("b", small([(800, bottom)])) }
+fn both(first: Int, second: Int) -> Reading { drawn("a", small([(100, first), (800, second)])) }
 
-fn Watch.new() -> Watch { Watch.of([("l", long()), a(up), b(up)]) }
+fn both_up() -> Session { watching([drawn("l", long()), a(up), b(up)]) }
 
 const first_warning = """
-  2000: fault 1: borders don't meet in a, l
+  2: fault 1: borders don't meet in a, l
     a from (100, 8) to (110, 8) overlaps l
     a from (100, 8) to (100, 20) crosses l at (100, 10)
     a from (110, 8) to (110, 20) crosses l at (110, 10)
@@ -80,7 +41,7 @@ const first_warning = """
   """
 
 const second_warning = """
-  3200: fault 2: borders don't meet in b, l
+  3.2: fault 2: borders don't meet in b, l
     b from (800, 8) to (810, 8) overlaps l
     b from (800, 8) to (800, 20) crosses l at (800, 10)
     b from (810, 8) to (810, 20) crosses l at (810, 10)
@@ -89,89 +50,89 @@ const second_warning = """
   """
 
 test "two overlaps on one edge raise no warning if each is repaired in time" {
-  var watch = Watch.of([("l", each(long(), sloping())), a(up), b(up)])
-  for (ms, area) in [(0, a(low)), (1200, b(low)), (1600, a(up)), (2800, b(up))] {
-    watch.save(ms, [area])
+  var session = watching([drawn("l", each(long(), sloping())), a(up), b(up)])
+  for (time, area) in [(0s, a(low)), (1.2s, b(low)), (1.6s, a(up)), (2.8s, b(up))] {
+    session.save(time, [area])
   }
 
-  expect watch.finish() == ""
+  expect session.finish() == ""
 }
 
 test "nor do two overlaps of the same two areas" {
-  var watch = Watch.of([("l", each(long(), sloping())), both(up, up)])
-  watch.save(0, [both(low, up)])
-  watch.save(1200, [both(low, low)])
-  watch.save(1600, [both(up, low)])
-  watch.save(2800, [both(up, up)])
-  expect watch.finish() == ""
+  var session = watching([drawn("l", each(long(), sloping())), both(up, up)])
+  session.save(0s, [both(low, up)])
+  session.save(1.2s, [both(low, low)])
+  session.save(1.6s, [both(up, low)])
+  session.save(2.8s, [both(up, up)])
+  expect session.finish() == ""
 }
 
 test "the overlap that's left has its own wait and its own save" {
-  var watch = Watch.new()
-  for (ms, area) in [(0, a(low)), (1200, b(low)), (1600, a(up))] { watch.save(ms, [area]) }
-  expect watch.finish() == second_warning
+  var session = both_up()
+  for (time, area) in [(0s, a(low)), (1.2s, b(low)), (1.6s, a(up))] { session.save(time, [area]) }
+  expect session.finish() == second_warning
 }
 
 test "two overlaps that last get a warning each" {
-  var watch = Watch.new()
-  watch.save(0, [a(low)])
-  watch.save(1200, [b(low)])
-  expect watch.finish() == "{first_warning}\n{second_warning}"
+  var session = both_up()
+  session.save(0s, [a(low)])
+  session.save(1.2s, [b(low)])
+  expect session.finish() == "{first_warning}\n{second_warning}"
 }
 
 test "an overlap keeps its wait when it's widened" {
-  var watch = Watch.new()
-  watch.save(0, [a(low)])
-  watch.save(1200, [("a", rectangle(105, 7, 300, 30))])
-  expect watch.summary()
-    == "2000: fault 1: a, l; opened by save 1: a changed; changed by save 2: a changed"
-  expect watch.printed.contains("crosses a at (105, 10) and at (300, 10)\n")
+  var session = both_up()
+  session.save(0s, [a(low)])
+  session.save(1.2s, [drawn("a", rectangle(105, 7, 300, 30))])
+  expect session.in_one_line()
+    == "2: fault 1: a, l; opened by save 1: a changed; changed by save 2: a changed"
+  expect session.printed().contains("crosses a at (105, 10) and at (300, 10)\n")
 }
 
 test "an overlap keeps its wait when it's moved along the edge, or onto a younger one" {
-  var watch = Watch.of([("l", each(long(), sloping())), a(up), b(up)])
-  watch.save(0, [a(low)])
-  watch.save(600, [b(low)])
-  watch.save(1200, [("a", small([(each(110, 500, 790, 795), low)]))])
-  expect watch.summary().starts_with("2000: fault 1: a, ")
+  var session = watching([drawn("l", each(long(), sloping())), a(up), b(up)])
+  session.save(0s, [a(low)])
+  session.save(0.6s, [b(low)])
+  session.save(1.2s, [drawn("a", small([(each(110, 500, 790, 795), low)]))])
+  expect session.in_one_line().starts_with("2: fault 1: a, ")
 }
 
 test "so does a tooth that's moved along its ring" {
-  var watch = Watch.of([("l", long()), ("a", rectangle(0, 20, 900, 30))])
-  for (ms, x) in [(0, 100), (1200, 800)] {
+  var session = watching([drawn("l", long()), drawn("a", rectangle(0, 20, 900, 30))])
+  for (time, x) in [(0s, 100), (1.2s, 800)] {
     tooth = [x, 20, x, 8, x + 10, 8, x + 10, 20]
-    watch.save(ms, [("a", polygon(tooth + [900, 20, 900, 30, 0, 30, 0, 20]))])
+    session.save(time, [drawn("a", polygon(tooth + [900, 20, 900, 30, 0, 30, 0, 20]))])
   }
 
-  expect watch.summary()
-    == "2000: fault 1: a, l; opened by save 1: a changed; changed by save 2: a changed"
+  expect session.in_one_line()
+    == "2: fault 1: a, l; opened by save 1: a changed; changed by save 2: a changed"
 }
 
 test "one save may put one island back and lower another" {
-  var watch = Watch.of([("l", long()), both(up, up)])
-  watch.save(0, [both(low, up)])
-  watch.save(1200, [both(up, low)])
-  expect watch.summary() == "3200: fault 2: a, l; opened by save 2: a changed"
+  var session = watching([drawn("l", long()), both(up, up)])
+  session.save(0s, [both(low, up)])
+  session.save(1.2s, [both(up, low)])
+  expect session.in_one_line() == "3.2: fault 2: a, l; opened by save 2: a changed"
 }
 
 test "or put one back and move the other" {
-  var watch = Watch.of([("l", long()), both(up, up)])
-  watch.save(0, [both(low, up)])
-  watch.save(1200, [both(low, low)])
-  watch.save(1600, [("a", small([(100, up), (each(805, 120), low)]))])
-  expect watch.summary()
-    == "3200: fault 2: a, l; opened by save 2: a changed; changed by save 3: a changed"
+  var session = watching([drawn("l", long()), both(up, up)])
+  session.save(0s, [both(low, up)])
+  session.save(1.2s, [both(low, low)])
+  session.save(1.6s, [drawn("a", small([(100, up), (each(805, 120), low)]))])
+  expect session.in_one_line()
+    == "3.2: fault 2: a, l; opened by save 2: a changed; changed by save 3: a changed"
 }
 
 test "an overlap isn't changed by what's done elsewhere on its edge" {
   notched = polygon([0, 0, 1000, 0, 1000, 10, 810, 10, 810, 8, 800, 8, 800, 10, 0, 10])
   touching = polygon([800, 10, 805, 8, 810, 10, 805, 30])
-  var watch = Watch.new()
-  watch.save(0, [a(low)])
-  ms = each(1200, 5000)
-  watch.save(ms, [each(b(low), ("b", touching))])
-  watch.save(ms + 100, each([("l", notched), b(low)], [b(10)]))
-  expect watch.summary() == "2000: fault 1: a, l; opened by save 1: a changed"
+  var session = both_up()
+  session.save(0s, [a(low)])
+  time = each(1.2s, 5s)
+  session.save(time, [each(b(low), drawn("b", touching))])
+  session.save(time + 100ms, each([drawn("l", notched), b(low)], [b(10)]))
+  expect session.in_one_line() == "2: fault 1: a, l; opened by save 1: a changed"
 }
 
 // Two teeth that cross the edge, and enclose a gap between them.
@@ -181,35 +142,39 @@ fn arch(x: Int, bottom: Int) -> Outline {
 
 test "an overlap has its own wait beside any other fault on its edge" {
   (sound, faulty) = each((small([(100, 10)]), small([(100, 12)])), (arch(100, up), arch(100, low)))
-  var watch = Watch.of([("l", long()), ("a", sound), b(up)])
+  var session = watching([drawn("l", long()), drawn("a", sound), b(up)])
   if each(true, false) {
-    for (ms, area) in [(0, ("a", faulty)), (1200, b(low)), (1600, ("a", sound))] {
-      watch.save(ms, [area])
+    for (time, area) in [(0s, drawn("a", faulty)), (1.2s, b(low)), (1.6s, drawn("a", sound))] {
+      session.save(time, [area])
     }
 
-    expect watch.summary() == "3200: fault 2: b, l; opened by save 2: b changed"
+    expect session.in_one_line() == "3.2: fault 2: b, l; opened by save 2: b changed"
   } else {
-    for (ms, area) in [(0, b(low)), (1200, ("a", faulty)), (1600, b(up))] { watch.save(ms, [area]) }
-    expect watch.summary() == "3200: fault 2: a, l; opened by save 2: a changed"
+    for (time, area) in [(0s, b(low)), (1.2s, drawn("a", faulty)), (1.6s, b(up))] {
+      session.save(time, [area])
+    }
+
+    expect session.in_one_line() == "3.2: fault 2: a, l; opened by save 2: a changed"
   }
 }
 
 test "a chain of overlaps and gaps is one fault, and two chains are two" {
   zigzag = polygon([800, 30, 800, 7, 810, 19, 820, 7, 830, 19, 840, 7, 840, 30])
-  var watch = Watch.of([("l", each(long(), sloping())), ("a", arch(100, low)), ("b", zigzag)])
-  expect watch.summary()
-    == "2000: fault 1: b, l; already there at the start; "
-      + "2000: fault 2: a, l; already there at the start"
+  var session =
+    watching([drawn("l", each(long(), sloping())), drawn("a", arch(100, low)), drawn("b", zigzag)])
+  expect session.in_one_line()
+    == "2: fault 1: b, l; already there at the start; "
+      + "2: fault 2: a, l; already there at the start"
 }
 
 test "overlaps lie apart however little is between them" {
   // All four crossings are between x = 5 and x = 6.
-  var watch = Watch.of([("l", polygon([0, 0, 1000, 0, 1000, 11, 0, 10]))])
-  watch.save(0, [("a", polygon([6, 8, 5, 11, 4, 13]))])
-  watch.save(1200, [("b", polygon([6, 10, 5, 20, 5, 30]))])
-  expect watch.summary()
-    == "2000: fault 1: a, l; opened by save 1: a created; "
-      + "3200: fault 2: b, l; opened by save 2: b created"
+  var session = watching([drawn("l", polygon([0, 0, 1000, 0, 1000, 11, 0, 10]))])
+  session.save(0s, [drawn("a", polygon([6, 8, 5, 11, 4, 13]))])
+  session.save(1.2s, [drawn("b", polygon([6, 10, 5, 20, 5, 30]))])
+  expect session.in_one_line()
+    == "2: fault 1: a, l; opened by save 1: a created; "
+      + "3.2: fault 2: b, l; opened by save 2: b created"
 }
 
 // The model: small rectangles stand far apart along the top edge of l. Each is an overlap of its
@@ -280,7 +245,7 @@ fn crossings_in(warning: Str) -> Set<Text> {
 }
 
 // `shape` is the overlap's crossings and its rectangle, as its latest warning gave them.
-data Expected { due: Int, opened_by: Set<Text>, shape: (Set<Text>, Stray)? = none }
+data Expected { due: Duration, opened_by: Set<Text>, shape: (Set<Text>, Stray)? = none }
 
 fn random_axes(edit rng: random.Rng) -> [Int; 4] {
   scale = [1, 1, 100_000_000_003][rng.below(3)]
@@ -313,12 +278,10 @@ fn compare_with_strays(seed: u32) {
 
   rise = [0, 0, 3, 7][rng.below(4)]
   var shore = Shore { top: 10, rise, axes: random_axes(edit rng), strays }
-  var watch = Watch.of(shore.outlines().map((area, outline) => (area[..], copy outline)))
-  var expected = Map<Int, Expected>(), ms = 0, save_count = 0
+  var session = watching(shore.outlines().map((area, outline) => drawn(area, outline)))
+  var expected = Map<Int, Expected>(), save_count = 0
   for at, stray in strays {
-    if shore.crossings(stray) is not none {
-      expected[at] = Expected { due: 2000, opened_by: Set() }
-    }
+    if shore.crossings(stray) is not none { expected[at] = Expected { due: 2s, opened_by: Set() } }
   }
 
   for _ in 0..10 {
@@ -350,49 +313,42 @@ fn compare_with_strays(seed: u32) {
           }
         }
 
-        expected[at] = Expected { due: ms + 2000, opened_by }
+        expected[at] = Expected { due: session.now + 2s, opened_by }
       }
     }
 
     save_count += saved.size
-    watch.save(ms, saved.map(area => (area[..], copy outlines[area])))
+    session.save(session.now, saved.map(area => drawn(area, outlines[area])))
 
     // Once l's top has been redrawn too, ground that a rectangle leaves bare may be a gap.
-    if shore.top != 10 and watch.has_gap() { return }
-    expect watch.census.checkers[""].ledger.faults.size == expected.size
-    ms += 100 * (1 + rng.below(15))
-    watch.check_warnings(ms, shore, edit expected)
+    if shore.top != 10 and session.has_gap() { return }
+    expect session.faults().size == expected.size
+    _ = session.take_log()
+    session.wait(100ms * (1 + rng.below(15)))
+    check_warnings(session.take_log(), shore, edit expected)
+    for _, own in expected { expect (own.shape is not none) == (own.due <= session.now) }
   }
 }
 
-fn Watch.has_gap(self) -> Bool {
-  @census.checkers[""].ledger.faults.any((_, fault) => {
-    fault.trouble is :border(flaws) and flaws.any(flaw => flaw.kind is :borders_gap)
-  })
-}
+fn Session.has_gap(self) -> Bool { @flaws().any(flaw => flaw.kind is :borders_gap) }
 
-// Each warning until then is about one overlap, and each overlap gets its first on time.
-fn Watch.check_warnings(edit self, ms: Int, shore: Shore, edit expected: Map<Int, Expected>) {
-  while @census.next_due() is some(due) and due <= @start + 1ms * ms {
-    for notice in @census.warn(due) {
-      warning = report.text(notice, @census).replace(" at 1970-01-01T00:00:00.000Z", "")
-      places = crossings_in(warning)
-      at = shore.strays.find_where(stray => shore.has_crossings(stray, places))
-        else panic("no overlap has the crossings in {warning}")
-      expect warning.contains("meet in {shore.strays[at].area}, l\n")
+// Each warning is about one overlap, and an overlap's first comes just when it's due.
+fn check_warnings(log: [Entry], shore: Shore, edit expected: Map<Int, Expected>) {
+  for Entry { time, text: warning, .. } in log {
+    places = crossings_in(warning)
+    at = shore.strays.find_where(stray => shore.has_crossings(stray, places))
+      else panic("no overlap has the crossings in {warning}")
+    expect warning.contains("meet in {shore.strays[at].area}, l\n")
 
-      edit own = expected[at]
-      named =
-        Set.of(warning.lines().filter(line => line.contains("opened by")).map(line => copy line))
-      expect own.opened_by.has_all(named) and named.is_empty() == own.opened_by.is_empty()
-      expect warning.contains("has changed") == (own.shape is not none)
-      if own.shape is none { expect (due - @start).ms() == own.due }
-      expect own.shape != (places, shore.strays[at])
-      own.shape = (places, shore.strays[at])
-    }
+    edit own = expected[at]
+    named =
+      Set.of(warning.lines().filter(line => line.contains("opened by")).map(line => copy line))
+    expect own.opened_by.has_all(named) and named.is_empty() == own.opened_by.is_empty()
+    expect warning.contains("has changed") == (own.shape is not none)
+    if own.shape is none { expect time == own.due }
+    expect own.shape != (places, shore.strays[at])
+    own.shape = (places, shore.strays[at])
   }
-
-  for _, own in expected { expect (own.shape is not none) == (own.due <= ms) }
 }
 
 test "each overlap along an edge has its own wait, saves and crossings" (seed: u32) {
@@ -402,19 +358,19 @@ test "each overlap along an edge has its own wait, saves and crossings" (seed: u
 test "two rectangles that each give up ground don't face each other along their tops" {
   compare_with_strays(4261411847)
 
-  var watch = Watch.of([("l", long()), a(low), b(low)])
-  watch.save(0, [
-    ("l", rectangle(0, 0, 1000, 11)),
-    ("a", rectangle(100, low, 105, 30)),
-    ("b", rectangle(805, low, 810, 30)),
+  var session = watching([drawn("l", long()), a(low), b(low)])
+  session.save(0s, [
+    drawn("l", rectangle(0, 0, 1000, 11)),
+    drawn("a", rectangle(100, low, 105, 30)),
+    drawn("b", rectangle(805, low, 810, 30)),
   ])
-  expect not watch.has_gap()
+  expect not session.has_gap()
 }
 
 test "an overlap from the start is lifted clear of an outer edge, unless that's been redrawn too" {
   top = each(10, 11)
-  var watch = Watch.of([("l", long()), a(low)])
-  watch.save(0, [("l", rectangle(0, 0, 1000, top))])
-  watch.save(1000, [a(up)])
-  expect watch.has_gap() == (top == 11) and (watch.finish() == "") == (top == 10)
+  var session = watching([drawn("l", long()), a(low)])
+  session.save(0s, [drawn("l", rectangle(0, 0, 1000, top))])
+  session.save(1s, [a(up)])
+  expect session.has_gap() == (top == 11) and (session.finish() == "") == (top == 10)
 }
