@@ -1,21 +1,19 @@
 // Runs a checker beside a board of cells, and holds each fault and each notice to the rules. If the
 // board has a `frame`, its other areas are the parts of t.area, which has the rest of the land.
-import ./area_file { Content }
-import ./board { Board, Cell, Side, flood, outline_of, rim, sides_along }
-import ./census { Census }
+import ./board { Board, Cell, Side, flood, reading_of, rim, sides_along }
 import ./checker { Notice, Reading }
 import ./inspection { FlawKind }
-import ./ledger { Save, SaveKind, Trouble }
+import ./ledger { Fault, Save, SaveKind }
 import ./names { frame }
+import ./session { Session, flaws_of }
 
-const wait_seconds = 30
+const waiting_period = 30s
 
 // One side's worth of a flaw.
 data Mark { area: Text, kind: FlawKind, side: Side }
 
-fn marks_of(trouble: Trouble) -> Set<Mark> {
-  :border(flaws) = trouble else panic("every file is usable")
-  all = flaws.flat_map(flaw => {
+fn marks_of(fault: Fault) -> Set<Mark> {
+  all = flaws_of(fault).flat_map(flaw => {
     sides_along(flaw.span).map(side => Mark { area: flaw.area, kind: flaw.kind, side })
   })
 
@@ -29,7 +27,7 @@ fn Mark.areas(self) -> List<Text> {
 }
 
 // What the audit knows of an open fault.
-data Case { opened: Int, opened_by: List<Save>, marks: Set<Mark>, is_warned: Bool = false }
+data Case { opened: Duration, opened_by: List<Save>, marks: Set<Mark>, is_warned: Bool = false }
 
 fn Case.borders(self, cells: Set<Cell>) -> Bool { @marks.any(mark => mark.side.borders(cells)) }
 fn Case.sides(self) -> Set<Side> { Set.of(@marks.map(mark => mark.side)) }
@@ -40,12 +38,10 @@ data Change { area: Text, save: Save, cells: Set<Cell> }
 
 pub type Audit {
   pub readonly board: Board,
-  census: Census,
-  start: MonotonicTime,
-  second: Int = 0,
+  session: Session,
   save_count: Int = 0,
   cases: Map<Int, Case> = Map(),
-  faulty_since: Map<Cell, Int> = Map(),
+  faulty_since: Map<Cell, Duration> = Map(),
   ever_drawn: Set<(Text, Side)> = Set(),
 }
 
@@ -58,7 +54,7 @@ fn file_of(area: Str, board: Board) -> (Text, Text) {
   if area == frame { ("", "t.area") } else { (folder_of(board), area) }
 }
 
-fn reading(area: Str, board: Board, second: Int) -> Reading {
+fn reading(area: Str, board: Board, time: Duration) -> Reading {
   (folder, name) = file_of(area, board)
   cells = if area == frame {
     board.land.difference(board.areas[area])
@@ -66,14 +62,12 @@ fn reading(area: Str, board: Board, second: Int) -> Reading {
     copy board.areas[area]
   }
 
-  content: Content = if cells.is_empty() { :absent } else { :drawn(outline_of(cells)) }
-  Reading { area: folder + name, content, time: Moment.from_seconds(second) }
+  Reading { ..reading_of(folder + name, cells), time: Moment.epoch() + time }
 }
 
 pub fn Audit.new(board: Board) -> Audit {
-  start = Clock.monotonic()
-  files = board.areas.keys().map(area => reading(area, board, 0))
-  var audit = Audit { board, census: Census.new(files, 1s * wait_seconds, start), start }
+  files = board.areas.keys().map(area => reading(area, board, 0s))
+  var audit = Audit { board, session: Session(files, waiting_period) }
   audit.check(board, [], [])
   audit
 }
@@ -103,60 +97,51 @@ pub fn Audit.save(edit self, saved: Map<Text, Set<Cell>>) {
       folder,
       area: name,
       kind,
-      time: Moment.from_seconds(@second),
+      time: Moment.epoch() + @session.now,
     }
 
     changes.push(Change { area, save, cells: had.difference(cells).union(cells.difference(had)) })
   }
 
-  readings = saved.keys().map(area => reading(area, @board, @second))
-  elsewhere = if folder_of(@board).is_empty() {
-    []
-  } else {
-    @census.checkers[""].ledger.faults.keys()
-  }
-
-  var notices = @census.apply(readings, @start + 1s * @second)
+  readings = saved.keys().map(area => reading(area, @board, @session.now))
+  elsewhere = if folder_of(@board).is_empty() { [] } else { @session.faults().keys() }
+  @session.save(@session.now, readings)
+  var notices = @session.take_log().map(entry => copy entry.notice)
   notices.retain(notice => not (notice is :repaired(id, _) and elsewhere.has(id)))
   @check(before, changes, notices)
 }
 
 // Each fault's first warning comes one wait after it opened, with its coordinates and its saves.
 pub fn Audit.wait(edit self, seconds: Int) {
-  @second += seconds
-  while @census.next_due() is some(due) and due <= @start + 1s * @second {
-    for notice in @census.warn(due) {
-      :warning(id, fault) = notice else panic("only warnings come with time")
-      if fault.folder != folder_of(@board) { continue }
-      edit case = @cases[id]
-      expect marks_of(fault.trouble) == case.marks and fault.opened_by == case.opened_by
-      expect (fault.reported is not none) == case.is_warned
-      if not case.is_warned {
-        expect (due - @start).seconds() == case.opened + wait_seconds
-      }
-
-      case.is_warned = true
-    }
+  @session.wait(1s * seconds)
+  for entry in @session.take_log() {
+    :warning(id, fault) = entry.notice else panic("only warnings come with time")
+    if fault.folder != folder_of(@board) { continue }
+    edit case = @cases[id]
+    expect marks_of(fault) == case.marks and fault.opened_by == case.opened_by
+    expect (fault.reported is not none) == case.is_warned
+    if not case.is_warned { expect entry.time == case.opened + waiting_period }
+    case.is_warned = true
   }
 
   for _, case in @cases {
-    expect case.is_warned == (case.opened + wait_seconds <= @second)
+    expect case.is_warned == (case.opened + waiting_period <= @session.now)
   }
 }
 
 fn Audit.check(edit self, before: Board, changes: [Change], notices: [Notice]) {
   earlier = replace(edit @cases, Map())
-  for id, fault in @census.checkers[folder_of(@board)].ledger.faults {
-    marks = marks_of(fault.trouble)
+  for id, fault in @session.faults(folder_of(@board)) {
+    marks = marks_of(fault)
     @cases[id] = if earlier.get(id) is some(case) {
       Case { ..case, marks }
     } else {
-      Case { opened: @second, opened_by: fault.opened_by, marks }
+      Case { opened: @session.now, opened_by: fault.opened_by, marks }
     }
   }
 
   @faulty_since =
-    Map.of(@board.faulty().keys(), cell => (cell, @faulty_since.get(cell) else @second))
+    Map.of(@board.faulty().keys(), cell => (cell, @faulty_since.get(cell) else @session.now))
   for area, cells in @board.areas {
     @ever_drawn.extend(rim(cells).map(side => (copy area, side)))
   }

@@ -1,6 +1,8 @@
 // A model of a map, in which each area is a set of cells. It uses none of the program's geometry.
+import ./checker { Reading }
 import ./geometry { Point }
 import ./outline { Outline, Ring }
+import ./session { drawn, removed }
 import ./spans { Span }
 
 pub data Cell { x: Int, y: Int }
@@ -100,7 +102,12 @@ pub fn outline_of(cells: Set<Cell>) -> Outline {
   Outline.new(rings) catch _ { panic("any cells have an outline") }
 }
 
-// Each cell of `land` should be in just one area. An area that has no cells has no file.
+// An area that has no cells has no file.
+pub fn reading_of(path: Str, cells: Set<Cell>) -> Reading {
+  if cells.is_empty() { removed(path) } else { drawn(path, outline_of(cells)) }
+}
+
+// Each cell of `land` should be in just one area.
 pub data Board { land: Set<Cell>, areas: Map<Text, Set<Cell>> }
 
 pub fn Board.owners(self, cell: Cell) -> List<Text> {

@@ -1,10 +1,9 @@
 // A board with no frame, so that areas come and go at the map's outer edge.
 import random
-import ./area_file { Content }
-import ./board { Board, Cell, Side, block, flood, outline_of, rim, sides_along }
-import ./census { Census }
+import ./board { Board, Cell, Side, block, flood, reading_of, rim, sides_along }
 import ./checker { Reading }
 import ./inspection { Flaw, FlawKind }
+import ./session { Session, drawn }
 import ./sketch { polygon }
 import ./spans { Span }
 
@@ -12,12 +11,7 @@ const names: List<Text> = ["a", "b", "c", "d"]
 
 type Areas = Map<Text, Set<Cell>>
 
-fn readings(areas: Areas) -> List<Reading> {
-  areas.map((area, cells) => {
-    content: Content = if cells.is_empty() { :absent } else { :drawn(outline_of(cells)) }
-    Reading { area, content, time: Moment.epoch() }
-  })
-}
+fn readings(areas: Areas) -> List<Reading> { areas.map((area, cells) => reading_of(area, cells)) }
 
 fn random_block(edit rng: random.Rng) -> Set<Cell> {
   west = rng.below(4)
@@ -44,23 +38,14 @@ fn random_saves(areas: Areas, edit rng: random.Rng) -> Areas {
   saved
 }
 
-type Coast { areas: Areas, census: Census, now: MonotonicTime }
+// The cells that each area has, and a session that's been given the same.
+type Coast { areas: Areas, session: Session }
 
-fn Coast.new(areas: Areas) -> Coast {
-  now = Clock.monotonic()
-  Coast { areas, census: Census.new(readings(areas), 30s, now), now }
-}
+fn Coast.new(areas: Areas) -> Coast { Coast { areas, session: Session(readings(areas)) } }
 
 fn Coast.save(edit self, saved: Areas) {
   for area, cells in saved { @areas[area] = cells }
-  _ = @census.apply(readings(saved), @now)
-}
-
-fn Coast.flaws(self) -> List<Flaw> {
-  @census.checkers[""].ledger.faults.values().flat_map(fault => {
-    :border(flaws) = fault.trouble else panic("every file is usable")
-    copy flaws
-  })
+  @session.save(@session.now, readings(saved))
 }
 
 fn Coast.drawn(self) -> Set<Side> { Set.of(@areas.values().flat_map(cells => rim(cells).keys())) }
@@ -84,14 +69,14 @@ fn compare_partners(seed: u32) {
   var settled = partnered(coast.drawn()), had_partner = partnered(coast.drawn())
   for _ in 0..8 {
     coast.save(random_saves(coast.areas, edit rng))
-    (drawn, flaws) = (coast.drawn(), coast.flaws())
+    (drawn, flaws) = (coast.drawn(), coast.session.flaws())
     settled = settled.intersection(drawn)
     had_partner = had_partner.intersection(drawn).union(partnered(drawn))
     expect sides_of(flaws).has_all(settled.difference(partnered(drawn)))
     expect had_partner.has_all(sides_of(flaws.filter(flaw => flaw.kind is :lost_partner(_))))
 
     pause = 1s * rng.below(40)
-    coast.now += pause
+    coast.session.wait(pause)
     if flaws.is_empty() and pause >= 30s { settled = partnered(drawn) }
   }
 }
@@ -136,7 +121,7 @@ fn follow_first_gap(seed: u32) {
 
     // The loops around such a gap may cut a flaw short mid-cell, but a warning gives the whole
     // edge.
-    expect coast.census.checkers[""].ledger.faults.any((_, fault) => {
+    expect coast.session.faults().any((_, fault) => {
       fault.opened_by.is_empty()
         and fault.trouble is :border(flaws)
         and flaws
@@ -144,7 +129,7 @@ fn follow_first_gap(seed: u32) {
           .any(side => side.borders(left))
     })
 
-    coast.now += 1s * rng.below(40)
+    coast.session.wait(1s * rng.below(40))
     coast.save(random_saves(coast.areas, edit rng))
     left = coast.empty(left)
   }
@@ -181,8 +166,8 @@ test "a trimmed coast is a gap only where two areas see each other" (seed: u32) 
     })
   })
 
-  if coast.parts_areas(given_up) { expect not coast.flaws().is_empty() }
-  if not may_see { expect coast.flaws().is_empty() }
+  if coast.parts_areas(given_up) { expect not coast.session.flaws().is_empty() }
+  if not may_see { expect coast.session.flaws().is_empty() }
 }
 
 // Each piece of empty ground on the board that the outside doesn't reach.
@@ -215,21 +200,21 @@ test "a gap's fault gives all of its rim, however it came to be enclosed" (seed:
   rng.shuffle(edit order)
   var coast = Coast.new(Map())
   for area in order {
-    was_sound = coast.flaws().is_empty()
+    was_sound = coast.session.flaws().is_empty()
     coast.save(Map.of_pairs([(area, drawn[area])]))
     for gap in coast.enclosed(block(-1, -1, 13, 10)) {
       banks = Set.of(rim(gap).map(side => side.reversed()))
-      expect sides_of(coast.flaws()).has_all(banks)
-      expect not was_sound or coast.census.checkers[""].ledger.faults.any((_, fault) => {
+      expect sides_of(coast.session.flaws()).has_all(banks)
+      expect not was_sound or coast.session.faults().any((_, fault) => {
         fault.trouble is :border(flaws) and sides_of(flaws).has_all(banks)
       })
     }
 
     // No outer edge is taken for a gap's.
     outside = flood(Cell { x: -1, y: -1 }, coast.empty(block(-1, -1, 13, 10)))
-    gap_sides = sides_of(coast.flaws().filter(flaw => flaw.kind is :borders_gap))
+    gap_sides = sides_of(coast.session.flaws().filter(flaw => flaw.kind is :borders_gap))
     expect not gap_sides.any(side => side.borders(outside))
-    coast.now += 1s * rng.below(40)
+    coast.session.wait(1s * rng.below(40))
   }
 }
 
@@ -270,10 +255,10 @@ test "a strip along a border stays the same fault, however it's widened or lengt
     }
 
     coast.save(saved)
-    expect coast.census.checkers[""].ledger.faults.get(1) is some(fault)
+    expect coast.session.faults().get(1) is some(fault)
       and fault.trouble is :border(flaws)
       and sides_of(flaws).any(side => side.right().y == neck)
-    coast.now += 1s * rng.below(40)
+    coast.session.wait(1s * rng.below(40))
   }
 }
 
@@ -290,18 +275,19 @@ test "a moved border is at fault just if its two files differ" (seed: u32) {
   if rng.below(2) == 0 { _ = border.remove(1) }
   former = [100 * scale, south * scale, 100 * scale, north * scale]
   (west, east) = ([0, 100 * scale, 0, 0], [200 * scale, 100 * scale, 200 * scale, 0])
-  var census =
-    Census.new([file("a", west[..] + former), file("b", east[..] + former)], 30s, Clock.monotonic())
-  var saves: List<Reading> = [file("a", west[..] + border.flat_map(corner => copy corner[..]))]
+  var session =
+    Session([drawn("a", polygon(west[..] + former)), drawn("b", polygon(east[..] + former))])
+  var saves: List<Reading> = [
+    drawn("a", polygon(west[..] + border.flat_map(corner => copy corner[..]))),
+  ]
   slip = rng.below(3) - 1
   border[rng.below(border.size)][0] += slip
-  saves.insert(rng.below(2), file("b", east[..] + border.flat_map(corner => copy corner[..])))
-  for together in saves.chunks(1 + rng.below(2)) { _ = census.apply(together, Clock.monotonic()) }
-  expect (census.fault_count() == 0) == (slip == 0)
-}
-
-fn file(area: Str, numbers: [Int]) -> Reading {
-  Reading { area, content: :drawn(polygon(numbers)), time: Moment.epoch() }
+  saves.insert(
+    rng.below(2),
+    drawn("b", polygon(east[..] + border.flat_map(corner => copy corner[..]))),
+  )
+  for together in saves.chunks(1 + rng.below(2)) { session.save(0s, together) }
+  expect (session.census.fault_count() == 0) == (slip == 0)
 }
 
 // b is new or has grown, and meets a, which may be new too. b's far end may overlap c. The two then
@@ -320,7 +306,7 @@ fn flaws_after_slip(seed: u32, is_at_fault: Bool) -> Set<(Text, FlawKind, Side)>
 
   coast.save(Map.of_pairs([("a", neighbor), ("b", joined)]))
   for _ in 0..1 + rng.below(3) {
-    coast.now += 1s * rng.below(40)
+    coast.session.wait(1s * rng.below(40))
     (area, depth) = (names[rng.below(2)], 1 + rng.below(2))
     south = rng.below(4)
     north = south + 1 + rng.below(4 - south)
@@ -333,7 +319,7 @@ fn flaws_after_slip(seed: u32, is_at_fault: Bool) -> Set<(Text, FlawKind, Side)>
     coast.save(Map.of_pairs([(area, coast.areas[area].difference(left))]))
   }
 
-  Set.of(coast.flaws().filter(flaw => flaw.kind is not :overlaps(_)).flat_map(flaw => {
+  Set.of(coast.session.flaws().filter(flaw => flaw.kind is not :overlaps(_)).flat_map(flaw => {
     sides_along(flaw.span).map(side => (copy flaw.area, copy flaw.kind, side))
   }))
 }
@@ -364,7 +350,9 @@ fn sound_coast(edit rng: random.Rng) -> Coast {
     }
 
     coast = Coast.new(areas)
-    if coast.flaws().is_empty() and areas.all((_, own) => not own.is_empty()) { return coast }
+    if coast.session.flaws().is_empty() and areas.all((_, own) => not own.is_empty()) {
+      return coast
+    }
   }
 }
 
@@ -373,11 +361,11 @@ fn put_back_one(seed: u32) {
   start = copy coast.areas
   for _ in 0..1 + rng.below(3) {
     coast.save(Map.of_pairs([("a", mistaken(coast.areas["a"], edit rng))]))
-    coast.now += 1s * rng.below(10)
+    coast.session.wait(1s * rng.below(10))
   }
 
   coast.save(start)
-  expect coast.flaws() == []
+  expect coast.session.flaws() == []
 }
 
 test "an area that's put back within the wait leaves no fault" (seed: u32) { put_back_one(seed) }
@@ -390,15 +378,15 @@ test "nor does one that's put back at any time, if its save was at fault" (seed:
   var rng = random.new(seed), coast = sound_coast(edit rng)
   start = copy coast.areas
   coast.save(Map.of_pairs([("a", mistaken(start["a"], edit rng))]))
-  if coast.flaws().is_empty() { return }
+  if coast.session.flaws().is_empty() { return }
   for at in 0..rng.below(3) {
-    coast.now += 1s * rng.below(100)
+    coast.session.wait(1s * rng.below(100))
     coast.save(Map.of_pairs([("far{at}", block(20, 2 * at, 21, 2 * at + 1))]))
   }
 
-  coast.now += 1s * rng.below(100)
+  coast.session.wait(1s * rng.below(100))
   coast.save(start)
-  expect coast.flaws() == []
+  expect coast.session.flaws() == []
 }
 
 fn put_back_several(seed: u32) {
@@ -415,7 +403,7 @@ fn put_back_several(seed: u32) {
     coast.save(Map.of(together, area => (copy area, copy start[area])))
   }
 
-  expect coast.flaws() == []
+  expect coast.session.flaws() == []
 }
 
 test "nor do several areas that are put back in time, in any order" (seed: u32) {

@@ -1,9 +1,8 @@
 // Cells only ever cross at whole-number points. These triangles cross anywhere.
 import random
-import ./area_file { Content }
-import ./census { Census }
 import ./checker { Reading }
 import ./outline { Outline }
+import ./session { Session, drawn }
 import ./sketch { hole, ring }
 
 // The x and y of each corner.
@@ -29,7 +28,7 @@ fn area_count(triangles: [Triangle], spot: Int) -> Int {
   holds[1..].count(is_inside => is_inside) + if holds[0] { 0 } else { 1 }
 }
 
-fn reading(at: Int, corners: Triangle, scale: Int) -> Reading {
+fn file_of(at: Int, corners: Triangle, scale: Int) -> Reading {
   scaled = corners.map(number => number * scale)
   frame = [-1, -1, 9, -1, 9, 9, -1, 9].map(number => number * scale)
   outline = if at == 0 {
@@ -38,25 +37,24 @@ fn reading(at: Int, corners: Triangle, scale: Int) -> Reading {
     Outline.new([ring(scaled)])
   }
 
-  Reading { area: "{at}", content: Content.drawn(outline), time: Moment.epoch() }
+  drawn("{at}", outline)
 }
 
 fn follow_spots(seed: u32, scale: Int) {
   var rng = random.new(seed), faulty_since = Map<Int, Int>()
   var triangles = List.filled_by(2 + rng.below(2), _ => random_triangle(edit rng))
-  start = Clock.monotonic()
-  files = List.filled_by(triangles.size, at => reading(at, triangles[at], scale))
-  var census = Census.new(files, 30s, start)
+  files = List.filled_by(triangles.size, at => file_of(at, triangles[at], scale))
+  var session = Session(files)
   for second in 0..8 {
     at = rng.below(triangles.size)
     triangles[at] = random_triangle(edit rng)
-    _ = census.apply([reading(at, triangles[at], scale)], start + 1s * second)
+    session.save(1s * second, [file_of(at, triangles[at], scale)])
     for spot in 0..24 * 24 {
       if area_count(triangles, spot) == 1 {
         faulty_since.swap_remove(spot)
       } else {
         since = faulty_since.get_or_insert(spot, second)
-        expect census.next_due() is some(due) and due <= start + 1s * since + 30s
+        expect session.census.next_due() is some(due) and due <= session.start + 1s * since + 30s
       }
     }
   }

@@ -1,17 +1,18 @@
 import ./area_file
 import ./checker { Reading }
+import ./session { reading, removed }
 import ./sketch { Dot, Small }
 
-fn reading(area: Str, corners: Str) -> Reading {
-  Reading { area, content: area_file.parse(corners.replace(";", "\n")), time: Moment.epoch() }
+fn parsed(area: Str, corners: Str) -> Reading {
+  reading(area, area_file.parse(corners.replace(";", "\n")))
 }
 
 // What's printed when a file beside the square b is saved, and the wait runs out.
 fn after_saving(area: Str, corners: Str) -> Text {
   now = Clock.monotonic()
-  files = [reading("a", "0 0;10 0;10 10;0 10"), reading("b", "10 0;20 0;20 10;10 10")]
+  files = [parsed("a", "0 0;10 0;10 10;0 10"), parsed("b", "10 0;20 0;20 10;10 10")]
   var census = Census.new(files, 1s, now)
-  _ = census.apply([reading(area, corners)], now)
+  _ = census.apply([parsed(area, corners)], now)
   census.warn(now + 1s).map(notice => text(notice, census)).join("")
 }
 
@@ -30,9 +31,9 @@ test "a warning gives the edges, where they cross, and the save" {
 
 test "a warning gives the islands of a gap that's made by enclosing the outside" {
   now = Clock.monotonic()
-  bay = reading("u", "0 0;30 0;30 30;20 30;20 10;10 10;10 30;0 30")
-  var census = Census.new([reading("v", "14 14;16 14;16 16;14 16"), bay], 1s, now)
-  _ = census.apply([reading("lid", "0 30;30 30;30 40;0 40")], now)
+  bay = parsed("u", "0 0;30 0;30 30;20 30;20 10;10 10;10 30;0 30")
+  var census = Census.new([parsed("v", "14 14;16 14;16 16;14 16"), bay], 1s, now)
+  _ = census.apply([parsed("lid", "0 30;30 30;30 40;0 40")], now)
   expect census.warn(now + 1s).map(notice => text(notice, census)).join("") == """
     fault 1: borders don't meet in lid, u, v
       lid from (10, 30) to (20, 30) borders a gap
@@ -50,9 +51,9 @@ test "a warning gives the islands of a gap that's made by enclosing the outside"
 
 test "a heading names only the areas that its lines do" {
   now = Clock.monotonic()
-  files = [reading("a", "0 0;10 0;10 10;0 10"), reading("b", "10 0;20 0;20 10;10 10")]
+  files = [parsed("a", "0 0;10 0;10 10;0 10"), parsed("b", "10 0;20 0;20 10;10 10")]
   var census = Census.new(files, 1s, now)
-  _ = census.apply([Reading { ..files[0], content: :absent }, reading("c", "5 4;12 4;12 6")], now)
+  _ = census.apply([removed("a"), parsed("c", "5 4;12 4;12 6")], now)
   [notice] = census.warn(now + 1s) else panic("there's one fault")
   expect text(notice, census).starts_with("fault 1: borders don't meet in b, c\n")
 }
@@ -84,7 +85,7 @@ test "any saves of triangles can be checked and reported" (
   for (dots, area) in saves {
     corners = dots.map(dot => "{(dot.x - 2) * scale} {(dot.y - 2) * scale}").join(";")
     now += 1s
-    for notice in census.apply([reading("{area}", corners)], now) + census.warn(now) {
+    for notice in census.apply([parsed("{area}", corners)], now) + census.warn(now) {
       expect text(notice, census).contains("by save")
     }
   }
