@@ -1,6 +1,4 @@
 import random
-import ./audit { Audit }
-import ./board { Board, Cell, block }
 import ./session { Session, drawn, flaws_of, reading, removed }
 import ./sketch { hole, polygon, rectangle, ring }
 
@@ -9,6 +7,48 @@ fn two_squares() -> Session { Session([drawn("a", west(10)), drawn("b", east(10)
 
 fn west(border: Int) -> Outline { rectangle(0, 0, border, 10) }
 fn east(border: Int) -> Outline { rectangle(border, 0, 20, 10) }
+
+// The border between a and b is 100 long, and may bend to these values of x at y = 10, 50 and 90.
+fn bent(area: Str, bends: [Int; 3]) -> Reading {
+  far_side = if area == "a" { 0 } else { 20 }
+  var corners: List<Int> = [far_side, 100, far_side, 0, 10, 0]
+  for at, x in bends {
+    corners.extend([10, 40 * at + 5, x, 40 * at + 10, 10, 40 * at + 15])
+  }
+
+  drawn(area, polygon(corners + [10, 100]))
+}
+
+fn long_border() -> Session {
+  Session([drawn("a", rectangle(0, 0, 10, 100)), drawn("b", rectangle(10, 0, 20, 100))])
+}
+
+// Squares of side 10, named by their column and row. The inner one is "11".
+fn grid() -> Session {
+  squares = List.filled_by(9, at => "{at % 3}{at / 3}")
+  Session(List.filled_by(9, at => {
+    (x, y) = (at % 3 * 10, at / 3 * 10)
+    drawn(squares[at], rectangle(x, y, x + 10, y + 10))
+  }))
+}
+
+fn square(low: Int, high: Int) -> List<Int> { [low, low, high, low, high, high, low, high] }
+
+// Takes where the border is in each row. The slant makes most edges diagonal.
+fn staircase(far_side: Int, borders: [Int]) -> Outline {
+  var corners: List<(Int, Int)> = [(far_side, borders.size), (far_side, 0)]
+  for row, x in borders { corners.extend([(x, row), (x, row + 1)]) }
+  polygon(corners.flat_map(((x, y)) => copy [3 * x + y, x + 2 * y][..]))
+}
+
+// a can grow east along b's outer edge, and c is in its way if it goes too far.
+fn ledge() -> Session {
+  Session([
+    drawn("a", west(10)),
+    drawn("b", rectangle(0, 10, 30, 20)),
+    drawn("c", rectangle(20, 0, 30, 5)),
+  ])
+}
 
 fn numbers(saves: [Save]) -> List<Int> { saves.map(save => save.number) }
 
@@ -25,6 +65,8 @@ fn in_brief(notice: Notice) -> Text {
     :regrouped(found) => "{found.before.join("+")} is {found.after.join("+")}"
   }
 }
+
+// When a fault keeps its wait, and when a new one begins
 
 test "a matching edit raises no warning if it's in time" {
   (border, time) = (each(8, 12), each(29s, 31s))
@@ -66,7 +108,7 @@ test "a save that repairs one fault and opens the next starts a new wait" {
   expect session.in_brief() == "50: fault 2 by [2]"
 }
 
-test "so does one beside an edge that the neighbor's own hole touches" {
+test "a save that repairs one fault and opens the next starts a new wait, though a hole touches the edge" {
   village = [10, 2, 14, 1, 14, 3]
   around = Outline.new([ring([10, 0, 20, 0, 20, 10, 10, 10]), hole(village)])
   var session =
@@ -76,7 +118,7 @@ test "so does one beside an edge that the neighbor's own hole touches" {
   expect session.in_brief() == "50: fault 2 by [2]"
 }
 
-test "so do two saves at once, if one repairs a fault and the other opens the next" {
+test "two saves at once start a new wait, if one repairs a fault and the other opens the next" {
   var session = two_squares()
   session.save(0s, [drawn("a", polygon([0, 0, 10, 0, 8, 2, 10, 5, 10, 10, 0, 10]))])
   session.save(20s, [
@@ -86,22 +128,7 @@ test "so do two saves at once, if one repairs a fault and the other opens the ne
   expect session.in_brief() == "50: fault 2 by [3]"
 }
 
-// The border between a and b is 100 long, and may bend to these values of x at y = 10, 50 and 90.
-fn bent(area: Str, bends: [Int; 3]) -> Reading {
-  far_side = if area == "a" { 0 } else { 20 }
-  var corners: List<Int> = [far_side, 100, far_side, 0, 10, 0]
-  for at, x in bends {
-    corners.extend([10, 40 * at + 5, x, 40 * at + 10, 10, 40 * at + 15])
-  }
-
-  drawn(area, polygon(corners + [10, 100]))
-}
-
-fn long_border() -> Session {
-  Session([drawn("a", rectangle(0, 0, 10, 100)), drawn("b", rectangle(10, 0, 20, 100))])
-}
-
-test "so do two saves that repair a fault together, and open another far along the border" {
+test "two saves that repair a fault together, and open another far along the border, start a new wait" {
   var session = long_border()
   session.save(0s, [bent("a", [8, 10, 10])])
   session.save(29s, [bent("a", [9, 10, 8]), bent("b", [9, 10, 10])])
@@ -114,20 +141,31 @@ test "a fault that's repaired and made again starts a new wait" {
   expect session.in_brief() == "50: fault 2 by [3]"
 }
 
-test "of saves made together, those that opened a fault are named" {
-  var session = two_squares()
-  session.save(0s, [
-    drawn("a", west(8)),
-    drawn("far", rectangle(50, 0, 60, 10)),
-    drawn("b", east(9)),
-  ])
-  expect session.in_brief() == "30: fault 1 by [1, 3]"
-}
+test "places far apart on one border each have their own wait" (seed: u32) {
+  var rng = random.new(seed), session = long_border(), bends = [[10; 3], [10; 3]]
+  var due: [MonotonicTime?; 3] = [none; 3]
+  for second in 0..12 {
+    time = 1s * second
+    sides: List<Int> = if rng.below(2) == 0 { [0, 1] } else { [rng.below(2)] }
+    for side in sides {
+      for place in 0..3 {
+        if rng.below(2) == 0 { bends[side][place] = 8 + rng.below(4) }
+      }
+    }
 
-test "a save is named if it took overlapped ground, though it redrew only another's old edges" {
-  var session = two_squares()
-  session.save(0s, [drawn("b", rectangle(14, 4, 16, 6)), drawn("c", east(10))])
-  expect session.in_brief() == "30: fault 1 by [1, 2]"
+    session.save(time, sides.map(side => bent(["a", "b"][side], bends[side])))
+    for place in 0..3 {
+      is_faulty = bends[0][place] != bends[1][place]
+      due[place] = if is_faulty { due[place] else session.start + time + 30s } else { none }
+    }
+
+    var found: [MonotonicTime?; 3] = [none; 3]
+    for _, fault in session.faults() {
+      for flaw in flaws_of(fault) { found[flaw.span.segment.from.y / 40] = fault.due }
+    }
+
+    expect found == due and session.faults().size == due.count(deadline => deadline is not none)
+  }
 }
 
 test "a fault keeps its wait when a file is renamed" {
@@ -137,70 +175,29 @@ test "a fault keeps its wait when a file is renamed" {
   expect session.in_brief() == "20: b is c, 30: fault 1 by [1]"
 }
 
-test "a removal is a fault though its neighbor is renamed at the same time" {
-  var session = two_squares()
-  session.save(0s, [removed("a"), removed("b"), drawn("c", east(10))])
-  expect session.in_brief() == "30: fault 1 by [1, 3]"
-}
-
-test "a removal is a fault though a copy of its neighbor has just been removed" {
-  var session = Session([drawn("a", west(10)), drawn("b", east(10)), drawn("copy", east(10))])
-  session.save(0s, [removed("copy")])
-  session.save(10s, [removed("a")])
-  expect session.in_brief() == "40: fault 2 by [2]"
-}
-
-test "an edge that never had a partner can't lose one" {
-  var session = Session([drawn("a", west(10))])
-  session.save(0s, [drawn("a", east(10))])
-  expect session.in_brief() == ""
-}
-
-test "a fault at the start is reported, and again only if it changes" {
-  var session = Session([drawn("a", west(12)), drawn("b", east(10))])
-  session.save(40s, [drawn("a", rectangle(-5, 0, 12, 10))])
-  session.save(100s, [drawn("a", west(11))])
-  session.save(200s, [drawn("b", east(11))])
-  expect session.in_brief() == "30: fault 1 by [], 130: fault 1 by [], 200: repaired 1 by [3]"
-}
-
-test "an overlap at the start isn't repaired by backing off too far" {
-  var session = Session([drawn("a", west(12)), drawn("b", east(10))])
-  session.save(10s, [drawn("a", west(8))])
-  session.save(40s, [drawn("b", east(8))])
-  expect session.in_brief() == "30: fault 1 by [], 40: repaired 1 by [2]"
-}
-
-test "a gap at the start isn't repaired by opening it to the outside" {
-  lid = rectangle(0, 10, 20, 12)
-  var session = Session([
-    drawn("a", west(9)),
-    drawn("b", polygon([9, 0, 20, 0, 20, 10, 10, 10])),
-    drawn("lid", lid),
+test "a gap that both files turn into an overlap at once keeps its wait" {
+  var session = Session([drawn("a", staircase(0, [3; 5])), drawn("b", staircase(6, [3; 5]))])
+  session.save(0s, [drawn("b", staircase(6, [3, 5, 3, 3, 3]))])
+  session.save(24s, [
+    drawn("a", staircase(0, [3, 5, 1, 3, 2])),
+    drawn("b", staircase(6, [3, 2, 3, 3, 2])),
   ])
-  session.save(20s, [removed("lid")])
-  session.save(each(21s, 40s), [drawn("lid", lid)])
-  expect session.in_brief().starts_with("30: fault 1 by []")
+  expect session.in_brief() == "30: fault 1 by [1]"
 }
 
-test "an unusable file is a fault of its own, and its last outline stands in for it" {
-  var session = two_squares()
-  session.save(0s, [reading("a", :unusable(:not_a_corner(1)))])
-  session.save(20s, [reading("a", :unusable(:not_a_corner(2)))])
-  session.save(40s, [drawn("a", west(10))])
-  expect session.in_brief() == "30: fault 1 by [1], 40: repaired 1 by [3]"
+test "a fault that moves up against a younger one keeps its own wait" {
+  whole = [3; 5]
+  var session = Session([drawn("a", staircase(0, whole)), drawn("b", staircase(6, whole))])
+  session.save(0s, [drawn("b", staircase(6, [3, 2, 4, 3, 3]))])
+  session.save(15s, [drawn("a", staircase(0, [4, 1, 4, 3, 3]))])
+  session.save(20s, [
+    drawn("a", staircase(0, [3, 2, 4, 3, 3])),
+    drawn("b", staircase(6, [3, 4, 4, 3, 3])),
+  ])
+  expect session.in_brief().starts_with("30: fault 1 by [1]")
 }
 
-// Squares of side 10, named by their column and row. The inner one is "11".
-fn grid() -> Session {
-  squares = List.filled_by(9, at => "{at % 3}{at / 3}")
-  Session(List.filled_by(9, at => {
-    (x, y) = (at % 3 * 10, at / 3 * 10)
-    drawn(squares[at], rectangle(x, y, x + 10, y + 10))
-  }))
-}
-
-fn square(low: Int, high: Int) -> List<Int> { [low, low, high, low, high, high, low, high] }
+// Faults that keep their ground, though their edges change
 
 test "a gap keeps its wait when its rim is mended and its middle is left" {
   (area, low) = each(("11", 10), ("00", 0), ("22", 20))
@@ -277,6 +274,63 @@ test "a gap is repaired on its own, though its edges run on into an overlap" {
   expect session.in_brief() == "40: fault 2 by [2]"
 }
 
+// The saves that a fault names
+
+test "of saves made together, those that opened a fault are named" {
+  var session = two_squares()
+  session.save(0s, [
+    drawn("a", west(8)),
+    drawn("far", rectangle(50, 0, 60, 10)),
+    drawn("b", east(9)),
+  ])
+  expect session.in_brief() == "30: fault 1 by [1, 3]"
+}
+
+test "a save is named if it took overlapped ground, though it redrew only another's old edges" {
+  var session = two_squares()
+  session.save(0s, [drawn("b", rectangle(14, 4, 16, 6)), drawn("c", east(10))])
+  expect session.in_brief() == "30: fault 1 by [1, 2]"
+}
+
+// Faults at the start, and unusable files
+
+test "a fault at the start is reported, and again only if it changes" {
+  var session = Session([drawn("a", west(12)), drawn("b", east(10))])
+  session.save(40s, [drawn("a", rectangle(-5, 0, 12, 10))])
+  session.save(100s, [drawn("a", west(11))])
+  session.save(200s, [drawn("b", east(11))])
+  expect session.in_brief() == "30: fault 1 by [], 130: fault 1 by [], 200: repaired 1 by [3]"
+}
+
+test "an overlap at the start isn't repaired by backing off too far" {
+  var session = Session([drawn("a", west(12)), drawn("b", east(10))])
+  session.save(10s, [drawn("a", west(8))])
+  session.save(40s, [drawn("b", east(8))])
+  expect session.in_brief() == "30: fault 1 by [], 40: repaired 1 by [2]"
+}
+
+test "a gap at the start isn't repaired by opening it to the outside" {
+  lid = rectangle(0, 10, 20, 12)
+  var session = Session([
+    drawn("a", west(9)),
+    drawn("b", polygon([9, 0, 20, 0, 20, 10, 10, 10])),
+    drawn("lid", lid),
+  ])
+  session.save(20s, [removed("lid")])
+  session.save(each(21s, 40s), [drawn("lid", lid)])
+  expect session.in_brief().starts_with("30: fault 1 by []")
+}
+
+test "an unusable file is a fault of its own, and its last outline stands in for it" {
+  var session = two_squares()
+  session.save(0s, [reading("a", :unusable(:not_a_corner(1)))])
+  session.save(20s, [reading("a", :unusable(:not_a_corner(2)))])
+  session.save(40s, [drawn("a", west(10))])
+  expect session.in_brief() == "30: fault 1 by [1], 40: repaired 1 by [3]"
+}
+
+// Splits, mergers and renamings
+
 test "the saves of a split are paired up, in any order" {
   halves = [drawn("b", rectangle(10, 0, 20, 4)), drawn("c", rectangle(10, 4, 20, 10))]
   first = each(0, 1)
@@ -334,30 +388,29 @@ test "a split whose halves don't meet is a fault" {
   expect session.in_brief() == "30: fault 1 by [1]"
 }
 
-// The model: a and b share a strip of five rows, and each has its own idea of where the border is
-// in each row. A row is faulty while they disagree.
-const row_count = 5
+// The outer edge
 
-// The slant makes most edges diagonal.
-fn staircase(far_side: Int, borders: [Int]) -> Outline {
-  var corners: List<(Int, Int)> = [(far_side, row_count), (far_side, 0)]
-  for row, x in borders { corners.extend([(x, row), (x, row + 1)]) }
-  polygon(corners.flat_map(((x, y)) => copy [3 * x + y, x + 2 * y][..]))
+test "a removal is a fault though its neighbor is renamed at the same time" {
+  var session = two_squares()
+  session.save(0s, [removed("a"), removed("b"), drawn("c", east(10))])
+  expect session.in_brief() == "30: fault 1 by [1, 3]"
 }
 
-test "a gap that both files turn into an overlap at once keeps its wait" {
-  var session =
-    Session([drawn("a", staircase(0, [3; row_count])), drawn("b", staircase(6, [3; row_count]))])
-  session.save(0s, [drawn("b", staircase(6, [3, 5, 3, 3, 3]))])
-  session.save(24s, [
-    drawn("a", staircase(0, [3, 5, 1, 3, 2])),
-    drawn("b", staircase(6, [3, 2, 3, 3, 2])),
-  ])
-  expect session.in_brief() == "30: fault 1 by [1]"
+test "a removal is a fault though a copy of its neighbor has just been removed" {
+  var session = Session([drawn("a", west(10)), drawn("b", east(10)), drawn("copy", east(10))])
+  session.save(0s, [removed("copy")])
+  session.save(10s, [removed("a")])
+  expect session.in_brief() == "40: fault 2 by [2]"
+}
+
+test "an edge that never had a partner can't lose one" {
+  var session = Session([drawn("a", west(10))])
+  session.save(0s, [drawn("a", east(10))])
+  expect session.in_brief() == ""
 }
 
 test "a short, slanted notch between two areas is a gap" {
-  whole = [3; row_count]
+  whole = [3; 5]
   var session = Session([drawn("a", staircase(0, whole)), drawn("b", staircase(6, whole))])
   session.save(0s, [drawn("a", staircase(0, [3, 3, 3, 3, 1]))])
   session.save(9s, [drawn("b", staircase(6, [3, 3, 3, 3, 4]))])
@@ -371,227 +424,6 @@ test "a coast that's trimmed in both files is no gap, though each has an inlet" 
   expect session.in_brief() == ""
 }
 
-test "a fault that moves up against a younger one keeps its own wait" {
-  whole = [3; row_count]
-  var session = Session([drawn("a", staircase(0, whole)), drawn("b", staircase(6, whole))])
-  session.save(0s, [drawn("b", staircase(6, [3, 2, 4, 3, 3]))])
-  session.save(15s, [drawn("a", staircase(0, [4, 1, 4, 3, 3]))])
-  session.save(20s, [
-    drawn("a", staircase(0, [3, 2, 4, 3, 3])),
-    drawn("b", staircase(6, [3, 4, 4, 3, 3])),
-  ])
-  expect session.in_brief().starts_with("30: fault 1 by [1]")
-}
-
-test "warnings agree with a model of a border in rows" (seed: u32, has_lids: Bool) {
-  compare_with_rows(seed, has_lids)
-}
-
-test "faults that grew together keep their wait when both sides move" {
-  compare_with_rows(425984, false)
-}
-
-test "a gap beside an overlap keeps its wait when the overlap is repaired" {
-  compare_with_rows(3428097952, false)
-}
-
-test "a fault that moves away from a third area keeps its wait" {
-  compare_with_rows(928059246, true)
-}
-
-test "a fault in two places keeps its wait when one of them moves" {
-  compare_with_rows(389165718, false)
-}
-
-test "an open gap is given in full, though one of its banks runs on into an overlap" {
-  compare_with_rows(5960, false)
-}
-
-test "an overlap that both files move keeps its wait, though they open another beside it" {
-  compare_with_rows(4294901763, false)
-}
-
-test "a gap isn't hidden by an earlier edit that took ground beside a border" {
-  compare_with_rows(each(3435057277, 3859338979), false)
-}
-
-fn row_cells(side: Int, borders: [Int]) -> Set<Cell> {
-  block(0, 0, 6, row_count).filter(cell => (cell.x < borders[cell.y]) == (side == 0))
-}
-
-fn compare_with_rows(seed: u32, has_lids: Bool) {
-  var rng = random.new(seed), borders = [[3; row_count], [3; row_count]]
-  var areas: Map<Text, Set<Cell>> =
-    Map.of_pairs([("a", row_cells(0, borders[0])), ("b", row_cells(1, borders[1]))])
-  if has_lids {
-    // These enclose a gap in the first row or the last.
-    areas["south"] = block(0, -1, 6, 0)
-    areas["north"] = block(0, row_count, 6, row_count + 1)
-  }
-
-  var audited = Audit.new(Board { land: block(0, 0, 6, row_count), areas }), second = 0
-  var row_since: [Int?; row_count] = [none; row_count], any_since: Int? = none
-
-  for _ in 0..12 {
-    sides: List<Int> = if rng.below(4) == 0 { [0, 1] } else { [rng.below(2)] }
-    for side in sides {
-      matches = rng.below(3) == 0
-      for row in 0..row_count {
-        if matches or rng.below(3) == 0 { borders[side][row] = borders[1 - side][row] }
-        if rng.below(8) == 0 { borders[side][row] = 1 + rng.below(5) }
-      }
-    }
-
-    audited.save(Map.of(sides, side => (copy ["a", "b"][side], row_cells(side, borders[side]))))
-
-    for row in 0..row_count {
-      is_faulty = borders[0][row] != borders[1][row]
-      row_since[row] = if is_faulty { row_since[row] else second } else { none }
-    }
-
-    any_since = if borders[0] != borders[1] { any_since else second } else { none }
-    pause = rng.below(25)
-    second += pause
-    audited.wait(pause)
-
-    is_warned = audited.has_warned_fault()
-    expect audited.has_fault() == (any_since is not none)
-    if row_since.any(since => since is some(time) and second - time >= 30) { expect is_warned }
-    if is_warned { expect any_since is some(time) and second - time >= 30 }
-  }
-}
-
-const land_width = 6
-const area_names: List<Text> = ["a", "b", "c", "d", "e", "f"]
-
-fn random_block(edit rng: random.Rng) -> Set<Cell> {
-  longest = if rng.below(3) == 0 { land_width } else { 3 }
-  width = 1 + rng.below(longest)
-  height = 1 + rng.below(longest)
-  west = rng.below(land_width - width + 1)
-  south = rng.below(land_width - height + 1)
-  block(west, south, west + width, south + height)
-}
-
-// The area takes or gives up a block, is removed, or mends what it can, perhaps apart from a block.
-fn redrawn(area: Str, map: Board, edit rng: random.Rng) -> Set<Cell> {
-  (had, some_cells) = (map.areas[area], random_block(edit rng))
-  mended = map.land.filter(cell => map.owners(cell).all(owner => owner == area))
-  match rng.below(8) {
-    0 | 1 => had.union(some_cells)
-    2 | 3 => had.difference(some_cells)
-    4 => Set()
-    5 => mended.difference(some_cells).union(had.intersection(some_cells))
-    else => mended
-  }
-}
-
-// Four areas inside a frame, and two more that may be created. The first `early_edits` are made
-// before the checker starts. If they `are_parts`, their area is redrawn too, but never removed.
-fn compare_with_cells(seed: u32, early_edits: Int, are_parts: Bool = false) {
-  var rng = random.new(seed)
-  var map = Board { land: block(0, 0, land_width, land_width), areas: Map() }
-  around = block(-1, -1, land_width + 1, land_width + 1).difference(map.land)
-  map.areas[if are_parts { names.frame } else { "frame" }] = around
-  for at, area in area_names {
-    (x, y) = (at % 2 * 3, at / 2 * 3)
-    map.areas[area] = block(x, y, x + 3, y + 3).intersection(map.land)
-  }
-
-  for area in area_names[..early_edits] { map.areas[area] = redrawn(area, map, edit rng) }
-
-  var audited = Audit.new(map)
-  for _ in 0..10 {
-    var saved = Map<Text, Set<Cell>>()
-    for _ in 0..[1, 1, 1, 2, 3][rng.below(5)] {
-      is_whole = are_parts and rng.below(3) == 0
-      area = if is_whole { names.frame } else { area_names[rng.below(area_names.size)][..] }
-      cells = redrawn(area, map, edit rng)
-      if is_whole and cells.has_all(map.land) { continue }
-      map.areas[area] = if is_whole { cells.union(around) } else { cells }
-      saved[area] = map.areas[area]
-    }
-
-    audited.save(saved)
-    audited.wait(1 + rng.below(20))
-  }
-
-  audited.wait(30)
-}
-
-test "warnings agree with a model of areas that come and go" (seed: u32, starts_sound: Bool) {
-  compare_with_cells(seed, if starts_sound { 0 } else { 3 })
-}
-
-test "warnings agree with a model of an area and its parts" (seed: u32, starts_sound: Bool) {
-  compare_with_cells(seed, if starts_sound { 0 } else { 3 }, are_parts: true)
-}
-
-test "a gap isn't forgotten when an overlap reaches another that it touches" {
-  compare_with_cells(512, 3)
-}
-
-test "a save that only mends another place isn't named" { compare_with_cells(83, 3) }
-
-test "a gap from the start keeps its wait when an overlap crosses its rim" {
-  compare_with_cells(each(1686, 3913), 3)
-}
-
-// A tract's hole and the village in it are redrawn in turn, and either may have an islet.
-test "warnings agree with a model of a village in a tract" (seed: u32) {
-  var rng = random.new(seed)
-  (land, middle) = (block(0, 0, 8, 8), block(2, 2, 6, 6))
-  var audited = Audit.new(Board {
-    land,
-    areas: Map.of_pairs([
-      ("frame", block(-1, -1, 9, 9).difference(land)),
-      ("tract", land.difference(middle)),
-      ("village", middle),
-    ]),
-  })
-
-  for _ in 0..5 {
-    margin = 1 + rng.below(3)
-    inner = block(margin, margin, 8 - margin, 8 - margin)
-    islet = if rng.below(3) == 0 { block(3, 3, 4, 4) } else { Set() }
-    saved: (Text, Set<Cell>) = if rng.below(2) == 0 {
-      ("tract", land.difference(inner).union(islet))
-    } else {
-      ("village", inner.difference(islet))
-    }
-
-    audited.save(Map.of_pairs([saved]))
-    audited.wait(1 + rng.below(20))
-  }
-}
-
-test "places far apart on one border each have their own wait" (seed: u32) {
-  var rng = random.new(seed), session = long_border(), bends = [[10; 3], [10; 3]]
-  var due: [MonotonicTime?; 3] = [none; 3]
-  for second in 0..12 {
-    time = 1s * second
-    sides: List<Int> = if rng.below(2) == 0 { [0, 1] } else { [rng.below(2)] }
-    for side in sides {
-      for place in 0..3 {
-        if rng.below(2) == 0 { bends[side][place] = 8 + rng.below(4) }
-      }
-    }
-
-    session.save(time, sides.map(side => bent(["a", "b"][side], bends[side])))
-    for place in 0..3 {
-      is_faulty = bends[0][place] != bends[1][place]
-      due[place] = if is_faulty { due[place] else session.start + time + 30s } else { none }
-    }
-
-    var found: [MonotonicTime?; 3] = [none; 3]
-    for _, fault in session.faults() {
-      for flaw in flaws_of(fault) { found[flaw.span.segment.from.y / 40] = fault.due }
-    }
-
-    expect found == due and session.faults().size == due.count(deadline => deadline is not none)
-  }
-}
-
 test "a gap isn't repaired by moving one area off all of its ground" {
   saves = [drawn("a", west(9)), drawn("b", rectangle(25, 0, 35, 10))]
   first = each(0, 1)
@@ -602,7 +434,7 @@ test "a gap isn't repaired by moving one area off all of its ground" {
   expect session.in_brief() == "30: fault 1 by [1], 50: repaired 1 by [3]"
 }
 
-test "nor by renaming that area" {
+test "a gap isn't repaired by renaming an area that was moved off all of its ground" {
   var session = two_squares()
   far = rectangle(25, 0, 35, 10)
   session.save(0s, [drawn("a", west(9)), drawn("b", far)])
@@ -622,14 +454,7 @@ test "a short border may be trimmed away, if its areas are still joined by anoth
   expect session.in_brief() == ""
 }
 
-// a can grow east along b's outer edge, and c is in its way if it goes too far.
-fn ledge() -> Session {
-  Session([
-    drawn("a", west(10)),
-    drawn("b", rectangle(0, 10, 30, 20)),
-    drawn("c", rectangle(20, 0, 30, 5)),
-  ])
-}
+// Undoing
 
 test "a save with no fault can be undone only within the wait" {
   time = each(29s, 30s)

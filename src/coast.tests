@@ -141,7 +141,9 @@ test "a gap from the start stays a fault while any of it parts two areas" (seed:
 
 test "a gap's bank is given though no edit touches it" { follow_first_gap(578307558) }
 
-test "and though the loop around the gap cuts across it" { follow_first_gap(43417) }
+test "a gap's bank is given though the loop around the gap cuts across it" {
+  follow_first_gap(43417)
+}
 
 // Both areas are cut down to columns of these heights, and still meet exactly in the middle.
 test "a trimmed coast is a gap only where two areas see each other" (seed: u32) {
@@ -277,17 +279,16 @@ test "a moved border is at fault just if its two files differ" (seed: u32) {
   (west, east) = ([0, 100 * scale, 0, 0], [200 * scale, 100 * scale, 200 * scale, 0])
   var session =
     Session([drawn("a", polygon(west[..] + former)), drawn("b", polygon(east[..] + former))])
-  var saves: List<Reading> = [
-    drawn("a", polygon(west[..] + border.flat_map(corner => copy corner[..]))),
-  ]
+  var saves: List<Reading> = [up_to_border("a", west, border)]
   slip = rng.below(3) - 1
   border[rng.below(border.size)][0] += slip
-  saves.insert(
-    rng.below(2),
-    drawn("b", polygon(east[..] + border.flat_map(corner => copy corner[..]))),
-  )
+  saves.insert(rng.below(2), up_to_border("b", east, border))
   for together in saves.chunks(1 + rng.below(2)) { session.save(0s, together) }
   expect (session.census.fault_count() == 0) == (slip == 0)
+}
+
+fn up_to_border(area: Str, far_side: [Int], border: [[Int; 2]]) -> Reading {
+  drawn(area, polygon(far_side + border.flat_map(corner => copy corner[..])))
 }
 
 // b is new or has grown, and meets a, which may be new too. b's far end may overlap c. The two then
@@ -370,11 +371,11 @@ fn put_back_one(seed: u32) {
 
 test "an area that's put back within the wait leaves no fault" (seed: u32) { put_back_one(seed) }
 
-test "though a second try went past its old place, or filled a gap" {
+test "an area that's put back leaves no fault, though a second try went too far or filled a gap" {
   put_back_one(each(12, 2549700730, 3804102447))
 }
 
-test "nor does one that's put back at any time, if its save was at fault" (seed: u32) {
+test "an area that's put back at any time leaves no fault, if its save was at fault" (seed: u32) {
   var rng = random.new(seed), coast = sound_coast(edit rng)
   start = copy coast.areas
   coast.save(Map.of_pairs([("a", mistaken(start["a"], edit rng))]))
@@ -406,10 +407,10 @@ fn put_back_several(seed: u32) {
   expect coast.session.flaws() == []
 }
 
-test "nor do several areas that are put back in time, in any order" (seed: u32) {
+test "several areas that are put back in time, in any order, leave no fault" (seed: u32) {
   put_back_several(seed)
 }
 
-test "though one has taken another's place" {
+test "areas that are put back leave no fault, though one had taken another's place" {
   put_back_several(each(256, 2524418364, 2911678140, 2069326685))
 }

@@ -58,7 +58,7 @@ test "two overlaps on one edge raise no warning if each is repaired in time" {
   expect session.finish() == ""
 }
 
-test "nor do two overlaps of the same two areas" {
+test "two overlaps of the same two areas raise no warning if each is repaired in time" {
   var session = watching([drawn("l", each(long(), sloping())), both(up, up)])
   session.save(0s, [both(low, up)])
   session.save(1.2s, [both(low, low)])
@@ -67,7 +67,7 @@ test "nor do two overlaps of the same two areas" {
   expect session.finish() == ""
 }
 
-test "the overlap that's left has its own wait and its own save" {
+test "of two overlaps on one edge, the one that's left has its own wait and its own save" {
   var session = both_up()
   for (time, area) in [(0s, a(low)), (1.2s, b(low)), (1.6s, a(up))] { session.save(time, [area]) }
   expect session.finish() == second_warning
@@ -97,7 +97,7 @@ test "an overlap keeps its wait when it's moved along the edge, or onto a younge
   expect session.in_one_line().starts_with("2: fault 1: a, ")
 }
 
-test "so does a tooth that's moved along its ring" {
+test "an overlapping tooth keeps its wait when it's moved along its ring" {
   var session = watching([drawn("l", long()), drawn("a", rectangle(0, 20, 900, 30))])
   for (time, x) in [(0s, 100), (1.2s, 800)] {
     tooth = [x, 20, x, 8, x + 10, 8, x + 10, 20]
@@ -108,14 +108,14 @@ test "so does a tooth that's moved along its ring" {
     == "2: fault 1: a, l; opened by save 1: a changed; changed by save 2: a changed"
 }
 
-test "one save may put one island back and lower another" {
+test "a save that puts one island back and lowers another starts a new wait" {
   var session = watching([drawn("l", long()), both(up, up)])
   session.save(0s, [both(low, up)])
   session.save(1.2s, [both(up, low)])
   expect session.in_one_line() == "3.2: fault 2: a, l; opened by save 2: a changed"
 }
 
-test "or put one back and move the other" {
+test "a save that puts one island back and moves the other keeps the other's wait" {
   var session = watching([drawn("l", long()), both(up, up)])
   session.save(0s, [both(low, up)])
   session.save(1.2s, [both(low, low)])
