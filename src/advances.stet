@@ -14,7 +14,7 @@ Change is Bounded {
   fn bounds(self) -> Bounds { @loops.extent() else panic("it has loops") }
 }
 
-// A change that took ground which the area didn't have before its first step.
+// A change that took ground which the area didn't have before the first of its recent saves.
 data Advance {
   change: Change,
   joined: List<Segment> = [],  // the outer edges that it gave their first partner
@@ -25,7 +25,7 @@ data Advance {
 }
 
 // One save of an area.
-data Step {
+data RecentSave {
   loops: List<Segment>,
   dropped: List<Segment>,  // edges that had never had a partner
   made: MonotonicTime,
@@ -34,8 +34,8 @@ data Step {
   is_at_fault: Bool = true,
 }
 
-// Each area's steps go back for one waiting period, or to the earliest that's at fault.
-pub type Advances { wait: Duration, steps: Map<Text, List<Step>> = Map() }
+// Each area's saves go back for one waiting period, or to the earliest that's at fault.
+pub type Advances { wait: Duration, saves: Map<Text, List<RecentSave>> = Map() }
 
 pub fn Advances.new(wait: Duration) -> Advances { Advances { wait } }
 
@@ -60,8 +60,8 @@ pub fn Advances.follow(
   for revision in revisions {
     // Most of a large edit is inland, and at fault nowhere.
     area = revision.area
-    if renamed.has(area) or not (@steps.has(area) or atlas.is_loose(area)) { continue }
-    add_step(edit @steps.get_or_insert(area, []), atlas, revision, past, now, edit outcome)
+    if renamed.has(area) or not (@saves.has(area) or atlas.is_loose(area)) { continue }
+    add_save(edit @saves.get_or_insert(area, []), atlas, revision, past, now, edit outcome)
   }
 
   @pass_on(outcome.freed)
@@ -72,15 +72,15 @@ pub fn Advances.follow(
 fn Advances.pass_on(edit self, freed: [Segment]) {
   if freed.is_empty() { return }
   past = Past { single: BoxTree.new(copy freed), banks: BoxTree.new([]), unmatched: Loops.new([]) }
-  for _, edit steps in @steps {
-    for edit step in steps {
-      for edit advance in step.advances { advance.note_partners(copy advance.change, past) }
+  for _, edit saves in @saves {
+    for edit save in saves {
+      for edit advance in save.advances { advance.note_partners(copy advance.change, past) }
     }
   }
 }
 
-fn add_step(
-  edit steps: List<Step>,
+fn add_save(
+  edit saves: List<RecentSave>,
   atlas: Atlas,
   revision: Revision,
   past: Past,
@@ -88,16 +88,22 @@ fn add_step(
   edit outcome: Outcome,
 ) {
   Division { along: outer, apart: bordered } = divided(revision.lost, past.single)
-  var step = Step { loops: revision.loops(), dropped: outer, made: now, existed: revision.existed }
+  var save = RecentSave {
+    loops: revision.loops(),
+    dropped: outer,
+    made: now,
+    existed: revision.existed,
+  }
 
-  // These loops go counterclockwise around what the area has gained since before its first step.
-  held = BoxTree.new(edges.net_of(steps.flat_map(earlier => copy earlier.loops) + step.loops))
+  // These loops go counterclockwise around what the area has gained since before the first of its
+  // recent saves.
+  held = BoxTree.new(edges.net_of(saves.flat_map(earlier => copy earlier.loops) + save.loops))
   if held.items.is_empty() {
-    dropped = BoxTree.new(steps.flat_map(earlier => copy earlier.dropped))
+    dropped = BoxTree.new(saves.flat_map(earlier => copy earlier.dropped))
     outcome.freed.extend(divided(revision.gained, dropped).along)
   }
 
-  changes = BoxTree.new(by_place(step.loops))
+  changes = BoxTree.new(by_place(save.loops))
 
   // Borders whose ground is left bare, though an unmatched edit took it. The two would cancel out,
   // as if it had never been covered.
@@ -105,7 +111,7 @@ fn add_step(
     past.unmatched.winding_left_of(edge) > 0 and atlas.is_bare_left_of(edge)
   }))
 
-  for edit earlier in steps {
+  for edit earlier in saves {
     for advance in earlier.advances.take() {
       if not changes.any_near(advance.change.bounds(), _ => true) {
         earlier.advances.push(advance)
@@ -122,10 +128,10 @@ fn add_step(
     if not edges.share_ground(change.loops, held) { continue }
     var advance = Advance { change }
     advance.note_partners(change, past)
-    step.advances.push(advance)
+    save.advances.push(advance)
   }
 
-  steps.push(step)
+  saves.push(save)
 }
 
 // Loops whose bounds meet are in one place, so an area that grows all round takes only a ring.
@@ -188,11 +194,11 @@ fn Advance.reworked(
   Advance { ..self, doubled: edges.net_of(@doubled) }
 }
 
-// An area's steps go with it. Returns both names of each area that had any.
+// An area's saves go with it. Returns both names of each area that had any.
 fn Advances.follow_renamings(edit self, revisions: [Revision]) -> Set<Text> {
   var renamed = Set<Text>()
   for former, name in new_names(revisions) {
-    @steps[name] = @steps.swap_remove(former) else continue
+    @saves[name] = @saves.swap_remove(former) else continue
     renamed.extend([former, name])
   }
 
@@ -205,9 +211,9 @@ pub fn Advances.keep_forgotten(edit self, forgotten: [List<Segment>]) {
   if forgotten.is_empty() { return }
   index = box_tree.index(forgotten.map(loops => edges.extent(loops)))
   var left = forgotten.map(loops => BoxTree.new(loops))
-  for _, edit steps in @steps {
-    for edit step in reverse steps {
-      for edit advance in step.advances {
+  for _, edit saves in @saves {
+    for edit save in reverse saves {
+      for edit advance in save.advances {
         for at in index.positions_near(advance.change.bounds()) {
           edit loops = left[index.items[at].position]
           if edges.run_along(advance.change.loops.items, loops) {
@@ -222,13 +228,13 @@ pub fn Advances.keep_forgotten(edit self, forgotten: [List<Segment>]) {
 // Takes the strokes of the edits that a flaw was just found in. A save is at fault while any of
 // those is its own, or a later save's of the same area.
 pub fn Advances.note_faults(edit self, take strokes: List<Segment>) {
-  if @steps.is_empty() { return }
+  if @saves.is_empty() { return }
   faulty = BoxTree.new(strokes)
-  for _, edit steps in @steps {
+  for _, edit saves in @saves {
     var is_at_fault = false
-    for edit step in reverse steps {
-      is_at_fault = is_at_fault or edges.run_along(step.loops, faulty)
-      step.is_at_fault = is_at_fault
+    for edit save in reverse saves {
+      is_at_fault = is_at_fault or edges.run_along(save.loops, faulty)
+      save.is_at_fault = is_at_fault
     }
   }
 }
@@ -237,17 +243,17 @@ pub fn Advances.note_faults(edit self, take strokes: List<Segment>) {
 // a fault however new it is, and so is opening a gap again once the area is sound.
 fn Advances.forget_settled(edit self, now: MonotonicTime) {
   wait = @wait
-  for _, edit steps in @steps {
-    first = steps.find_where(step => step.is_at_fault or now < step.made + wait)
-    steps.remove_range(0, first else steps.size)
-    is_sound = not steps.any(step => step.is_at_fault)
-    for edit step in steps {
-      if step.is_at_fault { continue }
-      if not step.existed or now >= step.made + wait { step.advances.clear() }
+  for _, edit saves in @saves {
+    first = saves.find_where(save => save.is_at_fault or now < save.made + wait)
+    saves.remove_range(0, first else saves.size)
+    is_sound = not saves.any(save => save.is_at_fault)
+    for edit save in saves {
+      if save.is_at_fault { continue }
+      if not save.existed or now >= save.made + wait { save.advances.clear() }
       if not is_sound { continue }
-      for edit advance in step.advances { advance.filled.clear() }
+      for edit advance in save.advances { advance.filled.clear() }
     }
   }
 
-  @steps.retain((_, steps) => not steps.is_empty())
+  @saves.retain((_, saves) => not saves.is_empty())
 }

@@ -14,14 +14,14 @@ pub type Census {
 }
 
 // What was read of one folder at about the same time, and which of that counts as saves.
-data Round {
+data Batch {
   own: Content? = none,
   is_renamed: Bool = false,
   files: List<Reading> = [],
   saves: Map<Text, Save> = Map(),
 }
 
-fn Round.problem(self) -> Problem? {
+fn Batch.problem(self) -> Problem? {
   if @own is some(:unusable(problem)) { problem } else { none }
 }
 
@@ -30,11 +30,11 @@ data Sighting { path: Text, time: Moment, is_removed_folder: Bool }
 
 // Takes a reading of each file, and of each folder below the watched one.
 pub fn Census.new(take readings: List<Reading>, wait: Duration, now: MonotonicTime) -> Census {
-  var census = Census { wait }, rounds = by_folder(readings)
-  _ = rounds.get_or_insert("", Round {})
-  for folder in rounds.keys().sorted() {
-    var files = replace(edit rounds[folder].files, [])
-    problem = rounds[folder].problem()
+  var census = Census { wait }, batches = by_folder(readings)
+  _ = batches.get_or_insert("", Batch {})
+  for folder in batches.keys().sorted() {
+    var files = replace(edit batches[folder].files, [])
+    problem = batches[folder].problem()
     if problem is none and census.frame_of(folder) is some(outline) {
       files.push(frame_reading(outline))
     }
@@ -50,25 +50,25 @@ pub fn Census.new(take readings: List<Reading>, wait: Duration, now: MonotonicTi
 }
 
 fn is_removed_folder(reading: Reading) -> Bool {
-  names.is_folder(reading.area) and reading.content is :absent
+  names.is_folder(reading.path) and reading.content is :absent
 }
 
-fn by_folder(take readings: List<Reading>) -> Map<Text, Round> {
-  var rounds = Map<Text, Round>()
+fn by_folder(take readings: List<Reading>) -> Map<Text, Batch> {
+  var batches = Map<Text, Batch>()
   readings.retain(reading => not is_removed_folder(reading))
-  for Reading { area: path, content, time, renamed_from } in take readings {
+  for Reading { path, content, time, renamed_from } in take readings {
     (folder, area) = names.split(path)
-    edit round = rounds.get_or_insert(folder, Round {})
+    edit batch = batches.get_or_insert(folder, Batch {})
     if area == names.itself {
-      round.own = content
-      round.is_renamed = renamed_from is not none
+      batch.own = content
+      batch.is_renamed = renamed_from is not none
     } else {
       former_name = renamed_from.map(from => copy names.split(from).1)
-      round.files.push(Reading { area, content, time, renamed_from: former_name })
+      batch.files.push(Reading { path: area, content, time, renamed_from: former_name })
     }
   }
 
-  rounds
+  batches
 }
 
 // Returns none unless the folder's area has an outline, or one that stands in for it.
@@ -80,7 +80,7 @@ fn Census.frame_of(self, folder: Str) -> Outline? {
 
 // Only a reading's save is ever dated, and the frame's is that of another.
 fn frame_reading(take outline: Outline) -> Reading {
-  Reading { area: names.frame, content: :drawn(outline), time: Moment.epoch() }
+  Reading { path: names.frame, content: :drawn(outline), time: Moment.epoch() }
 }
 
 // The paths of all the areas' files, usable or not.
@@ -102,41 +102,41 @@ pub fn Census.fault_count(self) -> Int {
 // `renamed_from` is the path that it had at the last call.
 pub fn Census.apply(edit self, take readings: List<Reading>, now: MonotonicTime) -> List<Notice> {
   order = readings.map(reading => Sighting {
-    path: reading.area,
+    path: reading.path,
     time: reading.time,
     is_removed_folder: is_removed_folder(reading),
   })
 
   Rearranged { ended, moved } = @rearrange(readings)
-  var rounds = by_folder(readings), notices = List<Notice>()
-  saves = @number_saves(order, edit rounds, now)
+  var batches = by_folder(readings), notices = List<Notice>()
+  saves = @number_saves(order, edit batches, now)
   for save in saves {
     if save.area == names.itself and save.kind is :removed {
       notices.extend(ended[save.folder].map(id => Notice.repaired(id, [save])))
     }
 
     parts = names.parts_of(save.folder + save.area)
-    if @checkers.has(parts) { _ = rounds.get_or_insert(parts, Round {}) }
+    if @checkers.has(parts) { _ = batches.get_or_insert(parts, Batch {}) }
   }
 
   for folder, renamed in moved {
-    @checkers[folder].move_to(folder, rounds[renamed].saves[names.itself], now)
+    @checkers[folder].move_to(folder, batches[renamed].saves[names.itself], now)
   }
 
-  abandoned = @abandoned_folders(rounds, saves)
-  for folder, _ in abandoned { _ = rounds.get_or_insert(folder, Round {}) }
+  abandoned = @abandoned_folders(batches, saves)
+  for folder, _ in abandoned { _ = batches.get_or_insert(folder, Batch {}) }
 
   // A folder comes after the one above it, which has its area.
-  for folder in rounds.keys().sorted() {
+  for folder in batches.keys().sorted() {
     if abandoned.get(folder) is some(by) {
       notices.append(@checkers[folder].forget_borders(by, now))
     }
 
-    causes = saves_of_whole(folder, rounds)
-    notices.append(@check(folder, edit rounds[folder], causes, now))
+    causes = saves_of_whole(folder, batches)
+    notices.append(@check(folder, edit batches[folder], causes, now))
   }
 
-  notices + @check_for_areas(rounds, saves, now)
+  notices + @check_for_areas(batches, saves, now)
 }
 
 data Rearranged {
@@ -148,9 +148,9 @@ fn Census.rearrange(edit self, readings: [Reading]) -> Rearranged {
   var result = Rearranged {}, changed = Map<Text, Reading>()
   for reading in readings {
     if is_removed_folder(reading) {
-      result.ended[reading.area] = []
-      changed[reading.renamed_from else reading.area] = reading
-    } else if names.is_folder(reading.area) and reading.renamed_from is some(from) {
+      result.ended[reading.path] = []
+      changed[reading.renamed_from else reading.path] = reading
+    } else if names.is_folder(reading.path) and reading.renamed_from is some(from) {
       changed[from] = reading
     }
   }
@@ -163,7 +163,7 @@ fn Census.rearrange(edit self, readings: [Reading]) -> Rearranged {
       continue
     }
 
-    to = changed[from].area
+    to = changed[from].path
     if is_removed_folder(changed[from]) {
       result.ended[to].extend(checker.ledger.warned_ids())
     } else {
@@ -201,20 +201,20 @@ fn Census.move_checkers(edit self, new_paths: Map<Text, Text>) {
 fn Census.number_saves(
   edit self,
   order: [Sighting],
-  edit rounds: Map<Text, Round>,
+  edit batches: Map<Text, Batch>,
   now: MonotonicTime,
 ) -> List<Save> {
   claim every folder, checker in old @checkers { identical(@checkers.get(folder), checker) }
 
   var kinds = Map<Text, Map<Text, SaveKind>>(), saves = List<Save>()
-  for folder, round in rounds {
+  for folder, batch in batches {
     is_new = not @checkers.has(folder)
     if is_new {
       @checkers[folder] = Checker.new([], folder, @next_fault, @wait, now)
     }
 
-    kinds[folder] = @checkers[folder].save_kinds(round.files)
-    kinds[folder][names.itself] = if is_new or round.is_renamed { :created } else { :changed }
+    kinds[folder] = @checkers[folder].save_kinds(batch.files)
+    kinds[folder][names.itself] = if is_new or batch.is_renamed { :created } else { :changed }
   }
 
   for Sighting { path, time, is_removed_folder } in order {
@@ -227,7 +227,7 @@ fn Census.number_saves(
 
     @save_count += 1
     save = Save { number: @save_count, folder, area, kind, time }
-    if not is_removed_folder { rounds[folder].saves[area] = save }
+    if not is_removed_folder { batches[folder].saves[area] = save }
     saves.push(save)
   }
 
@@ -235,11 +235,11 @@ fn Census.number_saves(
 }
 
 // Any save of the folder's area, and then any of the folder itself.
-fn saves_of_whole(folder: Str, rounds: Map<Text, Round>) -> List<Save> {
+fn saves_of_whole(folder: Str, batches: Map<Text, Batch>) -> List<Save> {
   if folder.is_empty() { return [] }
   [names.area_of(folder), copy folder].filter_map(path => {
     (parent, name) = names.split(path)
-    copy rounds.get(parent)?.saves.get(name)
+    copy batches.get(parent)?.saves.get(name)
   })
 }
 
@@ -248,21 +248,21 @@ fn saves_of_whole(folder: Str, rounds: Map<Text, Round>) -> List<Save> {
 // a gap as the last parts go.
 fn Census.abandoned_folders(
   self,
-  rounds: Map<Text, Round>,
+  batches: Map<Text, Batch>,
   saves: [Save],
 ) -> Map<Text, List<Save>> {
   var abandoned = Map<Text, List<Save>>()
   for folder, checker in @checkers {
     if checker.atlas.outline(names.frame) is none { continue }
     (parent, area) = names.split(names.area_of(folder))
-    if not @will_have_file(parent, area, rounds) {
-      abandoned[folder] = saves_of_whole(folder, rounds)
+    if not @will_have_file(parent, area, batches) {
+      abandoned[folder] = saves_of_whole(folder, batches)
     }
   }
 
   if abandoned.is_empty() { return abandoned }
   for folder, _ in @checkers {
-    if @will_be_empty(folder, rounds) { continue }
+    if @will_be_empty(folder, batches) { continue }
     for path in names.upward(folder) { abandoned.swap_remove(path) }
   }
 
@@ -275,19 +275,19 @@ fn Census.abandoned_folders(
   Map.of_pairs(abandoned.map((folder, by) => (copy folder, in_order(by))))
 }
 
-fn Census.will_have_file(self, folder: Str, name: Str, rounds: Map<Text, Round>) -> Bool {
-  save = rounds.get(folder)?.saves.get(name) else return @checkers[folder].has_file(name)
+fn Census.will_have_file(self, folder: Str, name: Str, batches: Map<Text, Batch>) -> Bool {
+  save = batches.get(folder)?.saves.get(name) else return @checkers[folder].has_file(name)
   save.kind is not :removed
 }
 
 // Its subfolders don't count. One that can't be read isn't known to be empty.
-fn Census.will_be_empty(self, folder: Str, rounds: Map<Text, Round>) -> Bool {
+fn Census.will_be_empty(self, folder: Str, batches: Map<Text, Batch>) -> Bool {
   checker = @checkers[folder]
   was_readable = not checker.has_problem(names.itself)
-  round = rounds.get(folder) else return was_readable and not checker.has_files()
-  is_readable = if round.own is none { was_readable } else { round.problem() is none }
-  files = checker.files().keys() + round.files.map(file => copy file.area)
-  is_readable and not files.any(name => @will_have_file(folder, name, rounds))
+  batch = batches.get(folder) else return was_readable and not checker.has_files()
+  is_readable = if batch.own is none { was_readable } else { batch.problem() is none }
+  files = checker.files().keys() + batch.files.map(file => copy file.path)
+  is_readable and not files.any(name => @will_have_file(folder, name, batches))
 }
 
 // The frame is checked together with the parts, if one of the `causes` has changed it. It stays
@@ -295,23 +295,23 @@ fn Census.will_be_empty(self, folder: Str, rounds: Map<Text, Round>) -> Bool {
 fn Census.check(
   edit self,
   folder: Str,
-  edit round: Round,
+  edit batch: Batch,
   causes: [Save],
   now: MonotonicTime,
 ) -> List<Notice> {
   var notices = List<Notice>()
-  if round.saves.get(names.itself) is some(save) {
-    notices = @set_problem(folder, names.itself, round.problem(), [save], now)
+  if batch.saves.get(names.itself) is some(save) {
+    notices = @set_problem(folder, names.itself, batch.problem(), [save], now)
   }
 
   if causes.first() is some(save) and @new_frame_of(folder) is some(outline) {
-    round.files.push(frame_reading(outline))
-    round.saves[names.frame] = save
+    batch.files.push(frame_reading(outline))
+    batch.saves[names.frame] = save
   }
 
   edit checker = @checkers[folder]
   checker.number_faults_from(@next_fault)
-  notices.append(checker.apply(replace(edit round.files, []), round.saves, now))
+  notices.append(checker.apply(replace(edit batch.files, []), batch.saves, now))
   @next_fault = checker.ledger.next_id
   notices
 }
@@ -343,7 +343,7 @@ fn Census.set_problem(
 // A folder that has an area file anywhere in it needs a file of its own name beside it.
 fn Census.check_for_areas(
   edit self,
-  rounds: Map<Text, Round>,
+  batches: Map<Text, Batch>,
   saves: [Save],
   now: MonotonicTime,
 ) -> List<Notice> {
@@ -356,7 +356,7 @@ fn Census.check_for_areas(
     (parent, area) = names.split(names.area_of(folder))
     lacks_area = occupied.has(folder) and not @checkers[parent].has_file(area)
     if lacks_area == @checkers[folder].has_problem(names.frame) { continue }
-    var causes = saves_of_whole(folder, rounds).sorted_by(save => save.number)
+    var causes = saves_of_whole(folder, batches).sorted_by(save => save.number)
     if causes.is_empty() {
       causes = saves.filter(save => save.folder.starts_with(folder))
     }

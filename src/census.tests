@@ -190,7 +190,7 @@ test "an empty folder leaves its area a gap, until it's filled or removed" {
       opened by save 1: t3.area created
       opened by save 2: t3/ created
     40: fault 1 is repaired
-      by save 3: {ending.area} {if ending.content is :absent { "removed" } else { "created" }}
+      by save 3: {ending.path} {if ending.content is :absent { "removed" } else { "created" }}
     """
   expect session.printed().count("has no part along it") == 4
 }
@@ -285,7 +285,7 @@ test "a folder keeps its gap while it may have an area file, however deep" {
   session.save(10s, [inner, removed("t.area")])
   session.save(50s, [strip("other.area", 50, 60), ending])
   expect session.summary().starts_with("30: fault 1: borders don't meet in t.area\n")
-  expect session.printed().contains("50: fault 1 is repaired\n  by save 4: {ending.area} {kind}\n")
+  expect session.printed().contains("50: fault 1 is repaired\n  by save 4: {ending.path} {kind}\n")
   expect session.census.fault_count() == 0
 }
 

@@ -10,8 +10,9 @@ import ./outline { Outline }
 import ./remnants { Remnant, Snapshot }
 import ./trades { Regrouping, Trades }
 
-// What a file held after it was saved, created, renamed or removed.
-pub data Reading { area: Text, content: Content, time: Moment, renamed_from: Text? = none }
+// What a file or a folder held after it was saved, created, renamed or removed. A census takes
+// paths from the watched folder. A checker's are from its own, so they're just its areas' names.
+pub data Reading { path: Text, content: Content, time: Moment, renamed_from: Text? = none }
 
 // An unusable file's new name, and what's wrong with it.
 data Move { to: Text, problem: Problem }
@@ -64,7 +65,7 @@ pub fn Checker.new(
 
   var outlines = Map<Text, Outline>(), unusable = Map<Text, Int>()
   var ledger = Ledger.new(folder, first_id, wait)
-  for Reading { area, content, .. } in take files {
+  for Reading { path: area, content, .. } in take files {
     invariant ledger.wait == wait and every _, fault in ledger.faults { fault.due == now + wait }
 
     match take content {
@@ -178,7 +179,7 @@ pub fn Checker.apply(
   now: MonotonicTime,
 ) -> List<Notice> {
   require readings.all(
-    reading => saves.has(reading.area) or @save_kind(reading.area, reading.content) is none
+    reading => saves.has(reading.path) or @save_kind(reading.path, reading.content) is none
   )
   claim @ledger.follows(old @ledger, now)
 
@@ -187,7 +188,7 @@ pub fn Checker.apply(
   spec is_idle = every reading in old readings { (old self).already_has(reading) }
   claim if is_idle { identical(self, old self) and result.is_empty() }
   spec is_one_each = every j in 0..old readings.size {
-    every i in 0..j { (old readings)[i].area != (old readings)[j].area }
+    every i in 0..j { (old readings)[i].path != (old readings)[j].path }
   }
 
   claim every reading in old readings {
@@ -211,7 +212,7 @@ pub fn Checker.apply(
   moves = @moves(readings)
   stand_ins = @stand_ins(moves)
   var notices = @move_faults(moves, saves, now), outlines = List<(Text, Outline?)>()
-  for at, Reading { area, content, .. } in take readings {
+  for at, Reading { path: area, content, .. } in take readings {
     invariant @ledger.follows(old @ledger, now) and keeps_border_faults(@ledger, old @ledger)
     invariant if is_idle {
       identical(self, old self)
@@ -222,7 +223,7 @@ pub fn Checker.apply(
     invariant identical(@atlas, old @atlas)
     invariant every (name, outline) in outlines {
       any done in (old readings)[..at] {
-        done.area == name and (done.content is :unusable(_) or done.outline() == outline)
+        done.path == name and (done.content is :unusable(_) or done.outline() == outline)
       }
     }
 
@@ -232,8 +233,8 @@ pub fn Checker.apply(
 
     invariant every done in (old readings)[..at] {
       if is_one_each and done.content is :drawn(outline) {
-        not @unusable.has(done.area)
-          and (@atlas.outline(done.area) == outline or outlines.any(saved => saved.0 == done.area))
+        not @unusable.has(done.path)
+          and (@atlas.outline(done.path) == outline or outlines.any(saved => saved.0 == done.path))
       }
     }
 
@@ -267,16 +268,16 @@ spec fn Reading.outline(self) -> Outline? {
 
 spec fn Checker.already_has(self, reading: Reading) -> Bool {
   reading.content is :drawn(outline)
-    and @atlas.outline(reading.area) == outline
-    and not @unusable.has(reading.area)
+    and @atlas.outline(reading.path) == outline
+    and not @unusable.has(reading.path)
 }
 
 spec fn is_mended(name: Str, readings: [Reading]) -> Bool {
-  any reading in readings { reading.area == name and reading.content is not :unusable(_) }
+  any reading in readings { reading.path == name and reading.content is not :unusable(_) }
 }
 
 spec fn is_unusable(name: Str, readings: [Reading]) -> Bool {
-  any reading in readings { reading.area == name and reading.content is :unusable(_) }
+  any reading in readings { reading.path == name and reading.content is :unusable(_) }
 }
 
 spec fn new_name(name: Str, moves: Map<Text, Move>) -> Str {
@@ -321,14 +322,14 @@ fn Checker.moves(self, readings: [Reading]) -> Map<Text, Move> {
 
   claim every from, move in result {
     any reading in readings {
-      reading.renamed_from == from and reading.area == move.to and reading.content is :unusable(_)
+      reading.renamed_from == from and reading.path == move.to and reading.content is :unusable(_)
     }
   }
 
   var moves = Map<Text, Move>()
   for reading in readings {
     (some(from), :unusable(problem)) = (reading.renamed_from, reading.content) else continue
-    if @has_file(from) { moves[from] = Move { to: reading.area, problem } }
+    if @has_file(from) { moves[from] = Move { to: reading.path, problem } }
   }
 
   moves
@@ -351,12 +352,12 @@ fn Checker.stand_ins(self, moves: Map<Text, Move>) -> Map<Text, Outline?> {
 pub fn Checker.save_kinds(self, readings: [Reading]) -> Map<Text, SaveKind> {
   claim if every reading in readings { @already_has(reading) } { result.is_empty() }
   claim every reading in readings {
-    result.has(reading.area) or reading.content is not :drawn(_) or @already_has(reading)
+    result.has(reading.path) or reading.content is not :drawn(_) or @already_has(reading)
   }
 
   moved = @stand_ins(@moves(readings))
   var kinds = Map<Text, SaveKind>()
-  for Reading { area, content, .. } in readings {
+  for Reading { path: area, content, .. } in readings {
     is_another = content is :unusable(_) and moved.has(area)
     kinds[area] = @save_kind(area, content) else if is_another { :changed } else { continue }
   }

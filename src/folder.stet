@@ -128,7 +128,8 @@ pub fn Folder.note_fate(edit self, path: Str, fate: Fate) {
   if known.fate is :present { known.fate = fate }
 }
 
-pub data Saved { area: Text, time: Moment, is_removed: Bool }
+// A file or a folder that's known to have changed, and when.
+pub data Saved { path: Text, time: Moment, is_removed: Bool }
 
 // The readings of the folders that have changed, the files that need reading, and the folders that
 // weren't where they should be.
@@ -151,7 +152,7 @@ type Walk {
 // Looks at these folders and the ones that they're in. A missing one is removed only if it's among
 // them, and `is_removed`.
 pub fn Folder.follow(edit self, saved: [Saved], time: Moment) -> Followed {
-  @walk(Map.of(saved, hint => (copy hint.area, copy hint)), :hinted, time)
+  @walk(Map.of(saved, hint => (copy hint.path, copy hint)), :hinted, time)
 }
 
 fn Folder.walk(edit self, take hints: Map<Text, Saved>, care: Care, time: Moment) -> Followed {
@@ -174,9 +175,9 @@ fn Folder.walk(edit self, take hints: Map<Text, Saved>, care: Care, time: Moment
   take walk.followed
 }
 
-fn Walk.report(edit self, area: Str, take content: Content, take renamed_from: Text?) {
-  time = @hints.get(area)?.time else @time
-  @followed.readings.push(Reading { area, content, time, renamed_from })
+fn Walk.report(edit self, path: Str, take content: Content, take renamed_from: Text?) {
+  time = @hints.get(path)?.time else @time
+  @followed.readings.push(Reading { path, content, time, renamed_from })
 }
 
 fn Walk.visit(edit self, visit: Visit, edit listing: Listing, sight: Sight?) {
@@ -257,8 +258,8 @@ pub fn Folder.read_all(edit self, time: Moment) -> List<Reading> {
   var followed = @walk(Map(), :all_files, time)
   for files in followed.files.chunks_by(path => names.split(path).0) {
     opened = @open_around(files[0]) else continue
-    for area in files {
-      followed.readings.push(Reading { area, content: @read(opened, area).content, time })
+    for path in files {
+      followed.readings.push(Reading { path, content: @read(opened, path).content, time })
     }
   }
 
@@ -278,16 +279,16 @@ fn Folder.open_around(self, path: Str) -> io.Folder? {
 // whose next save may have begun, unless that's the same as at the last try.
 pub fn Folder.read_whole(edit self, saved: [Saved]) -> List<Reading> {
   var readings = List<Reading>()
-  for files in saved.chunks_by(file => names.split(file.area).0) {
-    opened = @open_around(files[0].area) else continue
-    for Saved { area, time, is_removed } in files {
-      (folder, name) = names.split(area)
+  for files in saved.chunks_by(file => names.split(file.path).0) {
+    opened = @open_around(files[0].path) else continue
+    for Saved { path, time, is_removed } in files {
+      (folder, name) = names.split(path)
       last_try = copy @listings[folder].stats.get(name)
-      Attempt { content, stat, size } = @read(opened, area)
-      may_be_mid_save = if stat is none { not is_removed } else { @is_being_written(area) }
+      Attempt { content, stat, size } = @read(opened, path)
+      may_be_mid_save = if stat is none { not is_removed } else { @is_being_written(path) }
       is_still = stat_of(opened, name) == stat and (size is none or size == stat?.size)
       if is_still and (stat == last_try or not may_be_mid_save) {
-        readings.push(Reading { area, content, time })
+        readings.push(Reading { path, content, time })
       }
     }
   }

@@ -13,9 +13,9 @@ pub type Patch = enclosed(Size) | open_gap(Size)
 
 // The outside of the map, or the ground that has no area, or more than one, beside a contour
 // from one crossing to the next.
-type Bank = outside | empty(Spot, Spot) | crowded(Spot, Spot)
+type Flank = outside | empty(Spot, Spot) | crowded(Spot, Spot)
 
-fn Bank.of(part: Span, area_count: Int) -> Bank {
+fn Flank.of(part: Span, area_count: Int) -> Flank {
   (first, last) = part.ends_in_order()
   if area_count == 0 { :empty(first, last) } else { :crowded(first, last) }
 }
@@ -33,9 +33,9 @@ pub data Terrain { contours: List<Segment> = [], given_up: List<List<Segment>> =
 
 pub type Ground {
   contours: Loops,
-  surveyed: BoxTree<Segment>,       // the contours whose banks have labels
+  surveyed: BoxTree<Segment>,       // the contours whose flanks have labels
   parts: Map<Segment, List<Span>>,  // of each of those, cut at its crossings
-  labels: Map<Bank, Size>,          // the same for all the banks of a patch
+  labels: Map<Flank, Size>,         // the same for all the flanks of a patch
   open_gaps: BoxTree<OpenGap>,
 }
 
@@ -55,21 +55,21 @@ pub fn Ground.new(terrain: Terrain, places: [Bounds]) -> Ground {
     contours,
     surveyed: BoxTree.new(survey.visited.keys()),
     parts: survey.parts,
-    labels: Map.of_pairs(survey.numbers.map((bank, number) => (bank, labels[number]))),
+    labels: Map.of_pairs(survey.numbers.map((flank, number) => (flank, labels[number]))),
     open_gaps: BoxTree.new(List.filled_by(terrain.given_up.size, position => {
       OpenGap { position, loops: BoxTree.new(terrain.given_up[position]) }
     })),
   }
 }
 
-// A walk from contour to contour, which joins up their banks.
+// A walk from contour to contour, which joins up their flanks.
 type Survey {
   waiting: List<Segment> = [],
   visited: Set<Segment> = Set(),
   parts: Map<Segment, List<Span>> = Map(),
   spokes: Map<Spot, List<Span>> = Map(),  // the parts that leave each spot, whichever way they run
   faulty: List<(Span, Int)> = [],  // those with faulty ground on the left, and its count of areas
-  numbers: Map<Bank, Size> = Map(),
+  numbers: Map<Flank, Size> = Map(),
   patches: UnionFind,
 }
 
@@ -84,8 +84,8 @@ fn Survey.enter(edit self, place: Bounds, contours: Loops) {
   }
 }
 
-// Two banks are of one patch if one is due east of the other. That joins an island's rim to the rim
-// around it.
+// Two flanks are of one patch if one is due east of the other. That joins an island's rim to the
+// rim around it.
 fn Survey.visit(edit self, contour: Segment, contours: Loops) {
   met = edges.meeting(contour, contours.segments)
   @waiting.extend(met)
@@ -95,32 +95,32 @@ fn Survey.visit(edit self, contour: Segment, contours: Loops) {
     area_count = contours.winding_left_of(spoke)
     if area_count == 1 { continue }
     @faulty.push((spoke, area_count))
-    var across = Bank.outside
+    var across = Flank.outside
     if edges.first_east_of(spoke, contours.segments) is some(east) {
       theirs = @parts.get_or_insert_by(
         east,
         () => Span.of(east).cut(edges.meeting(east, contours.segments)),
       )
-      across = Bank.of(edges.part_east_of(spoke, theirs), area_count)
+      across = Flank.of(edges.part_east_of(spoke, theirs), area_count)
       @waiting.push(east)
     }
 
-    @link(Bank.of(spoke, area_count), across)
+    @link(Flank.of(spoke, area_count), across)
   }
 }
 
-// So are two banks that meet at a crossing or a corner.
+// So are two flanks that meet at a crossing or a corner.
 fn Survey.link_corners(edit self) {
   for (spoke, area_count) in replace(edit @faulty, []) {
     others = @spokes[spoke.from].filter(other => other != spoke)
     if gaps.sharpest_right(spoke.reversed(), others) is some(next) {
-      @link(Bank.of(spoke, area_count), Bank.of(next, area_count))
+      @link(Flank.of(spoke, area_count), Flank.of(next, area_count))
     }
   }
 }
 
-fn Survey.link(edit self, one: Bank, other: Bank) {
-  for bank in [one, other] { _ = @numbers.get_or_insert(bank, @numbers.size) }
+fn Survey.link(edit self, one: Flank, other: Flank) {
+  for flank in [one, other] { _ = @numbers.get_or_insert(flank, @numbers.size) }
   _ = @patches.union(@numbers[one], @numbers[other])
 }
 
@@ -130,16 +130,16 @@ pub fn Ground.patch_left_of(self, probe: Span) -> Patch? {
   if area_count == 1 { return none }
   east = edges.first_east_of(probe, @contours.segments) else return @patch(:outside, probe)
   if @parts.get(east) is some(parts) {
-    bank = Bank.of(edges.part_east_of(probe, parts), area_count)
-    if @labels.has(bank) { return @patch(bank, probe) }
+    flank = Flank.of(edges.part_east_of(probe, parts), area_count)
+    if @labels.has(flank) { return @patch(flank, probe) }
   }
 
   // The way east from an open gap may end at a shore that's far from the survey.
   if area_count == 0 { @patch(:outside, probe) } else { none }
 }
 
-fn Ground.patch(self, bank: Bank, probe: Span) -> Patch? {
-  label = @labels[bank]
+fn Ground.patch(self, flank: Flank, probe: Span) -> Patch? {
+  label = @labels[flank]
   if label != @labels[:outside] { return :enclosed(label) }
   var found: Patch? = none
   start = probe.from.floor()

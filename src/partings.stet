@@ -8,13 +8,13 @@ import ./loops { Loops }
 import ./spans { Span }
 
 // An edge that an area had, with ground behind it that's been given up.
-data Former { area: Text, segment: Segment }
+data FormerEdge { area: Text, segment: Segment }
 
-Former is Bounded {
+FormerEdge is Bounded {
   fn bounds(self) -> Bounds { @segment.bounds() }
 }
 
-pub type Partings { formers: List<Former> = [] }
+pub type Partings { former_edges: List<FormerEdge> = [] }
 
 pub fn Partings.new() -> Partings { Partings {} }
 
@@ -28,24 +28,24 @@ pub fn Partings.update(
   loops: Loops,
 ) -> Map<Text, List<Segment>> {
   renamed = new_names(revisions)
-  for edit former in @formers {
+  for edit former in @former_edges {
     if renamed.get(former.area) is some(name) { former.area = name }
   }
 
   // Most of a large edit is inland.
   for Revision { area, lost, .. } in revisions {
     if atlas.is_loose(area) {
-      @formers.extend(lost.map(segment => Former { area, segment }))
+      @former_edges.extend(lost.map(segment => FormerEdge { area, segment }))
     }
   }
 
-  @formers.retain(former => {
+  @former_edges.retain(former => {
     not loops.banks_of(Span.of(former.segment.reversed())).is_empty()
   })
 
-  var borders = List<(Text, Former)>(), parted = Map<Text, List<Segment>>()
-  index = BoxTree.new(copy @formers)
-  for Former { area, segment } in @formers {
+  var borders = List<(Text, FormerEdge)>(), parted = Map<Text, List<Segment>>()
+  index = BoxTree.new(copy @former_edges)
+  for FormerEdge { area, segment } in @former_edges {
     index.each_near(segment.bounds(), other => {
       if other.area != area and other.segment.runs_against(segment) { borders.push((area, other)) }
     })

@@ -54,7 +54,7 @@ pub fn Renamings.complete(edit self, take readings: List<Reading>) -> List<Readi
     linked.get_or_insert(from, []).push(name)
   }
 
-  var ready = Set.of(readings.map(reading => copy reading.area))
+  var ready = Set.of(readings.map(reading => copy reading.path))
   var missing = linked.keys().filter(name => not ready.has(name))
   while missing.pop() is some(name) {
     for other in linked[name] {
@@ -62,9 +62,9 @@ pub fn Renamings.complete(edit self, take readings: List<Reading>) -> List<Readi
     }
   }
 
-  readings.retain(reading => ready.has(reading.area))
+  readings.retain(reading => ready.has(reading.path))
   for edit reading in readings {
-    if @origins.swap_remove(reading.area) is some(origin) and origin != reading.area {
+    if @origins.swap_remove(reading.path) is some(origin) and origin != reading.path {
       reading.renamed_from = origin
     }
   }

@@ -8,7 +8,7 @@ import ./outline { Outline }
 import ./report
 
 pub fn reading(path: Str, take content: Content) -> Reading {
-  Reading { area: path, content, time: Moment.epoch() }
+  Reading { path, content, time: Moment.epoch() }
 }
 
 pub fn drawn(path: Str, outline: Outline) -> Reading { reading(path, :drawn(outline)) }

@@ -12,10 +12,10 @@ pub type Rim {
   hull: List<Spot>,  // a few corners that surround the spans
   chord: Wall?,      // joins the two ends, if the spans run on from one another
   headings: Fan?,    // none if they vary too much
-  content: Content,
+  subtree: Subtree,
 }
 
-type Content = single(Span) | halves(Box<(Rim, Rim)>)
+type Subtree = single(Span) | halves(Box<(Rim, Rim)>)
 
 const max_hull_corners = 8
 
@@ -43,7 +43,7 @@ fn Rim.of(spans: [Span]) -> Rim {
       hull: [span.from, span.to],
       chord: Wall.of(span),
       headings: Fan.of(heading_of(span)),
-      content: :single(span),
+      subtree: :single(span),
     }
   }
 
@@ -60,7 +60,7 @@ fn Rim.of(spans: [Span]) -> Rim {
     hull: if hull.size <= max_hull_corners { hull } else { corners_of(bounds) },
     chord,
     headings: if second.headings is some(fan) { first.headings?.union(fan) } else { none },
-    content: :halves(Box.of((first, second))),
+    subtree: :halves(Box.of((first, second))),
   }
 }
 
@@ -108,7 +108,7 @@ pub fn Rim.has_facing(self, source: Span, targets: Rim) -> Bool {
 // The lines that run into one of the spans that head against this heading, if any do.
 fn Rim.aim(self, beam: Beam, heading: Heading) -> Beam? {
   if @headings is some(fan) and not fan.heads_against(heading) { return none }
-  match @content {
+  match @subtree {
     :single(span) => beam.stopped_by(Wall.of(span))
     :halves(_) if not beam.may_enter(@hull, @bounds) => none
     :halves(both) => both.0.aim(beam, heading) else both.1.aim(beam, heading)
@@ -133,18 +133,18 @@ fn Rim.obstacle_within(self, reach: Int, beam: Beam, targets: Rim) -> Wall? {
   home = beam.source.bounds()
   if @bounds.distance(home) > reach or not beam.may_enter(@hull, @bounds) { return none }
   if @chord is some(chord)
-      and (@content is :single(_) or not (@bounds.meets(home) or targets.reaches(@bounds)))
+      and (@subtree is :single(_) or not (@bounds.meets(home) or targets.reaches(@bounds)))
       and beam.stop != chord
       and beam.stopped_by(chord) is not none {
     return chord
   }
 
-  :halves(both) = @content else return none
+  :halves(both) = @subtree else return none
   both.0.obstacle_within(reach, beam, targets) else both.1.obstacle_within(reach, beam, targets)
 }
 
 fn Rim.reaches(self, place: Bounds) -> Bool {
   if not @bounds.meets(place) { return false }
-  :halves(both) = @content else return true
+  :halves(both) = @subtree else return true
   both.0.reaches(place) or both.1.reaches(place)
 }

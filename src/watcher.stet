@@ -33,8 +33,8 @@ data Noticed { since: MonotonicTime, time: Moment, progress: Progress = :finishe
 
 fn Noticed.now() -> Noticed { Noticed { since: Clock.monotonic(), time: Clock.now() } }
 
-fn Noticed.saved(self, area: Str) -> Saved {
-  Saved { area, time: @time, is_removed: @progress is :removed(_) }
+fn Noticed.saved(self, path: Str) -> Saved {
+  Saved { path, time: @time, is_removed: @progress is :removed(_) }
 }
 
 type Watcher {
@@ -224,17 +224,17 @@ fn Watcher.check_saves(edit self) {
   }
 
   finished = due.filter(((name, noticed)) => not @is_half_written(name, noticed))
-  saved = finished.map(((area, noticed)) => noticed.saved(area))
+  saved = finished.map(((path, noticed)) => noticed.saved(path))
 
   // A renaming during the reading may have put another file under a name.
   var whole = @folder.read_whole(saved)
   meanwhile = @next_changes(10ms) else []
   renamed = renamed_names(meanwhile)
-  whole.retain(reading => not renamed.has(reading.area))
+  whole.retain(reading => not renamed.has(reading.path))
   readings = @renamings.complete(whole)
 
   // The rest go to the back of the line.
-  done = Set.of(readings.map(reading => copy reading.area))
+  done = Set.of(readings.map(reading => copy reading.path))
   for (name, noticed) in due {
     if not done.has(name) {
       @unread[name] = Noticed { ..noticed, since: Clock.monotonic() }
@@ -256,7 +256,7 @@ fn Watcher.follow_folders(edit self, held: Set<Text>) -> Followed {
   now = Noticed.now()
   followed = @folder.follow(saved, now.time)
   @take_unread_along(followed.readings)
-  for path in followed.readings.map(reading => copy reading.area) + followed.files {
+  for path in followed.readings.map(reading => copy reading.path) + followed.files {
     @note_if_new(path, names.nearest(path, @unread).map(around => @unread[around]) else now)
   }
 
@@ -269,7 +269,7 @@ fn Watcher.take_unread_along(edit self, folders: [Reading]) {
   var new_paths = Map<Text, Text>()
   for reading in folders {
     if reading.content is not :absent and reading.renamed_from is some(from) {
-      new_paths[from] = reading.area
+      new_paths[from] = reading.path
     }
   }
 
@@ -289,7 +289,7 @@ fn merged(folders: [Reading], take files: List<Reading>, order: [Text]) -> List<
   var positions = Map<Text, Int>()
   for at, path in order { positions[path] = at }
   files.extend(folders)
-  files.sort_by_int(reading => positions[reading.area])
+  files.sort_by_int(reading => positions[reading.path])
   files
 }
 
