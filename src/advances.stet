@@ -4,19 +4,12 @@ import graph { UnionFind }
 import ./atlas { Atlas, Revision, new_names }
 import ./box_tree { BoxTree }
 import ./edges
-import ./geometry { Bounded, Bounds, Segment }
-import ./loops { Loops }
-
-// What a save changed in one place.
-data Change { loops: BoxTree<Segment> }
-
-Change is Bounded {
-  fn bounds(self) -> Bounds { @loops.extent() else panic("it has loops") }
-}
+import ./geometry { Segment }
+import ./loops { Figure, Loops }
 
 // A change that took ground which the area didn't have before the first of its recent saves.
 data Advance {
-  change: Change,
+  change: Figure,              // what one save changed in one place
   joined: List<Segment> = [],  // the outer edges that it gave their first partner
   filled: List<Segment> = [],  // the banks of gaps that it gave theirs
   // strokes with this change in them, that the inspector has dropped
@@ -115,7 +108,7 @@ fn add_save(
     for advance in earlier.advances.take() {
       if not changes.any_near(advance.change.bounds(), _ => true) {
         earlier.advances.push(advance)
-      } else if edges.share_ground(advance.change.loops, held) {
+      } else if edges.share_ground(advance.change.segments, held) {
         earlier.advances.push(advance.reworked(changes, hidden, past, edit outcome.strokes))
       } else {
         outcome.freed.extend(advance.joined + advance.filled)
@@ -125,7 +118,7 @@ fn add_save(
   }
 
   for change in changes.items {
-    if not edges.share_ground(change.loops, held) { continue }
+    if not edges.share_ground(change.segments, held) { continue }
     var advance = Advance { change }
     advance.note_partners(change, past)
     save.advances.push(advance)
@@ -135,21 +128,20 @@ fn add_save(
 }
 
 // Loops whose bounds meet are in one place, so an area that grows all round takes only a ring.
-fn by_place(loops: [Segment]) -> List<Change> {
+fn by_place(loops: [Segment]) -> List<Figure> {
   clusters = edges.grouped(loops, edges.cluster_labels(loops))
-  extents = clusters.map(cluster => edges.extent(cluster))
+  extents = clusters.map(cluster => geometry.extent(cluster))
   (index, count) = (box_tree.index(extents), extents.size)
   var places = UnionFind.new()
   for at, extent in extents {
     index.each_near(extent, other => { _ = places.union(at, other.position) })
   }
 
-  edges.grouped(clusters, places.labels(count))
-    .map(own => Change { loops: BoxTree.new(own.join([])) })
+  edges.grouped(clusters, places.labels(count)).map(own => Figure.new(own.join([])))
 }
 
-fn Advance.note_partners(edit self, change: Change, past: Past) {
-  partnered = divided(divided(reversed(change.loops.items), past.single).along, past.banks)
+fn Advance.note_partners(edit self, change: Figure, past: Past) {
+  partnered = divided(divided(reversed(change.segments.items), past.single).along, past.banks)
   @filled.extend(partnered.along)
   @joined.extend(partnered.apart)
 }
@@ -177,17 +169,17 @@ fn reversed(segments: [Segment]) -> List<Segment> { segments.map(segment => segm
 // those that rework it.
 fn Advance.reworked(
   take self,
-  changes: BoxTree<Change>,
+  changes: BoxTree<Figure>,
   hidden: BoxTree<Segment>,
   past: Past,
   edit strokes: List<Segment>,
 ) -> Advance {
-  reopened = BoxTree.new(reversed(divided(@change.loops.items, hidden).along + @doubled))
+  reopened = BoxTree.new(reversed(divided(@change.segments.items, hidden).along + @doubled))
   changes.each_near(@change.bounds(), change => {
     @note_partners(change, past)
-    if edges.run_along(change.loops.items, reopened) {
-      strokes.extend(change.loops.items)
-      @doubled.extend(change.loops.items)
+    if edges.run_along(change.segments.items, reopened) {
+      strokes.extend(change.segments.items)
+      @doubled.extend(change.segments.items)
     }
   })
 
@@ -209,14 +201,14 @@ fn Advances.follow_renamings(edit self, revisions: [Revision]) -> Set<Text> {
 // undoing it will need them, or it would seem to give up ground.
 pub fn Advances.keep_forgotten(edit self, forgotten: [List<Segment>]) {
   if forgotten.is_empty() { return }
-  index = box_tree.index(forgotten.map(loops => edges.extent(loops)))
+  index = box_tree.index(forgotten.map(loops => geometry.extent(loops)))
   var left = forgotten.map(loops => BoxTree.new(loops))
   for _, edit saves in @saves {
     for edit save in reverse saves {
       for edit advance in save.advances {
         for at in index.positions_near(advance.change.bounds()) {
           edit loops = left[index.items[at].position]
-          if edges.run_along(advance.change.loops.items, loops) {
+          if edges.run_along(advance.change.segments.items, loops) {
             advance.forgotten.extend(replace(edit loops, BoxTree.new([])).items)
           }
         }

@@ -1,7 +1,7 @@
 // All the areas' outlines, and the stretches of their edges that have no partner.
 import ./box_tree { BoxTree, Marker }
 import ./edges
-import ./geometry { Bounded, Bounds, Crossing, Segment }
+import ./geometry { Bounded, Bounds, Segment }
 import ./outline { Outline }
 import ./spans { Span }
 
@@ -113,7 +113,7 @@ fn Atlas.recheck_around(edit self, revisions: [Revision]) {
   @index = index_of(@outlines)
   var affected = Set<Text>()
   for revision in revisions {
-    place = edges.extent(revision.loops())
+    place = geometry.extent(revision.loops())
     if revision.exists { affected.add(revision.area) }
     @index.each_near(place, marker => { affected.add(@outlines.key_at(marker.position)) })
   }

@@ -15,7 +15,7 @@ pub fn culprits(opened: [Finding], revisions: [Revision]) -> List<Set<Text>> {
 
   index = box_tree.index(flaws.map(((_, flaw)) => flaw.span))
   for revision in revisions {
-    place = edges.extent(revision.loops())
+    place = geometry.extent(revision.loops())
     if not index.any_near(place, _ => true) { continue }
     loops = BoxTree.new(revision.loops())
     index.each_near(place, marker => {

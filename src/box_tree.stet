@@ -56,7 +56,7 @@ fn arrange<T: Bounded>(edit items: [T]) {
 fn halve<T: Bounded>(edit items: [T]) {
   claim is_permutation(items, old items)
 
-  bounds = extent(items)
+  bounds = geometry.extent(items)
   is_wide = bounds.high.x - bounds.low.x >= bounds.high.y - bounds.low.y
   var middles = items.map(item => twice_middle(item.bounds(), is_wide))
   sorted.select_nth(edit middles, items.size / 2, (a, b) => a < b)
@@ -84,7 +84,7 @@ fn add_nodes<T: Bounded>(items: [T], first: Size, end: Size, edit nodes: List<No
   own = nodes.size
   nodes.push(Node { bounds: items[first].bounds(), first, end, next: own + 1 })
   if nodes[own].is_leaf() {
-    nodes[own].bounds = extent(items[first..end])
+    nodes[own].bounds = geometry.extent(items[first..end])
     return
   }
 
@@ -94,15 +94,6 @@ fn add_nodes<T: Bounded>(items: [T], first: Size, end: Size, edit nodes: List<No
   add_nodes(items, middle, end, edit nodes)
   bounds = nodes[own + 1].bounds.union(nodes[second].bounds)
   nodes[own] = Node { bounds, first, end, next: nodes.size }
-}
-
-fn extent<T: Bounded>(items: [T]) -> Bounds {
-  require not items.is_empty()
-  claim every item in items { result.holds(item.bounds()) }
-
-  var bounds = items[0].bounds()
-  for item in items { bounds = bounds.union(item.bounds()) }
-  bounds
 }
 
 fn twice_middle(bounds: Bounds, along_x: Bool) -> Int {

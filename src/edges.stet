@@ -1,7 +1,7 @@
 // Calculations on collections of segments.
 import graph { UnionFind }
 import ./box_tree { BoxTree }
-import ./geometry { Bounded, Bounds, Point, Segment, max_coordinate }
+import ./geometry { Bounds, Point, Segment, max_coordinate }
 import ./spans { Level, Span, Spot }
 
 // Cuts the segment wherever one of `others` ends on it. The pieces are in order.
@@ -224,13 +224,4 @@ pub fn grouped<T: Copy>(items: [T], labels: [Size]) -> List<List<T>> {
   var groups = Map<Size, List<T>>()
   for at, item in items { groups.get_or_insert(labels[at], []).push(item) }
   groups.values()
-}
-
-// The smallest rectangle around the segments, or other items.
-pub fn extent<T: Bounded>(segments: [T]) -> Bounds {
-  require not segments.is_empty()
-
-  var bounds = segments[0].bounds()
-  for segment in segments { bounds = bounds.union(segment.bounds()) }
-  bounds
 }

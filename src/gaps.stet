@@ -12,7 +12,7 @@ pub data Enclosed { shores: Set<Span>, ferries: List<(Spot, Spot)> = [] }
 pub fn enclosing(shores: [Span]) -> Enclosed {
   Circuits { rims, coasts } = circuits(shores)
   var enclosed = Enclosed { shores: Set.of(rims.join([])) }
-  extents = BoxTree.new(rims.map(rim => edges.extent(rim)))
+  extents = BoxTree.new(rims.map(rim => geometry.extent(rim)))
   nearby = coasts.map(coast => (east_tip(coast), copy coast)).filter(((tip, _)) => {
     extents.any_near(Segment { from: tip, to: tip }.bounds(), extent => tip.x < extent.high.x)
   })

@@ -61,6 +61,16 @@ pub Segment is Bounded {
   }
 }
 
+// The smallest rectangle around all the items.
+pub fn extent<T: Bounded>(items: [T]) -> Bounds {
+  require not items.is_empty()
+  claim every item in items { result.holds(item.bounds()) }
+
+  var bounds = items[0].bounds()
+  for item in items { bounds = bounds.union(item.bounds()) }
+  bounds
+}
+
 pub fn Segment.reversed(self) -> Segment { Segment { from: @to, to: @from } }
 
 pub fn Segment.ends_in_order(self) -> (Point, Point) {
@@ -152,13 +162,6 @@ pub fn Segment.crossing(self, other: Segment) -> Crossing? {
   }
 
   Crossing { nearest, is_exact: @has(nearest) and other.has(nearest) }
-}
-
-// Whether this segment, which crosses both, gets to `one` before it gets to `other`.
-pub fn Segment.reaches_before(self, one: Segment, other: Segment) -> Bool {
-  ((part, whole), (other_part, other_whole)) = (@fraction_to(one), @fraction_to(other))
-  scaled = other_whole.mul_div(part, whole, :floor) else panic("the fraction is from 0 to 1")
-  scaled < other_part
 }
 
 // How far along this segment another crosses it, as a part of a whole.

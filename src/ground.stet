@@ -1,11 +1,11 @@
 // Divides faulty ground, which is in a gap or in several areas, into connected patches. A fault's
 // flaws are only its rim, so this is how to tell that its middle is still there.
 import graph { UnionFind }
-import ./box_tree { BoxTree }
+import ./box_tree { BoxTree, Marker }
 import ./edges
 import ./gaps
-import ./geometry { Bounded, Bounds, Segment }
-import ./loops { Loops }
+import ./geometry { Bounds, Segment }
+import ./loops { Figure, Loops }
 import ./spans { Span, Spot }
 
 // Names a patch of one Ground. Patches that touch only at a point are separate.
@@ -20,13 +20,6 @@ fn Flank.of(part: Span, area_count: Int) -> Flank {
   if area_count == 0 { :empty(first, last) } else { :crowded(first, last) }
 }
 
-// Loops that go clockwise around ground that was given up.
-data OpenGap { position: Size, loops: BoxTree<Segment> }
-
-OpenGap is Bounded {
-  fn bounds(self) -> Bounds { @loops.extent() else panic("a gap has a rim") }
-}
-
 // The map at one check. Empty ground that's joined to the outside is faulty only where one of the
 // sets of loops in `given_up` goes clockwise around it.
 pub data Terrain { contours: List<Segment> = [], given_up: List<List<Segment>> = [] }
@@ -36,7 +29,8 @@ pub type Ground {
   surveyed: BoxTree<Segment>,       // the contours whose flanks have labels
   parts: Map<Segment, List<Span>>,  // of each of those, cut at its crossings
   labels: Map<Flank, Size>,         // the same for all the flanks of a patch
-  open_gaps: BoxTree<OpenGap>,
+  open_gaps: List<Figure>,          // each goes clockwise around ground that was given up
+  open_gap_index: BoxTree<Marker>,
 }
 
 // Finds the patches that reach into these places. A whole map would take too long for each save.
@@ -51,14 +45,14 @@ pub fn Ground.new(terrain: Terrain, places: [Bounds]) -> Ground {
 
   survey.link_corners()
   labels = survey.patches.labels(survey.numbers.size)
+  open_gaps = terrain.given_up.map(segments => Figure.new(segments))
   Ground {
     contours,
     surveyed: BoxTree.new(survey.visited.keys()),
     parts: survey.parts,
     labels: Map.of_pairs(survey.numbers.map((flank, number) => (flank, labels[number]))),
-    open_gaps: BoxTree.new(List.filled_by(terrain.given_up.size, position => {
-      OpenGap { position, loops: BoxTree.new(terrain.given_up[position]) }
-    })),
+    open_gap_index: box_tree.index(open_gaps),
+    open_gaps,
   }
 }
 
@@ -143,8 +137,10 @@ fn Ground.patch(self, flank: Flank, probe: Span) -> Patch? {
   if label != @labels[:outside] { return :enclosed(label) }
   var found: Patch? = none
   start = probe.from.floor()
-  @open_gaps.each_near(Bounds { low: start, high: start }, gap => {
-    if edges.winding_left_of(probe, gap.loops) < 0 { found = :open_gap(gap.position) }
+  @open_gap_index.each_near(Bounds { low: start, high: start }, gap => {
+    if edges.winding_left_of(probe, @open_gaps[gap.position].segments) < 0 {
+      found = :open_gap(gap.position)
+    }
   })
 
   found
@@ -153,7 +149,10 @@ fn Ground.patch(self, flank: Flank, probe: Span) -> Patch? {
 // The edges of any patch that meet this span.
 fn Ground.rims_meeting(self, span: Span) -> List<Segment> {
   var met = span.meeting(@contours.segments)
-  @open_gaps.each_near(span.bounds(), gap => met.extend(span.meeting(gap.loops)))
+  @open_gap_index.each_near(span.bounds(), gap => {
+    met.extend(span.meeting(@open_gaps[gap.position].segments))
+  })
+
   met
 }
 

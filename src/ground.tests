@@ -8,7 +8,7 @@ fn ground_of(outlines: [Outline], given_up: [List<Segment>] = []) -> Ground {
   var named = Map<Text, Outline>()
   for at, outline in outlines { named["{at}"] = outline }
   terrain = Terrain { contours: Atlas.new(named).contours(), given_up }
-  Ground.new(terrain, [edges.extent(terrain.contours)])
+  Ground.new(terrain, [geometry.extent(terrain.contours)])
 }
 
 fn Ground.at(self, x: Int, y: Int) -> Patch? { @patch_left_of(span(x, y, x + 1, y)) }

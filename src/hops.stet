@@ -51,7 +51,7 @@ pub fn pair_nearest(
   var paired = Map<Int, Int>(), reach = 0
   var is_used = List.filled(sources.size, false), is_taken = List.filled(targets.size, false)
   if sources.is_empty() or targets.is_empty() { return paired }
-  (index, all) = (box_tree.index(targets), edges.extent(sources + targets))
+  (index, all) = (box_tree.index(targets), geometry.extent(sources + targets))
   loop {
     invariant every target, source in paired {
       0 <= source < sources.size and 0 <= target < targets.size and may_pair(source, target)

@@ -2,7 +2,7 @@
 import ./atlas { Atlas, Revision }
 import ./box_tree { BoxTree, Marker }
 import ./edges
-import ./geometry { Bounded, Bounds, Segment }
+import ./geometry { Bounded, Bounds }
 import ./hops { RingEdits }
 import ./inspection { Finding, Flaw, FlawKind, areas_of, involves, spans_near }
 import ./remnants { Remnant }
@@ -330,7 +330,7 @@ data Leads {
 fn Leads.of(upheavals: Map<Int, Upheaval>) -> Leads {
   markers = upheavals.map((position, upheaval) => Marker {
     position,
-    place: edges.extent(upheaval.reach.map(change => change.place) + [upheaval.place]),
+    place: geometry.extent(upheaval.reach.map(change => change.place) + [upheaval.place]),
   })
 
   var leads = Leads { by_reach: BoxTree.new(markers) }
@@ -399,12 +399,9 @@ fn unbroken_edits(revisions: [Revision], areas: Set<Text>) -> BoxTree<Edit> {
   for revision in revisions {
     if not areas.has(revision.area) { continue }
     loops = revision.loops()
-    var parts = Map<Size, List<Segment>>()
-    for at, label in edges.cluster_labels(loops) { parts.get_or_insert(label, []).push(loops[at]) }
-    edits.extend(parts.map((_, segments) => Edit {
-      area: revision.area,
-      place: edges.extent(segments),
-    }))
+    for segments in edges.grouped(loops, edges.cluster_labels(loops)) {
+      edits.push(Edit { area: revision.area, place: geometry.extent(segments) })
+    }
   }
 
   BoxTree.new(edits)
@@ -425,8 +422,8 @@ fn Upheaval.of(flaws: [Flaw], left: [Flaw], atlas: Atlas, edits: BoxTree<Edit>) 
   Upheaval {
     areas: areas_of(flaws),
     makeup: makeup_of(flaws),
-    place: edges.extent(flaws),
-    reach: edits_near(edges.extent(flaws), edits),
+    place: geometry.extent(flaws),
+    reach: edits_near(geometry.extent(flaws), edits),
     redrawn_by: Set.of(redrawn.map(flaw => copy flaw.area)),
     left_unmatched: left.is_empty()
       and not flaws.any(flaw => atlas.has_partner(flaw.area, flaw.span)),
@@ -460,7 +457,7 @@ fn Upheaval.may_have_hopped(self) -> Bool { @left_unmatched and @redrawn_by.size
 fn Upheavals.moved_here(self, flaws: [Flaw], leads: Leads) -> List<Int> {
   claim every fault in result { @is_related(fault, flaws) }
 
-  (areas, place, makeup) = (areas_of(flaws), edges.extent(flaws), makeup_of(flaws))
+  (areas, place, makeup) = (areas_of(flaws), geometry.extent(flaws), makeup_of(flaws))
   may_be_overlap = makeup != :overlaps or has_two_sides(edits_near(place, @edits), areas, place)
   makeups = Makeup.all.filter(other => other != :overlaps or may_be_overlap)
   candidates = leads.to(place, areas, fault => @by_fault[fault].has_same_areas(areas))
@@ -492,7 +489,7 @@ fn Landing.of(
   areas = areas_of(flaws)
   owners = Set.of(flaws.filter_map(flaw => older(reshaped, heirs.get(flaw))))
   newcomers = areas.difference(areas_of(owners.keys().flat_map(fault => copy open[fault])))
-  Landing { flaws, areas, place: edges.extent(flaws), newcomers }
+  Landing { flaws, areas, place: geometry.extent(flaws), newcomers }
 }
 
 // A fault that's not `accounted` for has moved to the nearest landing that it leads to, and that

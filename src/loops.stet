@@ -5,15 +5,20 @@ import ./edges { Probe }
 import ./geometry { Bounded, Bounds, Point, Segment }
 import ./spans { Span }
 
-// Loops that are joined at their corners.
-data Knot { segments: BoxTree<Segment> }
+// Closed loops that lie together, as one item of a tree.
+pub type Figure { pub readonly segments: BoxTree<Segment> }
 
-Knot is Bounded {
+pub fn Figure.new(take segments: List<Segment>) -> Figure {
+  Figure { segments: BoxTree.new(segments) }
+}
+
+pub Figure is Bounded {
   fn bounds(self) -> Bounds { @segments.extent() else panic("it has segments") }
 }
 
-// There are no `knots` if there would be only one.
-pub type Loops { pub readonly segments: BoxTree<Segment>, knots: BoxTree<Knot> }
+// Each of the `knots` has the loops that are joined at their corners. There are none if there would
+// be only one.
+pub type Loops { pub readonly segments: BoxTree<Segment>, knots: BoxTree<Figure> }
 
 pub fn Loops.new(take segments: List<Segment>) -> Loops {
   var joined = UnionFind.new(), first_at = Map<Point, Size>()
@@ -23,10 +28,7 @@ pub fn Loops.new(take segments: List<Segment>) -> Loops {
 
   var knots = edges.grouped(segments, joined.labels(segments.size))
   if knots.size == 1 { knots.clear() }
-  Loops {
-    knots: BoxTree.new(knots.map(own => Knot { segments: BoxTree.new(own) })),
-    segments: BoxTree.new(segments),
-  }
+  Loops { knots: BoxTree.new(knots.map(own => Figure.new(own))), segments: BoxTree.new(segments) }
 }
 
 // How many times they go counterclockwise around the probe's spot. A way out from among thousands

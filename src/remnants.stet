@@ -1,7 +1,6 @@
 // Finds what's left of each fault's ground after some saves.
 import ./atlas { Atlas, Revision }
 import ./box_tree { BoxTree }
-import ./edges
 import ./geometry { Bounds }
 import ./ground { Ground, Patch, Terrain }
 import ./inspection { Finding, Flaw, Inspector }
@@ -21,14 +20,14 @@ pub fn Snapshot.of(take findings: List<Finding>, atlas: Atlas, inspector: Inspec
 }
 
 fn Snapshot.places(self) -> List<Bounds> {
-  @findings.map(finding => edges.extent(finding.flaws))
-    + @terrain.given_up.map(loops => edges.extent(loops))
+  @findings.map(finding => geometry.extent(finding.flaws))
+    + @terrain.given_up.map(loops => geometry.extent(loops))
 }
 
 // The places that were faulty, were changed, and are still faulty. Most saves have none.
 fn reworked_places(before: Snapshot, revisions: [Revision], after: Snapshot) -> List<Bounds> {
   if before.findings.is_empty() or after.findings.is_empty() { return [] }
-  changed = BoxTree.new(revisions.map(revision => edges.extent(revision.loops())))
+  changed = BoxTree.new(revisions.map(revision => geometry.extent(revision.loops())))
   faulty = BoxTree.new(after.places())
   before.places().filter(place => {
     changed.any_near(place, _ => true) and faulty.any_near(place, _ => true)
@@ -49,7 +48,7 @@ pub fn find(
   // A gap that opens onto the outside may have been widened until its banks are clear of its place.
   reworked = BoxTree.new(copy places)
   widened = after.terrain.given_up
-    .map(loops => edges.extent(loops))
+    .map(loops => geometry.extent(loops))
     .filter(place => reworked.any_near(place, _ => true))
   (earlier, later) =
     (Ground.new(before.terrain, places), Ground.new(after.terrain, places + widened))
