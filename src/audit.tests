@@ -2,7 +2,7 @@
 // board has a `frame`, its other areas are the parts of t.area, which has the rest of the land.
 import ./board { Board, Cell, Side, flood, reading_of, rim, sides_along }
 import ./checker { Notice, Reading }
-import ./inspection { FlawKind }
+import ./flaws { FlawKind }
 import ./ledger { Fault, Save, SaveKind }
 import ./names { frame }
 import ./session { Session, flaws_of }

@@ -2,8 +2,8 @@
 import ./atlas { Revision }
 import ./box_tree { BoxTree }
 import ./edges
+import ./flaws { Finding, Flaw, areas_of }
 import ./geometry { Segment }
-import ./inspection { Finding, Flaw, areas_of }
 import ./ledger { Save, in_order }
 import ./names
 

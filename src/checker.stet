@@ -2,7 +2,8 @@
 import ./area_file { Content, Problem }
 import ./atlas { Atlas, Revision }
 import ./blame
-import ./inspection { Finding, Flaw, Inspector, areas_of }
+import ./flaws { Finding, Flaw, areas_of }
+import ./inspection { Inspector }
 import ./ledger { Fault, Ledger, Save, SaveKind, is_overdue }
 import ./lineage { has_area_at_fault, has_remnant, is_found_again }
 import ./names

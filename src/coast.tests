@@ -2,7 +2,7 @@
 import random
 import ./board { Board, Cell, Side, block, flood, reading_of, rim, sides_along }
 import ./checker { Reading }
-import ./inspection { Flaw, FlawKind }
+import ./flaws { Flaw, FlawKind }
 import ./session { Session, drawn }
 import ./sketch { polygon }
 import ./spans { Span }

@@ -2,8 +2,8 @@
 import ./atlas { Atlas, Revision }
 import ./box_tree { BoxTree, Marker }
 import ./edges
+import ./flaws { Flaw }
 import ./geometry { Bounds, Point, Segment, max_coordinate }
-import ./inspection { Flaw }
 
 // One area's edits to the rings that it has both before and after them. Each has its ring's label.
 pub type RingEdits { edits: List<(Segment, Size)>, index: BoxTree<Marker> }

@@ -3,60 +3,20 @@
 // Overlaps and enclosed gaps show in the outlines themselves. A gap that opens onto the outside
 // looks like any bay, so it's known only by the edits that made it. Those are kept here as strokes,
 // until matching edits cancel them.
-import graph { UnionFind }
 import ./advances { Advances, Past }
 import ./atlas { Atlas, Part, Revision, Stretch, shores_of }
-import ./box_tree { BoxTree, Marker }
+import ./box_tree { BoxTree }
 import ./edges
 import ./facing { Bank }
+import ./flaws { Finding, Flaw, FlawKind, spans_near }
 import ./gaps
-import ./geometry { Bounded, Bounds, Segment }
+import ./geometry { Segment }
 import ./loops { Loops }
 import ./names
 import ./partings { Partings }
 import ./partners { Orphan, Partners }
-import ./spans { Span, Spot }
-
-pub type FlawKind = overlaps(Text) | lost_partner(Text) | borders_gap
-
-// A part of one area's edge, and what's wrong with it.
-pub data Flaw { area: Text, kind: FlawKind, span: Span }
-
-pub Flaw is Bounded {
-  fn bounds(self) -> Bounds { @span.bounds() }
-}
-
-// All of a flaw, apart from the segment that it's on.
-pub fn Flaw.gist(self) -> (Str, read FlawKind, Spot, Spot) { (@area, @kind, @span.from, @span.to) }
-
-// The spans of those flaws that are near this span. `index` has the flaws' positions.
-pub fn spans_near(span: Span, flaws: [Flaw], index: BoxTree<Marker>) -> List<Span> {
-  var near = List<Span>()
-  index.each_near(span.bounds(), marker => near.push(flaws[marker.position].span))
-  near
-}
-
-pub spec fn involves(flaws: [Flaw], area: Str) -> Bool {
-  any flaw in flaws {
-    flaw.area == area or (flaw.kind is :overlaps(other) | :lost_partner(other) and other == area)
-  }
-}
-
-// The areas that own these flaws, and those that they overlap or parted from.
-pub fn areas_of(flaws: [Flaw]) -> Set<Text> {
-  claim every area in result { involves(flaws, area) }
-
-  var areas = Set<Text>()
-  for flaw in flaws {
-    areas.add(flaw.area)
-    if flaw.kind is :overlaps(other) | :lost_partner(other) { areas.add(other) }
-  }
-
-  areas
-}
-
-// The flaws in one place.
-pub data Finding { flaws: List<Flaw> = [] }
+import ./places { Ties }
+import ./spans { Span }
 
 // An edge that an area gained, or the reverse of one that it lost, and when.
 type Stroke = (Segment, MonotonicTime)
@@ -122,14 +82,15 @@ pub fn Inspector.inspect(
   gap_loops = loops_around_gaps(pieces, strokes, labels, enclosed.shores, parted)
   known_index = box_tree.index(known)
 
-  var flaws = List<(Flaw, Int?)>(), faulty = Set<Size>()
+  var flaws = List<Flaw>(), bridges = List<(Int, Int)>(), faulty = Set<Size>()
   for piece in pieces {
     if is_followed_outline(piece.stretch, atlas) { continue }
     for (kind, whole) in piece.parts.flat_map(
       part => wrongs(part, piece.partner, enclosed.shores, gap_loops)
     ) {
       for span in whole.cut_along(spans_near(whole, known, known_index)) {
-        flaws.push((Flaw { area: piece.stretch.area, kind, span }, piece.across))
+        if piece.across is some(stroke) { bridges.push((flaws.size, stroke)) }
+        flaws.push(Flaw { area: piece.stretch.area, kind, span })
       }
 
       if (piece.along else piece.across) is some(at) { faulty.add(labels[at]) }
@@ -138,7 +99,7 @@ pub fn Inspector.inspect(
 
   @keep_unsettled(strokes, labels, faulty)
   @advances.note_faults(@faulty_shifts().join([]))
-  group_by_place(flaws, enclosed.ferries, atlas, segments, labels)
+  places.group(flaws, Ties { ferries: enclosed.ferries, strokes: segments, labels, bridges }, atlas)
 }
 
 // Brings the partners up to date, and returns the strokes of all the unmatched edits.
@@ -316,64 +277,4 @@ fn Inspector.keep_unsettled(edit self, strokes: [Stroke], labels: [Size], faulty
     latest = shift.strokes.map(((_, made)) => made).max() else panic("it has strokes")
     @shifts.push(Shift { ..shift, forgotten: if has_lost { latest + @wait } else { latest } })
   }
-}
-
-// Flaws that touch are in one place, and so are a gap's islands. Strokes join others, such as the
-// two banks of a channel. Each flaw comes with any stroke that's across a gap from it, and joined
-// strokes have the same label.
-fn group_by_place(
-  flaws: [(Flaw, Int?)],
-  ferries: [(Spot, Spot)],
-  atlas: Atlas,
-  strokes: [Segment],
-  stroke_labels: [Size],
-) -> List<Finding> {
-  // No flaw has another's end or a crossing between its ends.
-  var places = UnionFind.new(), first_at = Map<Spot, Size>()
-  for at, (flaw, _) in flaws {
-    for end in [flaw.span.from, flaw.span.to] {
-      _ = places.union(at, first_at.get_or_insert(end, at))
-    }
-  }
-
-  for (island, across) in ferries { _ = places.union(first_at[island], first_at[across]) }
-  touching = places.labels(flaws.size)
-  apart = overlaps_apart(flaws, touching, atlas)
-  index = box_tree.index(strokes)
-  for at, (flaw, across) in flaws {
-    if apart.has(touching[at]) { continue }
-    if across is some(stroke) { _ = places.union(at, flaws.size + stroke_labels[stroke]) }
-    index.each_near(flaw.span.bounds(), stroke => {
-      if flaw.span.meets(strokes[stroke.position]) {
-        _ = places.union(at, flaws.size + stroke_labels[stroke.position])
-      }
-    })
-  }
-
-  labels = places.labels(flaws.size)
-  var findings = Map<Size, Finding>()
-  for at, (flaw, _) in flaws {
-    findings.get_or_insert(labels[at], Finding {}).flaws.push(flaw)
-  }
-
-  findings.values()
-}
-
-// The labels of the overlaps that have an edge in common with flaws that they don't touch. No
-// stroke joins those, though it may run all along that edge.
-fn overlaps_apart(flaws: [(Flaw, Int?)], labels: [Size], atlas: Atlas) -> Set<Size> {
-  var overlaps = Set<Size>()
-  for at, (flaw, _) in flaws {
-    if flaw.kind is :overlaps(_) { overlaps.add(labels[at]) }
-  }
-
-  if overlaps.is_empty() or labels.all(label => label == labels[0]) { return Set() }
-  var first_on = Map<(Text, Segment), Size>(), sharing = Set<Size>()
-  for at, (Flaw { area, span, .. }, _) in flaws {
-    outline = atlas.outline(area) else panic("it has a flaw")
-    first = first_on.get_or_insert((area, outline.edges_along(span)[0].segment), labels[at])
-    if first != labels[at] { sharing.extend([first, labels[at]]) }
-  }
-
-  overlaps.intersection(sharing)
 }

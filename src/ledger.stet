@@ -1,6 +1,6 @@
 // One folder's open faults, and when to warn about each.
 import ./area_file { Problem }
-import ./inspection { Flaw }
+import ./flaws { Flaw }
 
 pub type SaveKind = created | changed | removed
 

@@ -2,9 +2,9 @@
 import ./atlas { Atlas, Revision }
 import ./box_tree { BoxTree, Marker }
 import ./edges
+import ./flaws { Finding, Flaw, FlawKind, areas_of, involves, spans_near }
 import ./geometry { Bounded, Bounds }
 import ./hops { RingEdits }
-import ./inspection { Finding, Flaw, FlawKind, areas_of, involves, spans_near }
 import ./remnants { Remnant }
 import ./spans { Span }
 

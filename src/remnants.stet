@@ -1,9 +1,10 @@
 // Finds what's left of each fault's ground after some saves.
 import ./atlas { Atlas, Revision }
 import ./box_tree { BoxTree }
+import ./flaws { Finding, Flaw }
 import ./geometry { Bounds }
 import ./ground { Ground, Patch, Terrain }
-import ./inspection { Finding, Flaw, Inspector }
+import ./inspection { Inspector }
 
 // A patch of faulty ground, some of which was this fault's before the latest saves.
 pub data Remnant { fault: Int, rim: List<Flaw> }

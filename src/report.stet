@@ -7,8 +7,8 @@ import ./box_tree { BoxTree }
 import ./census { Census }
 import ./checker { Notice }
 import ./edges
+import ./flaws { Flaw, FlawKind, areas_of }
 import ./geometry { Bounded, Crossing, Segment, max_written }
-import ./inspection { Flaw, FlawKind, areas_of }
 import ./ledger { Fault, Save }
 import ./names { frame, path_of }
 import ./spans { Span }

@@ -2,7 +2,7 @@
 import ./area_file { Content }
 import ./census { Census }
 import ./checker { Notice, Reading }
-import ./inspection { Flaw }
+import ./flaws { Flaw }
 import ./ledger { Fault }
 import ./outline { Outline }
 import ./report
