@@ -199,7 +199,7 @@ fn Advances.follow_renamings(edit self, revisions: [Revision]) -> Set<Text> {
 
 // Takes each set of loops that the inspector is about to forget. If they include an advance,
 // undoing it will need them, or it would seem to give up ground.
-pub fn Advances.keep_forgotten(edit self, forgotten: [List<Segment>]) {
+pub fn Advances.keep_expired(edit self, forgotten: [List<Segment>]) {
   if forgotten.is_empty() { return }
   index = box_tree.index(forgotten.map(loops => geometry.extent(loops)))
   var left = forgotten.map(loops => BoxTree.new(loops))

@@ -3,7 +3,8 @@ import ./area_file { Content, Problem }
 import ./atlas { Atlas, Revision }
 import ./blame
 import ./flaws { Finding, Flaw, areas_of }
-import ./inspection { Inspector }
+import ./history { History }
+import ./inspection
 import ./ledger { Fault, Ledger, Save, SaveKind, is_overdue }
 import ./lineage { has_area_at_fault, has_remnant, is_found_again }
 import ./names
@@ -22,7 +23,7 @@ pub type Notice = warning(id: Int, Fault) | repaired(id: Int, List<Save>) | regr
 
 pub type Checker {
   pub readonly atlas: Atlas,  // has each file's last usable outline
-  inspector: Inspector,
+  history: History,
   latest: Snapshot = Snapshot {},
   left_over: ProofOnly<List<Remnant>> = proof_only([]),  // at the latest check
   trades: Trades,
@@ -78,7 +79,7 @@ pub fn Checker.new(
 
   atlas = Atlas.new(outlines)
   var checker = Checker {
-    inspector: Inspector.new(atlas, wait, now),
+    history: History.new(atlas, wait, now),
     atlas,
     trades: Trades.new(wait),
     ledger,
@@ -145,7 +146,7 @@ pub fn Checker.forget_borders(edit self, saves: [Save], now: MonotonicTime) -> L
   }
 
   @atlas = Atlas.new(Map())
-  @inspector = Inspector.new(@atlas, @ledger.wait, now)
+  @history = History.new(@atlas, @ledger.wait, now)
   @latest = Snapshot {}
   @left_over = proof_only([])
   @trades = Trades.new(@ledger.wait)
@@ -463,8 +464,8 @@ fn Checker.check_borders(
   }
 
   open = border_faults(@ledger)
-  findings = @inspector.inspect(@atlas, revisions, open.values().join([]), now)
-  before = replace(edit @latest, Snapshot.of(findings, @atlas, @inspector))
+  findings = inspection.inspect(edit @history, @atlas, revisions, open.values().join([]), now)
+  before = replace(edit @latest, Snapshot.of(findings, @atlas, @history))
   left_over = remnants.find(open, before, revisions, @latest)
   @left_over = proof_only(left_over)
   traced = lineage.trace(open, @latest.findings, left_over, @atlas, revisions)

@@ -1,85 +1,48 @@
 // Decides which loose stretches are flaws, and which are just the outer edge of the map.
-//
-// Overlaps and enclosed gaps show in the outlines themselves. A gap that opens onto the outside
-// looks like any bay, so it's known only by the edits that made it. Those are kept here as strokes,
-// until matching edits cancel them.
-import ./advances { Advances, Past }
 import ./atlas { Atlas, Part, Revision, Stretch, shores_of }
 import ./box_tree { BoxTree }
 import ./edges
 import ./facing { Bank }
 import ./flaws { Finding, Flaw, FlawKind, spans_near }
 import ./gaps
-import ./geometry { Segment }
+import ./geometry { Bounded, Segment }
+import ./history { Evidence, History }
 import ./loops { Loops }
 import ./names
-import ./partings { Partings }
-import ./partners { Orphan, Partners }
 import ./places { Ties }
+import ./shifts { Shift, segments_of }
 import ./spans { Span }
-
-// An edge that an area gained, or the reverse of one that it lost, and when.
-type Stroke = (Segment, MonotonicTime)
-
-// Strokes that touch, or that border the same empty ground. They go clockwise around ground that
-// was given up, and counterclockwise around ground that was taken.
-data Shift { strokes: List<Stroke> = [], forgotten: MonotonicTime? = none }
-
-// A loose stretch, and the area whose partner it was. The rest are positions of strokes.
-data Piece {
-  stretch: Stretch,
-  parts: List<Part>,
-  partner: Text?,
-  along: Int?,
-  touched: Int?,
-  across: Int?,  // on the rim of the given-up ground that's beside it
-}
-
-fn Piece.nearest_stroke(self) -> Int? { @along else @touched else @across }
-
-pub type Inspector {
-  wait: Duration,
-  shifts: List<Shift> = [],
-  partners: Partners,
-  partings: Partings,
-  advances: Advances,
-}
-
-// The gaps that are already there count as ground that was given up, so that they're still known if
-// they come to open onto the outside.
-pub fn Inspector.new(atlas: Atlas, wait: Duration, now: MonotonicTime) -> Inspector {
-  Inspector {
-    wait,
-    shifts: [Shift { strokes: around_gaps(atlas, now) }],
-    partners: Partners.new(),
-    partings: Partings.new(),
-    advances: Advances.new(wait),
-  }
-}
-
-fn around_gaps(atlas: Atlas, now: MonotonicTime) -> List<Stroke> {
-  gaps.loops_around(atlas.shores()).map(segment => (segment, now))
-}
 
 // Returns all the flaws of an atlas that has just had these revisions. No flaw runs past an end of
 // one of the `known` flaws that it lies along.
-pub fn Inspector.inspect(
-  edit self,
+pub fn inspect(
+  edit history: History,
   atlas: Atlas,
   revisions: [Revision],
   known: [Flaw],
   now: MonotonicTime,
 ) -> List<Finding> {
-  strokes = edges.net(@follow(atlas, revisions, known, now))
-  segments = strokes.map(((segment, _)) => segment)
-  known_segments = Set.of(known.map(flaw => flaw.span.segment)).keys()
-  loops = Loops.new(copy segments)
-  pieces = cut_into_pieces(atlas, segments, loops, BoxTree.new(@partners.orphans), known_segments)
+  evidence = history.follow(atlas, revisions, known, now)
+  Verdict { flaws, ties, by_label, faulty } = judge(atlas, evidence, known)
+  history.settle(by_label, faulty)
+  places.group(flaws, ties, atlas)
+}
+
+data Verdict {
+  flaws: List<Flaw>,
+  ties: Ties,
+  by_label: Map<Size, Shift>,  // the evidence's strokes, as shifts
+  faulty: Set<Size>,           // the labels of those that have a flaw
+}
+
+fn judge(atlas: Atlas, evidence: Evidence, known: [Flaw]) -> Verdict {
+  strokes = segments_of(evidence.strokes)
+  pieces = cut_into_pieces(atlas, strokes, evidence, known)
   links = pieces.filter_map(piece => (try piece.nearest_stroke(), try piece.across))
-  labels = edges.cluster_labels(segments, links)
+  labels = edges.cluster_labels(strokes, links)
+  by_label = shifts.by_label(evidence.strokes, labels)
   enclosed = gaps.enclosing(pieces.flat_map(piece => shores_of(piece.parts)))
-  parted = @partings.update(atlas, revisions, loops)
-  gap_loops = loops_around_gaps(pieces, strokes, labels, enclosed.shores, parted)
+  gap_loops = loops_around_gaps(pieces, by_label, labels, enclosed.shores, evidence.parted)
   known_index = box_tree.index(known)
 
   var flaws = List<Flaw>(), bridges = List<(Int, Int)>(), faulty = Set<Size>()
@@ -97,43 +60,63 @@ pub fn Inspector.inspect(
     }
   }
 
-  @keep_unsettled(strokes, labels, faulty)
-  @advances.note_faults(@faulty_shifts().join([]))
-  places.group(flaws, Ties { ferries: enclosed.ferries, strokes: segments, labels, bridges }, atlas)
+  ties = Ties { ferries: enclosed.ferries, strokes, labels, bridges }
+  Verdict { flaws, ties, by_label, faulty }
 }
 
-// Brings the partners up to date, and returns the strokes of all the unmatched edits.
-fn Inspector.follow(
-  edit self,
+// A loose stretch, and the area whose partner it was. The rest are positions of strokes.
+data Piece {
+  stretch: Stretch,
+  parts: List<Part>,
+  partner: Text?,
+  along: Int?,
+  touched: Int?,
+  across: Int?,  // on the rim of the given-up ground that's beside it
+}
+
+fn Piece.nearest_stroke(self) -> Int? { @along else @touched else @across }
+
+// Cuts the loose stretches wherever a stroke, an orphan or a `known` flaw's edge ends, so that one
+// answer holds for all of a piece.
+fn cut_into_pieces(
   atlas: Atlas,
-  revisions: [Revision],
+  strokes: [Segment],
+  evidence: Evidence,
   known: [Flaw],
-  now: MonotonicTime,
-) -> List<Stroke> {
-  // A new frame is like a new start. As an edit it would never be matched, and its strokes would
-  // join all the faults along the outline.
-  if revisions.any(revision => revision.area == names.frame and not revision.existed) {
-    @advances = Advances.new(@wait)
-    @partners.update(atlas, revisions, [])
-    return around_gaps(atlas, now)
-  }
+) -> List<Piece> {
+  Evidence { loops, orphans, .. } = evidence
+  flawed = Set.of(known.map(flaw => flaw.span.segment)).keys()
+  cutters = BoxTree.new(strokes + flawed + orphans.items.map(orphan => orphan.segment))
+  index = box_tree.index(strokes)
+  var positions = Map<Segment, Int>()
+  for at, stroke in strokes { positions[stroke] = at }
 
-  forgotten = @shifts.filter(shift => shift.is_forgotten(now))
-  @advances.keep_forgotten(forgotten.map(shift => shift.segments()))
-  @shifts.retain(shift => not shift.is_forgotten(now))
+  atlas.loose_stretches().flat_map(whole => {
+    edges.cut(whole.segment, edges.meeting(whole.segment, cutters)).map(segment => {
+      var along: Int? = none, touched: Int? = none
+      index.each_near(segment.bounds(), marker => {
+        if strokes[marker.position].covers(segment) { along = marker.position }
+        if strokes[marker.position].meets(segment) { touched = marker.position }
+      })
 
-  banks = known.filter(flaw => flaw.kind is :borders_gap).map(flaw => flaw.span.segment)
-  earlier = @shifts.flat_map(shift => shift.strokes)
-  past = Past {
-    single: BoxTree.new(copy @partners.single),
-    banks: BoxTree.new(banks),
-    unmatched: Loops.new(earlier.map(((segment, _)) => segment)),
-  }
+      var partner: Text? = none
+      orphans.each_near(segment.bounds(), orphan => {
+        if orphan.segment.covers(segment) { partner = orphan.partner }
+      })
 
-  outcome = @advances.follow(atlas, revisions, past, now)
-  @partners.update(atlas, revisions, outcome.freed)
-  latest = edges.net_of(revisions.flat_map(revision => revision.loops()) + outcome.strokes)
-  earlier + latest.map(segment => (segment, now))
+      is_alike = whole.overlapped.is_empty() or segment == whole.segment
+      stretch = if is_alike {
+        Stretch { ..whole, segment }
+      } else {
+        atlas.stretch(whole.area, segment)
+      }
+
+      is_bank = stretch.overlapped.is_empty() and loops.winding_left_of(segment.reversed()) < 0
+      rim = if is_bank { edges.first_east_of(segment.reversed(), loops.segments) } else { none }
+      across = rim.map(stroke => positions[stroke])
+      Piece { parts: atlas.parts(stretch), stretch, partner, along, touched, across }
+    })
+  })
 }
 
 // An area's outline has no flaw where a part follows it from inside, whatever lies beyond it.
@@ -158,66 +141,6 @@ fn wrongs(
   gap_loops.banks_of(span).map(bank => (FlawKind.borders_gap, bank))
 }
 
-// The loops of each unmatched edit that the last inspection found a flaw in.
-pub fn Inspector.faulty_shifts(self) -> List<List<Segment>> {
-  @shifts.filter(shift => shift.forgotten is none).map(shift => shift.segments())
-}
-
-fn cut_into_pieces(
-  atlas: Atlas,
-  strokes: [Segment],
-  loops: Loops,
-  orphaned: BoxTree<Orphan>,
-  known: [Segment],
-) -> List<Piece> {
-  cutters = BoxTree.new(strokes + known + orphaned.items.map(orphan => orphan.segment))
-  index = box_tree.index(strokes)
-  var positions = Map<Segment, Int>()
-  for at, stroke in strokes { positions[stroke] = at }
-
-  atlas.loose_stretches().flat_map(whole => {
-    edges.cut(whole.segment, edges.meeting(whole.segment, cutters)).map(segment => {
-      var along: Int? = none, touched: Int? = none
-      index.each_near(segment.bounds(), marker => {
-        if strokes[marker.position].covers(segment) { along = marker.position }
-        if strokes[marker.position].meets(segment) { touched = marker.position }
-      })
-
-      var partner: Text? = none
-      orphaned.each_near(segment.bounds(), orphan => {
-        if orphan.segment.covers(segment) { partner = orphan.partner }
-      })
-
-      is_alike = whole.overlapped.is_empty() or segment == whole.segment
-      stretch = if is_alike {
-        Stretch { ..whole, segment }
-      } else {
-        atlas.stretch(whole.area, segment)
-      }
-
-      is_bank = stretch.overlapped.is_empty() and loops.winding_left_of(segment.reversed()) < 0
-      rim = if is_bank { edges.first_east_of(segment.reversed(), loops.segments) } else { none }
-      across = rim.map(stroke => positions[stroke])
-      Piece { parts: atlas.parts(stretch), stretch, partner, along, touched, across }
-    })
-  })
-}
-
-fn shifts_by_label(strokes: [Stroke], labels: [Size]) -> Map<Size, Shift> {
-  var shifts = Map<Size, Shift>()
-  for at, stroke in strokes {
-    shifts.get_or_insert(labels[at], Shift {}).strokes.push(stroke)
-  }
-
-  shifts
-}
-
-fn Shift.is_forgotten(self, now: MonotonicTime) -> Bool { @forgotten is some(time) and time <= now }
-
-fn Shift.segments(self) -> List<Segment> { @strokes.map(((segment, _)) => segment) }
-
-fn Shift.loops(self) -> Loops { Loops.new(@segments()) }
-
 // An edge that no edit drew, and that runs on past the given-up ground both ways, is only the outer
 // edge that another area had strayed across.
 fn Piece.banks(self, loops: Loops) -> List<Bank> {
@@ -232,7 +155,7 @@ fn Piece.banks(self, loops: Loops) -> List<Bank> {
 // loops around such ground.
 fn loops_around_gaps(
   pieces: [Piece],
-  strokes: [Stroke],
+  by_label: Map<Size, Shift>,
   labels: [Size],
   enclosed: Set<Span>,
   parted: Map<Text, List<Segment>>,
@@ -243,11 +166,10 @@ fn loops_around_gaps(
     nearby.get_or_insert(labels[at], []).push(position)
   }
 
-  shifts = shifts_by_label(strokes, labels)
   rims = Set.of(enclosed.map(span => span.segment))
   var found = List<Segment>()
   for label, positions in nearby {
-    loops = shifts[label].loops()
+    loops = by_label[label].loops()
     banks = positions.flat_map(at => pieces[at].banks(loops))
     is_enclosed = banks.any(bank => rims.has(bank.span.segment))
     is_orphaned = positions.any(at => pieces[at].partner is not none)
@@ -260,21 +182,4 @@ fn loops_around_gaps(
   }
 
   Loops.new(found)
-}
-
-// A shift with no flaw has only moved the outer edge. If it gave up ground, it may yet turn out to
-// be the first half of a split, so it's kept for one waiting period.
-fn Inspector.keep_unsettled(edit self, strokes: [Stroke], labels: [Size], faulty: Set<Size>) {
-  @shifts.clear()
-  for label, shift in shifts_by_label(strokes, labels) {
-    if faulty.has(label) {
-      @shifts.push(shift)
-      continue
-    }
-
-    loops = shift.loops()
-    has_lost = loops.segments.items.any(edge => not loops.banks_of(Span.of(edge)).is_empty())
-    latest = shift.strokes.map(((_, made)) => made).max() else panic("it has strokes")
-    @shifts.push(Shift { ..shift, forgotten: if has_lost { latest + @wait } else { latest } })
-  }
 }

@@ -4,7 +4,7 @@ import ./box_tree { BoxTree }
 import ./flaws { Finding, Flaw }
 import ./geometry { Bounds }
 import ./ground { Ground, Patch, Terrain }
-import ./inspection { Inspector }
+import ./history { History }
 
 // A patch of faulty ground, some of which was this fault's before the latest saves.
 pub data Remnant { fault: Int, rim: List<Flaw> }
@@ -12,11 +12,11 @@ pub data Remnant { fault: Int, rim: List<Flaw> }
 // What one check found.
 pub data Snapshot { findings: List<Finding> = [], terrain: Terrain = Terrain {} }
 
-pub fn Snapshot.of(take findings: List<Finding>, atlas: Atlas, inspector: Inspector) -> Snapshot {
+pub fn Snapshot.of(take findings: List<Finding>, atlas: Atlas, history: History) -> Snapshot {
   claim result.findings == old findings
 
   if findings.is_empty() { return Snapshot {} }
-  terrain = Terrain { contours: atlas.contours(), given_up: inspector.faulty_shifts() }
+  terrain = Terrain { contours: atlas.contours(), given_up: history.faulty_shifts() }
   Snapshot { findings, terrain }
 }
 
