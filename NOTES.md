@@ -10,7 +10,8 @@ The limits in README.md are the only exceptions.
 2. If I repair a fault within the waiting period, I'm not warned about it, whatever is wrong
    elsewhere on the same edge. That includes undoing a mistake, and with `--parts`, bringing every
    level into line. Removing a sound new area from beside a neighbor is no undoing, and nor is
-   opening a repaired gap again. Each is a fault, however soon I do it.
+   opening a repaired gap again once the area that filled it is sound. Each is a fault, however soon
+   I do it.
 3. No further save, of an area or of its parts, and no renaming, of a file or of a folder, puts off
    the warning for a fault that remains, even one that changes its shape. An empty folder that's
    renamed apart from its area's file ends its gap, so that doesn't remain.
@@ -56,7 +57,8 @@ These are the ones that neither SPEC.md nor README.md gives.
 - Ground that's given up at the outer edge is remembered for one waiting period, in case it's the
   first half of a split.
 - When a save is undone in one place, no edge loses the first partner that the save gave it there,
-  and the ground that's given back is no gap. A gap that the save had filled is a fault again.
+  and the ground that's given back is no gap. While its area is at fault, the banks of a gap that it
+  filled lose no partner either, since the area's own mistake may have made that gap.
 - A save can be undone for as long as it, or a later save of its area, is at fault anywhere. One that
   isn't at fault can be undone within the waiting period, unless it created the area.
 

@@ -1,30 +1,50 @@
 // Remembers the ground that saves have taken, for as long as taking it may be undone. It's undone
-// in one place when the area has given back all that the save took there.
+// in one place when the area has given back all that the save took there. history.stet says how
+// this fits with the other records.
 import graph { UnionFind }
 import ./atlas { Atlas, Revision, new_names }
 import ./box_tree { BoxTree }
+import ./corrections { Correction }
 import ./edges
 import ./geometry { Segment }
 import ./loops { Figure, Loops }
 
-// A change that took ground which the area didn't have before the first of its recent saves.
+// A change that took ground which the area didn't have before its recent saves.
 data Advance {
   change: Figure,              // what one save changed in one place
   joined: List<Segment> = [],  // the outer edges that it gave their first partner
   filled: List<Segment> = [],  // the banks of gaps that it gave theirs
-  // strokes with this change in them, that the inspector has dropped
-  forgotten: List<Segment> = [],
-  doubled: List<Segment> = [],  // later strokes that the inspector was given twice
+  correction: Correction = Correction.new(),
 }
 
 // One save of an area.
 data RecentSave {
   loops: List<Segment>,
   dropped: List<Segment>,  // edges that had never had a partner
-  made: MonotonicTime,
-  existed: Bool,
+  wait_ends: MonotonicTime,
+  created_area: Bool,
   advances: List<Advance> = [],
-  is_at_fault: Bool = true,
+  is_at_fault: Bool = true,  // it is if a later save of its area is
+}
+
+// How much of a save can be undone without a fault.
+type Leeway = all | all_but_repairs | nothing
+
+// A save can be undone for as long as it's at fault, and otherwise within the waiting period. But
+// removing a sound area is a fault however new it is, and so is opening a gap again once the area
+// that filled it is sound.
+fn RecentSave.leeway(self, is_area_sound: Bool, now: MonotonicTime) -> Leeway {
+  if @is_at_fault { return :all }
+  if @created_area or now >= @wait_ends { return :nothing }
+  if is_area_sound { :all_but_repairs } else { :all }
+}
+
+fn RecentSave.limit_to(edit self, leeway: Leeway) {
+  match leeway {
+    :all => {}
+    :all_but_repairs => for edit advance in @advances { advance.filled.clear() }
+    :nothing => @advances.clear()
+  }
 }
 
 // Each area's saves go back for one waiting period, or to the earliest that's at fault.
@@ -36,7 +56,8 @@ pub fn Advances.new(wait: Duration) -> Advances { Advances { wait } }
 // that were the banks of gaps, and the strokes of the unmatched edits.
 pub data Past { single: BoxTree<Segment>, banks: BoxTree<Segment>, unmatched: Loops }
 
-// The stretches that are back to never having had a partner, and strokes to add to the revisions'.
+// The stretches that are back to never having had a partner, and the strokes that correct the
+// revisions' own.
 pub data Outcome { freed: List<Segment> = [], strokes: List<Segment> = [] }
 
 // The atlas has just had these revisions.
@@ -49,16 +70,28 @@ pub fn Advances.follow(
 ) -> Outcome {
   @forget_settled(now)
   renamed = @follow_renamings(revisions)
+  wait_ends = now + @wait
   var outcome = Outcome {}
   for revision in revisions {
     // Most of a large edit is inland, and at fault nowhere.
     area = revision.area
     if renamed.has(area) or not (@saves.has(area) or atlas.is_loose(area)) { continue }
-    add_save(edit @saves.get_or_insert(area, []), atlas, revision, past, now, edit outcome)
+    add_save(edit @saves.get_or_insert(area, []), atlas, revision, past, wait_ends, edit outcome)
   }
 
   @pass_on(outcome.freed)
   outcome
+}
+
+fn Advances.forget_settled(edit self, now: MonotonicTime) {
+  for _, edit saves in @saves {
+    first = saves.find_where(save => save.is_at_fault or now < save.wait_ends)
+    saves.remove_range(0, first else saves.size)
+    is_area_sound = not saves.any(save => save.is_at_fault)
+    for edit save in saves { save.limit_to(save.leeway(is_area_sound, now)) }
+  }
+
+  @saves.retain((_, saves) => not saves.is_empty())
 }
 
 // A stretch that's freed may still have a partner, in another advance.
@@ -72,24 +105,25 @@ fn Advances.pass_on(edit self, freed: [Segment]) {
   }
 }
 
+// Adds a revision to its area's saves. It undoes each of their advances that it leaves no ground
+// of.
 fn add_save(
   edit saves: List<RecentSave>,
   atlas: Atlas,
   revision: Revision,
   past: Past,
-  now: MonotonicTime,
+  wait_ends: MonotonicTime,
   edit outcome: Outcome,
 ) {
   Division { along: outer, apart: bordered } = divided(revision.lost, past.single)
   var save = RecentSave {
     loops: revision.loops(),
     dropped: outer,
-    made: now,
-    existed: revision.existed,
+    wait_ends,
+    created_area: not revision.existed,
   }
 
-  // These loops go counterclockwise around what the area has gained since before the first of its
-  // recent saves.
+  // These loops go counterclockwise around what the area has gained in all of its recent saves.
   held = BoxTree.new(edges.net_of(saves.flat_map(earlier => copy earlier.loops) + save.loops))
   if held.items.is_empty() {
     dropped = BoxTree.new(saves.flat_map(earlier => copy earlier.dropped))
@@ -98,9 +132,8 @@ fn add_save(
 
   changes = BoxTree.new(by_place(save.loops))
 
-  // Borders whose ground is left bare, though an unmatched edit took it. The two would cancel out,
-  // as if it had never been covered.
-  hidden = BoxTree.new(bordered.filter(edge => {
+  // Borders whose ground is left bare, though an unmatched edit took it.
+  bared = BoxTree.new(bordered.filter(edge => {
     past.unmatched.winding_left_of(edge) > 0 and atlas.is_bare_left_of(edge)
   }))
 
@@ -109,10 +142,10 @@ fn add_save(
       if not changes.any_near(advance.change.bounds(), _ => true) {
         earlier.advances.push(advance)
       } else if edges.share_ground(advance.change.segments, held) {
-        earlier.advances.push(advance.reworked(changes, hidden, past, edit outcome.strokes))
+        earlier.advances.push(advance.reworked(changes, bared, past, edit outcome))
       } else {
         outcome.freed.extend(advance.joined + advance.filled)
-        outcome.strokes.extend(advance.forgotten + reversed(advance.doubled))
+        outcome.strokes.extend(advance.correction.for_undoing())
       }
     }
   }
@@ -125,6 +158,21 @@ fn add_save(
   }
 
   saves.push(save)
+}
+
+// Takes later changes that leave the area with some of this ground.
+fn Advance.reworked(
+  take self,
+  changes: BoxTree<Figure>,
+  bared: BoxTree<Segment>,
+  past: Past,
+  edit outcome: Outcome,
+) -> Advance {
+  place = @change.bounds()
+  changes.each_near(place, change => @note_partners(change, past))
+  own_bared = divided(@change.segments.items, bared).along
+  outcome.strokes.extend(@correction.double_retreats(place, changes, own_bared))
+  self
 }
 
 // Loops whose bounds meet are in one place, so an area that grows all round takes only a ring.
@@ -141,7 +189,7 @@ fn by_place(loops: [Segment]) -> List<Figure> {
 }
 
 fn Advance.note_partners(edit self, change: Figure, past: Past) {
-  partnered = divided(divided(reversed(change.segments.items), past.single).along, past.banks)
+  partnered = divided(divided(edges.reversed(change.segments.items), past.single).along, past.banks)
   @filled.extend(partnered.along)
   @joined.extend(partnered.apart)
 }
@@ -162,30 +210,6 @@ fn divided(segments: [Segment], others: BoxTree<Segment>) -> Division {
 
 data Division { along: List<Segment> = [], apart: List<Segment> = [] }
 
-fn reversed(segments: [Segment]) -> List<Segment> { segments.map(segment => segment.reversed()) }
-
-// Takes later changes that leave the area with some of this ground. Drawing back from a new border
-// opens a gap, so a change that's `hidden` there is added to the strokes a second time. So are
-// those that rework it.
-fn Advance.reworked(
-  take self,
-  changes: BoxTree<Figure>,
-  hidden: BoxTree<Segment>,
-  past: Past,
-  edit strokes: List<Segment>,
-) -> Advance {
-  reopened = BoxTree.new(reversed(divided(@change.segments.items, hidden).along + @doubled))
-  changes.each_near(@change.bounds(), change => {
-    @note_partners(change, past)
-    if edges.run_along(change.segments.items, reopened) {
-      strokes.extend(change.segments.items)
-      @doubled.extend(change.segments.items)
-    }
-  })
-
-  Advance { ..self, doubled: edges.net_of(@doubled) }
-}
-
 // An area's saves go with it. Returns both names of each area that had any.
 fn Advances.follow_renamings(edit self, revisions: [Revision]) -> Set<Text> {
   var renamed = Set<Text>()
@@ -197,19 +221,18 @@ fn Advances.follow_renamings(edit self, revisions: [Revision]) -> Set<Text> {
   renamed
 }
 
-// Takes each set of loops that the inspector is about to forget. If they include an advance,
-// undoing it will need them, or it would seem to give up ground.
-pub fn Advances.keep_expired(edit self, forgotten: [List<Segment>]) {
-  if forgotten.is_empty() { return }
-  index = box_tree.index(forgotten.map(loops => geometry.extent(loops)))
-  var left = forgotten.map(loops => BoxTree.new(loops))
+// Takes the loops of each shift that has expired. Each is kept by one advance that's in it.
+pub fn Advances.keep_expired(edit self, expired: [List<Segment>]) {
+  if expired.is_empty() { return }
+  index = box_tree.index(expired.map(loops => geometry.extent(loops)))
+  var left = expired.map(loops => BoxTree.new(loops))
   for _, edit saves in @saves {
     for edit save in reverse saves {
       for edit advance in save.advances {
         for at in index.positions_near(advance.change.bounds()) {
           edit loops = left[index.items[at].position]
           if edges.run_along(advance.change.segments.items, loops) {
-            advance.forgotten.extend(replace(edit loops, BoxTree.new([])).items)
+            advance.correction.keep_expired(replace(edit loops, BoxTree.new([])).items)
           }
         }
       }
@@ -229,23 +252,4 @@ pub fn Advances.note_faults(edit self, take strokes: List<Segment>) {
       save.is_at_fault = is_at_fault
     }
   }
-}
-
-// A save that isn't at fault may still be undone within the waiting period. But removing an area is
-// a fault however new it is, and so is opening a gap again once the area is sound.
-fn Advances.forget_settled(edit self, now: MonotonicTime) {
-  wait = @wait
-  for _, edit saves in @saves {
-    first = saves.find_where(save => save.is_at_fault or now < save.made + wait)
-    saves.remove_range(0, first else saves.size)
-    is_sound = not saves.any(save => save.is_at_fault)
-    for edit save in saves {
-      if save.is_at_fault { continue }
-      if not save.existed or now >= save.made + wait { save.advances.clear() }
-      if not is_sound { continue }
-      for edit advance in save.advances { advance.filled.clear() }
-    }
-  }
-
-  @saves.retain((_, saves) => not saves.is_empty())
 }

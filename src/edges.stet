@@ -18,6 +18,10 @@ pub fn cut(segment: Segment, others: [Segment]) -> List<Segment> {
   List.filled_by(stops.size - 1, at => Segment { from: stops[at], to: stops[at + 1] })
 }
 
+pub fn reversed(segments: [Segment]) -> List<Segment> {
+  segments.map(segment => segment.reversed())
+}
+
 // The segments that have a point in common with this one.
 pub fn meeting(segment: Segment, others: BoxTree<Segment>) -> List<Segment> {
   var found = List<Segment>()
