@@ -1,6 +1,6 @@
 // Decides which flaws continue an open fault, and so keep its deadline, and which open a new one.
 import ./atlas { Atlas, Revision }
-import ./box_tree { BoxTree, Marker }
+import ./box_tree { BoxTree }
 import ./edges
 import ./flaws { Finding, Flaw, FlawKind, areas_of, involves, spans_near }
 import ./geometry { Bounded, Bounds }
@@ -29,9 +29,18 @@ data Upheaval {
   areas: Set<Text>,
   makeup: Makeup,
   place: Bounds,
-  reach: List<Edit>,      // the edits there
-  redrawn_by: Set<Text>,  // the areas that no longer have the edge that was flawed
-  left_unmatched: Bool,   // none of it is left, and yet none of it found a partner
+  edits: List<Edit>,  // those that meet its place
+  redrawn_by: Redrawers,
+  left_unmatched: Bool,  // none of it is left, and yet none of it found a partner
+}
+
+// The areas that no longer have an edge that was flawed. All that's ever asked is whether one side
+// of a border was redrawn or both were, so the names of two or more aren't kept.
+type Redrawers = nobody | one(Text) | several
+
+fn Redrawers.with_others(self, others: Redrawers) -> Redrawers {
+  if self is :nobody { return others }
+  if others is :nobody or others == self { self } else { :several }
 }
 
 type Makeup = overlaps | gaps | both
@@ -113,8 +122,7 @@ pub fn trace(
   spec known = lineage.continued
   upheavals = Upheavals.of(open, lineage.continued, atlas, revisions)
   heirs = heirs_of(left_over)
-  leads = Leads.of(upheavals.by_fault)
-  var moved = places.map(place => upheavals.oldest_reshaped(place, leads))
+  var moved = places.map(place => upheavals.oldest_reshaped(place))
   prove every at in 0..places.size { places[at].may_continue(moved[at], open) }
   landings = List.filled_by(places.size, at => Landing.of(places[at].fresh, moved[at], heirs, open))
   accounted = Set.of(
@@ -280,95 +288,101 @@ fn Lineage.tidy_continued(edit self) {
   for fault in @continued.keys() { @continued[fault] = tidy(@continued[fault]) }
 }
 
-data Upheavals {
+// All that the latest saves did to the open faults. A sea may have thousands of upheavals, and as
+// many new places, so they're indexed to find the few that may lead to each place.
+type Upheavals {
   edits: BoxTree<Edit>,
-  by_fault: Map<Int, Upheaval> = Map(),
-  by_area: Map<(Text, Makeup), Set<Int>> = Map(),
+  by_fault: Map<Int, Upheaval>,
+  by_reach: BoxTree<Reach>,
+  by_area: Map<(Text, Makeup), Kin> = Map(),
 }
 
+// The bounds of a fault's place, and of all the edits that meet it.
+data Reach { fault: Int, place: Bounds }
+
+Reach is Bounded {
+  fn bounds(self) -> Bounds { @place }
+}
+
+// The upheavals that have one area in common, and one makeup.
+data Kin {
+  faults: Set<Int> = Set(),
+  hoppers: List<Int> = [],  // those that may have hopped, oldest first
+  redrawn_by: Redrawers = :nobody,
+}
+
+fn Kin.add(edit self, fault: Int, upheaval: Upheaval) {
+  claim every id in @faults { id == fault or (old @faults).has(id) }
+
+  @faults.add(fault)
+  if upheaval.may_have_hopped() { @hoppers.push(fault) }
+  @redrawn_by = @redrawn_by.with_others(upheaval.redrawn_by)
+}
+
+// `open` has each fault's flaws before the revisions, and `kept` has what's left of those.
 fn Upheavals.of(
   open: Map<Int, List<Flaw>>,
   kept: Map<Int, List<Flaw>>,
   atlas: Atlas,
   revisions: [Revision],
 ) -> Upheavals {
-  claim every (area, _), faults in result.by_area {
-    every fault in faults { open.get(fault) is some(flaws) and involves(flaws, area) }
+  claim every (area, _), kin in result.by_area {
+    every fault in kin.faults { open.get(fault) is some(flaws) and involves(flaws, area) }
   }
 
   var areas = Set<Text>()
   for _, flaws in open { areas.add_all(areas_of(flaws)) }
-  var upheavals = Upheavals { edits: unbroken_edits(revisions, areas) }
-  for fault, flaws in open {
-    left = kept.get(fault) else []
+  edits = unbroken_edits(revisions, areas)
+  var by_fault = Map<Int, Upheaval>(), by_area = Map<(Text, Makeup), Kin>()
+  for fault in open.keys().sorted() {
+    (flaws, left) = (open[fault], kept.get(fault) else [])
     if covers_all(left, flaws) { continue }
-    upheaval = Upheaval.of(flaws, left, atlas, upheavals.edits)
+    upheaval = Upheaval.of(flaws, left, atlas, edits)
     for area in areas_of(flaws) {
-      upheavals.by_area.get_or_insert((area, upheaval.makeup), Set()).add(fault)
+      by_area.get_or_insert((area, upheaval.makeup), Kin {}).add(fault, upheaval)
     }
 
-    upheavals.by_fault[fault] = upheaval
+    by_fault[fault] = upheaval
   }
 
-  upheavals
+  by_reach =
+    BoxTree.new(by_fault.map((fault, upheaval) => Reach { fault, place: upheaval.reach() }))
+  Upheavals { edits, by_fault, by_reach, by_area }
 }
 
-fn Upheavals.oldest_reshaped(self, place: Place, leads: Leads) -> Int? {
+// The faults of these areas that may have moved to their new flaws at this place. Those are the
+// ones whose edits reach it, and the oldest gaps that may have hopped to it from anywhere.
+fn Upheavals.candidates(self, areas: Set<Text>, place: Bounds) -> List<Int> {
+  var faults = List<Int>()
+  @by_reach.each_near(place, reach => faults.push(reach.fault))
+
+  // A fault that has two of the areas is in two lists, so the longest can be left out.
+  var listed = areas.keys().sorted_by(area => @hopping_gaps(area).size)
+  if listed.size > 1 { _ = listed.pop() }
+  faults + listed.filter_map(area => {
+    copy @hopping_gaps(area).first_where(fault => @by_fault[fault].has_same_areas(areas))
+  })
+}
+
+fn Upheavals.hopping_gaps(self, area: Str) -> [Int] { @by_area.get((area, :gaps))?.hoppers else [] }
+
+// Who redrew any fault of these areas that has one of these makeups.
+fn Upheavals.redrawers(self, areas: Set<Text>, makeups: [Makeup]) -> Redrawers {
+  var all = Redrawers.nobody
+  for area in areas {
+    for makeup in makeups {
+      if @by_area.get((area, makeup)) is some(kin) { all = all.with_others(kin.redrawn_by) }
+    }
+  }
+
+  all
+}
+
+fn Upheavals.oldest_reshaped(self, place: Place) -> Int? {
   claim if result is some(fault) { place.present.has(fault) or @is_related(fault, place.fresh) }
 
   replaced = place.present.keys().filter(fault => @by_fault.has(fault))
-  older(replaced.min(), @moved_here(place.fresh, leads).min())
-}
-
-// Finds the few upheavals that may lead to a place. A sea has thousands, and as many places.
-data Leads {
-  by_reach: BoxTree<Marker>,  // each one's position is its fault
-  hoppers: Map<Text, List<Int>> = Map(),  // each area's gaps that may have hopped, oldest first
-  redrawn_by: Map<(Text, Makeup), Set<Text>> = Map(),  // for each area's faults. Two are enough.
-}
-
-fn Leads.of(upheavals: Map<Int, Upheaval>) -> Leads {
-  markers = upheavals.map((position, upheaval) => Marker {
-    position,
-    place: geometry.extent(upheaval.reach.map(change => change.place) + [upheaval.place]),
-  })
-
-  var leads = Leads { by_reach: BoxTree.new(markers) }
-  for fault in upheavals.keys().sorted() {
-    upheaval = upheavals[fault]
-    for area in upheaval.areas {
-      edit names = leads.redrawn_by.get_or_insert((area, upheaval.makeup), Set())
-      if names.size < 2 { names.extend(upheaval.redrawn_by.keys().first_items(2)) }
-      if upheaval.makeup == :gaps and upheaval.may_have_hopped() {
-        leads.hoppers.get_or_insert(area, []).push(fault)
-      }
-    }
-  }
-
-  leads
-}
-
-// Those whose edits reach the place, and the oldest that may have hopped to it from anywhere.
-fn Leads.to(self, place: Bounds, areas: Set<Text>, has_same_areas: fn(Int) -> Bool) -> List<Int> {
-  var faults = List<Int>()
-  @by_reach.each_near(place, marker => faults.push(marker.position))
-
-  // A fault that has two of the areas is in two lists, so the longest can be left out.
-  var lists = areas.keys().sorted_by(area => @hoppers.get(area)?.size else 0)
-  if lists.size > 1 { _ = lists.pop() }
-  faults + lists.filter_map(area => copy (try @hoppers.get(area)).first_where(has_same_areas))
-}
-
-// Some of the areas that redrew a fault of any of these areas, and at least two if there are two.
-fn Leads.redrawers(self, areas: Set<Text>, makeups: [Makeup]) -> Set<Text> {
-  var names = Set<Text>()
-  for area in areas {
-    for makeup in makeups {
-      if @redrawn_by.get((area, makeup)) is some(own) { names.add_all(own) }
-    }
-  }
-
-  names
+  older(replaced.min(), @moved_here(place.fresh).min())
 }
 
 fn Upheavals.related_to(self, flaws: [Flaw], makeups: [Makeup], among: [Int]) -> Set<Int> {
@@ -377,8 +391,8 @@ fn Upheavals.related_to(self, flaws: [Flaw], makeups: [Makeup], among: [Int]) ->
   var related = Set<Int>()
   for area in areas_of(flaws) {
     for makeup in makeups {
-      faults = @by_area.get((area, makeup)) else continue
-      related.extend(among.filter(fault => faults.has(fault)))
+      kin = @by_area.get((area, makeup)) else continue
+      related.extend(among.filter(fault => kin.faults.has(fault)))
     }
   }
 
@@ -386,7 +400,7 @@ fn Upheavals.related_to(self, flaws: [Flaw], makeups: [Makeup], among: [Int]) ->
 }
 
 spec fn Upheavals.is_related(self, fault: Int, flaws: [Flaw]) -> Bool {
-  any (area, _), faults in @by_area { faults.has(fault) and involves(flaws, area) }
+  any (area, _), kin in @by_area { kin.faults.has(fault) and involves(flaws, area) }
 }
 
 fn covers_all(left: [Flaw], earlier: [Flaw]) -> Bool {
@@ -418,59 +432,71 @@ fn has_two_sides(edits: [Edit], areas: Set<Text>, place: Bounds) -> Bool {
 }
 
 fn Upheaval.of(flaws: [Flaw], left: [Flaw], atlas: Atlas, edits: BoxTree<Edit>) -> Upheaval {
-  redrawn = flaws.filter(flaw => not atlas.draws(flaw.area, flaw.span))
+  var redrawn_by = Redrawers.nobody
+  for flaw in flaws {
+    if not atlas.draws(flaw.area, flaw.span) {
+      redrawn_by = redrawn_by.with_others(:one(flaw.area))
+    }
+  }
+
+  place = geometry.extent(flaws)
   Upheaval {
     areas: areas_of(flaws),
     makeup: makeup_of(flaws),
-    place: geometry.extent(flaws),
-    reach: edits_near(geometry.extent(flaws), edits),
-    redrawn_by: Set.of(redrawn.map(flaw => copy flaw.area)),
+    place,
+    edits: edits_near(place, edits),
+    redrawn_by,
     left_unmatched: left.is_empty()
       and not flaws.any(flaw => atlas.has_partner(flaw.area, flaw.span)),
   }
 }
 
+fn Upheaval.reach(self) -> Bounds {
+  geometry.extent(@edits.map(change => change.place) + [@place])
+}
+
 // A repair brings one side of a border to the other. If instead both sides were redrawn at once, or
-// nothing found a partner, then new flaws in that place may be the same fault. So may those between
-// the same areas, if the edit runs on to them or if one area alone has hopped there.
-fn Upheaval.leads_to(
-  self,
-  areas: Set<Text>,
-  place: Bounds,
-  is_both_redrawn: Bool,
-  may_hop: Bool,
-) -> Bool {
-  if not (is_both_redrawn or @left_unmatched) { return false }
-  has_hopped = may_hop and @may_have_hopped()
-  is_carried = has_hopped or @reach.any(change => change.place.meets(place))
-  @place.meets(place) or (is_carried and @has_same_areas(areas))
+// nothing found a partner, then the fault may only have moved.
+fn Upheaval.may_be_unmended(self) -> Bool { @left_unmatched or @redrawn_by is :several }
+
+// Whether new flaws of these areas are in the fault's own place, or are between the same areas and
+// one of the edits runs on to them.
+fn Upheaval.runs_on_to(self, areas: Set<Text>, place: Bounds) -> Bool {
+  @place.meets(place)
+    or (@edits.any(change => change.place.meets(place)) and @has_same_areas(areas))
+}
+
+// One area alone may take a fault any distance, if nothing found a partner.
+fn Upheaval.may_hop_to(self, areas: Set<Text>) -> Bool {
+  @may_have_hopped() and @has_same_areas(areas)
 }
 
 fn Upheaval.has_same_areas(self, areas: Set<Text>) -> Bool {
   @areas == areas or @areas.intersection(areas).size >= 2
 }
 
-fn Upheaval.may_have_hopped(self) -> Bool { @left_unmatched and @redrawn_by.size < 2 }
+fn Upheaval.may_have_hopped(self) -> Bool { @left_unmatched and @redrawn_by is not :several }
 
 // Overlaps that lie apart are separate faults. So one is taken for another's new place only if the
 // edits of both sides run from the one to the other. Any other move is left to `hops`.
-fn Upheavals.moved_here(self, flaws: [Flaw], leads: Leads) -> List<Int> {
+fn Upheavals.moved_here(self, flaws: [Flaw]) -> List<Int> {
   claim every fault in result { @is_related(fault, flaws) }
 
   (areas, place, makeup) = (areas_of(flaws), geometry.extent(flaws), makeup_of(flaws))
   may_be_overlap = makeup != :overlaps or has_two_sides(edits_near(place, @edits), areas, place)
   makeups = Makeup.all.filter(other => other != :overlaps or may_be_overlap)
-  candidates = leads.to(place, areas, fault => @by_fault[fault].has_same_areas(areas))
-  related = @related_to(flaws, makeups, candidates)
+  related = @related_to(flaws, makeups, @candidates(areas, place))
 
   // Faults that had grown together may each hold only one side.
-  is_both_redrawn = leads.redrawers(areas, makeups).size >= 2
+  is_both_redrawn = @redrawers(areas, makeups) is :several
   related.keys().filter(fault => {
     upheaval = @by_fault[fault]
-    are_overlaps = (makeup, upheaval.makeup) == (:overlaps, :overlaps)
-    if are_overlaps and not has_two_sides(upheaval.reach, areas, place) { return false }
-    may_hop = (makeup, upheaval.makeup) == (:gaps, :gaps)
-    upheaval.leads_to(areas, place, is_both_redrawn, may_hop)
+    has_slid = (is_both_redrawn or upheaval.may_be_unmended()) and upheaval.runs_on_to(areas, place)
+    match (makeup, upheaval.makeup) {
+      (:overlaps, :overlaps) => has_slid and has_two_sides(upheaval.edits, areas, place)
+      (:gaps, :gaps) => has_slid or upheaval.may_hop_to(areas)
+      else => has_slid
+    }
   })
 }
 
@@ -527,12 +553,8 @@ fn Upheavals.hops(
     (upheaval, landing) = (@by_fault[gone[from]], landings[to])
     left[from].any((area, _) => landing.newcomers.has(area))
       and has_same_rings(left[from], reached[to])
-      and upheaval.leads_to(
-        landing.areas,
-        landing.place,
-        upheaval.redrawn_by.size >= 2,
-        may_hop: true,
-      )
+      and (upheaval.may_hop_to(landing.areas)
+        or (upheaval.may_be_unmended() and upheaval.runs_on_to(landing.areas, landing.place)))
   })
 
   prove every to, from in paired {
