@@ -28,6 +28,10 @@ pub spec fn involves(flaws: [Flaw], area: Str) -> Bool {
   }
 }
 
+pub spec fn shares_area(flaws: [Flaw], others: [Flaw]) -> Bool {
+  any area: Text { involves(flaws, area) and involves(others, area) }
+}
+
 // The areas that own these flaws, and those that they overlap or parted from.
 pub fn areas_of(flaws: [Flaw]) -> Set<Text> {
   claim every area in result { involves(flaws, area) }

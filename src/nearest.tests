@@ -25,5 +25,5 @@ test "the pairs are those that taking the nearest of all, in turn, gives" (
     pairs.retain(pair => pair.1 != source and pair.2 != target)
   }
 
-  expect pair_nearest(sources, targets, (source, target) => source != target) == expected
+  expect pair_up(sources, targets, (source, target) => source != target) == expected
 }
