@@ -196,54 +196,40 @@ fn Watcher.apparent_progress(self, name: Str) -> Progress {
   if @folder.is_being_written(name) { :written(Clock.monotonic()) } else { :finished }
 }
 
+fn Watcher.check_saves(edit self) {
+  @let_saves_settle()
+  readings = @read_changes()
+  @print(@census.apply(readings, Clock.monotonic()))
+}
+
 // A file that's caught in the middle of a save would look removed or cut short, and might make a
 // fault look repaired. So the others wait for it, but only once.
-fn Watcher.check_saves(edit self) {
-  if @unread.any((name, noticed) => @is_unsettled(name, noticed)) {
-    until = Clock.monotonic() + settle_time
-    while Clock.monotonic() < until and not tasks.is_canceled() {
-      _ = @listen(until - Clock.monotonic())
-    }
+fn Watcher.let_saves_settle(edit self) {
+  if not @unread.any((path, noticed) => @is_unsettled(path, noticed)) { return }
+  until = Clock.monotonic() + settle_time
+  while Clock.monotonic() < until and not tasks.is_canceled() {
+    _ = @listen(until - Clock.monotonic())
   }
+}
 
+// Reads the unread folders and files that are ready. The readings are in the order that their
+// changes were noticed, since that's how saves are numbered.
+fn Watcher.read_changes(edit self) -> List<Reading> {
   // A folder that settles while the others are followed has to be kept for the next time.
   held = Set.of(
     @unread.keys().filter(path => names.is_folder(path) and @is_unsettled(path, @unread[path]))
   )
   followed = @follow_folders(held)
-  order = if followed.readings.is_empty() { [] } else { @unread.keys() }
-  var due = List<(Text, Noticed)>()
-  for name, noticed in replace(edit @unread, Map()) {
-    if held.has(name) or @is_unsettled(name, noticed) {
-      @unread[name] = noticed
-    } else if not names.is_folder(name) and @folder.reaches(name) {
-      due.push((name, noticed))
-    } else {
-      @renamings.forget(name)
-    }
-  }
 
-  finished = due.filter(((name, noticed)) => not @is_half_written(name, noticed))
-  saved = finished.map(((path, noticed)) => noticed.saved(path))
+  // The files alone are read in that order, so it's needed only to put folders among them.
+  order_noticed = if followed.readings.is_empty() { [] } else { @unread.keys() }
+  settled = @take_settled_files(held)
+  FilesRead { readings, meanwhile } = @read_files(settled)
 
-  // A renaming during the reading may have put another file under a name.
-  var whole = @folder.read_whole(saved)
-  meanwhile = @next_changes(10ms) else []
-  renamed = renamed_names(meanwhile)
-  whole.retain(reading => not renamed.has(reading.path))
-  readings = @renamings.complete(whole)
-
-  // The rest go to the back of the line.
-  done = Set.of(readings.map(reading => copy reading.path))
-  for (name, noticed) in due {
-    if not done.has(name) {
-      @unread[name] = Noticed { ..noticed, since: Clock.monotonic() }
-    }
-  }
-
+  @put_back(settled, readings)
   for path in followed.strays { @note_if_new(path, Noticed.now()) }
   @note_all(meanwhile)
-  @print(@census.apply(merged(followed.readings, readings, order), Clock.monotonic()))
+  merged(followed.readings, readings, order_noticed)
 }
 
 // Finds what's become of the folders that have changed, and adds their files to the unread.
@@ -283,7 +269,53 @@ fn Watcher.take_unread_along(edit self, folders: [Reading]) {
   }
 }
 
-// Saves are numbered in the order that they were seen.
+// Takes out of the unread all that has settled, apart from the `held` folders. Returns the files
+// among those, unless their folder can't be read.
+fn Watcher.take_settled_files(edit self, held: Set<Text>) -> List<(Text, Noticed)> {
+  var settled = List<(Text, Noticed)>()
+  for path, noticed in replace(edit @unread, Map()) {
+    if held.has(path) or @is_unsettled(path, noticed) {
+      @unread[path] = noticed
+    } else if not names.is_folder(path) and @folder.reaches(path) {
+      settled.push((path, noticed))
+    } else {
+      @renamings.forget(path)
+    }
+  }
+
+  settled
+}
+
+// `meanwhile` has the changes that were reported during the reading, and haven't been noted yet.
+data FilesRead { readings: List<Reading>, meanwhile: List<unix.Change> }
+
+// Leaves out each file that can't be trusted yet: one that's half written, that changes or is
+// renamed as it's read, or whose other name isn't ready.
+fn Watcher.read_files(edit self, files: [(Text, Noticed)]) -> FilesRead {
+  finished = files.filter_map(((path, noticed)) => {
+    if @is_half_written(path, noticed) { none } else { noticed.saved(path) }
+  })
+
+  var readings = @folder.read_whole(finished)
+
+  // A renaming during the reading may have put another file under a name.
+  meanwhile = @next_changes(10ms) else []
+  renamed = renamed_names(meanwhile)
+  readings.retain(reading => not renamed.has(reading.path))
+  FilesRead { readings: @renamings.complete(readings), meanwhile }
+}
+
+// Those of the files that got no reading go to the back of the line.
+fn Watcher.put_back(edit self, files: [(Text, Noticed)], readings: [Reading]) {
+  read_paths = Set.of(readings.map(reading => copy reading.path))
+  for (path, noticed) in files {
+    if not read_paths.has(path) {
+      @unread[path] = Noticed { ..noticed, since: Clock.monotonic() }
+    }
+  }
+}
+
+// Sorts the readings of both by where their paths are in the `order`.
 fn merged(folders: [Reading], take files: List<Reading>, order: [Text]) -> List<Reading> {
   if folders.is_empty() { return files }
   var positions = Map<Text, Int>()
