@@ -1,7 +1,8 @@
 #!/usr/bin/env python3
 # Runs the built program, $PROGRAM, on a county-sized map: a grid of wiggly blocks, with one huge
 # area around them. It prints how long each stage took. The grid's width can be given as an argument.
-import os, subprocess, sys, time
+import os, sys
+from harness import Watcher, save
 
 WIDTH = int(sys.argv[1]) if len(sys.argv) > 1 else 100
 STEPS, SIZE = 8, 1000
@@ -26,58 +27,47 @@ def ring(x, y, width):
     return points
 
 
-def save(name, *rings, shift=0):
-    with open(f"map/{name}.area", "w") as file:
-        file.write("hole\n".join("".join(f"{x + shift} {y}\n" for x, y in r) for r in rings))
+def shifted(points, shift):
+    return [(x + shift, y) for x, y in points]
 
 
 def save_all(shift):
-    save("around", ring(-1, -1, WIDTH + 2), ring(0, 0, WIDTH), shift=shift)
+    inner = shifted(ring(0, 0, WIDTH), shift)
+    save("map/around", shifted(ring(-1, -1, WIDTH + 2), shift), holes=[inner])
     for x in range(WIDTH):
         for y in range(WIDTH):
-            save(f"{x}-{y}", ring(x, y, 1), shift=shift)
-
-
-def wait_for(path, text, stage):
-    started = time.monotonic()
-    while text not in open(path).read():
-        assert time.monotonic() < started + 120 and watcher.poll() is None, f"no {text!r}"
-        time.sleep(0.02)
-    print(f"{stage}: {time.monotonic() - started:.2f} s", flush=True)
+            save(f"map/{x}-{y}", shifted(ring(x, y, 1), shift))
 
 
 os.mkdir("map")
 save_all(0)
-command = [os.environ["PROGRAM"], "map", "--wait", "1s"]
-watcher = subprocess.Popen(command, stdout=open("out", "w"), stderr=open("err", "w"))
-try:
-    wait_for("err", f"watching {WIDTH * WIDTH + 1:,} areas", "start")
+with Watcher("map", "--wait", "1s") as watcher:
+    watcher.wait_for_start(f"watching {WIDTH * WIDTH + 1:,} areas", stage="start")
 
     block = ring(0, 5, 1)
     x, y = block[-3]
-    save("0-5", block[:-3] + [(x + 1, y)] + block[-2:])
-    wait_for("out", "opened by save 1: 0-5.area", "a corner that's one unit off, with a wait of 1 s")
-    headings = [line for line in open("out") if not line.startswith(" ")]
-    assert headings == ["fault 1: borders don't meet in 0-5.area, around.area\n"], headings
-    save("0-5", block)
-    wait_for("out", "fault 1 is repaired", "its repair")
+    save("map/0-5", block[:-3] + [(x + 1, y)] + block[-2:])
+    stage = "a corner that's one unit off, with a wait of 1 s"
+    watcher.wait_for("opened by save 1: 0-5.area", stage=stage)
+    headings = watcher.headings()
+    assert headings == ["fault 1: borders don't meet in 0-5.area, around.area"], headings
+    save("map/0-5", block)
+    watcher.wait_for("fault 1 is repaired", stage="its repair")
 
     # A gap's rim is mended and its middle is left, which is still the same fault.
     os.remove("map/3-3.area")
-    wait_for("out", "3-3.area removed", "a removed block")
-    save("3-3", ring(3, 3, 1), [(3400, 3400), (3600, 3400), (3500, 3600)])
-    wait_for("out", "fault 2 has changed", "its return with a hole")
-    save("3-3", ring(3, 3, 1))
-    wait_for("out", "fault 2 is repaired", "its repair")
+    watcher.wait_for("3-3.area removed", stage="a removed block")
+    save("map/3-3", ring(3, 3, 1), holes=[[(3400, 3400), (3600, 3400), (3500, 3600)]])
+    watcher.wait_for("fault 2 has changed", stage="its return with a hole")
+    save("map/3-3", ring(3, 3, 1))
+    watcher.wait_for("fault 2 is repaired", stage="its repair")
 
     # Every file changes, and then one more fault shows that the watcher has caught up.
     save_all(7)
     os.remove("map/9-9.area")
-    wait_for("out", "9-9.area removed", "moving the whole map")
-    save("9-9", ring(9, 9, 1), shift=7)
-    wait_for("out", "9-9.area created", "its repair")
-    watcher.terminate()
-    watcher.wait()
-    assert "still open" not in open("err").read()
-finally:
-    watcher.kill()
+    watcher.wait_for("9-9.area removed", stage="moving the whole map")
+    save("map/9-9", shifted(ring(9, 9, 1), 7))
+    watcher.wait_for("9-9.area created", stage="its repair")
+    watcher.process.terminate()
+    watcher.process.wait()
+    assert "still open" not in watcher.err.read_text()

@@ -1,7 +1,8 @@
 #!/usr/bin/env python3
 # A long check makes every warning late. This has the built program, $PROGRAM, check edits to a long,
 # wiggly border, laid in several directions. The processor time mustn't depend much on which.
-import math, os, random, subprocess, time
+import math, os, random
+from harness import Watcher, save
 
 CORNERS, STEP = 6000, 10
 LENGTH = CORNERS * STEP
@@ -14,34 +15,21 @@ def seconds_for(lay):
     rng = random.Random(1)
     border = [(at * STEP, rng.randint(-50, 50)) for at in range(CORNERS + 1)]
 
-    def save(name, back, shift=0):
+    def save_side(name, back, shift=0):
         corners = [(along, across + shift) for along, across in border]
         corners += [(along, back) for along in range(LENGTH, -1, -LENGTH // 50)]
-        with open(f"{top}/{name}.area", "w") as file:
-            file.write("".join("%d %d\n" % lay(*corner) for corner in corners))
+        save(f"{top}/{name}", [lay(*corner) for corner in corners])
 
-    def wait_for(text):
-        limit = time.monotonic() + 120
-        while text not in open(output.name).read():
-            assert time.monotonic() < limit and watcher.poll() is None, f"{top}: no {text!r}"
-            time.sleep(0.02)
-
-    save("a", -1000)
-    save("b", 1000)
-    output = open(f"{top}.out", "w")
-    command = [os.environ["PROGRAM"], top, "--wait", "0s"]
-    watcher = subprocess.Popen(command, stdout=output, stderr=output)
-    try:
-        wait_for("watching")
+    save_side("a", -1000)
+    save_side("b", 1000)
+    with Watcher(top, "--wait", "0s") as watcher:
+        watcher.wait_for_start()
         for number, shift in enumerate([-1, -2, 1], 1):
-            save("a", -1000, shift)
-            wait_for(f"by save {number}")
-        save("b", 1000, 1)
-        wait_for("is repaired")
-    finally:
-        watcher.kill()
-    usage = os.wait4(watcher.pid, 0)[2]
-    return usage.ru_utime + usage.ru_stime
+            save_side("a", -1000, shift)
+            watcher.wait_for(f"by save {number}")
+        save_side("b", 1000, 1)
+        watcher.wait_for("is repaired")
+    return watcher.processor_seconds
 
 
 def north_south(along, across):

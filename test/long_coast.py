@@ -2,40 +2,27 @@
 # A long check makes every warning late. This has the built program, $PROGRAM, check long coasts that
 # are trimmed in two files at once. A third file's warning has to come on time, and the processor
 # time has to grow about as the coast does, whatever its shape.
-import os, random, subprocess, time
+import os, random
+from harness import Watcher, save, write
 
 
 def trim(name, corners, before, after, lay=lambda x, y: (x, y)):
     """`before` and `after` give the coast's height at each corner. Returns the processor time."""
     os.mkdir(name)
 
-    def save(height):
+    def save_both(height):
         for area, first in ("w", 0), ("e", corners):
             coast = [(10 * at, height(at)) for at in range(first, first + corners + 1)]
             ring = [(coast[0][0], 0), *coast, (coast[-1][0], 0)]
-            with open(f"{name}/{area}.area", "w") as file:
-                file.write("".join("%d %d\n" % lay(*corner) for corner in ring))
+            save(f"{name}/{area}", [lay(*corner) for corner in ring])
 
-    def wait_for(text, seconds):
-        limit = time.monotonic() + seconds
-        while text not in open(output.name).read():
-            assert time.monotonic() < limit and watcher.poll() is None, f"{name}: no {text!r}"
-            time.sleep(0.02)
-
-    save(before)
-    output = open(f"{name}.out", "w")
-    command = [os.environ["PROGRAM"], name, "--wait", "2s", "--todo", f"{name}.txt"]
-    watcher = subprocess.Popen(command, stdout=output, stderr=output)
-    try:
-        wait_for("watching", 60)
-        save(after)
-        with open(f"{name}/x.area", "w") as file:
-            file.write("oops")
-        wait_for("x.area can't be used", 6 * corners / 2000)
-    finally:
-        watcher.kill()
-    usage = os.wait4(watcher.pid, 0)[2]
-    return usage.ru_utime + usage.ru_stime
+    save_both(before)
+    with Watcher(name, "--wait", "2s", "--todo", f"{name}.txt") as watcher:
+        watcher.wait_for_start(seconds=60)
+        save_both(after)
+        write(f"{name}/x.area", "oops")
+        watcher.wait_for("x.area can't be used", seconds=6 * corners / 2000)
+    return watcher.processor_seconds
 
 
 def teeth(at):

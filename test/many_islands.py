@@ -2,7 +2,8 @@
 # A long check makes every warning late. This has the built program, $PROGRAM, check a second wrong
 # try at thousands of islands in a sea. Another file's warning has to come on time, and the processor
 # time has to grow about as the islands do, whichever side is moved and however they're filed.
-import os, subprocess, time
+import os
+from harness import Watcher, area_text, rectangle, write
 
 
 def retry(name, side, holes_by=1, islands_by=0, in_one_file=False):
@@ -11,46 +12,30 @@ def retry(name, side, holes_by=1, islands_by=0, in_one_file=False):
     os.mkdir(name)
     places = [(100 * i + 30, 100 * j + 30) for i in range(side) for j in range(side)]
 
-    def square(x, y, size):
-        return f"{x} {y}\n{x + size} {y}\n{x + size} {y + size}\n{x} {y + size}\n"
+    def islands(by):
+        return [rectangle(x + by, y + by, x + by + 30, y + by + 30) for x, y in places]
 
-    def save(area, text):
-        with open(f"{name}/{area}.area", "w") as file:
-            file.write(text)
+    def sea_file(by):
+        return {"sea": area_text(rectangle(0, 0, 100 * side, 100 * side), holes=islands(by))}
 
-    def save_sea(by):
-        holes = (square(x + by, y + by, 30) for x, y in places)
-        save("sea", "hole\n".join([square(0, 0, 100 * side), *holes]))
-
-    def save_islands(by):
+    def island_files(by):
         if in_one_file:
-            return save("islands", "island\n".join(square(x + by, y + by, 30) for x, y in places))
-        for x, y in places:
-            save(f"i{x}_{y}", square(x + by, y + by, 30))
+            return {"islands": area_text(*islands(by))}
+        return {f"i{x}_{y}": area_text(island) for (x, y), island in zip(places, islands(by))}
 
-    def wait_for(text, count, seconds):
-        limit = time.monotonic() + seconds
-        while open(output.name).read().count(text) < count:
-            assert time.monotonic() < limit and watcher.poll() is None, f"{name}: no {text!r}"
-            time.sleep(0.05)
+    # The texts are made first, since saves that take over 0.2 s in all are split between two checks.
+    def save_together(files):
+        for area, text in files.items():
+            write(f"{name}/{area}.area", text)
 
-    save_sea(0)
-    save_islands(0)
-    output = open(f"{name}.out", "w")
-    command = [os.environ["PROGRAM"], name, "--wait", "2s", "--todo", f"{name}.txt"]
-    watcher = subprocess.Popen(command, stdout=output, stderr=output)
-    try:
-        wait_for("watching", 1, 60)
-        save_sea(1)
-        wait_for("borders don't meet", len(places), 60)
-        save_islands(islands_by)
-        save_sea(holes_by)
-        save("x", "oops")
-        wait_for("x.area can't be used", 1, 6)
-    finally:
-        watcher.kill()
-    usage = os.wait4(watcher.pid, 0)[2]
-    return usage.ru_utime + usage.ru_stime
+    save_together(sea_file(0) | island_files(0))
+    with Watcher(name, "--wait", "2s", "--todo", f"{name}.txt") as watcher:
+        watcher.wait_for_start(seconds=60)
+        save_together(sea_file(1))
+        watcher.wait_for("borders don't meet", count=len(places), seconds=60)
+        save_together(island_files(islands_by) | sea_file(holes_by) | {"x": "oops"})
+        watcher.wait_for("x.area can't be used", seconds=6)
+    return watcher.processor_seconds
 
 
 for name, moves in [

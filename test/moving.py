@@ -2,12 +2,13 @@
 # Makes, moves and removes files and folders at random under the built program, $PROGRAM, at times
 # while it's stopped. It has to end up knowing just what's there. The number of runs can be given as
 # an argument.
-import os, random, re, shutil, signal, subprocess, sys, time
+import random, re, shutil, signal, sys, time
 from concurrent.futures import ThreadPoolExecutor
 from pathlib import Path
+from harness import Watcher, area_text, rectangle, write
 
 RUNS = int(sys.argv[1]) if len(sys.argv) > 1 else 8
-SQUARE = "0 0\n10 0\n10 10\n0 10\n"
+SQUARE = area_text(rectangle(0, 0, 10, 10))
 
 
 def disturb(top, rng):
@@ -17,7 +18,7 @@ def disturb(top, rng):
     kind = rng.randrange(10)
     try:
         if kind < 3:
-            (folder / f"{name}.area").write_text(rng.choice([SQUARE, "oops"]))
+            write(folder / f"{name}.area", rng.choice([SQUARE, "oops"]))
         elif kind < 5:
             (folder / name).mkdir()
         elif kind < 8 and folder != top:
@@ -50,30 +51,23 @@ def reported(output):
 
 
 def run(seed):
-    rng, top, output = random.Random(seed), Path(f"map{seed}"), Path(f"out{seed}")
+    rng, top = random.Random(seed), Path(f"map{seed}")
     top.mkdir()
-    command = [os.environ["PROGRAM"], top, "--parts", "--wait", "300ms"]
-    with output.open("w") as file:
-        watcher = subprocess.Popen(command, stdout=file, stderr=file)
-    try:
+    with Watcher(top, "--parts", "--wait", "300ms") as watcher:
         for _ in range(4):
             for _ in range(40):
                 disturb(top, rng)
                 if rng.randrange(8) == 0:
-                    watcher.send_signal(rng.choice([signal.SIGSTOP, signal.SIGCONT]))
+                    watcher.process.send_signal(rng.choice([signal.SIGSTOP, signal.SIGCONT]))
                 time.sleep(rng.choice([0, 0, 0, 0.001, 0.02, 0.2]))
 
             # This is less than the time between two looks at all the files.
-            watcher.send_signal(signal.SIGCONT)
+            watcher.process.send_signal(signal.SIGCONT)
             time.sleep(1)
-            limit = time.monotonic() + 6
-            while reported(output.read_text()) != expected(top) and time.monotonic() < limit:
-                time.sleep(0.1)
-            assert watcher.poll() is None, (seed, output.read_text()[-500:])
-            wrong = reported(output.read_text()) ^ expected(top)
+            watcher.wait_until(lambda: reported(watcher.output()) == expected(top), 6)
+            assert watcher.is_running(), (seed, watcher.err.read_text()[-500:])
+            wrong = reported(watcher.output()) ^ expected(top)
             assert not wrong, (seed, wrong)
-    finally:
-        watcher.kill()
 
 
 with ThreadPoolExecutor(8) as pool:

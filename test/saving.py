@@ -1,20 +1,16 @@
 #!/usr/bin/env python3
 # However a file comes to hold a new outline, the built program, $PROGRAM, has to notice. Each way of
 # saving has a watcher of its own, and first opens a fault and then repairs it.
-import ctypes, mmap, os, subprocess, time
+import ctypes, mmap, os, time
 from concurrent.futures import ThreadPoolExecutor
+from harness import Watcher, area_text, rectangle, write
 
 libc = ctypes.CDLL(None)
 AT_FDCWD, RENAME_EXCHANGE = -100, 2
 
 
 def strip(west, east):
-    return f"{west} 0\n{east} 0\n{east} 10\n{west} 10\n".encode()
-
-
-def write(path, text):
-    with open(path, "wb") as file:
-        file.write(text)
+    return area_text(rectangle(west, 0, east, 10))
 
 
 def in_place(top, text):
@@ -28,7 +24,7 @@ def renamed_over(top, text):
 
 def linked_before_closing(top, text):
     with open(f"{top}/draft", "wb", buffering=0) as file:
-        file.write(text)
+        file.write(text.encode())
         os.remove(f"{top}/now/map/a.area")
         time.sleep(0.5)
         os.link(f"{top}/draft", f"{top}/now/map/a.area")
@@ -41,7 +37,7 @@ def through_another_name(top, text):
 
 
 def left_open(top, text):
-    os.write(os.open(f"{top}/now/map/a.area", os.O_WRONLY | os.O_TRUNC), text)
+    os.write(os.open(f"{top}/now/map/a.area", os.O_WRONLY | os.O_TRUNC), text.encode())
 
 
 def while_another_has_it_open(top, text):
@@ -51,7 +47,7 @@ def while_another_has_it_open(top, text):
 
 def through_a_mapping(top, text):
     with open(f"{top}/now/map/a.area", "r+b") as file, mmap.mmap(file.fileno(), 0) as mapped:
-        mapped[:] = text
+        mapped[:] = text.encode()
 
 
 def in_a_fresh_checkout(top, text):
@@ -69,25 +65,17 @@ def notices(save):
     write(f"{top}/now/map/a.area", strip(10, 20))
     write(f"{top}/now/map/b.area", strip(20, 30))
     os.link(f"{top}/now/map/a.area", f"{top}/twin")
-    output = open(f"{top}/out", "w")
-    command = [os.environ["PROGRAM"], f"{top}/now/map", "--wait", "1s"]
-    watcher = subprocess.Popen(command, stdout=output, stderr=output)
+    with Watcher(f"{top}/now/map", "--wait", "1s") as watcher:
 
-    def prints(text):
-        limit = time.monotonic() + 30
-        while text not in open(output.name).read() and time.monotonic() < limit:
-            time.sleep(0.05)
-        return text in open(output.name).read()
+        def prints(text):
+            return watcher.wait_until(lambda: text in watcher.output(), 30)
 
-    try:
-        assert prints("watching")
+        watcher.wait_for_start(seconds=30)
         save(top, strip(10, 18))
         if not prints("a.area from (18, 0) to (18, 10) borders a gap"):
             return False
         save(top, strip(10, 20))
         return prints("is repaired")
-    finally:
-        watcher.kill()
 
 
 ways = [
