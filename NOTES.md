@@ -1,7 +1,7 @@
 # Notes
 
 ## Rules that must always hold
-The limits in README.md are the only exceptions.
+README.md gives the exceptions, most of them under Limits.
 
 1. If my saves leave an overlap, an enclosed gap, an edge that lost its partner or a strip of bare
    ground along a shared border, and nobody repairs it, I'm warned. Widening a strip never repairs
