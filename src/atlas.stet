@@ -1,7 +1,7 @@
 // All the areas' outlines, and the stretches of their edges that have no partner.
 import ./box_tree { BoxTree, Marker }
 import ./edges
-import ./geometry { Bounded, Bounds, Segment }
+import ./geometry { Bounds, Segment }
 import ./outline { Outline }
 import ./spans { Span }
 

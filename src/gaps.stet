@@ -1,7 +1,7 @@
 // Finds empty ground that areas surround.
 import ./box_tree { BoxTree }
 import ./edges
-import ./geometry { Bounded, Point, Segment }
+import ./geometry { Point, Segment }
 import ./spans { Span, Spot }
 
 // The shores around enclosed gaps and around their islands. `ferries` joins a corner of each island

@@ -5,7 +5,7 @@ import ./edges
 import ./facing { Bank }
 import ./flaws { Finding, Flaw, FlawKind, spans_near }
 import ./gaps
-import ./geometry { Bounded, Segment }
+import ./geometry { Segment }
 import ./history { Evidence, History }
 import ./loops { Loops }
 import ./names

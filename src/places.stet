@@ -5,7 +5,7 @@ import ./atlas { Atlas }
 import ./box_tree
 import ./edges
 import ./flaws { Finding, Flaw }
-import ./geometry { Bounded, Segment }
+import ./geometry { Segment }
 import ./spans { Spot }
 
 // What puts flaws in one place, though they don't touch.

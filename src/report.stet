@@ -8,7 +8,7 @@ import ./census { Census }
 import ./checker { Notice }
 import ./edges
 import ./flaws { Flaw, FlawKind, areas_of }
-import ./geometry { Bounded, Crossing, Segment, max_written }
+import ./geometry { Crossing, Segment, max_written }
 import ./ledger { Fault, Save }
 import ./names { frame, path_of }
 import ./spans { Span }

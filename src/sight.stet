@@ -1,7 +1,7 @@
 // Finds what can be seen from any part of an edge, along straight lines over open ground.
 import ./beam { Beam, Wall }
 import ./box_tree { BoxTree }
-import ./geometry { Bounded, Bounds, Point }
+import ./geometry { Bounds, Point }
 import ./headings { Fan, Heading }
 import ./spans { Span, Spot }
 

@@ -4,7 +4,7 @@ import graph { UnionFind }
 import ./atlas { Revision }
 import ./box_tree
 import ./edges
-import ./geometry { Bounded, Point, Segment }
+import ./geometry { Point, Segment }
 import ./ledger { Save }
 
 // The ground of the areas `before` is now exactly that of the areas `after`.
